@@ -1,0 +1,119 @@
+// Exact geometry on whole centimeters. The rules about fences, gates and the pen are all decided
+// here, so that rounding can't let anything slip through.
+
+// 1,000 km, which keeps the product of any two lengths inside an Int.
+pub const max_coordinate = 100_000_000
+
+pub type Coordinate = Int where 0 <= it <= max_coordinate
+
+// x runs to the right and y runs down, as they do in the picture.
+pub data Point { x: Coordinate, y: Coordinate }
+
+// A stretch of fence, a gateway or one step. It includes both of its ends.
+pub data Segment { from: Point, to: Point }
+
+pub data Rectangle { left: Coordinate, top: Coordinate, right: Coordinate, bottom: Coordinate }
+
+pub type Crossing = forward | backward
+
+pub fn segment(from: Point, to: Point) -> Segment { Segment { from, to } }
+
+pub fn Segment.reversed(self) -> Segment { segment(@to, @from) }
+
+// Positive on the right of someone who walks along the segment, and 0 on its line.
+fn Segment.side(self, point: Point) -> Int {
+  (@to.x - @from.x) * (point.y - @from.y) - (@to.y - @from.y) * (point.x - @from.x)
+}
+
+fn Segment.has_on_one_side(self, other: Segment) -> Bool {
+  first = @side(other.from)
+  second = @side(other.to)
+  (first > 0 and second > 0) or (first < 0 and second < 0)
+}
+
+fn Segment.is_left_of(self, other: Segment) -> Bool {
+  max(@from.x, @to.x) < min(other.from.x, other.to.x)
+}
+
+fn Segment.is_above(self, other: Segment) -> Bool {
+  max(@from.y, @to.y) < min(other.from.y, other.to.y)
+}
+
+// Whether the two have any point in common, even just an end.
+pub fn Segment.touches(self, other: Segment) -> Bool {
+  if @is_left_of(other) or other.is_left_of(self) { return false }
+  if @is_above(other) or other.is_above(self) { return false }
+  not @has_on_one_side(other) and not other.has_on_one_side(self)
+}
+
+pub fn Segment.is_clear_of(self, barriers: [Segment]) -> Bool {
+  claim result == every barrier in barriers { not @touches(barrier) }
+
+  barriers.all(barrier => not @touches(barrier))
+}
+
+// How a step passes through this gateway. Forward is toward its right. A point on the line itself
+// hasn't passed yet, so an animal that pauses there is counted once.
+pub fn Segment.crossing(self, step: Segment) -> Crossing? {
+  was_past = @side(step.from) > 0
+  is_past = @side(step.to) > 0
+  if was_past == is_past or not step.touches(self) { return none }
+  if is_past { :forward } else { :backward }
+}
+
+// A point on the edge is outside.
+pub fn Rectangle.contains(self, point: Point) -> Bool {
+  @left < point.x < @right and @top < point.y < @bottom
+}
+
+pub fn Rectangle.sides(self) -> List<Segment> {
+  corners = [
+    Point { x: @left, y: @top },
+    Point { x: @right, y: @top },
+    Point { x: @right, y: @bottom },
+    Point { x: @left, y: @bottom },
+  ]
+  List.filled_by(4, i => segment(corners[i], corners[(i + 1) % 4]))
+}
+
+// Whether the point s/n of the way along a is also the point t/n of the way along b.
+spec fn meet_at(a: Segment, b: Segment, s: Int, t: Int, n: Int) -> Bool {
+  n > 0
+    and 0 <= s <= n
+    and 0 <= t <= n
+    and (n - s) * a.from.x + s * a.to.x == (n - t) * b.from.x + t * b.to.x
+    and (n - s) * a.from.y + s * a.to.y == (n - t) * b.from.y + t * b.to.y
+}
+
+// The rule about fences relies on `touches`, so this says that it never overlooks a meeting.
+pub proof fn no_meeting_is_missed(a: Segment, b: Segment, s: Int, t: Int, n: Int) {
+  require meet_at(a, b, s, t, n)
+  claim a.touches(b)
+
+  meeting_straddles(a, b, s, t, n)
+  meeting_straddles(b, a, t, s, n)
+}
+
+// The meeting point is on a's line, and its `side` is a weighted mean of those of b's ends.
+proof fn meeting_straddles(a: Segment, b: Segment, s: Int, t: Int, n: Int) {
+  require meet_at(a, b, s, t, n)
+  claim not a.has_on_one_side(b)
+
+  x = (n - t) * (b.from.x - a.from.x) + t * (b.to.x - a.from.x)
+  y = (n - t) * (b.from.y - a.from.y) + t * (b.to.y - a.from.y)
+  prove x == s * (a.to.x - a.from.x) and y == s * (a.to.y - a.from.y)
+  prove (a.to.x - a.from.x) * y - (a.to.y - a.from.y) * x == 0
+  prove (n - t) * a.side(b.from) + t * a.side(b.to) == 0
+  zero_mean_has_both_signs(a.side(b.from), a.side(b.to), t, n)
+}
+
+proof fn zero_mean_has_both_signs(first: Int, second: Int, t: Int, n: Int) {
+  require n > 0, 0 <= t <= n, (n - t) * first + t * second == 0
+  claim not (first > 0 and second > 0) and not (first < 0 and second < 0)
+}
+
+// An animal that steps through a gate and back again leaves the tally as it was.
+pub proof fn stepping_back_undoes_a_crossing(gateway: Segment, step: Segment) {
+  claim (gateway.crossing(step) == :forward) == (gateway.crossing(step.reversed()) == :backward)
+  claim (gateway.crossing(step) is none) == (gateway.crossing(step.reversed()) is none)
+}
