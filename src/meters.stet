@@ -1,0 +1,50 @@
+// Positions and directions in meters, for steering. Unlike src/geometry.stet, this may round.
+import vectors { Vec2, vec2 }
+import ./geometry { Point, Rectangle, Segment, max_coordinate, segment }
+
+pub type Vec = Vec2<F64>
+
+pub const zero: Vec = vec2(0.0, 0.0)
+
+pub fn of(point: Point) -> Vec { vec2(F64(point.x), F64(point.y)) / 100 }
+
+pub fn nearest_point(spot: Vec) -> Point {
+  Point {
+    x: (spot.x * 100).round().to_int_clamped(0, max_coordinate),
+    y: (spot.y * 100).round().to_int_clamped(0, max_coordinate),
+  }
+}
+
+pub fn distance(a: Vec, b: Vec) -> F64 { (b - a).length() }
+
+// A unit vector, or zero if the two spots are the same.
+pub fn direction(from: Vec, to: Vec) -> Vec { (to - from).normalize_or_zero() }
+
+// A positive angle turns to the right.
+pub fn turned(heading: Vec, degrees: F64) -> Vec {
+  heading.rotate(vec2(degrees.to_radians().cos(), degrees.to_radians().sin()))
+}
+
+pub fn length(line: Segment) -> F64 { distance(of(line.from), of(line.to)) }
+
+pub fn middle(line: Segment) -> Vec { (of(line.from) + of(line.to)) / 2 }
+
+pub fn center(area: Rectangle) -> Vec {
+  vec2(F64(area.left + area.right), F64(area.top + area.bottom)) / 200
+}
+
+pub fn nearest_on(line: Segment, spot: Vec) -> Vec {
+  start = of(line.from)
+  if line.from == line.to { return start }
+  along = of(line.to) - start
+  start + along * ((spot - start).dot(along) / along.length_squared()).clamp(0, 1)
+}
+
+// Whether every barrier is at least `room` away.
+pub fn has_room(spot: Vec, room: F64, barriers: [Segment]) -> Bool {
+  barriers.all(barrier => distance(spot, nearest_on(barrier, spot)) >= room)
+}
+
+pub fn is_in_sight(from: Vec, to: Vec, barriers: [Segment]) -> Bool {
+  segment(nearest_point(from), nearest_point(to)).is_clear_of(barriers)
+}

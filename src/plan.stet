@@ -1,0 +1,133 @@
+// Reads the instructor's drawing. README.md describes the format.
+import ./geometry { Coordinate, Point, Rectangle, Segment, segment }
+import ./meters
+
+// Any narrower, and an animal can't keep its distance from both posts.
+const min_gate_meters = 2.0
+
+pub data Gate { name: Text, gateway: Segment, line_number: Int }
+
+// The drawing as she wrote it, with no openings cut for the gates yet.
+pub data Plan {
+  title: Text,
+  field: Rectangle,
+  pen: Rectangle,
+  fences: List<Segment>,
+  gates: List<Gate>,
+  herd: Point,
+  strays: List<Point>,
+  riders: Point,
+}
+
+pub data PlanError { line_number: Int? = none, message: Text }
+
+pub fn parse(text: Str) -> Plan {
+  var draft = Draft {}
+  for index, line in text.trim_prefix("\u{feff}").lines() {
+    words = line.words().list()
+    if words.is_empty() or words[0].starts_with("#") { continue }
+    draft.add(words, index + 1) catch e {
+      fail PlanError { line_number: index + 1, message: e.message }
+    }
+  }
+
+  Plan {
+    title: draft.title else "Herding through the gates",
+    field: draft.field else fail missing("field"),
+    pen: draft.pen else fail missing("pen"),
+    fences: draft.fences,
+    gates: if draft.gates.is_empty() { fail missing("gate") } else { draft.gates },
+    herd: draft.herd else fail missing("herd"),
+    strays: draft.strays,
+    riders: draft.riders else fail missing("riders"),
+  }
+}
+
+table Keyword | operands: Str {
+  title       | "TEXT"
+  field       | "WIDTH HEIGHT"
+  fence       | "X,Y X,Y ..."
+  gate        | "X,Y X,Y [NAME]"
+  pen         | "X,Y X,Y"
+  herd        | "X,Y"
+  stray       | "X,Y"
+  riders      | "X,Y"
+}
+
+type Draft {
+  title: Text? = none,
+  field: Rectangle? = none,
+  pen: Rectangle? = none,
+  fences: List<Segment> = [],
+  gates: List<Gate> = [],
+  herd: Point? = none,
+  strays: List<Point> = [],
+  riders: Point? = none,
+}
+
+fn Draft.add(edit self, words: [Str], line_number: Int) {
+  keyword = Keyword.from_name(words[0]) else fail mistake(
+    "a line begins with one of: {Keyword.all.map(known => known.name).join(", ")}"
+  )
+
+  match (keyword, words[1..]) {
+    (:title, [_, ..]) => set_once(edit @title, words[1..].join(" "), keyword)
+    (:field, [width, height]) => {
+      corner = Point { x: parse_length(width), y: parse_length(height) }
+      set_once(edit @field, rectangle(Point { x: 0, y: 0 }, corner), keyword)
+    }
+    (:fence, [_, _, ..]) => for i in 2..words.size { @fences.push(@line(words[i - 1], words[i])) }
+    (:gate, [from, to, ..]) => {
+      gateway = @line(from, to)
+      if meters.length(gateway).round_to(2) < min_gate_meters {
+        fail mistake("a gate has to be at least {min_gate_meters} m wide")
+      }
+
+      name = if words.size > 3 { words[3..].join(" ") } else { "Gate {@gates.size + 1}" }
+      @gates.push(Gate { name, gateway, line_number })
+    }
+    (:pen, [a, b]) => set_once(edit @pen, rectangle(@point(a), @point(b)), keyword)
+    (:herd, [at]) => set_once(edit @herd, @point(at), keyword)
+    (:stray, [at]) => @strays.push(@point(at))
+    (:riders, [at]) => set_once(edit @riders, @point(at), keyword)
+    else => fail mistake("expected: {keyword.name} {keyword.operands}")
+  }
+}
+
+fn Draft.line(self, from: Str, to: Str) -> Segment {
+  line = segment(@point(from), @point(to))
+  if line.from == line.to { fail mistake("{from} and {to} are the same point") }
+  line
+}
+
+fn Draft.point(self, word: Str) -> Point {
+  field = @field else fail mistake("the field has to come before anything that's in it")
+  (x, some(y)) = word.cut(',') else fail mistake("{word} isn't a point, such as 40,12.5")
+  point = Point { x: parse_length(x), y: parse_length(y) }
+  if point.x > field.right or point.y > field.bottom { fail mistake("{word} is outside the field") }
+  point
+}
+
+type Meters = Decimal(2)
+
+fn parse_length(word: Str) -> Coordinate {
+  if Meters.read(word) is some(length) and Coordinate.of(length.units) is some(centimeters) {
+    return centimeters
+  }
+
+  fail mistake("'{word}' isn't a number of meters from 0 to 1000000, with two decimals at most")
+}
+
+fn rectangle(a: Point, b: Point) -> Rectangle {
+  if a.x == b.x or a.y == b.y { fail mistake("it needs both a width and a height") }
+  Rectangle { left: min(a.x, b.x), top: min(a.y, b.y), right: max(a.x, b.x), bottom: max(a.y, b.y) }
+}
+
+fn set_once<T>(edit slot: T?, take value: T, keyword: Keyword) {
+  if slot is not none { fail mistake("there's already a {keyword.name} line") }
+  slot = value
+}
+
+pub fn mistake(message: Str) -> PlanError { PlanError { message } }
+
+fn missing(keyword: Str) -> PlanError { mistake("the plan has no {keyword} line") }
