@@ -1,0 +1,101 @@
+// Finds the way around fences. The shortest way only bends at a fence's end, so the search runs
+// over a few turning points beside each end.
+import graph
+import ./geometry { Segment }
+import ./meters { Vec }
+
+// How far a turning point is from the end of its fence. It has to fit in the narrowest gate.
+const berth = 1.2
+
+// Each bend costs a little, so that someone who has reached a turning point aims for the next.
+const bend_meters = 0.1
+
+// How close anyone walks to a fence.
+pub const clearance = 0.45
+
+pub type Routes {
+  pub readonly barriers: List<Segment>,
+  turns: List<Vec>,
+  paths_from: List<graph.ShortestPaths>,
+}
+
+// `next` is the spot to head for now.
+pub data Route { next: Vec, length: F64 }
+
+pub fn Routes.new(take barriers: List<Segment>) -> Routes {
+  turns = turning_points(barriers)
+  var edges = List<(Int, Int)>(), costs = List<u32>()
+  for i, turn in turns {
+    for j in 0..i {
+      if not meters.is_in_sight(turn, turns[j], barriers) { continue }
+      centimeters = ((meters.distance(turn, turns[j]) + bend_meters) * 100).round()
+      edges.push((i, j))
+      costs.push(u32(centimeters.to_int() else panic("a field's distances are finite")))
+    }
+  }
+
+  network = graph.Network.undirected(turns.size, edges) else panic("every edge joins two turns")
+  paths_from = List.filled_by(turns.size, i => network.shortest_paths([i], costs))
+  Routes { barriers, turns, paths_from }
+}
+
+fn turning_points(barriers: [Segment]) -> List<Vec> {
+  var turns = List<Vec>()
+  for barrier in barriers {
+    for line in [barrier, barrier.reversed()] {
+      end = meters.of(line.to)
+      onward = meters.direction(meters.of(line.from), end)
+      for degrees in [-45.0, 45.0] {
+        turn = end + meters.turned(onward, degrees) * berth
+        if meters.has_room(turn, clearance, barriers) { turns.push(turn) }
+      }
+    }
+  }
+
+  turns
+}
+
+pub fn Routes.is_in_sight(self, from: Vec, to: Vec) -> Bool {
+  meters.is_in_sight(from, to, @barriers)
+}
+
+// The shortest way, or none if the barriers leave no way through.
+pub fn Routes.find(self, from: Vec, to: Vec) -> Route? {
+  if @is_in_sight(from, to) { return Route { next: to, length: meters.distance(from, to) } }
+
+  var best: Route? = none
+  last_turns = @turns_in_sight(to)
+  for (first, lead_in) in @turns_in_sight(from) {
+    for (last, lead_out) in last_turns {
+      centimeters = @paths_from[first].cost(last) else continue
+      length = lead_in + F64(centimeters) / 100 + lead_out
+      if length < (best?.length else F64.infinity()) {
+        best = Route { next: @turns[first], length }
+      }
+    }
+  }
+
+  best
+}
+
+// Each one's index, and its distance from the spot.
+fn Routes.turns_in_sight(self, spot: Vec) -> List<(Size, F64)> {
+  var found = List<(Size, F64)>()
+  for i, turn in @turns {
+    if @is_in_sight(spot, turn) { found.push((i, meters.distance(spot, turn))) }
+  }
+
+  found
+}
+
+// Where a stride ends. If a fence is in the way, the stride veers along it.
+pub fn Routes.walk(self, from: Vec, stride: Vec) -> Vec {
+  for degrees in [0.0, 25, -25, 50, -50, 75, -75, 95, -95] {
+    for share in [1.0, 0.4] {
+      to = from + meters.turned(stride, degrees) * share * (1 - degrees.abs() / 150)
+      if @is_in_sight(from, to) and meters.has_room(to, clearance, @barriers) { return to }
+    }
+  }
+
+  from
+}

@@ -1,0 +1,42 @@
+import vectors { vec2 }
+import ./geometry { Point, Rectangle, segment }
+
+// A field that's 40 m square, with a fence down its middle from the top.
+fn divided_field(fence_centimeters: Int) -> Routes {
+  field = Rectangle { left: 0, top: 0, right: 4000, bottom: 4000 }
+  Routes(
+    field.sides() + [segment(Point { x: 2000, y: 0 }, Point { x: 2000, y: fence_centimeters })]
+  )
+}
+
+test "a spot in plain sight is approached directly" {
+  expect divided_field(3000).find(vec2(2.0, 2.0), vec2(5.0, 6.0))
+    == Route { next: vec2(5.0, 6.0), length: 5 }
+}
+
+test "a route goes around the end of a fence" {
+  route = divided_field(3000).find(vec2(10.0, 5.0), vec2(30.0, 5.0)) else panic("no route")
+  expect route.next.x < 20 and 30 < route.next.y < 32
+  expect 53.8 < route.length < 57
+}
+
+test "there's no route through a whole fence, or around the outside of the field" {
+  expect divided_field(4000).find(vec2(10.0, 5.0), vec2(30.0, 5.0)) is none
+}
+
+test "following a route leads through the narrowest gap" {
+  routes = divided_field(3800)
+  goal = vec2(30.0, 5.0)
+  var at = vec2(each(1.0, 10.0, 19.5), each(1.0, 39.0))
+  for _ in 0..100 {
+    route = routes.find(at, goal) else panic("no route")
+    at = routes.walk(at, meters.direction(at, route.next) * min(1.0, route.length))
+  }
+
+  expect meters.distance(at, goal) < 0.01
+}
+
+test "a stride toward a fence veers along it" {
+  to = divided_field(3000).walk(vec2(19.5, 10.0), vec2(1.0, 0.5))
+  expect to.x <= 19.55 and to.y > 10.1
+}
