@@ -1,0 +1,16 @@
+// Plans that several modules' tests use.
+import ./plan
+import ./ranch { Ranch }
+
+// A fence splits the field at x = 40, and the pen is east of it.
+pub const two_paddocks = """
+  field 100 50
+  fence 40,0 40,50
+  gate 40,21 40,29 Middle gate
+  gate 75,29 75,21 Pen gate
+  pen 75,15 95,35
+  herd 22,25
+  riders 4,25
+  """
+
+pub fn ranch_of(text: Str) -> Ranch { Ranch(plan.parse(text)) }
