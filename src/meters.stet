@@ -48,3 +48,16 @@ pub fn has_room(spot: Vec, room: F64, barriers: [Segment]) -> Bool {
 pub fn is_in_sight(from: Vec, to: Vec, barriers: [Segment]) -> Bool {
   segment(nearest_point(from), nearest_point(to)).is_clear_of(barriers)
 }
+
+pub fn mean(all: [Vec]) -> Vec {
+  require all.size > 0
+
+  var total = zero
+  for each in all { total += each }
+  total / F64(all.size)
+}
+
+// Shortens a vector, if it's longer than the limit.
+pub fn capped(vector: Vec, limit: F64) -> Vec {
+  if vector.length() > limit { vector.normalize_or_zero() * limit } else { vector }
+}

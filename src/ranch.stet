@@ -52,6 +52,19 @@ pub fn entrance(gateway: Segment) -> Vec { meters.middle(gateway) - forward(gate
 
 pub fn exit(gateway: Segment) -> Vec { meters.middle(gateway) + forward(gateway) }
 
+// The spot to make for: beyond the gate if there's a clear run through it, or else just before it.
+pub fn Ranch.aim_at_gate(self, from: Vec, gateway: Segment) -> Vec {
+  run = segment(meters.nearest_point(from), meters.nearest_point(exit(gateway)))
+  is_lined_up = gateway.crossing(run) == :forward and run.is_clear_of(@fences)
+  if is_lined_up { exit(gateway) } else { entrance(gateway) }
+}
+
+// Hay toward the back of the pen keeps the cattle from standing in its gateway.
+pub fn Ranch.feed(self) -> Vec {
+  center = meters.center(@pen)
+  center + (center - meters.middle(@gates[@gates.size - 1].gateway)) * 0.25
+}
+
 // Moves a gate that was drawn along a fence exactly onto it.
 fn hung(gateway: Segment, fences: [Segment]) -> Segment {
   fence = fences.first_where(each => opening(each, gateway) is not none) else return gateway

@@ -1,0 +1,48 @@
+// Where a crowd stands at the start, and who is near whom.
+import vectors { vec2 }
+import ./geometry { Segment }
+import ./meters { Vec }
+import ./routes { clearance }
+
+const honeycomb_steps = [(1, 0), (0, 1), (-1, 1), (-1, 0), (0, -1), (1, -1)]
+
+// Fills a honeycomb outward from `start`, without passing a barrier. Returns none if it runs out of
+// room.
+pub fn spread(start: Vec, count: Int, spacing: F64, barriers: [Segment]) -> List<Vec>? {
+  var cells: List<(Int, Int)> = [(0, 0)], seen = Set.of(cells), next = 0
+  while cells.size < count {
+    from = try cells.get(next)
+    next += 1
+    for (across, down) in honeycomb_steps {
+      cell = (from.0 + across, from.1 + down)
+      spot = start + offset(cell) * spacing
+      if seen.has(cell) or not meters.has_room(spot, clearance, barriers) { continue }
+      if not meters.is_in_sight(start + offset(from) * spacing, spot, barriers) { continue }
+      seen.add(cell)
+      cells.push(cell)
+    }
+  }
+
+  cells[..count].map(cell => start + offset(cell) * spacing)
+}
+
+fn offset(cell: (Int, Int)) -> Vec { vec2(F64(cell.0) + F64(cell.1) / 2, F64(cell.1) * 0.866) }
+
+// For each spot, the others that are within `reach`, with no fence between.
+pub fn neighbors(spots: [Vec], reach: F64, fences: [Segment]) -> List<List<Size>> {
+  var found = List.filled(spots.size, List<Size>())
+  west_to_east = List.filled_by(spots.size, i => i).sorted_by(i => spots[i].x)
+  for rank, i in west_to_east {
+    is_in_the_open = meters.has_room(spots[i], reach + 0.1, fences)
+    for j in west_to_east[rank + 1..] {
+      if spots[j].x - spots[i].x > reach { break }
+      if meters.distance(spots[i], spots[j]) > reach { continue }
+      if is_in_the_open or meters.is_in_sight(spots[i], spots[j], fences) {
+        found[i].push(j)
+        found[j].push(i)
+      }
+    }
+  }
+
+  found
+}

@@ -1,0 +1,199 @@
+// How cattle behave. Each urge is a velocity in meters a second, and an animal follows their sum.
+// They don't know the way to the pen, so they only graze until a rider moves them.
+import random
+import vectors { vec2 }
+import ./crowd
+import ./geometry { Point, Segment, segment }
+import ./meters { Vec }
+import ./ranch as ranches { Ranch }
+import ./recording { frame_seconds, frames_per_second }
+
+const walking_speed = 1.7
+const top_speed = 2.6
+const grazing_speed = 0.12
+
+// These are in meters.
+const company_reach = 7.0
+const personal_space = 2.6
+const fence_shyness = 2.2
+const gate_notice = 14.0
+const gateway_clearing = 8.0
+
+// How often an animal is picked to break away, which it does if it's being pushed just then.
+const breakaways_per_second = 0.05
+const breakaway_frames = 13 * frames_per_second
+
+// An animal breaks away once at most, so that a drive can end.
+type Temper = restless | bolting(Vec, Int) | settled
+
+pub type Animal {
+  pub readonly at: Vec,
+  // How many of the gates it has behind it, which is also the index of its next one.
+  pub readonly leg: Size,
+  // The animals that it keeps company with.
+  pub readonly neighbors: List<Size> = [],
+  velocity: Vec = meters.zero,
+  grazing_heading: Vec,
+  temper: Temper = :restless,
+}
+
+pub type Herd { pub readonly animals: List<Animal>, pub readonly flight_zone: F64, rng: random.Rng }
+
+pub fn Herd.new(ranch: Ranch, cattle: [Point], flight_zone: F64, seed: Int) -> Herd {
+  var rng = random.new(seed)
+  animals = cattle.map(point => Animal {
+    at: meters.of(point),
+    leg: starting_leg(ranch, point),
+    grazing_heading: meters.turned(vec2(1.0, 0.0), rng.float() * 360),
+  })
+
+  var herd = Herd { animals, flight_zone, rng }
+  herd.find_neighbors(ranch)
+  herd
+}
+
+// A stray may start in a later paddock than the herd does.
+fn starting_leg(ranch: Ranch, point: Point) -> Size {
+  if ranch.pen.contains(point) { return ranch.gates.size }
+  ranch.gates.find_where(gate => {
+    ranch.shut_routes.find(meters.of(point), ranches.entrance(gate.gateway)) is not none
+  }) else 0
+}
+
+// Where each animal wants to be in the next frame.
+pub fn Herd.next_steps(edit self, ranch: Ranch, riders: [Vec]) -> List<Point> {
+  @change_moods(ranch, riders)
+  @animals.map(animal => {
+    wish = meters.capped(@urges(animal, ranch, riders), top_speed)
+    stride = animal.velocity.mix(wish, 0.35) * frame_seconds
+    meters.nearest_point(ranch.open_routes.walk(animal.at, stride))
+  })
+}
+
+// Takes in where the animals really got to.
+pub fn Herd.arrive(edit self, ranch: Ranch, cattle: [Point]) {
+  for i, edit animal in @animals {
+    animal.leg = leg_after(ranch, animal.leg, segment(meters.nearest_point(animal.at), cattle[i]))
+    animal.velocity = (meters.of(cattle[i]) - animal.at) / frame_seconds
+    animal.at = meters.of(cattle[i])
+  }
+
+  @find_neighbors(ranch)
+}
+
+fn leg_after(ranch: Ranch, leg: Size, step: Segment) -> Size {
+  if ranch.pen.contains(step.to) { return ranch.gates.size }
+  last = ranch.gates.size - 1
+  for i, gate in ranch.gates[..last] {
+    match gate.gateway.crossing(step) {
+      some(:forward) if i == leg => return i + 1
+      some(:backward) if i < leg => return i
+      else => {}
+    }
+  }
+
+  min(leg, last)
+}
+
+fn Herd.find_neighbors(edit self, ranch: Ranch) {
+  found = crowd.neighbors(@animals.map(animal => animal.at), company_reach, ranch.fences)
+  for i, neighbors in take found { @animals[i].neighbors = neighbors }
+}
+
+fn Herd.change_moods(edit self, ranch: Ranch, riders: [Vec]) {
+  for edit animal in @animals {
+    animal.grazing_heading = meters.turned(animal.grazing_heading, @rng.normal() * 12)
+    if animal.temper is :bolting(heading, frames) {
+      animal.temper = if frames > 0 { :bolting(heading, frames - 1) } else { :settled }
+    }
+  }
+
+  if not @rng.chance(breakaways_per_second * frame_seconds) { return }
+  swerve = if @rng.chance(0.5) { 100.0 } else { -100.0 }
+  edit animal = @animals[@rng.below(@animals.size)]
+  away = flight(animal.at, riders, @flight_zone).normalize() else return
+  if animal.temper is :restless and animal.leg < ranch.gates.size {
+    animal.temper = :bolting(meters.turned(away, swerve), breakaway_frames)
+  }
+}
+
+fn Herd.urges(self, animal: Animal, ranch: Ranch, riders: [Vec]) -> Vec {
+  fleeing = flight(animal.at, riders, @flight_zone)
+  reflexes = fleeing + @elbow_room(animal) + off_the_fence(animal.at, ranch.fences)
+  if animal.leg == ranch.gates.size { return reflexes + to_the_feed(animal.at, ranch) }
+  if animal.temper is :bolting(heading, _) { return reflexes + heading * top_speed }
+
+  moving = fleeing + @company(animal, alarm: min(fleeing.length(), 1.0))
+  reflexes
+    + moving
+    + through_the_gate(animal, ranch, moving)
+    + out_of_the_gateway(animal, ranch)
+    + animal.grazing_heading * grazing_speed
+}
+
+// Away from each rider in the flight zone, and faster the deeper in they are.
+fn flight(at: Vec, riders: [Vec], flight_zone: F64) -> Vec {
+  var urge = meters.zero
+  for rider in riders {
+    depth = 1 - meters.distance(rider, at) / flight_zone
+    if depth > 0 {
+      urge += meters.direction(rider, at) * walking_speed * (0.35 + depth)
+    }
+  }
+
+  urge
+}
+
+// Cattle follow their neighbors, and close up when they're alarmed. They follow at less than their
+// neighbors' speed, so a herd that's left alone comes to a stop.
+fn Herd.company(self, animal: Animal, alarm: F64) -> Vec {
+  if animal.neighbors.is_empty() { return meters.zero }
+  center = meters.mean(animal.neighbors.map(i => @animals[i].at))
+  drift = meters.mean(animal.neighbors.map(i => @animals[i].velocity))
+  drift * 0.6 + meters.capped((center - animal.at) / 4, 1) * (0.08 + 0.5 * alarm)
+}
+
+fn Herd.elbow_room(self, animal: Animal) -> Vec {
+  var urge = meters.zero
+  for i in animal.neighbors {
+    urge += shying(animal.at, @animals[i].at, personal_space) * 2.4
+  }
+
+  urge
+}
+
+fn off_the_fence(at: Vec, fences: [Segment]) -> Vec {
+  var urge = meters.zero
+  for fence in fences {
+    urge += shying(at, meters.nearest_on(fence, at), fence_shyness)
+  }
+
+  meters.capped(urge, 1) * 1.5
+}
+
+// Grows from nothing at `reach` to 1 on contact.
+fn shying(at: Vec, from: Vec, reach: F64) -> Vec {
+  gap = meters.distance(from, at)
+  if gap < reach { meters.direction(from, at) * (1 - gap / reach) } else { meters.zero }
+}
+
+// An animal that's already on the move makes for an opening that it sees ahead.
+fn through_the_gate(animal: Animal, ranch: Ranch, moving: Vec) -> Vec {
+  gateway = ranch.gates[animal.leg].gateway
+  if meters.distance(animal.at, meters.middle(gateway)) > gate_notice { return meters.zero }
+  aim = ranch.aim_at_gate(animal.at, gateway)
+  heading = meters.direction(animal.at, aim)
+  if not ranch.open_routes.is_in_sight(animal.at, aim) { return meters.zero }
+  willingness = (1 + heading.dot(moving.normalize_or_zero())) / 2
+  heading * min(moving.length(), 1.5) * 0.6 * willingness
+}
+
+// One that has just come through a gate walks on, to make way for those behind.
+fn out_of_the_gateway(animal: Animal, ranch: Ranch) -> Vec {
+  if animal.leg == 0 { return meters.zero }
+  gateway = ranch.gates[animal.leg - 1].gateway
+  gap = meters.distance(animal.at, meters.nearest_on(gateway, animal.at))
+  ranches.forward(gateway) * max(1 - gap / gateway_clearing, 0.0)
+}
+
+fn to_the_feed(at: Vec, ranch: Ranch) -> Vec { meters.capped((ranch.feed() - at) / 9, 1.1) }

@@ -1,0 +1,50 @@
+import ./fixtures { ranch_of, two_paddocks }
+
+fn herd_at(ranch: Ranch, spots: [Vec], flight_zone: F64, seed: Int) -> Herd {
+  Herd(ranch, spots.map(meters.nearest_point), flight_zone, seed)
+}
+
+// Lets time pass, while the riders stand still.
+fn Herd.wait(edit self, ranch: Ranch, riders: [Vec], seconds: Int) {
+  for _ in 0..seconds * frames_per_second {
+    steps = @next_steps(ranch, riders)
+    @arrive(ranch, steps)
+  }
+}
+
+test "an animal walks away from a rider inside its flight zone" {
+  ranch = ranch_of(two_paddocks)
+  start = vec2(18.0, 25.0)
+  zone = each(2.0, 8.0, 15.0)
+  away = meters.turned(vec2(1.0, 0.0), F64(each(0..8)) * 45)
+  var herd = herd_at(ranch, [start], zone, each(1..4))
+  herd.wait(ranch, [start - away * zone * 0.7], 1)
+  expect (herd.animals[0].at - start).dot(away) > 0.3
+}
+
+test "a rider outside the flight zone makes no difference" {
+  ranch = ranch_of(two_paddocks)
+  zone = each(2.0, 8.0, 15.0)
+  var watched = herd_at(ranch, [vec2(20.0, 25.0)], zone, each(1..4)), alone = copy watched
+  watched.wait(ranch, [vec2(19.5 - zone, 25.0)], 3)
+  alone.wait(ranch, [], 3)
+  expect watched.animals[0].at == alone.animals[0].at
+}
+
+test "a herd with no riders stays in its paddock" {
+  ranch = ranch_of(two_paddocks)
+  spots = crowd.spread(vec2(18.0, 25.0), 10, 3, ranch.fences) else panic("no room")
+  var herd = herd_at(ranch, spots, 10, each(1..4))
+  herd.wait(ranch, [], 120)
+  expect herd.animals.all(animal => animal.leg == 0 and animal.at.x < 30)
+}
+
+test "an animal that slips back through a gate has to go through it again" {
+  ranch = ranch_of(two_paddocks)
+  var herd = herd_at(ranch, [vec2(45.0, 25.0)], 10, 1)
+  expect herd.animals[0].leg == 1
+  for (x, leg) in [(3900, 0), (4100, 1), (7600, 2), (7400, 1)] {
+    herd.arrive(ranch, [Point { x, y: 2500 }])
+    expect herd.animals[0].leg == leg
+  }
+}
