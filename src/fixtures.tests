@@ -1,4 +1,7 @@
 // Plans that several modules' tests use.
+import vectors { vec2 }
+import ./herd { Herd }
+import ./meters
 import ./plan
 import ./ranch { Ranch }
 
@@ -14,3 +17,7 @@ pub const two_paddocks = """
   """
 
 pub fn ranch_of(text: Str) -> Ranch { Ranch(plan.parse(text)) }
+
+pub fn herd_at(ranch: Ranch, places: [(F64, F64)]) -> Herd {
+  Herd(ranch, places.map(((x, y)) => meters.nearest_point(vec2(x, y))), flight_zone: 10, seed: 1)
+}

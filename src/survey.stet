@@ -1,0 +1,110 @@
+// What the riders see when they look over the herd: a main bunch, and the strays.
+import graph
+import ./herd { Animal }
+import ./meters { Vec }
+import ./ranch as ranches { Ranch }
+
+// An animal isn't worth a rider of its own until it's this many meters from the bunch.
+const straying_distance = 12.0
+
+// Animals to move together, and the spot to move them toward.
+pub data Push { spots: List<Vec>, center: Vec, goal: Vec }
+
+pub fn Push.heading(self) -> Vec { meters.direction(@center, @goal) }
+
+// Each animal is one of these. A straggler is pushed along with the bunch, unless a rider is
+// already bringing it in. One that's ahead has passed the bunch's next gate, and is left to wait.
+pub type Standing = bunched | straggling | stray | ahead
+
+pub data Survey {
+  bunch: Push,
+  // The index of the bunch's next gate.
+  leg: Size,
+  standings: List<Standing>,
+  // Animals that keep company with each other have the same number here.
+  groups: List<Size>,
+}
+
+pub fn Survey.new(ranch: Ranch, animals: [Animal]) -> Survey {
+  require animals.any(animal => animal.leg < ranch.gates.size)
+
+  groups = find_groups(animals)
+  var unpenned = List.filled(animals.size, 0)
+  for i, animal in animals {
+    if animal.leg < ranch.gates.size { unpenned[groups[i]] += 1 }
+  }
+
+  main_group = unpenned.find_max_by(count => count) else panic("the herd isn't empty")
+
+  // While the main group files through a gate, the bunch is the part that's still behind it.
+  var leg = ranch.gates.size, core = List<Vec>()
+  for i, animal in animals {
+    if groups[i] == main_group { leg = min(leg, animal.leg) }
+  }
+
+  for i, animal in animals {
+    if groups[i] == main_group and animal.leg == leg { core.push(animal.at) }
+  }
+
+  var standings = List<Standing>(), spots = List<Vec>()
+  for i, animal in animals {
+    standing: Standing = if animal.leg > leg {
+      :ahead
+    } else if groups[i] == main_group {
+      :bunched
+    } else if animal.leg == leg and is_close(ranch, animal.at, core) {
+      :straggling
+    } else {
+      :stray
+    }
+
+    standings.push(standing)
+    if standing is :bunched | :straggling { spots.push(animal.at) }
+  }
+
+  // The mean of their places may be across a fence from all of them, so steer by a real animal.
+  mean = meters.mean(spots)
+  middlemost = spots.min_by(spot => meters.distance(spot, mean)) else panic("the bunch isn't empty")
+  center = if ranch.open_routes.is_in_sight(middlemost, mean) { mean } else { middlemost }
+  Survey {
+    bunch: Push { spots, center, goal: way_to_gate(ranch, center, leg) },
+    leg,
+    standings,
+    groups,
+  }
+}
+
+// A stray is taken to the bunch, or straight to its next gate if that's nearer or comes first.
+pub fn Survey.push_for(self, ranch: Ranch, stray: Animal) -> Push {
+  var goal = way_to_gate(ranch, stray.at, stray.leg)
+  if stray.leg == @leg and ranch.shut_routes.find(stray.at, @bunch.center) is some(route) {
+    gate = meters.middle(ranch.gates[@leg].gateway)
+    if route.length < meters.distance(stray.at, gate) { goal = route.next }
+  }
+
+  Push { spots: [stray.at], center: stray.at, goal }
+}
+
+fn find_groups(animals: [Animal]) -> List<Size> {
+  var groups = graph.UnionFind.new()
+  for i, animal in animals {
+    for neighbor in animal.neighbors { _ = groups.union(i, neighbor) }
+  }
+
+  groups.labels(animals.size)
+}
+
+fn is_close(ranch: Ranch, at: Vec, bunch: [Vec]) -> Bool {
+  bunch.any(
+    spot => meters.distance(at, spot) < straying_distance
+      and ranch.open_routes.is_in_sight(at, spot)
+  )
+}
+
+// The way leads through another gate only for cattle that have no other.
+fn way_to_gate(ranch: Ranch, from: Vec, leg: Size) -> Vec {
+  aim = ranch.aim_at_gate(from, ranch.gates[leg].gateway)
+  if aim == ranches.exit(ranch.gates[leg].gateway) { return aim }
+  route = ranch.shut_routes.find(from, aim) else ranch.open_routes.find(from, aim)
+  route?.next else aim
+}
