@@ -1,0 +1,103 @@
+// How the riders choose their jobs. Each keeps the one they have for as long as it makes sense, so
+// that the labels in a clip hold still long enough to read.
+import ./herd { Animal }
+import ./meters { Vec }
+import ./ranch { Ranch }
+import ./roster { Job, Roster, Side }
+import ./survey { Push, Survey }
+
+// A lone rider doesn't leave a bunch that's this many meters from its gate.
+const committed_distance = 15.0
+
+// A flank rider has changed sides once they're this many meters over.
+const side_margin = 3.0
+
+pub fn choose(edit roster: Roster, ranch: Ranch, animals: [Animal], survey: Survey, riders: [Vec]) {
+  for rider in 0..riders.size {
+    if roster.jobs[rider] is :fetch(stray) and survey.standings[stray] is :bunched | :ahead {
+      roster.assign(rider, :drive)
+    }
+  }
+
+  send_after_strays(edit roster, ranch, animals, survey, riders)
+  keep_a_driver(edit roster, survey.bunch, riders)
+  guard_flanks(edit roster, survey.bunch, riders)
+}
+
+// Up to half of the crew may be away, or a lone rider who can leave the bunch for a while.
+fn riders_to_spare(ranch: Ranch, survey: Survey, crew_size: Int) -> Int {
+  gate = meters.middle(ranch.gates[survey.leg].gateway)
+  is_committed = meters.distance(survey.bunch.center, gate) < committed_distance
+  if crew_size == 1 and is_committed { 0 } else { crew_size.ceil_div(2) }
+}
+
+// The farthest strays come first, and each gets the nearest rider. Strays that keep each other
+// company get one rider between them.
+fn send_after_strays(
+  edit roster: Roster,
+  ranch: Ranch,
+  animals: [Animal],
+  survey: Survey,
+  riders: [Vec],
+) {
+  strays = indexes_where(survey.standings, standing => standing is :stray)
+  for stray in strays.sorted_by(i => -meters.distance(animals[i].at, survey.bunch.center)) {
+    free = indexes_where(roster.jobs, job => job is not :fetch(_))
+    if riders.size - free.size >= riders_to_spare(ranch, survey, riders.size) { return }
+    if roster.jobs.any(
+      job => job is :fetch(other) and survey.groups[other] == survey.groups[stray]
+    ) {
+      continue
+    }
+
+    nearest = free.min_by(rider => meters.distance(riders[rider], animals[stray].at))
+      else panic("a rider can be spared")
+    roster.assign(nearest, :fetch(stray))
+  }
+}
+
+// If the driver has left, the rearmost flank rider takes over.
+fn keep_a_driver(edit roster: Roster, bunch: Push, riders: [Vec]) {
+  if roster.jobs.has(:drive) { return }
+  flankers = indexes_where(roster.jobs, job => job is :flank(_))
+  if flankers.min_by(rider => riders[rider].dot(bunch.heading())) is some(rearmost) {
+    roster.assign(rearmost, :drive)
+  }
+}
+
+// Spare drivers go to the flanks, one to each. When the bunch turns so far that a flank rider is on
+// its other side, they're free to take that side and save the ride around.
+fn guard_flanks(edit roster: Roster, bunch: Push, riders: [Vec]) {
+  for rider, at in riders {
+    if roster.jobs[rider] is :flank(side) and reach_to(side, bunch, at) < -side_margin {
+      roster.assign(rider, :drive)
+    }
+  }
+
+  loop {
+    drivers = indexes_where(roster.jobs, job => job is :drive)
+    if drivers.size < 2 { return }
+    open_sides = Side.all.filter(side => not roster.jobs.has(:flank(side)))
+    offers = open_sides.flat_map(side => drivers.map(rider => (rider, side)))
+    (rider, side) = offers.max_by(offer => reach_to(offer.1, bunch, riders[offer.0])) else return
+    roster.assign(rider, :flank(side))
+  }
+}
+
+// How far a spot is out to one side of the bunch.
+fn reach_to(side: Side, bunch: Push, at: Vec) -> F64 {
+  rightward = (at - bunch.center).dot(bunch.heading().perpendicular())
+  match side {
+    :left => -rightward
+    :right => rightward
+  }
+}
+
+fn indexes_where<T>(items: [T], is_wanted: fn(T) -> Bool) -> List<Size> {
+  var found = List<Size>()
+  for i, item in items {
+    if is_wanted(item) { found.push(i) }
+  }
+
+  found
+}

@@ -1,0 +1,52 @@
+import vectors { vec2 }
+import ./fixtures { herd_at, ranch_of, two_paddocks }
+
+// This bunch heads east, so its left is the top of the picture.
+const bunch: List<(F64, F64)> = [(20, 23), (20, 25), (20, 27)]
+const crew: List<(F64, F64)> = [(10, 15), (8, 25), (10, 35)]
+
+// The jobs after the riders have seen each of these herds in turn.
+fn jobs_after(herds: [List<(F64, F64)>], riders: [(F64, F64)]) -> List<Job> {
+  ranch = ranch_of(two_paddocks)
+  var roster = Roster(riders.size)
+  for places in herds {
+    animals = herd_at(ranch, places).animals
+    choose(edit roster, ranch, animals, Survey(ranch, animals), riders.map(((x, y)) => vec2(x, y)))
+  }
+
+  roster.jobs
+}
+
+test "with no strays, one rider drives and the next two guard the flanks" {
+  expect jobs_after([bunch], crew[..1]) == [:drive]
+  expect jobs_after([bunch], crew[1..]) == [:drive, :flank(:right)]
+  expect jobs_after([bunch], crew) == [:flank(:left), :drive, :flank(:right)]
+  expect jobs_after([bunch], crew + [(8, 27)]) == [:flank(:left), :drive, :flank(:right), :drive]
+}
+
+test "the nearest rider fetches a stray, and comes back once it has joined the bunch" {
+  strayed = bunch + [(5, 47)]
+  fetching: List<Job> = [:flank(:left), :drive, :fetch(3)]
+  expect jobs_after([strayed, strayed], crew) == fetching
+  expect jobs_after([strayed, bunch + [(20, 36)]], crew) == fetching
+  expect jobs_after([strayed, bunch + [(20, 30)]], crew) == [:flank(:left), :drive, :flank(:right)]
+}
+
+test "of two riders who are equally near a stray, only one goes" {
+  jobs = jobs_after([bunch + [(5, 47)]], [(10, 35), (10, 35), (10, 35)])
+  expect jobs.count(job => job is :fetch(_)) == 1
+}
+
+test "strays that stand together get one rider" {
+  expect jobs_after([bunch + [(5, 47), (7, 47)]], crew) == [:flank(:left), :drive, :fetch(3)]
+}
+
+test "somebody stays with the bunch, however many strays there are" {
+  expect jobs_after([bunch, bunch + [(3, 47), (3, 3), (30, 45)]], crew)
+    == [:fetch(4), :drive, :fetch(3)]
+}
+
+test "a lone rider goes after a stray, unless the bunch is at its gate" {
+  expect jobs_after([bunch + [(5, 47)]], crew[..1]) == [:fetch(3)]
+  expect jobs_after([[(35, 24), (35, 26), (5, 47)]], crew[..1]) == [:drive]
+}
