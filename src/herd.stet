@@ -23,6 +23,12 @@ const gateway_clearing = 8.0
 const breakaways_per_second = 0.05
 const breakaway_frames = 13 * frames_per_second
 
+// An animal that's pinned against the fences for this long dashes out, past the riders.
+const patience_frames = 3 * frames_per_second
+const dash_frames = 5 * frames_per_second
+
+type Dash { heading: Vec, frames_left: Int }
+
 // An animal breaks away once at most, so that a drive can end.
 type Temper = restless | bolting(Vec, Int) | settled
 
@@ -35,6 +41,8 @@ pub type Animal {
   velocity: Vec = meters.zero,
   grazing_heading: Vec,
   temper: Temper = :restless,
+  frames_pinned: Int = 0,
+  dash: Dash? = none,
 }
 
 pub type Herd { pub readonly animals: List<Animal>, pub readonly flight_zone: F64, rng: random.Rng }
@@ -63,6 +71,10 @@ fn starting_leg(ranch: Ranch, point: Point) -> Size {
 // Where each animal wants to be in the next frame.
 pub fn Herd.next_steps(edit self, ranch: Ranch, riders: [Vec]) -> List<Point> {
   @change_moods(ranch, riders)
+  for edit animal in @animals {
+    animal.escape_corners(ranch, flight(animal.at, ranch, riders, @flight_zone))
+  }
+
   @animals.map(animal => {
     wish = meters.capped(@urges(animal, ranch, riders), top_speed)
     stride = animal.velocity.mix(wish, 0.35) * frame_seconds
@@ -111,34 +123,63 @@ fn Herd.change_moods(edit self, ranch: Ranch, riders: [Vec]) {
   if not @rng.chance(breakaways_per_second * frame_seconds) { return }
   swerve = if @rng.chance(0.5) { 100.0 } else { -100.0 }
   edit animal = @animals[@rng.below(@animals.size)]
-  away = flight(animal.at, riders, @flight_zone).normalize() else return
+  away = flight(animal.at, ranch, riders, @flight_zone).normalize() else return
   if animal.temper is :restless and animal.leg < ranch.gates.size {
     animal.temper = :bolting(meters.turned(away, swerve), breakaway_frames)
   }
 }
 
+// Nobody can get behind an animal that's deep in a corner, so without this it would stay there.
+fn Animal.escape_corners(edit self, ranch: Ranch, fleeing: Vec) {
+  if @dash is some(dash) {
+    @dash = if dash.frames_left > 0 {
+      Dash { ..dash, frames_left: dash.frames_left - 1 }
+    } else {
+      none
+    }
+
+    return
+  }
+
+  outward = off_the_fence(@at, ranch.fences)
+  is_pinned = @leg < ranch.gates.size and fleeing.dot(outward) < -0.3 and @velocity.length() < 0.35
+  @frames_pinned = if is_pinned { @frames_pinned + 1 } else { max(@frames_pinned - 1, 0) }
+  if @frames_pinned < patience_frames { return }
+
+  @frames_pinned = 0
+  for degrees in [0.0, 15, -15, 30, -30, 50, -50, 70, -70, 90, -90] {
+    heading = meters.turned(outward.normalize_or_zero(), degrees)
+    if ranch.open_routes.is_in_sight(@at, @at + heading * company_reach) {
+      @dash = Dash { heading, frames_left: dash_frames }
+      return
+    }
+  }
+}
+
 fn Herd.urges(self, animal: Animal, ranch: Ranch, riders: [Vec]) -> Vec {
-  fleeing = flight(animal.at, riders, @flight_zone)
-  reflexes = fleeing + @elbow_room(animal) + off_the_fence(animal.at, ranch.fences)
-  if animal.leg == ranch.gates.size { return reflexes + to_the_feed(animal.at, ranch) }
-  if animal.temper is :bolting(heading, _) { return reflexes + heading * top_speed }
+  fleeing = flight(animal.at, ranch, riders, @flight_zone)
+  spacing = @elbow_room(animal) + off_the_fence(animal.at, ranch.fences)
+  if animal.dash is some(dash) { return spacing + dash.heading * top_speed }
+  if animal.leg == ranch.gates.size { return spacing + fleeing + to_the_feed(animal.at, ranch) }
+  if animal.temper is :bolting(heading, _) { return spacing + fleeing + heading * top_speed }
 
   moving = fleeing + @company(animal, alarm: min(fleeing.length(), 1.0))
-  reflexes
+  spacing
     + moving
     + through_the_gate(animal, ranch, moving)
     + out_of_the_gateway(animal, ranch)
     + animal.grazing_heading * grazing_speed
 }
 
-// Away from each rider in the flight zone, and faster the deeper in they are.
-fn flight(at: Vec, riders: [Vec], flight_zone: F64) -> Vec {
+// Away from each rider in the flight zone, and faster the deeper in they are. A rider who's across
+// a fence is less alarming.
+fn flight(at: Vec, ranch: Ranch, riders: [Vec], flight_zone: F64) -> Vec {
   var urge = meters.zero
   for rider in riders {
     depth = 1 - meters.distance(rider, at) / flight_zone
-    if depth > 0 {
-      urge += meters.direction(rider, at) * walking_speed * (0.35 + depth)
-    }
+    if depth <= 0 { continue }
+    exposure = if ranch.open_routes.is_in_sight(rider, at) { 1.0 } else { 0.3 }
+    urge += meters.direction(rider, at) * walking_speed * (0.35 + depth) * exposure
   }
 
   urge
@@ -149,14 +190,17 @@ fn flight(at: Vec, riders: [Vec], flight_zone: F64) -> Vec {
 fn Herd.company(self, animal: Animal, alarm: F64) -> Vec {
   if animal.neighbors.is_empty() { return meters.zero }
   center = meters.mean(animal.neighbors.map(i => @animals[i].at))
-  drift = meters.mean(animal.neighbors.map(i => @animals[i].velocity))
-  drift * 0.6 + meters.capped((center - animal.at) / 4, 1) * (0.08 + 0.5 * alarm)
+  drift =
+    meters.mean(animal.neighbors.map(i => @animals[i].velocity * @animals[i].velocity.length()))
+  pace = max(drift.length().sqrt() * 0.97 - 0.1, 0.0) * (1 - 0.6 * alarm)
+  drift.normalize_or_zero() * pace
+    + meters.capped((center - animal.at) / 4, 1) * (0.08 + 0.5 * alarm)
 }
 
 fn Herd.elbow_room(self, animal: Animal) -> Vec {
   var urge = meters.zero
   for i in animal.neighbors {
-    urge += shying(animal.at, @animals[i].at, personal_space) * 2.4
+    urge += meters.shying(animal.at, @animals[i].at, personal_space) * 2.4
   }
 
   urge
@@ -165,27 +209,25 @@ fn Herd.elbow_room(self, animal: Animal) -> Vec {
 fn off_the_fence(at: Vec, fences: [Segment]) -> Vec {
   var urge = meters.zero
   for fence in fences {
-    urge += shying(at, meters.nearest_on(fence, at), fence_shyness)
+    urge += meters.shying(at, meters.nearest_on(fence, at), fence_shyness)
   }
 
   meters.capped(urge, 1) * 1.5
 }
 
-// Grows from nothing at `reach` to 1 on contact.
-fn shying(at: Vec, from: Vec, reach: F64) -> Vec {
-  gap = meters.distance(from, at)
-  if gap < reach { meters.direction(from, at) * (1 - gap / reach) } else { meters.zero }
-}
-
 // An animal that's already on the move makes for an opening that it sees ahead.
 fn through_the_gate(animal: Animal, ranch: Ranch, moving: Vec) -> Vec {
   gateway = ranch.gates[animal.leg].gateway
-  if meters.distance(animal.at, meters.middle(gateway)) > gate_notice { return meters.zero }
+  distance = meters.distance(animal.at, meters.middle(gateway))
+  if distance > gate_notice { return meters.zero }
   aim = ranch.aim_at_gate(animal.at, gateway)
   heading = meters.direction(animal.at, aim)
   if not ranch.open_routes.is_in_sight(animal.at, aim) { return meters.zero }
   willingness = (1 + heading.dot(moving.normalize_or_zero())) / 2
-  heading * min(moving.length(), 1.5) * 0.6 * willingness
+
+  // Right at the gate, the pull has to overcome the animal's shyness of both posts.
+  pull = if distance < 3 { 2.0 } else { 0.6 }
+  heading * min(moving.length(), 1.5) * pull * willingness
 }
 
 // One that has just come through a gate walks on, to make way for those behind.

@@ -61,3 +61,9 @@ pub fn mean(all: [Vec]) -> Vec {
 pub fn capped(vector: Vec, limit: F64) -> Vec {
   if vector.length() > limit { vector.normalize_or_zero() * limit } else { vector }
 }
+
+// Points away from `from`. Its length grows from nothing at `reach` to 1 on contact.
+pub fn shying(at: Vec, from: Vec, reach: F64) -> Vec {
+  gap = distance(from, at)
+  if gap < reach { direction(from, at) * (1 - gap / reach) } else { zero }
+}

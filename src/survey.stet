@@ -10,6 +10,29 @@ const straying_distance = 12.0
 // Animals to move together, and the spot to move them toward.
 pub data Push { spots: List<Vec>, center: Vec, goal: Vec }
 
+// The shortest way grazes the ends of fences, which would split the cattle, so this swings wide of
+// them. The two posts of a gate cancel out when the cattle are headed between them.
+fn Push.new(take spots: List<Vec>, center: Vec, waypoint: Vec, ranch: Ranch) -> Push {
+  heading = meters.direction(center, waypoint)
+  distance = meters.distance(center, waypoint)
+  half_width = 1.5 + 1.2 * F64(spots.size).sqrt()
+  var left = 0.0, right = 0.0
+  for post in ranch.fences.flat_map(fence => [meters.of(fence.from), meters.of(fence.to)]) {
+    ahead = heading.dot(post - center)
+    aside = heading.cross(post - center)
+    if not (0 < ahead < distance + 2) or aside.abs() >= half_width { continue }
+    if not ranch.open_routes.is_in_sight(center, post - heading * 0.2) { continue }
+    swing = (half_width - aside.abs()).atan2(max(ahead, half_width)).to_degrees()
+    if aside > 0 { left = max(left, swing) } else { right = max(right, swing) }
+  }
+
+  Push {
+    spots,
+    center,
+    goal: center + meters.turned(heading, right - left) * max(distance, half_width),
+  }
+}
+
 pub fn Push.heading(self) -> Vec { meters.direction(@center, @goal) }
 
 // Each animal is one of these. A straggler is pushed along with the bunch, unless a rider is
@@ -67,7 +90,7 @@ pub fn Survey.new(ranch: Ranch, animals: [Animal]) -> Survey {
   middlemost = spots.min_by(spot => meters.distance(spot, mean)) else panic("the bunch isn't empty")
   center = if ranch.open_routes.is_in_sight(middlemost, mean) { mean } else { middlemost }
   Survey {
-    bunch: Push { spots, center, goal: way_to_gate(ranch, center, leg) },
+    bunch: Push(spots, center, way_to_gate(ranch, center, leg), ranch),
     leg,
     standings,
     groups,
@@ -82,7 +105,7 @@ pub fn Survey.push_for(self, ranch: Ranch, stray: Animal) -> Push {
     if route.length < meters.distance(stray.at, gate) { goal = route.next }
   }
 
-  Push { spots: [stray.at], center: stray.at, goal }
+  Push([stray.at], stray.at, goal, ranch)
 }
 
 fn find_groups(animals: [Animal]) -> List<Size> {

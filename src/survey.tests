@@ -15,7 +15,10 @@ test "an animal just across a fence from the bunch is a stray, and is taken to t
   herd = herd_at(ranch, [(38, 5), (42, 5), (44, 5)])
   survey = Survey(ranch, herd.animals)
   expect survey.standings == [:stray, :bunched, :bunched]
-  expect survey.push_for(ranch, herd.animals[0]).goal == vec2(39.0, 25.0)
+
+  // The gate's entrance is at 39,25, and the push swings wide of the post at 40,21.
+  goal = meters.nearest_point(survey.push_for(ranch, herd.animals[0]).goal)
+  expect (goal.x, goal.y) == (3714, 2501)
 }
 
 test "the last animal outside the pen is the bunch" {

@@ -1,0 +1,85 @@
+// Runs a drive from its start until the herd is penned or time is up.
+import random
+import vectors { vec2 }
+import ./crowd
+import ./geometry { Point }
+import ./herd { Herd }
+import ./jobs
+import ./meters
+import ./plan { Plan, mistake }
+import ./ranch { Ranch }
+import ./recording { Recording, frame_seconds }
+import ./riding { Rider }
+import ./survey { Survey }
+
+// Meters between neighbors at the start.
+const cattle_spacing = 3.0
+const rider_spacing = 4.0
+
+// The herd's size includes the plan's strays.
+pub data Settings {
+  herd_size: Int,
+  rider_count: Int,
+  flight_zone: F64,
+  time_limit: Duration,
+  seed: Int,
+} where herd_size >= 1, rider_count >= 1, flight_zone > 0
+
+pub fn run(drawing: Plan, ranch: Ranch, settings: Settings) -> Recording {
+  claim if succeeds {
+    result.fences == ranch.fences
+      and result.pen == ranch.pen
+      and result.gateways == ranch.gates.map(gate => gate.gateway)
+  }
+
+  cattle = place_cattle(drawing, ranch, settings)
+  starts = crowd.spread(
+    meters.of(drawing.riders),
+    settings.rider_count,
+    rider_spacing,
+    ranch.fences,
+  ) else fail mistake("there's no room for {settings.rider_count} riders")
+  gateways = ranch.gates.map(gate => gate.gateway)
+  var drive = Recording(ranch.fences, gateways, ranch.pen, cattle, starts.map(meters.nearest_point))
+  var herd = Herd(ranch, cattle, settings.flight_zone, settings.seed)
+  var riders =
+    drive.now().riders.map(point => Rider { at: meters.of(point), velocity: meters.zero })
+
+  while not drive.is_finished()
+      and F64(drive.frames.size) * frame_seconds <= settings.time_limit.float_seconds() {
+    spots = riders.map(rider => rider.at)
+    survey = Survey(ranch, herd.animals)
+    var roster = drive.now().roster
+    jobs.choose(edit roster, ranch, herd.animals, survey, spots)
+
+    riders_to = riding.next_steps(ranch, herd, survey, roster.jobs, riders)
+    drive.advance(herd.next_steps(ranch, spots), riders_to, roster)
+    herd.arrive(ranch, drive.now().cattle)
+    for i, point in drive.now().riders {
+      riders[i] = Rider {
+        at: meters.of(point),
+        velocity: (meters.of(point) - spots[i]) / frame_seconds,
+      }
+    }
+  }
+
+  drive
+}
+
+fn place_cattle(drawing: Plan, ranch: Ranch, settings: Settings) -> List<Point> {
+  bunched = settings.herd_size - drawing.strays.size
+  if bunched < 0 {
+    fail mistake(
+      "the plan has {drawing.strays.size} strays, but the whole herd is only {settings.herd_size}"
+    )
+  }
+
+  spots = crowd.spread(meters.of(drawing.herd), bunched, cattle_spacing, ranch.shut_routes.barriers)
+    else fail mistake("there's no room for {bunched} animals where the herd starts")
+
+  // A step each, so that they don't stand in rows.
+  var rng = random.stream(settings.seed, 1)
+  spots.map(spot => {
+    meters.nearest_point(ranch.shut_routes.walk(spot, vec2(rng.float(), rng.float()) - 0.5))
+  }) + drawing.strays
+}
