@@ -67,3 +67,6 @@ pub fn shying(at: Vec, from: Vec, reach: F64) -> Vec {
   gap = distance(from, at)
   if gap < reach { direction(from, at) * (1 - gap / reach) } else { zero }
 }
+
+// Degrees to the right of east.
+pub fn angle(heading: Vec) -> F64 { heading.y.atan2(heading.x).to_degrees() }
