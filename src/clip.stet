@@ -1,27 +1,38 @@
 // Lays out the whole SVG.
 import markup
 import ./drive { Settings }
+import ./figures
 import ./ranch { Ranch }
+import ./recording { Recording }
 import ./scenery { View, margin, page_width }
+import ./timeline { Speed, Timeline }
 
-pub fn draw(title: Str, settings: Settings, ranch: Ranch) -> Text {
+pub fn draw(
+  title: Str,
+  settings: Settings,
+  ranch: Ranch,
+  recording: Recording,
+  speed: Speed,
+) -> Text {
   view = View(ranch.field)
+  timeline = Timeline(recording.frames.size, speed)
   height = view.bottom + margin
-  map = view.map([scenery.ground(ranch, view), scenery.fences(ranch, view)])
+  var layers: List<Html> = [scenery.ground(ranch, view), scenery.fences(ranch, view)]
+  layers += figures.layers(recording, settings.flight_zone, view, timeline)
   page: Html = """
     <svg xmlns='http://www.w3.org/2000/svg' viewBox='0 0 {page_width} {height}'
     font-family='Helvetica, Arial, sans-serif' fill='#33291f'>
     <title>{title}</title>
     <rect width='{page_width}' height='{height}' fill='#f8f3e7'/>
     <text x='{margin}' y='40' font-size='24' font-weight='bold'>{title}</text>
-    <text x='{margin}' y='64' font-size='15' fill='#6d6253'>{summary(settings)}</text>
-    {map}</svg>
+    <text x='{margin}' y='64' font-size='15' fill='#6d6253'>{summary(settings, speed)}</text>
+    {view.map(layers)}</svg>
 
     """
   page.xml()
 }
 
-fn summary(settings: Settings) -> Text {
+fn summary(settings: Settings, speed: Speed) -> Text {
   riders = settings.rider_count.with_noun("rider", "riders")
-  "{settings.herd_size} head · {riders} · flight zone {settings.flight_zone} m"
+  "{settings.herd_size} head · {riders} · flight zone {settings.flight_zone} m · shown at {speed}× speed"
 }

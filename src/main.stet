@@ -5,6 +5,7 @@ import ./clip
 import ./drive { Settings }
 import ./plan { PlanError }
 import ./ranch { Ranch }
+import ./timeline { Speed }
 
 type Count = Int where it >= 1, "must be at least 1"
 type FlightZone = F64 where 0 < it <= 1_000_000, "must be more than 0 meters, and at most 1000000"
@@ -19,6 +20,7 @@ data Options {
   riders: Count = 3,             // how many riders
   seed: Int = 1,                 // another seed gives another drive
   time_limit: TimeLimit = 30m,   // how long the riders keep trying
+  speed: Speed = 5,              // how many times faster than life the clip plays
 }
 
 Options is cli.Cli {
@@ -62,7 +64,7 @@ fn make_clip(options: Options) -> u8 {
 
   recording = drive.run(drawing, ranch, settings)
 
-  svg = clip.draw(drawing.title, settings, ranch)
+  svg = clip.draw(drawing.title, settings, ranch, recording, options.speed)
   io.save_or_print(options.out?.path(), add => add(svg)) catch e {
     return report(lost_output_code, "the clip wasn't written: {e}")
   }

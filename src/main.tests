@@ -51,6 +51,7 @@ test "a setting that's out of range is refused" with scenarios {
     ("--flight-zone", "nan"),
     ("--flight-zone", "1e300"),
     ("--time-limit", "-1s"),
+    ("--speed", "0"),
   )
   with_tool(() => {
     run = run_command("plan {option}={value}")

@@ -34,6 +34,7 @@ pub fn View.map(self, layers: [Html]) -> Html {
 
 pub fn ground(ranch: Ranch, view: View) -> Html {
   """
+    <clipPath id='field'>{area(ranch.field, "#000")}</clipPath>
     {area(ranch.field, "#cfdda4")}
     <path d='{tufts(ranch.field, view)}' fill='none' stroke='#b1c482' stroke-width='{view.px(1.2)}'/>
     {area(ranch.pen, "#e3cda1")}

@@ -1,0 +1,122 @@
+// Draws what moves: the cattle, and the riders with their flight zones and their jobs.
+import markup
+import ./geometry { Point }
+import ./meters { Vec }
+import ./recording { Recording }
+import ./roster { Job }
+import ./scenery { View }
+import ./timeline { Timeline }
+
+const rider_colors: List<Text> = ["#1f62b4", "#c2362b", "#7a3fa8", "#0c7a70", "#b35c00", "#b02a78"]
+
+// The colors of a body and its face.
+const coats: List<(Text, Text)> = [
+  ("#8a4524", "#f7f0e2"),
+  ("#2f2a28", "#2f2a28"),
+  ("#a5602f", "#a5602f"),
+  ("#3a302b", "#f7f0e2"),
+  ("#7a3a20", "#f7f0e2"),
+]
+
+// The bottom layer comes first.
+pub fn layers(drive: Recording, flight_zone: F64, view: View, timeline: Timeline) -> List<Html> {
+  // Figures are life-size, unless that would be too small to make out.
+  size = max(1.0, 0.055 / view.scale).to_fixed(2)
+  var zones = List<Html>(), bodies = List<Html>(), labels = List<Html>()
+  for animal in 0..drive.now().cattle.size {
+    track = drive.frames.map(frame => frame.cattle[animal])
+    body = timeline.turning(facings(track, F64(animal * 137 % 360)), cow(animal, size))
+    bodies.push(
+      timeline.moving("animal", track, "{stray_ring(drive, animal, view, timeline)}{body}")
+    )
+  }
+
+  for rider in 0..drive.now().riders.size {
+    track = drive.frames.map(frame => frame.riders[rider])
+    to_herd = meters.angle(meters.of(drive.frames[0].cattle[0]) - meters.of(track[0]))
+    label = timeline.switching(
+      "job",
+      drive.frames.map(frame => frame.roster.jobs[rider]),
+      job => job_label(rider, job),
+    )
+    zones.push(timeline.moving("zone", track, zone(rider, flight_zone, view)))
+    bodies.push(
+      timeline.moving("rider", track, timeline.turning(facings(track, to_herd), horse(rider, size)))
+    )
+    labels.push(timeline.moving("label", track, "<g transform='scale({view.px(1)})'>{label}</g>"))
+  }
+
+  ["<g clip-path='url(#field)'>{zones}</g>", "{bodies}", "{labels}"]
+}
+
+// A body swings toward the way that it walks, and hardly at all when it shuffles. The angles run on
+// past 360, so that the animation never spins the long way around.
+fn facings(track: [Point], first: F64) -> List<F64> {
+  var angles: List<F64> = [first]
+  for t in 1..track.size {
+    step = meters.of(track[t]) - meters.of(track[t - 1])
+    turn = (meters.angle(step) - angles[t - 1] + 180).floor_mod(360) - 180
+    angles.push(angles[t - 1] + turn * min(step.length(), 0.45))
+  }
+
+  angles
+}
+
+fn color(rider: Int) -> Str { rider_colors[rider % rider_colors.size] }
+
+table job_name(job: Job) -> Str {
+  :drive         => "driving"
+  :flank(:left)  => "left flank"
+  :flank(:right) => "right flank"
+  :fetch(_)      => "fetching stray"
+}
+
+fn job_label(rider: Int, job: Job) -> Html {
+  text = "{rider + 1} {job_name(job)}"
+  half_width = text.size * 3 + 9
+  """
+    <rect x='{-half_width}' y='-33' width='{half_width * 2}' height='18' rx='9' fill='{color(rider)}' opacity='.9'/>
+    <text y='-20' text-anchor='middle' font-size='12' font-weight='bold' fill='#fff'>{text}</text>
+    """
+}
+
+// Cattle inside this circle are walking away from the rider.
+fn zone(rider: Int, flight_zone: F64, view: View) -> Html {
+  """
+    <circle r='{(flight_zone * 100).to_fixed(0)}' fill='{color(rider)}' fill-opacity='.09' stroke='{color(rider)}'
+    stroke-opacity='.5' stroke-width='{view.px(1)}' stroke-dasharray='{view.px(4)}'/>
+    """
+}
+
+// While a rider is after an animal, it has a ring of their color.
+fn stray_ring(drive: Recording, animal: Size, view: View, timeline: Timeline) -> Html {
+  fetchers = drive.frames.map(frame => frame.roster.jobs.find(:fetch(animal)))
+  if fetchers.all(fetcher => fetcher is none) { return "" }
+  timeline.switching("stray", fetchers, fetcher => {
+    rider = fetcher else return ""
+    "<circle r='{view.px(max(12.0, 190 * view.scale))}' fill='#fff8' stroke='{color(rider)}' stroke-width='{view.px(2)}'/>"
+  })
+}
+
+// Figures are seen from above, face east, and are measured in centimeters.
+fn cow(animal: Int, size: Str) -> Html {
+  (body, face) = coats[animal % coats.size]
+  """
+    <g transform='scale({size})'><path d='M78-40V40M-95 0q-25 4-38 20' fill='none' stroke='{body}'
+    stroke-width='14' stroke-linecap='round'/><rect x='-105' y='-46' width='175' height='92' rx='44' fill='{body}'/>
+    <ellipse cx='92' rx='36' ry='25' fill='{face}' stroke='{body}' stroke-width='7'/></g>
+    """
+}
+
+fn horse(rider: Int, size: Str) -> Html {
+  """
+    <g transform='scale({size})' stroke-linecap='round'><path d='M-120 0h-55' stroke='#2b2018' stroke-width='24'/>
+    <path d='M60 0H175' stroke='#6b4a2c' stroke-width='44'/><ellipse rx='130' ry='52' fill='#6b4a2c'/>
+    <circle r='66' fill='{color(rider)}' stroke='#fff' stroke-width='14'/><ellipse rx='32' ry='25' fill='#fff9'/></g>
+    """
+}
+
+test "a body turns the short way through due west" {
+  track = List.filled_by(20, t => Point { x: 2000 - 100 * t, y: 500 + t % 2 })
+  expect facings(track, 175).all(angle => 175 <= angle < 181)
+}

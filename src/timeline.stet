@@ -1,0 +1,73 @@
+// Turns a value for each frame into SVG animation. The clip rests on its last frame, and then
+// loops.
+import markup
+import ./geometry { Point }
+import ./recording { frame_seconds }
+
+const resting_seconds = 4.0
+
+// Seconds of the drive in each second of the clip.
+pub type Speed = F64 where 0.1 <= it <= 100, "must be from 0.1 to 100"
+
+pub type Timeline { frame_count: Int, resting_frames: Int, speed: Speed }
+
+pub fn Timeline.new(frame_count: Int, speed: Speed) -> Timeline {
+  resting_frames =
+    (resting_seconds * speed / frame_seconds).ceil().to_int() else panic("a speed is finite")
+  Timeline { frame_count, resting_frames, speed }
+}
+
+// Carries a drawing along a track, in a straight line from each point to the next.
+pub fn Timeline.moving(self, class: Str, track: [Point], drawing: Html) -> Html {
+  places = track.map(point => "{point.x},{point.y}")
+  "<g class='{class}' transform='translate({places[0]})'>{@transform("translate", places)}{drawing}</g>\n"
+}
+
+pub fn Timeline.turning(self, degrees: [F64], drawing: Html) -> Html {
+  angles = degrees.map(angle => angle.to_fixed(0))
+  "<g transform='rotate({angles[0]})'>{@transform("rotate", angles)}{drawing}</g>"
+}
+
+// Shows the drawing of each frame's state, from that frame until the state changes.
+pub fn Timeline.switching<T: Equal>(self, class: Str, states: [T], draw: fn(T) -> Html) -> Html {
+  require states.size == @frame_count
+
+  var spells = List<Html>(), start = 0
+  for next in 1..=states.size {
+    if next < states.size and states[next] == states[start] { continue }
+    spells.push(@showing(start, next, draw(states[start])))
+    start = next
+  }
+
+  "<g class='{class}'>\n{spells}</g>"
+}
+
+fn Timeline.showing(self, start: Int, end: Int, drawing: Html) -> Html {
+  var changes: List<(Int, Literal)> = [(start, "inline")]
+  if start > 0 { changes.insert(0, (0, "none")) }
+  if end < @frame_count { changes.push((end, "none")) }
+  values = changes.map(change => "{change.1}").join(";")
+  times =
+    changes.map(change => (F64(change.0) / F64(@steps())).round_to(9).without_exponent()).join(";")
+  switch =
+    @animation("animate", "display", "calcMode='discrete' values='{values}' keyTimes='{times}'")
+  "<g display='{changes[0].1}'>{switch}{drawing}</g>\n"
+}
+
+fn Timeline.transform(self, kind: Literal, values: [Text]) -> Html {
+  require values.size == @frame_count
+
+  rest = ";{values[values.size - 1]}".repeat(@resting_frames)
+  @animation("animateTransform", "transform", "type='{kind}' values='{values.join(";")}{rest}'")
+}
+
+fn Timeline.steps(self) -> Int { @frame_count - 1 + @resting_frames }
+
+// Html takes no data in an animation's attributes, so this doesn't escape `details`. They have to
+// be made of numbers and literals, and never of text from a plan.
+fn Timeline.animation(self, element: Literal, attribute: Literal, details: Str) -> Html {
+  seconds = (F64(@steps()) * frame_seconds / @speed).to_fixed(3)
+  markup.any_html(
+    "<{element} attributeName='{attribute}' dur='{seconds}s' repeatCount='indefinite' {details}/>"
+  )
+}
