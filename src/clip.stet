@@ -4,8 +4,11 @@ import ./drive { Settings }
 import ./figures
 import ./ranch { Ranch }
 import ./recording { Recording }
+import ./scoreboard
 import ./scenery { View, margin, page_width }
 import ./timeline { Speed, Timeline }
+
+const legend = "Cattle inside a rider's dashed circle walk away. A ringed animal is a stray, and the rider of that color is fetching it."
 
 pub fn draw(
   title: Str,
@@ -16,8 +19,12 @@ pub fn draw(
 ) -> Text {
   view = View(ranch.field)
   timeline = Timeline(recording.frames.size, speed)
-  height = view.bottom + margin
-  var layers: List<Html> = [scenery.ground(ranch, view), scenery.fences(ranch, view)]
+  height = view.bottom + scoreboard.cards_height(ranch) + margin
+  var layers: List<Html> = [
+    scenery.ground(ranch, view),
+    scenery.fences(ranch, view),
+    scoreboard.signs(ranch, recording, view, timeline),
+  ]
   layers += figures.layers(recording, settings.flight_zone, view, timeline)
   page: Html = """
     <svg xmlns='http://www.w3.org/2000/svg' viewBox='0 0 {page_width} {height}'
@@ -26,7 +33,11 @@ pub fn draw(
     <rect width='{page_width}' height='{height}' fill='#f8f3e7'/>
     <text x='{margin}' y='40' font-size='24' font-weight='bold'>{title}</text>
     <text x='{margin}' y='64' font-size='15' fill='#6d6253'>{summary(settings, speed)}</text>
-    {view.map(layers)}</svg>
+    {view.map(layers)}
+    {scoreboard.banner(recording, timeline)}
+    {scoreboard.cards(ranch, recording, view, timeline)}
+    <text x='{margin}' y='{height - 15}' font-size='13' fill='#6d6253'>{legend}</text>
+    </svg>
 
     """
   page.xml()

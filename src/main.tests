@@ -24,7 +24,32 @@ test "a drive that runs out of time is still drawn, and exits with 1" with scena
   with_tool(() => {
     run = run_command("plan --time-limit 2s")
     expect run.exit_code == 1 and run.stdout.ends_with("</svg>\n")
+    expect run.stdout.contains("Out of time at 0:02 · 0 of 24 in the pen")
+    expect not run.stdout.contains("finished")
     expect run.stderr.starts_with("herding: out of time: 0 of 24 in the pen.")
+  })
+}
+
+test "a clip has the jobs, the tallies and the finish" with scenarios {
+  with_tool(() => {
+    svg = run_command("plan --herd 3").stdout
+    for text in [
+      "driving<",
+      "left flank<",
+      ">Middle gate<",
+      ">3 forward − 0 back<",
+      ">Drive finished in ",
+    ] {
+      expect svg.contains(text)
+    }
+  })
+}
+
+test "a title or a gate's name can't add markup to the clip" with scenarios {
+  with_tool(() => {
+    drawing = "title <script>\n" + two_paddocks.replace("Pen gate", "<script> & co")
+    svg = run_command("- --time-limit 0s", input: drawing).stdout
+    expect svg.contains("&lt;script&gt; &amp; co") and not svg.contains("<script")
   })
 }
 

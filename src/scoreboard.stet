@@ -1,0 +1,107 @@
+// Draws the running numbers: each gate's tally, and how the drive stands.
+import markup
+import ./ranch as ranches { Ranch }
+import ./recording { Recording, Tally, frames_per_second }
+import ./scenery { View, margin, page_width }
+import ./timeline { Timeline }
+import ./meters
+
+const cards_per_row = 3
+const card_gap = 14
+const card_width = (page_width - 2 * margin + card_gap) / cards_per_row - card_gap
+const card_height = 56
+
+// The first two hold how many animals are in the pen.
+type Status = under_way(Int) | out_of_time(Int) | finished
+
+fn status_at(drive: Recording, t: Size) -> Status {
+  require t < drive.frames.size
+
+  // The clip says that the drive is finished only while it shows every animal in the pen.
+  claim (result is :finished) == every animal in drive.frames[t].cattle {
+    drive.pen.left < animal.x < drive.pen.right and drive.pen.top < animal.y < drive.pen.bottom
+  }
+
+  penned = drive.penned_count(drive.frames[t])
+  if penned == drive.frames[t].cattle.size { return :finished }
+  if t == drive.frames.size - 1 { :out_of_time(penned) } else { :under_way(penned) }
+}
+
+pub fn banner(drive: Recording, timeline: Timeline) -> Html {
+  head = drive.now().cattle.size
+  seconds = (drive.frames.size - 1) / frames_per_second
+  time = "{seconds / 60}:{(seconds % 60).zero_pad(2)}"
+  timeline.switching(
+    "status",
+    List.filled_by(drive.frames.size, t => status_at(drive, t)),
+    status => {
+      match status {
+        :under_way(penned) => pill("{penned} of {head} in the pen", "#6d6253")
+        :out_of_time(penned) =>
+          pill("Out of time at {time} · {penned} of {head} in the pen", "#a8322a")
+        :finished => pill("Drive finished in {time} · {head} of {head} in the pen", "#2f7434")
+      }
+    },
+  )
+}
+
+fn pill(text: Str, color: Str) -> Html {
+  """
+    <g transform='translate({page_width - margin - 190} 22)'><rect x='-190' width='380' height='38' rx='19' fill='{color}'/>
+    <text y='25' text-anchor='middle' font-size='16' font-weight='bold' fill='#fff'>{text}</text></g>
+    """
+}
+
+// Each gate's name and tally, on the map. A sign stands beyond a post, clear of the cattle's way.
+pub fn signs(ranch: Ranch, drive: Recording, view: View, timeline: Timeline) -> Html {
+  var drawn = List<Html>()
+  for i, gate in ranch.gates {
+    posts = [meters.of(gate.gateway.from), meters.of(gate.gateway.to)]
+    spots = posts.map(
+      post => post + meters.direction(meters.middle(gate.gateway), post) * 0.42 / view.scale
+    )
+    spot = spots.min_by(each => meters.distance(each, meters.center(ranch.field)))
+      else panic("a gate has posts")
+    count = timeline.switching("sign", drive.frames.map(frame => frame.tallies[i].net()), net => {
+      "<text y='13' font-size='15' fill='#fff'>{net}</text>"
+    })
+
+    drawn.push("""
+      <g transform='translate({scenery.place(spot)}) scale({view.px(1)})' text-anchor='middle' font-weight='bold'>
+      <text y='-9' font-size='12' stroke='#f8f3e7' stroke-width='4' stroke-linejoin='round' paint-order='stroke'>{gate.name}</text>
+      <rect x='-20' y='-3' width='40' height='22' rx='5' fill='#5d4430'/>{count}</g>
+
+      """)
+  }
+
+  "{drawn}"
+}
+
+pub fn cards_height(ranch: Ranch) -> Int {
+  ranch.gates.size.ceil_div(cards_per_row) * (card_height + card_gap)
+}
+
+// Below the map, each gate's tally with the crossings that make it up.
+pub fn cards(ranch: Ranch, drive: Recording, view: View, timeline: Timeline) -> Html {
+  var drawn = List<Html>()
+  for i, gate in ranch.gates {
+    left = margin + i % cards_per_row * (card_width + card_gap)
+    top = view.bottom + card_gap + i / cards_per_row * (card_height + card_gap)
+    drawn.push("""
+      <g transform='translate({left} {top})'>
+      <rect width='{card_width}' height='{card_height}' rx='8' fill='#fffdf7' stroke='#dcd0b8'/>
+      <text x='16' y='24' font-size='15' font-weight='bold'>{gate.name}</text>
+      {timeline.switching("tally", drive.frames.map(frame => frame.tallies[i]), tally_text)}</g>
+
+      """)
+  }
+
+  "{drawn}"
+}
+
+fn tally_text(tally: Tally) -> Html {
+  """
+    <text x='16' y='43' font-size='13' fill='#6d6253'>{tally.forward} forward − {tally.backward} back</text>
+    <text x='{card_width - 16}' y='39' text-anchor='end' font-size='30' font-weight='bold'>{tally.net()}</text>
+    """
+}
