@@ -2,6 +2,7 @@
 import markup
 import ./drive { Settings }
 import ./figures
+import ./labels
 import ./ranch { Ranch }
 import ./recording { Recording }
 import ./scoreboard
@@ -26,12 +27,13 @@ pub fn draw(
     scoreboard.signs(ranch, recording, view, timeline),
   ]
   layers += figures.layers(recording, settings.flight_zone, view, timeline)
+  layers.push(labels.draw(recording, ranch.field, view, timeline))
   page: Html = """
     <svg xmlns='http://www.w3.org/2000/svg' viewBox='0 0 {page_width} {height}'
     font-family='Helvetica, Arial, sans-serif' fill='#33291f'>
     <title>{title}</title>
     <rect width='{page_width}' height='{height}' fill='#f8f3e7'/>
-    <text x='{margin}' y='40' font-size='24' font-weight='bold'>{title}</text>
+    <text x='{margin}' y='40' font-size='{scenery.font_size(title, 720, 24)}' font-weight='bold'>{title}</text>
     <text x='{margin}' y='64' font-size='15' fill='#6d6253'>{summary(settings, speed)}</text>
     {view.map(layers)}
     {scoreboard.banner(recording, timeline)}

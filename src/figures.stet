@@ -1,9 +1,8 @@
-// Draws what moves: the cattle, and the riders with their flight zones and their jobs.
+// Draws what moves: the cattle, and the riders with their flight zones.
 import markup
 import ./geometry { Point }
 import ./meters { Vec }
 import ./recording { Recording }
-import ./roster { Job }
 import ./scenery { View }
 import ./timeline { Timeline }
 
@@ -21,8 +20,8 @@ const coats: List<(Text, Text)> = [
 // The bottom layer comes first.
 pub fn layers(drive: Recording, flight_zone: F64, view: View, timeline: Timeline) -> List<Html> {
   // Figures are life-size, unless that would be too small to make out.
-  size = max(1.0, 0.055 / view.scale).to_fixed(2)
-  var zones = List<Html>(), bodies = List<Html>(), labels = List<Html>()
+  size = max(1.0, 0.068 / view.scale).to_fixed(2)
+  var zones = List<Html>(), bodies = List<Html>()
   for animal in 0..drive.now().cattle.size {
     track = drive.frames.map(frame => frame.cattle[animal])
     body = timeline.turning(facings(track, F64(animal * 137 % 360)), cow(animal, size))
@@ -34,19 +33,13 @@ pub fn layers(drive: Recording, flight_zone: F64, view: View, timeline: Timeline
   for rider in 0..drive.now().riders.size {
     track = drive.frames.map(frame => frame.riders[rider])
     to_herd = meters.angle(meters.of(drive.frames[0].cattle[0]) - meters.of(track[0]))
-    label = timeline.switching(
-      "job",
-      drive.frames.map(frame => frame.roster.jobs[rider]),
-      job => job_label(rider, job),
-    )
     zones.push(timeline.moving("zone", track, zone(rider, flight_zone, view)))
     bodies.push(
       timeline.moving("rider", track, timeline.turning(facings(track, to_herd), horse(rider, size)))
     )
-    labels.push(timeline.moving("label", track, "<g transform='scale({view.px(1)})'>{label}</g>"))
   }
 
-  ["<g clip-path='url(#field)'>{zones}</g>", "{bodies}", "{labels}"]
+  ["<g clip-path='url(#field)'>{zones}</g>", "{bodies}"]
 }
 
 // A body swings toward the way that it walks, and hardly at all when it shuffles. The angles run on
@@ -62,23 +55,7 @@ fn facings(track: [Point], first: F64) -> List<F64> {
   angles
 }
 
-fn color(rider: Int) -> Str { rider_colors[rider % rider_colors.size] }
-
-table job_name(job: Job) -> Str {
-  :drive         => "driving"
-  :flank(:left)  => "left flank"
-  :flank(:right) => "right flank"
-  :fetch(_)      => "fetching stray"
-}
-
-fn job_label(rider: Int, job: Job) -> Html {
-  text = "{rider + 1} {job_name(job)}"
-  half_width = text.size * 3 + 9
-  """
-    <rect x='{-half_width}' y='-33' width='{half_width * 2}' height='18' rx='9' fill='{color(rider)}' opacity='.9'/>
-    <text y='-20' text-anchor='middle' font-size='12' font-weight='bold' fill='#fff'>{text}</text>
-    """
-}
+pub fn color(rider: Int) -> Str { rider_colors[rider % rider_colors.size] }
 
 // Cattle inside this circle are walking away from the rider.
 fn zone(rider: Int, flight_zone: F64, view: View) -> Html {
@@ -112,7 +89,7 @@ fn horse(rider: Int, size: Str) -> Html {
   """
     <g transform='scale({size})' stroke-linecap='round'><path d='M-120 0h-55' stroke='#2b2018' stroke-width='24'/>
     <path d='M60 0H175' stroke='#6b4a2c' stroke-width='44'/><ellipse rx='130' ry='52' fill='#6b4a2c'/>
-    <circle r='66' fill='{color(rider)}' stroke='#fff' stroke-width='14'/><ellipse rx='32' ry='25' fill='#fff9'/></g>
+    <circle r='85' fill='{color(rider)}' stroke='#fff' stroke-width='14'/><ellipse rx='42' ry='33' fill='#fff9'/></g>
     """
 }
 

@@ -59,6 +59,11 @@ pub fn fences(ranch: Ranch, view: View) -> Html {
     """
 }
 
+// Shrinks a long text to fit a width in pixels, by a guess at how wide its letters are.
+pub fn font_size(text: Str, width: Int, largest: F64) -> Text {
+  min(largest, F64(width) / (0.56 * F64(text.char_count()))).to_fixed(1)
+}
+
 // A spot in the map's units.
 pub fn place(spot: Vec) -> Text { "{(spot.x * 100).to_fixed(0)},{(spot.y * 100).to_fixed(0)}" }
 

@@ -90,7 +90,7 @@ pub fn cards(ranch: Ranch, drive: Recording, view: View, timeline: Timeline) -> 
     drawn.push("""
       <g transform='translate({left} {top})'>
       <rect width='{card_width}' height='{card_height}' rx='8' fill='#fffdf7' stroke='#dcd0b8'/>
-      <text x='16' y='24' font-size='15' font-weight='bold'>{gate.name}</text>
+      <text x='16' y='24' font-size='{scenery.font_size(gate.name, card_width - 100, 15)}' font-weight='bold'>{gate.name}</text>
       {timeline.switching("tally", drive.frames.map(frame => frame.tallies[i]), tally_text)}</g>
 
       """)
