@@ -26,6 +26,21 @@ for plan in "$plans"/*.txt; do
   expect_text clip.svg '</svg>'
 done
 
+cat > range.txt <<'PLAN'
+field 500 250
+fence 200,0 200,250
+gate 200,110 200,140
+pen 360,60 490,190
+gate 360,110 360,140
+herd 120,125
+riders 20,125
+PLAN
+expect_exit 0 "$PROGRAM" range.txt --herd 1000 --riders 12 --flight-zone 20
+expect_text err 'drive finished: 1000 of 1000 in the pen'
+
+expect_exit 1 "$PROGRAM" range.txt --time-limit 5s
+expect_text out 'Out of time at 0:05'
+
 expect_exit 2 "$PROGRAM" missing
 expect_text err 'no such file or folder'
 
