@@ -2,7 +2,7 @@
 
 ## Open questions
 - **How does she draw?** The spec doesn't say. Here she writes a short text plan, with points in meters.
-- **Does the herd have to use every gate?** Here the riders take it through all of them, in the order of the plan. But only the pen decides whether the drive is finished, so if an animal slips around a gate and into the pen, that gate's tally ends short.
+- **Does the herd have to use every gate?** Here the riders take it through all of them, in the order of the plan. But only the pen decides whether the drive is finished, so if an animal slips around a gate and into the pen, that gate's tally ends short. One that circles a gate in the open and goes through again is counted twice.
 - **What if the riders can't pen the herd?** Here the drive stops at a time limit, and the clip is still written, marked as unfinished.
 
 ## Rules that must always hold
@@ -12,4 +12,18 @@
 4. The drive is declared finished only when every animal is in the pen.
 5. No animal or rider appears or vanishes during a drive.
 6. The clip shows what was simulated: every step, job and tally.
-7. It's the riders who move the herd. Animals walk away from one who comes inside the flight zone, and ignore one who stays outside it.
+7. It's the riders who move the herd. Animals walk away from one who comes inside the flight zone, unless they're cornered or bolting, and ignore one who stays outside it.
+
+## Other rules
+- Tallies count cattle, and not riders. Gates are always open.
+- Forward through a gate is from the side that's the shorter walk from the gate before it, or from the herd's start.
+- The rules go by a body's center. One that's exactly on a gate's line hasn't passed, and one on the pen's edge is outside. In a large field, figures are drawn larger than life and may overlap a fence.
+- A gate whose posts are within 25 cm of a fence's line is moved onto that fence. The field's own fence is never opened.
+- A plan is refused if a gate can't be reached in its turn without passing another, if any gate but the last leads into the pen, if anyone starts on a fence or cut off from the herd, or if the herd starts in the pen or has no room.
+- Lengths have two decimals at most, and go up to 1,000 km.
+- The bunch is the largest group outside the pen. A stray is over 12 m from it, across a fence from it, or a gate behind it. Cattle that are a gate ahead are left to wait.
+- The farthest stray gets the nearest free rider, and strays that stand together get one between them. Up to half of the crew, rounded up, may be away. A lone rider doesn't leave a bunch that's within 15 m of its gate.
+- Of the riders with the bunch, one drives, the next two guard the flanks, and the rest drive too. Left and right are as seen from behind the bunch.
+- Cattle graze, follow moving neighbors, make for their next gate once they're moving near it, and walk to the hay in the pen. A rider across a fence alarms them less.
+- Now and then an animal that's being pushed bolts to one side, once at most. One that's pinned in a corner dashes out past the riders.
+- A clip rests on its last frame for four seconds, and then loops. A viewer that can't animate shows the first frame.
