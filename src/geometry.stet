@@ -99,11 +99,6 @@ proof fn meeting_straddles(a: Segment, b: Segment, s: Int, t: Int, n: Int) {
   require meet_at(a, b, s, t, n)
   claim not a.has_on_one_side(b)
 
-  x = (n - t) * (b.from.x - a.from.x) + t * (b.to.x - a.from.x)
-  y = (n - t) * (b.from.y - a.from.y) + t * (b.to.y - a.from.y)
-  prove x == s * (a.to.x - a.from.x) and y == s * (a.to.y - a.from.y)
-  prove (a.to.x - a.from.x) * y - (a.to.y - a.from.y) * x == 0
-  prove (n - t) * a.side(b.from) + t * a.side(b.to) == 0
   zero_mean_has_both_signs(a.side(b.from), a.side(b.to), t, n)
 }
 
