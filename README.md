@@ -54,6 +54,7 @@ These are about the recorded drive, and the fences and gates that it was given.
 
 ## What's only tested
 - Reading the plan, cutting the gates' openings, and choosing which way is forward.
+- That a step counts as a crossing just when it passes between a gate's posts.
 - That the SVG's text has the recorded steps, jobs, tallies and status, each at its own time.
 - That cattle walk away from a rider inside the flight zone and ignore one outside it, and how riders choose their jobs.
 - That the riders get the herd in. They do on the sample plans, but on a hard one they may run out of time.
