@@ -68,6 +68,18 @@ test "a plan that can't be used is refused" with scenarios {
   })
 }
 
+test "a gate that's drawn up to a meter off its fence lets the herd through" with scenarios {
+  drawing = each(
+    two_paddocks.replace("40,0 40,50", "40,0 50,50").replace("40,21 40,29", "44,22 46,28"),
+    two_paddocks.replace("75,29 75,21", "74.5,21 74.5,29"),
+    two_paddocks.replace("40,21 40,29", "41,21 41,29"),
+  )
+  with_tool(() => {
+    expect run_command("- -o clip.svg", input: drawing)
+      == CommandResult { stderr: "herding: drive finished: 24 of 24 in the pen\n" }
+  })
+}
+
 test "a setting that's out of range is refused" with scenarios {
   (option, value) = each(
     ("--herd", "0"),
