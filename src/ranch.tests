@@ -1,7 +1,15 @@
+import vectors { vec2 }
 import ./fixtures { ranch_of, two_paddocks }
 
 fn step(x1: Int, y1: Int, x2: Int, y2: Int) -> Segment {
   segment(Point { x: x1 * 100, y: y1 * 100 }, Point { x: x2 * 100, y: y2 * 100 })
+}
+
+fn written(spot: Vec) -> Text { "{spot.x.to_fixed(2)},{spot.y.to_fixed(2)}" }
+
+// The two paddocks, with another middle fence and gate.
+fn ranch_with(fence: Str, gate: Str) -> Ranch {
+  ranch_of(two_paddocks.replace("40,0 40,50\ngate 40,21 40,29", "{fence}\ngate {gate}"))
 }
 
 fn complaint(before: Str, after: Str) -> Text {
@@ -22,6 +30,75 @@ test "a gate that's drawn a little off a slanted fence is hung on it" {
   ranch = ranch_of(two_paddocks.replace("40,0 40,50", "39,0 41,50"))
   expect step(38, 25, 42, 25).is_clear_of(ranch.fences)
   expect ranch.gates[0].gateway == segment(Point { x: 4016, y: 2899 }, Point { x: 3984, y: 2101 })
+}
+
+type Degrees = Int where 0 <= it < 360
+type Width = Int where 3 <= it <= 12
+
+// In centimeters. It stays within a meter when the plan's points are rounded.
+type Slip = Int where -98 <= it <= 98
+
+test "a gate near a fence of any slant opens it just between the posts" (
+  degrees: Degrees,
+  width: Width,
+  first_slip: Slip,
+  second_slip: Slip,
+) {
+  start = vec2(45.0, 25.0)
+  onward = meters.turned(vec2(1.0, 0.0), F64(degrees))
+  aside = onward.perpendicular() / 100
+  ranch = ranch_with(
+    "{written(start - onward * 15)} {written(start + onward * 15)}",
+    [start + aside * F64(first_slip), start + onward * F64(width) + aside * F64(second_slip)].map(
+      written
+    ).join(" "),
+  )
+  for meter in -15..15 {
+    for share in [0.05, 0.95] {
+      spot = start + onward * (F64(meter) + share)
+      across =
+        segment(meters.nearest_point(spot - aside * 5), meters.nearest_point(spot + aside * 5))
+      expect across.is_clear_of(ranch.fences) == (0 <= meter < width)
+      expect across.touches(ranch.gates[0].gateway) == (0 <= meter < width)
+    }
+  }
+}
+
+// Quarters of a meter east of x = 40. With so few, ties and the exact limits come up often.
+type Quarters = Int where -5 <= it <= 5
+type FenceLines = List<Quarters> where 1 <= it.size <= 4
+
+fn easting(quarters: Quarters) -> F64 { 40 + F64(quarters) / 4 }
+
+// The fences only reach a little past the first post, so there's always a way through.
+test "a gate moves to the nearest fence within 1 m, and opens those within 25 cm of it" (
+  lines: FenceLines,
+  first: Quarters,
+  second: Quarters,
+) {
+  ranch = ranch_with(
+    lines.map(line => "{easting(line)},10 {easting(line)},22").join("\nfence "),
+    "{easting(first)},21 {easting(second)},29",
+  )
+
+  var chosen: Quarters? = none, least = 5
+  for line in lines {
+    farther = max((first - line).abs(), (second - line).abs())
+    if farther < least {
+      chosen = line
+      least = farther
+    }
+  }
+
+  moved = segment(
+    Point { x: 4000 + 25 * (chosen else first), y: 2100 },
+    Point { x: 4000 + 25 * (chosen else second), y: 2900 },
+  )
+  expect ranch.gates[0].gateway == moved.reversed()
+  for line in lines {
+    is_open = meters.has_room(vec2(easting(line), 21.5), 0.01, ranch.fences)
+    expect is_open == (chosen is some(nearest) and (line - nearest).abs() <= 1)
+  }
 }
 
 test "forward is toward the pen, whichever way a gate was drawn" {
