@@ -18,7 +18,7 @@
 - Tallies count cattle, and not riders. Gates are always open.
 - Forward through a gate is from the side that's the shorter walk from the gate before it, or from the herd's start.
 - The rules go by a body's center. One that's exactly on a gate's line hasn't passed, and one on the pen's edge is outside. In a large field, figures are drawn larger than life and may overlap a fence.
-- A gate whose posts are within 25 cm of a fence's line is moved onto that fence. The field's own fence is never opened.
+- A gate is along a fence only if some of it is level with that fence, so one beyond the fence's end isn't moved. Each post moves straight to the fence's line, and stops at the field's edge if that would take it outside.
 - A plan is refused if a gate can't be reached in its turn without passing another, if any gate but the last leads into the pen, if anyone starts on a fence or cut off from the herd, or if the herd starts in the pen or has no room.
 - Lengths have two decimals at most, and go up to 1,000 km.
 - The bunch is the largest group outside the pen. A stray is over 12 m from it, across a fence from it, or a gate behind it. Cattle that are a gate ahead are left to wait.

@@ -41,7 +41,9 @@ A plan is a text file. A point is `X,Y` in meters from the field's top left corn
     stray 30,45
     riders 4,25
 
-The field and the pen are fenced for you. A gate that's drawn along a fence opens it there. List the gates in the order that the herd takes them, ending with the one into the pen. To check a drawing without a drive, add `--time-limit 0s`.
+The field and the pen are fenced for you. List the gates in the order that the herd takes them, ending with the one into the pen. To check a drawing without a drive, add `--time-limit 0s`.
+
+A gate that's drawn along a fence or a side of the pen, with both posts at most 1 m from its line, is moved onto it and opens it. If several fences qualify, it takes the nearest, going by the farther post. On a tie it takes the pen's, or else the first listed. A fence more than 25 cm from the moved gate stays whole, and the field's own fence never opens. Any other gate stands in the open, where you drew it.
 
 ## What's proved
 - No step of an animal or a rider crosses a fence, or even touches one.

@@ -25,6 +25,28 @@ fn Segment.side(self, point: Point) -> Int {
   (@to.x - @from.x) * (point.y - @from.y) - (@to.y - @from.y) * (point.x - @from.x)
 }
 
+// The square of the point's distance from this segment's line, in square millimeters, rounded up.
+// Equal distances give equal answers on any slant, which floats wouldn't.
+pub fn Segment.squared_offset(self, point: Point) -> i128 {
+  require @from != @to
+
+  side = i128(@side(point))
+  squared_length = @progress(@to)
+  (side * side * 100 + squared_length - 1) / squared_length
+}
+
+// Whether some of the other segment is level with this one, between its ends.
+pub fn Segment.is_alongside(self, other: Segment) -> Bool {
+  first = @progress(other.from)
+  second = @progress(other.to)
+  max(first, second) > 0 and min(first, second) < @progress(@to)
+}
+
+// How far along the segment's line the point is, times the segment's length.
+fn Segment.progress(self, point: Point) -> Int {
+  (@to.x - @from.x) * (point.x - @from.x) + (@to.y - @from.y) * (point.y - @from.y)
+}
+
 fn Segment.has_on_one_side(self, other: Segment) -> Bool {
   first = @side(other.from)
   second = @side(other.to)

@@ -3,7 +3,11 @@ import ./geometry { Coordinate, Point, Rectangle, Segment, segment }
 import ./meters
 
 // Any narrower, and an animal can't keep its distance from both posts.
-const min_gate_meters = 2.0
+pub const min_gate_meters = 2.0
+
+pub fn is_too_narrow(gateway: Segment) -> Bool {
+  meters.length(gateway).round_to(2) < min_gate_meters
+}
 
 pub data Gate { name: Text, gateway: Segment, line_number: Int }
 
@@ -79,7 +83,7 @@ fn Draft.add(edit self, words: [Str], line_number: Int) {
     (:fence, [_, _, ..]) => for i in 2..words.size { @fences.push(@line(words[i - 1], words[i])) }
     (:gate, [from, to, ..]) => {
       gateway = @line(from, to)
-      if meters.length(gateway).round_to(2) < min_gate_meters {
+      if is_too_narrow(gateway) {
         fail mistake("a gate has to be at least {min_gate_meters} m wide")
       }
 

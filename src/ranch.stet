@@ -2,11 +2,14 @@
 // through it, and refuses a plan that can't be driven.
 import ./geometry { Point, Rectangle, Segment, segment }
 import ./meters { Vec }
-import ./plan { Gate, Plan, PlanError, mistake }
+import ./plan { Gate, Plan, PlanError, is_too_narrow, min_gate_meters, mistake }
 import ./routes { Routes, clearance }
 
-// A gate post that's drawn this close to a fence is taken to be on it.
-const drawing_tolerance = 0.25
+// A gate that's drawn with both posts this close to a fence's line is moved onto it.
+const hanging_millimeters = 1000
+
+// Once it's hung, a gate opens each fence that's this close, such as one drawn over the pen's side.
+const opening_millimeters = 250
 
 pub data Ranch {
   field: Rectangle,
@@ -22,7 +25,7 @@ pub data Ranch {
 
 pub fn Ranch.new(drawing: Plan) -> Ranch {
   var fences = drawing.pen.sides() + drawing.fences, gates = drawing.gates
-  for edit gate in gates { gate.gateway = hung(gate.gateway, fences) }
+  for edit gate in gates { gate.gateway = hung(gate, fences, drawing.field) }
   for gate in gates { fences = fences.flat_map(fence => cut(fence, gate.gateway)) }
   fences += drawing.field.sides()
 
@@ -65,13 +68,42 @@ pub fn Ranch.feed(self) -> Vec {
   center + (center - meters.middle(@gates[@gates.size - 1].gateway)) * 0.25
 }
 
-// Moves a gate that was drawn along a fence exactly onto it.
-fn hung(gateway: Segment, fences: [Segment]) -> Segment {
-  fence = fences.first_where(each => opening(each, gateway) is not none) else return gateway
-  segment(
-    point_along(fence, along(fence, gateway.from)),
-    point_along(fence, along(fence, gateway.to)),
-  )
+// Moves a gate that was drawn along a fence exactly onto it. Of several fences, it takes the
+// nearest, and on a tie the first.
+fn hung(gate: Gate, fences: [Segment], field: Rectangle) -> Segment {
+  drawn = gate.gateway
+  near = fences.filter(each => runs_along(each, drawn, hanging_millimeters))
+  fence = near.min_by(each => farther_post_offset(each, drawn)) else return drawn
+  moved = segment(moved_onto(fence, drawn.from, field), moved_onto(fence, drawn.to, field))
+  if is_too_narrow(moved) {
+    fail gate_mistake(gate, "is under {min_gate_meters} m wide once it's moved onto its fence")
+  }
+
+  moved
+}
+
+// The nearest point of the fence's line that's in the field.
+fn moved_onto(fence: Segment, post: Point, field: Rectangle) -> Point {
+  start = meters.of(fence.from)
+  onward = meters.direction(start, meters.of(fence.to))
+  corner = meters.of(Point { x: field.right, y: field.bottom })
+  var spot = start + onward * along(fence, post)
+  for axis in 0..2 {
+    excess = (spot - spot.max(meters.zero).min(corner)).component(axis)
+    if onward.component(axis) != 0 { spot -= onward * (excess / onward.component(axis)) }
+  }
+
+  meters.nearest_point(spot)
+}
+
+// Whether the gateway takes up some of the fence, with both posts that close to its line.
+fn runs_along(fence: Segment, gateway: Segment, millimeters: Int) -> Bool {
+  fence.is_alongside(gateway) and farther_post_offset(fence, gateway) <= millimeters * millimeters
+}
+
+// In square millimeters.
+fn farther_post_offset(fence: Segment, gateway: Segment) -> i128 {
+  max(fence.squared_offset(gateway.from), fence.squared_offset(gateway.to))
 }
 
 // What's left of a fence beside a gate.
@@ -85,29 +117,14 @@ fn cut(fence: Segment, gateway: Segment) -> List<Segment> {
 
 // The gateway, turned to run the way that the fence does, if it takes up some of that fence.
 fn opening(fence: Segment, gateway: Segment) -> Segment? {
-  for post in [gateway.from, gateway.to] {
-    off_line = (meters.of(post) - meters.of(fence.from)).dot(forward(fence))
-    if off_line.abs() > drawing_tolerance { return none }
-  }
-
-  gap = if along(fence, gateway.from) < along(fence, gateway.to) {
-    gateway
-  } else {
-    gateway.reversed()
-  }
-
-  if along(fence, gap.to) > 0 and along(fence.reversed(), gap.from) > 0 { gap } else { none }
+  if not runs_along(fence, gateway, opening_millimeters) { return none }
+  if along(fence, gateway.from) < along(fence, gateway.to) { gateway } else { gateway.reversed() }
 }
 
 // How many meters along the fence's line the point is.
 fn along(fence: Segment, point: Point) -> F64 {
   start = meters.of(fence.from)
   (meters.of(point) - start).dot(meters.direction(start, meters.of(fence.to)))
-}
-
-fn point_along(fence: Segment, distance: F64) -> Point {
-  start = meters.of(fence.from)
-  meters.nearest_point(start + meters.direction(start, meters.of(fence.to)) * distance)
 }
 
 fn Ranch.check_start(self, who: Str, start: Point, herd: Point) {

@@ -101,6 +101,39 @@ test "a gate moves to the nearest fence within 1 m, and opens those within 25 cm
   }
 }
 
+test "the limit of 1 m is exact on a slant" {
+  fence = each("30,5 60,45", "60,45 30,5", "33,9 57,41")
+  expect ranch_with(fence, "42.8,20.4 47.2,29.6").gates[0].gateway == step(48, 29, 42, 21)
+  expect ranch_with(fence, "41.2,21.6 47.2,29.61").gates[0].gateway.from
+    == Point { x: 4720, y: 2961 }
+}
+
+test "a tie goes to the pen's side, or else to the fence that's listed first" {
+  by_the_pen = two_paddocks.replace("gate 75,29 75,21", "fence 74,10 74,22\ngate 74.5,29 74.5,21")
+  expect ranch_of(by_the_pen).gates[1].gateway == step(75, 29, 75, 21)
+
+  (west, east) = ("30,10 41,21", "38,16 42,20")
+  expect ranch_with("{west}\nfence {east}", "40.5,19.5 47.5,26.5").gates[0].gateway
+    == step(47, 27, 40, 20)
+  expect ranch_with("{east}\nfence {west}", "40.5,19.5 47.5,26.5").gates[0].gateway
+    == step(48, 26, 41, 19)
+}
+
+test "a gate beyond a fence's end stays where it was drawn" {
+  expect ranch_with("40,0 40,21", "41,21 41,29").gates[0].gateway == step(41, 29, 41, 21)
+}
+
+test "a post that would be moved out of the field stops where its fence meets the edge" {
+  expect ranch_with("40,0 60,20", "39,0 46,6").gates[0].gateway == step(46, 6, 40, 0)
+  expect ranch_with("40,50 60,30", "39,50 46,44").gates[0].gateway == step(40, 50, 46, 44)
+}
+
+test "a gate has to be 2 m wide after it's moved" {
+  expect complaint("40,21 40,29", "39,24 41,26") == "accepted"
+  expect complaint("40,21 40,29", each("39,24 41,25.99", "39,24.5 41,25.5", "39,25 41,25"))
+    == "Middle gate is under 2 m wide once it's moved onto its fence"
+}
+
 test "forward is toward the pen, whichever way a gate was drawn" {
   ranch = ranch_of(two_paddocks)
   expect ranch.gates[0].gateway.crossing(step(39, 25, 41, 25)) == :forward
