@@ -80,6 +80,25 @@ test "a gate that's drawn up to a meter off its fence lets the herd through" wit
   })
 }
 
+test "a gate that the herd can't use is refused by line and name, with no clip" with scenarios {
+  blocked = "has no way through it: a fence is across it or too close to it"
+  (drawing, complaint) = each(
+    (two_paddocks.replace("40,21 40,29", "40,21 41.01,29"), blocked),
+    (two_paddocks.replace("40,21 40,29", "38,21 42,29"), blocked),
+    ("{two_paddocks}\nfence 40.6,0 40.6,50", blocked),
+    (
+      two_paddocks.replace("40,21 40,29", "39,24.5 41,25.5"),
+      "is under 2 m wide once it's moved onto its fence",
+    ),
+  )
+  limit = each("", " --time-limit 0s")
+  with_tool(() => {
+    expect run_command("- -o clip.svg{limit}", input: drawing)
+      == refusal("line 3: Middle gate {complaint}")
+    expect read_file("clip.svg") is none
+  })
+}
+
 test "a setting that's out of range is refused" with scenarios {
   (option, value) = each(
     ("--herd", "0"),

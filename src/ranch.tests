@@ -140,6 +140,12 @@ test "forward is toward the pen, whichever way a gate was drawn" {
   expect ranch.gates[1].gateway.crossing(step(74, 25, 76, 25)) == :forward
 }
 
+test "a gap that's too narrow for an animal is no way to a gate" {
+  unreachable = "Pen gate can't be reached in its turn: a fence or another gate is in the way"
+  expect complaint("herd", "fence 60,0 60,24.6\nfence 60,25.49 60,50\nherd") == unreachable
+  expect complaint("herd", "fence 60,0 60,24.6\nfence 60,25.5 60,50\nherd") == "accepted"
+}
+
 test "a plan that can't be driven is refused" {
   expect complaint("herd 22,25", "herd 80,25") == "the herd can't start in the pen"
   expect complaint("herd 22,25", "herd 40,5") == "the herd can't start on a fence or in a gateway"
