@@ -1,3 +1,4 @@
+import random
 import vectors { vec2 }
 import ./fixtures { ranch_of, two_paddocks }
 
@@ -159,4 +160,57 @@ test "a plan that can't be driven is refused" {
   expect complaint("gate 75,29", "# 75,29") == "Middle gate is last, so it has to lead into the pen"
   expect complaint("herd", "gate 80,15 85,15\nherd")
     == "Pen gate leads into the pen, so it has to be last"
+}
+
+// A slow model of where cattle can go, which shares nothing with the search for routes. It floods
+// squares of 25 cm from the herd's start, counting the gates that are passed in order. Wherever an
+// animal can stand, the center of its square is over 25 cm from every fence.
+fn can_flood_to_pen(ranch: Ranch, herd: Point) -> Bool {
+  var waiting: List<(Point, Int)> = [(herd, 0)], seen = Set.of(waiting)
+  while waiting.pop() is some((at, passed)) {
+    if passed == ranch.gates.size and ranch.pen.contains(at) { return true }
+    for (east, south) in [(-25, 0), (0, -25), (0, 25), (25, 0)] {
+      to = Point { x: at.x + east, y: at.y + south }
+      is_through =
+        ranch.gates.get(passed) is some(gate) and gate.gateway.crossing(segment(at, to)) == :forward
+      next = (to, if is_through { passed + 1 } else { passed })
+      if seen.has(next) { continue }
+      seen.add(next)
+      if meters.has_room(meters.of(to), 0.25, ranch.fences) { waiting.push(next) }
+    }
+  }
+
+  false
+}
+
+// A line from north to south, with each end up to `slip` meters astray each way.
+fn sketched(edit rng: random.Rng, x: F64, north: F64, south: F64, slip: F64) -> Text {
+  [north, south]
+    .map(y => {
+      spot = vec2(x, y) + (vec2(rng.float(), rng.float()) * 2 - 1) * slip
+      written(vec2(spot.x, spot.y.clamp(0, 8)))
+    })
+    .join(" ")
+}
+
+test "an accepted plan has a way through every gate, in order, into the pen" (seed: Int) {
+  var rng = random.new(seed)
+  for _ in 0..8 {
+    drawing = plan.parse("""
+      field 20 8
+      pen 14,1 19,7
+      fence {sketched(edit rng, 7, 0, 8, 1)}
+      fence {sketched(edit rng, 5 + rng.float() * 11, -1, 4 + rng.float() * 6, 0.5)}
+      gate {sketched(edit rng, 7, 2, 6, 1.2)}
+      gate {sketched(edit rng, 14, 2, 6, 1.2)}
+      herd 2,4
+      riders 1,4
+      """)
+    ranch = Ranch(drawing) catch e {
+      expect e.line_number is some(5 | 6)
+      continue
+    }
+
+    expect can_flood_to_pen(ranch, drawing.herd)
+  }
 }
