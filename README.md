@@ -45,6 +45,8 @@ The field and the pen are fenced for you. List the gates in the order that the h
 
 A gate that's drawn along a fence or a side of the pen, with both posts at most 1 m from its line, is moved onto it and opens it. If several fences qualify, it takes the nearest, going by the farther post. On a tie it takes the pen's, or else the first listed. A fence more than 25 cm from the moved gate stays whole, and the field's own fence never opens. Any other gate stands in the open, where you drew it.
 
+A plan is refused if moving a gate leaves it under 2 m wide, or if fences leave no way to a gate and through it in its turn. An animal needs a gap of 90 cm. The refusal gives the gate's line and name, and no clip is written, even with `--time-limit 0s`.
+
 ## What's proved
 - No step of an animal or a rider crosses a fence, or even touches one.
 - In every frame, each gate's tally equals the cattle's forward crossings so far minus their backward ones. Stepping through a gate and straight back leaves it as it was.

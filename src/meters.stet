@@ -6,6 +6,9 @@ pub type Vec = Vec2<F64>
 
 pub const zero: Vec = vec2(0.0, 0.0)
 
+// A spot that's this far past a line is still past it when it's rounded to a point.
+pub const just_past = 0.02
+
 pub fn of(point: Point) -> Vec { vec2(F64(point.x), F64(point.y)) / 100 }
 
 pub fn nearest_point(spot: Vec) -> Point {

@@ -139,17 +139,22 @@ fn Ranch.check_start(self, who: Str, start: Point, herd: Point) {
 
 // Walks the course, entering each gate from whichever side is the shorter way from the last.
 fn Ranch.orient_gates(edit self, herd: Vec) {
+  routes = @shut_routes.without_slits(@fences)
   var at = herd
   for i in 0..@gates.size {
     gate = @gates[i]
     ways = [gate.gateway, gate.gateway.reversed()].filter_map(gateway => {
-      (gateway, (try @shut_routes.find(at, entrance(gateway))).length)
+      (gateway, (try routes.find(at, entrance(gateway))).length)
     })
 
     (gateway, _) = ways.min_by(way => way.1) else fail gate_mistake(
       gate,
       "can't be reached in its turn: a fence or another gate is in the way",
     )
+
+    if not @has_way_through(gateway, routes) {
+      fail gate_mistake(gate, "has no way through it: a fence is across it or too close to it")
+    }
 
     at = exit(gateway)
     enters_pen = @pen.contains(meters.nearest_point(at))
@@ -164,6 +169,22 @@ fn Ranch.orient_gates(edit self, herd: Vec) {
 
     @gates[i].gateway = gateway
   }
+}
+
+// Whether an animal can get from the entrance to the exit, between the posts. A fence may block
+// part of the gateway, so this tries spots all across it.
+fn Ranch.has_way_through(self, gateway: Segment, routes: Routes) -> Bool {
+  step = forward(gateway) * meters.just_past
+  for percent in 1..100 {
+    spot = meters.of(gateway.from).mix(meters.of(gateway.to), F64(percent) / 100)
+    if meters.has_room(spot, clearance, @fences)
+        and routes.find(entrance(gateway), spot - step) is not none
+        and routes.find(spot + step, exit(gateway)) is not none {
+      return true
+    }
+  }
+
+  false
 }
 
 fn gate_mistake(gate: Gate, complaint: Str) -> PlanError {

@@ -141,6 +141,25 @@ test "forward is toward the pen, whichever way a gate was drawn" {
   expect ranch.gates[1].gateway.crossing(step(74, 25, 76, 25)) == :forward
 }
 
+const blocked = "has no way through it: a fence is across it or too close to it"
+
+test "a gate is refused if a fence blocks all of it" {
+  panel = each("39.4,20 39.4,30", "40.26,20 40.26,30", "40.6,21.5 40.6,28.5", "41,0 41,50")
+  expect complaint("herd", "fence {panel}\nherd") == "Middle gate {blocked}"
+  expect complaint("herd", "fence 75.5,15 75.5,35\nherd") == "Pen gate {blocked}"
+  expect complaint("75,29 75,21", "75,29 73.99,21") == "Pen gate {blocked}"
+}
+
+test "a gate is accepted if a fence leaves a way through part of it" {
+  panel = each("40.6,24 40.6,26", "39.4,0 39.4,26", "40,25 60,26", "39,24 41,26")
+  expect complaint("herd", "fence {panel}\nherd") == "accepted"
+}
+
+test "the field's own fence never opens" {
+  gate = each("50,0 58,0", "50,0.5 58,0.5", "50,49.5 58,49.5", "50,50 58,50")
+  expect complaint("gate 75,29", "gate {gate} Edge\ngate 75,29") == "Edge {blocked}"
+}
+
 test "a gap that's too narrow for an animal is no way to a gate" {
   unreachable = "Pen gate can't be reached in its turn: a fence or another gate is in the way"
   expect complaint("herd", "fence 60,0 60,24.6\nfence 60,25.49 60,50\nherd") == unreachable
@@ -196,7 +215,7 @@ fn sketched(edit rng: random.Rng, x: F64, north: F64, south: F64, slip: F64) -> 
 test "an accepted plan has a way through every gate, in order, into the pen" (seed: Int) {
   var rng = random.new(seed)
   for _ in 0..8 {
-    drawing = plan.parse("""
+    drawing = """
       field 20 8
       pen 14,1 19,7
       fence {sketched(edit rng, 7, 0, 8, 1)}
@@ -205,12 +224,12 @@ test "an accepted plan has a way through every gate, in order, into the pen" (se
       gate {sketched(edit rng, 14, 2, 6, 1.2)}
       herd 2,4
       riders 1,4
-      """)
-    ranch = Ranch(drawing) catch e {
+      """
+    ranch = ranch_of(drawing) catch e {
       expect e.line_number is some(5 | 6)
       continue
     }
 
-    expect can_flood_to_pen(ranch, drawing.herd)
+    expect can_flood_to_pen(ranch, Point { x: 200, y: 400 })
   }
 }

@@ -1,7 +1,7 @@
 // Finds the way around fences. The shortest way only bends at a fence's end, so the search runs
 // over a few turning points beside each end.
 import graph
-import ./geometry { Segment }
+import ./geometry { Segment, segment }
 import ./meters { Vec }
 
 // How far a turning point is from the end of its fence. It has to fit in the narrowest gate.
@@ -23,7 +23,34 @@ pub type Routes {
 pub data Route { next: Vec, length: F64 }
 
 pub fn Routes.new(take barriers: List<Segment>) -> Routes {
-  turns = turning_points(barriers)
+  joining(turning_points(barriers), barriers)
+}
+
+// A route goes by sight, so it may pass between two fences where nobody fits. These never do.
+pub fn Routes.without_slits(self, fences: [Segment]) -> Routes {
+  plugs = slits(fences)
+  if plugs.is_empty() { self } else { joining(@turns, @barriers + plugs) }
+}
+
+// A line across each gap that's too narrow to walk through. Two fences that don't touch are
+// nearest at an end of one of them.
+fn slits(fences: [Segment]) -> List<Segment> {
+  var found = List<Segment>()
+  for fence in fences {
+    for other in fences.filter(each => not each.touches(fence)) {
+      for end in [fence.from, fence.to] {
+        across = meters.nearest_on(other, meters.of(end))
+        if meters.distance(meters.of(end), across).round_to(2) >= 2 * clearance { continue }
+        beyond = across + meters.direction(meters.of(end), across) * meters.just_past
+        found.push(segment(end, meters.nearest_point(beyond)))
+      }
+    }
+  }
+
+  found
+}
+
+fn joining(take turns: List<Vec>, take barriers: List<Segment>) -> Routes {
   var edges = List<(Int, Int)>(), costs = List<u32>()
   for i, turn in turns {
     for j in 0..i {

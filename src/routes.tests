@@ -1,5 +1,5 @@
 import vectors { vec2 }
-import ./geometry { Point, Rectangle, segment }
+import ./geometry { Point, Rectangle }
 
 // A field that's 40 m square, with a fence down its middle from the top.
 fn divided_field(fence_centimeters: Int) -> Routes {
