@@ -36,6 +36,13 @@ test "a lone rider gets the herd through the narrowest gates" {
     .is_finished()
 }
 
+test "the herd is penned through a double fence, or a gate that a fence divides" {
+  extra = each("fence 40.6,0 40.6,50\ngate 40.6,21 40.6,29", "fence 40,25 60,25")
+  drive = drive_of(two_paddocks.replace("gate 75", "{extra}\ngate 75"), usual)
+  expect drive.is_finished()
+  expect drive.now().tallies.all(tally => tally.net() == 12)
+}
+
 test "a drive stops unfinished at its time limit" {
   drive = drive_of(two_paddocks, Settings { ..usual, time_limit: 10s })
   expect drive.frames.size == 41 and not drive.is_finished()
