@@ -155,6 +155,24 @@ test "a gate is accepted if a fence leaves a way through part of it" {
   expect complaint("herd", "fence {panel}\nherd") == "accepted"
 }
 
+test "no short fence near the middle of a wide gate gets it refused" (x: Quarters, y: Quarters) {
+  (east, south) = each((0.0, 1.0), (1.0, 0.0), (1.0, 1.0), (1.0, -1.0))
+  middle = vec2(easting(x), 25 + F64(y) / 4)
+  panel = "{written(middle - vec2(east, south))} {written(middle + vec2(east, south))}"
+  expect complaint("herd", "fence {panel}\nherd") == "accepted"
+}
+
+// In centimeters.
+type Spacing = Int where 26 <= it <= 250
+
+test "the gates of a double fence are taken in order, at any spacing" (spacing: Spacing) {
+  x = (40 + F64(spacing) / 100).to_fixed(2)
+  second = "fence {x},0 {x},50\ngate {x},21 {x},29 Second"
+  ranch = ranch_of(two_paddocks.replace("gate 75", "{second}\ngate 75"))
+  expect ranch.gates.all(gate => gate.gateway.crossing(step(30, 25, 80, 25)) == :forward)
+  expect complaint("gate 40,21", "{second}\ngate 40,21").starts_with("Second can't be reached")
+}
+
 test "the field's own fence never opens" {
   gate = each("50,0 58,0", "50,0.5 58,0.5", "50,49.5 58,49.5", "50,50 58,50")
   expect complaint("gate 75,29", "gate {gate} Edge\ngate 75,29") == "Edge {blocked}"
