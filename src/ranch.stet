@@ -144,7 +144,7 @@ fn Ranch.orient_gates(edit self, herd: Vec) {
   for i in 0..@gates.size {
     gate = @gates[i]
     ways = [gate.gateway, gate.gateway.reversed()].filter_map(gateway => {
-      (gateway, (try routes.find(at, entrance(gateway))).length)
+      (gateway, (try routes.find(at, @landing(gateway.reversed()))).length)
     })
 
     (gateway, _) = ways.min_by(way => way.1) else fail gate_mistake(
@@ -156,7 +156,7 @@ fn Ranch.orient_gates(edit self, herd: Vec) {
       fail gate_mistake(gate, "has no way through it: a fence is across it or too close to it")
     }
 
-    at = exit(gateway)
+    at = @landing(gateway)
     enters_pen = @pen.contains(meters.nearest_point(at))
     is_last = i == @gates.size - 1
     if is_last and not enters_pen {
@@ -171,20 +171,39 @@ fn Ranch.orient_gates(edit self, herd: Vec) {
   }
 }
 
-// Whether an animal can get from the entrance to the exit, between the posts. A fence may block
-// part of the gateway, so this tries spots all across it.
-fn Ranch.has_way_through(self, gateway: Segment, routes: Routes) -> Bool {
-  step = forward(gateway) * meters.just_past
-  for percent in 1..100 {
-    spot = meters.of(gateway.from).mix(meters.of(gateway.to), F64(percent) / 100)
-    if meters.has_room(spot, clearance, @fences)
-        and routes.find(entrance(gateway), spot - step) is not none
-        and routes.find(spot + step, exit(gateway)) is not none {
-      return true
-    }
+// Where the walk stands after a gate. That's the exit, unless a fence or another gate is there.
+fn Ranch.landing(self, gateway: Segment) -> Vec {
+  onward = forward(gateway)
+  spots = spots_across(gateway)
+  spot = spots.first_where(each => meters.has_room(each + onward, meters.just_past, @fences))
+    else spots[0]
+  near = spot + onward * meters.just_past
+  if meters.is_in_sight(near, spot + onward, @gates.map(gate => gate.gateway)) {
+    spot + onward
+  } else {
+    near
   }
+}
 
-  false
+// Whether an animal can get from one side's landing to the other's, between the posts. A fence may
+// block part of the gateway.
+fn Ranch.has_way_through(self, gateway: Segment, routes: Routes) -> Bool {
+  (before, after) = (@landing(gateway.reversed()), @landing(gateway))
+  step = forward(gateway) * meters.just_past
+  spots_across(gateway).any(spot => {
+    meters.has_room(spot, clearance, @fences)
+      and routes.find(before, spot - step) is not none
+      and routes.find(spot + step, after) is not none
+  })
+}
+
+// Each hundredth of the way between the posts, from the middle outward.
+fn spots_across(gateway: Segment) -> List<Vec> {
+  hundredth = (meters.of(gateway.to) - meters.of(gateway.from)) / 100
+  List
+    .filled_by(99, i => i - 49)
+    .sorted_by(i => i.abs())
+    .map(i => meters.middle(gateway) + hundredth * F64(i))
 }
 
 fn gate_mistake(gate: Gate, complaint: Str) -> PlanError {
