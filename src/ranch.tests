@@ -102,6 +102,12 @@ test "a gate moves to the nearest fence within 1 m, and opens those within 25 cm
   }
 }
 
+test "opening a second fence beside a gate leaves no gap where a third one joins it" {
+  ranch = ranch_of("{two_paddocks}\nfence 40.25,0 40.25,50\nfence 40.25,18 60,18")
+  at_the_joint = segment(Point { x: 4024, y: 1800 }, Point { x: 4026, y: 1790 })
+  expect not at_the_joint.is_clear_of(ranch.fences)
+}
+
 test "the limit of 1 m is exact on a slant" {
   fence = each("30,5 60,45", "60,45 30,5", "33,9 57,41")
   expect ranch_with(fence, "42.8,20.4 47.2,29.6").gates[0].gateway == step(48, 29, 42, 21)
