@@ -108,6 +108,17 @@ test "opening a second fence beside a gate leaves no gap where a third one joins
   expect not at_the_joint.is_clear_of(ranch.fences)
 }
 
+test "away from its gates, a fence stands where it was drawn" (top: Slip, bottom: Slip) {
+  (from, to) = (vec2(40 + F64(top) / 200, 1.0), vec2(40 + F64(bottom) / 200, 24.0))
+  ends = each([from, to], [to, from]).map(written).join(" ")
+  ranch = ranch_of("{two_paddocks}\nfence {ends}")
+  for percent in 0..=100 {
+    spot = from.mix(to, F64(percent) / 100)
+    is_at_the_gate = spot.y > 20.98 and (spot.x - 40).abs() <= 0.26
+    expect is_at_the_gate or not meters.has_room(spot, 0.03, ranch.fences)
+  }
+}
+
 test "the limit of 1 m is exact on a slant" {
   fence = each("30,5 60,45", "60,45 30,5", "33,9 57,41")
   expect ranch_with(fence, "42.8,20.4 47.2,29.6").gates[0].gateway == step(48, 29, 42, 21)
