@@ -14,6 +14,7 @@
 6. The clip shows what was simulated: every step, job and tally.
 7. It's the riders who move the herd. Animals walk away from one who comes inside the flight zone, unless they're cornered or bolting, and ignore one who stays outside it.
 8. If a plan is accepted, there's a way from the herd through every gate, in order, into the pen.
+9. A fence opens only where a gate was drawn.
 
 ## Other rules
 - Tallies count cattle, and not riders. Gates are always open.

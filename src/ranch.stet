@@ -109,10 +109,19 @@ fn farther_post_offset(fence: Segment, gateway: Segment) -> i128 {
 // What's left of a fence beside a gate.
 fn cut(fence: Segment, gateway: Segment) -> List<Segment> {
   gap = opening(fence, gateway) else return [fence]
-  var parts = List<Segment>()
-  if along(fence, gap.from) > 0 { parts.push(segment(fence.from, gap.from)) }
-  if along(fence.reversed(), gap.to) > 0 { parts.push(segment(gap.to, fence.to)) }
-  parts
+  up_to_post(fence, gap.from) + up_to_post(fence.reversed(), gap.to).map(rail => rail.reversed())
+}
+
+// The fence from its start to a gate's post. If the post is off its line by more than rounding, the
+// fence stays where it was drawn, and a short rail joins the two.
+fn up_to_post(fence: Segment, post: Point) -> List<Segment> {
+  if along(fence, post) <= 0 { return [] }
+  if not meters.has_room(meters.of(post), meters.just_past, [fence]) {
+    return [segment(fence.from, post)]
+  }
+
+  end = meters.nearest_point(meters.nearest_on(fence, meters.of(post)))
+  [segment(fence.from, end), segment(end, post)].filter(rail => rail.from != rail.to)
 }
 
 // The gateway, turned to run the way that the fence does, if it takes up some of that fence.
