@@ -179,6 +179,11 @@ test "no short fence near the middle of a wide gate gets it refused" (x: Quarter
   expect complaint("herd", "fence {panel}\nherd") == "accepted"
 }
 
+test "a gate that a fence divides is accepted, whichever part leads on" (y: Quarters) {
+  divider = "40,{25 + F64(y) / 4} {each("74,0", "74,50")}"
+  expect complaint("herd", "fence {divider}\nherd") == "accepted"
+}
+
 // In centimeters.
 type Spacing = Int where 26 <= it <= 250
 
