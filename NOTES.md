@@ -23,7 +23,7 @@
 - A gate is along a fence only if some of it is level with that fence, so one beyond the fence's end isn't moved. Each post moves straight to the fence's line, and stops at the field's edge if that would take it outside.
 - A plan is refused if a gate can't be reached in its turn without passing another, if any gate but the last leads into the pen, if anyone starts on a fence or cut off from the herd, or if the herd starts in the pen or has no room.
 - A gap under 90 cm between two fences is no way for the herd, since an animal keeps 45 cm from each.
-- The way through a gate runs from 1 m before its middle to 1 m past it, stopping short of any other gate. It may go around a fence that blocks only part of the gateway.
+- A gate has a way through it if some part of it has room for an animal, and 1 m clear of fences on both sides. If a fence keeps the herd from a gate's middle, and the rest of the gateway leads nowhere, the refusal names that gate and not the next.
 - Lengths have two decimals at most, and go up to 1,000 km.
 - The bunch is the largest group outside the pen. A stray is over 12 m from it, across a fence from it, or a gate behind it. Cattle that are a gate ahead are left to wait.
 - The farthest stray gets the nearest free rider, and strays that stand together get one between them. Up to half of the crew, rounded up, may be away. A lone rider doesn't leave a bunch that's within 15 m of its gate.

@@ -3,7 +3,7 @@
 import ./geometry { Point, Rectangle, Segment, segment }
 import ./meters { Vec }
 import ./plan { Gate, Plan, PlanError, is_too_narrow, min_gate_meters, mistake }
-import ./routes { Routes, clearance }
+import ./routes { Routes, clearance, slits }
 
 // A gate that's drawn with both posts this close to a fence's line is moved onto it.
 const hanging_millimeters = 1000
@@ -146,27 +146,41 @@ fn Ranch.check_start(self, who: Str, start: Point, herd: Point) {
   }
 }
 
-// Walks the course, entering each gate from whichever side is the shorter way from the last.
+// A straight walk through one part of a gateway.
+data Passage { before: Vec, spot: Vec, after: Vec }
+
+// Walks the course, entering each gate from whichever side is the shorter way from the last. A
+// fence may divide a gateway, so the walk goes on from each part that the herd can reach.
 fn Ranch.orient_gates(edit self, herd: Vec) {
-  routes = @shut_routes.without_slits(@fences)
-  var at = herd
+  gaps = slits(@fences)
+  walls = @fences + gaps
+  routes = @shut_routes.avoiding(gaps)
+  var places: List<Vec> = [herd]
+
+  // The gate before, if a fence kept the herd from its middle. It's to blame for a dead end.
+  var obstructed: Gate? = none
   for i in 0..@gates.size {
     gate = @gates[i]
-    ways = [gate.gateway, gate.gateway.reversed()].filter_map(gateway => {
-      (gateway, (try routes.find(at, @landing(gateway.reversed()))).length)
-    })
-
-    (gateway, _) = ways.min_by(way => way.1) else fail gate_mistake(
-      gate,
-      "can't be reached in its turn: a fence or another gate is in the way",
-    )
-
-    if not @has_way_through(gateway, routes) {
-      fail gate_mistake(gate, "has no way through it: a fence is across it or too close to it")
+    var ways = List<(Segment, Passage, F64)>()
+    for gateway in [gate.gateway, gate.gateway.reversed()] {
+      open = passages(gateway, walls, routes)
+      if open.is_empty() { fail no_way_through(gate) }
+      for passage in open {
+        route = places.filter_map(at => routes.find(at, passage.before)).first() else continue
+        ways.push((gateway, passage, route.length))
+      }
     }
 
-    at = @landing(gateway)
-    enters_pen = @pen.contains(meters.nearest_point(at))
+    (gateway, _, _) = ways.min_by(way => way.2) else {
+      if obstructed is some(earlier) { fail no_way_through(earlier) }
+      fail gate_mistake(gate, "can't be reached in its turn: a fence or another gate is in the way")
+    }
+
+    taken = ways.filter(way => way.0 == gateway).map(way => way.1)
+    places = taken.map(passage => passage.after)
+    obstructed = if taken[0].spot == meters.middle(gateway) { none } else { gate }
+
+    enters_pen = @pen.contains(meters.nearest_point(places[0]))
     is_last = i == @gates.size - 1
     if is_last and not enters_pen {
       fail gate_mistake(gate, "is last, so it has to lead into the pen")
@@ -180,39 +194,34 @@ fn Ranch.orient_gates(edit self, herd: Vec) {
   }
 }
 
-// Where the walk stands after a gate. That's the exit, unless a fence or another gate is there.
-fn Ranch.landing(self, gateway: Segment) -> Vec {
+// One passage for each part of the gateway where an animal fits, and has a meter that's clear of
+// the walls on both sides. It tries each hundredth of the width, from the middle outward.
+fn passages(gateway: Segment, walls: [Segment], routes: Routes) -> List<Passage> {
   onward = forward(gateway)
-  spots = spots_across(gateway)
-  spot = spots.first_where(each => meters.has_room(each + onward, meters.just_past, @fences))
-    else spots[0]
-  near = spot + onward * meters.just_past
-  if meters.is_in_sight(near, spot + onward, @gates.map(gate => gate.gateway)) {
-    spot + onward
-  } else {
-    near
-  }
-}
-
-// Whether an animal can get from one side's landing to the other's, between the posts. A fence may
-// block part of the gateway.
-fn Ranch.has_way_through(self, gateway: Segment, routes: Routes) -> Bool {
-  (before, after) = (@landing(gateway.reversed()), @landing(gateway))
-  step = forward(gateway) * meters.just_past
-  spots_across(gateway).any(spot => {
-    meters.has_room(spot, clearance, @fences)
-      and routes.find(before, spot - step) is not none
-      and routes.find(spot + step, after) is not none
-  })
-}
-
-// Each hundredth of the way between the posts, from the middle outward.
-fn spots_across(gateway: Segment) -> List<Vec> {
   hundredth = (meters.of(gateway.to) - meters.of(gateway.from)) / 100
-  List
-    .filled_by(99, i => i - 49)
-    .sorted_by(i => i.abs())
-    .map(i => meters.middle(gateway) + hundredth * F64(i))
+  var found = List<Passage>()
+  for offset in List.filled_by(99, i => i - 49).sorted_by(i => i.abs()) {
+    spot = meters.middle(gateway) + hundredth * F64(offset)
+    if not meters.has_room(spot, clearance, walls) { continue }
+    if not meters.is_in_sight(spot - onward, spot + onward, walls) { continue }
+    (before, after) = (step_off(spot, -onward, routes), step_off(spot, onward, routes))
+    is_known = found.any(
+      known => routes.is_in_sight(known.before, before) and routes.is_in_sight(known.after, after)
+    )
+    if not is_known { found.push(Passage { before, spot, after }) }
+  }
+
+  found
+}
+
+// A meter from a spot in a gateway, or just off its line if another gate is that near.
+fn step_off(spot: Vec, heading: Vec, routes: Routes) -> Vec {
+  near = spot + heading * meters.just_past
+  if routes.is_in_sight(near, spot + heading) { spot + heading } else { near }
+}
+
+fn no_way_through(gate: Gate) -> PlanError {
+  gate_mistake(gate, "has no way through it: a fence is across it or too close to it")
 }
 
 fn gate_mistake(gate: Gate, complaint: Str) -> PlanError {

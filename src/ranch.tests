@@ -164,7 +164,8 @@ test "a gate is refused if a fence blocks all of it" {
   panel = each("39.4,20 39.4,30", "40.26,20 40.26,30", "40.6,21.5 40.6,28.5", "41,0 41,50")
   expect complaint("herd", "fence {panel}\nherd") == "Middle gate {blocked}"
   expect complaint("herd", "fence 75.5,15 75.5,35\nherd") == "Pen gate {blocked}"
-  expect complaint("75,29 75,21", "75,29 73.99,21") == "Pen gate {blocked}"
+  expect complaint("75,29 75,21", "75,29 73.99,21")
+    == "Pen gate is last, so it has to lead into the pen"
 }
 
 test "a gate is accepted if a fence leaves a way through part of it" {

@@ -26,15 +26,14 @@ pub fn Routes.new(take barriers: List<Segment>) -> Routes {
   joining(turning_points(barriers), barriers)
 }
 
-// A route goes by sight, so it may pass between two fences where nobody fits. These never do.
-pub fn Routes.without_slits(self, fences: [Segment]) -> Routes {
-  plugs = slits(fences)
-  if plugs.is_empty() { self } else { joining(@turns, @barriers + plugs) }
+// These routes, without any that cross one of the lines.
+pub fn Routes.avoiding(self, lines: List<Segment>) -> Routes {
+  if lines.is_empty() { self } else { joining(@turns, @barriers + lines) }
 }
 
-// A line across each gap that's too narrow to walk through. Two fences that don't touch are
-// nearest at an end of one of them.
-fn slits(fences: [Segment]) -> List<Segment> {
+// A line across each gap that a route can see through, but that's too narrow to walk through. Two
+// fences that don't touch are nearest at an end of one of them.
+pub fn slits(fences: [Segment]) -> List<Segment> {
   var found = List<Segment>()
   for fence in fences {
     for other in fences.filter(each => not each.touches(fence)) {
