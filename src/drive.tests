@@ -43,6 +43,21 @@ test "the herd is penned through a double fence, or a gate that a fence divides"
   expect drive.now().tallies.all(tally => tally.net() == 12)
 }
 
+// In centimeters.
+type Slit = Int where 2 <= it < 90
+
+test "no animal starts beyond a gap that it can't get through" (slit: Slit) {
+  south = (24.99 + F64(slit) / 100).to_fixed(2)
+  text =
+    two_paddocks.replace("riders 4,25", "riders 20,5\nfence 17,0 17,24.99\nfence 17,{south} 17,50")
+  at_rest = Settings { ..usual, herd_size: 24, time_limit: 0s }
+  expect drive_of(text, at_rest).now().cattle.all(at => at.x > 1700)
+  expect drive_of("{text}\nstray 5,25", at_rest) fails plan.PlanError {
+    message: "fences cut stray 1 off from the herd",
+    ..,
+  }
+}
+
 test "a drive stops unfinished at its time limit" {
   drive = drive_of(two_paddocks, Settings { ..usual, time_limit: 10s })
   expect drive.frames.size == 41 and not drive.is_finished()
