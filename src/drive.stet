@@ -74,7 +74,8 @@ fn place_cattle(drawing: Plan, ranch: Ranch, settings: Settings) -> List<Point> 
     )
   }
 
-  spots = crowd.spread(meters.of(drawing.herd), bunched, cattle_spacing, ranch.shut_routes.barriers)
+  barriers = ranch.shut_routes.barriers + ranch.slits
+  spots = crowd.spread(meters.of(drawing.herd), bunched, cattle_spacing, barriers)
     else fail mistake("there's no room for {bunched} animals where the herd starts")
 
   // A step each, so that they don't stand in rows.

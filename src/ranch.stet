@@ -16,6 +16,8 @@ pub data Ranch {
   pen: Rectangle,
   // These include the sides of the field and of the pen, and leave out the gateways.
   fences: List<Segment>,
+  // A line across each gap between the fences that's too narrow for an animal.
+  slits: List<Segment>,
   // These are in driving order, and each gateway runs so that its forward side comes second.
   gates: List<Gate>,
   open_routes: Routes,
@@ -34,13 +36,21 @@ pub fn Ranch.new(drawing: Plan) -> Ranch {
     pen: drawing.pen,
     open_routes: Routes(fences),
     shut_routes: Routes(fences + gates.map(gate => gate.gateway)),
+    slits: slits(fences),
     fences,
     gates,
   }
 
-  ranch.check_start("the herd", drawing.herd, drawing.herd)
-  ranch.check_start("the riders", drawing.riders, drawing.herd)
-  for i, stray in drawing.strays { ranch.check_start("stray {i + 1}", stray, drawing.herd) }
+  ranch.check_start("the herd", drawing.herd, drawing.herd, ranch.open_routes)
+  ranch.check_start("the riders", drawing.riders, drawing.herd, ranch.open_routes)
+  if not drawing.strays.is_empty() {
+    // A horse's long stride can take it through a slit, but cattle don't fit.
+    walkable = ranch.open_routes.avoiding(ranch.slits)
+    for i, stray in drawing.strays {
+      ranch.check_start("stray {i + 1}", stray, drawing.herd, walkable)
+    }
+  }
+
   if ranch.pen.contains(drawing.herd) { fail mistake("the herd can't start in the pen") }
   ranch.orient_gates(meters.of(drawing.herd))
   ranch
@@ -136,12 +146,12 @@ fn along(fence: Segment, point: Point) -> F64 {
   (meters.of(point) - start).dot(meters.direction(start, meters.of(fence.to)))
 }
 
-fn Ranch.check_start(self, who: Str, start: Point, herd: Point) {
+fn Ranch.check_start(self, who: Str, start: Point, herd: Point, routes: Routes) {
   if not meters.has_room(meters.of(start), clearance, @shut_routes.barriers) {
     fail mistake("{who} can't start on a fence or in a gateway")
   }
 
-  if @open_routes.find(meters.of(start), meters.of(herd)) is none {
+  if routes.find(meters.of(start), meters.of(herd)) is none {
     fail mistake("fences cut {who} off from the herd")
   }
 }
@@ -152,9 +162,8 @@ data Passage { before: Vec, spot: Vec, after: Vec }
 // Walks the course, entering each gate from whichever side is the shorter way from the last. A
 // fence may divide a gateway, so the walk goes on from each part that the herd can reach.
 fn Ranch.orient_gates(edit self, herd: Vec) {
-  gaps = slits(@fences)
-  walls = @fences + gaps
-  routes = @shut_routes.avoiding(gaps)
+  walls = @fences + @slits
+  routes = @shut_routes.avoiding(@slits)
   var places: List<Vec> = [herd]
 
   // The gate before, if a fence kept the herd from its middle. It's to blame for a dead end.
