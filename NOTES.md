@@ -1,9 +1,7 @@
 # Notes
 
 ## Open questions
-- **How does she draw?** The spec doesn't say. Here she writes a short text plan, with points in meters.
-- **Does the herd have to use every gate?** Here the riders take it through all of them, in the order of the plan. But only the pen decides whether the drive is finished, so if an animal slips around a gate and into the pen, that gate's tally ends short. One that circles a gate in the open and goes through again is counted twice.
-- **What if the riders can't pen the herd?** Here the drive stops at a time limit, and the clip is still written, marked as unfinished.
+- **How narrow a gap is still a way?** An animal keeps 45 cm from a fence, so here a gap under 90 cm between two fences is no way, for the herd or for a stray. One that's only a little wider is accepted, though the drive may run out of time at it.
 
 ## Rules that must always hold
 1. No animal or rider crosses a fence.
@@ -22,7 +20,6 @@
 - The rules go by a body's center. One that's exactly on a gate's line hasn't passed, and one on the pen's edge is outside. In a large field, figures are drawn larger than life and may overlap a fence.
 - A gate is along a fence only if some of it is level with that fence, so one beyond the fence's end isn't moved. Each post moves straight to the fence's line, and stops at the field's edge if that would take it outside.
 - A plan is refused if a gate can't be reached in its turn without passing another, if any gate but the last leads into the pen, if anyone starts on a fence or cut off from the herd, or if the herd starts in the pen or has no room.
-- A gap under 90 cm between two fences is no way for the herd, since an animal keeps 45 cm from each.
 - A gate has a way through it if some part of it has room for an animal, and 1 m clear of fences on both sides. If a fence keeps the herd from a gate's middle, and the rest of the gateway leads nowhere, the refusal names that gate and not the next.
 - Lengths have two decimals at most, and go up to 1,000 km.
 - The bunch is the largest group outside the pen. A stray is over 12 m from it, across a fence from it, or a gate behind it. Cattle that are a gate ahead are left to wait.

@@ -19,6 +19,8 @@ Makes clips that show how a rider's position moves cattle. You draw fences, gate
 
 It exits with 0 if the herd was penned, 1 if time ran out (the clip is still written, and says so), 2 for a mistake in the plan or the options, and 3 if the clip couldn't be written. A large herd with a small flight zone needs more riders. A clip of 24 head takes about 400 KB, and one of 1,000 head about 30 MB.
 
+Only the pen decides when the drive is finished. A tally counts crossings, so at a gate in the open it may differ from the herd's size: an animal can slip around the gate, or circle it and go through again.
+
 ## Drawing a plan
 A plan is a text file. A point is `X,Y` in meters from the field's top left corner, as the rulers in a clip show.
 
@@ -57,7 +59,9 @@ A plan is refused if moving a gate leaves it under 2 m wide, or if fences leave 
 These are about the recorded drive, and the fences and gates that it was given.
 
 ## What's only tested
-- Reading the plan, cutting the gates' openings, and choosing which way is forward.
+- Reading the plan, moving gates onto their fences, and choosing which way is forward.
+- That a fence opens only where you drew a gate.
+- That an accepted plan has a way from the herd through every gate, in order, into the pen.
 - That a step counts as a crossing just when it passes between a gate's posts.
 - That the SVG's text has the recorded steps, jobs, tallies and status, each at its own time.
 - That cattle walk away from a rider inside the flight zone and ignore one outside it, and how riders choose their jobs.
