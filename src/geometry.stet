@@ -1,5 +1,6 @@
 // Exact geometry on whole centimeters. The rules about fences, gates and the pen are all decided
 // here, so that rounding can't let anything slip through.
+part proofs/geometry
 
 // 1,000 km, which keeps the product of any two lengths inside an Int.
 pub const max_coordinate = 100_000_000
@@ -63,13 +64,15 @@ fn Segment.is_above(self, other: Segment) -> Bool {
 
 // Whether the two have any point in common, even just an end.
 pub fn Segment.touches(self, other: Segment) -> Bool {
+  claim result == meet(self, other) by { boxes_and_sides_decide(self, other) }
+
   if @is_left_of(other) or other.is_left_of(self) { return false }
   if @is_above(other) or other.is_above(self) { return false }
   not @has_on_one_side(other) and not other.has_on_one_side(self)
 }
 
 pub fn Segment.is_clear_of(self, barriers: [Segment]) -> Bool {
-  claim result == every barrier in barriers { not @touches(barrier) }
+  claim result == every barrier in barriers { not meet(self, barrier) }
 
   barriers.all(barrier => not @touches(barrier))
 }
@@ -98,35 +101,21 @@ pub fn Rectangle.sides(self) -> List<Segment> {
   List.filled_by(4, i => segment(corners[i], corners[(i + 1) % 4]))
 }
 
-// Whether the point s/n of the way along a is also the point t/n of the way along b.
-spec fn meet_at(a: Segment, b: Segment, s: Int, t: Int, n: Int) -> Bool {
-  n > 0
-    and 0 <= s <= n
-    and 0 <= t <= n
-    and (n - s) * a.from.x + s * a.to.x == (n - t) * b.from.x + t * b.to.x
-    and (n - s) * a.from.y + s * a.to.y == (n - t) * b.from.y + t * b.to.y
+// The point s/n of the way along one segment, and the point t/n of the way along another.
+spec data Shares { s: Int, t: Int, n: Int }
+
+// Whether the two have a point in common, which needn't be on a whole centimeter.
+pub spec fn meet(a: Segment, b: Segment) -> Bool {
+  opaque
+  any at: Shares { meet_at(a, b, at) }
 }
 
-// The rule about fences relies on `touches`, so this says that it never overlooks a meeting.
-pub proof fn no_meeting_is_missed(a: Segment, b: Segment, s: Int, t: Int, n: Int) {
-  require meet_at(a, b, s, t, n)
-  claim a.touches(b)
-
-  meeting_straddles(a, b, s, t, n)
-  meeting_straddles(b, a, t, s, n)
-}
-
-// The meeting point is on a's line, and its `side` is a weighted mean of those of b's ends.
-proof fn meeting_straddles(a: Segment, b: Segment, s: Int, t: Int, n: Int) {
-  require meet_at(a, b, s, t, n)
-  claim not a.has_on_one_side(b)
-
-  zero_mean_has_both_signs(a.side(b.from), a.side(b.to), t, n)
-}
-
-proof fn zero_mean_has_both_signs(first: Int, second: Int, t: Int, n: Int) {
-  require n > 0, 0 <= t <= n, (n - t) * first + t * second == 0
-  claim not (first > 0 and second > 0) and not (first < 0 and second < 0)
+spec fn meet_at(a: Segment, b: Segment, at: Shares) -> Bool {
+  at.n > 0
+    and 0 <= at.s <= at.n
+    and 0 <= at.t <= at.n
+    and (at.n - at.s) * a.from.x + at.s * a.to.x == (at.n - at.t) * b.from.x + at.t * b.to.x
+    and (at.n - at.s) * a.from.y + at.s * a.to.y == (at.n - at.t) * b.from.y + at.t * b.to.y
 }
 
 // An animal that steps through a gate and back again leaves the tally as it was.

@@ -1,6 +1,6 @@
 // The history of a drive, and the only place where anything moves. The herd and the crew say where
 // they'd like to step, and this module lets them or not, and counts them through the gates.
-import ./geometry { Crossing, Point, Rectangle, Segment, segment }
+import ./geometry { Crossing, Point, Rectangle, Segment, meet, segment }
 import ./roster { Roster }
 
 pub const frames_per_second = 4
@@ -88,7 +88,7 @@ fn stepped(from: [Point], to: [Point], fences: [Segment]) -> List<Point> {
 
   // Only a fence holds anyone back.
   claim every i in 0..from.size {
-    result[i] == to[i] or any fence in fences { segment(from[i], to[i]).touches(fence) }
+    result[i] == to[i] or any fence in fences { meet(segment(from[i], to[i]), fence) }
   }
 
   List.filled_by(from.size, i => if segment(from[i], to[i]).is_clear_of(fences) {
@@ -117,7 +117,7 @@ fn Tally.after_steps(self, gateway: Segment, from: [Point], to: [Point]) -> Tall
 
 spec fn touches_no_fence(from: [Point], to: [Point], fences: [Segment]) -> Bool {
   from.size == to.size and every i in 0..from.size {
-    from[i] == to[i] or every fence in fences { not segment(from[i], to[i]).touches(fence) }
+    from[i] == to[i] or every fence in fences { not meet(segment(from[i], to[i]), fence) }
   }
 }
 

@@ -1,0 +1,103 @@
+// Why the quick tests in src/geometry.stet mean what they claim.
+part of geometry
+
+// Their boxes overlap, and neither is wholly to one side of the other's line.
+spec fn straddle(a: Segment, b: Segment) -> Bool {
+  not (a.is_left_of(b) or b.is_left_of(a) or a.is_above(b) or b.is_above(a))
+    and not (a.has_on_one_side(b) or b.has_on_one_side(a))
+}
+
+proof fn boxes_and_sides_decide(a: Segment, b: Segment) {
+  claim straddle(a, b) == meet(a, b)
+
+  prove every at: Shares {
+    if meet_at(a, b, at) { straddle(a, b) }
+  } by {
+    no_meeting_is_missed(a, b, at)
+  }
+
+  if straddle(a, b) { no_meeting_is_made_up(a, b) }
+}
+
+proof fn no_meeting_is_missed(a: Segment, b: Segment, at: Shares) {
+  require meet_at(a, b, at)
+  claim straddle(a, b)
+
+  meeting_straddles(a, b, at)
+  meeting_straddles(b, a, Shares { s: at.t, t: at.s, n: at.n })
+  mean_is_between(a.from.x, a.to.x, at.s, at.n)
+  mean_is_between(b.from.x, b.to.x, at.t, at.n)
+  mean_is_between(a.from.y, a.to.y, at.s, at.n)
+  mean_is_between(b.from.y, b.to.y, at.t, at.n)
+}
+
+proof fn mean_is_between(first: Int, second: Int, t: Int, n: Int) {
+  require 0 <= t <= n
+  claim n * min(first, second) <= (n - t) * first + t * second <= n * max(first, second)
+}
+
+// The meeting point is on a's line, and its `side` is a weighted mean of those of b's ends.
+proof fn meeting_straddles(a: Segment, b: Segment, at: Shares) {
+  require meet_at(a, b, at)
+  claim not a.has_on_one_side(b)
+
+  zero_mean_has_both_signs(a.side(b.from), a.side(b.to), at.t, at.n)
+}
+
+proof fn zero_mean_has_both_signs(first: Int, second: Int, t: Int, n: Int) {
+  require n > 0, 0 <= t <= n, (n - t) * first + t * second == 0
+  claim not (first > 0 and second > 0) and not (first < 0 and second < 0)
+}
+
+proof fn no_meeting_is_made_up(a: Segment, b: Segment) {
+  require straddle(a, b)
+  claim meet(a, b)
+
+  // This is 0 if the two are parallel, or if either is a single point.
+  turn = a.side(b.to) - a.side(b.from)
+  prove turn == b.side(a.from) - b.side(a.to)
+  if turn > 0 {
+    met_at(a, b, Shares { s: b.side(a.from), t: -a.side(b.from), n: turn })
+  } else if turn < 0 {
+    met_at(a, b, Shares { s: -b.side(a.from), t: a.side(b.from), n: -turn })
+  } else {
+    // They're on one line, so an end of one is on the other.
+    end_meets(a, b, 0)
+    end_meets(a, b, 1)
+    end_meets(b, a, 0)
+    end_meets(b, a, 1)
+    if a.from == b.from { met_at(a, b, Shares { s: 0, t: 0, n: 1 }) }
+  }
+}
+
+// `t` is 0 for b's start, and 1 for its end.
+proof fn end_meets(a: Segment, b: Segment, t: Int) {
+  require 0 <= t <= 1
+
+  spec end = if t == 0 { b.from } else { b.to }
+
+  require a.side(end) == 0
+
+  claim if is_between(a.from.x, end.x, a.to.x) or is_between(a.from.y, end.y, a.to.y) {
+    meet(a, b) and meet(b, a)
+  }
+
+  if is_between(a.from.x, end.x, a.to.x) {
+    n = (a.to.x - a.from.x).abs()
+    met_at(a, b, Shares { s: (end.x - a.from.x).abs(), t: t * n, n })
+  } else if is_between(a.from.y, end.y, a.to.y) {
+    n = (a.to.y - a.from.y).abs()
+    met_at(a, b, Shares { s: (end.y - a.from.y).abs(), t: t * n, n })
+  }
+}
+
+spec fn is_between(from: Int, at: Int, to: Int) -> Bool {
+  from != to and min(from, to) <= at <= max(from, to)
+}
+
+proof fn met_at(a: Segment, b: Segment, at: Shares) {
+  require meet_at(a, b, at)
+  claim meet(a, b) and meet(b, a)
+
+  prove meet_at(b, a, Shares { s: at.t, t: at.s, n: at.n })
+}
