@@ -80,6 +80,11 @@ pub fn Segment.is_clear_of(self, barriers: [Segment]) -> Bool {
 // How a step passes through this gateway. Forward is toward its right. A point on the line itself
 // hasn't passed yet, so an animal that pauses there is counted once.
 pub fn Segment.crossing(self, step: Segment) -> Crossing? {
+  claim (result == :forward) == passes(step, self, :forward)
+  claim (result == :backward) == passes(step, self, :backward)
+
+  proof side_tells_the_right(self, step.from)
+  proof side_tells_the_right(self, step.to)
   was_past = @side(step.from) > 0
   is_past = @side(step.to) > 0
   if was_past == is_past or not step.touches(self) { return none }
@@ -116,6 +121,31 @@ spec fn meet_at(a: Segment, b: Segment, at: Shares) -> Bool {
     and 0 <= at.t <= at.n
     and (at.n - at.s) * a.from.x + at.s * a.to.x == (at.n - at.t) * b.from.x + at.t * b.to.x
     and (at.n - at.s) * a.from.y + at.s * a.to.y == (at.n - at.t) * b.from.y + at.t * b.to.y
+}
+
+// Whether the step goes that way between the posts, or over one of them.
+pub spec fn passes(step: Segment, gateway: Segment, way: Crossing) -> Bool {
+  opaque
+  meet(step, gateway) and match way {
+    :forward => not is_right_of(step.from, gateway) and is_right_of(step.to, gateway)
+    :backward => is_right_of(step.from, gateway) and not is_right_of(step.to, gateway)
+  }
+}
+
+// From a segment's start, go ahead/n of its length along it, turn right, and go aside/n of it.
+spec data Walk { ahead: Int, aside: Int, n: Int }
+
+spec fn is_right_of(point: Point, line: Segment) -> Bool {
+  opaque
+  line.from != line.to and any walk: Walk { walk.aside > 0 and leads_to(walk, line, point) }
+}
+
+// With y running down, a right turn takes east to south, and south to west.
+spec fn leads_to(walk: Walk, line: Segment, point: Point) -> Bool {
+  (east, south) = (line.to.x - line.from.x, line.to.y - line.from.y)
+  walk.n > 0
+    and walk.n * (point.x - line.from.x) == walk.ahead * east - walk.aside * south
+    and walk.n * (point.y - line.from.y) == walk.ahead * south + walk.aside * east
 }
 
 // An animal that steps through a gate and back again leaves the tally as it was.

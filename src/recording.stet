@@ -1,6 +1,6 @@
 // The history of a drive, and the only place where anything moves. The herd and the crew say where
 // they'd like to step, and this module lets them or not, and counts them through the gates.
-import ./geometry { Crossing, Point, Rectangle, Segment, meet, segment }
+import ./geometry { Crossing, Point, Rectangle, Segment, meet, passes, segment }
 import ./roster { Roster }
 
 pub const frames_per_second = 4
@@ -125,7 +125,7 @@ spec fn touches_no_fence(from: [Point], to: [Point], fences: [Segment]) -> Bool 
 spec fn crossings(gateway: Segment, way: Crossing, from: [Point], to: [Point]) -> Int {
   if from.size != to.size { return 0 }
   range_list(0, from.size)
-    .sum(i => if gateway.crossing(segment(from[i], to[i])) == way { 1 } else { 0 })
+    .sum(i => if passes(segment(from[i], to[i]), gateway, way) { 1 } else { 0 })
 }
 
 spec fn crossings_until(frames: [Frame], t: Int, gateway: Segment, way: Crossing) -> Int {

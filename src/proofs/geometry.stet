@@ -101,3 +101,18 @@ proof fn met_at(a: Segment, b: Segment, at: Shares) {
 
   prove meet_at(b, a, Shares { s: at.t, t: at.s, n: at.n })
 }
+
+proof fn side_tells_the_right(line: Segment, point: Point) {
+  claim is_right_of(point, line) == (line.side(point) > 0)
+
+  n = line.progress(line.to)
+  if line.from != line.to {
+    prove n > 0
+    prove leads_to(Walk { ahead: line.progress(point), aside: line.side(point), n }, line, point)
+    prove every walk: Walk {
+      if walk.aside > 0 and leads_to(walk, line, point) { line.side(point) > 0 }
+    } by {
+      prove walk.n * line.side(point) == walk.aside * n
+    }
+  }
+}
