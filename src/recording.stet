@@ -46,6 +46,8 @@ pub fn Recording.new(
   take riders: List<Point>,
 ) -> Recording {
   claim result.fences == old fences and result.gateways == old gateways and result.pen == pen
+  claim result.frames.size == 1
+  claim result.frames[0].cattle == old cattle and result.frames[0].riders == old riders
 
   roster = Roster(riders.size)
   tallies = List.filled(gateways.size, Tally {})
@@ -60,6 +62,13 @@ pub fn Recording.advance(edit self, cattle_to: [Point], riders_to: [Point], take
   claim @frames.size == old @frames.size + 1
   claim @fences == old @fences and @gateways == old @gateways and @pen == old @pen
 
+  // The past stays as it was.
+  claim @frames[..old @frames.size] == old @frames
+
+  claim @now().roster == old roster
+  claim moved_as_asked(old @now().cattle, cattle_to, @now().cattle, @fences)
+  claim moved_as_asked(old @now().riders, riders_to, @now().riders, @fences)
+
   before = @now()
   cattle = stepped(before.cattle, cattle_to, @fences)
   riders = stepped(before.riders, riders_to, @fences)
@@ -71,6 +80,10 @@ pub fn Recording.advance(edit self, cattle_to: [Point], riders_to: [Point], take
 }
 
 pub fn Recording.penned_count(self, frame: Frame) -> Int {
+  claim result == frame.cattle.count(animal => {
+    @pen.left < animal.x < @pen.right and @pen.top < animal.y < @pen.bottom
+  })
+
   frame.cattle.count(animal => @pen.contains(animal))
 }
 
@@ -85,11 +98,7 @@ pub fn Recording.is_finished(self) -> Bool {
 fn stepped(from: [Point], to: [Point], fences: [Segment]) -> List<Point> {
   require from.size == to.size
   claim result.size == from.size and touches_no_fence(from, result, fences)
-
-  // Only a fence holds anyone back.
-  claim every i in 0..from.size {
-    result[i] == to[i] or any fence in fences { meet(segment(from[i], to[i]), fence) }
-  }
+  claim moved_as_asked(from, to, result, fences)
 
   List.filled_by(from.size, i => if segment(from[i], to[i]).is_clear_of(fences) {
     to[i]
@@ -118,6 +127,17 @@ fn Tally.after_steps(self, gateway: Segment, from: [Point], to: [Point]) -> Tall
 spec fn touches_no_fence(from: [Point], to: [Point], fences: [Segment]) -> Bool {
   from.size == to.size and every i in 0..from.size {
     from[i] == to[i] or every fence in fences { not meet(segment(from[i], to[i]), fence) }
+  }
+}
+
+// Only a fence holds anyone back, and then they stay where they were.
+spec fn moved_as_asked(from: [Point], asked: [Point], now: [Point], fences: [Segment]) -> Bool {
+  from.size == asked.size == now.size and every i in 0..from.size {
+    if any fence in fences { meet(segment(from[i], asked[i]), fence) } {
+      now[i] == from[i]
+    } else {
+      now[i] == asked[i]
+    }
   }
 }
 
