@@ -13,7 +13,16 @@ const committed_distance = 15.0
 const side_margin = 3.0
 
 pub fn choose(edit roster: Roster, ranch: Ranch, animals: [Animal], survey: Survey, riders: [Vec]) {
+  proved require roster.fits(riders.size, animals.size)
+  claim roster.fits(riders.size, animals.size)
+
+  // Nobody goes on chasing an animal that's back in the bunch, or a gate ahead of it.
+  claim fetches_only_strays(roster.jobs, survey)
+
   for rider in 0..riders.size {
+    invariant roster.fits(riders.size, animals.size)
+    invariant fetches_only_strays(roster.jobs[..rider], survey)
+
     if roster.jobs[rider] is :fetch(stray) and survey.standings[stray] is :bunched | :ahead {
       roster.assign(rider, :drive)
     }
@@ -40,6 +49,8 @@ fn send_after_strays(
   survey: Survey,
   riders: [Vec],
 ) {
+  claim if fetches_only_strays(old roster.jobs, survey) { fetches_only_strays(roster.jobs, survey) }
+
   strays = indexes_where(survey.standings, standing => standing is :stray)
   for stray in strays.sorted_by(i => -meters.distance(animals[i].at, survey.bunch.center)) {
     free = indexes_where(roster.jobs, job => job is not :fetch(_))
@@ -68,6 +79,10 @@ fn keep_a_driver(edit roster: Roster, bunch: Push, riders: [Vec]) {
 // Spare drivers go to the flanks, one to each. When the bunch turns so far that a flank rider is on
 // its other side, they're free to take that side and save the ride around.
 fn guard_flanks(edit roster: Roster, bunch: Push, riders: [Vec]) {
+  claim every job in roster.jobs {
+    if job is :fetch(_) { (old roster.jobs).has(job) }
+  }
+
   for rider, at in riders {
     if roster.jobs[rider] is :flank(side) and reach_to(side, bunch, at) < -side_margin {
       roster.assign(rider, :drive)
@@ -94,10 +109,20 @@ fn reach_to(side: Side, bunch: Push, at: Vec) -> F64 {
 }
 
 fn indexes_where<T>(items: [T], is_wanted: fn(T) -> Bool) -> List<Size> {
+  claim every i in result { i < items.size and is_wanted(items[i]) }
+
   var found = List<Size>()
   for i, item in items {
     if is_wanted(item) { found.push(i) }
   }
 
   found
+}
+
+spec fn fetches_only_strays(jobs: [Job], survey: Survey) -> Bool {
+  every job in jobs {
+    if job is :fetch(animal) {
+      animal < survey.standings.size and survey.standings[animal] is :stray | :straggling
+    }
+  }
 }

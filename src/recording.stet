@@ -29,6 +29,9 @@ pub type Recording {
       and frame.tallies.size == @gateways.size
   }
 
+  // Each rider has one job, and nobody is after an animal that isn't there.
+  claim every frame in @frames { frame.roster.fits(frame.riders.size, frame.cattle.size) }
+
   // No animal or rider crosses a fence.
   claim every t in 1..@frames.size {
     touches_no_fence(@frames[t - 1].cattle, @frames[t].cattle, @fences)
@@ -59,6 +62,7 @@ pub fn Recording.now(self) -> read Frame { @frames[@frames.size - 1] }
 // Adds a frame, in which everyone has stepped to where they asked, unless a fence is in the way.
 pub fn Recording.advance(edit self, cattle_to: [Point], riders_to: [Point], take roster: Roster) {
   require cattle_to.size == @now().cattle.size, riders_to.size == @now().riders.size
+  proved require roster.fits(riders_to.size, cattle_to.size)
   claim @frames.size == old @frames.size + 1
   claim @fences == old @fences and @gateways == old @gateways and @pen == old @pen
 

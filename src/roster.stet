@@ -14,7 +14,7 @@ pub type Roster { pub readonly jobs: List<Job> }
   }
 
 pub fn Roster.new(rider_count: Size) -> Roster {
-  claim result.jobs.size == rider_count
+  claim result.jobs.size == rider_count and every job in result.jobs { job is :drive }
 
   Roster { jobs: List.filled(rider_count, Job.drive) }
 }
@@ -24,9 +24,16 @@ pub fn Roster.is_fetching(self, stray: Size) -> Bool { @jobs.has(:fetch(stray)) 
 pub fn Roster.assign(edit self, rider: Size, job: Job) {
   require rider < @jobs.size
   proved require if job is :fetch(stray) { not @is_fetching(stray) }
-  claim @jobs.size == old @jobs.size and @jobs[rider] == job
+  claim @jobs == (old @jobs).with_item_at(rider, job)
 
   @jobs[rider] = job
+}
+
+// Whether it has a job for each of the riders, and each stray in it is one of the herd.
+pub spec fn Roster.fits(self, rider_count: Int, herd_size: Int) -> Bool {
+  @jobs.size == rider_count and every job in @jobs {
+    if job is :fetch(stray) { stray < herd_size }
+  }
 }
 
 test "a stray is free again once its rider has another job" {
