@@ -9,6 +9,8 @@ const honeycomb_steps = [(1, 0), (0, 1), (-1, 1), (-1, 0), (0, -1), (1, -1)]
 // Fills a honeycomb outward from `start`, without passing a barrier. Returns none if it runs out of
 // room.
 pub fn spread(start: Vec, count: Int, spacing: F64, barriers: [Segment]) -> List<Vec>? {
+  claim if result is some(spots) { spots.size == count }
+
   var cells: List<(Int, Int)> = [(0, 0)], seen = Set.of(cells), next = 0
   while cells.size < count {
     from = try cells.get(next)

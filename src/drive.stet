@@ -32,6 +32,27 @@ pub fn run(drawing: Plan, ranch: Ranch, settings: Settings) -> Recording {
       and result.gateways == ranch.gates.map(gate => gate.gateway)
   }
 
+  // It has the herd and the crew that were asked for, with the strays where they were drawn.
+  claim if succeeds {
+    every frame in result.frames {
+      frame.cattle.size == settings.herd_size and frame.riders.size == settings.rider_count
+    }
+  }
+
+  claim if succeeds { result.frames[0].cattle.ends_with(drawing.strays) }
+
+  // The riders don't give up early, and don't go on once the herd is in.
+  claim if succeeds {
+    result.is_finished()
+      or F64(result.frames.size) * frame_seconds > settings.time_limit.float_seconds()
+  }
+
+  claim if succeeds {
+    every frame in result.frames[..result.frames.size - 1] {
+      any animal in frame.cattle { not ranch.pen.contains(animal) }
+    }
+  }
+
   cattle = place_cattle(drawing, ranch, settings)
   starts = crowd.spread(
     meters.of(drawing.riders),
@@ -67,6 +88,10 @@ pub fn run(drawing: Plan, ranch: Ranch, settings: Settings) -> Recording {
 }
 
 fn place_cattle(drawing: Plan, ranch: Ranch, settings: Settings) -> List<Point> {
+  claim if succeeds {
+    result.size == settings.herd_size and result.ends_with(drawing.strays)
+  }
+
   bunched = settings.herd_size - drawing.strays.size
   if bunched < 0 {
     fail mistake(
