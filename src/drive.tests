@@ -1,4 +1,6 @@
-import ./fixtures { two_paddocks }
+import ./fixtures { two_paddocks, written }
+import ./geometry { Crossing, Segment, segment }
+import ./meters { Vec }
 import ./roster { Job }
 
 const three_gates: Str = embed "../plans/three-gates.txt"
@@ -104,4 +106,163 @@ test "the rules hold on a generated ranch" (
 
     before = everyone
   }
+}
+
+// A fence as it was drawn, and the stretch of it that a gate should open, in meters from its start.
+data Wall { from: Vec, to: Vec, gap: (F64, F64)? = none }
+
+fn Wall.onward(self) -> Vec { (@to - @from).normalize_or_zero() }
+
+// Where the gate's posts belong. Cattle go forward through it toward the wall's right.
+fn Wall.posts(self) -> List<Vec> {
+  (start, end) = @gap else panic("the wall has a gate")
+  [start, end].map(along => @from + @onward() * along)
+}
+
+// The same posts, drawn up to 95 cm off the wall, in either order.
+fn Wall.sketched_gate(self, edit rng: random.Rng) -> Text {
+  var posts = List<Vec>()
+  for post in @posts() {
+    posts.push(post + @onward().perpendicular() * between(edit rng, -0.95, 0.95))
+  }
+
+  rng.shuffle(edit posts)
+  "gate {posts.map(written).join(" ")}"
+}
+
+// Clockwise from the top left.
+fn box_walls(left: F64, top: F64, right: F64, bottom: F64) -> List<Wall> {
+  corners = [vec2(left, top), vec2(right, top), vec2(right, bottom), vec2(left, bottom)]
+  List.filled_by(4, i => Wall { from: corners[i], to: corners[(i + 1) % 4] })
+}
+
+fn between(edit rng: random.Rng, low: F64, high: F64) -> F64 {
+  (low + rng.float() * (high - low)).round_to(2)
+}
+
+fn Wall.with_gap(self, edit rng: random.Rng) -> Wall {
+  width = between(edit rng, 4, 8)
+  start = between(edit rng, 2, (@to - @from).length() - width - 2)
+  Wall { ..self, gap: (start, start + width) }
+}
+
+// A plan's text, with its walls, and the posts of each gate in driving order.
+data Course { text: Text, walls: List<Wall>, gates: List<List<Vec>> }
+
+// The walls, each up to its gate's posts. A post is rounded to a centimeter, and a horse may pass
+// closer to it than that, so this takes them from the gateways.
+fn Course.rails(self, gateways: [Segment]) -> List<Segment> {
+  var rails = List<Segment>()
+  for wall in @walls {
+    (from, to) = (meters.nearest_point(wall.from), meters.nearest_point(wall.to))
+    if wall.gap is none {
+      rails.push(segment(from, to))
+    } else {
+      gateway = gateways[@gates.find(wall.posts()) else panic("a gap is a gate")]
+      rails += [segment(from, gateway.from), segment(gateway.to, to)]
+    }
+  }
+
+  rails
+}
+
+// A bent fence divides the field, with a gate in either leg. The pen's gate is in any of its sides,
+// and there may be a gate in the open on the way to it.
+fn bent_course(edit rng: random.Rng, has_open_gate: Bool) -> Course {
+  bends = [
+    vec2(between(edit rng, 30, 48), 60.0),
+    vec2(between(edit rng, 30, 48), between(edit rng, 20, 40)),
+    vec2(between(edit rng, 30, 48), 0.0),
+  ]
+  var fence = List.filled_by(2, i => Wall { from: bends[i], to: bends[i + 1] })
+  var pen = box_walls(80, 20, 100, 40)
+  (leg, side) = (rng.below(2), rng.below(4))
+  fence[leg] = fence[leg].with_gap(edit rng)
+  pen[side] = pen[side].with_gap(edit rng)
+
+  var gate_lines: List<Text> = [
+    fence[leg].sketched_gate(edit rng),
+    pen[side].sketched_gate(edit rng),
+  ]
+  var gates: List<List<Vec>> = [fence[leg].posts(), pen[side].posts()]
+  if has_open_gate {
+    posts: List<Vec> = [
+      vec2(between(edit rng, 62, 64), 35.0),
+      vec2(between(edit rng, 62, 64), 25.0),
+    ]
+    gate_lines.insert(1, "gate {written(posts[1])} {written(posts[0])}")
+    gates.insert(1, posts)
+  }
+
+  text = """
+    field 120 60
+    fence {bends[..].map(written).join(" ")}
+    pen 80,20 100,40
+    {gate_lines.join("\n")}
+    herd 15,30
+    stray {between(edit rng, 2, 28)},{between(edit rng, 2, 58)}
+    riders 3,30
+    """
+  Course { text, walls: fence + pen + box_walls(0, 0, 120, 60), gates }
+}
+
+// Which way a step goes over a line, by where it meets it. In centimeters, these floats are exact.
+fn way_over(line: Segment, from: Point, to: Point) -> Crossing? {
+  (post, start, end) = (centimeters(line.from), centimeters(from), centimeters(to))
+  span = centimeters(line.to) - post
+  (before, after) = (span.cross(start - post), span.cross(end - post))
+  if (before > 0) == (after > 0) { return none }
+  share = span.dot(start.mix(end, before / (before - after)) - post) / span.dot(span)
+  if not (0 <= share <= 1) { return none }
+  if after > 0 { :forward } else { :backward }
+}
+
+fn centimeters(point: Point) -> Vec { vec2(F64(point.x), F64(point.y)) }
+
+// This judges each step against the drawing, and not against the fences that the program cut from
+// it.
+test "the rules hold with a bent fence, moved gates and a gate in the open" (
+  has_open_gate: Bool,
+  herd_size: Few,
+  rider_count: Few,
+  zone: Zone,
+  seed: Int,
+) {
+  var rng = random.new(seed)
+  course = bent_course(edit rng, has_open_gate)
+  drive = drive_of(course.text, Settings {
+    ..usual,
+    herd_size,
+    rider_count,
+    flight_zone: F64(zone),
+    seed,
+  })
+
+  expect drive.gateways.size == course.gates.size
+  for i, posts in course.gates {
+    expect meters.distance(meters.of(drive.gateways[i].from), posts[0]) < 0.02
+    expect meters.distance(meters.of(drive.gateways[i].to), posts[1]) < 0.02
+  }
+
+  rails = course.rails(drive.gateways)
+  var tallies = List.filled(course.gates.size, recording.Tally {})
+  for t in 1..drive.frames.size {
+    (before, frame) = (drive.frames[t - 1], drive.frames[t])
+    starts = before.cattle + before.riders
+    for i, to in frame.cattle + frame.riders {
+      expect rails.all(rail => way_over(rail, starts[i], to) is none)
+    }
+
+    for gate, gateway in drive.gateways {
+      ways = List.filled_by(herd_size, i => way_over(gateway, before.cattle[i], frame.cattle[i]))
+      tallies[gate].forward += ways.count(way => way == :forward)
+      tallies[gate].backward += ways.count(way => way == :backward)
+    }
+
+    penned = frame.cattle.count(at => 8000 < at.x < 10000 and 2000 < at.y < 4000)
+    expect frame.tallies == tallies and tallies[tallies.size - 1].net() == penned
+    expect (penned == herd_size) == (t == drive.frames.size - 1)
+  }
+
+  expect drive.is_finished() and tallies[0].net() == herd_size
 }

@@ -1,7 +1,7 @@
 // Plans that several modules' tests use.
 import vectors { vec2 }
 import ./herd { Herd }
-import ./meters
+import ./meters { Vec }
 import ./plan
 import ./ranch { Ranch }
 
@@ -21,3 +21,6 @@ pub fn ranch_of(text: Str) -> Ranch { Ranch(plan.parse(text)) }
 pub fn herd_at(ranch: Ranch, places: [(F64, F64)]) -> Herd {
   Herd(ranch, places.map(((x, y)) => meters.nearest_point(vec2(x, y))), flight_zone: 10, seed: 1)
 }
+
+// A spot as a plan gives it.
+pub fn written(spot: Vec) -> Text { "{spot.x.to_fixed(2)},{spot.y.to_fixed(2)}" }

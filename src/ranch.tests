@@ -1,12 +1,10 @@
 import random
 import vectors { vec2 }
-import ./fixtures { ranch_of, two_paddocks }
+import ./fixtures { ranch_of, two_paddocks, written }
 
 fn step(x1: Int, y1: Int, x2: Int, y2: Int) -> Segment {
   segment(Point { x: x1 * 100, y: y1 * 100 }, Point { x: x2 * 100, y: y2 * 100 })
 }
-
-fn written(spot: Vec) -> Text { "{spot.x.to_fixed(2)},{spot.y.to_fixed(2)}" }
 
 // The two paddocks, with another middle fence and gate.
 fn ranch_with(fence: Str, gate: Str) -> Ranch {
