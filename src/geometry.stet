@@ -30,9 +30,18 @@ fn Segment.side(self, point: Point) -> Int {
 // Equal distances give equal answers on any slant, which floats wouldn't.
 pub fn Segment.squared_offset(self, point: Point) -> i128 {
   require @from != @to
+  claim every centimeters: u8 {
+    (result <= 100 * Int(centimeters) * centimeters) == is_near(point, self, centimeters)
+  } by {
+    rounding_up_keeps_limits(
+      100 * @side(point) * @side(point),
+      @end(),
+      100 * Int(centimeters) * centimeters,
+    )
+  }
 
   side = i128(@side(point))
-  squared_length = @progress(@to)
+  squared_length = @end()
   (side * side * 100 + squared_length - 1) / squared_length
 }
 
@@ -40,12 +49,35 @@ pub fn Segment.squared_offset(self, point: Point) -> i128 {
 pub fn Segment.is_alongside(self, other: Segment) -> Bool {
   first = @progress(other.from)
   second = @progress(other.to)
-  max(first, second) > 0 and min(first, second) < @progress(@to)
+  max(first, second) > 0 and min(first, second) < @end()
 }
 
-// How far along the segment's line the point is, times the segment's length.
-fn Segment.progress(self, point: Point) -> Int {
+// The place on the segment's line that the point is level with. A place is a distance along that
+// line times the segment's length, which makes it a whole number on any slant.
+pub fn Segment.progress(self, point: Point) -> Int {
   (@to.x - @from.x) * (point.x - @from.x) + (@to.y - @from.y) * (point.y - @from.y)
+}
+
+// The segment's own places run from 0 to this.
+pub fn Segment.end(self) -> Int { @progress(@to) }
+
+// The point that's nearest to a place on the segment's line. It has to have coordinates.
+pub fn Segment.point_at(self, place: Int) -> Point {
+  require @from != @to
+  claim (@progress(result) - place).abs() <= @rounding() and is_near(result, self, 1)
+
+  east = nearest_whole(i128(@to.x - @from.x) * place, @end())
+  south = nearest_whole(i128(@to.y - @from.y) * place, @end())
+  point = Point { x: @from.x + east, y: @from.y + south }
+  proof rounding_is_slight(self, place, point)
+  point
+}
+
+fn nearest_whole(numerator: i128, denominator: Int) -> Int {
+  require denominator > 0
+  claim 2 * (result * denominator - numerator).abs() <= denominator
+
+  Int((2 * numerator + denominator).floor_div(2 * denominator))
 }
 
 fn Segment.has_on_one_side(self, other: Segment) -> Bool {
@@ -123,6 +155,17 @@ spec fn meet_at(a: Segment, b: Segment, at: Shares) -> Bool {
     and (at.n - at.s) * a.from.y + at.s * a.to.y == (at.n - at.t) * b.from.y + at.t * b.to.y
 }
 
+// Whether the point is at most that far from the segment's line.
+pub spec fn is_near(point: Point, line: Segment, centimeters: Int) -> Bool {
+  opaque
+  line.side(point) * line.side(point) <= centimeters * centimeters * line.end()
+}
+
+// The most places that rounding to whole centimeters can move a point by. It's under 1 cm's worth.
+pub spec fn Segment.rounding(self) -> Int {
+  ((@to.x - @from.x).abs() + (@to.y - @from.y).abs()) / 2
+}
+
 // Whether the step goes that way between the posts, or over one of them.
 pub spec fn passes(step: Segment, gateway: Segment, way: Crossing) -> Bool {
   opaque
@@ -146,6 +189,16 @@ spec fn leads_to(walk: Walk, line: Segment, point: Point) -> Bool {
   walk.n > 0
     and walk.n * (point.x - line.from.x) == walk.ahead * east - walk.aside * south
     and walk.n * (point.y - line.from.y) == walk.ahead * south + walk.aside * east
+}
+
+// Claims measure with `progress` and `side`, so this says that they do locate a point.
+pub proof fn progress_and_side_lead_to(point: Point, line: Segment) {
+  require line.from != line.to
+  claim leads_to(
+    Walk { ahead: line.progress(point), aside: line.side(point), n: line.end() },
+    line,
+    point,
+  )
 }
 
 // An animal that steps through a gate and back again leaves the tally as it was.

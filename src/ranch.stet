@@ -1,15 +1,13 @@
 // Builds the ground from a plan: cuts an opening for each gate, works out which way is forward
 // through it, and refuses a plan that can't be driven.
+import ./fencing { runs_along }
 import ./geometry { Point, Rectangle, Segment, segment }
 import ./meters { Vec }
 import ./plan { Gate, Plan, PlanError, is_too_narrow, min_gate_meters, mistake }
 import ./routes { Routes, clearance, slits }
 
-// A gate that's drawn with both posts this close to a fence's line is moved onto it.
-const hanging_millimeters = 1000
-
 // Once it's hung, a gate opens each fence that's this close, such as one drawn over the pen's side.
-const opening_millimeters = 250
+const opening_centimeters = 25
 
 pub data Ranch {
   field: Rectangle,
@@ -78,42 +76,13 @@ pub fn Ranch.feed(self) -> Vec {
   center + (center - meters.middle(@gates[@gates.size - 1].gateway)) * 0.25
 }
 
-// Moves a gate that was drawn along a fence exactly onto it. Of several fences, it takes the
-// nearest, and on a tie the first.
 fn hung(gate: Gate, fences: [Segment], field: Rectangle) -> Segment {
-  drawn = gate.gateway
-  near = fences.filter(each => runs_along(each, drawn, hanging_millimeters))
-  fence = near.min_by(each => farther_post_offset(each, drawn)) else return drawn
-  moved = segment(moved_onto(fence, drawn.from, field), moved_onto(fence, drawn.to, field))
+  moved = fencing.hung(gate.gateway, fences, field)
   if is_too_narrow(moved) {
     fail gate_mistake(gate, "is under {min_gate_meters} m wide once it's moved onto its fence")
   }
 
   moved
-}
-
-// The nearest point of the fence's line that's in the field.
-fn moved_onto(fence: Segment, post: Point, field: Rectangle) -> Point {
-  start = meters.of(fence.from)
-  onward = meters.direction(start, meters.of(fence.to))
-  corner = meters.of(Point { x: field.right, y: field.bottom })
-  var spot = start + onward * along(fence, post)
-  for axis in 0..2 {
-    excess = (spot - spot.max(meters.zero).min(corner)).component(axis)
-    if onward.component(axis) != 0 { spot -= onward * (excess / onward.component(axis)) }
-  }
-
-  meters.nearest_point(spot)
-}
-
-// Whether the gateway takes up some of the fence, with both posts that close to its line.
-fn runs_along(fence: Segment, gateway: Segment, millimeters: Int) -> Bool {
-  fence.is_alongside(gateway) and farther_post_offset(fence, gateway) <= millimeters * millimeters
-}
-
-// In square millimeters.
-fn farther_post_offset(fence: Segment, gateway: Segment) -> i128 {
-  max(fence.squared_offset(gateway.from), fence.squared_offset(gateway.to))
 }
 
 // What's left of a fence beside a gate.
@@ -136,7 +105,7 @@ fn up_to_post(fence: Segment, post: Point) -> List<Segment> {
 
 // The gateway, turned to run the way that the fence does, if it takes up some of that fence.
 fn opening(fence: Segment, gateway: Segment) -> Segment? {
-  if not runs_along(fence, gateway, opening_millimeters) { return none }
+  if not runs_along(fence, gateway, opening_centimeters) { return none }
   if along(fence, gateway.from) < along(fence, gateway.to) { gateway } else { gateway.reversed() }
 }
 

@@ -105,14 +105,52 @@ proof fn met_at(a: Segment, b: Segment, at: Shares) {
 proof fn side_tells_the_right(line: Segment, point: Point) {
   claim is_right_of(point, line) == (line.side(point) > 0)
 
-  n = line.progress(line.to)
+  n = line.end()
   if line.from != line.to {
     prove n > 0
-    prove leads_to(Walk { ahead: line.progress(point), aside: line.side(point), n }, line, point)
+    progress_and_side_lead_to(point, line)
     prove every walk: Walk {
       if walk.aside > 0 and leads_to(walk, line, point) { line.side(point) > 0 }
     } by {
       prove walk.n * line.side(point) == walk.aside * n
     }
   }
+}
+
+// The point is within half a centimeter of the place, both across and down.
+proof fn rounding_is_slight(line: Segment, place: Int, point: Point) {
+  spec (east, south, n) = (line.to.x - line.from.x, line.to.y - line.from.y, line.end())
+  spec across = (point.x - line.from.x) * n - east * place
+  spec down = (point.y - line.from.y) * n - south * place
+
+  require n > 0, 2 * across.abs() <= n, 2 * down.abs() <= n
+
+  claim (line.progress(point) - place).abs() <= line.rounding() and is_near(point, line, 1)
+
+  prove n * (line.progress(point) - place) == east * across + south * down
+  halves_add_up(line.progress(point) - place, east, across, south, down, n)
+  prove n * line.side(point) == east * down + south * -across
+  halves_add_up(line.side(point), east, down, south, -across, n)
+  mean_is_under_the_diagonal(line.side(point), east, south)
+}
+
+proof fn halves_add_up(total: Int, a: Int, a_share: Int, b: Int, b_share: Int, n: Int) {
+  require n > 0, 2 * a_share.abs() <= n, 2 * b_share.abs() <= n
+  require n * total == a * a_share + b * b_share
+  claim 2 * total.abs() <= a.abs() + b.abs()
+
+  prove 2 * (a * a_share).abs() <= a.abs() * n
+  prove 2 * (b * b_share).abs() <= b.abs() * n
+}
+
+proof fn mean_is_under_the_diagonal(mean: Int, a: Int, b: Int) {
+  require 2 * mean.abs() <= a.abs() + b.abs()
+  claim mean * mean <= a * a + b * b
+
+  prove mean.abs() <= a.abs() or mean.abs() <= b.abs()
+}
+
+proof fn rounding_up_keeps_limits(amount: Int, n: Int, limit: Int) {
+  require amount >= 0, n > 0
+  claim ((amount + n - 1) / n <= limit) == (amount <= limit * n)
 }
