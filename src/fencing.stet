@@ -5,6 +5,12 @@ import ./geometry { Coordinate, Point, Rectangle, Segment, is_near, segment }
 // A gate that's drawn with both posts this close to a fence's line is moved onto it.
 const hanging_centimeters = 100
 
+// Once it's hung, a gate opens each fence that's this close, such as one drawn over the pen's side.
+const opening_centimeters = 25
+
+// A post that's this close to a fence's line is only off it by rounding.
+const rounding_centimeters = 2
+
 // Moves a gate that was drawn along a fence exactly onto it. Of several fences, it takes the
 // nearest, and on a tie the first.
 pub fn hung(drawn: Segment, fences: [Segment], field: Rectangle) -> Segment {
@@ -44,8 +50,84 @@ fn kept_within(edge: Coordinate, from: Coordinate, to: Coordinate, place: Int, e
   Int(i128(place).clamp(-(i128(behind) * end / run), i128(ahead) * end / run))
 }
 
+// What's left of a fence beside its gates. If a post is off its line by more than rounding, the
+// fence stays where it was drawn, and a short rail joins the two.
+pub fn rails(fence: Segment, gateways: [Segment]) -> List<Segment> {
+  claim opens_only_at_gates(fence, result, gateways)
+  claim if not any gateway in gateways { is_along(gateway, fence, 25) } { result == [fence] }
+
+  var standing: List<Segment> = [fence], joints = List<Segment>()
+  for gateway in gateways {
+    invariant every rail in standing { is_on(rail, fence) }
+    invariant opens_only_at_gates(fence, standing, gateways)
+    invariant if not any each in gateways { is_along(each, fence, 25) } {
+      standing == [fence] and joints.size == 0
+    }
+
+    if not runs_along(fence, gateway, opening_centimeters) { continue }
+    gap = segment(foot(fence, gateway.from), foot(fence, gateway.to))
+    standing = cut(fence, standing, gap)
+    joints += [segment(gap.from, gateway.from), segment(gap.to, gateway.to)]
+  }
+
+  standing + joints.filter(joint => {
+    joint.from != joint.to
+      and standing.any(rail => rail.from == joint.from or rail.to == joint.from)
+  })
+}
+
+// Where the fence stops for a post.
+fn foot(fence: Segment, post: Point) -> Point {
+  require fence.from != fence.to
+  claim is_near(result, fence, 2)
+  claim min(fence.progress(post), fence.end()) - fence.rounding() <= fence.progress(result)
+  claim fence.progress(result) <= max(fence.progress(post), 0) + fence.rounding()
+
+  if fence.squared_offset(post) <= 100 * rounding_centimeters * rounding_centimeters { return post }
+  fence.point_at(fence.progress(post).clamp(0, fence.end()))
+}
+
+// Takes the gap out of the rails, which run the way that the fence does.
+fn cut(fence: Segment, standing: [Segment], gap: Segment) -> List<Segment> {
+  proved require is_on(gap, fence) and every rail in standing { is_on(rail, fence) }
+  claim every rail in result { is_on(rail, fence) }
+  claim every place in 0..fence.end() {
+    if stands_at(place, fence, standing) {
+      stands_at(place, fence, result) or first_place(gap, fence) <= place < last_place(gap, fence)
+    }
+  }
+
+  (start, end) = if is_before(fence, gap.from, gap.to) {
+    (gap.from, gap.to)
+  } else {
+    (gap.to, gap.from)
+  }
+
+  var left = List<Segment>()
+  for i, rail in standing {
+    invariant every each in left { is_on(each, fence) }
+    invariant every place in 0..fence.end() {
+      if stands_at(place, fence, standing[..i]) {
+        stands_at(place, fence, left) or first_place(gap, fence) <= place < last_place(gap, fence)
+      }
+    }
+
+    if is_before(fence, rail.from, start) {
+      left.push(if is_before(fence, start, rail.to) { segment(rail.from, start) } else { rail })
+    }
+
+    if is_before(fence, end, rail.to) {
+      left.push(if is_before(fence, rail.from, end) { segment(end, rail.to) } else { rail })
+    }
+  }
+
+  left
+}
+
+fn is_before(fence: Segment, a: Point, b: Point) -> Bool { fence.progress(a) < fence.progress(b) }
+
 // Whether the gateway takes up some of the fence, with both posts that close to its line.
-pub fn runs_along(fence: Segment, gateway: Segment, centimeters: u8) -> Bool {
+fn runs_along(fence: Segment, gateway: Segment, centimeters: u8) -> Bool {
   claim result == is_along(gateway, fence, centimeters)
 
   fence.is_alongside(gateway)
@@ -70,6 +152,30 @@ spec fn is_hung_on(fence: Segment, gateway: Segment, drawn: Segment) -> Bool {
     and is_near(gateway.to, fence, 1)
     and first_place(drawn, fence) - fence.rounding() <= first_place(gateway, fence)
     and last_place(gateway, fence) <= last_place(drawn, fence) + fence.rounding()
+}
+
+// All along a drawn fence, there's a rail on it or a gateway within 25 cm of it.
+pub spec fn opens_only_at_gates(fence: Segment, rails: [Segment], gateways: [Segment]) -> Bool {
+  every place in 0..fence.end() {
+    stands_at(place, fence, rails) or any gateway in gateways { opens_at(place, fence, gateway) }
+  }
+}
+
+// Whether a rail covers the fence from this place to the next.
+spec fn stands_at(place: Int, fence: Segment, rails: [Segment]) -> Bool {
+  any rail in rails {
+    is_on(rail, fence) and fence.progress(rail.from) <= place < fence.progress(rail.to)
+  }
+}
+
+spec fn is_on(rail: Segment, fence: Segment) -> Bool {
+  is_near(rail.from, fence, 2) and is_near(rail.to, fence, 2)
+}
+
+spec fn opens_at(place: Int, fence: Segment, gateway: Segment) -> Bool {
+  is_along(gateway, fence, 25)
+    and first_place(gateway, fence) - fence.rounding() <= place
+    and place < last_place(gateway, fence) + fence.rounding()
 }
 
 // Whether both ends of the line are that close to the fence's line, and some of it is level with

@@ -28,3 +28,31 @@ test "a post is moved to the nearest point of its fence's line that's in the fie
     }
   }
 }
+
+fn upright(x: Int, from: Int, to: Int) -> Segment {
+  segment(Point { x, y: from }, Point { x, y: to })
+}
+
+// In meters. The fence runs from 2 to 10, so gates often overlap each other and its ends.
+type Post = Int where 0 <= it <= 12
+
+test "several gates in one fence each open it, even if they overlap" (gates: List<(Post, Post)>) {
+  fence = each(upright(500, 200, 1000), upright(500, 1000, 200))
+  x = each(475, 500, 501)
+  left = rails(fence, gates.map(((from, to)) => upright(x, from * 100, to * 100)))
+  for meter in 0..12 {
+    y = meter * 100 + 50
+    is_gate = gates.any(((from, to)) => min(from, to) <= meter < max(from, to))
+    expect segment(Point { x: 400, y }, Point { x: 600, y }).is_clear_of(left)
+      == (is_gate or not (2 <= meter < 10))
+  }
+}
+
+test "a short rail joins a fence to each post that's beside it, and not to one past its end" {
+  fence = upright(500, 0, 1000)
+  expect rails(fence, [upright(520, 800, 1200)])
+    == [upright(500, 0, 800), segment(Point { x: 500, y: 800 }, Point { x: 520, y: 800 })]
+  left = rails(fence, [upright(520, 600, 300)])
+  expect left.size == 4 and not upright(510, 0, 450).is_clear_of(left)
+  expect not upright(510, 450, 1000).is_clear_of(left)
+}

@@ -1,13 +1,10 @@
 // Builds the ground from a plan: cuts an opening for each gate, works out which way is forward
 // through it, and refuses a plan that can't be driven.
-import ./fencing { runs_along }
+import ./fencing
 import ./geometry { Point, Rectangle, Segment, segment }
 import ./meters { Vec }
 import ./plan { Gate, Plan, PlanError, is_too_narrow, min_gate_meters, mistake }
 import ./routes { Routes, clearance, slits }
-
-// Once it's hung, a gate opens each fence that's this close, such as one drawn over the pen's side.
-const opening_centimeters = 25
 
 pub data Ranch {
   field: Rectangle,
@@ -24,16 +21,17 @@ pub data Ranch {
 }
 
 pub fn Ranch.new(drawing: Plan) -> Ranch {
-  var fences = drawing.pen.sides() + drawing.fences, gates = drawing.gates
-  for edit gate in gates { gate.gateway = hung(gate, fences, drawing.field) }
-  for gate in gates { fences = fences.flat_map(fence => cut(fence, gate.gateway)) }
-  fences += drawing.field.sides()
+  drawn = drawing.pen.sides() + drawing.fences
+  var gates = drawing.gates
+  for edit gate in gates { gate.gateway = hung(gate, drawn, drawing.field) }
+  gateways = gates.map(gate => gate.gateway)
+  fences = drawn.flat_map(fence => fencing.rails(fence, gateways)) + drawing.field.sides()
 
   var ranch = Ranch {
     field: drawing.field,
     pen: drawing.pen,
     open_routes: Routes(fences),
-    shut_routes: Routes(fences + gates.map(gate => gate.gateway)),
+    shut_routes: Routes(fences + gateways),
     slits: slits(fences),
     fences,
     gates,
@@ -83,36 +81,6 @@ fn hung(gate: Gate, fences: [Segment], field: Rectangle) -> Segment {
   }
 
   moved
-}
-
-// What's left of a fence beside a gate.
-fn cut(fence: Segment, gateway: Segment) -> List<Segment> {
-  gap = opening(fence, gateway) else return [fence]
-  up_to_post(fence, gap.from) + up_to_post(fence.reversed(), gap.to).map(rail => rail.reversed())
-}
-
-// The fence from its start to a gate's post. If the post is off its line by more than rounding, the
-// fence stays where it was drawn, and a short rail joins the two.
-fn up_to_post(fence: Segment, post: Point) -> List<Segment> {
-  if along(fence, post) <= 0 { return [] }
-  if not meters.has_room(meters.of(post), meters.just_past, [fence]) {
-    return [segment(fence.from, post)]
-  }
-
-  end = meters.nearest_point(meters.nearest_on(fence, meters.of(post)))
-  [segment(fence.from, end), segment(end, post)].filter(rail => rail.from != rail.to)
-}
-
-// The gateway, turned to run the way that the fence does, if it takes up some of that fence.
-fn opening(fence: Segment, gateway: Segment) -> Segment? {
-  if not runs_along(fence, gateway, opening_centimeters) { return none }
-  if along(fence, gateway.from) < along(fence, gateway.to) { gateway } else { gateway.reversed() }
-}
-
-// How many meters along the fence's line the point is.
-fn along(fence: Segment, point: Point) -> F64 {
-  start = meters.of(fence.from)
-  (meters.of(point) - start).dot(meters.direction(start, meters.of(fence.to)))
 }
 
 fn Ranch.check_start(self, who: Str, start: Point, herd: Point, routes: Routes) {
