@@ -1,6 +1,8 @@
 // Fits the gates to the fences that were drawn. It measures in places along each drawn fence (see
 // `Segment.progress`), which are exact.
-import ./geometry { Coordinate, Point, Rectangle, Segment, is_near, segment }
+import ./geometry { Coordinate, Point, Rectangle, Segment, is_near, is_same_line, segment }
+
+part proofs/fencing
 
 // A gate that's drawn with both posts this close to a fence's line is moved onto it.
 const hanging_centimeters = 100
@@ -50,9 +52,27 @@ fn kept_within(edge: Coordinate, from: Coordinate, to: Coordinate, place: Int, e
   Int(i128(place).clamp(-(i128(behind) * end / run), i128(ahead) * end / run))
 }
 
+pub fn all_rails(fences: [Segment], gateways: [Segment]) -> List<Segment> {
+  claim every fence in fences { opens_only_at_gates(fence, result, gateways) }
+
+  var all = List<Segment>()
+  for i, fence in fences {
+    invariant every done in fences[..i] { opens_only_at_gates(done, all, gateways) }
+
+    more = rails(fence, gateways)
+    prove every done in fences[..=i] { opens_only_at_gates(done, all + more, gateways) } by {
+      more_rails_open_nothing(done, all, more, gateways)
+    }
+
+    all += more
+  }
+
+  all
+}
+
 // What's left of a fence beside its gates. If a post is off its line by more than rounding, the
 // fence stays where it was drawn, and a short rail joins the two.
-pub fn rails(fence: Segment, gateways: [Segment]) -> List<Segment> {
+fn rails(fence: Segment, gateways: [Segment]) -> List<Segment> {
   claim opens_only_at_gates(fence, result, gateways)
   claim if not any gateway in gateways { is_along(gateway, fence, 25) } { result == [fence] }
 
@@ -142,7 +162,8 @@ fn farther_post_offset(fence: Segment, gateway: Segment) -> i128 {
 // A gate stays where it was drawn, or else it's on a fence that it was drawn within 1 m of, and
 // level with the drawing.
 pub spec fn is_where_drawn(gateway: Segment, drawn: Segment, fences: [Segment]) -> Bool {
-  gateway == drawn or any fence in fences { is_hung_on(fence, gateway, drawn) }
+  opaque
+  is_same_line(gateway, drawn) or any fence in fences { is_hung_on(fence, gateway, drawn) }
 }
 
 spec fn is_hung_on(fence: Segment, gateway: Segment, drawn: Segment) -> Bool {
@@ -156,6 +177,7 @@ spec fn is_hung_on(fence: Segment, gateway: Segment, drawn: Segment) -> Bool {
 
 // All along a drawn fence, there's a rail on it or a gateway within 25 cm of it.
 pub spec fn opens_only_at_gates(fence: Segment, rails: [Segment], gateways: [Segment]) -> Bool {
+  opaque
   every place in 0..fence.end() {
     stands_at(place, fence, rails) or any gateway in gateways { opens_at(place, fence, gateway) }
   }

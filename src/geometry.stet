@@ -155,6 +155,10 @@ spec fn meet_at(a: Segment, b: Segment, at: Shares) -> Bool {
     and (at.n - at.s) * a.from.y + at.s * a.to.y == (at.n - at.t) * b.from.y + at.t * b.to.y
 }
 
+pub spec fn is_same_line(a: Segment, b: Segment) -> Bool {
+  a == b or (a.from == b.to and a.to == b.from)
+}
+
 // Whether the point is at most that far from the segment's line.
 pub spec fn is_near(point: Point, line: Segment, centimeters: Int) -> Bool {
   opaque

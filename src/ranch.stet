@@ -1,7 +1,7 @@
 // Builds the ground from a plan: cuts an opening for each gate, works out which way is forward
 // through it, and refuses a plan that can't be driven.
-import ./fencing
-import ./geometry { Point, Rectangle, Segment, segment }
+import ./fencing { is_where_drawn, opens_only_at_gates }
+import ./geometry { Point, Rectangle, Segment, is_same_line, segment }
 import ./meters { Vec }
 import ./plan { Gate, Plan, PlanError, is_too_narrow, min_gate_meters, mistake }
 import ./routes { Routes, clearance, slits }
@@ -21,11 +21,37 @@ pub data Ranch {
 }
 
 pub fn Ranch.new(drawing: Plan) -> Ranch {
+  claim if succeeds { result.field == drawing.field and result.pen == drawing.pen }
+
+  // A fence opens only where a gate was drawn: it opens only at the ranch's gates, and each of
+  // those is where it was drawn. The field's own fence never opens.
+  claim if succeeds {
+    every fence in drawing.pen.sides() + drawing.fences {
+      opens_only_at_gates(fence, result.fences, result.gates.map(gate => gate.gateway))
+    }
+  }
+
+  claim if succeeds {
+    result.gates.size == drawing.gates.size and every i, gate in drawing.gates {
+      result.gates[i].name == gate.name
+        and is_where_drawn(
+          result.gates[i].gateway,
+          gate.gateway,
+          drawing.pen.sides() + drawing.fences,
+        )
+    }
+  }
+
+  claim if succeeds {
+    every side in drawing.field.sides() { result.fences.has(side) }
+  }
+
   drawn = drawing.pen.sides() + drawing.fences
-  var gates = drawing.gates
-  for edit gate in gates { gate.gateway = hung(gate, drawn, drawing.field) }
+  gates = hang_gates(drawing.gates, drawn, drawing.field)
   gateways = gates.map(gate => gate.gateway)
-  fences = drawn.flat_map(fence => fencing.rails(fence, gateways)) + drawing.field.sides()
+  rails = fencing.all_rails(drawn, gateways)
+  spec (cut_rails, cut_for) = (rails, gateways)
+  fences = rails + drawing.field.sides()
 
   var ranch = Ranch {
     field: drawing.field,
@@ -49,6 +75,17 @@ pub fn Ranch.new(drawing: Plan) -> Ranch {
 
   if ranch.pen.contains(drawing.herd) { fail mistake("the herd can't start in the pen") }
   ranch.orient_gates(meters.of(drawing.herd))
+
+  spec turned = ranch.gates.map(gate => gate.gateway)
+  prove every fence in drawn { opens_only_at_gates(fence, ranch.fences, turned) } by {
+    fencing.turning_gates_opens_nothing(fence, cut_rails, cut_for, turned)
+    fencing.more_rails_open_nothing(fence, cut_rails, drawing.field.sides(), turned)
+  }
+
+  prove every i, gate in drawing.gates { is_where_drawn(turned[i], gate.gateway, drawn) } by {
+    fencing.turning_a_gate_moves_nothing(cut_for[i], turned[i], gate.gateway, drawn)
+  }
+
   ranch
 }
 
@@ -74,13 +111,21 @@ pub fn Ranch.feed(self) -> Vec {
   center + (center - meters.middle(@gates[@gates.size - 1].gateway)) * 0.25
 }
 
-fn hung(gate: Gate, fences: [Segment], field: Rectangle) -> Segment {
-  moved = fencing.hung(gate.gateway, fences, field)
-  if is_too_narrow(moved) {
-    fail gate_mistake(gate, "is under {min_gate_meters} m wide once it's moved onto its fence")
+fn hang_gates(drawn: [Gate], fences: [Segment], field: Rectangle) -> List<Gate> {
+  claim if succeeds {
+    result.size == drawn.size and every i, gate in drawn {
+      result[i].name == gate.name and is_where_drawn(result[i].gateway, gate.gateway, fences)
+    }
   }
 
-  moved
+  drawn.map(gate => {
+    gateway = fencing.hung(gate.gateway, fences, field)
+    if is_too_narrow(gateway) {
+      fail gate_mistake(gate, "is under {min_gate_meters} m wide once it's moved onto its fence")
+    }
+
+    Gate { ..gate, gateway }
+  })
 }
 
 fn Ranch.check_start(self, who: Str, start: Point, herd: Point, routes: Routes) {
@@ -99,6 +144,9 @@ data Passage { before: Vec, spot: Vec, after: Vec }
 // Walks the course, entering each gate from whichever side is the shorter way from the last. A
 // fence may divide a gateway, so the walk goes on from each part that the herd can reach.
 fn Ranch.orient_gates(edit self, herd: Vec) {
+  claim @field == old @field and @pen == old @pen and @fences == old @fences
+  claim are_turned(@gates, old @gates)
+
   walls = @fences + @slits
   routes = @shut_routes.avoiding(@slits)
   var places: List<Vec> = [herd]
@@ -106,6 +154,9 @@ fn Ranch.orient_gates(edit self, herd: Vec) {
   // The gate before, if a fence kept the herd from its middle. It's to blame for a dead end.
   var obstructed: Gate? = none
   for i in 0..@gates.size {
+    invariant are_turned(@gates, old @gates)
+    invariant @gates[i..] == (old @gates)[i..]
+
     gate = @gates[i]
     var ways = List<(Segment, Passage, F64)>()
     for gateway in [gate.gateway, gate.gateway.reversed()] {
@@ -137,6 +188,13 @@ fn Ranch.orient_gates(edit self, herd: Vec) {
     }
 
     @gates[i].gateway = gateway
+  }
+}
+
+// Whether they're the same gates, apart from which way each one faces.
+spec fn are_turned(gates: [Gate], before: [Gate]) -> Bool {
+  gates.size == before.size and every i, gate in gates {
+    gate.name == before[i].name and is_same_line(gate.gateway, before[i].gateway)
   }
 }
 
