@@ -195,6 +195,25 @@ spec fn leads_to(walk: Walk, line: Segment, point: Point) -> Bool {
     and walk.n * (point.y - line.from.y) == walk.ahead * south + walk.aside * east
 }
 
+// The pen and the field are fenced by their `sides`, so this says that those leave no way in or
+// out.
+pub proof fn sides_enclose(area: Rectangle, inside: Point, outside: Point) {
+  require area.contains(inside), not area.contains(outside)
+  claim any side in area.sides() {
+    meet(segment(inside, outside), side) and meet(segment(outside, inside), side)
+  }
+
+  a_side_is_straddled(area, inside, outside)
+  prove every side in area.sides() {
+    if straddle(segment(inside, outside), side) {
+      meet(segment(inside, outside), side) and meet(segment(outside, inside), side)
+    }
+  } by {
+    boxes_and_sides_decide(segment(inside, outside), side)
+    boxes_and_sides_decide(segment(outside, inside), side)
+  }
+}
+
 // Claims measure with `progress` and `side`, so this says that they do locate a point.
 pub proof fn progress_and_side_lead_to(point: Point, line: Segment) {
   require line.from != line.to

@@ -154,3 +154,27 @@ proof fn rounding_up_keeps_limits(amount: Int, n: Int, limit: Int) {
   require amount >= 0, n > 0
   claim ((amount + n - 1) / n <= limit) == (amount <= limit * n)
 }
+
+proof fn a_side_is_straddled(area: Rectangle, inside: Point, outside: Point) {
+  require area.contains(inside), not area.contains(outside)
+  claim any side in area.sides() { straddle(segment(inside, outside), side) }
+
+  step = segment(inside, outside)
+  sides = area.sides()
+  (east, south) = (outside.x - inside.x, outside.y - inside.y)
+  room_across = if east > 0 { area.right - inside.x } else { inside.x - area.left }
+  room_down = if south > 0 { area.bottom - inside.y } else { inside.y - area.top }
+  one_runs_out_first(east.abs(), south.abs(), room_across, room_down)
+  if east.abs() >= room_across and room_across * south.abs() <= room_down * east.abs() {
+    if east > 0 { prove straddle(step, sides[1]) } else { prove straddle(step, sides[3]) }
+  } else {
+    if south > 0 { prove straddle(step, sides[2]) } else { prove straddle(step, sides[0]) }
+  }
+}
+
+proof fn one_runs_out_first(across: Int, down: Int, room_across: Int, room_down: Int) {
+  require across >= 0, down >= 0, room_across > 0, room_down > 0
+  require across >= room_across or down >= room_down
+  claim (across >= room_across and room_across * down <= room_down * across)
+    or (down >= room_down and room_down * across <= room_across * down)
+}
