@@ -1,8 +1,13 @@
 // These tests play a clip back from its text, and compare each frame with the recording.
+import vectors { vec2 }
 import ./drive
 import ./fixtures { two_paddocks }
 import ./geometry { Point }
+import ./meters { Vec }
 import ./plan
+import ./player { Mark, Player }
+import ./recording { Frame }
+import ./roster { Job }
 
 // At a quarter speed, the clip rests for four frames.
 const resting_frames = 4
@@ -41,6 +46,14 @@ fn shown(group: Str, t: Int, recording: Recording) -> Text {
   visible[0]
 }
 
+fn job_words(job: Job) -> Text {
+  match job {
+    :drive => "driving"
+    :flank(side) => "{side.name} flank"
+    :fetch(_) => "fetching stray"
+  }
+}
+
 test "the clip has every fence, and every step of every animal and rider" {
   (recording, svg) = filmed(each(1..=3))
   (animals, riders) = (groups(svg, "animal"), groups(svg, "rider"))
@@ -63,13 +76,7 @@ test "each frame shows its own jobs, tallies and status" {
   [banner] = groups(svg, "status") else panic("there's one banner")
   for t, frame in recording.frames {
     for rider, job in frame.roster.jobs {
-      name = match job {
-        :drive => "driving"
-        :flank(side) => "{side.name} flank"
-        :fetch(_) => "fetching stray"
-      }
-
-      expect shown(jobs[rider], t, recording).contains(">{rider + 1} {name}<")
+      expect shown(jobs[rider], t, recording).contains(">{rider + 1} {job_words(job)}<")
     }
 
     for gate, tally in frame.tallies {
@@ -84,4 +91,119 @@ test "each frame shows its own jobs, tallies and status" {
     expect status.contains("{penned} of 6 in the pen")
       and status.contains("finished") == (penned == 6)
   }
+}
+
+const three_gates: Str = embed "../plans/three-gates.txt"
+
+// A drive with two strays, and its clip at the usual speed, where a frame lasts 50 ms.
+data Screening { ranch: Ranch, recording: Recording, player: Player }
+
+fn screened(rider_count: Int, flight_zone: F64) -> Screening {
+  drawing = plan.parse(three_gates)
+  ranch = Ranch(drawing)
+  settings = Settings { herd_size: 5, rider_count, flight_zone, time_limit: 10m, seed: 1 }
+  recording = drive.run(drawing, ranch, settings)
+  player = Player(draw("Test", settings, ranch, recording, speed: 5))
+  Screening { ranch, recording, player }
+}
+
+// What's on the page at one moment, and where everyone should be on it. `map` is the fences' mark.
+data Scene { marks: List<Mark>, map: Mark, frame: Frame, cattle: List<Vec>, riders: List<Vec> }
+
+// Looks at the still picture, then halfway through each frame, then at the rest and the next loop.
+fn Screening.watch(self, look: fn(Scene)) {
+  last = @recording.frames.size - 1
+  look(@scene(none, 0, 0))
+  for t in 0..=last { look(@scene((F64(t) + 0.5) * 0.05, t, min(t + 1, last))) }
+  look(@scene(F64(last) * 0.05 + 3.99, last, last))
+  look(@scene(F64(last) * 0.05 + 4.025, 0, 1))
+}
+
+// The scene at that time, when everyone should be halfway between two frames.
+fn Screening.scene(self, seconds: F64?, t: Int, next: Int) -> Scene {
+  marks = @player.marks(seconds)
+  map = marks.first_where(mark => mark.class == "fences") else panic("there are no fences")
+  (frame, after) = (@recording.frames[t], @recording.frames[next])
+  Scene {
+    cattle: halfway(map, frame.cattle, after.cattle),
+    riders: halfway(map, frame.riders, after.riders),
+    map,
+    marks,
+    frame,
+  }
+}
+
+fn halfway(map: Mark, from: [Point], to: [Point]) -> List<Vec> {
+  List.filled_by(from.size, i => (on_page(map, from[i]) + on_page(map, to[i])) / 2)
+}
+
+fn on_page(map: Mark, point: Point) -> Vec {
+  map.at + map.axis.rotate(vec2(F64(point.x), F64(point.y)))
+}
+
+fn Scene.all(self, class: Str, name: Str) -> List<Mark> {
+  @marks.filter(mark => mark.class == class and mark.name == name)
+}
+
+fn is_at(mark: Mark, spot: Vec) -> Bool { (mark.at - spot).length() < 0.001 }
+
+// The color of the circle on each rider's horse.
+fn Scene.colors(self, player: Player) -> List<Text> {
+  circles = @all("rider", "circle")
+  expect circles.size == @riders.size
+  for rider, circle in circles { expect is_at(circle, @riders[rider]) }
+  circles.map(circle => player.attribute(circle, "fill"))
+}
+
+test "just the strays that are being fetched have rings, each in its rider's color" {
+  clip = screened(each(1, 3, 5), 10)
+  var ringed = Set<Int>()
+  clip.watch(scene => {
+    (bodies, rings) = (scene.all("animal", "rect"), scene.all("stray", "circle"))
+    expect bodies.size == 5 and rings.size == scene.frame.roster.jobs.count(job => job is :fetch(_))
+    for animal, body in bodies { expect is_at(body, scene.cattle[animal]) }
+    for rider, color in scene.colors(clip.player) {
+      :fetch(stray) = scene.frame.roster.jobs[rider] else continue
+      ringed.add(stray)
+      expect rings.any(ring => {
+        is_at(ring, scene.cattle[stray])
+          and clip.player.attribute(ring, "stroke") == color
+          and clip.player.radius(ring) > 11.9
+      })
+    }
+  })
+
+  expect ringed.has(3) and ringed.has(4)
+}
+
+test "each rider is at the center of a flight zone of the true size, in their color" {
+  flight_zone = each(6.25, 15.0)
+  clip = screened(3, flight_zone)
+  clip.watch(scene => {
+    zones = scene.all("zone", "circle")
+    expect zones.size == 3
+    for rider, color in scene.colors(clip.player) {
+      expect is_at(zones[rider], scene.riders[rider])
+      expect clip.player.attribute(zones[rider], "stroke") == color
+      pixels_in_a_meter = scene.map.axis.length() * 100
+      expect (clip.player.radius(zones[rider]) / pixels_in_a_meter - flight_zone).abs() < 0.001
+    }
+  })
+}
+
+test "each rider's label stays beside them, with their number, job and color" {
+  clip = screened(each(1, 3, 5), 10)
+  clip.watch(scene => {
+    (words, pills) = (scene.all("job", "text"), scene.all("job", "rect"))
+    expect words.size == scene.riders.size and pills.size == scene.riders.size
+    for rider, color in scene.colors(clip.player) {
+      expect words[rider].text == "{rider + 1} {job_words(scene.frame.roster.jobs[rider])}"
+      expect clip.player.attribute(pills[rider], "fill") == color
+      expect is_at(pills[rider], words[rider].at)
+
+      // The farthest perch is 72 pixels away. The words are upright, and at their own size.
+      expect (words[rider].at - scene.riders[rider]).length() < 72.1
+      expect (words[rider].axis - vec2(1.0, 0.0)).length() < 0.001
+    }
+  })
 }

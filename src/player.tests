@@ -1,0 +1,159 @@
+// Plays a clip as a browser would, so that tests can ask what's on the page and where. It knows
+// only the parts of SVG that clips use.
+import vectors { vec2 }
+import ./meters { Vec }
+
+pub type Player { elements: List<Element> }
+
+type Element {
+  name: Text,
+  parent: Int?,
+  attributes: Map<Text, Text>,
+  text: Text,
+  placement: Placement,
+  animation: Animation? = none,
+}
+
+type Animation { seconds: F64, change: Change }
+type Change = translate(List<Vec>) | rotate(List<F64>) | display(List<(F64, Bool)>)
+
+// Where an element's origin is, and where its x axis points, with its scale as the length.
+data Placement { at: Vec = meters.zero, axis: Vec = vec2(1.0, 0.0) }
+
+fn Placement.then(self, inner: Placement) -> Placement {
+  Placement { at: @at + @axis.rotate(inner.at), axis: @axis.rotate(inner.axis) }
+}
+
+// An element that's showing. `class` is its own, or that of the nearest group around it with one.
+pub data Mark { index: Int, name: Text, class: Text, text: Text, at: Vec, axis: Vec }
+
+pub fn Player.new(svg: Str) -> Player {
+  var elements = List<Element>(), open = List<Int>()
+  for piece in svg.split('<').list()[1..] {
+    (tag, some(text)) = piece.cut('>') else panic("a tag isn't closed")
+    if tag.strip_prefix("/") is some(name) {
+      expect elements[open.pop() else panic("too many end tags")].name == name
+      continue
+    }
+
+    name = tag.words().first() else panic("a tag has no name")
+    parts = tag[name.size..].split('\'').list()
+    var attributes = Map<Text, Text>()
+    for i in 1..parts.size by 2 { attributes[parts[i - 1].trim().trim_suffix("=")] = parts[i] }
+    if name.starts_with("animate") {
+      elements[open[open.size - 1]].animation = read_animation(attributes)
+      continue
+    }
+
+    placement = read_transform(attributes.get("transform") else "")
+    elements.push(Element { name, parent: open.last(), attributes, text, placement })
+    if not tag.ends_with("/") { open.push(elements.size - 1) }
+  }
+
+  expect open.is_empty()
+  Player { elements }
+}
+
+// What shows that many seconds into the clip. With none, it's what shows where nothing animates.
+pub fn Player.marks(self, seconds: F64?) -> List<Mark> {
+  var marks = List<Mark>(), positions = List<Int?>()
+  for index, element in @elements {
+    var placement = element.placement, is_shown = element.attributes.get("display") != "none"
+    if seconds is some(now) and element.animation is some(animation) {
+      share = now.floor_mod(animation.seconds) / animation.seconds
+      match animation.change {
+        :translate(spots) => {
+          (i, part) = key_frame(share, spots.size)
+          placement = Placement { at: spots[i].mix(spots[i + 1], part) }
+        }
+        :rotate(angles) => {
+          (i, part) = key_frame(share, angles.size)
+          placement = turn(angles[i] + (angles[i + 1] - angles[i]) * part)
+        }
+        :display(changes) => is_shown = changes[changes.count(each => each.0 <= share) - 1].1
+      }
+    }
+
+    var class = ""
+    if element.parent is some(parent) {
+      if positions[parent] is some(position) {
+        around = marks[position]
+        placement = Placement { at: around.at, axis: around.axis }.then(placement)
+        class = around.class
+      } else {
+        is_shown = false
+      }
+    }
+
+    positions.push(if is_shown { marks.size } else { none })
+    if not is_shown { continue }
+    marks.push(Mark {
+      index,
+      name: element.name,
+      class: element.attributes.get("class") else class,
+      text: element.text,
+      at: placement.at,
+      axis: placement.axis,
+    })
+  }
+
+  marks
+}
+
+pub fn Player.attribute(self, mark: Mark, name: Str) -> Text {
+  @elements[mark.index].attributes.get(name) else ""
+}
+
+// In pixels.
+pub fn Player.radius(self, circle: Mark) -> F64 {
+  number(@attribute(circle, "r")) * circle.axis.length()
+}
+
+// Evenly spaced values: the last that has been reached, and how far it is to the next.
+fn key_frame(share: F64, count: Int) -> (Int, F64) {
+  position = share * F64(count - 1)
+  (position.floor().to_int() else panic("a time is finite"), position - position.floor())
+}
+
+fn read_animation(attributes: Map<Text, Text>) -> Animation {
+  expect attributes["repeatCount"] == "indefinite"
+  values = attributes["values"].split(';').list()
+  change: Change = match (attributes["attributeName"][..], attributes.get("type") else "") {
+    ("transform", "translate") => :translate(values.map(pair))
+    ("transform", "rotate") => :rotate(values.map(number))
+    ("display", "") => {
+      times = attributes["keyTimes"].split(';').map(number)
+      expect attributes["calcMode"] == "discrete" and times.size == values.size
+      :display(List.filled_by(values.size, i => (times[i], values[i] != "none")))
+    }
+    else => panic("an unknown animation")
+  }
+
+  Animation { seconds: number(attributes["dur"].trim_suffix("s")), change }
+}
+
+fn read_transform(text: Str) -> Placement {
+  var placement = Placement {}
+  for step in text.split(')') {
+    (kind, some(value)) = step.trim().cut('(') else continue
+    placement = placement.then(match kind {
+      "translate" => Placement { at: pair(value) }
+      "scale" => Placement { axis: vec2(number(value), 0.0) }
+      "rotate" => turn(number(value))
+      else => panic("an unknown transform")
+    })
+  }
+
+  placement
+}
+
+fn turn(degrees: F64) -> Placement {
+  Placement { axis: vec2(degrees.to_radians().cos(), degrees.to_radians().sin()) }
+}
+
+fn pair(text: Str) -> Vec {
+  [x, y] = text.replace(",", " ").words().map(number) else panic("not a pair")
+  vec2(x, y)
+}
+
+fn number(text: Str) -> F64 { text.to_float() else panic("not a number") }
