@@ -27,4 +27,5 @@
 - Of the riders with the bunch, one drives, the next two guard the flanks, and the rest drive too. Left and right are as seen from behind the bunch.
 - Cattle graze, follow moving neighbors, make for their next gate once they're moving near it, and walk to the hay in the pen. A rider across a fence alarms them less.
 - Now and then an animal that's being pushed bolts to one side, once at most. One that's pinned in a corner dashes out past the riders.
+- Each rider has a color of their own, which their flight zone, label and stray's ring share. Past a dozen riders, some colors are hard to tell apart, and past 170 they may repeat.
 - A clip rests on its last frame for four seconds, and then loops. A viewer that can't animate shows the first frame.

@@ -207,3 +207,10 @@ test "each rider's label stays beside them, with their number, job and color" {
     }
   })
 }
+
+// Only its color says whose a ring is.
+test "no two riders have the same color, even in a large crew" {
+  clip = screened(40, 10)
+  colors = clip.scene(none, 0, 0).colors(clip.player)
+  expect Set.of(colors).size == colors.size
+}

@@ -1,4 +1,5 @@
 // Draws what moves: the cattle, and the riders with their flight zones.
+import colors
 import markup
 import ./geometry { Point }
 import ./meters { Vec }
@@ -55,7 +56,14 @@ fn facings(track: [Point], first: F64) -> List<F64> {
   angles
 }
 
-pub fn color(rider: Int) -> Str { rider_colors[rider % rider_colors.size] }
+// Only its color says whose a stray's ring is, so a large crew gets more: darker and lighter by
+// turns, with hues that are a golden angle apart.
+pub fn color(rider: Int) -> Text {
+  if rider_colors.get(rider) is some(chosen) { return chosen }
+  hue = (F64(rider) * 137.508).to_radians()
+  lightness = if rider % 2 == 0 { 0.36 } else { 0.63 }
+  "{colors.oklab(lightness, 0.11 * hue.cos(), 0.11 * hue.sin())}"
+}
 
 // Cattle inside this circle are walking away from the rider.
 fn zone(rider: Int, flight_zone: F64, view: View) -> Html {
