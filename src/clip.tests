@@ -2,7 +2,7 @@
 import vectors { vec2 }
 import ./drive
 import ./fixtures { two_paddocks }
-import ./geometry { Point }
+import ./geometry { Point, Segment }
 import ./meters { Vec }
 import ./plan
 import ./player { Mark, Player }
@@ -213,4 +213,41 @@ test "no two riders have the same color, even in a large crew" {
   clip = screened(40, 10)
   colors = clip.scene(none, 0, 0).colors(clip.player)
   expect Set.of(colors).size == colors.size
+}
+
+test "the map has just the fences and gateways of the drive, with each arrow pointing forward" {
+  clip = screened(3, 10)
+  scene = clip.scene(none, 0, 0)
+  expect clip.player.attribute(scene.map, "d") == clip.recording.fences.map(path_of).join("")
+  lines = scene.all("gateway", "path")
+  expect lines.map(line => clip.player.attribute(line, "d")) == clip.recording.gateways.map(path_of)
+
+  // The herd takes all of this plan's gates from west to east.
+  arrows = scene.marks.filter(mark => clip.player.attribute(mark, "d").starts_with("M7-7"))
+  expect arrows.size == 3
+  for i, gateway in clip.recording.gateways {
+    middle = (on_page(scene.map, gateway.from) + on_page(scene.map, gateway.to)) / 2
+    expect (arrows[i].at - middle).length() < 0.1
+    expect arrows[i].axis.x > 0.99
+  }
+}
+
+fn path_of(line: Segment) -> Text { "M{line.from.x},{line.from.y}L{line.to.x},{line.to.y}" }
+
+test "each tally is shown with its own gate's name, on a card and on a sign by that gate" {
+  clip = screened(3, 10)
+  clip.watch(scene => {
+    (signs, cards) = (scene.all("sign", "text"), scene.all("tally", "text"))
+    expect signs.size == 3 and cards.size == 6
+    for i, name in ["Creek gate", "Ridge gate", "Corral gate"] {
+      [on_sign, on_card] = scene.marks.filter(mark => mark.text == name) else panic("two names")
+      net = "{scene.frame.tallies[i].forward - scene.frame.tallies[i].backward}"
+      expect signs[i].text == net and is_at(signs[i], on_sign.at)
+      expect cards[2 * i + 1].text == net and is_at(cards[2 * i + 1], on_card.at)
+
+      gateway = clip.recording.gateways[i]
+      posts = [on_page(scene.map, gateway.from), on_page(scene.map, gateway.to)]
+      expect posts.any(post => (on_sign.at - post).length() < 43)
+    }
+  })
 }
