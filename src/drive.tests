@@ -266,3 +266,28 @@ test "the rules hold with a bent fence, moved gates and a gate in the open" (
 
   expect drive.is_finished() and tallies[0].net() == herd_size
 }
+
+// The herd's own tests set its flight zone and place its riders by hand. This covers a real drive.
+test "cattle do as they would with no riders, until one comes inside the flight zone" (
+  zone: Zone,
+  rider_count: Few,
+  seed: Int,
+) {
+  drawing = plan.parse(two_paddocks.replace("herd 22,25", "herd 34,40").replace("4,25", "3,3"))
+  ranch = Ranch(drawing)
+  settings = Settings { herd_size: 4, rider_count, flight_zone: F64(zone), time_limit: 30s, seed }
+  frames = run(drawing, ranch, settings).frames
+  var alone = Herd(ranch, frames[0].cattle, F64(zone), seed)
+  for t in 1..frames.size {
+    undisturbed = alone.next_steps(ranch, [])
+    alone.arrive(ranch, undisturbed)
+    is_pressed = frames[t - 1].riders.map(meters.of).any(rider => {
+      frames[t - 1].cattle.any(animal => meters.distance(rider, meters.of(animal)) < F64(zone))
+    })
+
+    expect (frames[t].cattle == undisturbed) == not is_pressed
+    if is_pressed { return }
+  }
+
+  panic("no rider reached the herd")
+}

@@ -123,3 +123,28 @@ test "a clip that can't be saved exits with 3" with scenarios {
     expect run_command("plan --herd 1 -o nowhere/clip.svg").exit_code == 3
   })
 }
+
+test "each option reaches the clip" with scenarios {
+  with_tool(() => {
+    options = "plan --herd 7 --riders 4 --flight-zone 12.5 --speed 2 --time-limit 3s"
+    svg = run_command(options).stdout
+    expect svg.count("class='animal'") == 7 and svg.count("class='rider'") == 4
+    expect svg.count("<circle r='1250'") == 4
+    expect svg.contains(">7 head · 4 riders · flight zone 12.5 m · shown at 2× speed<")
+
+    // Three seconds at twice the speed, and then four at rest.
+    expect svg.count("dur='5.500s'") == svg.count("<animate")
+    expect run_command("{options} --seed 1").stdout == svg
+    expect run_command("{options} --seed 2").stdout != svg
+  })
+}
+
+test "a drive isn't declared finished while one animal is out, though the rest are in"
+    with scenarios {
+  with_tool(() => {
+    drawing = "{two_paddocks}\nstray 85,20\nstray 85,30"
+    run = run_command("- --herd 3 --time-limit 1s", input: drawing)
+    expect run.exit_code == 1 and run.stderr.starts_with("herding: out of time: 2 of 3 in the pen.")
+    expect run.stdout.contains("2 of 3 in the pen") and not run.stdout.contains("finished")
+  })
+}
