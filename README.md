@@ -50,22 +50,30 @@ A gate that's drawn along a fence or a side of the pen, with both posts at most 
 A plan is refused if moving a gate leaves it under 2 m wide, or if fences leave no way to a gate and through it in its turn. An animal needs a gap of 90 cm. The refusal gives the gate's line and name, and no clip is written, even with `--time-limit 0s`.
 
 ## What's proved
-- No step of an animal or a rider crosses a fence, or even touches one.
-- In every frame, each gate's tally equals the cattle's forward crossings so far minus their backward ones. Stepping through a gate and straight back leaves it as it was.
-- No two riders are after the same stray at once.
-- The drive counts as finished when every animal is in the pen, and only then.
-- Every frame has the same number of animals, and of riders.
+**The ground,** from the plan as it was read:
+- A fence opens only where you drew a gate. All along each fence and each side of the pen, there's either a rail within 2 cm of its line, or a gate that's within 25 cm of its line and level with that spot. The field's own fence is whole.
+- Each gate is just where you drew it, or else on a fence that you drew it within 1 m of, and level with your drawing. This rule and the one above allow 1 cm for rounding.
+- Before gates are cut in them, the four sides of the pen or of the field leave no way in or out.
 
-These are about the recorded drive, and the fences and gates that it was given.
+**The drive,** on that ground:
+- No step of an animal or a rider crosses a rail, or even touches one. Nothing else cancels a step: one that has no point in common with a rail is recorded as it was proposed.
+- In every frame, each gate's tally equals the cattle's forward crossings so far minus their backward ones. A crossing is a step from one side of the gate to the other, between its posts. Stepping through a gate and straight back leaves the tally as it was.
+- Each rider has one job. A rider who's fetching is after an animal of the herd, and no two are after the same one at once. When jobs are chosen, nobody is left fetching an animal that was judged to be in the bunch or ahead of it.
+- The drive counts as finished when every animal is in the pen, and only then. It stops at the first such frame, and otherwise not before its time limit.
+- Every frame has as many animals and riders as you asked for, and the strays start where you drew them.
+- A new frame has the jobs that it was given, and changes no earlier frame.
+
+The proofs start after the plan is read, and stop before the SVG is written. They don't say that any plan is accepted, or that a run never crashes. The rule about steps goes by the rails, so where a post was rounded, a body's center could be up to 2 cm over the line that you drew.
 
 ## What's only tested
-- Reading the plan, moving gates onto their fences, and choosing which way is forward.
-- That a fence opens only where you drew a gate.
+- Reading the plan and the options, and that a usable plan is accepted.
+- Which fence a gate moves to, that it does open that fence, and which way is forward.
+- That no fence is added, apart from a short rail from an opened fence to a post that's beside it.
 - That an accepted plan has a way from the herd through every gate, in order, into the pen.
-- That a step counts as a crossing just when it passes between a gate's posts.
-- That the SVG's text has the recorded steps, jobs, tallies and status, each at its own time.
-- That cattle walk away from a rider inside the flight zone and ignore one outside it, and how riders choose their jobs.
-- That the riders get the herd in. They do on the sample plans, but on a hard one they may run out of time.
+- That the SVG has the recorded steps, jobs, tallies and status, each at its own time, and that the exit code agrees.
+- That each ring is on the stray that its rider is fetching, each flight zone is around its rider at its true size, each label is within 72 pixels of its rider, and each tally is by its gate. These tests play the clip with a small player of their own, and not in a browser.
+- That cattle walk away from a rider inside the flight zone and ignore one outside it, which animals count as strays, and how riders choose their jobs.
+- That the riders get the herd in. They do on the sample plans, and on generated ones with a bent fence, moved gates and a gate in the open. On a hard one they may run out of time.
 
 ## The code
-`plan` reads a drawing and `ranch` builds the ground from it. In each frame of `drive`, `survey` finds the bunch and the strays, `jobs` assigns the riders, and `herd` and `riding` propose steps. `recording` decides on them with the exact `geometry`. `clip` draws the result.
+`plan` reads a drawing and `ranch` builds the ground from it, with `fencing` to fit the gates to the fences. In each frame of `drive`, `survey` finds the bunch and the strays, `jobs` assigns the riders, and `herd` and `riding` propose steps. `recording` decides on them with the exact `geometry`. `clip` draws the result. The longer proofs are in src/proofs/.
