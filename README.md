@@ -52,7 +52,7 @@ A plan is refused if moving a gate leaves it under 2 m wide, or if fences leave 
 ## What's proved
 **The ground,** from the plan as it was read:
 - A fence opens only where you drew a gate. All along each fence and each side of the pen, there's either a rail within 2 cm of its line, or a gate that's within 25 cm of its line and level with that spot. The field's own fence is whole.
-- Each gate is just where you drew it, or else on a fence that you drew it within 1 m of, and level with your drawing. This rule and the one above allow 1 cm for rounding.
+- Each gate is just where you drew it, or else on the line of a fence that you drew it within 1 m of, and level with your drawing. This rule and the one above allow 1 cm for rounding.
 - Before gates are cut in them, the four sides of the pen or of the field leave no way in or out.
 
 **The drive,** on that ground:

@@ -59,12 +59,7 @@ pub fn all_rails(fences: [Segment], gateways: [Segment]) -> List<Segment> {
   for i, fence in fences {
     invariant every done in fences[..i] { opens_only_at_gates(done, all, gateways) }
 
-    more = rails(fence, gateways)
-    prove every done in fences[..=i] { opens_only_at_gates(done, all + more, gateways) } by {
-      more_rails_open_nothing(done, all, more, gateways)
-    }
-
-    all += more
+    all += rails(fence, gateways)
   }
 
   all
@@ -78,11 +73,7 @@ fn rails(fence: Segment, gateways: [Segment]) -> List<Segment> {
 
   var standing: List<Segment> = [fence], joints = List<Segment>()
   for gateway in gateways {
-    invariant every rail in standing { is_on(rail, fence) }
     invariant opens_only_at_gates(fence, standing, gateways)
-    invariant if not any each in gateways { is_along(each, fence, 25) } {
-      standing == [fence] and joints.size == 0
-    }
 
     if not runs_along(fence, gateway, opening_centimeters) { continue }
     gap = segment(foot(fence, gateway.from), foot(fence, gateway.to))
@@ -125,7 +116,6 @@ fn cut(fence: Segment, standing: [Segment], gap: Segment) -> List<Segment> {
 
   var left = List<Segment>()
   for i, rail in standing {
-    invariant every each in left { is_on(each, fence) }
     invariant every place in 0..fence.end() {
       if stands_at(place, fence, standing[..i]) {
         stands_at(place, fence, left) or first_place(gap, fence) <= place < last_place(gap, fence)

@@ -32,12 +32,6 @@ pub fn Segment.squared_offset(self, point: Point) -> i128 {
   require @from != @to
   claim every centimeters: u8 {
     (result <= 100 * Int(centimeters) * centimeters) == is_near(point, self, centimeters)
-  } by {
-    rounding_up_keeps_limits(
-      100 * @side(point) * @side(point),
-      @end(),
-      100 * Int(centimeters) * centimeters,
-    )
   }
 
   side = i128(@side(point))
@@ -209,7 +203,6 @@ pub proof fn sides_enclose(area: Rectangle, inside: Point, outside: Point) {
       meet(segment(inside, outside), side) and meet(segment(outside, inside), side)
     }
   } by {
-    boxes_and_sides_decide(segment(inside, outside), side)
     boxes_and_sides_decide(segment(outside, inside), side)
   }
 }

@@ -20,7 +20,6 @@ pub fn choose(edit roster: Roster, ranch: Ranch, animals: [Animal], survey: Surv
   claim fetches_only_strays(roster.jobs, survey)
 
   for rider in 0..riders.size {
-    invariant roster.fits(riders.size, animals.size)
     invariant fetches_only_strays(roster.jobs[..rider], survey)
 
     if roster.jobs[rider] is :fetch(stray) and survey.standings[stray] is :bunched | :ahead {

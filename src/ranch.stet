@@ -155,7 +155,6 @@ fn Ranch.orient_gates(edit self, herd: Vec) {
   var obstructed: Gate? = none
   for i in 0..@gates.size {
     invariant are_turned(@gates, old @gates)
-    invariant @gates[i..] == (old @gates)[i..]
 
     gate = @gates[i]
     var ways = List<(Segment, Passage, F64)>()

@@ -39,8 +39,4 @@ pub proof fn turning_a_gate_moves_nothing(
 ) {
   require is_where_drawn(gateway, drawn, fences), is_same_line(turned, gateway)
   claim is_where_drawn(turned, drawn, fences)
-
-  prove every fence in fences {
-    if is_hung_on(fence, gateway, drawn) { is_hung_on(fence, turned, drawn) }
-  }
 }

@@ -23,8 +23,13 @@ proof fn no_meeting_is_missed(a: Segment, b: Segment, at: Shares) {
   require meet_at(a, b, at)
   claim straddle(a, b)
 
+  // The meeting point is on a's line.
   meeting_straddles(a, b, at)
+
+  // It's on b's line too.
   meeting_straddles(b, a, Shares { s: at.t, t: at.s, n: at.n })
+
+  // It's inside both boxes, so they overlap.
   mean_is_between(a.from.x, a.to.x, at.s, at.n)
   mean_is_between(b.from.x, b.to.x, at.t, at.n)
   mean_is_between(a.from.y, a.to.y, at.s, at.n)
@@ -107,7 +112,6 @@ proof fn side_tells_the_right(line: Segment, point: Point) {
 
   n = line.end()
   if line.from != line.to {
-    prove n > 0
     progress_and_side_lead_to(point, line)
     prove every walk: Walk {
       if walk.aside > 0 and leads_to(walk, line, point) { line.side(point) > 0 }
@@ -127,9 +131,7 @@ proof fn rounding_is_slight(line: Segment, place: Int, point: Point) {
 
   claim (line.progress(point) - place).abs() <= line.rounding() and is_near(point, line, 1)
 
-  prove n * (line.progress(point) - place) == east * across + south * down
   halves_add_up(line.progress(point) - place, east, across, south, down, n)
-  prove n * line.side(point) == east * down + south * -across
   halves_add_up(line.side(point), east, down, south, -across, n)
   mean_is_under_the_diagonal(line.side(point), east, south)
 }
@@ -139,20 +141,13 @@ proof fn halves_add_up(total: Int, a: Int, a_share: Int, b: Int, b_share: Int, n
   require n * total == a * a_share + b * b_share
   claim 2 * total.abs() <= a.abs() + b.abs()
 
-  prove 2 * (a * a_share).abs() <= a.abs() * n
-  prove 2 * (b * b_share).abs() <= b.abs() * n
+  // Each term is bounded by itself.
+  prove 2 * (a * a_share).abs() <= a.abs() * n and 2 * (b * b_share).abs() <= b.abs() * n
 }
 
 proof fn mean_is_under_the_diagonal(mean: Int, a: Int, b: Int) {
   require 2 * mean.abs() <= a.abs() + b.abs()
   claim mean * mean <= a * a + b * b
-
-  prove mean.abs() <= a.abs() or mean.abs() <= b.abs()
-}
-
-proof fn rounding_up_keeps_limits(amount: Int, n: Int, limit: Int) {
-  require amount >= 0, n > 0
-  claim ((amount + n - 1) / n <= limit) == (amount <= limit * n)
 }
 
 proof fn a_side_is_straddled(area: Rectangle, inside: Point, outside: Point) {
