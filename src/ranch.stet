@@ -159,9 +159,15 @@ fn Ranch.orient_gates(edit self, herd: Vec) {
     gate = @gates[i]
     var ways = List<(Segment, Passage, F64)>()
     for gateway in [gate.gateway, gate.gateway.reversed()] {
+      // A way is this gate, facing one way or the other. Saying so saves the prover a long search.
+      invariant every way in ways { is_same_line(way.0, gate.gateway) }
+
       open = passages(gateway, walls, routes)
       if open.is_empty() { fail no_way_through(gate) }
       for passage in open {
+        // The same holds here.
+        invariant every way in ways { is_same_line(way.0, gate.gateway) }
+
         route = places.filter_map(at => routes.find(at, passage.before)).first() else continue
         ways.push((gateway, passage, route.length))
       }
