@@ -161,10 +161,24 @@ proof fn a_side_is_straddled(area: Rectangle, inside: Point, outside: Point) {
   room_down = if south > 0 { area.bottom - inside.y } else { inside.y - area.top }
   one_runs_out_first(east.abs(), south.abs(), room_across, room_down)
   if east.abs() >= room_across and room_across * south.abs() <= room_down * east.abs() {
-    if east > 0 { prove straddle(step, sides[1]) } else { prove straddle(step, sides[3]) }
+    side = if east > 0 { sides[1] } else { sides[3] }
+    aims_between(east, south, side.from.x - inside.x, inside.y - area.top, area.bottom - inside.y)
+    prove straddle(step, side) by { cases east > 0 }
   } else {
-    if south > 0 { prove straddle(step, sides[2]) } else { prove straddle(step, sides[0]) }
+    side = if south > 0 { sides[2] } else { sides[0] }
+    aims_between(south, east, side.from.y - inside.y, inside.x - area.left, area.right - inside.x)
+    prove straddle(step, side) by { cases south > 0 }
   }
+}
+
+// A step goes `onward` toward a side that's `gap` away, and `aside` along it. The side's corners
+// are `before` and `after` the step's start, and so they're on opposite sides of the step's line.
+proof fn aims_between(onward: Int, aside: Int, gap: Int, before: Int, after: Int) {
+  require before > 0, after > 0, (onward > 0 and gap > 0) or (onward < 0 and gap < 0)
+  require gap.abs() * aside.abs() <= (if aside > 0 { after } else { before }) * onward.abs()
+  claim min(-before * onward, after * onward)
+    <= aside * gap
+    <= max(-before * onward, after * onward)
 }
 
 proof fn one_runs_out_first(across: Int, down: Int, room_across: Int, room_down: Int) {
