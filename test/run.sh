@@ -41,6 +41,13 @@ expect_text err 'drive finished: 1000 of 1000 in the pen'
 expect_exit 1 "$PROGRAM" range.txt --time-limit 5s
 expect_text out 'Out of time at 0:05'
 
+# Only a real process can have its standard input redirected from a file.
+cp "$plans/alley.txt" plan.txt
+expect_exit 2 "$PROGRAM" - -o plan.txt < plan.txt
+expect_text err '--out would overwrite the plan'
+cmp plan.txt "$plans/alley.txt"
+expect_exit 0 "$PROGRAM" - -o clip.svg < plan.txt
+
 expect_exit 2 "$PROGRAM" missing
 expect_text err 'no such file or folder'
 
