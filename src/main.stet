@@ -45,13 +45,7 @@ fn main() -> u8 {
 }
 
 fn make_clip(options: Options) -> u8 {
-  if options.plan.path() is some(input)
-      and options.out is some(out)
-      and io.is_same_file(input, out.path()) {
-    return report(bad_input_code, "--out would overwrite the plan")
-  }
-
-  bytes = io.reader_or_stdin(options.plan.path()).read_all()
+  bytes = read_plan(options)
   drawing = plan.parse(bytes.utf8() else fail plan.mistake("the plan isn't UTF-8 text"))
   ranch = Ranch(drawing)
   settings = Settings {
@@ -74,6 +68,24 @@ fn make_clip(options: Options) -> u8 {
     report(0, "drive finished: {outcome}")
   } else {
     report(unfinished_code, "out of time: {outcome}. Try more --riders, or a longer --time-limit")
+  }
+}
+
+fn read_plan(options: Options) -> List<u8> {
+  if options.plan.path() is some(path) {
+    refuse_to_overwrite(io.stat(path), options.out)
+    return io.reader(path).read_all()
+  }
+
+  redirected = io.open_stdin() else return io.read_stdin()
+  refuse_to_overwrite(redirected.stat(), options.out)
+  redirected.read_all()
+}
+
+fn refuse_to_overwrite(plan_file: io.Stat?, out: cli.File?) {
+  (some(source), some(target)) = (plan_file, out) else return
+  if io.stat(target.path()) is some(existing) and existing.is_same_file(source) {
+    fail plan.mistake("--out would overwrite the plan")
   }
 }
 
