@@ -60,6 +60,19 @@ test "no animal starts beyond a gap that it can't get through" (slit: Slit) {
   }
 }
 
+test "the herd is taken around a fence, and not pressed against a crack in it" {
+  cracked = "{two_paddocks}\nfence 58,10 58,25\nfence 58,25.1 58,50"
+  expect drive_of(cracked, usual).is_finished()
+}
+
+test "riders who could only reach the herd through a crack are cut off from it" {
+  cracked = "{two_paddocks}\nfence 10,0 10,24.99\nfence 10,25.01 10,50"
+  expect drive_of(cracked, usual) fails plan.PlanError {
+    message: "fences cut the riders off from the herd",
+    ..,
+  }
+}
+
 test "a drive stops unfinished at its time limit" {
   drive = drive_of(two_paddocks, Settings { ..usual, time_limit: 10s })
   expect drive.frames.size == 41 and not drive.is_finished()
