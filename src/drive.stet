@@ -26,8 +26,9 @@ pub data Settings {
 } where herd_size >= 1, rider_count >= 1, flight_zone > 0
 
 pub fn run(drawing: Plan, ranch: Ranch, settings: Settings) -> Recording {
+  // A recording lets nobody cross its fences, so nobody gets through a slit either.
   claim if succeeds {
-    result.fences == ranch.fences
+    result.fences == ranch.fences + ranch.slits
       and result.pen == ranch.pen
       and result.gateways == ranch.gates.map(gate => gate.gateway)
   }

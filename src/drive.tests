@@ -280,6 +280,38 @@ test "the rules hold with a bent fence, moved gates and a gate in the open" (
   expect drive.is_finished() and tallies[0].net() == herd_size
 }
 
+type Gap = in_the_middle | at_the_edge | at_a_junction
+
+// A fence stands between the two gates, with a wide way around its north end. Its gap is judged
+// as part of it.
+test "nobody tries or takes a gap that's too narrow for an animal" (
+  gap: Gap,
+  slit: Slit,
+  herd_size: Few,
+  rider_count: Few,
+  seed: Int,
+) {
+  width = F64(slit) / 100
+  beyond = written(vec2(58.0, 25 + width))
+  fences = match gap {
+    :in_the_middle => "fence 58,10 58,25\nfence {beyond} 58,50"
+    :at_the_edge => "fence 58,10 {written(vec2(58.0, 50 - width))}"
+    :at_a_junction => "fence 58,10 58,25\nfence 56,{(25 + width).to_fixed(2)} {beyond} 58,50"
+  }
+
+  text = "{two_paddocks}\n{fences}\nstray 54,47"
+  drive = drive_of(text, Settings { ..usual, herd_size, rider_count, seed })
+  whole = segment(Point { x: 5800, y: 1000 }, Point { x: 5800, y: 5000 })
+  for t in 1..drive.frames.size {
+    starts = drive.frames[t - 1].cattle + drive.frames[t - 1].riders
+    for i, to in drive.frames[t].cattle + drive.frames[t].riders {
+      expect way_over(whole, starts[i], to) is none
+    }
+  }
+
+  expect drive.is_finished()
+}
+
 // The herd's own tests set its flight zone and place its riders by hand. This covers a real drive.
 test "cattle do as they would with no riders, until one comes inside the flight zone" (
   zone: Zone,
