@@ -1,7 +1,7 @@
 # Notes
 
 ## Open questions
-- **How narrow a gap is still a way?** An animal keeps 45 cm from a fence, so here a gap under 90 cm between two fences is no way, for the herd or for a stray. One that's only a little wider is accepted, though the drive may run out of time at it.
+- **How narrow a gap is still a way?** An animal keeps 45 cm from a fence, so here a gap under 90 cm between two fences is no way, for cattle or for riders. One that's only a little wider is accepted, though the drive may run out of time at it.
 
 ## Rules that must always hold
 1. No animal or rider crosses a fence.

@@ -59,10 +59,11 @@ pub fn run(drawing: Plan, ranch: Ranch, settings: Settings) -> Recording {
     meters.of(drawing.riders),
     settings.rider_count,
     rider_spacing,
-    ranch.fences,
+    ranch.open_routes.barriers,
   ) else fail mistake("there's no room for {settings.rider_count} riders")
   gateways = ranch.gates.map(gate => gate.gateway)
-  var drive = Recording(ranch.fences, gateways, ranch.pen, cattle, starts.map(meters.nearest_point))
+  walls = ranch.fences + ranch.slits
+  var drive = Recording(walls, gateways, ranch.pen, cattle, starts.map(meters.nearest_point))
   var herd = Herd(ranch, cattle, settings.flight_zone, settings.seed)
   var riders =
     drive.now().riders.map(point => Rider { at: meters.of(point), velocity: meters.zero })
@@ -100,7 +101,7 @@ fn place_cattle(drawing: Plan, ranch: Ranch, settings: Settings) -> List<Point> 
     )
   }
 
-  barriers = ranch.shut_routes.barriers + ranch.slits
+  barriers = ranch.shut_routes.barriers
   spots = crowd.spread(meters.of(drawing.herd), bunched, cattle_spacing, barriers)
     else fail mistake("there's no room for {bunched} animals where the herd starts")
 

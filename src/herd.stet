@@ -108,7 +108,8 @@ fn leg_after(ranch: Ranch, leg: Size, step: Segment) -> Size {
 }
 
 fn Herd.find_neighbors(edit self, ranch: Ranch) {
-  found = crowd.neighbors(@animals.map(animal => animal.at), company_reach, ranch.fences)
+  found =
+    crowd.neighbors(@animals.map(animal => animal.at), company_reach, ranch.open_routes.barriers)
   for i, neighbors in take found { @animals[i].neighbors = neighbors }
 }
 

@@ -11,7 +11,8 @@ pub data Ranch {
   pen: Rectangle,
   // These include the sides of the field and of the pen, and leave out the gateways.
   fences: List<Segment>,
-  // A line across each gap between the fences that's too narrow for an animal.
+  // A line across each gap between the fences that's too narrow for an animal. Nobody crosses
+  // one, and both sets of routes have them as barriers.
   slits: List<Segment>,
   // These are in driving order, and each gateway runs so that its forward side comes second.
   gates: List<Gate>,
@@ -52,26 +53,21 @@ pub fn Ranch.new(drawing: Plan) -> Ranch {
   rails = fencing.all_rails(drawn, gateways)
   spec (cut_rails, cut_for) = (rails, gateways)
   fences = rails + drawing.field.sides()
+  too_narrow = slits(fences)
 
   var ranch = Ranch {
     field: drawing.field,
     pen: drawing.pen,
-    open_routes: Routes(fences),
-    shut_routes: Routes(fences + gateways),
-    slits: slits(fences),
+    open_routes: Routes(fences, too_narrow),
+    shut_routes: Routes(fences + gateways, too_narrow),
+    slits: too_narrow,
     fences,
     gates,
   }
 
-  ranch.check_start("the herd", drawing.herd, drawing.herd, ranch.open_routes)
-  ranch.check_start("the riders", drawing.riders, drawing.herd, ranch.open_routes)
-  if not drawing.strays.is_empty() {
-    // A horse's long stride can take it through a slit, but cattle don't fit.
-    walkable = ranch.open_routes.avoiding(ranch.slits)
-    for i, stray in drawing.strays {
-      ranch.check_start("stray {i + 1}", stray, drawing.herd, walkable)
-    }
-  }
+  ranch.check_start("the herd", drawing.herd, drawing.herd)
+  ranch.check_start("the riders", drawing.riders, drawing.herd)
+  for i, stray in drawing.strays { ranch.check_start("stray {i + 1}", stray, drawing.herd) }
 
   if ranch.pen.contains(drawing.herd) { fail mistake("the herd can't start in the pen") }
   ranch.orient_gates(meters.of(drawing.herd))
@@ -101,7 +97,7 @@ pub fn exit(gateway: Segment) -> Vec { meters.middle(gateway) + forward(gateway)
 // The spot to make for: beyond the gate if there's a clear run through it, or else just before it.
 pub fn Ranch.aim_at_gate(self, from: Vec, gateway: Segment) -> Vec {
   run = segment(meters.nearest_point(from), meters.nearest_point(exit(gateway)))
-  is_lined_up = gateway.crossing(run) == :forward and run.is_clear_of(@fences)
+  is_lined_up = gateway.crossing(run) == :forward and run.is_clear_of(@open_routes.barriers)
   if is_lined_up { exit(gateway) } else { entrance(gateway) }
 }
 
@@ -128,12 +124,12 @@ fn hang_gates(drawn: [Gate], fences: [Segment], field: Rectangle) -> List<Gate> 
   })
 }
 
-fn Ranch.check_start(self, who: Str, start: Point, herd: Point, routes: Routes) {
+fn Ranch.check_start(self, who: Str, start: Point, herd: Point) {
   if not meters.has_room(meters.of(start), clearance, @shut_routes.barriers) {
     fail mistake("{who} can't start on a fence or in a gateway")
   }
 
-  if routes.find(meters.of(start), meters.of(herd)) is none {
+  if @open_routes.find(meters.of(start), meters.of(herd)) is none {
     fail mistake("fences cut {who} off from the herd")
   }
 }
@@ -147,8 +143,6 @@ fn Ranch.orient_gates(edit self, herd: Vec) {
   claim @field == old @field and @pen == old @pen and @fences == old @fences
   claim are_turned(@gates, old @gates)
 
-  walls = @fences + @slits
-  routes = @shut_routes.avoiding(@slits)
   var places: List<Vec> = [herd]
 
   // The gate before, if a fence kept the herd from its middle. It's to blame for a dead end.
@@ -162,13 +156,13 @@ fn Ranch.orient_gates(edit self, herd: Vec) {
       // A way is this gate, facing one way or the other. Saying so saves the prover a long search.
       invariant every way in ways { is_same_line(way.0, gate.gateway) }
 
-      open = passages(gateway, walls, routes)
+      open = passages(gateway, @open_routes.barriers, @shut_routes)
       if open.is_empty() { fail no_way_through(gate) }
       for passage in open {
         // The same holds here.
         invariant every way in ways { is_same_line(way.0, gate.gateway) }
 
-        route = places.filter_map(at => routes.find(at, passage.before)).first() else continue
+        route = places.filter_map(at => @shut_routes.find(at, passage.before)).first() else continue
         ways.push((gateway, passage, route.length))
       }
     }

@@ -22,13 +22,10 @@ pub type Routes {
 // `next` is the spot to head for now.
 pub data Route { next: Vec, length: F64 }
 
-pub fn Routes.new(take barriers: List<Segment>) -> Routes {
-  joining(turning_points(barriers), barriers)
-}
-
-// These routes, without any that cross one of the lines.
-pub fn Routes.avoiding(self, lines: List<Segment>) -> Routes {
-  if lines.is_empty() { self } else { joining(@turns, @barriers + lines) }
+// The routes go around the ends of the lines, and cross neither those nor the slits between them.
+pub fn Routes.new(lines: List<Segment>, slits_between: List<Segment>) -> Routes {
+  barriers = lines + slits_between
+  joining(turning_points(lines, barriers), barriers)
 }
 
 // A line across each gap that a route can see through, but that's too narrow to walk through. Two
@@ -65,10 +62,10 @@ fn joining(take turns: List<Vec>, take barriers: List<Segment>) -> Routes {
   Routes { barriers, turns, paths_from }
 }
 
-fn turning_points(barriers: [Segment]) -> List<Vec> {
+fn turning_points(lines: [Segment], barriers: [Segment]) -> List<Vec> {
   var turns = List<Vec>()
-  for barrier in barriers {
-    for line in [barrier, barrier.reversed()] {
+  for each in lines {
+    for line in [each, each.reversed()] {
       end = meters.of(line.to)
       onward = meters.direction(meters.of(line.from), end)
       for degrees in [-45.0, 45.0] {

@@ -4,9 +4,9 @@ import ./geometry { Point, Rectangle }
 // A field that's 40 m square, with a fence down its middle from the top.
 fn divided_field(fence_centimeters: Int) -> Routes {
   field = Rectangle { left: 0, top: 0, right: 4000, bottom: 4000 }
-  Routes(
+  fences =
     field.sides() + [segment(Point { x: 2000, y: 0 }, Point { x: 2000, y: fence_centimeters })]
-  )
+  Routes(fences, slits(fences))
 }
 
 test "a spot in plain sight is approached directly" {
