@@ -45,6 +45,31 @@ test "the herd is penned through a double fence, or a gate that a fence divides"
   expect drive.now().tallies.all(tally => tally.net() == 12)
 }
 
+test "cattle that pass two gates in one stride aren't brought back for the second" {
+  drive = drive_of(
+    two_paddocks.replace("gate 75", "fence 40.3,0 40.3,50\ngate 40.3,21 40.3,29\ngate 75"),
+    usual,
+  )
+  expect drive.now().tallies.all(tally => tally == recording.Tally { forward: 12, backward: 0 })
+}
+
+test "a course may go out through a gate and back through the same one" {
+  drive = drive_of(
+    """
+      field 100 60
+      fence 40,0 40,60
+      gate 40,11 40,19 Out
+      gate 40,11 40,19 Back
+      pen 0,40 24,60
+      gate 8,40 16,40
+      herd 22,15
+      riders 4,15
+      """,
+    usual,
+  )
+  expect drive.is_finished()
+}
+
 // In centimeters.
 type Slit = Int where 2 <= it < 90
 
