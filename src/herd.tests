@@ -48,3 +48,23 @@ test "an animal that slips back through a gate has to go through it again" {
     expect herd.animals[0].leg == leg
   }
 }
+
+// In centimeters. A stride is often longer than the space between two of the fences.
+type Spacing = Int where 26 <= it <= 120
+type Easting = Int where 3900 <= it <= 4400
+
+test "an animal has as many gates behind it as it has passed, whatever its strides" (
+  spacing: Spacing,
+  walk: List<Easting>,
+) {
+  lines = List.filled_by(3, i => 4000 + i * spacing)
+  more = lines[1..]
+    .map(x => (F64(x) / 100).to_fixed(2))
+    .map(x => "fence {x},0 {x},50\ngate {x},21 {x},29\n")
+  ranch = ranch_of(two_paddocks.replace("gate 75", "{more.join("")}gate 75"))
+  var herd = herd_at(ranch, [vec2(30.0, 25.0)], 10, 1)
+  for x in walk {
+    herd.arrive(ranch, [Point { x, y: 2500 }])
+    expect herd.animals[0].leg == lines.count(line => x > line)
+  }
+}
