@@ -96,15 +96,13 @@ pub fn Herd.arrive(edit self, ranch: Ranch, cattle: [Point]) {
 fn leg_after(ranch: Ranch, leg: Size, step: Segment) -> Size {
   if ranch.pen.contains(step.to) { return ranch.gates.size }
   last = ranch.gates.size - 1
-  for i, gate in ranch.gates[..last] {
-    match gate.gateway.crossing(step) {
-      some(:forward) if i == leg => return i + 1
-      some(:backward) if i < leg => return i
-      else => {}
-    }
-  }
+  before = min(leg, last)
 
-  min(leg, last)
+  // A stride can pass several gates.
+  var next = before
+  while next < last and ranch.gates[next].gateway.crossing(step) == :forward { next += 1 }
+  if next > before { return next }
+  ranch.gates[..before].find_where(gate => gate.gateway.crossing(step) == :backward) else before
 }
 
 fn Herd.find_neighbors(edit self, ranch: Ranch) {
