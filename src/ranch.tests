@@ -220,6 +220,12 @@ test "a plan that can't be driven is refused" {
     == "Pen gate leads into the pen, so it has to be last"
 }
 
+test "a gate that runs past the pen's corner leads into the pen, wherever its middle is" {
+  expect complaint("75,29 75,21", "75,8 75,21") == "accepted"
+  expect complaint("gate 75,29 75,21", "gate 75,10 75,19 Side\ngate 76,15 80,15")
+    == "Side leads into the pen, so it has to be last"
+}
+
 // A slow model of where cattle can go, which shares nothing with the search for routes. It floods
 // squares of 25 cm from the herd's start, counting the gates that are passed in order. Wherever an
 // animal can stand, the center of its square is over 25 cm from every fence.
