@@ -226,6 +226,34 @@ test "a gate that runs past the pen's corner leads into the pen, wherever its mi
     == "Side leads into the pen, so it has to be last"
 }
 
+// In meters. The pen's west side runs from 15 to 35, and 0 and 50 are the field's edges.
+type Southing = Int where 3 <= it <= 47
+
+test "just the last gate may open the pen, and it has to" (first: Southing, second: Southing) {
+  (north, south) = (min(first, second), max(first, second))
+  overlap = min(south, 35) - max(north, 15)
+  if south - north < 2 { return }
+
+  // The herd comes from the west, or from behind the pen.
+  start = each("22,25", "98,2", "98,48")
+  open_ground = "field 100 50\npen 75,15 95,35\nherd {start}\nriders 4,25"
+  side = "{open_ground}\ngate 75,{north} 75,{south} Side"
+  if overlap > 0 {
+    expect ranch_of(side).gates[0].gateway == step(75, south, 75, north)
+    expect ranch_of("{side}\ngate 80,15 86,15") fails PlanError {
+      message: "Side leads into the pen, so it has to be last",
+      ..,
+    }
+  } else {
+    expect ranch_of(side) fails PlanError {
+      message: "Side is last, so it has to lead into the pen",
+      ..,
+    }
+
+    expect ranch_of("{side}\ngate 80,15 86,15") succeeds
+  }
+}
+
 // A slow model of where cattle can go, which shares nothing with the search for routes. It floods
 // squares of 25 cm from the herd's start, counting the gates that are passed in order. Wherever an
 // animal can stand, the center of its square is over 25 cm from every fence.
