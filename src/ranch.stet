@@ -137,6 +137,8 @@ fn Ranch.check_start(self, who: Str, start: Point, herd: Point) {
 // A straight walk through one part of a gateway.
 data Passage { before: Vec, spot: Vec, after: Vec }
 
+fn Passage.enters(self, pen: Rectangle) -> Bool { pen.contains(meters.nearest_point(@after)) }
+
 // Walks the course, entering each gate from whichever side is the shorter way from the last. A
 // fence may divide a gateway, so the walk goes on from each part that the herd can reach.
 fn Ranch.orient_gates(edit self, herd: Vec) {
@@ -151,6 +153,7 @@ fn Ranch.orient_gates(edit self, herd: Vec) {
     invariant are_turned(@gates, old @gates)
 
     gate = @gates[i]
+    is_last = i == @gates.size - 1
     var ways = List<(Segment, Passage, F64)>()
     for gateway in [gate.gateway, gate.gateway.reversed()] {
       // A way is this gate, facing one way or the other. Saying so saves the prover a long search.
@@ -158,6 +161,10 @@ fn Ranch.orient_gates(edit self, herd: Vec) {
 
       open = passages(gateway, @open_routes.barriers, @shut_routes)
       if open.is_empty() { fail no_way_through(gate) }
+      if not is_last and open.any(passage => passage.enters(@pen)) {
+        fail gate_mistake(gate, "leads into the pen, so it has to be last")
+      }
+
       for passage in open {
         // The same holds here.
         invariant every way in ways { is_same_line(way.0, gate.gateway) }
@@ -167,25 +174,18 @@ fn Ranch.orient_gates(edit self, herd: Vec) {
       }
     }
 
-    (gateway, _, _) = ways.min_by(way => way.2) else {
+    if ways.is_empty() {
       if obstructed is some(earlier) { fail no_way_through(earlier) }
       fail gate_mistake(gate, "can't be reached in its turn: a fence or another gate is in the way")
     }
 
-    taken = ways.filter(way => way.0 == gateway).map(way => way.1)
+    usable = ways.filter(way => not is_last or way.1.enters(@pen))
+    (gateway, _, _) = usable.min_by(way => way.2)
+      else fail gate_mistake(gate, "is last, so it has to lead into the pen")
+
+    taken = usable.filter(way => way.0 == gateway).map(way => way.1)
     places = taken.map(passage => passage.after)
     obstructed = if taken[0].spot == meters.middle(gateway) { none } else { gate }
-
-    enters_pen = @pen.contains(meters.nearest_point(places[0]))
-    is_last = i == @gates.size - 1
-    if is_last and not enters_pen {
-      fail gate_mistake(gate, "is last, so it has to lead into the pen")
-    }
-
-    if enters_pen and not is_last {
-      fail gate_mistake(gate, "leads into the pen, so it has to be last")
-    }
-
     @gates[i].gateway = gateway
   }
 }
@@ -198,13 +198,15 @@ spec fn are_turned(gates: [Gate], before: [Gate]) -> Bool {
 }
 
 // One passage for each part of the gateway where an animal fits, and has a meter that's clear of
-// the walls on both sides. It tries each hundredth of the width, from the middle outward.
+// the walls on both sides. It works from the middle outward, by 5 cm at most in a gate that's up to
+// 500 m wide.
 fn passages(gateway: Segment, walls: [Segment], routes: Routes) -> List<Passage> {
   onward = forward(gateway)
-  hundredth = (meters.of(gateway.to) - meters.of(gateway.from)) / 100
+  notches = (meters.length(gateway) * 10).ceil().to_int_clamped(50, 5000)
+  notch = (meters.of(gateway.to) - meters.middle(gateway)) / F64(notches)
   var found = List<Passage>()
-  for offset in List.filled_by(99, i => i - 49).sorted_by(i => i.abs()) {
-    spot = meters.middle(gateway) + hundredth * F64(offset)
+  for offset in List.filled_by(2 * notches - 1, i => i + 1 - notches).sorted_by(i => i.abs()) {
+    spot = meters.middle(gateway) + notch * F64(offset)
     if not meters.has_room(spot, clearance, walls) { continue }
     if not meters.is_in_sight(spot - onward, spot + onward, walls) { continue }
     (before, after) = (step_off(spot, -onward, routes), step_off(spot, onward, routes))
