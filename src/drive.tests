@@ -45,6 +45,18 @@ test "the herd is penned through a double fence, or a gate that a fence divides"
   expect drive.now().tallies.all(tally => tally.net() == 12)
 }
 
+const wide_gate = two_paddocks.replace("40,21 40,29", "40,15 40,35")
+
+test "the herd is taken to the open end of a gate whose middle is blocked" {
+  fence = each("39.4,0 39.4,28", "42,0 42,28 40,28")
+  expect drive_of("{wide_gate}\nfence {fence}", usual).is_finished()
+}
+
+test "a stray isn't taken back a paddock because a fence meets the middle of its next gate" {
+  drive = drive_of("{two_paddocks}\nfence 65,25 75,25\nstray 60,5", usual)
+  expect drive.now().tallies[0] == recording.Tally { forward: 11, backward: 0 }
+}
+
 test "cattle that pass two gates in one stride aren't brought back for the second" {
   drive = drive_of(
     two_paddocks.replace("gate 75", "fence 40.3,0 40.3,50\ngate 40.3,21 40.3,29\ngate 75"),
