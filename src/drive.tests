@@ -349,6 +349,31 @@ test "nobody tries or takes a gap that's too narrow for an animal" (
   expect drive.is_finished()
 }
 
+type Obstacle = panel_before | panel_behind | dead_end | divider
+
+// How far an obstacle reaches from the field's edge, in meters. The gate runs from 15 to 35.
+type Reach = Int where 18 <= it <= 30
+
+test "the herd is penned through whatever part of a gate leads on" (
+  obstacle: Obstacle,
+  reach: Reach,
+  is_from_the_north: Bool,
+  herd_size: Few,
+  rider_count: Few,
+  seed: Int,
+) {
+  (edge, end) = if is_from_the_north { (0, reach) } else { (50, 50 - reach) }
+  fence = match obstacle {
+    :panel_before => "39.4,{edge} 39.4,{end}"
+    :panel_behind => "40.6,{edge} 40.6,{end}"
+    :dead_end => "55,{edge} 40,{end}"
+    :divider => "30,{end} 50,{end}"
+  }
+
+  drive = drive_of("{wide_gate}\nfence {fence}", Settings { ..usual, herd_size, rider_count, seed })
+  expect drive.is_finished()
+}
+
 // The herd's own tests set its flight zone and place its riders by hand. This covers a real drive.
 test "cattle do as they would with no riders, until one comes inside the flight zone" (
   zone: Zone,
