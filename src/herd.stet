@@ -63,9 +63,12 @@ pub fn Herd.new(ranch: Ranch, cattle: [Point], flight_zone: F64, seed: Int) -> H
 // A stray may start in a later paddock than the herd does.
 fn starting_leg(ranch: Ranch, point: Point) -> Size {
   if ranch.pen.contains(point) { return ranch.gates.size }
-  ranch.gates.find_where(gate => {
-    ranch.shut_routes.find(meters.of(point), ranches.entrance(gate.gateway)) is not none
-  }) else 0
+  for gate in 0..ranch.gates.size {
+    if ranch.can_reach_gate(meters.of(point), gate) { return gate }
+  }
+
+  // It's off the course, such as in a pocket behind a gate.
+  0
 }
 
 // Where each animal wants to be in the next frame.
@@ -217,11 +220,12 @@ fn off_the_fence(at: Vec, fences: [Segment]) -> Vec {
 // An animal that's already on the move makes for an opening that it sees ahead.
 fn through_the_gate(animal: Animal, ranch: Ranch, moving: Vec) -> Vec {
   gateway = ranch.gates[animal.leg].gateway
-  distance = meters.distance(animal.at, meters.middle(gateway))
+  if meters.has_room(animal.at, gate_notice, [gateway]) { return meters.zero }
+  aim = ranch.aim_at_gate(animal.at, animal.leg)
+  distance = meters.distance(animal.at, aim.passage.spot)
   if distance > gate_notice { return meters.zero }
-  aim = ranch.aim_at_gate(animal.at, gateway)
-  heading = meters.direction(animal.at, aim)
-  if not ranch.open_routes.is_in_sight(animal.at, aim) { return meters.zero }
+  heading = meters.direction(animal.at, aim.spot())
+  if not ranch.open_routes.is_in_sight(animal.at, aim.spot()) { return meters.zero }
   willingness = (1 + heading.dot(moving.normalize_or_zero())) / 2
 
   // Right at the gate, the pull has to overcome the animal's shyness of both posts.

@@ -16,6 +16,8 @@ pub data Ranch {
   slits: List<Segment>,
   // These are in driving order, and each gateway runs so that its forward side comes second.
   gates: List<Gate>,
+  // For each gate, the parts of it that are on a way from the herd to the pen.
+  passages: List<List<Passage>> = [],
   open_routes: Routes,
   // The routes that pass through no gate.
   shut_routes: Routes,
@@ -71,6 +73,7 @@ pub fn Ranch.new(drawing: Plan) -> Ranch {
 
   if ranch.pen.contains(drawing.herd) { fail mistake("the herd can't start in the pen") }
   ranch.orient_gates(meters.of(drawing.herd))
+  ranch.drop_dead_ends()
 
   spec turned = ranch.gates.map(gate => gate.gateway)
   prove every fence in drawn { opens_only_at_gates(fence, ranch.fences, turned) } by {
@@ -90,15 +93,31 @@ pub fn forward(gateway: Segment) -> Vec {
   meters.direction(meters.of(gateway.from), meters.of(gateway.to)).perpendicular()
 }
 
-pub fn entrance(gateway: Segment) -> Vec { meters.middle(gateway) - forward(gateway) }
-
-pub fn exit(gateway: Segment) -> Vec { meters.middle(gateway) + forward(gateway) }
-
 // The spot to make for: beyond the gate if there's a clear run through it, or else just before it.
-pub fn Ranch.aim_at_gate(self, from: Vec, gateway: Segment) -> Vec {
-  run = segment(meters.nearest_point(from), meters.nearest_point(exit(gateway)))
-  is_lined_up = gateway.crossing(run) == :forward and run.is_clear_of(@open_routes.barriers)
-  if is_lined_up { exit(gateway) } else { entrance(gateway) }
+pub data Aim { passage: Passage, is_lined_up: Bool }
+
+pub fn Aim.spot(self) -> Vec {
+  if @is_lined_up { @passage.after } else { @passage.before }
+}
+
+// Of a gate's passages, it takes the one that's the shortest walk away.
+pub fn Ranch.aim_at_gate(self, from: Vec, gate: Size) -> Aim {
+  passage = if @passages[gate] is [only] {
+    only
+  } else {
+    @passages[gate].min_by(each => @shut_routes.find(from, each.before)?.length else F64.infinity())
+      else panic("a gate has a passage")
+  }
+
+  run = segment(meters.nearest_point(from), meters.nearest_point(passage.after))
+  is_lined_up =
+    @gates[gate].gateway.crossing(run) == :forward and run.is_clear_of(@open_routes.barriers)
+  Aim { passage, is_lined_up }
+}
+
+// Whether there's a way to the gate that passes through no other.
+pub fn Ranch.can_reach_gate(self, from: Vec, gate: Size) -> Bool {
+  @passages[gate].any(passage => @shut_routes.find(from, passage.before) is not none)
 }
 
 // Hay toward the back of the pen keeps the cattle from standing in its gateway.
@@ -135,7 +154,7 @@ fn Ranch.check_start(self, who: Str, start: Point, herd: Point) {
 }
 
 // A straight walk through one part of a gateway.
-data Passage { before: Vec, spot: Vec, after: Vec }
+pub data Passage { before: Vec, spot: Vec, after: Vec }
 
 fn Passage.enters(self, pen: Rectangle) -> Bool { pen.contains(meters.nearest_point(@after)) }
 
@@ -187,6 +206,14 @@ fn Ranch.orient_gates(edit self, herd: Vec) {
     places = taken.map(passage => passage.after)
     obstructed = if taken[0].spot == meters.middle(gateway) { none } else { gate }
     @gates[i].gateway = gateway
+    @passages.push(taken)
+  }
+}
+
+// A part of a gate may lead only into a pocket behind it.
+fn Ranch.drop_dead_ends(edit self) {
+  for next in reverse 1..@passages.size {
+    @passages[next - 1] = @passages[next - 1].filter(each => @can_reach_gate(each.after, next))
   }
 }
 

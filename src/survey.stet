@@ -2,7 +2,7 @@
 import graph
 import ./herd { Animal }
 import ./meters { Vec }
-import ./ranch as ranches { Ranch }
+import ./ranch { Ranch }
 
 // An animal isn't worth a rider of its own until it's this many meters from the bunch.
 const straying_distance = 12.0
@@ -126,8 +126,8 @@ fn is_close(ranch: Ranch, at: Vec, bunch: [Vec]) -> Bool {
 
 // The way leads through another gate only for cattle that have no other.
 fn way_to_gate(ranch: Ranch, from: Vec, leg: Size) -> Vec {
-  aim = ranch.aim_at_gate(from, ranch.gates[leg].gateway)
-  if aim == ranches.exit(ranch.gates[leg].gateway) { return aim }
-  route = ranch.shut_routes.find(from, aim) else ranch.open_routes.find(from, aim)
-  route?.next else aim
+  aim = ranch.aim_at_gate(from, leg)
+  if aim.is_lined_up { return aim.spot() }
+  route = ranch.shut_routes.find(from, aim.spot()) else ranch.open_routes.find(from, aim.spot())
+  route?.next else aim.spot()
 }
