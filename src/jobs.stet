@@ -16,7 +16,7 @@ pub fn choose(edit roster: Roster, ranch: Ranch, animals: [Animal], survey: Surv
   proved require roster.fits(riders.size, animals.size)
   claim roster.fits(riders.size, animals.size)
 
-  // Nobody goes on chasing an animal that's back in the bunch, or a gate ahead of it.
+  // Nobody fetches an animal that's pushed along with the bunch, or is a gate ahead of it.
   claim fetches_only_strays(roster.jobs, survey)
 
   for rider in 0..riders.size {
@@ -121,7 +121,7 @@ fn indexes_where<T>(items: [T], is_wanted: fn(T) -> Bool) -> List<Size> {
 spec fn fetches_only_strays(jobs: [Job], survey: Survey) -> Bool {
   every job in jobs {
     if job is :fetch(animal) {
-      animal < survey.standings.size and survey.standings[animal] is :stray | :straggling
+      animal < survey.standings.size and survey.standings[animal] is :stray
     }
   }
 }
