@@ -58,7 +58,7 @@ A plan is refused if moving a gate leaves it under 2 m wide, or if fences leave 
 **The drive,** on that ground:
 - No step of an animal or a rider crosses a rail, or even touches one. The same goes for a line across each gap under 90 cm that was found. Nothing else cancels a step: one that has no point in common with those is recorded as it was proposed.
 - In every frame, each gate's tally equals the cattle's forward crossings so far minus their backward ones. A crossing is a step from one side of the gate to the other, between its posts. Stepping through a gate and straight back leaves the tally as it was.
-- Each rider has one job. A rider who's fetching is after an animal of the herd, and no two are after the same one at once. When jobs are chosen, nobody is left fetching an animal that was judged to be in the bunch or ahead of it.
+- Each rider has one job. A rider who's fetching is after an animal of the herd, and no two are after the same one at once. When jobs are chosen, nobody is left fetching an animal unless it was judged to be a stray.
 - The drive counts as finished when every animal is in the pen, and only then. It stops at the first such frame, and otherwise not before its time limit.
 - Every frame has as many animals and riders as you asked for, and the strays start where you drew them.
 - A new frame has the jobs that it was given, and changes no earlier frame.
@@ -74,6 +74,7 @@ The proofs start after the plan is read, and stop before the SVG is written. The
 - That the SVG has the recorded steps, jobs, tallies and status, each at its own time, and that the exit code agrees.
 - That each ring is on the stray that its rider is fetching, each flight zone is around its rider at its true size, each label is within 72 pixels of its rider, and each tally is by its gate. These tests play the clip with a small player of their own, and not in a browser.
 - That cattle walk away from a rider inside the flight zone and ignore one outside it, which animals count as strays, and how riders choose their jobs.
+- That the driver and the flank riders leave a stray to the rider who's fetching it.
 - That the riders get the herd in. They do on the sample plans, and on generated ones with a bent fence, moved gates and a gate in the open. On a hard one they may run out of time.
 
 ## The code

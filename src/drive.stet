@@ -71,8 +71,8 @@ pub fn run(drawing: Plan, ranch: Ranch, settings: Settings) -> Recording {
   while not drive.is_finished()
       and F64(drive.frames.size) * frame_seconds <= settings.time_limit.float_seconds() {
     spots = riders.map(rider => rider.at)
-    survey = Survey(ranch, herd.animals)
     var roster = drive.now().roster
+    survey = Survey(ranch, herd.animals, roster.jobs)
     jobs.choose(edit roster, ranch, herd.animals, survey, spots)
 
     riders_to = riding.next_steps(ranch, herd, survey, roster.jobs, riders)

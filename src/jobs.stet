@@ -4,7 +4,7 @@ import ./herd { Animal }
 import ./meters { Vec }
 import ./ranch { Ranch }
 import ./roster { Job, Roster, Side }
-import ./survey { Push, Survey }
+import ./survey { Push, Survey, has_a_rider }
 
 // A lone rider doesn't leave a bunch that's this many meters from its gate.
 const committed_distance = 15.0
@@ -22,7 +22,7 @@ pub fn choose(edit roster: Roster, ranch: Ranch, animals: [Animal], survey: Surv
   for rider in 0..riders.size {
     invariant fetches_only_strays(roster.jobs[..rider], survey)
 
-    if roster.jobs[rider] is :fetch(stray) and survey.standings[stray] is :bunched | :ahead {
+    if roster.jobs[rider] is :fetch(stray) and survey.standings[stray] is not :stray {
       roster.assign(rider, :drive)
     }
   }
@@ -54,11 +54,7 @@ fn send_after_strays(
   for stray in strays.sorted_by(i => -meters.distance(animals[i].at, survey.bunch.center)) {
     free = indexes_where(roster.jobs, job => job is not :fetch(_))
     if riders.size - free.size >= riders_to_spare(ranch, survey, riders.size) { return }
-    if roster.jobs.any(
-      job => job is :fetch(other) and survey.groups[other] == survey.groups[stray]
-    ) {
-      continue
-    }
+    if has_a_rider(survey.groups[stray], survey.groups, roster.jobs) { continue }
 
     nearest = free.min_by(rider => meters.distance(riders[rider], animals[stray].at))
       else panic("a rider can be spared")

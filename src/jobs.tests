@@ -11,7 +11,13 @@ fn jobs_after(herds: [List<(F64, F64)>], riders: [(F64, F64)]) -> List<Job> {
   var roster = Roster(riders.size)
   for places in herds {
     animals = herd_at(ranch, places).animals
-    choose(edit roster, ranch, animals, Survey(ranch, animals), riders.map(((x, y)) => vec2(x, y)))
+    choose(
+      edit roster,
+      ranch,
+      animals,
+      Survey(ranch, animals, roster.jobs),
+      riders.map(((x, y)) => vec2(x, y)),
+    )
   }
 
   roster.jobs

@@ -13,7 +13,7 @@ fn steps_with_the_bunch(strays: [(F64, F64)]) -> List<Point> {
   spots = [vec2(19.0, 25.0), vec2(22.0, 16.0), vec2(22.0, 34.0), vec2(5.0, 25.0)]
   var roster = Roster(4)
   roster.assign(3, :fetch(3))
-  survey = Survey(ranch, herd.animals)
+  survey = Survey(ranch, herd.animals, roster.jobs)
   jobs.choose(edit roster, ranch, herd.animals, survey, spots)
   expect roster.jobs == [:drive, :flank(:left), :flank(:right), :fetch(3)]
   riders = spots.map(at => Rider { at, velocity: meters.zero })

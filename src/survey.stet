@@ -3,6 +3,7 @@ import graph
 import ./herd { Animal }
 import ./meters { Vec }
 import ./ranch { Ranch }
+import ./roster { Job }
 
 // An animal isn't worth a rider of its own until it's this many meters from the bunch.
 const straying_distance = 12.0
@@ -35,8 +36,9 @@ fn Push.new(take spots: List<Vec>, center: Vec, waypoint: Vec, ranch: Ranch) -> 
 
 pub fn Push.heading(self) -> Vec { meters.direction(@center, @goal) }
 
-// Each animal is one of these. A straggler is pushed along with the bunch, unless a rider is
-// already bringing it in. One that's ahead has passed the bunch's next gate, and is left to wait.
+// Each animal is one of these. A straggler is pushed along with the bunch. One that a rider is
+// bringing in stays a stray until it has joined the bunch, so that nobody else goes after it. One
+// that's ahead has passed the bunch's next gate, and is left to wait.
 pub type Standing = bunched | straggling | stray | ahead
 
 pub data Survey {
@@ -48,7 +50,7 @@ pub data Survey {
   groups: List<Size>,
 }
 
-pub fn Survey.new(ranch: Ranch, animals: [Animal]) -> Survey {
+pub fn Survey.new(ranch: Ranch, animals: [Animal], jobs: [Job]) -> Survey {
   require animals.any(animal => animal.leg < ranch.gates.size)
 
   groups = find_groups(animals)
@@ -75,7 +77,9 @@ pub fn Survey.new(ranch: Ranch, animals: [Animal]) -> Survey {
       :ahead
     } else if groups[i] == main_group {
       :bunched
-    } else if animal.leg == leg and is_close(ranch, animal.at, core) {
+    } else if animal.leg == leg
+        and not has_a_rider(groups[i], groups, jobs)
+        and is_close(ranch, animal.at, core) {
       :straggling
     } else {
       :stray
@@ -115,6 +119,15 @@ fn find_groups(animals: [Animal]) -> List<Size> {
   }
 
   groups.labels(animals.size)
+}
+
+// Whether a rider is fetching any animal of the group.
+pub fn has_a_rider(group: Size, groups: [Size], jobs: [Job]) -> Bool {
+  claim every job in jobs {
+    if not result and job is :fetch(stray) { stray < groups.size and groups[stray] != group }
+  }
+
+  jobs.any(job => job is :fetch(stray) and groups[stray] == group)
 }
 
 fn is_close(ranch: Ranch, at: Vec, bunch: [Vec]) -> Bool {
