@@ -47,6 +47,12 @@ test "strays that stand together get one rider" {
   expect jobs_after([bunch + [(5, 47), (7, 47)]], crew) == [:flank(:left), :drive, :fetch(3)]
 }
 
+test "when two strays meet, one of their riders goes back to the bunch" {
+  expect jobs_after([bunch + [(5, 47), (3, 3)], bunch + [(3, 25), (5, 25)]], crew)
+      .count(job => job is :fetch(_))
+    == 1
+}
+
 test "somebody stays with the bunch, however many strays there are" {
   expect jobs_after([bunch, bunch + [(3, 47), (3, 3), (30, 45)]], crew)
     == [:fetch(4), :drive, :fetch(3)]
