@@ -18,6 +18,7 @@ pub fn choose(edit roster: Roster, ranch: Ranch, animals: [Animal], survey: Surv
 
   // Nobody fetches an animal that's pushed along with the bunch, or is a gate ahead of it.
   claim fetches_only_strays(roster.jobs, survey)
+  claim has_one_rider_to_a_group(roster.jobs, survey)
 
   for rider in 0..riders.size {
     invariant fetches_only_strays(roster.jobs[..rider], survey)
@@ -118,6 +119,17 @@ spec fn fetches_only_strays(jobs: [Job], survey: Survey) -> Bool {
   every job in jobs {
     if job is :fetch(animal) {
       animal < survey.standings.size and survey.standings[animal] is :stray
+    }
+  }
+}
+
+// Strays that keep each other company have one rider between them.
+spec fn has_one_rider_to_a_group(jobs: [Job], survey: Survey) -> Bool {
+  every i, job in jobs {
+    every j, other in jobs {
+      if i != j and job is :fetch(a) and other is :fetch(b) {
+        survey.groups.get(a) != survey.groups.get(b)
+      }
     }
   }
 }
