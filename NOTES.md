@@ -23,7 +23,7 @@
 - A gate has a way through it if some part of it has room for an animal, and 1 m clear of fences on both sides. If a fence keeps the herd from a gate's middle, and the rest of the gateway leads nowhere, the refusal names that gate and not the next. The riders make for the nearest part of a gate that leads on to the pen.
 - Lengths have two decimals at most, and go up to 1,000 km.
 - The bunch is the largest group outside the pen. A stray is over 12 m from it, across a fence from it, or a gate behind it. One that's being fetched stays a stray, and is left to its rider, until it's within 7 m of the bunch. Cattle that are a gate ahead are left to wait.
-- The farthest stray gets the nearest free rider, and strays that stand together get one between them. Up to half of the crew, rounded up, may be away. A lone rider doesn't leave a bunch that's within 15 m of its gate.
+- The farthest stray gets the nearest free rider, and strays that stand together get one between them, even if they only met on the way. Up to half of the crew, rounded up, may be away. A lone rider doesn't leave a bunch that's within 15 m of its gate.
 - Of the riders with the bunch, one drives, the next two guard the flanks, and the rest drive too. Left and right are as seen from behind the bunch.
 - Cattle graze, follow moving neighbors, make for their next gate once they're moving near it, and walk to the hay in the pen. A rider across a fence alarms them less.
 - Now and then an animal that's being pushed bolts to one side, once at most. One that's pinned in a corner dashes out past the riders.

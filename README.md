@@ -58,7 +58,7 @@ A plan is refused if moving a gate leaves it under 2 m wide, or if fences leave 
 **The drive,** on that ground:
 - No step of an animal or a rider crosses a rail, or even touches one. The same goes for a line across each gap under 90 cm that was found. Nothing else cancels a step: one that has no point in common with those is recorded as it was proposed.
 - In every frame, each gate's tally equals the cattle's forward crossings so far minus their backward ones. A crossing is a step from one side of the gate to the other, between its posts. Stepping through a gate and straight back leaves the tally as it was.
-- Each rider has one job. A rider who's fetching is after an animal of the herd, and no two are after the same one at once. When jobs are chosen, nobody is left fetching an animal unless it was judged to be a stray.
+- Each rider has one job. A rider who's fetching is after an animal of the herd, and no two are after the same one at once. When jobs are chosen, nobody is left fetching an animal unless it was judged to be a stray, and no two are left fetching strays that were judged to stand together.
 - The drive counts as finished when every animal is in the pen, and only then. It stops at the first such frame, and otherwise not before its time limit.
 - Every frame has as many animals and riders as you asked for, and the strays start where you drew them.
 - A new frame has the jobs that it was given, and changes no earlier frame.

@@ -22,8 +22,11 @@ pub fn choose(edit roster: Roster, ranch: Ranch, animals: [Animal], survey: Surv
 
   for rider in 0..riders.size {
     invariant fetches_only_strays(roster.jobs[..rider], survey)
+    invariant has_one_rider_to_a_group(roster.jobs[..rider], survey)
 
-    if roster.jobs[rider] is :fetch(stray) and survey.standings[stray] is not :stray {
+    :fetch(stray) = roster.jobs[rider] else continue
+    if survey.standings[stray] is not :stray
+        or has_a_rider(survey.groups[stray], survey.groups, roster.jobs[..rider]) {
       roster.assign(rider, :drive)
     }
   }
@@ -50,6 +53,9 @@ fn send_after_strays(
   riders: [Vec],
 ) {
   claim if fetches_only_strays(old roster.jobs, survey) { fetches_only_strays(roster.jobs, survey) }
+  claim if has_one_rider_to_a_group(old roster.jobs, survey) {
+    has_one_rider_to_a_group(roster.jobs, survey)
+  }
 
   strays = indexes_where(survey.standings, standing => standing is :stray)
   for stray in strays.sorted_by(i => -meters.distance(animals[i].at, survey.bunch.center)) {
@@ -75,8 +81,8 @@ fn keep_a_driver(edit roster: Roster, bunch: Push, riders: [Vec]) {
 // Spare drivers go to the flanks, one to each. When the bunch turns so far that a flank rider is on
 // its other side, they're free to take that side and save the ride around.
 fn guard_flanks(edit roster: Roster, bunch: Push, riders: [Vec]) {
-  claim every job in roster.jobs {
-    if job is :fetch(_) { (old roster.jobs).has(job) }
+  claim every rider, job in roster.jobs {
+    if job is :fetch(_) { (old roster.jobs).get(rider) == job }
   }
 
   for rider, at in riders {
