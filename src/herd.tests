@@ -39,6 +39,14 @@ test "a herd with no riders stays in its paddock" {
   expect herd.animals.all(animal => animal.leg == 0 and animal.at.x < 30)
 }
 
+test "a herd that's left near a gate doesn't pen itself" {
+  ranch = ranch_of(two_paddocks)
+  spots = crowd.spread(vec2(30.0, 25.0), 24, 3, ranch.shut_routes.barriers) else panic("no room")
+  var herd = herd_at(ranch, spots, 10, each(1..4))
+  herd.wait(ranch, [], 180)
+  expect herd.animals.all(animal => animal.at.x < 75)
+}
+
 test "an animal that slips back through a gate has to go through it again" {
   ranch = ranch_of(two_paddocks)
   var herd = herd_at(ranch, [vec2(45.0, 25.0)], 10, 1)
