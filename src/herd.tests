@@ -47,6 +47,25 @@ test "a herd that's left near a gate doesn't pen itself" {
   expect herd.animals.all(animal => animal.at.x < 75)
 }
 
+// In meters from the middle gate. The pen is left out, since its hay does draw cattle.
+type Approach = Int where 2 <= it <= 12
+type Head = Int where 1 <= it <= 24
+
+// Two minutes of grazing in a straight line would be 14.4 m.
+test "a herd with no riders gets no farther than it could graze" (
+  approach: Approach,
+  head: Head,
+  seed: Int,
+) {
+  ranch = ranch_of(two_paddocks)
+  start = vec2(F64(40 + each(-approach, approach)), 25.0)
+  spots = crowd.spread(start, head, 3, ranch.shut_routes.barriers) else panic("no room")
+  var herd = herd_at(ranch, spots, 10, seed)
+  herd.wait(ranch, [], 120)
+  expect meters.distance(meters.mean(herd.animals.map(animal => animal.at)), meters.mean(spots))
+    < 14.4
+}
+
 test "an animal that slips back through a gate has to go through it again" {
   ranch = ranch_of(two_paddocks)
   var herd = herd_at(ranch, [vec2(45.0, 25.0)], 10, 1)
