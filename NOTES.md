@@ -25,7 +25,7 @@
 - The bunch is the largest group outside the pen. A stray is over 12 m from it, across a fence from it, or a gate behind it. One that's being fetched stays a stray, and is left to its rider, until it's within 7 m of the bunch. Cattle that are a gate ahead are left to wait.
 - The farthest stray gets the nearest free rider, and strays that stand together get one between them, even if they only met on the way. Up to half of the crew, rounded up, may be away. A lone rider doesn't leave a bunch that's within 15 m of its gate.
 - Of the riders with the bunch, one drives, the next two guard the flanks, and the rest drive too. Left and right are as seen from behind the bunch.
-- Cattle graze, follow moving neighbors, make for their next gate once they're moving near it, and walk to the hay in the pen. A rider across a fence alarms them less.
+- Cattle graze, follow moving neighbors, and walk to the hay in the pen. They make for a gate that's near, and walk on from it, only within ten seconds of a rider moving them or their company. A rider across a fence alarms them less.
 - Now and then an animal that's being pushed bolts to one side, once at most. One that's pinned in a corner dashes out past the riders.
 - Each rider has a color of their own, which their flight zone, label and stray's ring share. Past a dozen riders, some colors are hard to tell apart, and past 170 they may repeat.
 - A clip rests on its last frame for four seconds, and then loops. A viewer that can't animate shows the first frame.

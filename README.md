@@ -73,7 +73,7 @@ The proofs start after the plan is read, and stop before the SVG is written. The
 - That an accepted plan has a way from the herd through every gate, in order, into the pen.
 - That the SVG has the recorded steps, jobs, tallies and status, each at its own time, and that the exit code agrees.
 - That each ring is on the stray that its rider is fetching, each flight zone is around its rider at its true size, each label is within 72 pixels of its rider, and each tally is by its gate. These tests play the clip with a small player of their own, and not in a browser.
-- That cattle walk away from a rider inside the flight zone and ignore one outside it, which animals count as strays, and how riders choose their jobs.
+- That cattle walk away from a rider inside the flight zone and ignore one outside it, that a herd with no riders only grazes, which animals count as strays, and how riders choose their jobs.
 - That the driver and the flank riders leave a stray to the rider who's fetching it.
 - That the riders get the herd in. They do on the sample plans, and on generated ones with a bent fence, moved gates and a gate in the open. On a hard one they may run out of time.
 

@@ -27,6 +27,9 @@ const breakaway_frames = 13 * frames_per_second
 const patience_frames = 3 * frames_per_second
 const dash_frames = 5 * frames_per_second
 
+// Cattle count as driven for this long after a rider last moved them, or any of their company.
+const driven_frames = 10 * frames_per_second
+
 type Dash { heading: Vec, frames_left: Int }
 
 // An animal breaks away once at most, so that a drive can end.
@@ -41,6 +44,7 @@ pub type Animal {
   velocity: Vec = meters.zero,
   grazing_heading: Vec,
   temper: Temper = :restless,
+  frames_left_driven: Int = 0,
   frames_pinned: Int = 0,
   dash: Dash? = none,
 }
@@ -74,8 +78,16 @@ fn starting_leg(ranch: Ranch, point: Point) -> Size {
 // Where each animal wants to be in the next frame.
 pub fn Herd.next_steps(edit self, ranch: Ranch, riders: [Vec]) -> List<Point> {
   @change_moods(ranch, riders)
+  driven = @animals.map(animal => animal.frames_left_driven)
   for edit animal in @animals {
-    animal.escape_corners(ranch, flight(animal.at, ranch, riders, @flight_zone))
+    fleeing = flight(animal.at, ranch, riders, @flight_zone)
+    animal.escape_corners(ranch, fleeing)
+    animal.frames_left_driven = if fleeing == meters.zero {
+      in_company = animal.neighbors.map(i => driven[i]).max() else 0
+      max(max(animal.frames_left_driven, in_company) - 1, 0)
+    } else {
+      driven_frames
+    }
   }
 
   @animals.map(animal => {
@@ -166,11 +178,11 @@ fn Herd.urges(self, animal: Animal, ranch: Ranch, riders: [Vec]) -> Vec {
   if animal.temper is :bolting(heading, _) { return spacing + fleeing + heading * top_speed }
 
   moving = fleeing + @company(animal, alarm: min(fleeing.length(), 1.0))
-  spacing
-    + moving
-    + through_the_gate(animal, ranch, moving)
-    + out_of_the_gateway(animal, ranch)
-    + animal.grazing_heading * grazing_speed
+  urge = spacing + moving + animal.grazing_heading * grazing_speed
+
+  // If gates drew grazing cattle too, they'd follow each other all the way to the pen.
+  if animal.frames_left_driven == 0 { return urge }
+  urge + through_the_gate(animal, ranch, moving) + out_of_the_gateway(animal, ranch)
 }
 
 // Away from each rider in the flight zone, and faster the deeper in they are. A rider who's across
