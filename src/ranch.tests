@@ -205,6 +205,10 @@ test "a gap that's too narrow for an animal is no way to a gate" {
   expect complaint("herd", "fence 60,0 60,24.6\nfence 60,25.5 60,50\nherd") == "accepted"
 }
 
+test "a gap of a meter between a fence's end and the field's edge is a way" {
+  expect complaint("herd", "fence 58,1 58,50\nherd") == "accepted"
+}
+
 test "a plan that can't be driven is refused" {
   expect complaint("herd 22,25", "herd 80,25") == "the herd can't start in the pen"
   expect complaint("herd 22,25", "herd 40,5") == "the herd can't start on a fence or in a gateway"
