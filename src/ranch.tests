@@ -209,6 +209,28 @@ test "a gap of a meter between a fence's end and the field's edge is a way" {
   expect complaint("herd", "fence 58,1 58,50\nherd") == "accepted"
 }
 
+type Opening = at_the_edge | between_ends | around_a_corner
+
+// Fences that divide the second paddock, but for a gap that's out of sight of both gates.
+fn with_gap(opening: Opening, gap: F64) -> Text {
+  match opening {
+    :at_the_edge => "fence {written(vec2(58.0, gap))} 58,50"
+    :between_ends => "fence 58,0 58,5\nfence {written(vec2(58.0, 5 + gap))} 58,50"
+    :around_a_corner => {
+      (start, bend) = (written(vec2(50.0, 10 - gap)), written(vec2(58 + gap, 10 - gap)))
+      "fence 50,10 58,10 58,50\nfence 50,0 {start} {bend} {written(vec2(58 + gap, 20.0))}"
+    }
+  }
+}
+
+test "a gap is a way just when it's 90 cm or more" (opening: Opening) {
+  accepted = List.filled_by(160, i => i + 1).filter(centimeters => {
+    complaint("herd", "{with_gap(opening, F64(centimeters) / 100)}\nherd") == "accepted"
+  })
+
+  expect accepted == List.filled_by(71, i => i + 90)
+}
+
 test "a plan that can't be driven is refused" {
   expect complaint("herd 22,25", "herd 80,25") == "the herd can't start in the pen"
   expect complaint("herd 22,25", "herd 40,5") == "the herd can't start on a fence or in a gateway"
