@@ -7,6 +7,9 @@ import ./meters { Vec }
 // How far a turning point is from the end of its fence. It has to fit in the narrowest gate.
 const berth = 1.2
 
+// The same, where that leaves no room. It's inside any gap that's wider than a slit.
+const tight_berth = 0.6
+
 // Each bend costs a little, so that someone who has reached a turning point aims for the next.
 const bend_meters = 0.1
 
@@ -69,8 +72,12 @@ fn turning_points(lines: [Segment], barriers: [Segment]) -> List<Vec> {
       end = meters.of(line.to)
       onward = meters.direction(meters.of(line.from), end)
       for degrees in [-45.0, 45.0] {
-        turn = end + meters.turned(onward, degrees) * berth
-        if meters.has_room(turn, clearance, barriers) { turns.push(turn) }
+        heading = meters.turned(onward, degrees)
+        if meters.has_room(end + heading * berth, clearance, barriers) {
+          turns.push(end + heading * berth)
+        } else if meters.has_room(end + heading * tight_berth, tight_berth / 2, barriers) {
+          turns.push(end + heading * tight_berth)
+        }
       }
     }
   }
