@@ -110,6 +110,11 @@ test "riders who could only reach the herd through a crack are cut off from it" 
   }
 }
 
+test "riders may start in an alley that runs north and south" {
+  in_an_alley = two_paddocks.replace("riders 4,25", "riders 2,10\nfence 4,0 4,30")
+  expect drive_of(in_an_alley, usual).is_finished()
+}
+
 test "a drive stops unfinished at its time limit" {
   drive = drive_of(two_paddocks, Settings { ..usual, time_limit: 10s })
   expect drive.frames.size == 41 and not drive.is_finished()
