@@ -6,26 +6,32 @@ import ./routes { clearance }
 
 const honeycomb_steps = [(1, 0), (0, 1), (-1, 1), (-1, 0), (0, -1), (1, -1)]
 
+// The honeycomb is finer than the crowd, so that it leads along an alley that runs any way.
+const cells_apart = 4
+
 // Fills a honeycomb outward from `start`, without passing a barrier. Returns none if it runs out of
 // room.
 pub fn spread(start: Vec, count: Int, spacing: F64, barriers: [Segment]) -> List<Vec>? {
   claim if result is some(spots) { spots.size == count }
 
+  step = spacing / F64(cells_apart)
   var cells: List<(Int, Int)> = [(0, 0)], seen = Set.of(cells), next = 0
-  while cells.size < count {
+  var taken: List<Vec> = [start]
+  while taken.size < count {
     from = try cells.get(next)
     next += 1
     for (across, down) in honeycomb_steps {
       cell = (from.0 + across, from.1 + down)
-      spot = start + offset(cell) * spacing
+      spot = start + offset(cell) * step
       if seen.has(cell) or not meters.has_room(spot, clearance, barriers) { continue }
-      if not meters.is_in_sight(start + offset(from) * spacing, spot, barriers) { continue }
+      if not meters.is_in_sight(start + offset(from) * step, spot, barriers) { continue }
       seen.add(cell)
       cells.push(cell)
+      if cell.0 % cells_apart == 0 and cell.1 % cells_apart == 0 { taken.push(spot) }
     }
   }
 
-  cells[..count].map(cell => start + offset(cell) * spacing)
+  taken[..count].list()
 }
 
 fn offset(cell: (Int, Int)) -> Vec { vec2(F64(cell.0) + F64(cell.1) / 2, F64(cell.1) * 0.866) }
