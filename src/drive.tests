@@ -27,6 +27,17 @@ test "a drive uses every job, and fetches each of the plan's strays" {
   expect wanted.all(job => drive.frames.any(frame => frame.roster.jobs.has(job)))
 }
 
+test "no rider cuts a corner over a gate's post" {
+  drive = drive_of(three_gates, Settings { ..usual, seed: 4 })
+  posts = drive.gateways.map(gate => gate.from) + drive.gateways.map(gate => gate.to)
+  for t in 1..drive.frames.size {
+    for i, to in drive.frames[t].riders {
+      stride = segment(drive.frames[t - 1].riders[i], to)
+      expect posts.all(post => meters.has_room(meters.of(post), 0.25, [stride]))
+    }
+  }
+}
+
 test "a stray is worked out of a corner, even a sharp one" {
   corner = each("151,49", "1,1", "179,99", "63,1")
   expect drive_of("{three_gates}stray {corner}", usual).is_finished()
