@@ -215,17 +215,16 @@ fn Wall.with_gap(self, edit rng: random.Rng) -> Wall {
 // A plan's text, with its walls, and the posts of each gate in driving order.
 data Course { text: Text, walls: List<Wall>, gates: List<List<Vec>> }
 
-// The walls, each up to its gate's posts. A post is rounded to a centimeter, and a horse may pass
-// closer to it than that, so this takes them from the gateways.
-fn Course.rails(self, gateways: [Segment]) -> List<Segment> {
+// The walls, each up to its gate's posts.
+fn Course.rails(self) -> List<Segment> {
   var rails = List<Segment>()
   for wall in @walls {
     (from, to) = (meters.nearest_point(wall.from), meters.nearest_point(wall.to))
     if wall.gap is none {
       rails.push(segment(from, to))
     } else {
-      gateway = gateways[@gates.find(wall.posts()) else panic("a gap is a gate")]
-      rails += [segment(from, gateway.from), segment(gateway.to, to)]
+      posts = wall.posts().map(meters.nearest_point)
+      rails += [segment(from, posts[0]), segment(posts[1], to)]
     }
   }
 
@@ -310,7 +309,7 @@ test "the rules hold with a bent fence, moved gates and a gate in the open" (
     expect meters.distance(meters.of(drive.gateways[i].to), posts[1]) < 0.02
   }
 
-  rails = course.rails(drive.gateways)
+  rails = course.rails()
   var tallies = List.filled(course.gates.size, recording.Tally {})
   for t in 1..drive.frames.size {
     (before, frame) = (drive.frames[t - 1], drive.frames[t])

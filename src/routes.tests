@@ -40,3 +40,25 @@ test "a stride toward a fence veers along it" {
   to = divided_field(3000).walk(vec2(19.5, 10.0), vec2(1.0, 0.5))
   expect to.x <= 19.55 and to.y > 10.1
 }
+
+type Degrees = Int where 0 <= it < 360
+
+// In centimeters. The longest stride is a galloping horse's.
+type Distance = Int where 46 <= it <= 100
+type Stride = Int where 10 <= it <= 125
+
+test "all of a stride keeps clear of a fence's end" (
+  bearing: Degrees,
+  distance: Distance,
+  stride: Stride,
+) {
+  routes = divided_field(3000)
+  end = vec2(20.0, 30.0)
+  from = end + meters.turned(vec2(F64(distance) / 100, 0.0), F64(bearing))
+  if not meters.has_room(from, clearance, routes.barriers) { return }
+  for heading in 0..360 {
+    to = routes.walk(from, meters.turned(vec2(F64(stride) / 100, 0.0), F64(heading)))
+    step = segment(meters.nearest_point(from), meters.nearest_point(to))
+    expect meters.has_room(end, 0.25, [step])
+  }
+}
