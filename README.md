@@ -63,12 +63,13 @@ A plan is refused if moving a gate leaves it under 2 m wide, or if fences leave 
 - Every frame has as many animals and riders as you asked for, and the strays start where you drew them.
 - A new frame has the jobs that it was given, and changes no earlier frame.
 
-The proofs start after the plan is read, and stop before the SVG is written. They don't say that any plan is accepted, or that a run never crashes. The rule about steps goes by the rails, so where a post was rounded, a body's center could be up to 2 cm over the line that you drew.
+The proofs start after the plan is read, and stop before the SVG is written. They don't say that any plan is accepted, or that a run never crashes. The rule about steps goes by the rails, which may be up to 2 cm from the line that you drew.
 
 ## What's only tested
 - Reading the plan and the options, and that a usable plan is accepted.
 - Which fence a gate moves to, that it does open that fence, and which way is forward.
-- That every gap under 90 cm is found.
+- That every gap under 90 cm is found, and that a wider one counts as a way.
+- That a step keeps 25 cm from a fence's end, and so stays on its own side of the line that you drew.
 - That no fence is added, apart from a short rail from an opened fence to a post that's beside it.
 - That an accepted plan has a way from the herd through every gate, in order, into the pen.
 - That the SVG has the recorded steps, jobs, tallies and status, each at its own time, and that the exit code agrees.

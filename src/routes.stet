@@ -1,7 +1,7 @@
 // Finds the way around fences. The shortest way only bends at a fence's end, so the search runs
 // over a few turning points beside each end.
 import graph
-import ./geometry { Segment, segment }
+import ./geometry { Point, Segment, segment }
 import ./meters { Vec }
 
 // How far a turning point is from the end of its fence. It has to fit in the narrowest gate.
@@ -15,6 +15,9 @@ const bend_meters = 0.1
 
 // How close anyone walks to a fence.
 pub const clearance = 0.45
+
+// The middle of a stride may pass this close to a fence's end.
+const passing_clearance = 0.3
 
 pub type Routes {
   pub readonly barriers: List<Segment>,
@@ -123,9 +126,20 @@ pub fn Routes.walk(self, from: Vec, stride: Vec) -> Vec {
   for degrees in [0.0, 25, -25, 50, -50, 75, -75, 95, -95] {
     for share in [1.0, 0.4] {
       to = from + meters.turned(stride, degrees) * share * (1 - degrees.abs() / 150)
-      if @is_in_sight(from, to) and meters.has_room(to, clearance, @barriers) { return to }
+      if @has_room_for_stride(from, to) { return to }
     }
   }
 
   from
+}
+
+fn Routes.has_room_for_stride(self, from: Vec, to: Vec) -> Bool {
+  step = segment(meters.nearest_point(from), meters.nearest_point(to))
+  step.is_clear_of(@barriers)
+    and meters.has_room(to, clearance, @barriers)
+    and @barriers.all(line => is_wide_of(step, line.from) and is_wide_of(step, line.to))
+}
+
+fn is_wide_of(step: Segment, end: Point) -> Bool {
+  meters.has_room(meters.of(end), passing_clearance, [step])
 }
