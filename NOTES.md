@@ -1,7 +1,8 @@
 # Notes
 
 ## Open questions
-- **How narrow a gap is still a way?** An animal keeps 45 cm from a fence, so here a gap under 90 cm between two fences is no way, for cattle or for riders. One that's only a little wider is accepted, though the drive may run out of time at it.
+- **How narrow a gap is still a way?** An animal keeps 45 cm from a fence, so here a gap under 90 cm between two fences is no way, for cattle or for riders. A wider one is accepted, and the riders use it if it's the shortest way, even where there's a roomier one. Up to about 1.5 m, the drive may run out of time at it. Should a way need 2 m, as a gate does?
+- **Is the last animal out a stray, or the bunch?** Here it's the bunch, since that's the largest group outside the pen. So once the others are penned, it loses its ring, and the whole crew drives it and guards its flanks. If that counts as two riders after one stray, one could keep fetching it while the rest wait at the pen, which would be a fourth job.
 
 ## Rules that must always hold
 1. No animal or rider crosses a fence.
@@ -26,6 +27,7 @@
 - The farthest stray gets the nearest free rider, and strays that stand together get one between them, even if they only met on the way. Up to half of the crew, rounded up, may be away. A lone rider doesn't leave a bunch that's within 15 m of its gate.
 - Of the riders with the bunch, one drives, the next two guard the flanks, and the rest drive too. Left and right are as seen from behind the bunch.
 - Cattle graze, follow moving neighbors, and walk to the hay in the pen. They make for a gate that's near, and walk on from it, only within ten seconds of a rider moving them or their company. A rider across a fence alarms them less.
+- An animal's urges add up, so near the edge of a flight zone, its neighbors, a gate or the hay can outweigh a rider.
 - Now and then an animal that's being pushed bolts to one side, once at most. One that's pinned in a corner dashes out past the riders.
 - Each rider has a color of their own, which their flight zone, label and stray's ring share. Past a dozen riders, some colors are hard to tell apart, and past 170 they may repeat.
 - A clip rests on its last frame for four seconds, and then loops. A viewer that can't animate shows the first frame.

@@ -68,7 +68,7 @@ The proofs start after the plan is read, and stop before the SVG is written. The
 ## What's only tested
 - Reading the plan and the options, and that a usable plan is accepted.
 - Which fence a gate moves to, that it does open that fence, and which way is forward.
-- That every gap under 90 cm is found, and that a wider one counts as a way.
+- That every gap under 90 cm is found, and that any other counts as a way.
 - That a step keeps 25 cm from a fence's end, and so stays on its own side of the line that you drew.
 - That no fence is added, apart from a short rail from an opened fence to a post that's beside it.
 - That an accepted plan has a way from the herd through every gate, in order, into the pen.
