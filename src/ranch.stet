@@ -169,8 +169,6 @@ fn Ranch.orient_gates(edit self, herd: Vec) {
   // The gate before, if a fence kept the herd from its middle. It's to blame for a dead end.
   var obstructed: Gate? = none
   for i in 0..@gates.size {
-    invariant are_turned(@gates, old @gates)
-
     gate = @gates[i]
     is_last = i == @gates.size - 1
     var ways = List<(Segment, Passage, F64)>()

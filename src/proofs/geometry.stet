@@ -32,6 +32,8 @@ proof fn no_meeting_is_missed(a: Segment, b: Segment, at: Shares) {
   // It's inside both boxes, so they overlap.
   mean_is_between(a.from.x, a.to.x, at.s, at.n)
   mean_is_between(b.from.x, b.to.x, at.t, at.n)
+
+  // The same goes from north to south.
   mean_is_between(a.from.y, a.to.y, at.s, at.n)
   mean_is_between(b.from.y, b.to.y, at.t, at.n)
 }
@@ -163,10 +165,14 @@ proof fn a_side_is_straddled(area: Rectangle, inside: Point, outside: Point) {
   if east.abs() >= room_across and room_across * south.abs() <= room_down * east.abs() {
     side = if east > 0 { sides[1] } else { sides[3] }
     aims_between(east, south, side.from.x - inside.x, inside.y - area.top, area.bottom - inside.y)
+
+    // It leaves by the east or the west side.
     prove straddle(step, side) by { cases east > 0 }
   } else {
     side = if south > 0 { sides[2] } else { sides[0] }
     aims_between(south, east, side.from.y - inside.y, inside.x - area.left, area.right - inside.x)
+
+    // It leaves by the north or the south side.
     prove straddle(step, side) by { cases south > 0 }
   }
 }
