@@ -27,6 +27,20 @@ test "a drive uses every job, and fetches each of the plan's strays" {
   expect wanted.all(job => drive.frames.any(frame => frame.roster.jobs.has(job)))
 }
 
+const defaults = Settings { ..usual, herd_size: 24, time_limit: 30m }
+
+test "the last stray down the alley keeps its rider, and the others don't join in" {
+  drive = drive_of(alley, defaults)
+  one_out = drive.frames.filter(frame => drive.penned_count(frame) == 23)
+  stray = one_out[0].cattle.find_where(at => not drive.pen.contains(at)) else panic("one is out")
+  for frame in one_out[1..] {
+    expect frame.roster.jobs[2] == :fetch(stray)
+    expect frame.roster.jobs[..2].all(job => job is not :drive | :flank(_) | :fetch(_))
+  }
+
+  expect drive.is_finished()
+}
+
 test "no rider cuts a corner over a gate's post" {
   drive = drive_of(three_gates, Settings { ..usual, seed: 4 })
   posts = drive.gateways.map(gate => gate.from) + drive.gateways.map(gate => gate.to)
