@@ -346,6 +346,48 @@ test "the rules hold with a bent fence, moved gates and a gate in the open" (
   expect drive.is_finished() and tallies[0].net() == herd_size
 }
 
+// In meters from the pen's gate.
+fn from_the_pen(drive: Recording, animal: Point) -> F64 {
+  gateway = drive.gateways[drive.gateways.size - 1]
+  meters.distance(meters.of(animal), meters.nearest_on(gateway, meters.of(animal)))
+}
+
+// This judges who is a stray from the positions alone. Each frame's jobs were chosen by the frame
+// before it.
+test "the last few animals, once they're far out, have a rider each at most until they're in" (
+  herd_size: Few,
+  rider_count: Few,
+  zone: Zone,
+  seed: Int,
+) {
+  var rng = random.new(seed)
+  course = bent_course(edit rng, has_open_gate: false)
+  drive = drive_of("{course.text}\nstray 90,30\nstray 118,2", Settings {
+    ..usual,
+    herd_size: herd_size + 2,
+    rider_count,
+    flight_zone: F64(zone),
+    seed,
+  })
+
+  var are_strays = false, last_count = 0
+  for t in 1..drive.frames.size {
+    out = drive.frames[t - 1].cattle.filter(at => not drive.pen.contains(at))
+    if out.size > last_count { are_strays = false }
+    last_count = out.size
+    if out.size < herd_size + 2 and out.size <= 3 and out.all(at => from_the_pen(drive, at) > 12) {
+      are_strays = true
+    }
+
+    if not are_strays { continue }
+    jobs = drive.frames[t].roster.jobs
+    expect jobs.all(job => job is not :drive | :flank(_))
+    expect 1 <= jobs.count(job => job is :fetch(_)) <= out.size
+  }
+
+  expect drive.is_finished()
+}
+
 type Gap = in_the_middle | at_the_edge | at_a_junction
 
 // A fence stands between the two gates, with a wide way around its north end. Its gap is judged
