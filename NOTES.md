@@ -2,18 +2,18 @@
 
 ## Open questions
 - **How narrow a gap is still a way?** An animal keeps 45 cm from a fence, so here a gap under 90 cm between two fences is no way, for cattle or for riders. A wider one is accepted, and the riders use it if it's the shortest way, even where there's a roomier one. Up to about 1.5 m, the drive may run out of time at it. Should a way need 2 m, as a gate does?
-- **Is the last animal out a stray, or the bunch?** Here it's the bunch, since that's the largest group outside the pen. So once the others are penned, it loses its ring, and the whole crew drives it and guards its flanks. If that counts as two riders after one stray, one could keep fetching it while the rest wait at the pen, which would be a fourth job.
 
 ## Rules that must always hold
 1. No animal or rider crosses a fence.
 2. Each gate's tally equals the forward crossings minus the backward ones.
-3. Two riders are never sent after the same stray.
+3. Two riders are never after the same stray, by their labels or by where they ride, even when it's the last animal out.
 4. The drive is declared finished only when every animal is in the pen.
 5. No animal or rider appears or vanishes during a drive.
 6. The clip shows what was simulated: every step, job and tally.
 7. It's the riders who move the herd. Animals walk away from one who comes inside the flight zone, unless they're cornered or bolting, and ignore one who stays outside it.
 8. If a plan is accepted, there's a way from the herd through every gate, in order, into the pen.
 9. A fence opens only where a gate was drawn.
+10. Nobody waits while there's a bunch to drive, or a stray with no rider.
 
 ## Other rules
 - Tallies count cattle, and not riders. Gates are always open.
@@ -23,9 +23,11 @@
 - A plan is refused if a gate can't be reached in its turn without passing another, if any gate but the last leads into the pen, if anyone starts on a fence or cut off from the herd, or if the herd starts in the pen or has no room.
 - A gate has a way through it if some part of it has room for an animal, and 1 m clear of fences on both sides. If a fence keeps the herd from a gate's middle, and the rest of the gateway leads nowhere, the refusal names that gate and not the next. The riders make for the nearest part of a gate that leads on to the pen.
 - Lengths have two decimals at most, and go up to 1,000 km.
-- The bunch is the largest group outside the pen. A stray is over 12 m from it, across a fence from it, or a gate behind it. One that's being fetched stays a stray, and is left to its rider, until it's within 7 m of the bunch. Cattle that are a gate ahead are left to wait.
-- The farthest stray gets the nearest free rider, and strays that stand together get one between them, even if they only met on the way. Up to half of the crew, rounded up, may be away. A lone rider doesn't leave a bunch that's within 15 m of its gate.
+- The bunch is the largest group outside the pen that may be one. A stray is over 12 m from it, across a fence from it, or a gate behind it. One that's being fetched stays a stray, and is left to its rider, until it's within 7 m of the bunch. Cattle that are a gate ahead are left to wait.
+- While any animal is in the pen, a group of three or fewer is never the bunch if it has a rider, or if all of it is over 12 m from the nearest part of the pen's gate. Only those outside the pen are counted. It's a stray until it's penned or joins a bunch, even if it parts at the gate or has no rider yet. If it meets the bunch's tail, and they're still three or fewer, they're all strays.
+- The farthest stray gets the nearest free rider, and strays that stand together get one between them, even if they only met on the way. Up to half of the crew, rounded up, may be away from a bunch. With no bunch, every rider may fetch, and the farthest stray is the farthest from the pen's gate. A lone rider doesn't leave a bunch that's within 15 m of its gate.
 - Of the riders with the bunch, one drives, the next two guard the flanks, and the rest drive too. Left and right are as seen from behind the bunch.
+- A waiting rider makes for a nearby spot that's 5 m more than the flight zone from each stray's way to the pen, which may be a corner of the pen. If there's none, they take the best that they can find, and ride past a stray rather than stay in its way.
 - Cattle graze, follow moving neighbors, and walk to the hay in the pen. They make for a gate that's near, and walk on from it, only within ten seconds of a rider moving them or their company. A rider across a fence alarms them less.
 - An animal's urges add up, so near the edge of a flight zone, its neighbors, a gate or the hay can outweigh a rider.
 - Now and then an animal that's being pushed bolts to one side, once at most. One that's pinned in a corner dashes out past the riders.

@@ -51,6 +51,7 @@ fn job_words(job: Job) -> Text {
     :drive => "driving"
     :flank(side) => "{side.name} flank"
     :fetch(_) => "fetching stray"
+    :wait => "waiting"
   }
 }
 

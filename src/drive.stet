@@ -10,7 +10,7 @@ import ./plan { Plan, mistake }
 import ./ranch { Ranch }
 import ./recording { Recording, frame_seconds }
 import ./riding { Rider }
-import ./survey { Survey }
+import ./survey { Standing, Survey }
 
 // Meters between neighbors at the start.
 const cattle_spacing = 3.0
@@ -67,12 +67,14 @@ pub fn run(drawing: Plan, ranch: Ranch, settings: Settings) -> Recording {
   var herd = Herd(ranch, cattle, settings.flight_zone, settings.seed)
   var riders =
     drive.now().riders.map(point => Rider { at: meters.of(point), velocity: meters.zero })
+  var standings = List<Standing>()
 
   while not drive.is_finished()
       and F64(drive.frames.size) * frame_seconds <= settings.time_limit.float_seconds() {
     spots = riders.map(rider => rider.at)
     var roster = drive.now().roster
-    survey = Survey(ranch, herd.animals, roster.jobs)
+    survey = Survey(ranch, herd.animals, roster.jobs, standings)
+    standings = survey.standings
     jobs.choose(edit roster, ranch, herd.animals, survey, spots)
 
     riders_to = riding.next_steps(ranch, herd, survey, roster.jobs, riders)

@@ -33,12 +33,47 @@ test "the last stray down the alley keeps its rider, and the others don't join i
   drive = drive_of(alley, defaults)
   one_out = drive.frames.filter(frame => drive.penned_count(frame) == 23)
   stray = one_out[0].cattle.find_where(at => not drive.pen.contains(at)) else panic("one is out")
-  for frame in one_out[1..] {
-    expect frame.roster.jobs[2] == :fetch(stray)
-    expect frame.roster.jobs[..2].all(job => job is not :drive | :flank(_) | :fetch(_))
+  expect one_out[1..].all(frame => frame.roster.jobs == [:wait, :wait, :fetch(stray)])
+  expect drive.is_finished()
+}
+
+const two_far_strays = """
+  field 300 120
+  pen 270,45 295,75
+  gate 270,56 270,64 Pen gate
+  herd 245,60
+  stray 20,15
+  stray 20,105
+  riders 228,60
+  """
+
+test "once the bunch is penned, two far strays have a rider each until they meet" {
+  drive = drive_of(two_far_strays, Settings { ..defaults, herd_size: 12, rider_count: 2 })
+  two_out = drive.frames.filter(frame => drive.penned_count(frame) == 10)
+  for frame in two_out[1..] {
+    if meters.distance(meters.of(frame.cattle[10]), meters.of(frame.cattle[11])) < 7 { break }
+    expect frame.roster.is_fetching(10) and frame.roster.is_fetching(11)
   }
 
   expect drive.is_finished()
+}
+
+// Gives each waiting rider ten seconds to get out of the way.
+fn expect_waiting_riders_keep_off(drive: Recording, flight_zone: F64) {
+  for t in 40..drive.frames.size {
+    frame = drive.frames[t]
+    strays = frame.cattle.filter(at => not drive.pen.contains(at))
+    for rider, at in frame.riders {
+      if drive.frames[t - 40..t].any(earlier => earlier.roster.jobs[rider] != :wait) { continue }
+      expect strays.all(stray => meters.distance(meters.of(at), meters.of(stray)) >= flight_zone)
+    }
+  }
+}
+
+test "waiting riders keep the last stray outside their flight zones, even in an alley" {
+  drive = drive_of(each(alley, two_far_strays), Settings { ..defaults, seed: each(1..=3) })
+  expect drive.frames.count(frame => frame.roster.jobs.has(:wait)) > 40
+  expect_waiting_riders_keep_off(drive, 10)
 }
 
 test "no rider cuts a corner over a gate's post" {
@@ -385,6 +420,36 @@ test "the last few animals, once they're far out, have a rider each at most unti
     expect 1 <= jobs.count(job => job is :fetch(_)) <= out.size
   }
 
+  expect drive.is_finished()
+}
+
+type Degrees = Int where 0 <= it < 360
+
+// The fences leave room all around the pen, even for the largest flight zone.
+test "waiting riders keep out of a stray's way, wherever it comes from" (
+  degrees: Degrees,
+  herd_size: Few,
+  rider_count: Few,
+  zone: Zone,
+  seed: Int,
+) {
+  text = """
+    field 400 400
+    pen 190,190 210,210
+    gate 190,196 190,204
+    herd 178,200
+    stray {written(vec2(200.0, 200.0) + meters.turned(vec2(90.0, 0.0), F64(degrees)))}
+    riders 160,200
+    """
+  drive = drive_of(text, Settings {
+    ..usual,
+    herd_size: herd_size + 1,
+    rider_count,
+    flight_zone: F64(zone),
+    seed,
+  })
+
+  expect_waiting_riders_keep_off(drive, F64(zone))
   expect drive.is_finished()
 }
 

@@ -49,6 +49,8 @@ pub type Animal {
   dash: Dash? = none,
 }
 
+pub fn Animal.is_penned(self, ranch: Ranch) -> Bool { @leg == ranch.gates.size }
+
 pub type Herd { pub readonly animals: List<Animal>, pub readonly flight_zone: F64, rng: random.Rng }
 
 pub fn Herd.new(ranch: Ranch, cattle: [Point], flight_zone: F64, seed: Int) -> Herd {
@@ -138,7 +140,7 @@ fn Herd.change_moods(edit self, ranch: Ranch, riders: [Vec]) {
   swerve = if @rng.chance(0.5) { 100.0 } else { -100.0 }
   edit animal = @animals[@rng.below(@animals.size)]
   away = flight(animal.at, ranch, riders, @flight_zone).normalize() else return
-  if animal.temper is :restless and animal.leg < ranch.gates.size {
+  if animal.temper is :restless and not animal.is_penned(ranch) {
     animal.temper = :bolting(meters.turned(away, swerve), breakaway_frames)
   }
 }
@@ -156,7 +158,7 @@ fn Animal.escape_corners(edit self, ranch: Ranch, fleeing: Vec) {
   }
 
   outward = off_the_fence(@at, ranch.fences)
-  is_pinned = @leg < ranch.gates.size and fleeing.dot(outward) < -0.3 and @velocity.length() < 0.35
+  is_pinned = not @is_penned(ranch) and fleeing.dot(outward) < -0.3 and @velocity.length() < 0.35
   @frames_pinned = if is_pinned { @frames_pinned + 1 } else { max(@frames_pinned - 1, 0) }
   if @frames_pinned < patience_frames { return }
 
@@ -174,7 +176,7 @@ fn Herd.urges(self, animal: Animal, ranch: Ranch, riders: [Vec]) -> Vec {
   fleeing = flight(animal.at, ranch, riders, @flight_zone)
   spacing = @elbow_room(animal) + off_the_fence(animal.at, ranch.fences)
   if animal.dash is some(dash) { return spacing + dash.heading * top_speed }
-  if animal.leg == ranch.gates.size { return spacing + fleeing + to_the_feed(animal.at, ranch) }
+  if animal.is_penned(ranch) { return spacing + fleeing + to_the_feed(animal.at, ranch) }
   if animal.temper is :bolting(heading, _) { return spacing + fleeing + heading * top_speed }
 
   moving = fleeing + @company(animal, alarm: min(fleeing.length(), 1.0))

@@ -20,6 +20,16 @@ pub fn choose(edit roster: Roster, ranch: Ranch, animals: [Animal], survey: Surv
   claim fetches_only_strays(roster.jobs, survey)
   claim has_one_rider_to_a_group(roster.jobs, survey)
 
+  // Nobody waits while there's a bunch to drive, or a stray with no rider.
+  claim if roster.jobs.has(:wait) {
+    survey.bunch is none and has_a_rider_for_every_stray(roster.jobs, survey)
+  }
+
+  // With no bunch, whoever isn't fetching waits, so nobody else is after a stray.
+  claim if survey.bunch is none {
+    every job in roster.jobs { job is :fetch(_) | :wait }
+  }
+
   for rider in 0..riders.size {
     invariant fetches_only_strays(roster.jobs[..rider], survey)
     invariant has_one_rider_to_a_group(roster.jobs[..rider], survey)
@@ -32,14 +42,24 @@ pub fn choose(edit roster: Roster, ranch: Ranch, animals: [Animal], survey: Surv
   }
 
   send_after_strays(edit roster, ranch, animals, survey, riders)
-  keep_a_driver(edit roster, survey.bunch, riders)
-  guard_flanks(edit roster, survey.bunch, riders)
+  if survey.bunch is some(bunch) {
+    for rider in indexes_where(roster.jobs, job => job is :wait) { roster.assign(rider, :drive) }
+    keep_a_driver(edit roster, bunch.push, riders)
+    guard_flanks(edit roster, bunch.push, riders)
+  } else {
+    for rider in free_riders(roster) { roster.assign(rider, :wait) }
+  }
 }
 
-// Up to half of the crew may be away, or a lone rider who can leave the bunch for a while.
+fn free_riders(roster: Roster) -> List<Size> {
+  indexes_where(roster.jobs, job => job is not :fetch(_))
+}
+
+// Up to half of the crew may be away from a bunch, or a lone rider who can leave it for a while.
 fn riders_to_spare(ranch: Ranch, survey: Survey, crew_size: Int) -> Int {
-  gate = meters.middle(ranch.gates[survey.leg].gateway)
-  is_committed = meters.distance(survey.bunch.center, gate) < committed_distance
+  bunch = survey.bunch else return crew_size
+  gate = meters.middle(ranch.gates[bunch.leg].gateway)
+  is_committed = meters.distance(bunch.push.center, gate) < committed_distance
   if crew_size == 1 and is_committed { 0 } else { crew_size.ceil_div(2) }
 }
 
@@ -58,8 +78,9 @@ fn send_after_strays(
   }
 
   strays = indexes_where(survey.standings, standing => standing is :stray)
-  for stray in strays.sorted_by(i => -meters.distance(animals[i].at, survey.bunch.center)) {
-    free = indexes_where(roster.jobs, job => job is not :fetch(_))
+  home = survey.bunch?.push.center else meters.middle(ranch.pen_gateway())
+  for stray in strays.sorted_by(i => -meters.distance(animals[i].at, home)) {
+    free = free_riders(roster)
     if riders.size - free.size >= riders_to_spare(ranch, survey, riders.size) { return }
     if has_a_rider(survey.groups[stray], survey.groups, roster.jobs) { continue }
 
@@ -135,6 +156,16 @@ spec fn has_one_rider_to_a_group(jobs: [Job], survey: Survey) -> Bool {
     every j, other in jobs {
       if i != j and job is :fetch(a) and other is :fetch(b) {
         survey.groups.get(a) != survey.groups.get(b)
+      }
+    }
+  }
+}
+
+spec fn has_a_rider_for_every_stray(jobs: [Job], survey: Survey) -> Bool {
+  every animal, standing in survey.standings {
+    if standing is :stray {
+      any job in jobs {
+        job is :fetch(stray) and survey.groups.get(stray) == survey.groups.get(animal)
       }
     }
   }

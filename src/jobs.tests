@@ -1,5 +1,6 @@
 import vectors { vec2 }
 import ./fixtures { herd_at, ranch_of, two_paddocks }
+import ./survey { Standing }
 
 // This bunch heads east, so its left is the top of the picture.
 const bunch: List<(F64, F64)> = [(20, 23), (20, 25), (20, 27)]
@@ -8,16 +9,12 @@ const crew: List<(F64, F64)> = [(10, 15), (8, 25), (10, 35)]
 // The jobs after the riders have seen each of these herds in turn.
 fn jobs_after(herds: [List<(F64, F64)>], riders: [(F64, F64)]) -> List<Job> {
   ranch = ranch_of(two_paddocks)
-  var roster = Roster(riders.size)
+  var roster = Roster(riders.size), standings = List<Standing>()
   for places in herds {
     animals = herd_at(ranch, places).animals
-    choose(
-      edit roster,
-      ranch,
-      animals,
-      Survey(ranch, animals, roster.jobs),
-      riders.map(((x, y)) => vec2(x, y)),
-    )
+    survey = Survey(ranch, animals, roster.jobs, standings)
+    standings = survey.standings
+    choose(edit roster, ranch, animals, survey, riders.map(((x, y)) => vec2(x, y)))
   }
 
   roster.jobs
@@ -61,4 +58,25 @@ test "somebody stays with the bunch, however many strays there are" {
 test "a lone rider goes after a stray, unless the bunch is at its gate" {
   expect jobs_after([bunch + [(5, 47)]], crew[..1]) == [:fetch(3)]
   expect jobs_after([[(35, 24), (35, 26), (5, 47)]], crew[..1]) == [:drive]
+}
+
+const penned: List<(F64, F64)> = [(90, 23), (90, 25), (90, 27)]
+
+test "once the bunch is penned, the last stray keeps its rider, and the others wait" {
+  expect jobs_after([bunch + [(5, 47)], penned + [(5, 47)], penned + [(73, 25)]], crew)
+    == [:wait, :wait, :fetch(3)]
+}
+
+test "with no bunch left, every rider may fetch, one to a group" {
+  expect jobs_after([penned + [(3, 47), (3, 3), (15, 25), (30, 45)]], crew)
+    == [:fetch(4), :fetch(5), :fetch(3)]
+  expect jobs_after([penned + [(3, 47), (5, 47), (4, 3)]], crew) == [:fetch(5), :wait, :fetch(3)]
+}
+
+test "a waiting rider goes back to work for a bunch, or for a stray with no rider" {
+  (together, apart) = (penned + [(3, 47), (5, 47)], penned + [(3, 47), (5, 3)])
+  expect jobs_after([together], crew) == [:wait, :wait, :fetch(3)]
+  expect jobs_after([together, apart], crew) == [:fetch(4), :wait, :fetch(3)]
+  expect jobs_after([together, [(73, 25)] + together[1..]], crew)
+    == [:flank(:left), :drive, :fetch(3)]
 }

@@ -33,6 +33,7 @@ table job_name(job: Job) -> Str {
   :flank(:left)  => "left flank"
   :flank(:right) => "right flank"
   :fetch(_)      => "fetching stray"
+  :wait          => "waiting"
 }
 
 fn pill(rider: Int, job: Job) -> Html {

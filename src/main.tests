@@ -45,6 +45,13 @@ test "a clip has the jobs, the tallies and the finish" with scenarios {
   })
 }
 
+test "a rider with no bunch and no stray is labeled as waiting" with scenarios {
+  with_tool(() => {
+    svg = run_command("- --herd 2 --riders 2", input: "{two_paddocks}\nstray 85,20").stdout
+    expect svg.contains(">1 waiting<") and svg.contains(">2 fetching stray<")
+  })
+}
+
 test "a title or a gate's name can't add markup to the clip" with scenarios {
   with_tool(() => {
     drawing = "title <script>\n" + two_paddocks.replace("Pen gate", "<script> & co")

@@ -37,10 +37,29 @@ pub fn center(area: Rectangle) -> Vec {
 }
 
 pub fn nearest_on(line: Segment, spot: Vec) -> Vec {
-  start = of(line.from)
-  if line.from == line.to { return start }
-  along = of(line.to) - start
+  nearest_between(of(line.from), of(line.to), spot)
+}
+
+fn nearest_between(start: Vec, end: Vec, spot: Vec) -> Vec {
+  if start == end { return start }
+  along = end - start
   start + along * ((spot - start).dot(along) / along.length_squared()).clamp(0, 1)
+}
+
+// A trail runs straight from each of its spots to the next.
+pub fn distance_to_trail(trail: [Vec], spot: Vec) -> F64 {
+  var least = distance(trail[0], spot)
+  for i in 1..trail.size {
+    least = min(least, distance(spot, nearest_between(trail[i - 1], trail[i], spot)))
+  }
+
+  least
+}
+
+pub fn trail_length(trail: [Vec]) -> F64 {
+  var total = 0.0
+  for i in 1..trail.size { total += distance(trail[i - 1], trail[i]) }
+  total
 }
 
 // Whether every barrier is at least `room` away.

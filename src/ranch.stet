@@ -120,10 +120,12 @@ pub fn Ranch.can_reach_gate(self, from: Vec, gate: Size) -> Bool {
   @passages[gate].any(passage => @shut_routes.find(from, passage.before) is not none)
 }
 
+pub fn Ranch.pen_gateway(self) -> Segment { @gates[@gates.size - 1].gateway }
+
 // Hay toward the back of the pen keeps the cattle from standing in its gateway.
 pub fn Ranch.feed(self) -> Vec {
   center = meters.center(@pen)
-  center + (center - meters.middle(@gates[@gates.size - 1].gateway)) * 0.25
+  center + (center - meters.middle(@pen_gateway())) * 0.25
 }
 
 fn hang_gates(drawn: [Gate], fences: [Segment], field: Rectangle) -> List<Gate> {

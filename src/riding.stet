@@ -7,6 +7,7 @@ import ./recording { frame_seconds }
 import ./roster { Job, Side }
 import ./routes { Routes, clearance }
 import ./survey { Push, Survey }
+import ./waiting
 
 // In meters a second. A horse has to be able to overtake a running animal.
 const top_speed = 5.0
@@ -36,22 +37,33 @@ pub fn next_steps(
   // A small flight zone leaves less room, and riders who kept apart would end up around the animal.
   spacing = min(personal_space, herd.flight_zone / 2)
   List.filled_by(riders.size, i => {
-    push = if jobs[i] is :fetch(stray) {
-      survey.push_for(ranch, herd.animals[stray])
-    } else {
-      survey.bunch
-    }
-
-    work = Work { routes: ranch.open_routes, push, flight_zone: herd.flight_zone }
-    post = match jobs[i] {
-      :drive =>
-        work.driving_post(jobs[..i].count(job => job is :drive), jobs.count(job => job is :drive))
-      :flank(side) => work.flank_post(side)
-      :fetch(_) => work.behind(push.center)
-    }
-
-    ride(ranch.open_routes, riders[i], work.approach(riders[i].at, post), riders, spacing)
+    ride(
+      ranch.open_routes,
+      riders[i],
+      target(ranch, herd, survey, jobs, i, riders[i].at),
+      riders,
+      spacing,
+    )
   })
+}
+
+// The spot that a rider's job has them make for.
+fn target(ranch: Ranch, herd: Herd, survey: Survey, jobs: [Job], rider: Size, at: Vec) -> Vec {
+  push = match jobs[rider] {
+    :wait => return waiting.post(ranch, herd, at)
+    :fetch(stray) => survey.push_for(ranch, herd.animals[stray])
+    :drive | :flank(_) => survey.bunch?.push else panic("these jobs need a bunch")
+  }
+
+  work = Work { routes: ranch.open_routes, push, flight_zone: herd.flight_zone }
+  post = match jobs[rider] {
+    :drive =>
+      work.driving_post(jobs[..rider].count(job => job is :drive), jobs.count(job => job is :drive))
+    :flank(side) => work.flank_post(side)
+    else => work.behind(push.center)
+  }
+
+  work.approach(at, post)
 }
 
 type Work { routes: read Routes, push: read Push, flight_zone: F64 }

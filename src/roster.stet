@@ -3,7 +3,7 @@
 // As seen from behind the bunch.
 pub type Side = left | right
 
-pub type Job = drive | flank(Side) | fetch(Size)
+pub type Job = drive | flank(Side) | fetch(Size) | wait
 
 pub type Roster { pub readonly jobs: List<Job> }
   // Two riders are never sent after the same stray.

@@ -21,7 +21,7 @@ const passing_clearance = 0.3
 
 pub type Routes {
   pub readonly barriers: List<Segment>,
-  turns: List<Vec>,
+  pub readonly turns: List<Vec>,
   paths_from: List<graph.ShortestPaths>,
 }
 
@@ -96,15 +96,29 @@ pub fn Routes.is_in_sight(self, from: Vec, to: Vec) -> Bool {
 pub fn Routes.find(self, from: Vec, to: Vec) -> Route? {
   if @is_in_sight(from, to) { return Route { next: to, length: meters.distance(from, to) } }
 
-  var best: Route? = none
+  detour = try @detour(from, to)
+  Route { next: @turns[detour.first], length: detour.length }
+}
+
+// The same way, as its start, each of its bends and its end.
+pub fn Routes.trail(self, from: Vec, to: Vec) -> List<Vec>? {
+  if @is_in_sight(from, to) { return [from, to] }
+  detour = try @detour(from, to)
+  path = @paths_from[detour.first].path(detour.last) else panic("a detour's turns are joined")
+  [from] + path.nodes.map(turn => @turns[turn]) + [to]
+}
+
+// A way by the turning points, with the indexes of its first and last.
+data Detour { first: Size, last: Size, length: F64 }
+
+fn Routes.detour(self, from: Vec, to: Vec) -> Detour? {
+  var best: Detour? = none
   last_turns = @turns_in_sight(to)
   for (first, lead_in) in @turns_in_sight(from) {
     for (last, lead_out) in last_turns {
       centimeters = @paths_from[first].cost(last) else continue
       length = lead_in + F64(centimeters) / 100 + lead_out
-      if length < (best?.length else F64.infinity()) {
-        best = Route { next: @turns[first], length }
-      }
+      if length < (best?.length else F64.infinity()) { best = Detour { first, last, length } }
     }
   }
 

@@ -20,6 +20,14 @@ test "a route goes around the end of a fence" {
   expect 53.8 < route.length < 57
 }
 
+test "a trail has each bend of the route" {
+  (routes, from, to) = (divided_field(3000), vec2(10.0, 5.0), vec2(30.0, 5.0))
+  trail = routes.trail(from, to) else panic("no trail")
+  expect trail.map(meters.nearest_point).map(at => (at.x, at.y))
+    == [(1000, 500), (1915, 3085), (2085, 3085), (3000, 500)]
+  expect divided_field(4000).trail(from, to) is none
+}
+
 test "there's no route through a whole fence, or around the outside of the field" {
   expect divided_field(4000).find(vec2(10.0, 5.0), vec2(30.0, 5.0)) is none
 }

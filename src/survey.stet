@@ -5,8 +5,12 @@ import ./meters { Vec }
 import ./ranch { Ranch }
 import ./roster { Job }
 
-// An animal isn't worth a rider of its own until it's this many meters from the bunch.
+// An animal isn't worth a rider of its own until it's this many meters from the bunch, or from the
+// pen's gate if the bunch has gone in.
 const straying_distance = 12.0
+
+// One rider is enough for this many animals.
+const few = 3
 
 // Animals to move together, and the spot to move them toward.
 pub data Push { spots: List<Vec>, center: Vec, goal: Vec }
@@ -41,25 +45,52 @@ pub fn Push.heading(self) -> Vec { meters.direction(@center, @goal) }
 // that's ahead has passed the bunch's next gate, and is left to wait.
 pub type Standing = bunched | straggling | stray | ahead
 
+// `leg` is the index of its next gate.
+pub data Bunch { push: Push, leg: Size }
+
 pub data Survey {
-  bunch: Push,
-  // The index of the bunch's next gate.
-  leg: Size,
+  // There's none once only strays are left.
+  bunch: Bunch?,
   standings: List<Standing>,
   // Animals that keep company with each other have the same number here.
   groups: List<Size>,
 }
 
-pub fn Survey.new(ranch: Ranch, animals: [Animal], jobs: [Job]) -> Survey {
-  require animals.any(animal => animal.leg < ranch.gates.size)
-
+// The jobs and the `earlier` standings are the last frame's. The first frame has no standings.
+pub fn Survey.new(
+  ranch: Ranch,
+  animals: [Animal],
+  jobs: [Job],
+  earlier: [Standing] = [],
+) -> Survey {
   groups = find_groups(animals)
-  var unpenned = List.filled(animals.size, 0)
+  var unpenned = List.filled(animals.size, 0), has_the_tail = List.filled(animals.size, false)
   for i, animal in animals {
-    if animal.leg < ranch.gates.size { unpenned[groups[i]] += 1 }
+    if animal.is_penned(ranch) { continue }
+    unpenned[groups[i]] += 1
+    if is_at_the_pen(ranch, animal.at) and earlier.get(i) != :stray {
+      has_the_tail[groups[i]] = true
+    }
   }
 
-  main_group = unpenned.find_max_by(count => count) else panic("the herd isn't empty")
+  // Once any animal is in the pen, a few that are still out are the bunch only if they're its tail.
+  is_penning = animals.any(animal => animal.is_penned(ranch))
+  are_few = unpenned.map(count => is_penning and 0 < count <= few)
+  are_fetched =
+    List.filled_by(animals.size, group => are_few[group] and has_a_rider(group, groups, jobs))
+  main_group = List
+      .filled_by(animals.size, group => group)
+      .filter(group => {
+        if are_few[group] {
+          has_the_tail[group] and not are_fetched[group]
+        } else {
+          unpenned[group] > 0
+        }
+      })
+      .max_by(group => unpenned[group]) else {
+    standings = animals.map(animal => if animal.is_penned(ranch) { Standing.ahead } else { :stray })
+    return Survey { bunch: none, standings, groups }
+  }
 
   // While the main group files through a gate, the bunch is the part that's still behind it.
   var leg = ranch.gates.size, core = List<Vec>()
@@ -73,7 +104,9 @@ pub fn Survey.new(ranch: Ranch, animals: [Animal], jobs: [Job]) -> Survey {
 
   var standings = List<Standing>(), spots = List<Vec>()
   for i, animal in animals {
-    standing: Standing = if animal.leg > leg {
+    standing: Standing = if are_fetched[groups[i]] and not animal.is_penned(ranch) {
+      :stray
+    } else if animal.leg > leg {
       :ahead
     } else if groups[i] == main_group {
       :bunched
@@ -93,23 +126,25 @@ pub fn Survey.new(ranch: Ranch, animals: [Animal], jobs: [Job]) -> Survey {
   mean = meters.mean(spots)
   middlemost = spots.min_by(spot => meters.distance(spot, mean)) else panic("the bunch isn't empty")
   center = if ranch.open_routes.is_in_sight(middlemost, mean) { mean } else { middlemost }
-  Survey {
-    bunch: Push(spots, center, way_to_gate(ranch, center, leg), ranch),
-    leg,
-    standings,
-    groups,
-  }
+  push = Push(spots, center, way_to_gate(ranch, center, leg), ranch)
+  Survey { bunch: Bunch { push, leg }, standings, groups }
 }
 
 // A stray is taken to the bunch, or straight to its next gate if that's nearer or comes first.
 pub fn Survey.push_for(self, ranch: Ranch, stray: Animal) -> Push {
   var goal = way_to_gate(ranch, stray.at, stray.leg)
-  if stray.leg == @leg and ranch.shut_routes.find(stray.at, @bunch.center) is some(route) {
-    gate = meters.middle(ranch.gates[@leg].gateway)
+  if @bunch is some(bunch)
+      and stray.leg == bunch.leg
+      and ranch.shut_routes.find(stray.at, bunch.push.center) is some(route) {
+    gate = meters.middle(ranch.gates[bunch.leg].gateway)
     if route.length < meters.distance(stray.at, gate) { goal = route.next }
   }
 
   Push([stray.at], stray.at, goal, ranch)
+}
+
+fn is_at_the_pen(ranch: Ranch, at: Vec) -> Bool {
+  meters.distance(at, meters.nearest_on(ranch.pen_gateway(), at)) <= straying_distance
 }
 
 fn find_groups(animals: [Animal]) -> List<Size> {
