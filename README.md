@@ -19,7 +19,7 @@ Makes clips that show how a rider's position moves cattle. You draw fences, gate
 
 It exits with 0 if the herd was penned, 1 if time ran out (the clip is still written, and says so), 2 for a mistake in the plan or the options, and 3 if the clip couldn't be written. A large herd with a small flight zone needs more riders. A clip of 24 head takes about 400 KB, and one of 1,000 head about 30 MB.
 
-Once the bunch is in the pen, each stray that's left has one rider and a ring, and so does a group of up to three. The other riders are labeled like "2 waiting". They get out of the stray's way, and keep it outside their flight zones wherever the fences leave room. They go back to work when there's a bunch, or a stray with no rider.
+Once the bunch is in the pen, each stray that's left has one rider and a ring, and so does a group of up to three. The other riders are labeled like "2 waiting". They get out of the stray's way, and keep it outside their flight zones wherever the fences leave room. They don't push penned cattle out. They go back to work when there's a bunch, or a stray with no rider.
 
 Only the pen decides when the drive is finished. A tally counts crossings, so at a gate in the open it may differ from the herd's size: an animal can slip around the gate, or circle it and go through again.
 

@@ -453,6 +453,63 @@ test "waiting riders keep out of a stray's way, wherever it comes from" (
   expect drive.is_finished()
 }
 
+// The only place to get out of a stray's way, short of riding back up the chute, is a small pen.
+const chute = """
+  field 200 60
+  fence 110,0 130,27 170,27
+  fence 110,60 130,33 170,33
+  pen 170,23 184,37
+  gate 170,27 170,33
+  herd 100,30
+  stray 5,5
+  riders 80,30
+  """
+
+fn expect_no_waiting_rider_ousts_an_animal(drive: Recording, flight_zone: F64) {
+  for t in 1..drive.frames.size {
+    before = drive.frames[t - 1]
+    for animal, from in before.cattle {
+      if not drive.pen.contains(from) or drive.pen.contains(drive.frames[t].cattle[animal]) {
+        continue
+      }
+
+      for rider, at in before.riders {
+        expect before.roster.jobs[rider] != :wait
+          or meters.distance(meters.of(at), meters.of(from)) >= flight_zone
+      }
+    }
+  }
+}
+
+test "waiting riders don't crowd into a small pen and push the cattle out" {
+  drive =
+    drive_of(chute, Settings { ..defaults, rider_count: 4, flight_zone: 20, seed: each(17, 24) })
+  expect_no_waiting_rider_ousts_an_animal(drive, 20)
+  expect drive.is_finished()
+}
+
+// In meters.
+type Depth = Int where 10 <= it <= 29
+
+test "waiting riders neither block a chute nor push cattle out of the pen at its end" (
+  depth: Depth,
+  herd_size: Few,
+  rider_count: Few,
+  zone: Zone,
+  seed: Int,
+) {
+  drive = drive_of(chute.replace("184,37", "{170 + depth},37"), Settings {
+    ..usual,
+    herd_size: 2 * herd_size,
+    rider_count,
+    flight_zone: F64(zone),
+    seed,
+  })
+
+  expect_no_waiting_rider_ousts_an_animal(drive, F64(zone))
+  expect drive.is_finished()
+}
+
 type Gap = in_the_middle | at_the_edge | at_a_junction
 
 // A fence stands between the two gates, with a wide way around its north end. Its gap is judged
