@@ -30,6 +30,7 @@ pub fn choose(edit roster: Roster, ranch: Ranch, animals: [Animal], survey: Surv
     every job in roster.jobs { job is :fetch(_) | :wait }
   }
 
+  if survey.bunch is none { leave_to_the_nearest(edit roster, animals, survey, riders) }
   for rider in 0..riders.size {
     invariant fetches_only_strays(roster.jobs[..rider], survey)
     invariant has_one_rider_to_a_group(roster.jobs[..rider], survey)
@@ -48,6 +49,24 @@ pub fn choose(edit roster: Roster, ranch: Ranch, animals: [Animal], survey: Surv
     guard_flanks(edit roster, bunch.push, riders)
   } else {
     for rider in free_riders(roster) { roster.assign(rider, :wait) }
+  }
+}
+
+// When the last strays meet, a rider who's with them shouldn't go off to wait for one who isn't.
+fn leave_to_the_nearest(edit roster: Roster, animals: [Animal], survey: Survey, riders: [Vec]) {
+  var errands = List<(Size, Size)>(), kept = List<Job>()
+  for rider, job in roster.jobs {
+    if job is :fetch(stray) { errands.push((rider, stray)) }
+  }
+
+  for (rider, stray) in errands.sorted_by(
+    ((rider, stray)) => meters.distance(riders[rider], animals[stray].at)
+  ) {
+    if has_a_rider(survey.groups[stray], survey.groups, kept) {
+      roster.assign(rider, :wait)
+    } else if survey.standings[stray] is :stray {
+      kept.push(:fetch(stray))
+    }
   }
 }
 

@@ -73,6 +73,12 @@ test "with no bunch left, every rider may fetch, one to a group" {
   expect jobs_after([penned + [(3, 47), (5, 47), (4, 3)]], crew) == [:fetch(5), :wait, :fetch(3)]
 }
 
+test "when the last strays meet, the rider who's nearer keeps them" {
+  (apart, met) = (penned + [(5, 47), (5, 37)], penned + [(5, 45), (5, 40)])
+  expect jobs_after([apart, met], [(5, 49), (30, 5)]) == [:fetch(3), :wait]
+  expect jobs_after([apart, met], [(30, 5), (5, 49)]) == [:wait, :fetch(3)]
+}
+
 test "a waiting rider goes back to work for a bunch, or for a stray with no rider" {
   (together, apart) = (penned + [(3, 47), (5, 47)], penned + [(3, 47), (5, 3)])
   expect jobs_after([together], crew) == [:wait, :wait, :fetch(3)]
