@@ -44,11 +44,16 @@ pub fn choose(edit roster: Roster, ranch: Ranch, animals: [Animal], survey: Surv
 
   send_after_strays(edit roster, ranch, animals, survey, riders)
   if survey.bunch is some(bunch) {
-    for rider in indexes_where(roster.jobs, job => job is :wait) { roster.assign(rider, :drive) }
+    for rider in 0..riders.size {
+      invariant not roster.jobs[..rider].has(:wait)
+
+      if roster.jobs[rider] is :wait { roster.assign(rider, :drive) }
+    }
+
     keep_a_driver(edit roster, bunch.push, riders)
     guard_flanks(edit roster, bunch.push, riders)
   } else {
-    for rider in free_riders(roster) { roster.assign(rider, :wait) }
+    wait_if_free(edit roster)
   }
 }
 
@@ -70,8 +75,15 @@ fn leave_to_the_nearest(edit roster: Roster, animals: [Animal], survey: Survey, 
   }
 }
 
-fn free_riders(roster: Roster) -> List<Size> {
-  indexes_where(roster.jobs, job => job is not :fetch(_))
+fn wait_if_free(edit roster: Roster) {
+  claim roster.jobs.size == old roster.jobs.size
+  claim every rider, job in old roster.jobs {
+    roster.jobs[rider] == if job is :fetch(_) { job } else { :wait }
+  }
+
+  for rider in 0..roster.jobs.size {
+    if roster.jobs[rider] is not :fetch(_) { roster.assign(rider, :wait) }
+  }
 }
 
 // Up to half of the crew may be away from a bunch, or a lone rider who can leave it for a while.
@@ -96,10 +108,17 @@ fn send_after_strays(
     has_one_rider_to_a_group(roster.jobs, survey)
   }
 
+  claim if survey.bunch is none and any job in roster.jobs { job is not :fetch(_) } {
+    has_a_rider_for_every_stray(roster.jobs, survey)
+  }
+
   strays = indexes_where(survey.standings, standing => standing is :stray)
   home = survey.bunch?.push.center else meters.middle(ranch.pen_gateway())
-  for stray in strays.sorted_by(i => -meters.distance(animals[i].at, home)) {
-    free = free_riders(roster)
+  farthest_first = strays.sorted_by(i => -meters.distance(animals[i].at, home))
+  for done, stray in farthest_first {
+    invariant every animal in farthest_first[..done] { is_attended(animal, roster.jobs, survey) }
+
+    free = indexes_where(roster.jobs, job => job is not :fetch(_))
     if riders.size - free.size >= riders_to_spare(ranch, survey, riders.size) { return }
     if has_a_rider(survey.groups[stray], survey.groups, roster.jobs) { continue }
 
@@ -124,6 +143,8 @@ fn guard_flanks(edit roster: Roster, bunch: Push, riders: [Vec]) {
   claim every rider, job in roster.jobs {
     if job is :fetch(_) { (old roster.jobs).get(rider) == job }
   }
+
+  claim if roster.jobs.has(:wait) { (old roster.jobs).has(:wait) }
 
   for rider, at in riders {
     if roster.jobs[rider] is :flank(side) and reach_to(side, bunch, at) < -side_margin {
@@ -152,6 +173,9 @@ fn reach_to(side: Side, bunch: Push, at: Vec) -> F64 {
 
 fn indexes_where<T>(items: [T], is_wanted: fn(T) -> Bool) -> List<Size> {
   claim every i in result { i < items.size and is_wanted(items[i]) }
+  claim every i, item in items {
+    if is_wanted(item) { result.has(i) }
+  }
 
   var found = List<Size>()
   for i, item in items {
@@ -182,10 +206,13 @@ spec fn has_one_rider_to_a_group(jobs: [Job], survey: Survey) -> Bool {
 
 spec fn has_a_rider_for_every_stray(jobs: [Job], survey: Survey) -> Bool {
   every animal, standing in survey.standings {
-    if standing is :stray {
-      any job in jobs {
-        job is :fetch(stray) and survey.groups.get(stray) == survey.groups.get(animal)
-      }
-    }
+    if standing is :stray { is_attended(animal, jobs, survey) }
+  }
+}
+
+// Whether a rider is fetching the animal, or one of its company.
+spec fn is_attended(animal: Int, jobs: [Job], survey: Survey) -> Bool {
+  any job in jobs {
+    job is :fetch(stray) and survey.groups.get(stray) == survey.groups.get(animal)
   }
 }
