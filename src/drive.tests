@@ -162,6 +162,22 @@ test "the herd is taken around a fence, and not pressed against a crack in it" {
   expect drive_of(cracked, usual).is_finished()
 }
 
+test "everyone goes around a fence's north end, and not through a gap of a meter in it" {
+  gapped = "{two_paddocks}\nfence 58,10 58,25\nfence 58,26 58,50"
+  drive = drive_of(gapped, Settings { ..defaults, seed: 2, time_limit: 8m })
+  expect drive.is_finished()
+  expect_nobody_crosses(segment(Point { x: 5800, y: 1000 }, Point { x: 5800, y: 5000 }), drive)
+}
+
+fn expect_nobody_crosses(line: Segment, drive: Recording) {
+  for t in 1..drive.frames.size {
+    starts = drive.frames[t - 1].cattle + drive.frames[t - 1].riders
+    for i, to in drive.frames[t].cattle + drive.frames[t].riders {
+      expect way_over(line, starts[i], to) is none
+    }
+  }
+}
+
 test "riders who could only reach the herd through a crack are cut off from it" {
   cracked = "{two_paddocks}\nfence 10,0 10,24.99\nfence 10,25.01 10,50"
   expect drive_of(cracked, usual) fails plan.PlanError {
@@ -531,14 +547,7 @@ test "nobody tries or takes a gap that's too narrow for an animal" (
 
   text = "{two_paddocks}\n{fences}\nstray 54,47"
   drive = drive_of(text, Settings { ..usual, herd_size, rider_count, seed })
-  whole = segment(Point { x: 5800, y: 1000 }, Point { x: 5800, y: 5000 })
-  for t in 1..drive.frames.size {
-    starts = drive.frames[t - 1].cattle + drive.frames[t - 1].riders
-    for i, to in drive.frames[t].cattle + drive.frames[t].riders {
-      expect way_over(whole, starts[i], to) is none
-    }
-  }
-
+  expect_nobody_crosses(segment(Point { x: 5800, y: 1000 }, Point { x: 5800, y: 5000 }), drive)
   expect drive.is_finished()
 }
 
