@@ -143,7 +143,7 @@ test "a course may go out through a gate and back through the same one" {
 }
 
 // In centimeters.
-type Slit = Int where 2 <= it < 90
+type Slit = Int where 2 <= it < 200
 
 test "no animal starts beyond a gap that it can't get through" (slit: Slit) {
   south = (24.99 + F64(slit) / 100).to_fixed(2)
@@ -530,7 +530,7 @@ type Gap = in_the_middle | at_the_edge | at_a_junction
 
 // A fence stands between the two gates, with a wide way around its north end. Its gap is judged
 // as part of it.
-test "nobody tries or takes a gap that's too narrow for an animal" (
+test "nobody tries or takes a gap under 2 m" (
   gap: Gap,
   slit: Slit,
   herd_size: Few,

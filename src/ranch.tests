@@ -199,14 +199,12 @@ test "the field's own fence never opens" {
   expect complaint("gate 75,29", "gate {gate} Edge\ngate 75,29") == "Edge {blocked}"
 }
 
-test "a gap that's too narrow for an animal is no way to a gate" {
+test "a gap under 2 m is no way to a gate" {
   unreachable = "Pen gate can't be reached in its turn: a fence or another gate is in the way"
-  expect complaint("herd", "fence 60,0 60,24.6\nfence 60,25.49 60,50\nherd") == unreachable
-  expect complaint("herd", "fence 60,0 60,24.6\nfence 60,25.5 60,50\nherd") == "accepted"
-}
-
-test "a gap of a meter between a fence's end and the field's edge is a way" {
-  expect complaint("herd", "fence 58,1 58,50\nherd") == "accepted"
+  expect complaint("herd", "fence 58,0 58,25\nfence 58,{each("25.89", "26.99")} 58,50\nherd")
+    == unreachable
+  expect complaint("herd", "fence 58,1 58,50\nherd") == unreachable
+  expect complaint("herd", "fence 58,0 58,25\nfence 58,27 58,50\nherd") == "accepted"
 }
 
 type Opening = at_the_edge | between_ends | around_a_corner
@@ -223,12 +221,31 @@ fn with_gap(opening: Opening, gap: F64) -> Text {
   }
 }
 
-test "a gap is a way just when it's 90 cm or more" (opening: Opening) {
-  accepted = List.filled_by(160, i => i + 1).filter(centimeters => {
+test "a gap is a way just when it's 2 m or more" (opening: Opening) {
+  accepted = List.filled_by(270, i => i + 1).filter(centimeters => {
     complaint("herd", "{with_gap(opening, F64(centimeters) / 100)}\nherd") == "accepted"
   })
 
-  expect accepted == List.filled_by(71, i => i + 90)
+  expect accepted == List.filled_by(71, i => i + 200)
+}
+
+// The gate ends at y = 29, and the fence leaves the rest of it open.
+test "the open part of a partly blocked gate is a way just when it's 2 m or more" {
+  ground = each(two_paddocks, two_paddocks.replace("fence 40,0 40,50", ""))
+  accepted = List.filled_by(270, i => i + 1).filter(centimeters => {
+    end = written(vec2(40.0, 29 - F64(centimeters) / 100))
+    _ = ranch_of("{ground}\nfence 39.5,15 39.5,26 {end} 40.5,26") catch _ { return false }
+    true
+  })
+
+  expect accepted == List.filled_by(71, i => i + 200)
+  expect complaint("herd", "fence 39.4,0 39.4,27.5\nherd") == "Middle gate {blocked}"
+}
+
+test "nobody may start in a dead end whose mouth is under 2 m" {
+  expect complaint("herd", "fence 20,5 10,5 20,6.9\nstray 18,5.75\nherd")
+    == "fences cut stray 1 off from the herd"
+  expect complaint("herd", "fence 20,5 10,5 20,7.1\nstray 18,5.75\nherd") == "accepted"
 }
 
 test "a plan that can't be driven is refused" {
@@ -264,7 +281,7 @@ test "just the last gate may open the pen, and it has to" (first: Southing, seco
   start = each("22,25", "98,2", "98,48")
   open_ground = "field 100 50\npen 75,15 95,35\nherd {start}\nriders 4,25"
   side = "{open_ground}\ngate 75,{north} 75,{south} Side"
-  if overlap > 0 {
+  if overlap >= 2 {
     expect ranch_of(side).gates[0].gateway == step(75, south, 75, north)
     expect ranch_of("{side}\ngate 80,15 86,15") fails PlanError {
       message: "Side leads into the pen, so it has to be last",
@@ -281,8 +298,8 @@ test "just the last gate may open the pen, and it has to" (first: Southing, seco
 }
 
 // A slow model of where cattle can go, which shares nothing with the search for routes. It floods
-// squares of 25 cm from the herd's start, counting the gates that are passed in order. Wherever an
-// animal can stand, the center of its square is over 25 cm from every fence.
+// squares of 25 cm from the herd's start, counting the gates that are passed in order. Along the
+// middle of a way that's 2 m wide, the center of each square is over 80 cm from every fence.
 fn can_flood_to_pen(ranch: Ranch, herd: Point) -> Bool {
   var waiting: List<(Point, Int)> = [(herd, 0)], seen = Set.of(waiting)
   while waiting.pop() is some((at, passed)) {
@@ -294,7 +311,7 @@ fn can_flood_to_pen(ranch: Ranch, herd: Point) -> Bool {
       next = (to, if is_through { passed + 1 } else { passed })
       if seen.has(next) { continue }
       seen.add(next)
-      if meters.has_room(meters.of(to), 0.25, ranch.fences) { waiting.push(next) }
+      if meters.has_room(meters.of(to), 0.8, ranch.fences) { waiting.push(next) }
     }
   }
 
