@@ -49,7 +49,9 @@ The field and the pen are fenced for you. List the gates in the order that the h
 
 A gate that's drawn along a fence or a side of the pen, with both posts at most 1 m from its line, is moved onto it and opens it. If several fences qualify, it takes the nearest, going by the farther post. On a tie it takes the pen's, or else the first listed. A fence more than 25 cm from the moved gate stays whole, and the field's own fence never opens. Any other gate stands in the open, where you drew it.
 
-A plan is refused if moving a gate leaves it under 2 m wide, or if fences leave no way to a gate and through it in its turn. An animal or a rider needs a gap of 90 cm. The refusal gives the gate's line and name, and no clip is written, even with `--time-limit 0s`.
+A way needs 2 m, as a gate does. A narrower gap between fences is closed to cattle and riders, though the clip draws no fence across it. So is the open part of a partly blocked gate, if it's under 2 m.
+
+A plan is refused if moving a gate leaves it under 2 m wide, or if fences leave no way to a gate and through it in its turn. The refusal gives the gate's line and name, and no clip is written, even with `--time-limit 0s`.
 
 ## What's proved
 **The ground,** from the plan as it was read:
@@ -58,7 +60,7 @@ A plan is refused if moving a gate leaves it under 2 m wide, or if fences leave 
 - Before gates are cut in them, the four sides of the pen or of the field leave no way in or out.
 
 **The drive,** on that ground:
-- No step of an animal or a rider crosses a rail, or even touches one. The same goes for a line across each gap under 90 cm that was found. Nothing else cancels a step: one that has no point in common with those is recorded as it was proposed.
+- No step of an animal or a rider crosses a rail, or even touches one. The same goes for a line across each gap under 2 m that was found. Nothing else cancels a step: one that has no point in common with those is recorded as it was proposed.
 - In every frame, each gate's tally equals the cattle's forward crossings so far minus their backward ones. A crossing is a step from one side of the gate to the other, between its posts. Stepping through a gate and straight back leaves the tally as it was.
 - Each rider has one job. A rider who's fetching is after an animal of the herd, and no two are after the same one at once. When jobs are chosen, nobody is left fetching an animal unless it was judged to be a stray, and no two are left fetching strays that were judged to stand together.
 - The drive counts as finished when every animal is in the pen, and only then. It stops at the first such frame, and otherwise not before its time limit.
@@ -70,7 +72,7 @@ The proofs start after the plan is read, and stop before the SVG is written. The
 ## What's only tested
 - Reading the plan and the options, and that a usable plan is accepted.
 - Which fence a gate moves to, that it does open that fence, and which way is forward.
-- That every gap under 90 cm is found, and that any other counts as a way.
+- That every gap under 2 m is found, and that any other counts as a way.
 - That a step keeps 25 cm from a fence's end, and so stays on its own side of the line that you drew.
 - That no fence is added, apart from a short rail from an opened fence to a post that's beside it.
 - That an accepted plan has a way from the herd through every gate, in order, into the pen.

@@ -157,7 +157,7 @@ fn Animal.escape_corners(edit self, ranch: Ranch, fleeing: Vec) {
     return
   }
 
-  outward = off_the_fence(@at, ranch.fences)
+  outward = off_the_fence(@at, ranch.open_routes.barriers)
   is_pinned = not @is_penned(ranch) and fleeing.dot(outward) < -0.3 and @velocity.length() < 0.35
   @frames_pinned = if is_pinned { @frames_pinned + 1 } else { max(@frames_pinned - 1, 0) }
   if @frames_pinned < patience_frames { return }
@@ -174,7 +174,7 @@ fn Animal.escape_corners(edit self, ranch: Ranch, fleeing: Vec) {
 
 fn Herd.urges(self, animal: Animal, ranch: Ranch, riders: [Vec]) -> Vec {
   fleeing = flight(animal.at, ranch, riders, @flight_zone)
-  spacing = @elbow_room(animal) + off_the_fence(animal.at, ranch.fences)
+  spacing = @elbow_room(animal) + off_the_fence(animal.at, ranch.open_routes.barriers)
   if animal.dash is some(dash) { return spacing + dash.heading * top_speed }
   if animal.is_penned(ranch) { return spacing + fleeing + to_the_feed(animal.at, ranch) }
   if animal.temper is :bolting(heading, _) { return spacing + fleeing + heading * top_speed }

@@ -90,8 +90,9 @@ test "a gate that's drawn up to a meter off its fence lets the herd through" wit
 test "a gate that the herd can't use is refused by line and name, with no clip" with scenarios {
   blocked = "has no way through it: a fence is across it or too close to it"
   (drawing, complaint) = each(
+    (two_paddocks.replace("40,21 40,29", "40,21 41.01,29"), blocked),
     (
-      two_paddocks.replace("40,21 40,29", "40,21 41.01,29"),
+      two_paddocks.replace("40,21 40,29", "43,21 43,29"),
       "can't be reached in its turn: a fence or another gate is in the way",
     ),
     (two_paddocks.replace("40,21 40,29", "38,21 42,29"), blocked),

@@ -40,6 +40,8 @@ pub fn nearest_on(line: Segment, spot: Vec) -> Vec {
   nearest_between(of(line.from), of(line.to), spot)
 }
 
+pub fn distance_to(line: Segment, spot: Vec) -> F64 { distance(spot, nearest_on(line, spot)) }
+
 fn nearest_between(start: Vec, end: Vec, spot: Vec) -> Vec {
   if start == end { return start }
   along = end - start
@@ -64,7 +66,7 @@ pub fn trail_length(trail: [Vec]) -> F64 {
 
 // Whether every barrier is at least `room` away.
 pub fn has_room(spot: Vec, room: F64, barriers: [Segment]) -> Bool {
-  barriers.all(barrier => distance(spot, nearest_on(barrier, spot)) >= room)
+  barriers.all(barrier => distance_to(barrier, spot) >= room)
 }
 
 pub fn is_in_sight(from: Vec, to: Vec, barriers: [Segment]) -> Bool {

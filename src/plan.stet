@@ -1,13 +1,7 @@
 // Reads the instructor's drawing. README.md describes the format.
 import ./geometry { Coordinate, Point, Rectangle, Segment, segment }
+import ./gaps { is_too_narrow, min_way_meters }
 import ./meters
-
-// Any narrower, and an animal can't keep its distance from both posts.
-pub const min_gate_meters = 2.0
-
-pub fn is_too_narrow(gateway: Segment) -> Bool {
-  meters.length(gateway).round_to(2) < min_gate_meters
-}
 
 pub data Gate { name: Text, gateway: Segment, line_number: Int }
 
@@ -83,8 +77,8 @@ fn Draft.add(edit self, words: [Str], line_number: Int) {
     (:fence, [_, _, ..]) => for i in 2..words.size { @fences.push(@line(words[i - 1], words[i])) }
     (:gate, [from, to, ..]) => {
       gateway = @line(from, to)
-      if is_too_narrow(gateway) {
-        fail mistake("a gate has to be at least {min_gate_meters} m wide")
+      if is_too_narrow(meters.length(gateway)) {
+        fail mistake("a gate has to be at least {min_way_meters} m wide")
       }
 
       name = if words.size > 3 { words[3..].join(" ") } else { "Gate {@gates.size + 1}" }

@@ -1,17 +1,18 @@
 // Builds the ground from a plan: cuts an opening for each gate, works out which way is forward
 // through it, and refuses a plan that can't be driven.
 import ./fencing { is_where_drawn, opens_only_at_gates }
+import ./gaps { is_too_narrow, min_way_meters, slits }
 import ./geometry { Point, Rectangle, Segment, is_same_line, segment }
 import ./meters { Vec }
-import ./plan { Gate, Plan, PlanError, is_too_narrow, min_gate_meters, mistake }
-import ./routes { Routes, clearance, slits }
+import ./plan { Gate, Plan, PlanError, mistake }
+import ./routes { Routes, clearance }
 
 pub data Ranch {
   field: Rectangle,
   pen: Rectangle,
   // These include the sides of the field and of the pen, and leave out the gateways.
   fences: List<Segment>,
-  // A line across each gap between the fences that's too narrow for an animal. Nobody crosses
+  // A line across each gap between the fences that's too narrow to be a way. Nobody crosses
   // one, and both sets of routes have them as barriers.
   slits: List<Segment>,
   // These are in driving order, and each gateway runs so that its forward side comes second.
@@ -55,7 +56,7 @@ pub fn Ranch.new(drawing: Plan) -> Ranch {
   rails = fencing.all_rails(drawn, gateways)
   spec (cut_rails, cut_for) = (rails, gateways)
   fences = rails + drawing.field.sides()
-  too_narrow = slits(fences)
+  too_narrow = slits(fences, gateways)
 
   var ranch = Ranch {
     field: drawing.field,
@@ -137,8 +138,8 @@ fn hang_gates(drawn: [Gate], fences: [Segment], field: Rectangle) -> List<Gate> 
 
   drawn.map(gate => {
     gateway = fencing.hung(gate.gateway, fences, field)
-    if is_too_narrow(gateway) {
-      fail gate_mistake(gate, "is under {min_gate_meters} m wide once it's moved onto its fence")
+    if is_too_narrow(meters.length(gateway)) {
+      fail gate_mistake(gate, "is under {min_way_meters} m wide once it's moved onto its fence")
     }
 
     Gate { ..gate, gateway }
@@ -229,13 +230,14 @@ spec fn are_turned(gates: [Gate], before: [Gate]) -> Bool {
 // 500 m wide.
 fn passages(gateway: Segment, walls: [Segment], routes: Routes) -> List<Passage> {
   onward = forward(gateway)
+  approach = onward * gaps.gate_approach
   notches = (meters.length(gateway) * 10).ceil().to_int_clamped(50, 5000)
   notch = (meters.of(gateway.to) - meters.middle(gateway)) / F64(notches)
   var found = List<Passage>()
   for offset in List.filled_by(2 * notches - 1, i => i + 1 - notches).sorted_by(i => i.abs()) {
     spot = meters.middle(gateway) + notch * F64(offset)
     if not meters.has_room(spot, clearance, walls) { continue }
-    if not meters.is_in_sight(spot - onward, spot + onward, walls) { continue }
+    if not meters.is_in_sight(spot - approach, spot + approach, walls) { continue }
     (before, after) = (step_off(spot, -onward, routes), step_off(spot, onward, routes))
     is_known = found.any(
       known => routes.is_in_sight(known.before, before) and routes.is_in_sight(known.after, after)

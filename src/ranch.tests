@@ -162,8 +162,7 @@ test "a gate is refused if a fence blocks all of it" {
   panel = each("39.4,20 39.4,30", "40.26,20 40.26,30", "40.6,21.5 40.6,28.5", "41,0 41,50")
   expect complaint("herd", "fence {panel}\nherd") == "Middle gate {blocked}"
   expect complaint("herd", "fence 75.5,15 75.5,35\nherd") == "Pen gate {blocked}"
-  expect complaint("75,29 75,21", "75,29 73.99,21")
-    == "Pen gate is last, so it has to lead into the pen"
+  expect complaint("75,29 75,21", "75,29 73.99,21") == "Pen gate {blocked}"
 }
 
 test "a gate is accepted if a fence leaves a way through part of it" {
@@ -229,12 +228,12 @@ test "a gap is a way just when it's 2 m or more" (opening: Opening) {
   expect accepted == List.filled_by(71, i => i + 200)
 }
 
-// The gate ends at y = 29, and the fence leaves the rest of it open.
+// The gate ends at y = 29, and a box shuts off its north end. It's in a fence, or in the open.
 test "the open part of a partly blocked gate is a way just when it's 2 m or more" {
   ground = each(two_paddocks, two_paddocks.replace("fence 40,0 40,50", ""))
   accepted = List.filled_by(270, i => i + 1).filter(centimeters => {
-    end = written(vec2(40.0, 29 - F64(centimeters) / 100))
-    _ = ranch_of("{ground}\nfence 39.5,15 39.5,26 {end} 40.5,26") catch _ { return false }
+    y = (29 - F64(centimeters) / 100).to_fixed(2)
+    _ = ranch_of("{ground}\nfence 35,{y} 45,{y} 45,15 35,15 35,{y}") catch _ { return false }
     true
   })
 
@@ -281,7 +280,10 @@ test "just the last gate may open the pen, and it has to" (first: Southing, seco
   start = each("22,25", "98,2", "98,48")
   open_ground = "field 100 50\npen 75,15 95,35\nherd {start}\nriders 4,25"
   side = "{open_ground}\ngate 75,{north} 75,{south} Side"
-  if overlap >= 2 {
+  if overlap == 1 and south - north == 2 {
+    // The pen's corner divides it into two parts of a meter.
+    expect ranch_of(side) fails PlanError { message: "Side {blocked}", line_number: 5 }
+  } else if overlap >= 2 {
     expect ranch_of(side).gates[0].gateway == step(75, south, 75, north)
     expect ranch_of("{side}\ngate 80,15 86,15") fails PlanError {
       message: "Side leads into the pen, so it has to be last",
@@ -299,16 +301,18 @@ test "just the last gate may open the pen, and it has to" (first: Southing, seco
 
 // A slow model of where cattle can go, which shares nothing with the search for routes. It floods
 // squares of 25 cm from the herd's start, counting the gates that are passed in order. Along the
-// middle of a way that's 2 m wide, the center of each square is over 80 cm from every fence.
+// middle of a way that's 2 m wide, the center of each square is over 80 cm from every fence. The
+// way ends at the pen, so the step into it only needs room for an animal.
 fn can_flood_to_pen(ranch: Ranch, herd: Point) -> Bool {
   var waiting: List<(Point, Int)> = [(herd, 0)], seen = Set.of(waiting)
   while waiting.pop() is some((at, passed)) {
-    if passed == ranch.gates.size and ranch.pen.contains(at) { return true }
     for (east, south) in [(-25, 0), (0, -25), (0, 25), (25, 0)] {
       to = Point { x: at.x + east, y: at.y + south }
       is_through =
         ranch.gates.get(passed) is some(gate) and gate.gateway.crossing(segment(at, to)) == :forward
       next = (to, if is_through { passed + 1 } else { passed })
+      is_penned = next.1 == ranch.gates.size and ranch.pen.contains(to)
+      if is_penned and meters.has_room(meters.of(to), 0.25, ranch.fences) { return true }
       if seen.has(next) { continue }
       seen.add(next)
       if meters.has_room(meters.of(to), 0.8, ranch.fences) { waiting.push(next) }

@@ -1,13 +1,14 @@
 // Finds the way around fences. The shortest way only bends at a fence's end, so the search runs
 // over a few turning points beside each end.
 import graph
+import ./gaps
 import ./geometry { Point, Segment, segment }
 import ./meters { Vec }
 
 // How far a turning point is from the end of its fence. It has to fit in the narrowest gate.
 const berth = 1.2
 
-// The same, where that leaves no room. It's inside any gap that's wider than a slit.
+// The same, where that leaves no room, as between a gateway and a fence that's near it.
 const tight_berth = 0.6
 
 // Each bend costs a little, so that someone who has reached a turning point aims for the next.
@@ -31,25 +32,11 @@ pub data Route { next: Vec, length: F64 }
 // The routes go around the ends of the lines, and cross neither those nor the slits between them.
 pub fn Routes.new(lines: List<Segment>, slits_between: List<Segment>) -> Routes {
   barriers = lines + slits_between
-  joining(turning_points(lines, barriers), barriers)
-}
 
-// A line across each gap that a route can see through, but that's too narrow to walk through. Two
-// fences that don't touch are nearest at an end of one of them.
-pub fn slits(fences: [Segment]) -> List<Segment> {
-  var found = List<Segment>()
-  for fence in fences {
-    for other in fences.filter(each => not each.touches(fence)) {
-      for end in [fence.from, fence.to] {
-        across = meters.nearest_on(other, meters.of(end))
-        if meters.distance(meters.of(end), across).round_to(2) >= 2 * clearance { continue }
-        beyond = across + meters.direction(meters.of(end), across) * meters.just_past
-        found.push(segment(end, meters.nearest_point(beyond)))
-      }
-    }
-  }
-
-  found
+  // A slit from a gate's post that stands alone has an end to go around too.
+  ends = Set.of(gaps.ends_of(lines))
+  from_posts = slits_between.filter(slit => not ends.has(slit.from))
+  joining(turning_points(lines + from_posts, barriers), barriers)
 }
 
 fn joining(take turns: List<Vec>, take barriers: List<Segment>) -> Routes {

@@ -6,7 +6,7 @@ fn divided_field(fence_centimeters: Int) -> Routes {
   field = Rectangle { left: 0, top: 0, right: 4000, bottom: 4000 }
   fences =
     field.sides() + [segment(Point { x: 2000, y: 0 }, Point { x: 2000, y: fence_centimeters })]
-  Routes(fences, slits(fences))
+  Routes(fences, gaps.slits(fences, []))
 }
 
 test "a spot in plain sight is approached directly" {

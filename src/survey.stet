@@ -144,7 +144,7 @@ pub fn Survey.push_for(self, ranch: Ranch, stray: Animal) -> Push {
 }
 
 fn is_at_the_pen(ranch: Ranch, at: Vec) -> Bool {
-  meters.distance(at, meters.nearest_on(ranch.pen_gateway(), at)) <= straying_distance
+  meters.distance_to(ranch.pen_gateway(), at) <= straying_distance
 }
 
 fn find_groups(animals: [Animal]) -> List<Size> {

@@ -112,7 +112,7 @@ fn ring(center: Vec, radius: F64) -> List<Vec> {
 // it doesn't matter where they stand now.
 fn Outlook.cost_of_staying(self, spot: Vec) -> F64 {
   blocking = @ways.map(way => @crowding(meters.distance_to_trail(way, spot))).max() else 0
-  from_the_gate = meters.distance(spot, meters.nearest_on(@ranch.pen_gateway(), spot))
+  from_the_gate = meters.distance_to(@ranch.pen_gateway(), spot)
   is_in_the_pen = @ranch.pen.contains(meters.nearest_point(spot))
   ousting = if is_in_the_pen { max(1 - from_the_gate / @ousting_reach, 0.0) } else { 0.0 }
   (blocking * blocking_cost + ousting * ousting_cost) * @berth

@@ -1,0 +1,53 @@
+// Finds the gaps that are too narrow to be a way, so that they can be closed.
+import ./geometry { Point, Segment, is_same_line, segment }
+import ./meters
+
+// Any narrower, and an animal can't keep its distance from both sides of a gate or a gap.
+pub const min_way_meters = 2.0
+
+// A width is taken to the nearest centimeter, as a plan's points are.
+pub fn is_too_narrow(width: F64) -> Bool { width.round_to(2) < min_way_meters }
+
+// A gate needs this many meters clear of fences on both sides.
+pub const gate_approach = 1.0
+
+// A line across each gap that's too narrow. Two fences that don't cross are nearest at an end of
+// one of them. The open part of a blocked gate ends at a post, even if no fence does.
+pub fn slits(fences: [Segment], gateways: [Segment]) -> List<Segment> {
+  var found = Set<Segment>()
+  for fence in fences {
+    blocked = gateways.filter(gateway => blocks(fence, gateway))
+    for end in ends_of(fences) + ends_of(blocked) {
+      slit = slit_between(end, fence, fences) else continue
+      if not found.has(slit.reversed()) { found.add(slit) }
+    }
+  }
+
+  found.keys()
+}
+
+pub fn ends_of(lines: [Segment]) -> List<Point> { lines.flat_map(line => [line.from, line.to]) }
+
+fn blocks(fence: Segment, gateway: Segment) -> Bool {
+  fence.touches(gateway) or has_an_end_by(fence, gateway) or has_an_end_by(gateway, fence)
+}
+
+fn has_an_end_by(line: Segment, other: Segment) -> Bool {
+  ends_of([line]).any(end => meters.distance_to(other, meters.of(end)).round_to(2) < gate_approach)
+}
+
+fn slit_between(end: Point, fence: Segment, fences: [Segment]) -> Segment? {
+  from = meters.of(end)
+  across = meters.nearest_on(fence, from)
+  width = meters.distance(from, across)
+  if not is_too_narrow(width) or segment(end, end).touches(fence) { return none }
+
+  // A fence that runs through the middle leaves two narrower gaps at most, which are closed in
+  // their turn. Without this, a curve would have a slit between every two of its nearby points.
+  if not meters.has_room(from.mix(across, 0.5), width / 10, fences) { return none }
+
+  // Rounding may leave the slit short of the fence.
+  slit = segment(end, meters.nearest_point(across))
+  if slit.touches(fence) { return slit }
+  segment(end, meters.nearest_point(across + meters.direction(from, across) * meters.just_past))
+}
