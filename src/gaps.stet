@@ -1,6 +1,6 @@
 // Finds the gaps that are too narrow to be a way, so that they can be closed.
 import ./geometry { Point, Segment, is_same_line, segment }
-import ./meters
+import ./meters { Vec }
 
 // Any narrower, and an animal can't keep its distance from both sides of a gate or a gap.
 pub const min_way_meters = 2.0
@@ -24,6 +24,31 @@ pub fn slits(fences: [Segment], gateways: [Segment]) -> List<Segment> {
   }
 
   found.keys()
+}
+
+// Whether a spot leads anywhere that's as wide as a way. It floods a grid that's square to
+// `onward`, which is a unit vector.
+pub fn opens_out(start: Vec, onward: Vec, barriers: [Segment]) -> Bool {
+  var cells: List<(Int, Int)> = [(0, 0)], seen = Set.of(cells)
+  while cells.pop() is some(cell) {
+    spot = start + offset(cell, onward)
+    if barriers.all(line => not is_too_narrow(2 * meters.distance_to(line, spot))) { return true }
+    for (ahead, aside) in [(0, -1), (0, 1), (-1, 0), (1, 0)] {
+      next = (cell.0 + ahead, cell.1 + aside)
+      if seen.has(next) or not meters.is_in_sight(spot, start + offset(next, onward), barriers) {
+        continue
+      }
+
+      seen.add(next)
+      cells.push(next)
+    }
+  }
+
+  false
+}
+
+fn offset(cell: (Int, Int), onward: Vec) -> Vec {
+  (onward * F64(cell.0) + onward.perpendicular() * F64(cell.1)) / 10
 }
 
 pub fn ends_of(lines: [Segment]) -> List<Point> { lines.flat_map(line => [line.from, line.to]) }

@@ -199,16 +199,23 @@ fn Ranch.orient_gates(edit self, herd: Vec) {
       fail gate_mistake(gate, "can't be reached in its turn: a fence or another gate is in the way")
     }
 
-    usable = ways.filter(way => not is_last or way.1.enters(@pen))
-    (gateway, _, _) = usable.min_by(way => way.2)
-      else fail gate_mistake(gate, "is last, so it has to lead into the pen")
+    if is_last and not ways.any(way => way.1.enters(@pen)) {
+      fail gate_mistake(gate, "is last, so it has to lead into the pen")
+    }
 
+    usable = ways.filter(way => not is_last or @has_room_in_the_pen(way.1, way.0))
+    (gateway, _, _) = usable.min_by(way => way.2) else fail no_way_through(gate)
     taken = usable.filter(way => way.0 == gateway).map(way => way.1)
     places = taken.map(passage => passage.after)
     obstructed = if taken[0].spot == meters.middle(gateway) { none } else { gate }
     @gates[i].gateway = gateway
     @passages.push(taken)
   }
+}
+
+// A fence behind the last gate may leave the herd only a sliver of the pen.
+fn Ranch.has_room_in_the_pen(self, passage: Passage, gateway: Segment) -> Bool {
+  passage.enters(@pen) and gaps.opens_out(passage.after, forward(gateway), @shut_routes.barriers)
 }
 
 // A part of a gate may lead only into a pocket behind it.

@@ -241,6 +241,12 @@ test "the open part of a partly blocked gate is a way just when it's 2 m or more
   expect complaint("herd", "fence 39.4,0 39.4,27.5\nherd") == "Middle gate {blocked}"
 }
 
+test "a fence behind the pen's gate has to leave a way of 2 m into the pen" {
+  panel = each("76.2,15 76.2,28", "76.99,15 76.99,32", "74.8,22.7 76.56,30.41")
+  expect complaint("herd", "fence {panel}\nherd") == "Pen gate {blocked}"
+  expect complaint("herd", "fence {each("76.2,15 76.2,27.4", "77,15 77,32")}\nherd") == "accepted"
+}
+
 test "nobody may start in a dead end whose mouth is under 2 m" {
   expect complaint("herd", "fence 20,5 10,5 20,6.9\nstray 18,5.75\nherd")
     == "fences cut stray 1 off from the herd"
@@ -301,18 +307,16 @@ test "just the last gate may open the pen, and it has to" (first: Southing, seco
 
 // A slow model of where cattle can go, which shares nothing with the search for routes. It floods
 // squares of 25 cm from the herd's start, counting the gates that are passed in order. Along the
-// middle of a way that's 2 m wide, the center of each square is over 80 cm from every fence. The
-// way ends at the pen, so the step into it only needs room for an animal.
+// middle of a way that's 2 m wide, the center of each square is over 80 cm from every fence.
 fn can_flood_to_pen(ranch: Ranch, herd: Point) -> Bool {
   var waiting: List<(Point, Int)> = [(herd, 0)], seen = Set.of(waiting)
   while waiting.pop() is some((at, passed)) {
+    if passed == ranch.gates.size and ranch.pen.contains(at) { return true }
     for (east, south) in [(-25, 0), (0, -25), (0, 25), (25, 0)] {
       to = Point { x: at.x + east, y: at.y + south }
       is_through =
         ranch.gates.get(passed) is some(gate) and gate.gateway.crossing(segment(at, to)) == :forward
       next = (to, if is_through { passed + 1 } else { passed })
-      is_penned = next.1 == ranch.gates.size and ranch.pen.contains(to)
-      if is_penned and meters.has_room(meters.of(to), 0.25, ranch.fences) { return true }
       if seen.has(next) { continue }
       seen.add(next)
       if meters.has_room(meters.of(to), 0.8, ranch.fences) { waiting.push(next) }
