@@ -98,6 +98,17 @@ test "a lone rider gets the herd through the narrowest gates" {
     .is_finished()
 }
 
+test "the herd is penned through a 2 m gate in a slanting fence" {
+  slanting =
+    two_paddocks.replace("40,0 40,50\ngate 40,21 40,29", "40,0 70,40 70,50\ngate 52,16 53.2,17.6")
+  expect drive_of(slanting, Settings { ..defaults, herd_size: 6 }).is_finished()
+}
+
+test "the herd is taken past a round fence of a hundred points" {
+  points = List.filled_by(101, i => vec2(58.0, 9.0) + meters.turned(vec2(6.0, 0.0), F64(i) * 3.6))
+  expect drive_of("{two_paddocks}\nfence {points.map(written).join(" ")}", usual).is_finished()
+}
+
 test "the herd is penned through a double fence, or a gate that a fence divides" {
   extra = each("fence 40.6,0 40.6,50\ngate 40.6,21 40.6,29", "fence 40,25 60,25")
   drive = drive_of(two_paddocks.replace("gate 75", "{extra}\ngate 75"), usual)
