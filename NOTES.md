@@ -24,6 +24,7 @@ None.
 - A plan is refused if a gate can't be reached in its turn without passing another, if any gate but the last leads into the pen, if anyone starts on a fence or cut off from the herd, or if the herd starts in the pen or has no room.
 - A gap's width is the shortest distance across it, to the nearest centimeter. Cattle and riders treat one that's closed as a fence. The mouth of a dead end counts, but the tip of a sharp corner doesn't. A post of a gate in the open counts as a fence's end, for any fence that comes within 1 m of that gate.
 - A gate has a way through it if some part of it isn't closed as a gap, and has 1 m clear of fences on both sides. The last gate also has to lead to some part of the pen that's 2 m wide. If a fence keeps the herd from a gate's middle, and the rest of the gateway leads nowhere, the refusal names that gate and not the next. The riders make for the nearest part of a gate that leads on to the pen.
+- A gate's width is judged before its moved posts are rounded to centimeters, so a 2 m gate in a slanting fence is a way even if the clip has it a centimeter short.
 - Lengths have two decimals at most, and go up to 1,000 km.
 - The bunch is the largest group outside the pen that may be one. A stray is over 12 m from it, across a fence from it, or a gate behind it. One that's being fetched stays a stray, and is left to its rider, until it's within 7 m of the bunch. Cattle that are a gate ahead are left to wait.
 - While any animal is in the pen, a group of three or fewer is never the bunch if it has a rider, or if all of it is over 12 m from the nearest part of the pen's gate. Only those outside the pen are counted. It's a stray until it's penned or joins a bunch, even if it parts at the gate or has no rider yet. If it meets the bunch's tail, and they're still three or fewer, they're all strays.

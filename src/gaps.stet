@@ -23,7 +23,8 @@ pub fn slits(fences: [Segment], gateways: [Segment]) -> List<Segment> {
     }
   }
 
-  found.keys()
+  // Rounding may have left a 2 m gate a centimeter short.
+  found.keys().filter(slit => not gateways.has(slit) and not gateways.has(slit.reversed()))
 }
 
 // Whether a spot leads anywhere that's as wide as a way. It floods a grid that's square to

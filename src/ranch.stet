@@ -138,12 +138,19 @@ fn hang_gates(drawn: [Gate], fences: [Segment], field: Rectangle) -> List<Gate> 
 
   drawn.map(gate => {
     gateway = fencing.hung(gate.gateway, fences, field)
-    if is_too_narrow(meters.length(gateway)) {
+    if is_too_narrow(hung_width(gate.gateway, gateway)) {
       fail gate_mistake(gate, "is under {min_way_meters} m wide once it's moved onto its fence")
     }
 
     Gate { ..gate, gateway }
   })
+}
+
+// Rounding both posts onto a slanting fence can cost a gate 1.5 cm, which isn't held against it.
+fn hung_width(drawn: Segment, hung: Segment) -> F64 {
+  along = meters.direction(meters.of(hung.from), meters.of(hung.to))
+  unrounded = along.dot(meters.of(drawn.to) - meters.of(drawn.from))
+  unrounded.clamp(meters.length(hung), meters.length(hung) + 0.015)
 }
 
 fn Ranch.check_start(self, who: Str, start: Point, herd: Point) {
