@@ -21,7 +21,7 @@ None.
 - Forward through a gate is from the side that's the shorter walk from the gate before it, or from the herd's start.
 - The rules go by a body's center. One that's exactly on a gate's line hasn't passed, and one on the pen's edge is outside. In a large field, figures are drawn larger than life and may overlap a fence.
 - A gate is along a fence only if some of it is level with that fence, so one beyond the fence's end isn't moved. Each post moves straight to the fence's line, and stops at the field's edge if that would take it outside.
-- A plan is refused if a gate can't be reached in its turn without passing another, if any gate but the last leads into the pen, if anyone starts on a fence or cut off from the herd, or if the herd starts in the pen or has no room.
+- A plan is refused if a gate can't be reached in its turn without passing another, if any gate but the last leads into the pen, if anyone starts on a fence, within 45 cm of a closed gap or cut off from the herd, or if the herd starts in the pen or has no room.
 - A gap's width is the shortest distance across it, to the nearest centimeter. Cattle and riders treat one that's closed as a fence. The mouth of a dead end counts, but the tip of a sharp corner doesn't. A post of a gate in the open counts as a fence's end, for any fence that comes within 1 m of that gate.
 - A gate has a way through it if some part of it isn't closed as a gap, and has 1 m clear of fences on both sides. The last gate also has to lead to some part of the pen that's 2 m wide. If a fence keeps the herd from a gate's middle, and the rest of the gateway leads nowhere, the refusal names that gate and not the next. The riders make for the nearest part of a gate that leads on to the pen.
 - A gate's width is judged before its moved posts are rounded to centimeters, so a 2 m gate in a slanting fence is a way even if the clip has it a centimeter short.

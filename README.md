@@ -51,7 +51,7 @@ A gate that's drawn along a fence or a side of the pen, with both posts at most 
 
 A way needs 2 m, as a gate does. A narrower gap between fences is closed to cattle and riders, though the clip draws no fence across it. So is the open part of a partly blocked gate, if it's under 2 m.
 
-A plan is refused if moving a gate leaves it under 2 m wide, or if fences leave no way to a gate and through it in its turn. The refusal gives the gate's line and name, and no clip is written, even with `--time-limit 0s`.
+A plan is refused if moving a gate leaves it under 2 m wide, or if fences leave no way to a gate and through it in its turn. The refusal gives the gate's line and name. If it's for having no way, or for someone being cut off, it also says that a gap under 2 m counts as closed. No clip is written, even with `--time-limit 0s`.
 
 ## What's proved
 **The ground,** from the plan as it was read:

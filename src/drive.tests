@@ -1,4 +1,4 @@
-import ./fixtures { two_paddocks, written }
+import ./fixtures { the_limit, two_paddocks, written }
 import ./geometry { Crossing, Segment, segment }
 import ./meters { Vec }
 import ./roster { Job }
@@ -163,7 +163,7 @@ test "no animal starts beyond a gap that it can't get through" (slit: Slit) {
   at_rest = Settings { ..usual, herd_size: 24, time_limit: 0s }
   expect drive_of(text, at_rest).now().cattle.all(at => at.x > 1700)
   expect drive_of("{text}\nstray 5,25", at_rest) fails plan.PlanError {
-    message: "fences cut stray 1 off from the herd",
+    message: "fences cut stray 1 off from the herd {the_limit}",
     ..,
   }
 }
@@ -192,7 +192,7 @@ fn expect_nobody_crosses(line: Segment, drive: Recording) {
 test "riders who could only reach the herd through a crack are cut off from it" {
   cracked = "{two_paddocks}\nfence 10,0 10,24.99\nfence 10,25.01 10,50"
   expect drive_of(cracked, usual) fails plan.PlanError {
-    message: "fences cut the riders off from the herd",
+    message: "fences cut the riders off from the herd {the_limit}",
     ..,
   }
 }

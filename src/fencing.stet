@@ -75,7 +75,7 @@ fn rails(fence: Segment, gateways: [Segment]) -> List<Segment> {
   for gateway in gateways {
     invariant opens_only_at_gates(fence, standing, gateways)
 
-    if not runs_along(fence, gateway, opening_centimeters) { continue }
+    if not opens(gateway, fence) { continue }
     gap = segment(foot(fence, gateway.from), foot(fence, gateway.to))
     standing = cut(fence, standing, gap)
     joints += [segment(gap.from, gateway.from), segment(gap.to, gateway.to)]
@@ -85,6 +85,10 @@ fn rails(fence: Segment, gateways: [Segment]) -> List<Segment> {
     joint.from != joint.to
       and standing.any(rail => rail.from == joint.from or rail.to == joint.from)
   })
+}
+
+pub fn opens(gateway: Segment, fence: Segment) -> Bool {
+  runs_along(fence, gateway, opening_centimeters)
 }
 
 // Where the fence stops for a post.

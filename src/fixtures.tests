@@ -16,6 +16,9 @@ pub const two_paddocks = """
   riders 4,25
   """
 
+// The end of each refusal for having no way.
+pub const the_limit = "(a gap under 2 m counts as closed)"
+
 pub fn ranch_of(text: Str) -> Ranch { Ranch(plan.parse(text)) }
 
 pub fn herd_at(ranch: Ranch, places: [(F64, F64)]) -> Herd {

@@ -1,6 +1,6 @@
 // These tests run the real main on a simulated machine.
 import server/scenarios { CommandResult, read_file, run_command, write_file }
-import ./fixtures { two_paddocks }
+import ./fixtures { the_limit, two_paddocks }
 
 fn with_tool(scene: fn()) {
   scenarios.run(main, autostart: false, files: [("plan", two_paddocks)], scene)
@@ -88,12 +88,12 @@ test "a gate that's drawn up to a meter off its fence lets the herd through" wit
 }
 
 test "a gate that the herd can't use is refused by line and name, with no clip" with scenarios {
-  blocked = "has no way through it: a fence is across it or too close to it"
+  blocked = "has no way through it: a fence is across it or too close to it {the_limit}"
   (drawing, complaint) = each(
     (two_paddocks.replace("40,21 40,29", "40,21 41.01,29"), blocked),
     (
       two_paddocks.replace("40,21 40,29", "43,21 43,29"),
-      "can't be reached in its turn: a fence or another gate is in the way",
+      "can't be reached in its turn: a fence or another gate is in the way {the_limit}",
     ),
     (two_paddocks.replace("40,21 40,29", "38,21 42,29"), blocked),
     ("{two_paddocks}\nfence 40.6,0 40.6,50", blocked),

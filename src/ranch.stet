@@ -154,12 +154,16 @@ fn hung_width(drawn: Segment, hung: Segment) -> F64 {
 }
 
 fn Ranch.check_start(self, who: Str, start: Point, herd: Point) {
-  if not meters.has_room(meters.of(start), clearance, @shut_routes.barriers) {
+  if not meters.has_room(meters.of(start), clearance, @fences + @gates.map(gate => gate.gateway)) {
     fail mistake("{who} can't start on a fence or in a gateway")
   }
 
+  if not meters.has_room(meters.of(start), clearance, @slits) {
+    fail mistake(with_the_limit("{who} can't start in a narrow gap"))
+  }
+
   if @open_routes.find(meters.of(start), meters.of(herd)) is none {
-    fail mistake("fences cut {who} off from the herd")
+    fail mistake(with_the_limit("fences cut {who} off from the herd"))
   }
 }
 
@@ -203,11 +207,16 @@ fn Ranch.orient_gates(edit self, herd: Vec) {
 
     if ways.is_empty() {
       if obstructed is some(earlier) { fail no_way_through(earlier) }
-      fail gate_mistake(gate, "can't be reached in its turn: a fence or another gate is in the way")
+      fail gate_mistake(
+        gate,
+        with_the_limit("can't be reached in its turn: a fence or another gate is in the way"),
+      )
     }
 
     if is_last and not ways.any(way => way.1.enters(@pen)) {
-      fail gate_mistake(gate, "is last, so it has to lead into the pen")
+      complaint = "is last, so it has to lead into the pen"
+      opens_the_pen = @pen.sides().any(side => fencing.opens(gate.gateway, side))
+      fail gate_mistake(gate, if opens_the_pen { with_the_limit(complaint) } else { complaint })
     }
 
     usable = ways.filter(way => not is_last or @has_room_in_the_pen(way.1, way.0))
@@ -269,7 +278,15 @@ fn step_off(spot: Vec, heading: Vec, routes: Routes) -> Vec {
 }
 
 fn no_way_through(gate: Gate) -> PlanError {
-  gate_mistake(gate, "has no way through it: a fence is across it or too close to it")
+  gate_mistake(
+    gate,
+    with_the_limit("has no way through it: a fence is across it or too close to it"),
+  )
+}
+
+// A drawing may seem to have a way, so a refusal for having none says what counts as one.
+fn with_the_limit(complaint: Str) -> Text {
+  "{complaint} (a gap under {min_way_meters} m counts as closed)"
 }
 
 fn gate_mistake(gate: Gate, complaint: Str) -> PlanError {

@@ -1,6 +1,6 @@
 import random
 import vectors { vec2 }
-import ./fixtures { ranch_of, two_paddocks, written }
+import ./fixtures { ranch_of, the_limit, two_paddocks, written }
 
 fn step(x1: Int, y1: Int, x2: Int, y2: Int) -> Segment {
   segment(Point { x: x1 * 100, y: y1 * 100 }, Point { x: x2 * 100, y: y2 * 100 })
@@ -174,7 +174,7 @@ test "forward is toward the pen, whichever way a gate was drawn" {
   expect ranch.gates[1].gateway.crossing(step(74, 25, 76, 25)) == :forward
 }
 
-const blocked = "has no way through it: a fence is across it or too close to it"
+const blocked = "has no way through it: a fence is across it or too close to it {the_limit}"
 
 test "a gate is refused if a fence blocks all of it" {
   panel = each("39.4,20 39.4,30", "40.26,20 40.26,30", "40.6,21.5 40.6,28.5", "41,0 41,50")
@@ -217,7 +217,8 @@ test "the field's own fence never opens" {
 }
 
 test "a gap under 2 m is no way to a gate" {
-  unreachable = "Pen gate can't be reached in its turn: a fence or another gate is in the way"
+  unreachable =
+    "Pen gate can't be reached in its turn: a fence or another gate is in the way {the_limit}"
   expect complaint("herd", "fence 58,0 58,25\nfence 58,{each("25.89", "26.99")} 58,50\nherd")
     == unreachable
   expect complaint("herd", "fence 58,1 58,50\nherd") == unreachable
@@ -267,20 +268,23 @@ test "a fence behind the pen's gate has to leave a way of 2 m into the pen" {
 
 test "nobody may start in a dead end whose mouth is under 2 m" {
   expect complaint("herd", "fence 20,5 10,5 20,6.9\nstray 18,5.75\nherd")
-    == "fences cut stray 1 off from the herd"
+    == "fences cut stray 1 off from the herd {the_limit}"
   expect complaint("herd", "fence 20,5 10,5 20,7.1\nstray 18,5.75\nherd") == "accepted"
 }
 
 test "a plan that can't be driven is refused" {
   expect complaint("herd 22,25", "herd 80,25") == "the herd can't start in the pen"
   expect complaint("herd 22,25", "herd 40,5") == "the herd can't start on a fence or in a gateway"
-  expect complaint("herd", "fence 9,0 9,50\nherd") == "fences cut the riders off from the herd"
+  expect complaint("herd", "fence 9,0 9,5\nfence 9,6.5 9,9\nstray 9,5.75\nherd")
+    == "stray 1 can't start in a narrow gap {the_limit}"
+  expect complaint("herd", "fence 9,0 9,50\nherd")
+    == "fences cut the riders off from the herd {the_limit}"
   expect complaint("herd", "fence 0,9 9,0\nstray 2,2\nherd")
-    == "fences cut stray 1 off from the herd"
+    == "fences cut stray 1 off from the herd {the_limit}"
   expect complaint("gate 40,21", "# 40,21")
-    == "Pen gate can't be reached in its turn: a fence or another gate is in the way"
+    == "Pen gate can't be reached in its turn: a fence or another gate is in the way {the_limit}"
   expect complaint("gate 75,29", "fence 30,0 30,50\ngate 30,1 30,9 Late\ngate 75,29")
-    == "Middle gate can't be reached in its turn: a fence or another gate is in the way"
+    == "Middle gate can't be reached in its turn: a fence or another gate is in the way {the_limit}"
   expect complaint("gate 75,29", "# 75,29") == "Middle gate is last, so it has to lead into the pen"
   expect complaint("herd", "gate 80,15 85,15\nherd")
     == "Pen gate leads into the pen, so it has to be last"
@@ -314,8 +318,9 @@ test "just the last gate may open the pen, and it has to" (first: Southing, seco
       ..,
     }
   } else {
+    limit = if overlap == 1 { " {the_limit}" } else { "" }
     expect ranch_of(side) fails PlanError {
-      message: "Side is last, so it has to lead into the pen",
+      message: "Side is last, so it has to lead into the pen{limit}",
       ..,
     }
 
