@@ -150,22 +150,26 @@ test "a gate has to be 2 m wide after it's moved" {
     == "Middle gate is under 2 m wide once it's moved onto its fence"
 }
 
+// Thirds of a meter that the fence leans by, across the field.
+type Lean = Int where 0 <= it <= 120
+
 // The fence reaches the field's edges, so the gate is the only way.
-test "a 2 m gate is a way however its fence slants, though rounding moves its posts" (slip: Slip) {
-  for east in 0..=120 {
-    (top, bottom) = (vec2(30.0, 0.0), vec2(30 + F64(east) / 3, 50.0))
-    onward = meters.direction(top, bottom)
-    first =
-      meters.of(meters.nearest_point(top + onward * 24 + onward.perpendicular() * F64(slip) / 102))
-    second = [2.0, 2.003, 2.006]
-        .map(width => meters.of(meters.nearest_point(first + onward * width)))
-        .first_where(post => meters.distance(first, post) >= 1.996)
-      else panic("one is 2 m away")
-    expect ranch_with(
-      "{written(top)} {written(bottom)}",
-      "{written(first)} {written(second)}",
-    ) succeeds
-  }
+test "a 2 m gate is a way however its fence slants, though rounding moves its posts" (
+  lean: Lean,
+  slip: Slip,
+) {
+  (top, bottom) = (vec2(30.0, 0.0), vec2(30 + F64(lean) / 3, 50.0))
+  onward = meters.direction(top, bottom)
+  first =
+    meters.of(meters.nearest_point(top + onward * 24 + onward.perpendicular() * F64(slip) / 102))
+  second = [2.0, 2.003, 2.006]
+      .map(width => meters.of(meters.nearest_point(first + onward * width)))
+      .first_where(post => meters.distance(first, post) >= 1.996)
+    else panic("one is 2 m away")
+  expect ranch_with(
+    "{written(top)} {written(bottom)}",
+    "{written(first)} {written(second)}",
+  ) succeeds
 }
 
 test "forward is toward the pen, whichever way a gate was drawn" {
