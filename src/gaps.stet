@@ -27,11 +27,12 @@ pub fn slits(fences: [Segment], gateways: [Segment]) -> List<Segment> {
   found.keys().filter(slit => not gateways.has(slit) and not gateways.has(slit.reversed()))
 }
 
-// Whether a spot leads anywhere that's as wide as a way. It floods a grid that's square to
-// `onward`, which is a unit vector.
+// Whether a spot leads anywhere that's as wide as a way. It floods outward, on a 10 cm grid
+// that's square to `onward`, which is a unit vector.
 pub fn opens_out(start: Vec, onward: Vec, barriers: [Segment]) -> Bool {
-  var cells: List<(Int, Int)> = [(0, 0)], seen = Set.of(cells)
-  while cells.pop() is some(cell) {
+  var cells: List<(Int, Int)> = [(0, 0)], seen = Set.of(cells), done = 0
+  while cells.get(done) is some(cell) {
+    done += 1
     spot = start + offset(cell, onward)
     if barriers.all(line => not is_too_narrow(2 * meters.distance_to(line, spot))) { return true }
     for (ahead, aside) in [(0, -1), (0, 1), (-1, 0), (1, 0)] {
