@@ -71,6 +71,15 @@ test "the clip has every fence, and every step of every animal and rider" {
   expect rails.count("M") == 11 and rails.contains("M4000,0L4000,2100M4000,2900L4000,5000")
 }
 
+test "the clip draws no fence across a closed gap" {
+  drawing = plan.parse("{two_paddocks}\nfence 58,10 58,25\nfence 58,26 58,50")
+  ranch = Ranch(drawing)
+  settings = Settings { herd_size: 1, rider_count: 1, flight_zone: 8, time_limit: 0s, seed: 1 }
+  svg = draw("Test", settings, ranch, drive.run(drawing, ranch, settings), speed: 5)
+  rails = between(svg, "class='fences' d='", "'")
+  expect rails.count("M") == 13 and rails.contains("M5800,1000L5800,2500M5800,2600L5800,5000")
+}
+
 test "each frame shows its own jobs, tallies and status" {
   (recording, svg) = filmed(each(1..=3))
   (jobs, cards, signs) = (groups(svg, "job"), groups(svg, "tally"), groups(svg, "sign"))

@@ -180,6 +180,11 @@ test "everyone goes around a fence's north end, and not through a gap of a meter
   expect_nobody_crosses(segment(Point { x: 5800, y: 1000 }, Point { x: 5800, y: 5000 }), drive)
 }
 
+test "the herd is penned through a gap of exactly 2 m" {
+  gapped = "{two_paddocks}\nfence 58,0 58,25\nfence 58,27 58,50"
+  expect drive_of(gapped, Settings { ..defaults, seed: each(1, 2) }).is_finished()
+}
+
 fn expect_nobody_crosses(line: Segment, drive: Recording) {
   for t in 1..drive.frames.size {
     starts = drive.frames[t - 1].cattle + drive.frames[t - 1].riders

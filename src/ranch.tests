@@ -296,6 +296,7 @@ test "a plan that can't be driven is refused" {
 
 test "a gate that runs past the pen's corner leads into the pen, wherever its middle is" {
   expect complaint("75,29 75,21", "75,8 75,21") == "accepted"
+  expect complaint("75,29 75,21", "75,14 75,16") == "Pen gate {blocked}"
   expect complaint("gate 75,29 75,21", "gate 75,10 75,19 Side\ngate 76,15 80,15")
     == "Side leads into the pen, so it has to be last"
 }

@@ -21,9 +21,11 @@ expect_text() {
 plans=$(dirname "$0")/../plans
 
 for plan in "$plans"/*.txt; do
-  expect_exit 0 "$PROGRAM" "$plan" -o clip.svg
-  expect_text err 'drive finished: 24 of 24 in the pen'
-  expect_text clip.svg '</svg>'
+  for seed in $(seq 30); do
+    expect_exit 0 "$PROGRAM" "$plan" --seed "$seed" -o clip.svg
+    expect_text err 'drive finished: 24 of 24 in the pen'
+    expect_text clip.svg '</svg>'
+  done
 done
 
 cat > range.txt <<'PLAN'
