@@ -30,6 +30,7 @@ None.
 - While any animal is in the pen, a group of three or fewer is never the bunch if it has a rider, or if all of it is over 12 m from the nearest part of the pen's gate. Only those outside the pen are counted. It's a stray until it's penned or joins a bunch, even if it parts at the gate or has no rider yet. If it meets the bunch's tail, and they're still three or fewer, they're all strays.
 - The farthest stray gets the nearest free rider, and strays that stand together get one between them, even if they only met on the way. Up to half of the crew, rounded up, may be away from a bunch. With no bunch, every rider may fetch, the farthest stray is the farthest from the pen's gate, and strays that meet keep the nearer rider. A lone rider doesn't leave a bunch that's within 15 m of its gate.
 - Of the riders with the bunch, one drives, the next two guard the flanks, and the rest drive too. Left and right are as seen from behind the bunch.
+- Jobs are chosen by the frame before, so a label or a ring changes a quarter of a second after its cause, and a clip's first frame has everyone driving.
 - A waiting rider makes for a nearby spot that's 5 m more than the flight zone from each stray's way to the pen, which may be a corner of the pen. If there's none, they take the best that they can find, and ride past a stray rather than stay in its way. They'd do either before they'd get behind a penned animal with the gate in their flight zone.
 - Cattle graze, follow moving neighbors, and walk to the hay in the pen. They make for a gate that's near, and walk on from it, only within ten seconds of a rider moving them or their company. A rider across a fence alarms them less.
 - An animal's urges add up, so near the edge of a flight zone, its neighbors, a gate or the hay can outweigh a rider.

@@ -53,6 +53,8 @@ A way needs 2 m, as a gate does. A narrower gap between fences is closed to catt
 
 A plan is refused if moving a gate leaves it under 2 m wide, or if fences leave no way to a gate and through it in its turn. The refusal gives the gate's line and name. If it's for having no way, or for someone being cut off, it also says that a gap under 2 m counts as closed. No clip is written, even with `--time-limit 0s`.
 
+A fence of hundreds of points, such as a traced curve, is slow to set up: twice the points can take eight times as long. Draw a curve with a few straight pieces.
+
 ## What's proved
 **The ground,** from the plan as it was read:
 - A fence opens only where you drew a gate. All along each fence and each side of the pen, there's either a rail within 2 cm of its line, or a gate that's within 25 cm of its line and level with that spot. The field's own fence is whole.
@@ -63,6 +65,7 @@ A plan is refused if moving a gate leaves it under 2 m wide, or if fences leave 
 - No step of an animal or a rider crosses a rail, or even touches one. The same goes for a line across each gap under 2 m that was found. Nothing else cancels a step: one that has no point in common with those is recorded as it was proposed.
 - In every frame, each gate's tally equals the cattle's forward crossings so far minus their backward ones. A crossing is a step from one side of the gate to the other, between its posts. Stepping through a gate and straight back leaves the tally as it was.
 - Each rider has one job. A rider who's fetching is after an animal of the herd, and no two are after the same one at once. When jobs are chosen, nobody is left fetching an animal unless it was judged to be a stray, and no two are left fetching strays that were judged to stand together.
+- When jobs are chosen, nobody is left waiting if there was judged to be a bunch, or if any animal that was judged a stray has no rider after it or its company. With no bunch, each rider is either fetching or waiting.
 - The drive counts as finished when every animal is in the pen, and only then. It stops at the first such frame, and otherwise not before its time limit.
 - Every frame has as many animals and riders as you asked for, and the strays start where you drew them.
 - A new frame has the jobs that it was given, and changes no earlier frame.
@@ -78,9 +81,10 @@ The proofs start after the plan is read, and stop before the SVG is written. The
 - That an accepted plan has a way from the herd through every gate, in order, into the pen.
 - That the SVG has the recorded steps, jobs, tallies and status, each at its own time, and that the exit code agrees.
 - That each ring is on the stray that its rider is fetching, each flight zone is around its rider at its true size, each label is within 72 pixels of its rider, and each tally is by its gate. These tests play the clip with a small player of their own, and not in a browser.
-- That cattle walk away from a rider inside the flight zone and ignore one outside it, that a herd with no riders only grazes, which animals count as strays, and how riders choose their jobs.
+- That cattle walk away from a rider inside the flight zone and ignore one outside it, that a herd with no riders only grazes, which animals count as strays or as the bunch, that the last ones out stay strays, and how riders choose their jobs.
 - That the driver and the flank riders leave a stray to the rider who's fetching it.
-- That the riders get the herd in. They do on the sample plans, and on generated ones with a bent fence, moved gates and a gate in the open. On a hard one they may run out of time.
+- That waiting riders get out of a stray's way, and don't push penned cattle out. Where the fences leave no room, they may have to ride past it.
+- That the riders get the herd in. They do on the sample plans with seeds 1 to 30, and on generated ones with a bent fence, moved gates and a gate in the open. On a hard one, such as a 2 m alley with a bend, they may run out of time.
 
 ## The code
-`plan` reads a drawing and `ranch` builds the ground from it, with `fencing` to fit the gates to the fences. In each frame of `drive`, `survey` finds the bunch and the strays, `jobs` assigns the riders, and `herd` and `riding` propose steps. `recording` decides on them with the exact `geometry`. `clip` draws the result. The longer proofs are in src/proofs/.
+`plan` reads a drawing and `ranch` builds the ground from it, with `fencing` to fit the gates to the fences, and `gaps` to close what's under 2 m. In each frame of `drive`, `survey` finds the bunch and the strays, `jobs` assigns the riders, and `herd` and `riding` propose steps, with `waiting` to place a rider who has nothing to do. `recording` decides on them with the exact `geometry`. `clip` draws the result. The longer proofs are in src/proofs/.
