@@ -1,5 +1,5 @@
 // Finds the gaps that are too narrow to be a way, so that they can be closed.
-import ./geometry { Point, Segment, is_same_line, segment }
+import ./geometry { Point, Segment, segment }
 import ./meters { Vec }
 
 // Any narrower, and an animal can't keep its distance from both sides of a gate or a gap.

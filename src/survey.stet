@@ -78,16 +78,13 @@ pub fn Survey.new(
   are_few = unpenned.map(count => is_penning and 0 < count <= few)
   are_fetched =
     List.filled_by(animals.size, group => are_few[group] and has_a_rider(group, groups, jobs))
-  main_group = List
-      .filled_by(animals.size, group => group)
-      .filter(group => {
-        if are_few[group] {
-          has_the_tail[group] and not are_fetched[group]
-        } else {
-          unpenned[group] > 0
-        }
-      })
-      .max_by(group => unpenned[group]) else {
+  eligible = List.filled_by(animals.size, group => {
+    is_astray = are_fetched[group] or (are_few[group] and not has_the_tail[group])
+    if is_astray { 0 } else { unpenned[group] }
+  })
+
+  main_group = eligible.find_max_by(count => count) else panic("the herd isn't empty")
+  if eligible[main_group] == 0 {
     standings = animals.map(animal => if animal.is_penned(ranch) { Standing.ahead } else { :stray })
     return Survey { bunch: none, standings, groups }
   }

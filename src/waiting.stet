@@ -1,7 +1,6 @@
 // Where a rider waits while others bring in the last strays. The fences may leave no perfect spot,
 // so each one has a cost, and the rider makes for the cheapest.
 import vectors { vec2 }
-import ./geometry { Segment }
 import ./herd { Animal, Herd }
 import ./meters { Vec }
 import ./ranch { Ranch }
