@@ -31,7 +31,7 @@ proof fn no_meeting_is_missed(a: Segment, b: Segment, at: Shares) {
 
   // It's inside both boxes, so they overlap.
   mean_is_between(a.from.x, a.to.x, at.s, at.n)
-  mean_is_between(b.from.x, b.to.x, at.t, at.n)
+  mean_is_between(b.from.x, b.to.x, at.t, at.n)  // This is the other box.
 
   // The same goes from north to south.
   mean_is_between(a.from.y, a.to.y, at.s, at.n)
@@ -161,19 +161,21 @@ proof fn a_side_is_straddled(area: Rectangle, inside: Point, outside: Point) {
   (east, south) = (outside.x - inside.x, outside.y - inside.y)
   room_across = if east > 0 { area.right - inside.x } else { inside.x - area.left }
   room_down = if south > 0 { area.bottom - inside.y } else { inside.y - area.top }
+
+  // The step runs out of room one way before it does the other.
   one_runs_out_first(east.abs(), south.abs(), room_across, room_down)
   if east.abs() >= room_across and room_across * south.abs() <= room_down * east.abs() {
     side = if east > 0 { sides[1] } else { sides[3] }
     aims_between(east, south, side.from.x - inside.x, inside.y - area.top, area.bottom - inside.y)
 
     // It leaves by the east or the west side.
-    prove straddle(step, side) by { cases east > 0 }
+    prove straddle(step, side)
   } else {
     side = if south > 0 { sides[2] } else { sides[0] }
     aims_between(south, east, side.from.y - inside.y, inside.x - area.left, area.right - inside.x)
 
     // It leaves by the north or the south side.
-    prove straddle(step, side) by { cases south > 0 }
+    prove straddle(step, side)
   }
 }
 
