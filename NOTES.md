@@ -4,9 +4,9 @@
 None.
 
 ## Rules that must always hold
-1. No animal or rider crosses a fence.
+1. No animal or rider crosses a fence, even under orders.
 2. Each gate's tally equals the forward crossings minus the backward ones.
-3. Two riders are never after the same stray, by their labels or by where they ride, even when it's the last animal out.
+3. Two riders are never after the same stray, by their labels or by where they ride, even when it's the last animal out, and as orders begin and end. A rider under orders is after no stray, wherever they ride.
 4. The drive is declared finished only when every animal is in the pen.
 5. No animal or rider appears or vanishes during a drive.
 6. The clip shows what was simulated: every step, job and tally.
@@ -14,7 +14,10 @@ None.
 8. If a plan is accepted, there's a way from the herd through every gate, in order, into the pen.
 9. A fence opens only where a gate was drawn.
 10. Nobody waits while there's a bunch to drive, or a stray with no rider.
-11. No animal or rider goes through a gap under 2 m.
+11. No animal or rider goes through a gap under 2 m, even under orders.
+12. A rider under orders is never given a job.
+13. Until the first order begins, everyone moves step for step as without orders.
+14. Each side of a comparison is the drive that its own run would give.
 
 ## Other rules
 - Tallies count cattle, and not riders. Gates are always open.
@@ -30,10 +33,15 @@ None.
 - While any animal is in the pen, a group of three or fewer is never the bunch if it has a rider, or if all of it is over 12 m from the nearest part of the pen's gate. Only those outside the pen are counted. It's a stray until it's penned or joins a bunch, even if it parts at the gate or has no rider yet. If it meets the bunch's tail, and they're still three or fewer, they're all strays.
 - The farthest stray gets the nearest free rider, and strays that stand together get one between them, even if they only met on the way. Up to half of the crew, rounded up, may be away from a bunch. With no bunch, every rider may fetch, the farthest stray is the farthest from the pen's gate, and strays that meet keep the nearer rider. A lone rider doesn't leave a bunch that's within 15 m of its gate.
 - Of the riders with the bunch, one drives, the next two guard the flanks, and the rest drive too. Left and right are as seen from behind the bunch.
-- Jobs are chosen by the frame before, so a label or a ring changes a quarter of a second after its cause, and a clip's first frame has everyone driving.
+- Jobs are chosen by the frame before, so a label or a ring changes a quarter of a second after its cause, and a clip's first frame has everyone driving who isn't under orders. An order's label and marks also come and go a quarter of a second after its times, except that one from 0:00 is in the first frame.
+- Riders under orders don't count as crew in those rules. If an order leaves more than half of the rest, rounded up, away from a bunch, those whose strays are nearest to it come back.
+- A rider under orders keeps their pace from the first stride to the last, and doesn't pause at a point on the way, so a sharp turn may fall half a stride short of it. Their way gives a fence's end about a meter where it bends. The other riders keep their distance from them, as from each other.
+- An order comes after the field's line, as anything with a point does. Its words begin at the first word that begins with a letter, of any alphabet, and are counted with one space between each two.
 - A waiting rider makes for a nearby spot that's 5 m more than the flight zone from each stray's way to the pen, which may be a corner of the pen. If there's none, they take the best that they can find, and ride past a stray rather than stay in its way. They'd do either before they'd get behind a penned animal with the gate in their flight zone.
 - Cattle graze, follow moving neighbors, and walk to the hay in the pen. They make for a gate that's near, and walk on from it, only within ten seconds of a rider moving them or their company. A rider across a fence alarms them less.
 - An animal's urges add up, so near the edge of a flight zone, its neighbors, a gate or the hay can outweigh a rider.
 - Now and then an animal that's being pushed bolts to one side, once at most. One that's pinned in a corner dashes out past the riders.
-- Each rider has a color of their own, which their flight zone, label and stray's ring share. Past a dozen riders, some colors are hard to tell apart, and past 170 they may repeat.
+- Each rider has a color of their own, which their flight zone, label, stray's ring and order's marks share. Past a dozen riders, some colors are hard to tell apart, and past 170 they may repeat.
+- A label would rather hide cattle or another label than a gate's sign. It hides one only if it has no other place on the map near its rider.
+- The clock shows whole seconds, rounded down, and stops at the last frame. In a comparison, the drive with orders is on the left.
 - A clip rests on its last frame for four seconds, and then loops. A viewer that can't animate shows the first frame.
