@@ -1,7 +1,11 @@
 // Reads the instructor's drawing. README.md describes the format.
+import unicode
 import ./geometry { Coordinate, Point, Rectangle, Segment, segment }
 import ./gaps { is_too_narrow, min_way_meters }
 import ./meters
+import ./orders { Order, Pace }
+
+const max_order_characters = 24
 
 pub data Gate { name: Text, gateway: Segment, line_number: Int }
 
@@ -15,6 +19,7 @@ pub data Plan {
   herd: Point,
   strays: List<Point>,
   riders: Point,
+  orders: List<Order>,
 }
 
 pub data PlanError { line_number: Int? = none, message: Text }
@@ -38,6 +43,7 @@ pub fn parse(text: Str) -> Plan {
     herd: draft.herd else fail missing("herd"),
     strays: draft.strays,
     riders: draft.riders else fail missing("riders"),
+    orders: draft.orders,
   }
 }
 
@@ -50,6 +56,7 @@ table Keyword | operands: Str {
   herd        | "X,Y"
   stray       | "X,Y"
   riders      | "X,Y"
+  order       | "RIDER FROM UNTIL PACE X,Y ... [WORDS]"
 }
 
 type Draft {
@@ -61,6 +68,7 @@ type Draft {
   herd: Point? = none,
   strays: List<Point> = [],
   riders: Point? = none,
+  orders: List<Order> = [],
 }
 
 fn Draft.add(edit self, words: [Str], line_number: Int) {
@@ -88,8 +96,58 @@ fn Draft.add(edit self, words: [Str], line_number: Int) {
     (:herd, [at]) => set_once(edit @herd, @point(at), keyword)
     (:stray, [at]) => @strays.push(@point(at))
     (:riders, [at]) => set_once(edit @riders, @point(at), keyword)
+    (:order, [rider, from, until, pace, first, ..]) if not begins_with_a_letter(first) => {
+      rest = words[5..]
+      point_count = rest.find_where(begins_with_a_letter) else rest.size
+      @add_order(Order {
+        rider: parse_rider(rider),
+        from: parse_time(from),
+        until: if until == "end" { none } else { parse_time(until) },
+        pace: Pace.from_name(pace) else fail mistake("'{pace}' isn't a pace: walk, trot or lope"),
+        points: rest[..point_count].map(word => @point(word)),
+        words: rest[point_count..].join(" "),
+        line_number,
+      })
+    }
     else => fail mistake("expected: {keyword.name} {keyword.operands}")
   }
+}
+
+fn Draft.add_order(edit self, take order: Order) {
+  if order.is_over_at(order.from) { fail mistake("an order's UNTIL has to be after its FROM") }
+  if order.words.char_count() > max_order_characters {
+    fail mistake("an order's words can have {max_order_characters} characters at most")
+  }
+
+  if @orders.first_where(earlier => earlier.overlaps(order)) is some(other) {
+    fail mistake(
+      "this order for rider {order.rider + 1} overlaps the one on line {other.line_number}"
+    )
+  }
+
+  @orders.push(order)
+}
+
+fn begins_with_a_letter(word: Str) -> Bool {
+  word.char_list().first() is some(first) and unicode.is_letter(first)
+}
+
+fn parse_rider(word: Str) -> Size {
+  if word.parse_digits(10) is some(number) and Size.of(number - 1) is some(rider) { return rider }
+  fail mistake("'{word}' isn't a rider's number, from 1 to --riders")
+}
+
+// In seconds.
+fn parse_time(word: Str) -> Int {
+  read_time(word) else fail mistake("'{word}' isn't a time in minutes and seconds, such as 1:05")
+}
+
+fn read_time(word: Str) -> Int? {
+  (minutes, some(digits)) = word.cut(':') else return none
+  seconds = try digits.parse_digits(10)
+  if digits.size != 2 or seconds >= 60 { return none }
+  whole_minutes = try minutes.parse_digits(10)
+  (try whole_minutes.checked_mul(60)).checked_add(seconds)
 }
 
 fn Draft.line(self, from: Str, to: Str) -> Segment {

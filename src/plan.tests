@@ -52,7 +52,70 @@ test "a plan needs each of its parts" {
 }
 
 test "a damaged plan is read or refused, without a panic" (position: u16, byte: u8) {
-  var damaged = copy small.bytes
-  damaged[Int(position) % small.size] = byte
+  var damaged = "{small}\norder 2 0:05 1:00 trot 4,25 6,7 too near".into_bytes()
+  damaged[Int(position) % damaged.size] = byte
   _ = complaint(damaged.utf8_lossy())
+}
+
+test "an order is read with its rider, times, pace, points and words" {
+  lines = "order 2 0:05 12:59 trot 4,25 6.5,7 go  to 9,9\norder 1 100:00 end lope 1,2"
+  [first, second] = parse("{small}\n{lines}").orders else panic("there are two")
+  expect first == Order {
+    rider: 1,
+    from: 5,
+    until: 779,
+    pace: :trot,
+    points: [Point { x: 400, y: 2500 }, Point { x: 650, y: 700 }],
+    words: "go to 9,9",
+    line_number: 11,
+  }
+
+  expect (second.rider, second.from, second.until, second.words) == (0, 6000, none, "")
+}
+
+test "a malformed order is refused with its line" {
+  expected = "expected: order RIDER FROM UNTIL PACE X,Y ... [WORDS]"
+  (operands, message) = each(
+    ("1 0:00 0:10 walk", expected),
+    ("1 0:00 0:10 walk to the gate", expected),
+    ("0 0:00 0:10 walk 1,1", "'0' isn't a rider's number, from 1 to --riders"),
+    ("one 0:00 0:10 walk 1,1", "'one' isn't a rider's number, from 1 to --riders"),
+    ("1 0:00 0:10 run 1,1", "'run' isn't a pace: walk, trot or lope"),
+    ("1 0:00 0:10 walk 1,1 61,1", "61,1 is outside the field"),
+    ("1 0:00 0:10 walk 1,1 2nd try", "2nd isn't a point, such as 40,12.5"),
+    ("1 0:10 0:10 walk 1,1", "an order's UNTIL has to be after its FROM"),
+    ("1 1:00 0:59 walk 1,1", "an order's UNTIL has to be after its FROM"),
+  )
+  expect complaint("{small}\norder {operands}") == "11: {message}"
+}
+
+test "a time has minutes, and two digits of seconds" {
+  time =
+    each("5", "0:5", "0:60", "0:005", ":05", "-0:05", "0:+5", "0:00:05", "999999999999999999:00")
+  times = each("{time} end", "0:00 {time}")
+  expect complaint("{small}\norder 1 {times} walk 1,1")
+    == "11: '{time}' isn't a time in minutes and seconds, such as 1:05"
+  expect complaint("{small}\norder 1 end end walk 1,1").starts_with("11: 'end' isn't a time")
+}
+
+test "an order's words have 24 characters at most, in any alphabet" {
+  letter = each("a", "é", "牛")
+  line = "{small}\norder 1 0:00 end walk 1,1 {letter.repeat(24)}"
+  expect complaint(line) == "accepted"
+  expect complaint("{line}!") == "11: an order's words can have 24 characters at most"
+}
+
+test "two orders are refused just when they have a rider and a second in common" {
+  (from, until) = (each(0..5), each(1..=6))
+  if until <= from { return }
+  (rider, last) = (each(1, 2), if until == 6 { "end" } else { "0:0{until}" })
+  var lines = ["order 1 0:02 0:04 walk 1,1", "order {rider} 0:0{from} {last} walk 2,2"]
+  if each(false, true) { lines.reverse() }
+  do_overlap = rider == 1 and [2, 3].any(second => from <= second < until)
+  expect complaint("{small}\n{lines.join("\n")}")
+    == if do_overlap {
+      "12: this order for rider 1 overlaps the one on line 11"
+    } else {
+      "accepted"
+    }
 }

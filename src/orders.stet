@@ -1,0 +1,36 @@
+// What the instructor tells a rider to do, in place of a job.
+import ./geometry { Point }
+
+// In meters a second.
+pub table Pace | speed: F64 {
+  walk         | 1.5
+  trot         | 3.5
+  lope         | 5.0
+}
+
+// Riders count from 0 here, and times are in seconds. With no `until`, it lasts to the drive's end.
+pub data Order {
+  rider: Size,
+  from: Int,
+  until: Int?,
+  pace: Pace,
+  points: List<Point>,
+  words: Text,
+  line_number: Int,
+} where points.size > 0
+
+pub fn Order.is_over_at(self, second: Int) -> Bool { @until is some(end) and end <= second }
+
+pub fn Order.is_in_force(self, rider: Int, second: Int) -> Bool {
+  @rider == rider and @from <= second and not @is_over_at(second)
+}
+
+pub fn Order.overlaps(self, other: Order) -> Bool {
+  // Orders that don't overlap never give one rider two things to do at once.
+  claim every second: Int {
+    if @is_in_force(@rider, second) and other.is_in_force(@rider, second) { result }
+  }
+
+  later = max(@from, other.from)
+  @is_in_force(other.rider, later) and other.is_in_force(@rider, later)
+}
