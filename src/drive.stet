@@ -6,7 +6,7 @@ import ./geometry { Point }
 import ./herd { Herd }
 import ./jobs
 import ./meters
-import ./plan { Plan, mistake }
+import ./plan { Plan, mistake, order_mistake }
 import ./ranch { Ranch }
 import ./recording { Recording, frame_seconds }
 import ./riding { Rider }
@@ -52,6 +52,13 @@ pub fn run(drawing: Plan, ranch: Ranch, settings: Settings) -> Recording {
     every frame in result.frames[..result.frames.size - 1] {
       any animal in frame.cattle { not ranch.pen.contains(animal) }
     }
+  }
+
+  if drawing.orders.first_where(order => order.rider >= settings.rider_count) is some(order) {
+    fail order_mistake(
+      order,
+      "there's no rider {order.rider + 1}, as --riders is {settings.rider_count}",
+    )
   }
 
   cattle = place_cattle(drawing, ranch, settings)

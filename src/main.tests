@@ -156,3 +156,39 @@ test "a drive isn't declared finished while one animal is out, though the rest a
     expect run.stdout.contains("2 of 3 in the pen") and not run.stdout.contains("finished")
   })
 }
+
+test "an order that can't be carried out is refused by its line, however late it is"
+    with scenarios {
+  pocket = "fence 50,0 50,10 60,10 60,1.5"
+  (lines, message) = each(
+    (
+      "order 2 0:10 0:30 walk 30,5\norder 1 0:10 0:30 walk 30,45\norder 2 0:29 end walk 10,5",
+      "line 10: this order for rider 2 overlaps the one on line 8",
+    ),
+    ("order 3 0:10 0:30 walk 30,5", "line 8: there's no rider 3, as --riders is 2"),
+    ("order 1 20:00 end walk 9,9 40.44,5", "line 8: 40.44,5 is under 45 cm from a fence"),
+    ("order 1 0:00 end walk 0,9", "line 8: 0,9 is under 45 cm from a fence"),
+    (
+      "order 1 20:00 end walk 60.44,0.75\n{pocket}",
+      "line 8: 60.44,0.75 is under 45 cm from a narrow gap {the_limit}",
+    ),
+    (
+      "{pocket}\norder 1 20:00 end lope 45,25 55,5",
+      "line 9: fences cut 55,5 off from the herd {the_limit}",
+    ),
+  )
+  limit = each("", " --time-limit 0s")
+  with_tool(() => {
+    expect run_command("- -o clip.svg --riders 2{limit}", input: "{two_paddocks}\n{lines}")
+      == refusal(message)
+    expect read_file("clip.svg") is none
+  })
+}
+
+test "an order's point may be in a gateway, in the pen or just 45 cm from a fence" with scenarios {
+  point = each("40,25", "75,21.45", "85,25", "10.45,5", "9.55,5", "0.45,49.55")
+  drawing = "{two_paddocks}\nfence 10,0 10,9\norder 1 0:00 end walk {point}"
+  with_tool(() => {
+    expect run_command("- --time-limit 0s", input: drawing).exit_code == 1
+  })
+}

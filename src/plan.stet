@@ -186,4 +186,8 @@ fn set_once<T>(edit slot: T?, take value: T, keyword: Keyword) {
 
 pub fn mistake(message: Str) -> PlanError { PlanError { message } }
 
+pub fn order_mistake(order: Order, message: Str) -> PlanError {
+  PlanError { line_number: order.line_number, message }
+}
+
 fn missing(keyword: Str) -> PlanError { mistake("the plan has no {keyword} line") }

@@ -4,7 +4,8 @@ import ./fencing { is_where_drawn, opens_only_at_gates }
 import ./gaps { is_too_narrow, min_way_meters, slits }
 import ./geometry { Point, Rectangle, Segment, is_same_line, segment }
 import ./meters { Vec }
-import ./plan { Gate, Plan, PlanError, mistake }
+import ./orders { Order }
+import ./plan { Gate, Plan, PlanError, mistake, order_mistake }
 import ./routes { Routes, clearance }
 
 pub data Ranch {
@@ -75,6 +76,7 @@ pub fn Ranch.new(drawing: Plan) -> Ranch {
   if ranch.pen.contains(drawing.herd) { fail mistake("the herd can't start in the pen") }
   ranch.orient_gates(meters.of(drawing.herd))
   ranch.drop_dead_ends()
+  for order in drawing.orders { ranch.check_points(order, drawing.herd) }
 
   spec turned = ranch.gates.map(gate => gate.gateway)
   prove every fence in drawn { opens_only_at_gates(fence, ranch.fences, turned) } by {
@@ -164,6 +166,28 @@ fn Ranch.check_start(self, who: Str, start: Point, herd: Point) {
 
   if @open_routes.find(meters.of(start), meters.of(herd)) is none {
     fail mistake(with_the_limit("fences cut {who} off from the herd"))
+  }
+}
+
+fn Ranch.check_points(self, order: Order, herd: Point) {
+  // A point that's exactly at the limit may measure a hair under it.
+  room = clearance - 0.000_001
+  for spot in order.points.map(meters.of) {
+    name = "{spot.x},{spot.y}"
+    if not meters.has_room(spot, room, @fences) {
+      fail order_mistake(order, "{name} is under {clearance * 100} cm from a fence")
+    }
+
+    if not meters.has_room(spot, room, @slits) {
+      fail order_mistake(
+        order,
+        with_the_limit("{name} is under {clearance * 100} cm from a narrow gap"),
+      )
+    }
+
+    if @open_routes.find(spot, meters.of(herd)) is none {
+      fail order_mistake(order, with_the_limit("fences cut {name} off from the herd"))
+    }
   }
 }
 
