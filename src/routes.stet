@@ -20,10 +20,14 @@ pub const clearance = 0.45
 // The middle of a stride may pass this close to a fence's end.
 const passing_clearance = 0.3
 
+// A wide route keeps this far from the ends of fences. The tightest turn leaves 42 cm.
+const wide_clearance = 0.4
+
 pub type Routes {
   pub readonly barriers: List<Segment>,
   pub readonly turns: List<Vec>,
   paths_from: List<graph.ShortestPaths>,
+  is_wide: Bool,
 }
 
 // `next` is the spot to head for now.
@@ -36,14 +40,18 @@ pub fn Routes.new(lines: List<Segment>, slits_between: List<Segment>) -> Routes 
   // A slit from a gate's post that stands alone has an end to go around too.
   ends = Set.of(gaps.ends_of(lines))
   from_posts = slits_between.filter(slit => not ends.has(slit.from))
-  joining(turning_points(lines + from_posts, barriers), barriers)
+  joining(turning_points(lines + from_posts, barriers), barriers, is_wide: false)
 }
 
-fn joining(take turns: List<Vec>, take barriers: List<Segment>) -> Routes {
+// Routes that can be followed to the letter. The others may graze a fence's end, and leave it to
+// `walk` to veer.
+pub fn Routes.widened(self) -> Routes { joining(@turns, @barriers, is_wide: true) }
+
+fn joining(take turns: List<Vec>, take barriers: List<Segment>, is_wide: Bool) -> Routes {
   var edges = List<(Int, Int)>(), costs = List<u32>()
   for i, turn in turns {
     for j in 0..i {
-      if not meters.is_in_sight(turn, turns[j], barriers) { continue }
+      if not is_open(turn, turns[j], barriers, is_wide) { continue }
       centimeters = ((meters.distance(turn, turns[j]) + bend_meters) * 100).round()
       edges.push((i, j))
       costs.push(u32(centimeters.to_int() else panic("a field's distances are finite")))
@@ -52,7 +60,18 @@ fn joining(take turns: List<Vec>, take barriers: List<Segment>) -> Routes {
 
   network = graph.Network.undirected(turns.size, edges) else panic("every edge joins two turns")
   paths_from = List.filled_by(turns.size, i => network.shortest_paths([i], costs))
-  Routes { barriers, turns, paths_from }
+  Routes { barriers, turns, paths_from, is_wide }
+}
+
+fn is_open(from: Vec, to: Vec, barriers: [Segment], is_wide: Bool) -> Bool {
+  leg = segment(meters.nearest_point(from), meters.nearest_point(to))
+  leg.is_clear_of(barriers)
+    and not (is_wide and barriers.any(line => grazes(leg, line.from) or grazes(leg, line.to)))
+}
+
+// A leg that only starts or stops near the end doesn't count, so there's a way out from beside one.
+fn grazes(leg: Segment, end: Point) -> Bool {
+  0 < leg.progress(end) < leg.end() and meters.distance_to(leg, meters.of(end)) < wide_clearance
 }
 
 fn turning_points(lines: [Segment], barriers: [Segment]) -> List<Vec> {
@@ -76,7 +95,7 @@ fn turning_points(lines: [Segment], barriers: [Segment]) -> List<Vec> {
 }
 
 pub fn Routes.is_in_sight(self, from: Vec, to: Vec) -> Bool {
-  meters.is_in_sight(from, to, @barriers)
+  is_open(from, to, @barriers, @is_wide)
 }
 
 // The shortest way, or none if the barriers leave no way through.
@@ -134,7 +153,7 @@ pub fn Routes.walk(self, from: Vec, stride: Vec) -> Vec {
   from
 }
 
-fn Routes.has_room_for_stride(self, from: Vec, to: Vec) -> Bool {
+pub fn Routes.has_room_for_stride(self, from: Vec, to: Vec) -> Bool {
   step = segment(meters.nearest_point(from), meters.nearest_point(to))
   step.is_clear_of(@barriers)
     and meters.has_room(to, clearance, @barriers)

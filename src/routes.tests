@@ -70,3 +70,11 @@ test "all of a stride keeps clear of a fence's end" (
     expect meters.has_room(end, 0.25, [step])
   }
 }
+
+test "a widened route doesn't graze the end of a fence" {
+  (routes, from, to) = (divided_field(3000), vec2(10.0, 30.1), vec2(30.0, 30.1))
+  expect routes.trail(from, to) == [from, to]
+  trail = routes.widened().trail(from, to) else panic("no trail")
+  expect meters.distance_to_trail(trail, vec2(20.0, 30.0)) > 0.4
+    and meters.trail_length(trail) < 20.1
+}
