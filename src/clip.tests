@@ -52,6 +52,7 @@ fn job_words(job: Job) -> Text {
     :flank(side) => "{side.name} flank"
     :fetch(_) => "fetching stray"
     :wait => "waiting"
+    :ordered(_) => "under orders"
   }
 }
 

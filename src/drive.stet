@@ -6,10 +6,13 @@ import ./geometry { Point }
 import ./herd { Herd }
 import ./jobs
 import ./meters
+import ./orders
 import ./plan { Plan, mistake, order_mistake }
 import ./ranch { Ranch }
-import ./recording { Recording, frame_seconds }
+import ./recording { Recording, frame_seconds, frames_per_second }
+import ./rides { Rides }
 import ./riding { Rider }
+import ./roster { Roster }
 import ./survey { Standing, Survey }
 
 // Meters between neighbors at the start.
@@ -62,29 +65,26 @@ pub fn run(drawing: Plan, ranch: Ranch, settings: Settings) -> Recording {
   }
 
   cattle = place_cattle(drawing, ranch, settings)
-  starts = crowd.spread(
-    meters.of(drawing.riders),
-    settings.rider_count,
-    rider_spacing,
-    ranch.open_routes.barriers,
-  ) else fail mistake("there's no room for {settings.rider_count} riders")
+  (starts, first_roster) = place_riders(drawing, ranch, settings.rider_count)
   gateways = ranch.gates.map(gate => gate.gateway)
   walls = ranch.fences + ranch.slits
-  var drive = Recording(walls, gateways, ranch.pen, cattle, starts.map(meters.nearest_point))
+  var drive = Recording(walls, gateways, ranch.pen, cattle, starts, first_roster)
   var herd = Herd(ranch, cattle, settings.flight_zone, settings.seed)
   var riders =
     drive.now().riders.map(point => Rider { at: meters.of(point), velocity: meters.zero })
-  var standings = List<Standing>()
+  var standings = List<Standing>(), rides = Rides(drawing.orders, ranch.open_routes)
 
   while not drive.is_finished()
       and F64(drive.frames.size) * frame_seconds <= settings.time_limit.float_seconds() {
     spots = riders.map(rider => rider.at)
     var roster = drive.now().roster
+    second = (drive.frames.size - 1) / frames_per_second
+    roster.set_orders(orders.in_force(drawing.orders, settings.rider_count, second))
     survey = Survey(ranch, herd.animals, roster.jobs, standings)
     standings = survey.standings
     jobs.choose(edit roster, ranch, herd.animals, survey, spots)
 
-    riders_to = riding.next_steps(ranch, herd, survey, roster.jobs, riders)
+    riders_to = riding.next_steps(ranch, herd, survey, roster.jobs, riders, edit rides)
     drive.advance(herd.next_steps(ranch, spots), riders_to, roster)
     herd.arrive(ranch, drive.now().cattle)
     for i, point in drive.now().riders {
@@ -96,6 +96,20 @@ pub fn run(drawing: Plan, ranch: Ranch, settings: Settings) -> Recording {
   }
 
   drive
+}
+
+// A rider with an order from 0:00 starts at its first point, and leaves their usual place empty.
+fn place_riders(drawing: Plan, ranch: Ranch, count: Int) -> (List<Point>, Roster) {
+  spots = crowd.spread(meters.of(drawing.riders), count, rider_spacing, ranch.open_routes.barriers)
+    else fail mistake("there's no room for {count} riders")
+  var roster = Roster(count)
+  roster.set_orders(orders.in_force(drawing.orders, count, second: 0))
+  starts = List.filled_by(count, rider => match roster.jobs[rider] {
+    :ordered(order) => drawing.orders[order].points[0]
+    else => meters.nearest_point(spots[rider])
+  })
+
+  (starts, roster)
 }
 
 fn place_cattle(drawing: Plan, ranch: Ranch, settings: Settings) -> List<Point> {

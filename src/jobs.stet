@@ -1,5 +1,5 @@
 // How the riders choose their jobs. Each keeps the one they have for as long as it makes sense, so
-// that the labels in a clip hold still long enough to read.
+// that the labels in a clip hold still long enough to read. Riders under orders are left out.
 import ./herd { Animal }
 import ./meters { Vec }
 import ./ranch { Ranch }
@@ -27,7 +27,7 @@ pub fn choose(edit roster: Roster, ranch: Ranch, animals: [Animal], survey: Surv
 
   // With no bunch, whoever isn't fetching waits, so nobody else is after a stray.
   claim if survey.bunch is none {
-    every job in roster.jobs { job is :fetch(_) | :wait }
+    every job in roster.jobs { job is :fetch(_) | :wait | :ordered(_) }
   }
 
   if survey.bunch is none { leave_to_the_nearest(edit roster, animals, survey, riders) }
@@ -78,13 +78,15 @@ fn leave_to_the_nearest(edit roster: Roster, animals: [Animal], survey: Survey, 
 fn wait_if_free(edit roster: Roster) {
   claim roster.jobs.size == old roster.jobs.size
   claim every rider, job in old roster.jobs {
-    roster.jobs[rider] == if job is :fetch(_) { job } else { :wait }
+    roster.jobs[rider] == if not is_free(job) { job } else { :wait }
   }
 
   for rider in 0..roster.jobs.size {
-    if roster.jobs[rider] is not :fetch(_) { roster.assign(rider, :wait) }
+    if is_free(roster.jobs[rider]) { roster.assign(rider, :wait) }
   }
 }
+
+fn is_free(job: Job) -> Bool { job is not :fetch(_) | :ordered(_) }
 
 // Up to half of the crew may be away from a bunch, or a lone rider who can leave it for a while.
 fn riders_to_spare(ranch: Ranch, survey: Survey, crew_size: Int) -> Int {
@@ -108,7 +110,7 @@ fn send_after_strays(
     has_one_rider_to_a_group(roster.jobs, survey)
   }
 
-  claim if survey.bunch is none and any job in roster.jobs { job is not :fetch(_) } {
+  claim if survey.bunch is none and any job in roster.jobs { is_free(job) } {
     has_a_rider_for_every_stray(roster.jobs, survey)
   }
 
@@ -118,8 +120,8 @@ fn send_after_strays(
   for done, stray in farthest_first {
     invariant every animal in farthest_first[..done] { is_attended(animal, roster.jobs, survey) }
 
-    free = indexes_where(roster.jobs, job => job is not :fetch(_))
-    if riders.size - free.size >= riders_to_spare(ranch, survey, riders.size) { return }
+    (free, crew_size) = (indexes_where(roster.jobs, is_free), roster.crew_size())
+    if crew_size - free.size >= riders_to_spare(ranch, survey, crew_size) { return }
     if has_a_rider(survey.groups[stray], survey.groups, roster.jobs) { continue }
 
     nearest = free.min_by(rider => meters.distance(riders[rider], animals[stray].at))

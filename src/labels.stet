@@ -34,6 +34,7 @@ table job_name(job: Job) -> Str {
   :flank(:right) => "right flank"
   :fetch(_)      => "fetching stray"
   :wait          => "waiting"
+  :ordered(_)    => "under orders"
 }
 
 fn pill(rider: Int, job: Job) -> Html {

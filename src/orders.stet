@@ -34,3 +34,8 @@ pub fn Order.overlaps(self, other: Order) -> Bool {
   later = max(@from, other.from)
   @is_in_force(other.rider, later) and other.is_in_force(@rider, later)
 }
+
+// For each rider, the index of the order that they're under in that second.
+pub fn in_force(orders: [Order], rider_count: Size, second: Int) -> List<Size?> {
+  List.filled_by(rider_count, rider => orders.find_where(order => order.is_in_force(rider, second)))
+}

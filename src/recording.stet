@@ -29,7 +29,7 @@ pub type Recording {
       and frame.tallies.size == @gateways.size
   }
 
-  // Each rider has one job, and nobody is after an animal that isn't there.
+  // Each rider has one job or order, and nobody is after an animal that isn't there.
   claim every frame in @frames { frame.roster.fits(frame.riders.size, frame.cattle.size) }
 
   // No animal or rider crosses a fence.
@@ -47,12 +47,14 @@ pub fn Recording.new(
   pen: Rectangle,
   take cattle: List<Point>,
   take riders: List<Point>,
+  take roster: Roster,
 ) -> Recording {
+  proved require roster.fits(riders.size, cattle.size)
   claim result.fences == old fences and result.gateways == old gateways and result.pen == pen
   claim result.frames.size == 1
   claim result.frames[0].cattle == old cattle and result.frames[0].riders == old riders
+  claim result.frames[0].roster == old roster
 
-  roster = Roster(riders.size)
   tallies = List.filled(gateways.size, Tally {})
   Recording { fences, gateways, pen, frames: [Frame { cattle, riders, roster, tallies }] }
 }

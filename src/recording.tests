@@ -8,6 +8,7 @@ fn yard(cattle: List<Point>, riders: List<Point>) -> Recording {
     Rectangle { left: 4, top: 0, right: 8, bottom: 8 },
     cattle,
     riders,
+    Roster(riders.size),
   )
 }
 

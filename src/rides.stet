@@ -7,7 +7,7 @@ import ./recording { frame_seconds }
 import ./routes { Routes }
 
 pub type Rides {
-  orders: read List<Order>,
+  orders: [Order],
   routes: read Routes,
   // These are slow to work out, so that waits until an order begins.
   wide_routes: Routes? = none,
@@ -15,7 +15,7 @@ pub type Rides {
   begun: Map<Size, Ride> = Map(),
 }
 
-pub fn Rides.new(orders: List<Order>, routes: Routes) -> Rides { Rides { orders, routes } }
+pub fn Rides.new(orders: [Order], routes: Routes) -> Rides { Rides { orders, routes } }
 
 // Where the rider under that order wants to be in the next frame.
 pub fn Rides.next_step(edit self, order: Size, at: Vec) -> Point {

@@ -4,6 +4,7 @@ import ./herd { Herd }
 import ./meters { Vec }
 import ./ranch { Ranch }
 import ./recording { frame_seconds }
+import ./rides { Rides }
 import ./roster { Job, Side }
 import ./routes { Routes, clearance }
 import ./survey { Push, Survey }
@@ -33,10 +34,12 @@ pub fn next_steps(
   survey: Survey,
   jobs: [Job],
   riders: [Rider],
+  edit rides: Rides,
 ) -> List<Point> {
   // A small flight zone leaves less room, and riders who kept apart would end up around the animal.
   spacing = min(personal_space, herd.flight_zone / 2)
   List.filled_by(riders.size, i => {
+    if jobs[i] is :ordered(order) { return rides.next_step(order, riders[i].at) }
     ride(
       ranch.open_routes,
       riders[i],
@@ -53,6 +56,7 @@ fn target(ranch: Ranch, herd: Herd, survey: Survey, jobs: [Job], rider: Size, at
     :wait => return waiting.post(ranch, herd, at)
     :fetch(stray) => survey.push_for(ranch, herd.animals[stray])
     :drive | :flank(_) => survey.bunch?.push else panic("these jobs need a bunch")
+    :ordered(_) => panic("a rider under orders has no job")
   }
 
   work = Work { routes: ranch.open_routes, push, flight_zone: herd.flight_zone }

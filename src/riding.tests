@@ -17,7 +17,8 @@ fn steps_with_the_bunch(strays: [(F64, F64)]) -> List<Point> {
   jobs.choose(edit roster, ranch, herd.animals, survey, spots)
   expect roster.jobs == [:drive, :flank(:left), :flank(:right), :fetch(3)]
   riders = spots.map(at => Rider { at, velocity: meters.zero })
-  next_steps(ranch, herd, survey, roster.jobs, riders)[..3]
+  var rides = Rides([], ranch.open_routes)
+  next_steps(ranch, herd, survey, roster.jobs, riders, edit rides)[..3]
 }
 
 test "the driver doesn't turn back for a stray that another rider is bringing in" {

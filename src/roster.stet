@@ -3,7 +3,12 @@
 // As seen from behind the bunch.
 pub type Side = left | right
 
-pub type Job = drive | flank(Side) | fetch(Size) | wait
+// A rider who's `ordered` has no job, but follows the plan's order of that index.
+pub type Job = drive | flank(Side) | fetch(Size) | wait | ordered(Size)
+
+pub fn Job.order(self) -> Size? {
+  if self is :ordered(order) { order } else { none }
+}
 
 pub type Roster { pub readonly jobs: List<Job> }
   // Two riders are never sent after the same stray.
@@ -20,6 +25,22 @@ pub fn Roster.new(rider_count: Size) -> Roster {
 }
 
 pub fn Roster.is_fetching(self, stray: Size) -> Bool { @jobs.has(:fetch(stray)) }
+
+// Those who aren't under orders.
+pub fn Roster.crew_size(self) -> Int { @jobs.count(job => job is not :ordered(_)) }
+
+// Takes each rider's order, if they have one. A rider whose orders are over starts out driving.
+pub fn Roster.set_orders(edit self, orders: [Size?]) {
+  require orders.size == @jobs.size
+
+  for rider, order in orders {
+    if order is some(index) {
+      @jobs[rider] = :ordered(index)
+    } else if @jobs[rider] is :ordered(_) {
+      @jobs[rider] = :drive
+    }
+  }
+}
 
 pub fn Roster.assign(edit self, rider: Size, job: Job) {
   require rider < @jobs.size
@@ -42,4 +63,14 @@ test "a stray is free again once its rider has another job" {
   expect roster.is_fetching(7) and not roster.is_fetching(1)
   roster.assign(1, :flank(:left))
   expect roster.jobs == [:drive, :flank(:left)] and not roster.is_fetching(7)
+}
+
+test "an order frees its rider's stray, and leaves the others' jobs alone" {
+  var roster = Roster(3)
+  roster.assign(0, :fetch(7))
+  roster.assign(1, :fetch(8))
+  roster.set_orders([4, none, 5])
+  expect roster.jobs == [:ordered(4), :fetch(8), :ordered(5)] and not roster.is_fetching(7)
+  roster.set_orders([none, none, 6])
+  expect roster.jobs == [:drive, :fetch(8), :ordered(6)] and roster.crew_size() == 2
 }
