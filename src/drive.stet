@@ -82,6 +82,10 @@ pub fn run(drawing: Plan, ranch: Ranch, settings: Settings) -> Recording {
     roster.set_orders(orders.in_force(drawing.orders, settings.rider_count, second))
     survey = Survey(ranch, herd.animals, roster.jobs, standings)
     standings = survey.standings
+    if roster.crew_size() < drive.now().roster.crew_size() {
+      jobs.call_back_to_the_bunch(edit roster, herd.animals, survey)
+    }
+
     jobs.choose(edit roster, ranch, herd.animals, survey, spots)
 
     riders_to = riding.next_steps(ranch, herd, survey, roster.jobs, riders, edit rides)

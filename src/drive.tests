@@ -708,3 +708,67 @@ test "the rest of the crew drive just as they would if they were all of it" (
     expect frame.roster.jobs[..rider_count] == alone.frames[t].roster.jobs
   }
 }
+
+test "when the only driver is ordered away, the rider with the nearer stray comes back to drive" {
+  settings = Settings { ..usual, time_limit: 3s }
+  before = drive_of(three_gates, settings).frames[8].roster.jobs
+  expect before == [:drive, :fetch(11), :fetch(10)]
+  drive = drive_of("{three_gates}order 1 0:02 end walk 5,95", settings)
+  expect drive.frames[9].roster.jobs == [:ordered(0), :drive, :fetch(10)]
+}
+
+// Each rider gets up to three orders, which often meet end to end, and the lines are shuffled.
+fn random_orders(edit rng: random.Rng, rider_count: Int) -> List<Text> {
+  var lines = List<Text>()
+  for rider in 1..=rider_count {
+    var from = 5 * rng.below(6)
+    for _ in 0..rng.below(4) {
+      until = from + 1 + rng.below(15)
+      pace = orders.Pace.all[rng.below(3)]
+      points = List.filled_by(1 + rng.below(2), _ => {
+        "{[3, 25, 55, 90, 110][rng.below(5)]},{[2, 25, 35, 58][rng.below(4)]}"
+      })
+
+      lines.push("order {rider} {clock(from)} {clock(until)} {pace.name} {points.join(" ")}")
+      from = until + 5 * rng.below(2)
+    }
+  }
+
+  rng.shuffle(edit lines)
+  lines
+}
+
+fn clock(seconds: Int) -> Text { "{seconds / 60}:{(seconds % 60).zero_pad(2)}" }
+
+test "the rules hold as orders begin and end" (herd_size: Few, rider_count: Few, seed: Int) {
+  var rng = random.new(seed)
+  course = bent_course(edit rng, has_open_gate: false)
+  text = "{course.text}\nstray 70,3\nstray 2,2"
+  settings = Settings { ..usual, herd_size: herd_size + 3, rider_count, seed }
+  drawing = plan.parse("{text}\n{random_orders(edit rng, rider_count).join("\n")}")
+  drive = run(drawing, Ranch(drawing), settings)
+  expect drive.is_finished()
+
+  if drawing.orders.map(order => order.from).min() is some(first) and first > 0 {
+    without = drive_of(text, Settings { ..settings, time_limit: Duration.from_seconds(first) })
+    expect drive.frames.starts_with(without.frames)
+  }
+
+  for rail in course.rails() { expect_nobody_crosses(rail, drive) }
+  for t in 1..drive.frames.size {
+    frame = drive.frames[t]
+    for rider, job in frame.roster.jobs {
+      order = drawing.orders.find_where(each => {
+        each.rider == rider and 4 * each.from < t <= 4 * (each.until else panic("they all end"))
+      })
+
+      expect job.order() == order
+      expect job is not :fetch(_) or frame.roster.jobs.count(other => other == job) == 1
+      if order is some(index) {
+        given = drawing.orders[index]
+        stride = meters.length(segment(drive.frames[t - 1].riders[rider], frame.riders[rider]))
+        expect stride < given.pace.speed / 4 + 0.015
+      }
+    }
+  }
+}

@@ -57,16 +57,33 @@ pub fn choose(edit roster: Roster, ranch: Ranch, animals: [Animal], survey: Surv
   }
 }
 
-// When the last strays meet, a rider who's with them shouldn't go off to wait for one who isn't.
-fn leave_to_the_nearest(edit roster: Roster, animals: [Animal], survey: Survey, riders: [Vec]) {
-  var errands = List<(Size, Size)>(), kept = List<Job>()
-  for rider, job in roster.jobs {
-    if job is :fetch(stray) { errands.push((rider, stray)) }
+// An order may take the last rider from the bunch, or leave it too few. The farthest strays keep
+// their riders.
+pub fn call_back_to_the_bunch(edit roster: Roster, animals: [Animal], survey: Survey) {
+  bunch = survey.bunch else return
+  farthest_first = errands(roster.jobs)
+    .sorted_by(((_, stray)) => -meters.distance(animals[stray].at, bunch.push.center))
+  spared = half_of(roster.crew_size())
+  for rank, (rider, _) in farthest_first {
+    if rank >= spared { roster.assign(rider, :drive) }
+  }
+}
+
+// Each rider who's fetching, with their stray.
+fn errands(jobs: [Job]) -> List<(Size, Size)> {
+  var found = List<(Size, Size)>()
+  for rider, job in jobs {
+    if job is :fetch(stray) { found.push((rider, stray)) }
   }
 
-  for (rider, stray) in errands.sorted_by(
-    ((rider, stray)) => meters.distance(riders[rider], animals[stray].at)
-  ) {
+  found
+}
+
+// When the last strays meet, a rider who's with them shouldn't go off to wait for one who isn't.
+fn leave_to_the_nearest(edit roster: Roster, animals: [Animal], survey: Survey, riders: [Vec]) {
+  var kept = List<Job>()
+  for (rider, stray) in errands(roster.jobs)
+      .sorted_by(((rider, stray)) => meters.distance(riders[rider], animals[stray].at)) {
     if has_a_rider(survey.groups[stray], survey.groups, kept) {
       roster.assign(rider, :wait)
     } else if survey.standings[stray] is :stray {
@@ -93,8 +110,10 @@ fn riders_to_spare(ranch: Ranch, survey: Survey, crew_size: Int) -> Int {
   bunch = survey.bunch else return crew_size
   gate = meters.middle(ranch.gates[bunch.leg].gateway)
   is_committed = meters.distance(bunch.push.center, gate) < committed_distance
-  if crew_size == 1 and is_committed { 0 } else { crew_size.ceil_div(2) }
+  if crew_size == 1 and is_committed { 0 } else { half_of(crew_size) }
 }
+
+fn half_of(crew_size: Int) -> Int { crew_size.ceil_div(2) }
 
 // The farthest strays come first, and each gets the nearest rider. Strays that keep each other
 // company get one rider between them.
