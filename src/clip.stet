@@ -3,6 +3,7 @@ import markup
 import ./drive { Settings }
 import ./figures
 import ./labels
+import ./plan { Plan }
 import ./ranch { Ranch }
 import ./recording { Recording }
 import ./scoreboard
@@ -10,14 +11,16 @@ import ./scenery { View, margin, page_width }
 import ./timeline { Speed, Timeline }
 
 const legend = "Cattle inside a rider's dashed circle walk away. A ringed animal is a stray, and the rider of that color is fetching it."
+const orders_legend = "A white label is an order, and diamonds mark its points."
 
 pub fn draw(
-  title: Str,
+  drawing: Plan,
   settings: Settings,
   ranch: Ranch,
   recording: Recording,
   speed: Speed,
 ) -> Text {
+  (title, orders) = (drawing.title, drawing.orders)
   view = View(ranch.field)
   timeline = Timeline(recording.frames.size, speed)
   height = view.bottom + scoreboard.cards_height(ranch) + margin
@@ -26,8 +29,9 @@ pub fn draw(
     scenery.fences(ranch, view),
     scoreboard.signs(ranch, recording, view, timeline),
   ]
-  layers += figures.layers(recording, settings.flight_zone, view, timeline)
-  layers.push(labels.draw(recording, ranch.field, view, timeline))
+  layers += figures.layers(recording, orders, settings.flight_zone, view, timeline)
+  layers.push(labels.draw(recording, orders, ranch.field, view, timeline))
+  key = if orders.is_empty() { "{legend}" } else { "{legend} {orders_legend}" }
   page: Html = """
     <svg xmlns='http://www.w3.org/2000/svg' viewBox='0 0 {page_width} {height}'
     font-family='Helvetica, Arial, sans-serif' fill='#33291f'>
@@ -38,7 +42,7 @@ pub fn draw(
     {view.map(layers)}
     {scoreboard.banner(recording, timeline)}
     {scoreboard.cards(ranch, recording, view, timeline)}
-    <text x='{margin}' y='{height - 15}' font-size='13' fill='#6d6253'>{legend}</text>
+    <text x='{margin}' y='{height - 15}' font-size='13' fill='#6d6253'>{key}</text>
     </svg>
 
     """

@@ -17,7 +17,7 @@ fn filmed(seed: Int) -> (Recording, Text) {
   ranch = Ranch(drawing)
   settings = Settings { herd_size: 6, rider_count: 3, flight_zone: 8, time_limit: 10m, seed }
   recording = drive.run(drawing, ranch, settings)
-  (recording, draw("Test", settings, ranch, recording, speed: 0.25))
+  (recording, draw(drawing, settings, ranch, recording, speed: 0.25))
 }
 
 fn between(text: Str, start: Str, end: Str) -> Str {
@@ -76,7 +76,7 @@ test "the clip draws no fence across a closed gap" {
   drawing = plan.parse("{two_paddocks}\nfence 58,10 58,25\nfence 58,26 58,50")
   ranch = Ranch(drawing)
   settings = Settings { herd_size: 1, rider_count: 1, flight_zone: 8, time_limit: 0s, seed: 1 }
-  svg = draw("Test", settings, ranch, drive.run(drawing, ranch, settings), speed: 5)
+  svg = draw(drawing, settings, ranch, drive.run(drawing, ranch, settings), speed: 5)
   rails = between(svg, "class='fences' d='", "'")
   expect rails.count("M") == 13 and rails.contains("M5800,1000L5800,2500M5800,2600L5800,5000")
 }
@@ -109,12 +109,12 @@ const three_gates: Str = embed "../plans/three-gates.txt"
 // A drive with two strays, and its clip at the usual speed, where a frame lasts 50 ms.
 data Screening { ranch: Ranch, recording: Recording, player: Player }
 
-fn screened(rider_count: Int, flight_zone: F64) -> Screening {
-  drawing = plan.parse(three_gates)
+fn screened(rider_count: Int, flight_zone: F64, orders: Str = "") -> Screening {
+  drawing = plan.parse(three_gates + orders)
   ranch = Ranch(drawing)
   settings = Settings { herd_size: 5, rider_count, flight_zone, time_limit: 10m, seed: 1 }
   recording = drive.run(drawing, ranch, settings)
-  player = Player(draw("Test", settings, ranch, recording, speed: 5))
+  player = Player(draw(drawing, settings, ranch, recording, speed: 5))
   Screening { ranch, recording, player }
 }
 
@@ -261,4 +261,43 @@ test "each tally is shown with its own gate's name, on a card and on a sign by t
       expect posts.any(post => (on_sign.at - post).length() < 43)
     }
   })
+}
+
+const some_orders = """
+  order 2 0:00 0:10 walk 64,30 blocking the gate
+  order 2 0:10 0:20 lope 80,30 80,10
+  order 3 0:05 0:15 trot 1,99 Über den Zaun? No, never
+  order 1 25:00 end walk 9,9 too late
+  """
+
+test "an order's label and points show in its rider's color, and only while it lasts" {
+  clip = screened(3, 10, some_orders)
+  wordings = ["2 blocking the gate", "2 under orders", "3 Über den Zaun? No, never"]
+  points: List<List<(Int, Int)>> = [[(64, 30)], [(80, 30), (80, 10)], [(1, 99)]]
+  var seen = Set<Int>()
+  clip.watch(scene => {
+    (words, pills) = (scene.all("job", "text"), scene.all("job", "rect"))
+    var diamonds = scene.all("order-points", "path")
+    for rider, color in scene.colors(clip.player) {
+      fill = clip.player.attribute(pills[rider], "fill")
+      :ordered(order) = scene.frame.roster.jobs[rider] else {
+        expect fill == color
+        continue
+      }
+
+      seen.add(order)
+      expect words[rider].text == wordings[order]
+      expect fill == "#fff" and clip.player.attribute(pills[rider], "stroke") == color
+      expect (words[rider].at - scene.riders[rider]).length() < 72.1
+      for (x, y) in points[order] {
+        diamond = diamonds.remove(0)
+        expect is_at(diamond, on_page(scene.map, Point { x: 100 * x, y: 100 * y }))
+        expect clip.player.attribute(diamond, "stroke") == color
+      }
+    }
+
+    expect diamonds.is_empty()
+  })
+
+  expect seen == Set.of([0, 1, 2])
 }

@@ -1,8 +1,9 @@
-// Draws what moves: the cattle, and the riders with their flight zones.
+// Draws what moves: the cattle, and the riders with their flight zones and their orders' points.
 import colors
 import markup
 import ./geometry { Point }
 import ./meters { Vec }
+import ./orders { Order }
 import ./recording { Recording }
 import ./scenery { View }
 import ./timeline { Timeline }
@@ -19,10 +20,16 @@ const coats: List<(Text, Text)> = [
 ]
 
 // The bottom layer comes first.
-pub fn layers(drive: Recording, flight_zone: F64, view: View, timeline: Timeline) -> List<Html> {
+pub fn layers(
+  drive: Recording,
+  orders: [Order],
+  flight_zone: F64,
+  view: View,
+  timeline: Timeline,
+) -> List<Html> {
   // Figures are life-size, unless that would be too small to make out.
   size = max(1.0, 0.068 / view.scale).to_fixed(2)
-  var zones = List<Html>(), bodies = List<Html>()
+  var zones = List<Html>(), marks = List<Html>(), bodies = List<Html>()
   for animal in 0..drive.now().cattle.size {
     track = drive.frames.map(frame => frame.cattle[animal])
     body = timeline.turning(facings(track, F64(animal * 137 % 360)), cow(animal, size))
@@ -35,12 +42,13 @@ pub fn layers(drive: Recording, flight_zone: F64, view: View, timeline: Timeline
     track = drive.frames.map(frame => frame.riders[rider])
     to_herd = meters.angle(meters.of(drive.frames[0].cattle[0]) - meters.of(track[0]))
     zones.push(timeline.moving("zone", track, zone(rider, flight_zone, view)))
+    marks.push(order_marks(drive, orders, rider, view, timeline))
     bodies.push(
       timeline.moving("rider", track, timeline.turning(facings(track, to_herd), horse(rider, size)))
     )
   }
 
-  ["<g clip-path='url(#field)'>{zones}</g>", "{bodies}"]
+  ["<g clip-path='url(#field)'>{zones}</g>", "{marks}", "{bodies}"]
 }
 
 // A body swings toward the way that it walks, and hardly at all when it shuffles. The angles run on
@@ -80,6 +88,31 @@ fn stray_ring(drive: Recording, animal: Size, view: View, timeline: Timeline) ->
   timeline.switching("stray", fetchers, fetcher => {
     rider = fetcher else return ""
     "<circle r='{view.px(max(12.0, 190 * view.scale))}' fill='#fff8' stroke='{color(rider)}' stroke-width='{view.px(2)}'/>"
+  })
+}
+
+// While a rider is under an order, each of its points has a diamond of their color. It's large
+// enough to show around a rider who stands on it.
+fn order_marks(
+  drive: Recording,
+  orders: [Order],
+  rider: Size,
+  view: View,
+  timeline: Timeline,
+) -> Html {
+  given = drive.frames.map(frame => frame.roster.jobs[rider].order())
+  if given.all(order => order is none) { return "" }
+  reach = view.px(max(14.0, 190 * view.scale))
+  timeline.switching("order-points", given, order => {
+    var diamonds = List<Html>()
+    for point in orders[order else return ""].points {
+      diamonds.push("""
+        <path transform='translate({point.x},{point.y})' d='M-{reach},0L0,-{reach} {reach},0 0,{reach}z'
+        fill='#fff8' stroke='{color(rider)}' stroke-width='{view.px(2)}'/>
+        """)
+    }
+
+    "{diamonds}"
   })
 }
 

@@ -58,7 +58,7 @@ fn make_clip(options: Options) -> u8 {
 
   recording = drive.run(drawing, ranch, settings)
 
-  svg = clip.draw(drawing.title, settings, ranch, recording, options.speed)
+  svg = clip.draw(drawing, settings, ranch, recording, options.speed)
   io.save_or_print(options.out?.path(), add => add(svg)) catch e {
     return report(lost_output_code, "the clip wasn't written: {e}")
   }

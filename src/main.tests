@@ -52,10 +52,12 @@ test "a rider with no bunch and no stray is labeled as waiting" with scenarios {
   })
 }
 
-test "a title or a gate's name can't add markup to the clip" with scenarios {
+test "a title, a gate's name or an order's words can't add markup to the clip" with scenarios {
   with_tool(() => {
     drawing = "title <script>\n" + two_paddocks.replace("Pen gate", "<script> & co")
-    svg = run_command("- --time-limit 0s", input: drawing).stdout
+    order = "order 1 0:00 end walk 9,9 a<script>"
+    svg = run_command("- --time-limit 0s", input: "{drawing}\n{order}").stdout
+    expect svg.contains(">1 a&lt;script&gt;<")
     expect svg.contains("&lt;script&gt; &amp; co") and not svg.contains("<script")
   })
 }
