@@ -37,9 +37,10 @@ pub fn draw(
     font-family='Helvetica, Arial, sans-serif' fill='#33291f'>
     <title>{title}</title>
     <rect width='{page_width}' height='{height}' fill='#f8f3e7'/>
-    <text x='{margin}' y='40' font-size='{scenery.font_size(title, 720, 24)}' font-weight='bold'>{title}</text>
+    <text x='{margin}' y='40' font-size='{scenery.font_size(title, 630, 24)}' font-weight='bold'>{title}</text>
     <text x='{margin}' y='64' font-size='15' fill='#6d6253'>{summary(settings, speed)}</text>
     {view.map(layers)}
+    {scoreboard.clock(760, timeline)}
     {scoreboard.banner(recording, timeline)}
     {scoreboard.cards(ranch, recording, view, timeline)}
     <text x='{margin}' y='{height - 15}' font-size='13' fill='#6d6253'>{key}</text>

@@ -301,3 +301,27 @@ test "an order's label and points show in its rider's color, and only while it l
 
   expect seen == Set.of([0, 1, 2])
 }
+
+test "the clock runs with the drive, and stops with it" {
+  clip = screened(3, 10)
+  last = clip.recording.frames.size - 1
+  expect last > 4 * 61 and clock_of(clip.player.marks(none)) == "0:00"
+  for (seconds, time) in [
+    (0.19, "0:00"),
+    (0.21, "0:01"),
+    (7.5, "0:37"),
+    (11.99, "0:59"),
+    (12.01, "1:00"),
+  ] {
+    expect clock_of(clip.player.marks(seconds)) == time
+  }
+
+  resting = clip.player.marks(F64(last) * 0.05 + 3.99)
+  expect resting.any(mark => mark.text.starts_with("Drive finished in {clock_of(resting)} "))
+}
+
+fn clock_of(marks: [Mark]) -> Text {
+  [face] = marks.filter(mark => mark.class == "clock" and mark.name == "text")
+    else panic("there's one clock")
+  face.text
+}

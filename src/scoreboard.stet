@@ -1,4 +1,4 @@
-// Draws the running numbers: each gate's tally, and how the drive stands.
+// Draws the running numbers: the clock, each gate's tally, and how the drive stands.
 import markup
 import ./ranch as ranches { Ranch }
 import ./recording { Recording, Tally, frames_per_second }
@@ -27,10 +27,21 @@ fn status_at(drive: Recording, t: Size) -> Status {
   if t == drive.frames.size - 1 { :out_of_time(penned) } else { :under_way(penned) }
 }
 
+fn time_at(frame: Int) -> Text {
+  seconds = frame / frames_per_second
+  "{seconds / 60}:{(seconds % 60).zero_pad(2)}"
+}
+
+// The drive's time, which ends at `right` pixels across the page.
+pub fn clock(right: Int, timeline: Timeline) -> Html {
+  times = List.filled_by(timeline.frame_count, time_at)
+  face = timeline.switching("clock", times, time => "<text>{time}</text>")
+  "<g transform='translate({right} 50)' text-anchor='end' font-size='26' font-weight='bold'>{face}</g>"
+}
+
 pub fn banner(drive: Recording, timeline: Timeline) -> Html {
   head = drive.now().cattle.size
-  seconds = (drive.frames.size - 1) / frames_per_second
-  time = "{seconds / 60}:{(seconds % 60).zero_pad(2)}"
+  time = time_at(drive.frames.size - 1)
   timeline.switching(
     "status",
     List.filled_by(drive.frames.size, t => status_at(drive, t)),

@@ -9,7 +9,7 @@ const resting_seconds = 4.0
 // Seconds of the drive in each second of the clip.
 pub type Speed = F64 where 0.1 <= it <= 100, "must be from 0.1 to 100"
 
-pub type Timeline { frame_count: Int, resting_frames: Int, speed: Speed }
+pub type Timeline { pub readonly frame_count: Int, resting_frames: Int, speed: Speed }
 
 pub fn Timeline.new(frame_count: Int, speed: Speed) -> Timeline {
   resting_frames =
