@@ -7,8 +7,10 @@ import ./plan { Plan }
 import ./ranch { Ranch }
 import ./recording { Recording }
 import ./scoreboard
-import ./scenery { View, margin, page_width }
+import ./scenery { View, margin }
 import ./timeline { Speed, Timeline }
+
+const page_width = 1200
 
 const legend = "Cattle inside a rider's dashed circle walk away. A ringed animal is a stray, and the rider of that color is fetching it."
 const orders_legend = "A white label is an order, and diamonds mark its points."
@@ -20,29 +22,54 @@ pub fn draw(
   recording: Recording,
   speed: Speed,
 ) -> Text {
-  (title, orders) = (drawing.title, drawing.orders)
-  view = View(ranch.field)
-  timeline = Timeline(recording.frames.size, speed)
-  height = view.bottom + scoreboard.cards_height(ranch) + margin
+  view = View(ranch.field, page_width)
+  clip = Clip { drawing, settings, ranch, view, timeline: Timeline(recording.frames.size, speed) }
+
+  // The title and the clock share the top of the panel with its status.
+  clip.page(page_width, clip.panel_height(), clock_right: 760, panels: clip.panel(recording))
+}
+
+type Clip {
+  drawing: read Plan,
+  settings: Settings,
+  ranch: read Ranch,
+  view: View,
+  timeline: Timeline,
+}
+
+// One drive: its status, its map and its tallies.
+fn Clip.panel(self, recording: Recording) -> Html {
   var layers: List<Html> = [
-    scenery.ground(ranch, view),
-    scenery.fences(ranch, view),
-    scoreboard.signs(ranch, recording, view, timeline),
+    scenery.ground(@ranch, @view),
+    scenery.fences(@ranch, @view),
+    scoreboard.signs(@ranch, recording, @view, @timeline),
   ]
-  layers += figures.layers(recording, orders, settings.flight_zone, view, timeline)
-  layers.push(labels.draw(recording, orders, ranch.field, view, timeline))
-  key = if orders.is_empty() { "{legend}" } else { "{legend} {orders_legend}" }
+  layers += figures.layers(recording, @drawing.orders, @settings.flight_zone, @view, @timeline)
+  layers.push(labels.draw(recording, @drawing.orders, @ranch.field, @view, @timeline))
+  """
+    {@view.map(layers)}
+    {scoreboard.banner(recording, @view, @timeline)}
+    {scoreboard.cards(@ranch, recording, @view, @timeline)}
+    """
+}
+
+fn Clip.panel_height(self) -> Int { @view.bottom + scoreboard.cards_height(@ranch, @view) }
+
+// The panels end at `bottom`. Lengths are in pixels.
+fn Clip.page(self, width: Int, bottom: Int, clock_right: Int, panels: Html) -> Text {
+  (title, height) = (@drawing.title, bottom + margin)
+  title_size = scenery.font_size(title, clock_right - 130, 24)
+  key = if @drawing.orders.is_empty() { "{legend}" } else { "{legend} {orders_legend}" }
   page: Html = """
-    <svg xmlns='http://www.w3.org/2000/svg' viewBox='0 0 {page_width} {height}'
+    <svg xmlns='http://www.w3.org/2000/svg' viewBox='0 0 {width} {height}'
     font-family='Helvetica, Arial, sans-serif' fill='#33291f'>
     <title>{title}</title>
-    <rect width='{page_width}' height='{height}' fill='#f8f3e7'/>
-    <text x='{margin}' y='40' font-size='{scenery.font_size(title, 630, 24)}' font-weight='bold'>{title}</text>
-    <text x='{margin}' y='64' font-size='15' fill='#6d6253'>{summary(settings, speed)}</text>
-    {view.map(layers)}
-    {scoreboard.clock(760, timeline)}
-    {scoreboard.banner(recording, timeline)}
-    {scoreboard.cards(ranch, recording, view, timeline)}
+    {scenery.field_outline(@ranch.field)}
+    <rect width='{width}' height='{height}' fill='#f8f3e7'/>
+    <text x='{margin}' y='40' font-size='{title_size}' font-weight='bold'>{title}</text>
+    <text x='{margin}' y='64' font-size='15' fill='#6d6253'>{summary(@settings, @timeline.speed)}</text>
+    {scoreboard.clock(clock_right, @timeline)}
+    {panels}
     <text x='{margin}' y='{height - 15}' font-size='13' fill='#6d6253'>{key}</text>
     </svg>
 

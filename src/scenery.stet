@@ -6,19 +6,19 @@ import ./geometry { Rectangle, Segment }
 import ./meters { Vec }
 import ./ranch as ranches { Ranch }
 
-pub const page_width = 1200
 pub const margin = 40
 const header_height = 100
 const max_map_height = 700
 
-// Where the map is on the page, in pixels. `scale` is the pixels in a centimeter.
-pub data View { left: F64, top: F64, bottom: Int, scale: F64 }
+// How wide a drive's panel is, and where the map is in it, in pixels. `scale` is the pixels in a
+// centimeter.
+pub data View { width: Int, left: F64, top: F64, bottom: Int, scale: F64 }
 
-pub fn View.new(field: Rectangle) -> View {
-  scale =
-    min(F64(page_width - 2 * margin) / F64(field.right), F64(max_map_height) / F64(field.bottom))
+pub fn View.new(field: Rectangle, width: Int) -> View {
+  scale = min(F64(width - 2 * margin) / F64(field.right), F64(max_map_height) / F64(field.bottom))
   View {
-    left: (F64(page_width) - F64(field.right) * scale) / 2,
+    width,
+    left: (F64(width) - F64(field.right) * scale) / 2,
     top: F64(header_height),
     bottom: header_height + (F64(field.bottom) * scale).ceil().to_int_clamped(0, max_map_height),
     scale,
@@ -32,9 +32,13 @@ pub fn View.map(self, layers: [Html]) -> Html {
   "<g transform='translate({@left.to_fixed(1)} {@top.to_fixed(1)}) scale({@scale.without_exponent()})'>\n{layers}</g>\n"
 }
 
+// A page has this once, however many maps use it.
+pub fn field_outline(field: Rectangle) -> Html {
+  "<clipPath id='field'>{area(field, "#000")}</clipPath>"
+}
+
 pub fn ground(ranch: Ranch, view: View) -> Html {
   """
-    <clipPath id='field'>{area(ranch.field, "#000")}</clipPath>
     {area(ranch.field, "#cfdda4")}
     <path d='{tufts(ranch.field, view)}' fill='none' stroke='#b1c482' stroke-width='{view.px(1.2)}'/>
     {area(ranch.pen, "#e3cda1")}

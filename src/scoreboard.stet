@@ -2,13 +2,11 @@
 import markup
 import ./ranch as ranches { Ranch }
 import ./recording { Recording, Tally, frames_per_second }
-import ./scenery { View, margin, page_width }
+import ./scenery { View, margin }
 import ./timeline { Timeline }
 import ./meters
 
-const cards_per_row = 3
 const card_gap = 14
-const card_width = (page_width - 2 * margin + card_gap) / cards_per_row - card_gap
 const card_height = 56
 
 // The first two hold how many animals are in the pen.
@@ -39,10 +37,10 @@ pub fn clock(right: Int, timeline: Timeline) -> Html {
   "<g transform='translate({right} 50)' text-anchor='end' font-size='26' font-weight='bold'>{face}</g>"
 }
 
-pub fn banner(drive: Recording, timeline: Timeline) -> Html {
+pub fn banner(drive: Recording, view: View, timeline: Timeline) -> Html {
   head = drive.now().cattle.size
   time = time_at(drive.frames.size - 1)
-  timeline.switching(
+  pills = timeline.switching(
     "status",
     List.filled_by(drive.frames.size, t => status_at(drive, t)),
     status => {
@@ -54,12 +52,14 @@ pub fn banner(drive: Recording, timeline: Timeline) -> Html {
       }
     },
   )
+
+  "<g transform='translate({view.width - margin - 190} 22)'>{pills}</g>"
 }
 
 fn pill(text: Str, color: Str) -> Html {
   """
-    <g transform='translate({page_width - margin - 190} 22)'><rect x='-190' width='380' height='38' rx='19' fill='{color}'/>
-    <text y='25' text-anchor='middle' font-size='16' font-weight='bold' fill='#fff'>{text}</text></g>
+    <rect x='-190' width='380' height='38' rx='19' fill='{color}'/>
+    <text y='25' text-anchor='middle' font-size='16' font-weight='bold' fill='#fff'>{text}</text>
     """
 }
 
@@ -88,21 +88,26 @@ pub fn signs(ranch: Ranch, drive: Recording, view: View, timeline: Timeline) -> 
   "{drawn}"
 }
 
-pub fn cards_height(ranch: Ranch) -> Int {
-  ranch.gates.size.ceil_div(cards_per_row) * (card_height + card_gap)
+fn cards_per_row(view: View) -> Int { view.width / 400 }
+
+pub fn cards_height(ranch: Ranch, view: View) -> Int {
+  ranch.gates.size.ceil_div(cards_per_row(view)) * (card_height + card_gap)
 }
 
 // Below the map, each gate's tally with the crossings that make it up.
 pub fn cards(ranch: Ranch, drive: Recording, view: View, timeline: Timeline) -> Html {
+  columns = cards_per_row(view)
+  card_width = (view.width - 2 * margin + card_gap) / columns - card_gap
   var drawn = List<Html>()
   for i, gate in ranch.gates {
-    left = margin + i % cards_per_row * (card_width + card_gap)
-    top = view.bottom + card_gap + i / cards_per_row * (card_height + card_gap)
+    tallies = drive.frames.map(frame => frame.tallies[i])
+    left = margin + i % columns * (card_width + card_gap)
+    top = view.bottom + card_gap + i / columns * (card_height + card_gap)
     drawn.push("""
       <g transform='translate({left} {top})'>
       <rect width='{card_width}' height='{card_height}' rx='8' fill='#fffdf7' stroke='#dcd0b8'/>
       <text x='16' y='24' font-size='{scenery.font_size(gate.name, card_width - 100, 15)}' font-weight='bold'>{gate.name}</text>
-      {timeline.switching("tally", drive.frames.map(frame => frame.tallies[i]), tally_text)}</g>
+      {timeline.switching("tally", tallies, tally => tally_text(tally, card_width))}</g>
 
       """)
   }
@@ -110,7 +115,7 @@ pub fn cards(ranch: Ranch, drive: Recording, view: View, timeline: Timeline) -> 
   "{drawn}"
 }
 
-fn tally_text(tally: Tally) -> Html {
+fn tally_text(tally: Tally, card_width: Int) -> Html {
   """
     <text x='16' y='43' font-size='13' fill='#6d6253'>{tally.forward} forward − {tally.backward} back</text>
     <text x='{card_width - 16}' y='39' text-anchor='end' font-size='30' font-weight='bold'>{tally.net()}</text>
@@ -118,6 +123,6 @@ fn tally_text(tally: Tally) -> Html {
 }
 
 test "a card takes the backward crossings off the tally" {
-  card = tally_text(Tally { forward: 2, backward: 5 }).xml()
+  card = tally_text(Tally { forward: 2, backward: 5 }, 364).xml()
   expect card.contains(">2 forward − 5 back<") and card.contains(">-3<")
 }

@@ -1,5 +1,5 @@
 // Turns a value for each frame into SVG animation. The clip rests on its last frame, and then
-// loops.
+// loops. Values that run out early hold their last.
 import markup
 import ./geometry { Point }
 import ./recording { frame_seconds }
@@ -9,7 +9,7 @@ const resting_seconds = 4.0
 // Seconds of the drive in each second of the clip.
 pub type Speed = F64 where 0.1 <= it <= 100, "must be from 0.1 to 100"
 
-pub type Timeline { pub readonly frame_count: Int, resting_frames: Int, speed: Speed }
+pub type Timeline { pub readonly frame_count: Int, resting_frames: Int, pub readonly speed: Speed }
 
 pub fn Timeline.new(frame_count: Int, speed: Speed) -> Timeline {
   resting_frames =
@@ -30,12 +30,13 @@ pub fn Timeline.turning(self, degrees: [F64], drawing: Html) -> Html {
 
 // Shows the drawing of each frame's state, from that frame until the state changes.
 pub fn Timeline.switching<T: Equal>(self, class: Str, states: [T], draw: fn(T) -> Html) -> Html {
-  require states.size == @frame_count
+  require states.size <= @frame_count
 
   var spells = List<Html>(), start = 0
   for next in 1..=states.size {
     if next < states.size and states[next] == states[start] { continue }
-    spells.push(@showing(start, next, draw(states[start])))
+    end = if next < states.size { next } else { @frame_count }
+    spells.push(@showing(start, end, draw(states[start])))
     start = next
   }
 
@@ -55,9 +56,9 @@ fn Timeline.showing(self, start: Int, end: Int, drawing: Html) -> Html {
 }
 
 fn Timeline.transform(self, kind: Literal, values: [Text]) -> Html {
-  require values.size == @frame_count
+  require values.size <= @frame_count
 
-  rest = ";{values[values.size - 1]}".repeat(@resting_frames)
+  rest = ";{values[values.size - 1]}".repeat(@frame_count - values.size + @resting_frames)
   @animation("animateTransform", "transform", "type='{kind}' values='{values.join(";")}{rest}'")
 }
 

@@ -16,3 +16,11 @@ test "each state is shown from its first frame until the next state's" {
     and spells[2].contains(">8<")
   expect spells[3].starts_with("'none'") and spells[3].contains("'none;inline' keyTimes='0;0.375'")
 }
+
+test "a track or a state that runs out early holds its last value" {
+  track = List.filled_by(2, i => Point { x: i, y: 9 })
+  expect five_frames().moving("cow", track, "").xml()
+    == five_frames().moving("cow", track + List.filled(3, track[1]), "").xml()
+  expect five_frames().switching("count", [7, 8], count => "{count}").xml()
+    == five_frames().switching("count", [7, 8, 8, 8, 8], count => "{count}").xml()
+}
