@@ -12,6 +12,10 @@ import ./timeline { Speed, Timeline }
 
 const page_width = 1200
 
+// Each side of a comparison is narrower than a page, so that its words stay large enough to read.
+const side_width = 800
+const side_top = 60
+
 const legend = "Cattle inside a rider's dashed circle walk away. A ringed animal is a stray, and the rider of that color is fetching it."
 const orders_legend = "A white label is an order, and diamonds mark its points."
 
@@ -27,6 +31,28 @@ pub fn draw(
 
   // The title and the clock share the top of the panel with its status.
   clip.page(page_width, clip.panel_height(), clock_right: 760, panels: clip.panel(recording))
+}
+
+// Two drives side by side, on one clock.
+pub fn draw_both(
+  drawing: Plan,
+  settings: Settings,
+  ranch: Ranch,
+  with_orders: Recording,
+  without_orders: Recording,
+  speed: Speed,
+) -> Text {
+  timeline = Timeline(max(with_orders.frames.size, without_orders.frames.size), speed)
+  clip = Clip { drawing, settings, ranch, view: View(ranch.field, side_width), timeline }
+  left = clip.side(0, "With orders", with_orders)
+  right = clip.side(side_width, "Without orders", without_orders)
+  width = 2 * side_width
+  clip.page(
+    width,
+    side_top + clip.panel_height(),
+    clock_right: width - margin,
+    panels: "{left}{right}",
+  )
 }
 
 type Clip {
@@ -50,6 +76,15 @@ fn Clip.panel(self, recording: Recording) -> Html {
     {@view.map(layers)}
     {scoreboard.banner(recording, @view, @timeline)}
     {scoreboard.cards(@ranch, recording, @view, @timeline)}
+    """
+}
+
+fn Clip.side(self, left: Int, heading: Str, recording: Recording) -> Html {
+  """
+    <g transform='translate({left} {side_top})'>
+    <text x='{margin}' y='49' font-size='21' font-weight='bold'>{heading}</text>
+    {@panel(recording)}</g>
+
     """
 }
 

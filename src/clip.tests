@@ -325,3 +325,46 @@ fn clock_of(marks: [Mark]) -> Text {
     else panic("there's one clock")
   face.text
 }
+
+test "each side of a comparison plays its own drive, and holds its last frame while the clock runs" {
+  // The first leaves the herd to graze, and the second is a head start.
+  order = each("order 1 0:00 end walk 4,4 too far off", "order 1 0:00 0:01 walk 15,25 too far off")
+  drawing = plan.parse("{two_paddocks}\n{order}")
+  ranch = Ranch(drawing)
+  settings = Settings { herd_size: 2, rider_count: 1, flight_zone: 10, time_limit: 2m, seed: 1 }
+  drives = [drawing, plan.parse(two_paddocks)].map(each => drive.run(each, ranch, settings))
+  expect drives[0].frames.size != drives[1].frames.size
+  player = Player(draw_both(drawing, settings, ranch, drives[0], drives[1], speed: 5))
+  for t in 0..max(drives[0].frames.size, drives[1].frames.size) {
+    marks = player.marks((F64(t) + 0.5) * 0.05)
+    expect clock_of(marks) == "{t / 240}:{(t / 4 % 60).zero_pad(2)}"
+    for side, heading in ["With orders", "Without orders"] {
+      own = marks.filter(mark => (mark.at.x >= 800) == (side == 1))
+      expect own.any(mark => mark.text == heading)
+      expect_side(own, drives[side], t)
+    }
+  }
+}
+
+fn expect_side(marks: [Mark], recording: Recording, t: Int) {
+  last = recording.frames.size - 1
+  (frame, after) = (recording.frames[min(t, last)], recording.frames[min(t + 1, last)])
+  map = marks.first_where(mark => mark.class == "fences") else panic("there are no fences")
+  (cattle, riders) =
+    (halfway(map, frame.cattle, after.cattle), halfway(map, frame.riders, after.riders))
+  scene = Scene { marks, map, frame, cattle, riders }
+  expect cattle.all(at => scene.all("animal", "rect").any(body => is_at(body, at)))
+  expect is_at(scene.all("rider", "circle")[0], riders[0])
+
+  job = frame.roster.jobs[0]
+  label = if job is :ordered(_) { "1 too far off" } else { "1 {job_words(job)}" }
+  expect scene.all("job", "text").map(mark => mark.text) == [label]
+  expect scene.all("sign", "text").map(mark => mark.text)
+    == frame.tallies.map(each => "{each.net()}")
+
+  [status] = scene.all("status", "text") else panic("there's one status")
+  penned = recording.penned_count(frame)
+  expect status.text.ends_with("{penned} of 2 in the pen")
+  expect status.text.starts_with("Drive finished") == (penned == 2)
+  expect status.text.starts_with("Out of time at 2:00") == (penned < 2 and t >= last)
+}

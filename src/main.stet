@@ -3,8 +3,9 @@ import io
 import system
 import ./clip
 import ./drive { Settings }
-import ./plan { PlanError }
+import ./plan { Plan, PlanError }
 import ./ranch { Ranch }
+import ./recording { Recording }
 import ./timeline { Speed }
 
 type Count = Int where it >= 1, "must be at least 1"
@@ -21,6 +22,7 @@ data Options {
   seed: Int = 1,                 // another seed gives another drive
   time_limit: TimeLimit = 30m,   // how long the riders keep trying
   speed: Speed = 5,              // how many times faster than life the clip plays
+  compare: Bool,                 // show the drive with the plan's orders beside the one without
 }
 
 Options is cli.Cli {
@@ -47,6 +49,10 @@ fn main() -> u8 {
 fn make_clip(options: Options) -> u8 {
   bytes = read_plan(options)
   drawing = plan.parse(bytes.utf8() else fail plan.mistake("the plan isn't UTF-8 text"))
+  if options.compare and drawing.orders.is_empty() {
+    fail plan.mistake("--compare needs orders, and the plan has none")
+  }
+
   ranch = Ranch(drawing)
   settings = Settings {
     herd_size: options.herd,
@@ -57,18 +63,33 @@ fn make_clip(options: Options) -> u8 {
   }
 
   recording = drive.run(drawing, ranch, settings)
+  (svg, message) = if options.compare {
+    other = drive.run(Plan { ..drawing, orders: [] }, ranch, settings)
+    (
+      clip.draw_both(drawing, settings, ranch, recording, other, options.speed),
+      "{outcome(recording)}; without orders: {outcome(other)}",
+    )
+  } else {
+    advice = if recording.is_finished() {
+      ""
+    } else {
+      ". Try more --riders, or a longer --time-limit"
+    }
 
-  svg = clip.draw(drawing, settings, ranch, recording, options.speed)
+    (clip.draw(drawing, settings, ranch, recording, options.speed), "{outcome(recording)}{advice}")
+  }
+
   io.save_or_print(options.out?.path(), add => add(svg)) catch e {
     return report(lost_output_code, "the clip wasn't written: {e}")
   }
 
-  outcome = "{recording.penned_count(recording.now())} of {options.herd} in the pen"
-  if recording.is_finished() {
-    report(0, "drive finished: {outcome}")
-  } else {
-    report(unfinished_code, "out of time: {outcome}. Try more --riders, or a longer --time-limit")
-  }
+  report(if recording.is_finished() { 0 } else { unfinished_code }, message)
+}
+
+fn outcome(recording: Recording) -> Text {
+  ending = if recording.is_finished() { "drive finished" } else { "out of time" }
+  last = recording.now()
+  "{ending}: {recording.penned_count(last)} of {last.cattle.size} in the pen"
 }
 
 fn read_plan(options: Options) -> List<u8> {

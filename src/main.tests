@@ -194,3 +194,52 @@ test "an order's point may be in a gateway, in the pen or just 45 cm from a fenc
     expect run_command("- --time-limit 0s", input: drawing).exit_code == 1
   })
 }
+
+test "a comparison gives both outcomes, and exits by the one with orders" with scenarios {
+  with_tool(() => {
+    too_far = "{two_paddocks}\norder 1 0:00 end walk 4,4 too far off"
+    expect run_command("- -o clip.svg --riders 1 --time-limit 2m --compare", input: too_far)
+      == CommandResult {
+        exit_code: 1,
+        stderr: "herding: out of time: 0 of 24 in the pen; without orders: drive finished: 24 of 24 in the pen\n",
+      }
+
+    // This order saves the rider a long ride.
+    head_start = "{two_paddocks}\nstray 72,25\norder 1 0:00 0:01 walk 66,25"
+    expect run_command(
+      "- -o clip.svg --riders 1 --herd 1 --time-limit 8s --compare",
+      input: head_start,
+    )
+      == CommandResult {
+        stderr: "herding: drive finished: 1 of 1 in the pen; without orders: out of time: 0 of 1 in the pen\n",
+      }
+  })
+}
+
+// Each animal's places in a clip, without the frames where it rests at the end.
+fn cattle_tracks(svg: Str) -> List<List<Text>> {
+  svg.split_text("<g class='animal'").list()[1..].map(animal => {
+    values = (animal.cut_text("values='").1 else panic("it moves")).cut('\'').0
+    var track = values.split(';').map(place => "{place}")
+    while track.size > 1 and track[track.size - 2] == track[track.size - 1] { _ = track.pop() }
+    track
+  })
+}
+
+test "each side of a comparison is the drive of its own run" with scenarios {
+  with_tool(() => {
+    write_file("orders", "{two_paddocks}\norder 2 0:00 0:40 walk 40,25 blocking the gate")
+    [both, left, right] = ["orders --compare", "orders", "plan"].map(
+      arguments => cattle_tracks(run_command("{arguments} --herd 3 --seed 7").stdout)
+    ) else panic("there are three")
+    expect both == left + right and left != right
+  })
+}
+
+test "a plan with no orders can't be compared" with scenarios {
+  with_tool(() => {
+    expect run_command("plan -o clip.svg --compare")
+      == refusal("--compare needs orders, and the plan has none")
+    expect read_file("clip.svg") is none
+  })
+}
