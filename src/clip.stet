@@ -71,7 +71,7 @@ fn Clip.panel(self, recording: Recording) -> Html {
     scoreboard.signs(@ranch, recording, @view, @timeline),
   ]
   layers += figures.layers(recording, @drawing.orders, @settings.flight_zone, @view, @timeline)
-  layers.push(labels.draw(recording, @drawing.orders, @ranch.field, @view, @timeline))
+  layers.push(labels.draw(recording, @drawing.orders, @ranch, @view, @timeline))
   """
     {@view.map(layers)}
     {scoreboard.banner(recording, @view, @timeline)}

@@ -368,3 +368,20 @@ fn expect_side(marks: [Mark], recording: Recording, t: Int) {
   expect status.text.starts_with("Drive finished") == (penned == 2)
   expect status.text.starts_with("Out of time at 2:00") == (penned < 2 and t >= last)
 }
+
+// A name's letters are taken to be 7 pixels wide. It's above the tally, which is 40 pixels wide.
+test "no label hides a gate's sign, even when its rider stands on that sign" {
+  orders = each("", "order 1 0:00 0:30 walk 63,41.5 standing on the sign")
+  clip = screened(each(1, 3, 5), 10, orders)
+  for t in 0..clip.recording.frames.size {
+    scene = clip.scene(F64(t) * 0.05 + 0.00001, t, t)
+    for pill in scene.all("job", "rect") {
+      half_width = (clip.player.attribute(pill, "width").to_float() else panic("no width")) / 2
+      for i, sign in scene.all("sign", "text") {
+        offset = pill.at - sign.at
+        half_name = F64(clip.ranch.gates[i].name.size) * 3.5
+        expect offset.x.abs() >= half_width + half_name or offset.y.abs() >= 9 + 20
+      }
+    }
+  }
+}

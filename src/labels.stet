@@ -3,12 +3,14 @@
 import markup
 import vectors { vec2 }
 import ./figures
-import ./geometry { Point, Rectangle }
+import ./geometry { Point }
 import ./meters { Vec }
 import ./orders { Order }
+import ./ranch { Ranch }
 import ./recording { Recording }
 import ./roster { Job }
-import ./scenery { View }
+import ./scenery { Area, View }
+import ./scoreboard
 import ./timeline { Timeline }
 
 const half_job_size: Vec = vec2(58.0, 10.0)
@@ -17,25 +19,30 @@ const half_job_size: Vec = vec2(58.0, 10.0)
 const overhang = 38.0
 
 // Where a label may be from its rider, best first.
-const perches: List<Vec> =
-  [(0, -26), (0, 26), (-72, 0), (72, 0), (0, -48), (0, 48)].map(((x, y)) => vec2(F64(x), F64(y)))
-
-// A label's middle, and half of its width and height.
-data Area { center: Vec, half_size: Vec }
-
-fn Area.overlaps(self, other: Area) -> Bool {
-  is_within(other.center - @center, @half_size + other.half_size)
-}
+const perches: List<Vec> = [
+  (0, -26),
+  (0, 26),
+  (-72, 0),
+  (72, 0),
+  (0, -48),
+  (0, 48),
+  (-52, -26),
+  (52, -26),
+  (-52, 26),
+  (52, 26),
+  (0, -70),
+  (0, 70),
+].map(((x, y)) => vec2(F64(x), F64(y)))
 
 pub fn draw(
   drive: Recording,
   orders: [Order],
-  field: Rectangle,
+  ranch: Ranch,
   view: View,
   timeline: Timeline,
 ) -> Html {
   var drawn = List<Html>()
-  for rider, track in tracks(drive, orders, field, view) {
+  for rider, track in tracks(drive, orders, ranch, view) {
     jobs = drive.frames.map(frame => frame.roster.jobs[rider])
     pills = timeline.switching("job", jobs, job => {
       text = wording(rider, job, orders)
@@ -91,19 +98,24 @@ fn half_size_of(rider: Int, job: Job, orders: [Order]) -> Vec {
 }
 
 // Where each rider's label is in each frame, in the map's units.
-fn tracks(drive: Recording, orders: [Order], field: Rectangle, view: View) -> List<List<Point>> {
+fn tracks(drive: Recording, orders: [Order], ranch: Ranch, view: View) -> List<List<Point>> {
   crew_size = drive.now().riders.size
-  corner = on_page(Point { x: field.right, y: field.bottom }, view)
+  corner = on_page(Point { x: ranch.field.right, y: ranch.field.bottom }, view)
+  var around = Surroundings { corner, signs: scoreboard.sign_areas(ranch, view) }
   var found = List.filled(crew_size, List<Point>())
   var chosen = List.filled(crew_size, perches[0]), offsets = List.filled(crew_size, perches[0])
   for t, frame in drive.frames {
-    bodies = (frame.riders + frame.cattle).map(point => on_page(point, view))
-    var placed = List<Area>()
-    for rider, at in bodies[..crew_size] {
+    around.bodies = (frame.riders + frame.cattle).map(point => on_page(point, view))
+    around.labels.clear()
+    for rider, at in frame.riders.map(point => on_page(point, view)) {
       half_size = half_size_of(rider, frame.roster.jobs[rider], orders)
-      chosen[rider] = best_perch(at, half_size, chosen[rider], bodies, placed, corner)
-      placed.push(Area { center: at + chosen[rider], half_size })
-      offsets[rider] = if t == 0 { chosen[rider] } else { offsets[rider].mix(chosen[rider], 0.25) }
+      chosen[rider] = around.best_perch(at, half_size, chosen[rider])
+      around.labels.push(Area { center: at + chosen[rider], half_size })
+
+      // A label glides to its perch, but hops over a sign.
+      gliding = offsets[rider].mix(chosen[rider], 0.25)
+      must_hop = t == 0 or around.hides_a_sign(Area { center: at + gliding, half_size })
+      offsets[rider] = if must_hop { chosen[rider] } else { gliding }
       found[rider].push(meters.nearest_point((at + offsets[rider]) / view.scale / 100))
     }
   }
@@ -111,38 +123,46 @@ fn tracks(drive: Recording, orders: [Order], field: Rectangle, view: View) -> Li
   found
 }
 
-// Moving has a cost too, so that a label doesn't flit about.
-fn best_perch(
-  rider: Vec,
-  half_size: Vec,
-  current: Vec,
-  bodies: [Vec],
-  labels: [Area],
+// What's on the map in one frame, with the labels that have been placed so far.
+data Surroundings {
   corner: Vec,
-) -> Vec {
-  perches.min_by(perch => {
-    at = rider + perch
-    inset = half_size.x - overhang
-    is_on_map = inset < at.x < corner.x - inset and 0 < at.y < corner.y
-    20 * labels.count(label => label.overlaps(Area { center: at, half_size }))
-      + 2 * bodies.count(body => is_within(body - at, half_size + 4))
-      + (if is_on_map { 0 } else { 100 })
-      + (if perch == current { 0 } else { 1 })
-  }) else panic("there are perches")
+  signs: List<Area> = [],
+  bodies: List<Vec> = [],
+  labels: List<Area> = [],
 }
 
-fn is_within(offset: Vec, reach: Vec) -> Bool {
-  offset.x.abs() < reach.x and offset.y.abs() < reach.y
+fn Surroundings.hides_a_sign(self, label: Area) -> Bool { @signs.any(sign => label.overlaps(sign)) }
+
+// Staying on the map comes first, and then the signs. Moving has a cost too, so that a label
+// doesn't flit about.
+fn Surroundings.best_perch(self, rider: Vec, half_size: Vec, current: Vec) -> Vec {
+  perches.min_by(perch => {
+    label = Area { center: rider + perch, half_size }
+    inset = half_size.x - overhang
+    is_on_map = inset < label.center.x < @corner.x - inset and 0 < label.center.y < @corner.y
+    cost = 20 * @labels.count(other => label.overlaps(other))
+      + 2 * @bodies.count(body => label.overlaps(Area { center: body, half_size: vec2(4.0, 4.0) }))
+      + (if label.overlaps(Area { center: rider, half_size: vec2(14.0, 14.0) }) { 10 } else { 0 })
+      + (if perch == current { 0 } else { 1 })
+    (not is_on_map, @hides_a_sign(label), cost)
+  }) else panic("there are perches")
 }
 
 fn on_page(point: Point, view: View) -> Vec { vec2(F64(point.x), F64(point.y)) * view.scale }
 
 test "a label keeps its place, unless it would hide something or leave the map" {
-  (above, below, corner) = (perches[0], perches[1], vec2(500.0, 500.0))
+  (above, below, empty) = (perches[0], perches[1], Surroundings { corner: vec2(500.0, 500.0) })
   (rider, size) = (vec2(200.0, 200.0), half_job_size)
   neighbor = Area { center: rider + above + vec2(90.0, 0.0), half_size: size }
-  expect best_perch(rider, size, below, [rider], [], corner) == below
-  expect best_perch(rider, size, above, [rider, rider + above], [], corner) == below
-  expect best_perch(rider, size, above, [rider], [neighbor], corner) == below
-  expect best_perch(vec2(200.0, 5.0), size, above, [], [], corner) == below
+  expect Surroundings { ..empty, bodies: [rider] }.best_perch(rider, size, below) == below
+  expect Surroundings { ..empty, bodies: [rider, rider + above] }.best_perch(rider, size, above)
+    == below
+  expect Surroundings { ..empty, labels: [neighbor] }.best_perch(rider, size, above) == below
+  expect Surroundings { ..empty, signs: [neighbor] }.best_perch(rider, size, above) == below
+  expect empty.best_perch(vec2(200.0, 5.0), size, above) == below
+}
+
+test "the widest label stays on the page and off its rider, even in a corner" {
+  empty = Surroundings { corner: vec2(500.0, 500.0) }
+  expect empty.best_perch(vec2(3.0, 3.0), vec2(90.0, 10.0), perches[0]) == vec2(52.0, 26.0)
 }

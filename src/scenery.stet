@@ -28,6 +28,14 @@ pub fn View.new(field: Rectangle, width: Int) -> View {
 // A length in pixels, in the map's units.
 pub fn View.px(self, pixels: F64) -> Text { (pixels / @scale).to_fixed(2) }
 
+// A box on the map, in pixels from the map's corner.
+pub data Area { center: Vec, half_size: Vec }
+
+pub fn Area.overlaps(self, other: Area) -> Bool {
+  (offset, reach) = (other.center - @center, @half_size + other.half_size)
+  offset.x.abs() < reach.x and offset.y.abs() < reach.y
+}
+
 pub fn View.map(self, layers: [Html]) -> Html {
   "<g transform='translate({@left.to_fixed(1)} {@top.to_fixed(1)}) scale({@scale.without_exponent()})'>\n{layers}</g>\n"
 }

@@ -1,10 +1,12 @@
 // Draws the running numbers: the clock, each gate's tally, and how the drive stands.
 import markup
+import vectors { vec2 }
+import ./geometry { Rectangle, Segment }
 import ./ranch as ranches { Ranch }
 import ./recording { Recording, Tally, frames_per_second }
-import ./scenery { View, margin }
+import ./scenery { Area, View, margin }
 import ./timeline { Timeline }
-import ./meters
+import ./meters { Vec }
 
 const card_gap = 14
 const card_height = 56
@@ -63,16 +65,27 @@ fn pill(text: Str, color: Str) -> Html {
     """
 }
 
-// Each gate's name and tally, on the map. A sign stands beyond a post, clear of the cattle's way.
+// A sign stands beyond a post, clear of the cattle's way.
+fn sign_spot(gateway: Segment, field: Rectangle, view: View) -> Vec {
+  posts = [meters.of(gateway.from), meters.of(gateway.to)]
+  spots =
+    posts.map(post => post + meters.direction(meters.middle(gateway), post) * 0.42 / view.scale)
+  spots.min_by(each => meters.distance(each, meters.center(field))) else panic("a gate has posts")
+}
+
+// What each sign covers, by a generous guess at how wide its letters are.
+pub fn sign_areas(ranch: Ranch, view: View) -> List<Area> {
+  ranch.gates.map(gate => Area {
+    center: sign_spot(gate.gateway, ranch.field, view) * 100 * view.scale,
+    half_size: vec2(max(F64(gate.name.char_count()) * 4, 22.0), 21.0),
+  })
+}
+
+// Each gate's name and tally, on the map.
 pub fn signs(ranch: Ranch, drive: Recording, view: View, timeline: Timeline) -> Html {
   var drawn = List<Html>()
   for i, gate in ranch.gates {
-    posts = [meters.of(gate.gateway.from), meters.of(gate.gateway.to)]
-    spots = posts.map(
-      post => post + meters.direction(meters.middle(gate.gateway), post) * 0.42 / view.scale
-    )
-    spot = spots.min_by(each => meters.distance(each, meters.center(ranch.field)))
-      else panic("a gate has posts")
+    spot = sign_spot(gate.gateway, ranch.field, view)
     count = timeline.switching("sign", drive.frames.map(frame => frame.tallies[i].net()), net => {
       "<text y='13' font-size='15' fill='#fff'>{net}</text>"
     })
