@@ -28,6 +28,7 @@ pub fn Rides.next_step(edit self, order: Size, at: Vec) -> Point {
   meters.nearest_point(@begun[order].at)
 }
 
+// A rider who has no way to a point goes no farther, though each had one to the herd's start.
 fn Rides.trail_through(edit self, start: Vec, points: [Point]) -> List<Vec> {
   if @wide_routes is none { @wide_routes = @routes.widened() }
   var trail: List<Vec> = [start]

@@ -1,3 +1,4 @@
+import random
 import vectors { vec2 }
 import ./geometry { Point, Rectangle }
 
@@ -77,4 +78,26 @@ test "a widened route doesn't graze the end of a fence" {
   trail = routes.widened().trail(from, to) else panic("no trail")
   expect meters.distance_to_trail(trail, vec2(20.0, 30.0)) > 0.4
     and meters.trail_length(trail) < 20.1
+}
+
+// The fences are crowded into 12 m, so that many of the gaps are barely wide enough.
+test "widening a route doesn't lose it, or send it the long way around" (seed: Int) {
+  var rng = random.new(seed)
+  var fences = Rectangle { left: 0, top: 0, right: 2000, bottom: 2000 }.sides()
+  for _ in 0..=rng.below(5) {
+    ends = List.filled_by(2, _ => Point { x: 400 + rng.below(1200), y: rng.below(1600) })
+    if ends[0] != ends[1] { fences.push(segment(ends[0], ends[1])) }
+  }
+
+  routes = Routes(fences, gaps.slits(fences, []))
+  wide = routes.widened()
+  spots = List
+    .filled_by(8, _ => vec2(F64(rng.below(2000)), F64(rng.below(2000))) / 100)
+    .filter(spot => meters.has_room(spot, clearance, routes.barriers))
+  for from in spots {
+    for to in spots {
+      route = routes.find(from, to) else continue
+      expect wide.find(from, to) is some(widened) and widened.length < route.length + 4
+    }
+  }
 }
