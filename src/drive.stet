@@ -6,7 +6,7 @@ import ./geometry { Point }
 import ./herd { Herd }
 import ./jobs
 import ./meters
-import ./orders
+import ./orders { obeys }
 import ./plan { Plan, mistake, order_mistake }
 import ./ranch { Ranch }
 import ./recording { Recording, frame_seconds, frames_per_second }
@@ -45,6 +45,14 @@ pub fn run(drawing: Plan, ranch: Ranch, settings: Settings) -> Recording {
 
   claim if succeeds { result.frames[0].cattle.ends_with(drawing.strays) }
 
+  // A rider is under orders, and so has no job, for just the steps that begin while one of theirs
+  // is in force. The first frame goes with the first step.
+  claim if succeeds {
+    every t, frame in result.frames {
+      obeys(frame.roster.jobs, drawing.orders, max(t - 1, 0) / frames_per_second)
+    }
+  }
+
   // The riders don't give up early, and don't go on once the herd is in.
   claim if succeeds {
     result.is_finished()
@@ -76,6 +84,10 @@ pub fn run(drawing: Plan, ranch: Ranch, settings: Settings) -> Recording {
 
   while not drive.is_finished()
       and F64(drive.frames.size) * frame_seconds <= settings.time_limit.float_seconds() {
+    invariant every t, frame in drive.frames {
+      obeys(frame.roster.jobs, drawing.orders, max(t - 1, 0) / frames_per_second)
+    }
+
     spots = riders.map(rider => rider.at)
     var roster = drive.now().roster
     second = (drive.frames.size - 1) / frames_per_second
@@ -104,6 +116,9 @@ pub fn run(drawing: Plan, ranch: Ranch, settings: Settings) -> Recording {
 
 // A rider with an order from 0:00 starts at its first point, and leaves their usual place empty.
 fn place_riders(drawing: Plan, ranch: Ranch, count: Int) -> (List<Point>, Roster) {
+  claim if succeeds { result.0.size == count and result.1.fits(count, 0) }
+  claim if succeeds { obeys(result.1.jobs, drawing.orders, 0) }
+
   spots = crowd.spread(meters.of(drawing.riders), count, rider_spacing, ranch.open_routes.barriers)
     else fail mistake("there's no room for {count} riders")
   var roster = Roster(count)

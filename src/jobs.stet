@@ -3,7 +3,7 @@
 import ./herd { Animal }
 import ./meters { Vec }
 import ./ranch { Ranch }
-import ./roster { Job, Roster, Side }
+import ./roster { Job, Roster, Side, has_same_orders }
 import ./survey { Push, Survey, has_a_rider }
 
 // A lone rider doesn't leave a bunch that's this many meters from its gate.
@@ -15,6 +15,9 @@ const side_margin = 3.0
 pub fn choose(edit roster: Roster, ranch: Ranch, animals: [Animal], survey: Survey, riders: [Vec]) {
   proved require roster.fits(riders.size, animals.size)
   claim roster.fits(riders.size, animals.size)
+
+  // A rider under orders is never given a job.
+  claim has_same_orders(roster.jobs, old roster.jobs)
 
   // Nobody fetches an animal that's pushed along with the bunch, or is a gate ahead of it.
   claim fetches_only_strays(roster.jobs, survey)
@@ -60,6 +63,11 @@ pub fn choose(edit roster: Roster, ranch: Ranch, animals: [Animal], survey: Surv
 // An order may take the last rider from the bunch, or leave it too few. The farthest strays keep
 // their riders.
 pub fn call_back_to_the_bunch(edit roster: Roster, animals: [Animal], survey: Survey) {
+  claim has_same_orders(roster.jobs, old roster.jobs)
+  claim if (old roster).fits(roster.jobs.size, animals.size) {
+    roster.fits(roster.jobs.size, animals.size)
+  }
+
   bunch = survey.bunch else return
   farthest_first = errands(roster.jobs)
     .sorted_by(((_, stray)) => -meters.distance(animals[stray].at, bunch.push.center))
@@ -71,6 +79,8 @@ pub fn call_back_to_the_bunch(edit roster: Roster, animals: [Animal], survey: Su
 
 // Each rider who's fetching, with their stray.
 fn errands(jobs: [Job]) -> List<(Size, Size)> {
+  claim every errand in result { errand.0 < jobs.size and jobs[errand.0] == :fetch(errand.1) }
+
   var found = List<(Size, Size)>()
   for rider, job in jobs {
     if job is :fetch(stray) { found.push((rider, stray)) }
@@ -81,9 +91,14 @@ fn errands(jobs: [Job]) -> List<(Size, Size)> {
 
 // When the last strays meet, a rider who's with them shouldn't go off to wait for one who isn't.
 fn leave_to_the_nearest(edit roster: Roster, animals: [Animal], survey: Survey, riders: [Vec]) {
+  claim has_same_orders(roster.jobs, old roster.jobs)
+  claim if (old roster).fits(riders.size, animals.size) { roster.fits(riders.size, animals.size) }
+
   var kept = List<Job>()
   for (rider, stray) in errands(roster.jobs)
       .sorted_by(((rider, stray)) => meters.distance(riders[rider], animals[stray].at)) {
+    invariant has_same_orders(roster.jobs, old roster.jobs)
+
     if has_a_rider(survey.groups[stray], survey.groups, kept) {
       roster.assign(rider, :wait)
     } else if survey.standings[stray] is :stray {

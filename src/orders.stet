@@ -1,5 +1,6 @@
 // What the instructor tells a rider to do, in place of a job.
 import ./geometry { Point }
+import ./roster { Job }
 
 // In meters a second.
 pub table Pace | speed: F64 {
@@ -37,5 +38,25 @@ pub fn Order.overlaps(self, other: Order) -> Bool {
 
 // For each rider, the index of the order that they're under in that second.
 pub fn in_force(orders: [Order], rider_count: Size, second: Int) -> List<Size?> {
+  claim result.size == rider_count
+  claim every rider, found in result { is_their_order(found, orders, rider, second) }
+
   List.filled_by(rider_count, rider => orders.find_where(order => order.is_in_force(rider, second)))
+}
+
+// Whether each rider has one of their own orders if any covers that second, and otherwise a job.
+pub spec fn obeys(jobs: [Job], orders: [Order], second: Int) -> Bool {
+  every rider, job in jobs { is_their_order(job.order(), orders, rider, second) }
+}
+
+spec fn is_their_order(found: Size?, orders: [Order], rider: Int, second: Int) -> Bool {
+  if found is some(index) {
+    index < orders.size and covers(orders[index], rider, second)
+  } else {
+    every order in orders { not covers(order, rider, second) }
+  }
+}
+
+spec fn covers(order: Order, rider: Int, second: Int) -> Bool {
+  order.rider == rider and order.from <= second and if order.until is some(end) { second < end }
 }

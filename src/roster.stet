@@ -32,6 +32,11 @@ pub fn Roster.crew_size(self) -> Int { @jobs.count(job => job is not :ordered(_)
 // Takes each rider's order, if they have one. A rider whose orders are over starts out driving.
 pub fn Roster.set_orders(edit self, orders: [Size?]) {
   require orders.size == @jobs.size
+  claim @jobs.size == old @jobs.size
+  claim every rider, job in @jobs { job == job_after((old @jobs)[rider], orders[rider]) }
+  claim every herd_size: Int {
+    if (old self).fits(@jobs.size, herd_size) { @fits(@jobs.size, herd_size) }
+  }
 
   for rider, order in orders {
     if order is some(index) {
@@ -42,12 +47,24 @@ pub fn Roster.set_orders(edit self, orders: [Size?]) {
   }
 }
 
+spec fn job_after(job: Job, order: Size?) -> Job {
+  if order is some(index) { :ordered(index) } else if job is :ordered(_) { :drive } else { job }
+}
+
 pub fn Roster.assign(edit self, rider: Size, job: Job) {
   require rider < @jobs.size
   proved require if job is :fetch(stray) { not @is_fetching(stray) }
+
+  // A rider under orders is never given a job, and orders come only from `set_orders`.
+  proved require @jobs[rider] is not :ordered(_) and job is not :ordered(_)
   claim @jobs == (old @jobs).with_item_at(rider, job)
 
   @jobs[rider] = job
+}
+
+// Whether the same riders are under the same orders.
+pub spec fn has_same_orders(jobs: [Job], before: [Job]) -> Bool {
+  jobs.size == before.size and every rider, job in jobs { job.order() == before[rider].order() }
 }
 
 // Whether it has a job for each of the riders, and each stray in it is one of the herd.
