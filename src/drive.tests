@@ -772,3 +772,15 @@ test "the rules hold as orders begin and end" (herd_size: Few, rider_count: Few,
     }
   }
 }
+
+// These figures are from the last build that had no orders.
+test "a plan with no orders gives the drive that it always did" {
+  (text, frame_count, rider, animal) = each(
+    (three_gates, 648, (13392, 3280), (16869, 3517)),
+    (alley, 498, (9774, 6716), (11387, 7736)),
+    (trial, 590, (5408, 6111), (3817, 7834)),
+  )
+  drive = drive_of(text, usual)
+  expect drive.frames.size == frame_count
+  expect [drive.now().riders[0], drive.now().cattle[0]].map(at => (at.x, at.y)) == [rider, animal]
+}
