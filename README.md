@@ -1,11 +1,12 @@
 # Herding through the gates
 
-Makes clips that show how a rider's position moves cattle. You draw fences, gates and a pen. The command simulates riders taking a wary herd through the gates, and writes an animated SVG that plays in a web browser. It shows each rider's job (driving, guarding a flank, fetching a stray or waiting), the flight zone around them, and a running tally at each gate.
+Makes clips that show how a rider's position moves cattle. You draw fences, gates and a pen. The command simulates riders taking a wary herd through the gates, and writes an animated SVG that plays in a web browser. It shows each rider's job (driving, guarding a flank, fetching a stray or waiting), the flight zone around them, a running tally at each gate and a clock of drive time. You can also give riders orders, to show the wrong way beside the right.
 
     stet build
     tmp/main plans/three-gates.txt -o tmp/drive.svg
     tmp/main plans/alley.txt --herd 40 --flight-zone 15 --riders 2 -o tmp/alley.svg
     tmp/main plans/trial.txt --riders 1 --herd 8 --speed 3 > tmp/trial.svg
+    tmp/main plans/blocked-gate.txt --compare -o tmp/lesson.svg
 
 | Option | Default | What it sets |
 |-|-|-|
@@ -15,6 +16,7 @@ Makes clips that show how a rider's position moves cattle. You draw fences, gate
 | `--seed N` | 1 | Another seed gives another drive, and the same seed the same one |
 | `--speed N` | 5 | How many times faster than life the clip plays, from 0.1 to 100 |
 | `--time-limit TIME` | 30m | How long the riders keep trying |
+| `--compare` | | Shows the drive with the plan's orders beside the one without |
 | `-o FILE` | | Where to save the clip. Otherwise it's printed |
 
 It exits with 0 if the herd was penned, 1 if time ran out (the clip is still written, and says so), 2 for a mistake in the plan or the options, and 3 if the clip couldn't be written. A large herd with a small flight zone needs more riders. A clip of 24 head takes about 400 KB, and one of 1,000 head about 30 MB.
@@ -55,17 +57,56 @@ A plan is refused if moving a gate leaves it under 2 m wide, or if fences leave 
 
 A fence of hundreds of points, such as a traced curve, is slow to set up: twice the points can take eight times as long. Draw a curve with a few straight pieces.
 
+## Giving orders
+The riders do the right thing unless you order them not to. This plan, plans/blocked-gate.txt, teaches one mistake.
+
+    # Rider 2 goes to count the cattle through, and stands in the very gate that they have to take.
+    title Don't stand in the gate
+    field 100 50
+
+    fence 40,0 40,50
+    gate 40,21 40,29 Middle gate
+
+    pen 75,15 95,35
+    gate 75,21 75,29 Pen gate
+
+    herd 22,25
+    riders 4,25
+
+    order 2 0:00 0:40 walk 40,25 blocking the gate
+
+With `--compare`, the herd on the left balks at rider 2 and spreads along the fence, and isn't penned until 1:11. The one on the right is in by 0:30.
+
+A plan may have any number of orders, in any sequence, after its field:
+
+    order RIDER FROM UNTIL PACE X,Y ... [WORDS]
+
+| Part | What it is |
+|-|-|
+| RIDER | The number on the rider's label, from 1 |
+| FROM, UNTIL | Times on the clip's clock, like `0:05` or `12:30`. UNTIL may be `end` |
+| PACE | `walk` (1.5 m/s), `trot` (3.5) or `lope` (5) |
+| X,Y ... | The points to ride to, in turn. One may be in a gateway or in the pen |
+| WORDS | The rider's label, in place of "under orders". They begin with a letter, and have 24 characters at most |
+
+At FROM, the rider sets off by the shortest way that the fences allow, gives way to nobody, and stands still at the last point. If FROM is 0:00, they start at the first. Their label is white, and diamonds of their color mark the points. At UNTIL, arrived or not, they go back to work, or on to their next order. Meanwhile they have no job, and the others work as if they were the whole crew. The drive ends as usual, even with orders left.
+
+An order is refused by its line if it's malformed, doesn't end after it begins, is for a rider beyond `--riders`, or overlaps another for the same rider. So is one with a point that's under 45 cm from a fence or a closed gap, or cut off from the herd.
+
+The two drives of `--compare` share the clock, and the one that ends first holds its last frame. The exit code is that of the drive with orders, and the message gives both outcomes. A plan with no orders can't be compared.
+
 ## What's proved
 **The ground,** from the plan as it was read:
 - A fence opens only where you drew a gate. All along each fence and each side of the pen, there's either a rail within 2 cm of its line, or a gate that's within 25 cm of its line and level with that spot. The field's own fence is whole.
 - Each gate is just where you drew it, or else on the line of a fence that you drew it within 1 m of, and level with your drawing. This rule and the one above allow 1 cm for rounding.
 - Before gates are cut in them, the four sides of the pen or of the field leave no way in or out.
 
-**The drive,** on that ground:
+**The drive,** on that ground, with or without orders:
 - No step of an animal or a rider crosses a rail, or even touches one. The same goes for a line across each gap under 2 m that was found. Nothing else cancels a step: one that has no point in common with those is recorded as it was proposed.
 - In every frame, each gate's tally equals the cattle's forward crossings so far minus their backward ones. A crossing is a step from one side of the gate to the other, between its posts. Stepping through a gate and straight back leaves the tally as it was.
-- Each rider has one job. A rider who's fetching is after an animal of the herd, and no two are after the same one at once. When jobs are chosen, nobody is left fetching an animal unless it was judged to be a stray, and no two are left fetching strays that were judged to stand together.
-- When jobs are chosen, nobody is left waiting if there was judged to be a bunch, or if any animal that was judged a stray has no rider after it or its company. With no bunch, each rider is either fetching or waiting.
+- Each rider has one job, or one of their own orders in its place. They have an order for just the steps that begin at or after its FROM and before its UNTIL, and are never given a job then.
+- A rider who's fetching is after an animal of the herd, and no two are after the same one at once. When jobs are chosen, nobody is left fetching an animal unless it was judged to be a stray, and no two are left fetching strays that were judged to stand together.
+- When jobs are chosen, nobody is left waiting if there was judged to be a bunch, or if any animal that was judged a stray has no rider after it or its company. With no bunch, each rider is fetching, waiting or under orders.
 - The drive counts as finished when every animal is in the pen, and only then. It stops at the first such frame, and otherwise not before its time limit.
 - Every frame has as many animals and riders as you asked for, and the strays start where you drew them.
 - A new frame has the jobs that it was given, and changes no earlier frame.
@@ -73,18 +114,21 @@ A fence of hundreds of points, such as a traced curve, is slow to set up: twice 
 The proofs start after the plan is read, and stop before the SVG is written. They don't say that any plan is accepted, or that a run never crashes. The rule about steps goes by the rails, which may be up to 2 cm from the line that you drew.
 
 ## What's only tested
-- Reading the plan and the options, and that a usable plan is accepted.
+- Reading the plan, its orders and the options, and that a usable plan is accepted.
 - Which fence a gate moves to, that it does open that fence, and which way is forward.
 - That every gap under 2 m is found, and that any other counts as a way.
 - That a step keeps 25 cm from a fence's end, and so stays on its own side of the line that you drew.
 - That no fence is added, apart from a short rail from an opened fence to a post that's beside it.
 - That an accepted plan has a way from the herd through every gate, in order, into the pen.
-- That the SVG has the recorded steps, jobs, tallies and status, each at its own time, and that the exit code agrees.
-- That each ring is on the stray that its rider is fetching, each flight zone is around its rider at its true size, each label is within 72 pixels of its rider, and each tally is by its gate. These tests play the clip with a small player of their own, and not in a browser.
+- Where a rider under orders starts and rides, at what pace, and that they get there.
+- That the rest of the crew work as if they were all of it, and that nothing changes before the first order begins.
+- That the SVG has the recorded steps, jobs, orders, tallies, status and clock, each at its own time, and that the exit code agrees.
+- That each side of a comparison is the drive of its own run.
+- That each ring is on the stray that its rider is fetching, each flight zone is around its rider at its true size, each label is within 72 pixels of its rider and off the gates' signs, and each tally is by its gate. These tests play the clip with a small player of their own, and not in a browser.
 - That cattle walk away from a rider inside the flight zone and ignore one outside it, that a herd with no riders only grazes, which animals count as strays or as the bunch, that the last ones out stay strays, and how riders choose their jobs.
 - That the driver and the flank riders leave a stray to the rider who's fetching it.
 - That waiting riders get out of a stray's way, and don't push penned cattle out. Where the fences leave no room, they may have to ride past it.
 - That the riders get the herd in. They do on the sample plans with seeds 1 to 30, and on generated ones with a bent fence, moved gates and a gate in the open. On a hard one, such as a 2 m alley with a bend, they may run out of time.
 
 ## The code
-`plan` reads a drawing and `ranch` builds the ground from it, with `fencing` to fit the gates to the fences, and `gaps` to close what's under 2 m. In each frame of `drive`, `survey` finds the bunch and the strays, `jobs` assigns the riders, and `herd` and `riding` propose steps, with `waiting` to place a rider who has nothing to do. `recording` decides on them with the exact `geometry`. `clip` draws the result. The longer proofs are in src/proofs/.
+`plan` reads a drawing and `ranch` builds the ground from it, with `fencing` to fit the gates to the fences, and `gaps` to close what's under 2 m. In each frame of `drive`, `survey` finds the bunch and the strays, `jobs` assigns the riders, and `herd` and `riding` propose steps, with `waiting` to place a rider who has nothing to do, and `rides` to move one who's under `orders`. `recording` decides on them with the exact `geometry`. `clip` draws the result. The longer proofs are in src/proofs/.

@@ -40,6 +40,15 @@ PLAN
 expect_exit 0 "$PROGRAM" range.txt --herd 1000 --riders 12 --flight-zone 20
 expect_text err 'drive finished: 1000 of 1000 in the pen'
 
+echo 'order 1 0:10 1:00 lope 190,20 300,20' >> range.txt
+expect_exit 0 "$PROGRAM" range.txt --herd 1000 --riders 12 --flight-zone 20 --compare
+expect_text err 'in the pen; without orders: drive finished: 1000 of 1000 in the pen'
+
+# README.md gives these times.
+expect_exit 0 "$PROGRAM" "$plans/blocked-gate.txt" --compare
+expect_text out 'Drive finished in 1:11'
+expect_text out 'Drive finished in 0:30'
+
 expect_exit 1 "$PROGRAM" range.txt --time-limit 5s
 expect_text out 'Out of time at 0:05'
 
