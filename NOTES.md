@@ -4,12 +4,12 @@
 None.
 
 ## Rules that must always hold
-1. No animal or rider crosses a fence, even under orders.
+1. No animal or rider crosses a fence, even under orders, or in a light clip's glide.
 2. Each gate's tally equals the forward crossings minus the backward ones.
 3. Two riders are never after the same stray, by their labels or by where they ride, even when it's the last animal out, and as orders begin and end. A rider under orders is after no stray, wherever they ride.
 4. The drive is declared finished only when every animal is in the pen.
 5. No animal or rider appears or vanishes during a drive.
-6. The clip shows what was simulated: every step, job and tally.
+6. The clip shows what was simulated: every step, job and tally. A light clip may leave out the steps within a second.
 7. It's the riders who move the herd. Animals walk away from one who comes inside the flight zone, unless they're cornered or bolting, and ignore one who stays outside it.
 8. If a plan is accepted, there's a way from the herd through every gate, in order, into the pen.
 9. A fence opens only where a gate was drawn.
@@ -18,6 +18,8 @@ None.
 12. A rider under orders is never given a job.
 13. Until the first order begins, everyone moves step for step as without orders.
 14. Each side of a comparison is the drive that its own run would give.
+15. `--light` never changes the drive. At each whole second, and at the end, a light clip shows what the full one shows.
+16. Without `--light`, a clip is byte for byte what it was before there was that option.
 
 ## Other rules
 - Tallies count cattle, and not riders. Gates are always open.
@@ -45,3 +47,5 @@ None.
 - A label would rather hide cattle or another label than a gate's sign. It hides one only if it has no other place on the map near its rider.
 - The clock shows whole seconds, rounded down, and stops at the last frame. In a comparison, the drive with orders is on the left.
 - A clip rests on its last frame for four seconds, and then loops. A viewer that can't animate shows the first frame.
+- In a light clip, a figure keeps a second's steps if a glide would touch a fence or a closed gap. So does an animal whose steps or glide would cross a gate, and a rider whose label would glide over a sign. Everyone keeps the steps after their drive's last whole second.
+- A light clip's jobs, rings, orders, tallies, status and clock change when the full clip's do, even between whole seconds. Those times are rounded down to a millisecond of playing time.
