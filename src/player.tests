@@ -3,7 +3,8 @@
 import vectors { vec2 }
 import ./meters { Vec }
 
-pub type Player { elements: List<Element> }
+// A light clip has a timer, which cues its animations and starts again after `loop_seconds`.
+pub type Player { elements: List<Element>, loop_seconds: F64? }
 
 type Element {
   name: Text,
@@ -11,10 +12,11 @@ type Element {
   attributes: Map<Text, Text>,
   text: Text,
   placement: Placement,
-  animation: Animation? = none,
+  animations: List<Animation> = [],
 }
 
-type Animation { seconds: F64, change: Change }
+// One with a `cue` starts that long after the timer does, and any other repeats by itself.
+type Animation { seconds: F64, change: Change, cue: F64? }
 type Change = translate(List<Vec>) | rotate(List<F64>) | display(List<(F64, Bool)>)
 
 // Where an element's origin is, and where its x axis points, with its scale as the length.
@@ -29,6 +31,7 @@ pub data Mark { index: Int, name: Text, class: Text, text: Text, at: Vec, axis: 
 
 pub fn Player.new(svg: Str) -> Player {
   var elements = List<Element>(), open = List<Int>()
+  var loop_seconds: F64? = none
   for piece in svg.split('<').list()[1..] {
     (tag, some(text)) = piece.cut('>') else panic("a tag isn't closed")
     if tag.strip_prefix("/") is some(name) {
@@ -40,8 +43,14 @@ pub fn Player.new(svg: Str) -> Player {
     parts = tag[name.size..].split('\'').list()
     var attributes = Map<Text, Text>()
     for i in 1..parts.size by 2 { attributes[parts[i - 1].trim().trim_suffix("=")] = parts[i] }
-    if name.starts_with("animate") {
-      elements[open[open.size - 1]].animation = read_animation(attributes)
+    if attributes.get("id") == "t" {
+      expect loop_seconds is none and attributes["begin"] == "0s;t.end"
+      loop_seconds = seconds_of(attributes["dur"])
+      continue
+    }
+
+    if name.starts_with("animate") or name == "set" {
+      elements[open[open.size - 1]].animations.push(read_animation(attributes))
       continue
     }
 
@@ -51,7 +60,7 @@ pub fn Player.new(svg: Str) -> Player {
   }
 
   expect open.is_empty()
-  Player { elements }
+  Player { elements, loop_seconds }
 }
 
 // What shows that many seconds into the clip. With none, it's what shows where nothing animates.
@@ -59,9 +68,8 @@ pub fn Player.marks(self, seconds: F64?) -> List<Mark> {
   var marks = List<Mark>(), positions = List<Int?>()
   for index, element in @elements {
     var placement = element.placement, is_shown = element.attributes.get("display") != "none"
-    if seconds is some(now) and element.animation is some(animation) {
-      share = now.floor_mod(animation.seconds) / animation.seconds
-      match animation.change {
+    if seconds is some(now) and @in_effect(element.animations, now) is some((chosen, share)) {
+      match element.animations[chosen].change {
         :translate(spots) => {
           (i, part) = key_frame(share, spots.size)
           placement = Placement { at: spots[i].mix(spots[i + 1], part) }
@@ -100,6 +108,22 @@ pub fn Player.marks(self, seconds: F64?) -> List<Mark> {
   marks
 }
 
+// Which animation is in effect, and the share of it that has played. The last to begin wins.
+fn Player.in_effect(self, animations: [Animation], now: F64) -> (Int, F64)? {
+  var winner: (Int, F64)? = none
+  var least_age = F64.infinity()
+  for i, animation in animations {
+    period = if animation.cue is none { animation.seconds } else { @loop_seconds else continue }
+    since_first = now - (animation.cue else 0.0)
+    age = since_first.floor_mod(period)
+    if since_first < 0 or age > least_age or age >= animation.seconds { continue }
+    winner = (i, age / animation.seconds)
+    least_age = age
+  }
+
+  winner
+}
+
 pub fn Player.attribute(self, mark: Mark, name: Str) -> Text {
   @elements[mark.index].attributes.get(name) else ""
 }
@@ -116,7 +140,18 @@ fn key_frame(share: F64, count: Int) -> (Int, F64) {
 }
 
 fn read_animation(attributes: Map<Text, Text>) -> Animation {
-  expect attributes["repeatCount"] == "indefinite"
+  cue = attributes.get("begin").map(begin => {
+    seconds_of(begin.strip_prefix("t.begin+") else panic("an unknown cue"))
+  })
+
+  expect (attributes.get("repeatCount") == "indefinite") == (cue is none)
+  seconds = seconds_of(attributes["dur"])
+  expect seconds > 0
+  if attributes.get("to") is some(value) {
+    expect attributes["attributeName"] == "display"
+    return Animation { seconds, change: :display([(0.0, value != "none")]), cue }
+  }
+
   values = attributes["values"].split(';').list()
   change: Change = match (attributes["attributeName"][..], attributes.get("type") else "") {
     ("transform", "translate") => :translate(values.map(pair))
@@ -129,8 +164,10 @@ fn read_animation(attributes: Map<Text, Text>) -> Animation {
     else => panic("an unknown animation")
   }
 
-  Animation { seconds: number(attributes["dur"].trim_suffix("s")), change }
+  Animation { seconds, change, cue }
 }
+
+fn seconds_of(text: Str) -> F64 { number(text.trim_suffix("s")) }
 
 fn read_transform(text: Str) -> Placement {
   var placement = Placement {}

@@ -9,12 +9,30 @@ const resting_seconds = 4.0
 // Seconds of the drive in each second of the clip.
 pub type Speed = F64 where 0.1 <= it <= 100, "must be from 0.1 to 100"
 
-pub type Timeline { pub readonly frame_count: Int, resting_frames: Int, pub readonly speed: Speed }
+// In a full clip, each animation spans the whole loop and repeats by itself. In a light one, each
+// covers only the frames that it has to, and is cued by the clip's one `loop_timer`.
+pub type Detail = full | light
 
-pub fn Timeline.new(frame_count: Int, speed: Speed) -> Timeline {
+pub type Timeline {
+  pub readonly frame_count: Int,
+  resting_frames: Int,
+  pub readonly speed: Speed,
+  detail: Detail,
+}
+
+pub fn Timeline.new(frame_count: Int, speed: Speed, detail: Detail = :full) -> Timeline {
   resting_frames =
     (resting_seconds * speed / frame_seconds).ceil().to_int() else panic("a speed is finite")
-  Timeline { frame_count, resting_frames, speed }
+  Timeline { frame_count, resting_frames, speed, detail }
+}
+
+// A page has this once. It draws nothing, and starts again whenever it ends. Its id is short
+// because every cue names it.
+pub fn Timeline.loop_timer(self) -> Html {
+  if @detail is :full { return "" }
+  markup.any_html(
+    "<g><set id='t' attributeName='display' to='inline' begin='0s;t.end' dur='{@loop_seconds()}s'/></g>"
+  )
 }
 
 // Carries a drawing along a track, in a straight line from each point to the next.
@@ -36,7 +54,11 @@ pub fn Timeline.switching<T: Equal>(self, class: Str, states: [T], draw: fn(T) -
   for next in 1..=states.size {
     if next < states.size and states[next] == states[start] { continue }
     end = if next < states.size { next } else { @frame_count }
-    spells.push(@showing(start, end, draw(states[start])))
+    spells.push(match @detail {
+      :full => @showing(start, end, draw(states[start]))
+      :light => @showing_on_cue(start, end, draw(states[start]))
+    })
+
     start = next
   }
 
@@ -55,6 +77,21 @@ fn Timeline.showing(self, start: Int, end: Int, drawing: Html) -> Html {
   "<g display='{changes[0].1}'>{switch}{drawing}</g>\n"
 }
 
+// Some browsers round each time to a millisecond. With whole ones, a state still ends just as the
+// next begins.
+fn Timeline.showing_on_cue(self, start: Int, end: Int, drawing: Html) -> Html {
+  loop_end = @micros_at(@steps())
+  from = @micros_at(start) / 1000 * 1000
+  until = if end < @frame_count { @micros_at(end) / 1000 * 1000 } else { loop_end }
+  if start > 0 {
+    return "<g display='none'>{cued("set", "display", from, until, "to='inline'")}{drawing}</g>\n"
+  }
+
+  // The first state shows unless it's hidden, so that a viewer that can't animate has it.
+  if end == @frame_count { return "<g>{drawing}</g>\n" }
+  "<g>{cued("set", "display", until, loop_end, "to='none'")}{drawing}</g>\n"
+}
+
 fn Timeline.transform(self, kind: Literal, values: [Text]) -> Html {
   require values.size <= @frame_count
 
@@ -64,11 +101,28 @@ fn Timeline.transform(self, kind: Literal, values: [Text]) -> Html {
 
 fn Timeline.steps(self) -> Int { @frame_count - 1 + @resting_frames }
 
+fn Timeline.loop_seconds(self) -> Text { (F64(@steps()) * frame_seconds / @speed).to_fixed(3) }
+
+// When a full clip reaches that frame. It goes by the loop's length as that's written.
+fn Timeline.micros_at(self, frame: Int) -> Int {
+  millis = @loop_seconds().replace(".", "").to_int() else panic("a loop's length is a number")
+  Int(i128(millis) * 1000 * frame / @steps())
+}
+
 // Html takes no data in an animation's attributes, so this doesn't escape `details`. They have to
 // be made of numbers and literals, and never of text from a plan.
 fn Timeline.animation(self, element: Literal, attribute: Literal, details: Str) -> Html {
-  seconds = (F64(@steps()) * frame_seconds / @speed).to_fixed(3)
   markup.any_html(
-    "<{element} attributeName='{attribute}' dur='{seconds}s' repeatCount='indefinite' {details}/>"
+    "<{element} attributeName='{attribute}' dur='{@loop_seconds()}s' repeatCount='indefinite' {details}/>"
   )
 }
+
+// Runs between two times in each loop, which are in microseconds. It doesn't escape `details`
+// either.
+fn cued(element: Literal, attribute: Literal, from: Int, until: Int, details: Str) -> Html {
+  markup.any_html(
+    "<{element} attributeName='{attribute}' begin='t.begin+{offset(from)}' dur='{offset(until - from)}' {details}/>"
+  )
+}
+
+fn offset(micros: Int) -> Text { "{(F64(micros) / 1e6).without_exponent()}s" }

@@ -1,3 +1,5 @@
+import ./player { Player }
+
 // At this speed a frame lasts a second, so five frames and the rest make eight seconds.
 fn five_frames() -> Timeline { Timeline(5, 0.25) }
 
@@ -23,4 +25,39 @@ test "a track or a state that runs out early holds its last value" {
     == five_frames().moving("cow", track + List.filled(3, track[1]), "").xml()
   expect five_frames().switching("count", [7, 8], count => "{count}").xml()
     == five_frames().switching("count", [7, 8, 8, 8, 8], count => "{count}").xml()
+}
+
+fn played(timeline: Timeline, drawing: Html) -> Player {
+  page: Html = "<svg>{timeline.loop_timer()}{drawing}</svg>"
+  Player(page.xml())
+}
+
+fn words_at(player: Player, seconds: F64?) -> List<Text> {
+  player.marks(seconds).filter(mark => mark.name == "text").map(mark => mark.text)
+}
+
+test "a light clip switches when a full one does, at any speed and in every loop" {
+  speed: Speed = each(0.1, 1.0, 3.0, 4.0, 77.7, 100.0)
+  states = each(List<Int>() + [7], [7, 8], [7, 7, 8, 7, 7, 7, 9], [1, 1, 1, 2, 3, 3, 3, 3, 4])
+  (full, light) = (Timeline(9, speed), Timeline(9, speed, :light))
+  [expected, actual] = [full, light].map(timeline => {
+    played(timeline, timeline.switching("count", states, count => "<text>{count}</text>"))
+  }) else panic("there are two")
+
+  expect words_at(actual, none) == ["{states[0]}"]
+  frame_length = (full.loop_seconds().to_float() else panic("a number")) / F64(full.steps())
+  for t in 0..3 * full.steps() {
+    // A light clip may be up to a millisecond early.
+    for seconds in [F64(t) * frame_length + 0.00001, F64(t + 1) * frame_length - 0.00101] {
+      expect words_at(actual, seconds) == words_at(expected, seconds)
+    }
+  }
+}
+
+test "a light clip's states meet on whole milliseconds" {
+  svg = Timeline(4, 3, :light).switching("count", [6, 7, 8, 9], count => "{count}").xml()
+  expect svg.contains("begin='t.begin+0.083s' dur='4.167s' to='none'/>6<")
+  expect svg.contains("begin='t.begin+0.083s' dur='0.083s' to='inline'/>7<")
+  expect svg.contains("begin='t.begin+0.166s' dur='0.084s' to='inline'/>8<")
+  expect svg.contains("begin='t.begin+0.25s' dur='4s' to='inline'/>9<")
 }
