@@ -34,17 +34,27 @@ pub fn layers(
     track = drive.frames.map(frame => frame.cattle[animal])
     body = timeline.turning(facings(track, F64(animal * 137 % 360)), cow(animal, size))
     bodies.push(
-      timeline.moving("animal", track, "{stray_ring(drive, animal, view, timeline)}{body}")
+      timeline.moving(
+        "animal",
+        track,
+        "{stray_ring(drive, animal, view, timeline)}{body}",
+        _ => false,
+      )
     )
   }
 
   for rider in 0..drive.now().riders.size {
     track = drive.frames.map(frame => frame.riders[rider])
     to_herd = meters.angle(meters.of(drive.frames[0].cattle[0]) - meters.of(track[0]))
-    zones.push(timeline.moving("zone", track, zone(rider, flight_zone, view)))
+    zones.push(timeline.moving("zone", track, zone(rider, flight_zone, view), _ => false))
     marks.push(order_marks(drive, orders, rider, view, timeline))
     bodies.push(
-      timeline.moving("rider", track, timeline.turning(facings(track, to_herd), horse(rider, size)))
+      timeline.moving(
+        "rider",
+        track,
+        timeline.turning(facings(track, to_herd), horse(rider, size)),
+        _ => false,
+      )
     )
   }
 

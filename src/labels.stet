@@ -49,7 +49,9 @@ pub fn draw(
       if job is :ordered(_) { tag(rider, text) } else { pill(rider, text) }
     })
 
-    drawn.push(timeline.moving("label", track, "<g transform='scale({view.px(1)})'>{pills}</g>"))
+    drawn.push(
+      timeline.moving("label", track, "<g transform='scale({view.px(1)})'>{pills}</g>", _ => false)
+    )
   }
 
   "{drawn}"

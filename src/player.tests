@@ -15,8 +15,9 @@ type Element {
   animations: List<Animation> = [],
 }
 
-// One with a `cue` starts that long after the timer does, and any other repeats by itself.
-type Animation { seconds: F64, change: Change, cue: F64? }
+// One with a `cue` starts that long after the timer does, and any other repeats by itself. One
+// that `holds` keeps its last value once it has ended.
+type Animation { seconds: F64, change: Change, cue: F64?, holds: Bool = false }
 type Change = translate(List<Vec>) | rotate(List<F64>) | display(List<(F64, Bool)>)
 
 // Where an element's origin is, and where its x axis points, with its scale as the length.
@@ -116,8 +117,9 @@ fn Player.in_effect(self, animations: [Animation], now: F64) -> (Int, F64)? {
     period = if animation.cue is none { animation.seconds } else { @loop_seconds else continue }
     since_first = now - (animation.cue else 0.0)
     age = since_first.floor_mod(period)
-    if since_first < 0 or age > least_age or age >= animation.seconds { continue }
-    winner = (i, age / animation.seconds)
+    if since_first < 0 or age > least_age { continue }
+    if age >= animation.seconds and not animation.holds { continue }
+    winner = (i, min(age / animation.seconds, 1.0))
     least_age = age
   }
 
@@ -136,7 +138,8 @@ pub fn Player.radius(self, circle: Mark) -> F64 {
 // Evenly spaced values: the last that has been reached, and how far it is to the next.
 fn key_frame(share: F64, count: Int) -> (Int, F64) {
   position = share * F64(count - 1)
-  (position.floor().to_int() else panic("a time is finite"), position - position.floor())
+  reached = min(position.floor().to_int() else panic("a time is finite"), count - 2)
+  (reached, position - F64(reached))
 }
 
 fn read_animation(attributes: Map<Text, Text>) -> Animation {
@@ -164,7 +167,7 @@ fn read_animation(attributes: Map<Text, Text>) -> Animation {
     else => panic("an unknown animation")
   }
 
-  Animation { seconds, change, cue }
+  Animation { seconds, change, cue, holds: attributes.get("fill") == "freeze" }
 }
 
 fn seconds_of(text: Str) -> F64 { number(text.trim_suffix("s")) }

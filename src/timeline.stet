@@ -2,7 +2,7 @@
 // loops. Values that run out early hold their last.
 import markup
 import ./geometry { Point }
-import ./recording { frame_seconds }
+import ./recording { frame_seconds, frames_per_second }
 
 const resting_seconds = 4.0
 
@@ -35,15 +35,22 @@ pub fn Timeline.loop_timer(self) -> Html {
   )
 }
 
-// Carries a drawing along a track, in a straight line from each point to the next.
-pub fn Timeline.moving(self, class: Str, track: [Point], drawing: Html) -> Html {
+// Carries a drawing along a track, in a straight line from each point to the next. A light clip
+// leaves out the points within each second that `may_glide` allows.
+pub fn Timeline.moving(
+  self,
+  class: Str,
+  track: [Point],
+  drawing: Html,
+  may_glide: fn(Size) -> Bool,
+) -> Html {
   places = track.map(point => "{point.x},{point.y}")
-  "<g class='{class}' transform='translate({places[0]})'>{@transform("translate", places)}{drawing}</g>\n"
+  "<g class='{class}' transform='translate({places[0]})'>{@transform("translate", places, may_glide)}{drawing}</g>\n"
 }
 
 pub fn Timeline.turning(self, degrees: [F64], drawing: Html) -> Html {
   angles = degrees.map(angle => angle.to_fixed(0))
-  "<g transform='rotate({angles[0]})'>{@transform("rotate", angles)}{drawing}</g>"
+  "<g transform='rotate({angles[0]})'>{@transform("rotate", angles, _ => true)}{drawing}</g>"
 }
 
 // Shows the drawing of each frame's state, from that frame until the state changes.
@@ -92,11 +99,57 @@ fn Timeline.showing_on_cue(self, start: Int, end: Int, drawing: Html) -> Html {
   "<g>{cued("set", "display", until, loop_end, "to='none'")}{drawing}</g>\n"
 }
 
-fn Timeline.transform(self, kind: Literal, values: [Text]) -> Html {
+fn Timeline.transform(self, kind: Literal, values: [Text], may_glide: fn(Size) -> Bool) -> Html {
   require values.size <= @frame_count
 
+  if @detail is :light { return @gliding(kind, values, may_glide) }
   rest = ";{values[values.size - 1]}".repeat(@frame_count - values.size + @resting_frames)
   @animation("animateTransform", "transform", "type='{kind}' values='{values.join(";")}{rest}'")
+}
+
+// One animation has the value at each whole second. Shorter ones override it where steps are kept,
+// since the last to begin wins. Giving each value its own time would take twice the bytes.
+fn Timeline.gliding(self, kind: Literal, values: [Text], may_glide: fn(Size) -> Bool) -> Html {
+  last = values.size - 1
+  var parts = List<Html>()
+  if last >= frames_per_second {
+    whole = last - last % frames_per_second
+    parts.push(@stretch(kind, values, 0, whole, stride: frames_per_second, holds: true))
+  }
+
+  for (start, end) in kept_steps(last, may_glide) {
+    parts.push(@stretch(kind, values, start, end, stride: 1, holds: end == last))
+  }
+
+  "{parts}"
+}
+
+// The first and last frame of each run of seconds that isn't a glide. Part of a second never is.
+fn kept_steps(last: Int, may_glide: fn(Size) -> Bool) -> List<(Int, Int)> {
+  var runs = List<(Int, Int)>()
+  for start in 0..last by frames_per_second {
+    end = start + frames_per_second
+    if end <= last and may_glide(start / frames_per_second) { continue }
+    if runs.is_empty() or runs[runs.size - 1].1 < start { runs.push((start, start)) }
+    runs[runs.size - 1].1 = min(end, last)
+  }
+
+  runs
+}
+
+// Plays the values from one frame to another. If it `holds`, the last of them stays.
+fn Timeline.stretch(
+  self,
+  kind: Literal,
+  values: [Text],
+  start: Int,
+  end: Int,
+  stride: Int,
+  holds: Bool,
+) -> Html {
+  shown = List.filled_by((end - start) / stride + 1, i => values[start + i * stride]).join(";")
+  details = "type='{kind}' values='{shown}'{if holds { " fill='freeze'" } else { "" }}"
+  cued("animateTransform", "transform", @micros_at(start), @micros_at(end), details)
 }
 
 fn Timeline.steps(self) -> Int { @frame_count - 1 + @resting_frames }
