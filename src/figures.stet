@@ -2,6 +2,7 @@
 import colors
 import markup
 import ./geometry { Point }
+import ./glides
 import ./meters { Vec }
 import ./orders { Order }
 import ./recording { Recording }
@@ -38,7 +39,7 @@ pub fn layers(
         "animal",
         track,
         "{stray_ring(drive, animal, view, timeline)}{body}",
-        _ => false,
+        second => glides.suits_animal(drive, animal, second),
       )
     )
   }
@@ -46,14 +47,21 @@ pub fn layers(
   for rider in 0..drive.now().riders.size {
     track = drive.frames.map(frame => frame.riders[rider])
     to_herd = meters.angle(meters.of(drive.frames[0].cattle[0]) - meters.of(track[0]))
-    zones.push(timeline.moving("zone", track, zone(rider, flight_zone, view), _ => false))
+    zones.push(
+      timeline.moving(
+        "zone",
+        track,
+        zone(rider, flight_zone, view),
+        second => glides.suits_rider(drive, rider, second),
+      )
+    )
     marks.push(order_marks(drive, orders, rider, view, timeline))
     bodies.push(
       timeline.moving(
         "rider",
         track,
         timeline.turning(facings(track, to_herd), horse(rider, size)),
-        _ => false,
+        second => glides.suits_rider(drive, rider, second),
       )
     )
   }

@@ -4,6 +4,7 @@ import markup
 import vectors { vec2 }
 import ./figures
 import ./geometry { Point }
+import ./glides
 import ./meters { Vec }
 import ./orders { Order }
 import ./ranch { Ranch }
@@ -50,7 +51,12 @@ pub fn draw(
     })
 
     drawn.push(
-      timeline.moving("label", track, "<g transform='scale({view.px(1)})'>{pills}</g>", _ => false)
+      timeline.moving(
+        "label",
+        track,
+        "<g transform='scale({view.px(1)})'>{pills}</g>",
+        second => glides.suits_rider(drive, rider, second),
+      )
     )
   }
 
