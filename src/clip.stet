@@ -8,7 +8,7 @@ import ./ranch { Ranch }
 import ./recording { Recording }
 import ./scoreboard
 import ./scenery { View, margin }
-import ./timeline { Speed, Timeline }
+import ./timeline { Detail, Speed, Timeline }
 
 const page_width = 1200
 
@@ -25,9 +25,10 @@ pub fn draw(
   ranch: Ranch,
   recording: Recording,
   speed: Speed,
+  detail: Detail = :full,
 ) -> Text {
-  view = View(ranch.field, page_width)
-  clip = Clip { drawing, settings, ranch, view, timeline: Timeline(recording.frames.size, speed) }
+  timeline = Timeline(recording.frames.size, speed, detail)
+  clip = Clip { drawing, settings, ranch, view: View(ranch.field, page_width), timeline }
 
   // The title and the clock share the top of the panel with its status.
   clip.page(page_width, clip.panel_height(), clock_right: 760, panels: clip.panel(recording))
@@ -41,8 +42,9 @@ pub fn draw_both(
   with_orders: Recording,
   without_orders: Recording,
   speed: Speed,
+  detail: Detail = :full,
 ) -> Text {
-  timeline = Timeline(max(with_orders.frames.size, without_orders.frames.size), speed)
+  timeline = Timeline(max(with_orders.frames.size, without_orders.frames.size), speed, detail)
   clip = Clip { drawing, settings, ranch, view: View(ranch.field, side_width), timeline }
   left = clip.side(0, "With orders", with_orders)
   right = clip.side(side_width, "Without orders", without_orders)
@@ -103,7 +105,7 @@ fn Clip.page(self, width: Int, bottom: Int, clock_right: Int, panels: Html) -> T
     <rect width='{width}' height='{height}' fill='#f8f3e7'/>
     <text x='{margin}' y='40' font-size='{title_size}' font-weight='bold'>{title}</text>
     <text x='{margin}' y='64' font-size='15' fill='#6d6253'>{summary(@settings, @timeline.speed)}</text>
-    {scoreboard.clock(clock_right, @timeline)}
+    {@timeline.loop_timer()}{scoreboard.clock(clock_right, @timeline)}
     {panels}
     <text x='{margin}' y='{height - 15}' font-size='13' fill='#6d6253'>{key}</text>
     </svg>

@@ -2,12 +2,13 @@
 import vectors { vec2 }
 import ./drive
 import ./fixtures { two_paddocks }
-import ./geometry { Point, Segment }
+import ./geometry { Point, Segment, segment }
 import ./meters { Vec }
 import ./plan
 import ./player { Mark, Player }
-import ./recording { Frame }
+import ./recording { Frame, Tally }
 import ./roster { Job }
+import ./timeline { Speed }
 
 // At a quarter speed, the clip rests for four frames.
 const resting_frames = 4
@@ -382,6 +383,149 @@ test "no label hides a gate's sign, even when its rider stands on that sign" {
         half_name = F64(clip.ranch.gates[i].name.size) * 3.5
         expect offset.x.abs() >= half_width + half_name or offset.y.abs() >= 9 + 20
       }
+    }
+  }
+}
+
+// A drive's full clip and its light one. With `compare`, they show the drive without orders too.
+data Versions { drives: List<Recording>, full: Player, light: Player }
+
+fn versions(text: Str, time_limit: Duration, speed: Speed, compare: Bool = false) -> Versions {
+  drawing = plan.parse(text)
+  ranch = Ranch(drawing)
+  settings = Settings { herd_size: 5, rider_count: 3, flight_zone: 10, time_limit, seed: 1 }
+  var drives: List<Recording> = [drive.run(drawing, ranch, settings)]
+  if compare {
+    drives.push(drive.run(Plan { ..drawing, orders: [] }, ranch, settings))
+  }
+
+  [full, light] = [Detail.full, :light].map(
+    detail => Player(
+      if compare {
+        draw_both(drawing, settings, ranch, drives[0], drives[1], speed, detail)
+      } else {
+        draw(drawing, settings, ranch, drives[0], speed, detail)
+      }
+    )
+  ) else panic("there are two")
+
+  Versions { drives, full, light }
+}
+
+// Every shape and word on the page is the same, to a hundredth of a pixel.
+fn Versions.expect_same(self, seconds: F64?) {
+  expected = @full.marks(seconds).filter(mark => mark.name != "g")
+  actual = @light.marks(seconds).filter(mark => mark.name != "g")
+  expect actual.size == expected.size
+  for i, mark in expected {
+    expect actual[i].text == mark.text and actual[i].class == mark.class
+    expect (actual[i].at - mark.at).length() < 0.01
+    expect (actual[i].axis - mark.axis).length() < 0.001 * mark.axis.length()
+    for name in ["d", "r", "fill", "stroke"] {
+      expect @light.attribute(actual[i], name) == @full.attribute(mark, name)
+    }
+  }
+}
+
+test "a light clip shows what the full one does at each whole second, at the end and as it loops" {
+  (text, time_limit, speed, compare) = each(
+    ("{three_gates}{some_orders}", 10m, 5.0, false),
+    ("{two_paddocks}\nstray 30,46\norder 2 0:00 0:40 walk 40,25 in the gate", 10m, 3.0, true),
+    ("{two_paddocks}", 10.5s, 1.0, false),
+    ("{two_paddocks}", 10s, 0.1, false),
+    ("{two_paddocks}", 7.25s, 100.0, false),
+    ("{two_paddocks}", 0.75s, 5.0, false),
+    ("{two_paddocks}", 0s, 5.0, false),
+  )
+  clips = versions(text, time_limit, speed, compare)
+  ends = clips.drives.map(each => each.frames.size - 1)
+  last = ends.max() else panic("there's a drive")
+  expect clips.light.length() == clips.full.length()
+  frame_length = clips.full.length() / (F64(last) + (16 * speed).ceil())
+
+  clips.expect_same(none)
+  for loops in [0.0, 2.0] {
+    // A full clip's times are rounded, so this looks just after each.
+    start = loops * clips.full.length() + 0.000001
+    for t in 0..last by 4 { clips.expect_same(start + F64(t) * frame_length) }
+    for resting in [0.0, 2.0, 3.99] {
+      clips.expect_same(start + F64(last) * frame_length + resting)
+    }
+  }
+}
+
+// Where the marks are on the map, in quarters of a centimeter, so that a glide's are whole.
+fn Scene.quarters(self, class: Str, name: Str) -> List<Point> {
+  @all(class, name).map(mark => {
+    meters.nearest_point((mark.at - @map.at) / @map.axis.length() * 4 / 100)
+  })
+}
+
+fn in_quarters(line: Segment) -> Segment {
+  segment(
+    Point { x: 4 * line.from.x, y: 4 * line.from.y },
+    Point { x: 4 * line.to.x, y: 4 * line.to.y },
+  )
+}
+
+// A light clip, at a speed where each frame lasts a second.
+fn screened_light(text: Str) -> Screening {
+  clips = versions(text, 10m, speed: 0.25)
+  Screening { ranch: Ranch(plan.parse(text)), recording: clips.drives[0], player: clips.light }
+}
+
+fn Screening.scene_at_frame(self, t: Int) -> Scene { @scene(F64(t) + 0.000001, t, t) }
+
+const trial: Str = embed "../plans/trial.txt"
+
+// Rider 1 lopes back and forth around a fence's end, and rider 2 around a closed gap's.
+const hairpins = """
+  fence 10,0 10,9
+  fence 20,50 20,45
+  fence 20,44 20,43.8
+  order 1 0:00 0:20 lope 9,6 11,5 9,7 11,6 9,4 11,7 9,6
+  order 2 0:00 0:20 lope 19,46 21,45 19,45 21,46 19,47 21,45
+  """
+
+test "nobody in a light clip crosses a fence, and its tallies count the crossings that it shows" {
+  clip = screened_light(each("{trial}", "{three_gates}", "{two_paddocks}\n{hairpins}"))
+  (fences, gateways) =
+    (clip.recording.fences.map(in_quarters), clip.recording.gateways.map(in_quarters))
+  var before = clip.scene_at_frame(0), seen = List.filled(gateways.size, Tally {})
+  for t in 1..clip.recording.frames.size {
+    scene = clip.scene_at_frame(t)
+    for (class, name) in [("animal", "rect"), ("rider", "circle")] {
+      from = before.quarters(class, name)
+      for i, to in scene.quarters(class, name) {
+        step = segment(from[i], to)
+        expect step.is_clear_of(fences)
+        if class == "rider" { continue }
+        for gate, gateway in gateways {
+          if gateway.crossing(step) == :forward { seen[gate].forward += 1 }
+          if gateway.crossing(step) == :backward { seen[gate].backward += 1 }
+        }
+      }
+    }
+
+    expect scene.all("tally", "text").map(mark => mark.text)
+      == seen.flat_map(each => ["{each.forward} forward − {each.backward} back", "{each.net()}"])
+    before = scene
+  }
+
+  expect seen[seen.size - 1].net() == 5
+}
+
+test "a light clip's zones, rings and labels go with their figures between whole seconds" {
+  clip = screened_light(each("{three_gates}{some_orders}", "{two_paddocks}\n{hairpins}"))
+  for t in 0..clip.recording.frames.size {
+    scene = clip.scene(F64(t) + 0.5, t, t)
+    (zones, words) = (scene.all("zone", "circle"), scene.all("job", "text"))
+    (bodies, rings) = (scene.all("animal", "rect"), scene.all("stray", "circle"))
+    expect rings.size == scene.frame.roster.jobs.count(job => job is :fetch(_))
+    for rider, body in scene.all("rider", "circle") {
+      expect is_at(zones[rider], body.at) and (words[rider].at - body.at).length() < 72.1
+      :fetch(stray) = scene.frame.roster.jobs[rider] else continue
+      expect rings.any(ring => is_at(ring, bodies[stray].at))
     }
   }
 }

@@ -6,7 +6,7 @@ import ./drive { Settings }
 import ./plan { Plan, PlanError }
 import ./ranch { Ranch }
 import ./recording { Recording }
-import ./timeline { Speed }
+import ./timeline { Detail, Speed }
 
 type Count = Int where it >= 1, "must be at least 1"
 type FlightZone = F64 where 0 < it <= 1_000_000, "must be more than 0 meters, and at most 1000000"
@@ -23,6 +23,7 @@ data Options {
   time_limit: TimeLimit = 30m,   // how long the riders keep trying
   speed: Speed = 5,              // how many times faster than life the clip plays
   compare: Bool,                 // show the drive with the plan's orders beside the one without
+  light: Bool,                   // write a smaller clip, which glides from second to second
 }
 
 Options is cli.Cli {
@@ -63,10 +64,11 @@ fn make_clip(options: Options) -> u8 {
   }
 
   recording = drive.run(drawing, ranch, settings)
+  detail: Detail = if options.light { :light } else { :full }
   (svg, message) = if options.compare {
     other = drive.run(Plan { ..drawing, orders: [] }, ranch, settings)
     (
-      clip.draw_both(drawing, settings, ranch, recording, other, options.speed),
+      clip.draw_both(drawing, settings, ranch, recording, other, options.speed, detail),
       "{outcome(recording)}; without orders: {outcome(other)}",
     )
   } else {
@@ -76,7 +78,10 @@ fn make_clip(options: Options) -> u8 {
       ". Try more --riders, or a longer --time-limit"
     }
 
-    (clip.draw(drawing, settings, ranch, recording, options.speed), "{outcome(recording)}{advice}")
+    (
+      clip.draw(drawing, settings, ranch, recording, options.speed, detail),
+      "{outcome(recording)}{advice}",
+    )
   }
 
   io.save_or_print(options.out?.path(), add => add(svg)) catch e {

@@ -243,3 +243,22 @@ test "a plan with no orders can't be compared" with scenarios {
     expect read_file("clip.svg") is none
   })
 }
+
+test "--light changes the clip, and not the exit code, the message or a refusal" with scenarios {
+  (arguments, exit_code) = each(
+    ("plan --herd 3", 0),
+    ("orders --herd 3 --compare", 0),
+    ("plan --time-limit 10.5s --speed 1", 1),
+    ("plan --time-limit 0s", 1),
+    ("plan --compare", 2),
+    ("plan --herd 900", 2),
+    ("plan --herd 1 -o nowhere/clip.svg", 3),
+  )
+  with_tool(() => {
+    write_file("orders", "{two_paddocks}\norder 2 0:00 0:40 walk 40,25 blocking the gate")
+    (full, light) = (run_command(arguments), run_command("{arguments} --light"))
+    expect Int(light.exit_code) == exit_code and light.exit_code == full.exit_code
+    expect light.stderr == full.stderr
+    expect if exit_code < 2 { 0 < light.stdout.size < full.stdout.size } else { light.stdout == "" }
+  })
+}

@@ -126,6 +126,11 @@ fn Player.in_effect(self, animations: [Animation], now: F64) -> (Int, F64)? {
   winner
 }
 
+// Seconds until the clip starts again.
+pub fn Player.length(self) -> F64 {
+  @loop_seconds else @elements.flat_map(element => element.animations)[0].seconds
+}
+
 pub fn Player.attribute(self, mark: Mark, name: Str) -> Text {
   @elements[mark.index].attributes.get(name) else ""
 }
