@@ -2,7 +2,8 @@
 import markup
 import ./drive { Settings }
 import ./figures
-import ./labels
+import ./glides
+import ./labels { Labels }
 import ./plan { Plan }
 import ./ranch { Ranch }
 import ./recording { Recording }
@@ -72,13 +73,28 @@ fn Clip.panel(self, recording: Recording) -> Html {
     scenery.fences(@ranch, @view),
     scoreboard.signs(@ranch, recording, @view, @timeline),
   ]
-  layers += figures.layers(recording, @drawing.orders, @settings.flight_zone, @view, @timeline)
-  layers.push(labels.draw(recording, @drawing.orders, @ranch, @view, @timeline))
+  placed = Labels(recording, @drawing.orders, @ranch, @view)
+  layers += figures.layers(
+    recording,
+    @drawing.orders,
+    @settings.flight_zone,
+    @view,
+    @timeline,
+    (rider, second) => may_glide(recording, placed, rider, second),
+  )
+  layers.push(
+    placed.draw(@timeline, (rider, second) => may_glide(recording, placed, rider, second))
+  )
   """
     {@view.map(layers)}
     {scoreboard.banner(recording, @view, @timeline)}
     {scoreboard.cards(@ranch, recording, @view, @timeline)}
     """
+}
+
+// A rider, their zone and their label glide together, or not at all.
+fn may_glide(recording: Recording, placed: Labels, rider: Size, second: Size) -> Bool {
+  glides.suits_rider(recording, rider, second) and not placed.would_sweep_a_sign(rider, second)
 }
 
 fn Clip.side(self, left: Int, heading: Str, recording: Recording) -> Html {

@@ -370,19 +370,22 @@ fn expect_side(marks: [Mark], recording: Recording, t: Int) {
   expect status.text.starts_with("Out of time at 2:00") == (penned < 2 and t >= last)
 }
 
-// A name's letters are taken to be 7 pixels wide. It's above the tally, which is 40 pixels wide.
 test "no label hides a gate's sign, even when its rider stands on that sign" {
   orders = each("", "order 1 0:00 0:30 walk 63,41.5 standing on the sign")
   clip = screened(each(1, 3, 5), 10, orders)
   for t in 0..clip.recording.frames.size {
-    scene = clip.scene(F64(t) * 0.05 + 0.00001, t, t)
-    for pill in scene.all("job", "rect") {
-      half_width = (clip.player.attribute(pill, "width").to_float() else panic("no width")) / 2
-      for i, sign in scene.all("sign", "text") {
-        offset = pill.at - sign.at
-        half_name = F64(clip.ranch.gates[i].name.size) * 3.5
-        expect offset.x.abs() >= half_width + half_name or offset.y.abs() >= 9 + 20
-      }
+    clip.expect_signs_clear(clip.scene(F64(t) * 0.05 + 0.00001, t, t))
+  }
+}
+
+// A name's letters are taken to be 7 pixels wide. It's above the tally, which is 40 pixels wide.
+fn Screening.expect_signs_clear(self, scene: Scene) {
+  for pill in scene.all("job", "rect") {
+    half_width = (@player.attribute(pill, "width").to_float() else panic("no width")) / 2
+    for i, sign in scene.all("sign", "text") {
+      offset = pill.at - sign.at
+      half_name = F64(@ranch.gates[i].name.size) * 3.5
+      expect offset.x.abs() >= half_width + half_name or offset.y.abs() >= 9 + 20
     }
   }
 }
@@ -528,4 +531,10 @@ test "a light clip's zones, rings and labels go with their figures between whole
       expect rings.any(ring => is_at(ring, bodies[stray].at))
     }
   }
+}
+
+test "no label glides over a gate's sign in a light clip" {
+  orders = each("", "order 1 0:00 0:30 lope 62,20 62,60 62,20 62,60 riding past the sign")
+  clip = screened_light("{three_gates}{orders}")
+  for t in 0..clip.recording.frames.size { clip.expect_signs_clear(clip.scene_at_frame(t)) }
 }

@@ -27,6 +27,7 @@ pub fn layers(
   flight_zone: F64,
   view: View,
   timeline: Timeline,
+  rider_may_glide: fn(Size, Size) -> Bool,
 ) -> List<Html> {
   // Figures are life-size, unless that would be too small to make out.
   size = max(1.0, 0.068 / view.scale).to_fixed(2)
@@ -52,7 +53,7 @@ pub fn layers(
         "zone",
         track,
         zone(rider, flight_zone, view),
-        second => glides.suits_rider(drive, rider, second),
+        second => rider_may_glide(rider, second),
       )
     )
     marks.push(order_marks(drive, orders, rider, view, timeline))
@@ -61,7 +62,7 @@ pub fn layers(
         "rider",
         track,
         timeline.turning(facings(track, to_herd), horse(rider, size)),
-        second => glides.suits_rider(drive, rider, second),
+        second => rider_may_glide(rider, second),
       )
     )
   }

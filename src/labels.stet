@@ -4,11 +4,10 @@ import markup
 import vectors { vec2 }
 import ./figures
 import ./geometry { Point }
-import ./glides
 import ./meters { Vec }
 import ./orders { Order }
 import ./ranch { Ranch }
-import ./recording { Recording }
+import ./recording { Recording, frames_per_second }
 import ./roster { Job }
 import ./scenery { Area, View }
 import ./scoreboard
@@ -35,32 +34,52 @@ const perches: List<Vec> = [
   (0, 70),
 ].map(((x, y)) => vec2(F64(x), F64(y)))
 
-pub fn draw(
-  drive: Recording,
+// One drive's labels, with their places chosen.
+pub type Labels {
+  drive: read Recording,
   orders: [Order],
-  ranch: Ranch,
   view: View,
-  timeline: Timeline,
-) -> Html {
+  signs: List<Area>,
+  tracks: List<List<Point>>,
+}
+
+pub fn Labels.new(drive: Recording, orders: [Order], ranch: Ranch, view: View) -> Labels {
+  signs = scoreboard.sign_areas(ranch, view)
+  Labels { drive, orders, view, signs, tracks: tracks(drive, orders, ranch, view) }
+}
+
+pub fn Labels.draw(self, timeline: Timeline, may_glide: fn(Size, Size) -> Bool) -> Html {
   var drawn = List<Html>()
-  for rider, track in tracks(drive, orders, ranch, view) {
-    jobs = drive.frames.map(frame => frame.roster.jobs[rider])
+  for rider, track in @tracks {
+    jobs = @drive.frames.map(frame => frame.roster.jobs[rider])
     pills = timeline.switching("job", jobs, job => {
-      text = wording(rider, job, orders)
+      text = wording(rider, job, @orders)
       if job is :ordered(_) { tag(rider, text) } else { pill(rider, text) }
     })
 
-    drawn.push(
-      timeline.moving(
-        "label",
-        track,
-        "<g transform='scale({view.px(1)})'>{pills}</g>",
-        second => glides.suits_rider(drive, rider, second),
-      )
-    )
+    label: Html = "<g transform='scale({@view.px(1)})'>{pills}</g>"
+    drawn.push(timeline.moving("label", track, label, second => may_glide(rider, second)))
   }
 
   "{drawn}"
+}
+
+// Whether a glide through that second could hide a sign, unless it's hidden at both ends anyway.
+pub fn Labels.would_sweep_a_sign(self, rider: Size, second: Size) -> Bool {
+  areas = List.filled_by(frames_per_second + 1, step => {
+    t = second * frames_per_second + step
+    half_size = half_size_of(rider, @drive.frames[t].roster.jobs[rider], @orders)
+    Area { center: on_page(@tracks[rider][t], @view), half_size }
+  })
+
+  (from, to) = (areas[0], areas[frames_per_second])
+  widest = areas.max_by(area => area.half_size.x) else panic("a second has frames")
+  swept = Area {
+    center: (from.center + to.center) / 2,
+    half_size: widest.half_size + (to.center - from.center).abs() / 2,
+  }
+
+  @signs.any(sign => swept.overlaps(sign) and not (from.overlaps(sign) and to.overlaps(sign)))
 }
 
 fn wording(rider: Int, job: Job, orders: [Order]) -> Text {
