@@ -441,8 +441,7 @@ test "a light clip shows what the full one does at each whole second, at the end
     ("{two_paddocks}", 0s, 5.0, false),
   )
   clips = versions(text, time_limit, speed, compare)
-  ends = clips.drives.map(each => each.frames.size - 1)
-  last = ends.max() else panic("there's a drive")
+  last = clips.drives.map(each => each.frames.size - 1).max() else panic("there's a drive")
   expect clips.light.length() == clips.full.length()
   frame_length = clips.full.length() / (F64(last) + (16 * speed).ceil())
 
@@ -537,4 +536,30 @@ test "no label glides over a gate's sign in a light clip" {
   orders = each("", "order 1 0:00 0:30 lope 62,20 62,60 62,20 62,60 riding past the sign")
   clip = screened_light("{three_gates}{orders}")
   for t in 0..clip.recording.frames.size { clip.expect_signs_clear(clip.scene_at_frame(t)) }
+}
+
+const alley: Str = embed "../plans/alley.txt"
+
+test "a light comparison labels an order while it lasts, and holds the side that ends first" {
+  drawing = plan.parse("{alley}order 3 0:20 0:50 trot 10,80 10,50 leaving the stray")
+  ranch = Ranch(drawing)
+  settings = Settings { herd_size: 24, rider_count: 3, flight_zone: 10, time_limit: 30m, seed: 1 }
+  drives = [drawing, plan.parse(alley)].map(each => drive.run(each, ranch, settings))
+  player =
+    Player(draw_both(drawing, settings, ranch, drives[0], drives[1], speed: 1, detail: :light))
+  for second in 19..=52 {
+    labels = player.marks(F64(second)).filter(mark => mark.text == "3 leaving the stray")
+    expect labels.map(mark => mark.at.x < 800) == if 21 <= second <= 50 { [true] } else { [] }
+  }
+
+  right_side = List.filled_by(11, i => {
+    player.marks(F64(128 + i)).filter(mark => mark.at.x >= 800 and mark.class != "clock")
+  })
+
+  expect right_side.all(marks => marks == right_side[0])
+  expect right_side[0].any(mark => mark.text.starts_with("Drive finished in 2:07"))
+  for (second, count) in [(136.0, 0), (138.0, 1)] {
+    expect player.marks(second).count(mark => mark.text.starts_with("Drive finished in 2:17"))
+      == count
+  }
 }
