@@ -1,7 +1,7 @@
 # Notes
 
 ## Open questions
-None.
+- How long is a "long drive", whose light clip should take under half the bytes? It's taken to be two minutes with the usual 24 head, and ten with any herd. With a few head, a drive of two or three minutes takes 50 to 57%, since the clock and the scenery are most of its 65 KB or less.
 
 ## Rules that must always hold
 1. No animal or rider crosses a fence, even under orders, or in a light clip's glide.

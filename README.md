@@ -7,6 +7,7 @@ Makes clips that show how a rider's position moves cattle. You draw fences, gate
     tmp/main plans/alley.txt --herd 40 --flight-zone 15 --riders 2 -o tmp/alley.svg
     tmp/main plans/trial.txt --riders 1 --herd 8 --speed 3 > tmp/trial.svg
     tmp/main plans/blocked-gate.txt --compare -o tmp/lesson.svg
+    tmp/main plans/alley.txt --light -o tmp/to-mail.svg
 
 | Option | Default | What it sets |
 |-|-|-|
@@ -17,9 +18,12 @@ Makes clips that show how a rider's position moves cattle. You draw fences, gate
 | `--speed N` | 5 | How many times faster than life the clip plays, from 0.1 to 100 |
 | `--time-limit TIME` | 30m | How long the riders keep trying |
 | `--compare` | | Shows the drive with the plan's orders beside the one without |
+| `--light` | | Writes a smaller clip of the same drive, for mailing |
 | `-o FILE` | | Where to save the clip. Otherwise it's printed |
 
 It exits with 0 if the herd was penned, 1 if time ran out (the clip is still written, and says so), 2 for a mistake in the plan or the options, and 3 if the clip couldn't be written. A large herd with a small flight zone needs more riders. A clip of 24 head takes about 400 KB, and one of 1,000 head about 30 MB.
+
+With `--light`, the clip of plans/alley.txt takes 138 KB in place of 350 KB, and one of 60 head in an 800 m field takes 1.6 MB in place of 5.6 MB. A long drive takes under half the bytes, but a short one, or a few minutes with a few head, may save less. At each whole second and at the end, it shows what the full clip does, and it plays for as long. In between, figures glide in a straight line. They keep their quarter-second steps where a glide would cut through a fence, where an animal passes a gate, or where a label would slide over a sign.
 
 Once the bunch is in the pen, each stray that's left has one rider and a ring, and so does a group of up to three. The other riders are labeled like "2 waiting". They get out of the stray's way, and keep it outside their flight zones wherever the fences leave room. They don't push penned cattle out. They go back to work when there's a bunch, or a stray with no rider.
 
@@ -111,6 +115,9 @@ The two drives of `--compare` share the clock, and the one that ends first holds
 - Every frame has as many animals and riders as you asked for, and the strays start where you drew them.
 - A new frame has the jobs that it was given, and changes no earlier frame.
 
+**A light clip,** of that drive:
+- An animal or a rider is cleared to glide through a second only if the straight line touches no rail, and no line across a gap that was found. An animal is cleared only if neither that line nor any of the steps that it replaces crosses a gate.
+
 The proofs start after the plan is read, and stop before the SVG is written. They don't say that any plan is accepted, or that a run never crashes. The rule about steps goes by the rails, which may be up to 2 cm from the line that you drew.
 
 ## What's only tested
@@ -123,6 +130,7 @@ The proofs start after the plan is read, and stop before the SVG is written. The
 - Where a rider under orders starts and rides, at what pace, and that they get there.
 - That the rest of the crew work as if they were all of it, and that nothing changes before the first order begins.
 - That the SVG has the recorded steps, jobs, orders, tallies, status and clock, each at its own time, and that the exit code agrees.
+- That a light clip glides only where it was cleared to, shows what the full one does at each whole second and at the end, plays for as long, and is as small as is said above. That a full clip is byte for byte as it was before `--light`, on four samples.
 - That each side of a comparison is the drive of its own run.
 - That each ring is on the stray that its rider is fetching, each flight zone is around its rider at its true size, each label is within 72 pixels of its rider and off the gates' signs, and each tally is by its gate. These tests play the clip with a small player of their own, and not in a browser.
 - That cattle walk away from a rider inside the flight zone and ignore one outside it, that a herd with no riders only grazes, which animals count as strays or as the bunch, that the last ones out stay strays, and how riders choose their jobs.
@@ -131,4 +139,4 @@ The proofs start after the plan is read, and stop before the SVG is written. The
 - That the riders get the herd in. They do on the sample plans with seeds 1 to 30, and on generated ones with a bent fence, moved gates and a gate in the open. On a hard one, such as a 2 m alley with a bend, they may run out of time.
 
 ## The code
-`plan` reads a drawing and `ranch` builds the ground from it, with `fencing` to fit the gates to the fences, and `gaps` to close what's under 2 m. In each frame of `drive`, `survey` finds the bunch and the strays, `jobs` assigns the riders, and `herd` and `riding` propose steps, with `waiting` to place a rider who has nothing to do, and `rides` to move one who's under `orders`. `recording` decides on them with the exact `geometry`. `clip` draws the result. The longer proofs are in src/proofs/.
+`plan` reads a drawing and `ranch` builds the ground from it, with `fencing` to fit the gates to the fences, and `gaps` to close what's under 2 m. In each frame of `drive`, `survey` finds the bunch and the strays, `jobs` assigns the riders, and `herd` and `riding` propose steps, with `waiting` to place a rider who has nothing to do, and `rides` to move one who's under `orders`. `recording` decides on them with the exact `geometry`. `clip` draws the result, and `glides` says which steps a light one may leave out. The longer proofs are in src/proofs/.
