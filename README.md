@@ -100,37 +100,46 @@ An order is refused by its line if it's malformed, doesn't end after it begins, 
 The two drives of `--compare` share the clock, and the one that ends first holds its last frame. The exit code is that of the drive with orders, and the message gives both outcomes. A plan with no orders can't be compared.
 
 ## What's proved
-**The ground,** from the plan as it was read:
-- A fence opens only where you drew a gate. All along each fence and each side of the pen, there's either a rail within 2 cm of its line, or a gate that's within 25 cm of its line and level with that spot. The field's own fence is whole.
-- Each gate is just where you drew it, or else on the line of a fence that you drew it within 1 m of, and level with your drawing. This rule and the one above allow 1 cm for rounding.
+The proofs start after the plan is read, and stop before the SVG is written. They don't promise that a usable plan is accepted, or that a run never crashes.
+
+**The ground.** A rail is a straight piece of fence that stands once the gates are cut.
+- A fence opens only where you drew a gate. Every spot along a fence or a side of the pen has a rail within 2 cm of it, or a gate within 25 cm. The field's own fence is whole.
+- A gate stays where you drew it, unless you drew it within 1 m of a fence's line. Then it may move sideways onto that line, but never past the ends that you drew. This rule and the one above allow 1 cm for rounding.
 - Before gates are cut in them, the four sides of the pen or of the field leave no way in or out.
 
-**The drive,** on that ground, with or without orders:
-- No step of an animal or a rider crosses a rail, or even touches one. The same goes for a line across each gap under 2 m that was found. Nothing else cancels a step: one that has no point in common with those is recorded as it was proposed.
+**The drive,** with or without orders. It has a frame every quarter of a second, and everyone takes one straight step between frames.
+- No animal or rider steps across a rail, or onto one. Nor do they step through any gap under 2 m that the program found. Finding those gaps is only tested.
 - In every frame, each gate's tally equals the cattle's forward crossings so far minus their backward ones. A crossing is a step from one side of the gate to the other, between its posts. Stepping through a gate and straight back leaves the tally as it was.
-- Each rider has one job, or one of their own orders in its place. They have an order for just the steps that begin at or after its FROM and before its UNTIL, and are never given a job then.
-- A rider who's fetching is after an animal of the herd, and no two are after the same one at once. When jobs are chosen, nobody is left fetching an animal unless it was judged to be a stray, and no two are left fetching strays that were judged to stand together.
-- When jobs are chosen, nobody is left waiting if there was judged to be a bunch, or if any animal that was judged a stray has no rider after it or its company. With no bunch, each rider is fetching, waiting or under orders.
-- The drive counts as finished when every animal is in the pen, and only then. It stops at the first such frame, and otherwise not before its time limit.
+- The drive counts as finished when every animal is in the pen, and only then. It stops at the first such frame. Otherwise it goes on to the last frame within its time limit. That it stops there is only tested.
 - Every frame has as many animals and riders as you asked for, and the strays start where you drew them.
-- A new frame has the jobs that it was given, and changes no earlier frame.
+- Each step is recorded as the animal or rider chose it, unless a rail or a closed gap is in its way. Each job is recorded as it was given, and no frame is changed afterward.
 
-**A light clip,** of that drive:
-- An animal or a rider is cleared to glide through a second only if the straight line touches no rail, and no line across a gap that was found. An animal is cleared only if neither that line nor any of the steps that it replaces crosses a gate.
+**The jobs.** These rules are about which job or order a rider has. Where they then ride is only tested.
+- From an order's FROM to its UNTIL, its rider has that order and no job. At any other time, a rider has exactly one job.
+- A rider who's fetching is after an animal of the herd, and no two are after the same one at once.
+- Each time that jobs are chosen:
+  - Only strays are fetched, and strays that stand together have at most one rider between them.
+  - Nobody waits if there's a bunch, or a stray or group of strays with no rider.
+  - With no bunch, each rider is fetching, waiting or under orders.
 
-The proofs start after the plan is read, and stop before the SVG is written. They don't say that any plan is accepted, or that a run never crashes. The rule about steps goes by the rails, which may be up to 2 cm from the line that you drew.
+It's only tested that jobs are chosen again for every step, and that the program rightly judges which animals are strays, stand together or make up the bunch.
+
+**A light clip.** One check decides whether a figure may glide through a second. That the SVG follows it is only tested.
+- It allows no glide that touches a rail, or goes through a closed gap.
+- It doesn't let an animal glide if the glide, or any step that it replaces, crosses a gate.
 
 ## What's only tested
 - Reading the plan, its orders and the options, and that a usable plan is accepted.
-- Which fence a gate moves to, that it does open that fence, and which way is forward.
+- Which fence a gate moves to, that it keeps its width and does open that fence, and which way is forward.
 - That every gap under 2 m is found, and that any other counts as a way.
 - That a step keeps 25 cm from a fence's end, and so stays on its own side of the line that you drew.
 - That no fence is added, apart from a short rail from an opened fence to a post that's beside it.
 - That an accepted plan has a way from the herd through every gate, in order, into the pen.
+- That the herd and the riders start on the side of the fences where you drew them.
 - Where a rider under orders starts and rides, at what pace, and that they get there.
 - That the rest of the crew work as if they were all of it, and that nothing changes before the first order begins.
 - That the SVG has the recorded steps, jobs, orders, tallies, status and clock, each at its own time, and that the exit code agrees.
-- That a light clip glides only where it was cleared to, shows what the full one does at each whole second and at the end, plays for as long, and is as small as is said above. That a full clip is byte for byte as it was before `--light`, on four samples.
+- That a light clip glides only where its check allows, shows what the full one does at each whole second and at the end, plays for as long, and is as small as is said above. That a full clip is byte for byte as it was before `--light`, on four samples.
 - That each side of a comparison is the drive of its own run.
 - That each ring is on the stray that its rider is fetching, each flight zone is around its rider at its true size, each label is within 72 pixels of its rider and off the gates' signs, and each tally is by its gate. These tests play the clip with a small player of their own, and not in a browser.
 - That cattle walk away from a rider inside the flight zone and ignore one outside it, that a herd with no riders only grazes, which animals count as strays or as the bunch, that the last ones out stay strays, and how riders choose their jobs.
