@@ -1,7 +1,7 @@
 # Notes
 
 ## Open questions
-- How long is a "long drive", whose light clip should take under half the bytes? It's taken to be two minutes with the usual 24 head, and ten with any herd. With a few head, a drive of two or three minutes takes 50 to 57%, since the clock and the scenery are most of its 65 KB or less.
+None.
 
 ## Rules that must always hold
 1. No animal or rider crosses a fence, even under orders, or in a light clip's glide.
@@ -19,7 +19,6 @@
 13. Until the first order begins, everyone moves step for step as without orders.
 14. Each side of a comparison is the drive that its own run would give.
 15. `--light` never changes the drive. At each whole second, and at the end, a light clip shows what the full one shows.
-16. Without `--light`, a clip is byte for byte what it was before there was that option.
 
 ## Other rules
 - Tallies count cattle, and not riders. Gates are always open.

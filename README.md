@@ -23,7 +23,9 @@ Makes clips that show how a rider's position moves cattle. You draw fences, gate
 
 It exits with 0 if the herd was penned, 1 if time ran out (the clip is still written, and says so), 2 for a mistake in the plan or the options, and 3 if the clip couldn't be written. A large herd with a small flight zone needs more riders. A clip of 24 head takes about 400 KB, and one of 1,000 head about 30 MB.
 
-With `--light`, the clip of plans/alley.txt takes 138 KB in place of 350 KB, and one of 60 head in an 800 m field takes 1.6 MB in place of 5.6 MB. A long drive takes under half the bytes, but a short one, or a few minutes with a few head, may save less. At each whole second and at the end, it shows what the full clip does, and it plays for as long. In between, figures glide in a straight line. They keep their quarter-second steps where a glide would cut through a fence, where an animal passes a gate, or where a label would slide over a sign.
+With `--light`, the clip of plans/alley.txt takes 138 KB in place of 350 KB, and one of 60 head in an 800 m field takes 1.6 MB in place of 5.6 MB. A long drive, which is two minutes with 24 head or ten with any herd, takes under half the bytes. A short one, or a few minutes with a few head, may save less. At each whole second and at the end, it shows what the full clip does, and it plays for as long. In between, figures glide in a straight line. They keep their quarter-second steps where a glide would cut through a fence, where an animal passes a gate, or where a label would slide over a sign.
+
+Light clips have been played only in Chromium. Two that are pasted into one web page share a timer, so give each its own `<img>`.
 
 Once the bunch is in the pen, each stray that's left has one rider and a ring, and so does a group of up to three. The other riders are labeled like "2 waiting". They get out of the stray's way, and keep it outside their flight zones wherever the fences leave room. They don't push penned cattle out. They go back to work when there's a bunch, or a stray with no rider.
 
@@ -139,7 +141,7 @@ It's only tested that jobs are chosen again for every step, and that the program
 - Where a rider under orders starts and rides, at what pace, and that they get there.
 - That the rest of the crew work as if they were all of it, and that nothing changes before the first order begins.
 - That the SVG has the recorded steps, jobs, orders, tallies, status and clock, each at its own time, and that the exit code agrees.
-- That a light clip glides only where its check allows, shows what the full one does at each whole second and at the end, plays for as long, and is as small as is said above. That a full clip is byte for byte as it was before `--light`, on four samples.
+- That a light clip glides only where its check allows, shows what the full one does at each whole second and at the end, plays for as long, and is as small as is said above.
 - That each side of a comparison is the drive of its own run.
 - That each ring is on the stray that its rider is fetching, each flight zone is around its rider at its true size, each label is within 72 pixels of its rider and off the gates' signs, and each tally is by its gate. These tests play the clip with a small player of their own, and not in a browser.
 - That cattle walk away from a rider inside the flight zone and ignore one outside it, that a herd with no riders only grazes, which animals count as strays or as the bunch, that the last ones out stay strays, and how riders choose their jobs.

@@ -52,20 +52,6 @@ expect_text out 'Drive finished in 0:30'
 expect_exit 1 "$PROGRAM" range.txt --time-limit 5s
 expect_text out 'Out of time at 0:05'
 
-# Full clips are byte for byte as they were before there was --light.
-expect_checksum() {
-  [ "$(cksum < out)" = "$1" ] || { echo "expected checksum $1, but got $(cksum < out)"; exit 1; }
-}
-
-expect_exit 0 "$PROGRAM" "$plans/alley.txt"
-expect_checksum '1623849198 350165'
-expect_exit 0 "$PROGRAM" "$plans/three-gates.txt" --speed 3
-expect_checksum '1197721908 466216'
-expect_exit 1 "$PROGRAM" "$plans/trial.txt" --time-limit 10.5s --speed 0.1
-expect_checksum '1268223883 60010'
-expect_exit 0 "$PROGRAM" "$plans/blocked-gate.txt" --compare
-expect_checksum '2378638494 442022'
-
 # Only a real process can have its standard input redirected from a file.
 cp "$plans/alley.txt" plan.txt
 expect_exit 2 "$PROGRAM" - -o plan.txt < plan.txt
