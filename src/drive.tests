@@ -784,3 +784,27 @@ test "a plan with no orders gives the drive that it always did" {
   expect drive.frames.size == frame_count
   expect [drive.now().riders[0], drive.now().cattle[0]].map(at => (at.x, at.y)) == [rider, animal]
 }
+
+// An alley runs east from x = 40, and has no gate.
+fn ungated_alley(width: F64) -> Text {
+  """
+    field 100 50
+    fence 40,0 40,24 60,24
+    fence 40,50 {written(vec2(40.0, 24 + width))} {written(vec2(60.0, 24 + width))}
+    pen 75,15 95,35
+    gate 75,21 75,29 Pen gate
+    herd 22,25
+    riders 4,25
+    """
+}
+
+// With a gate across its mouth, these drives take about two minutes at most.
+test "the whole herd goes down a narrow alley that has no gate" {
+  text = ungated_alley(each(2.0, 2.1, 2.2, 2.4))
+  expect drive_of(text, Settings { ..defaults, seed: each(1..=20), time_limit: 3m }).is_finished()
+}
+
+test "one rider takes one animal down a narrow alley that has no gate" {
+  settings = Settings { ..usual, herd_size: 1, rider_count: 1, seed: each(1..=10) }
+  expect drive_of(ungated_alley(2.2), settings).is_finished()
+}
