@@ -808,3 +808,65 @@ test "one rider takes one animal down a narrow alley that has no gate" {
   settings = Settings { ..usual, herd_size: 1, rider_count: 1, seed: each(1..=10) }
   expect drive_of(ungated_alley(2.2), settings).is_finished()
 }
+
+// A `staggered` alley has one side longer than the other, and a `jutting` one stands out into the
+// paddock. A `traced` one is flush, but is drawn with many short pieces.
+type Entrance = flush | funneled | staggered | jutting | traced
+
+// In centimeters. Rounding may take two of them off an alley that slants.
+type AlleyWidth = Int where 202 <= it <= 400
+
+// In meters.
+type AlleyLength = Int where 3 <= it <= 35
+
+type Slant = Int where -40 <= it <= 40
+type Head = Int where 1 <= it <= 24
+
+// The fence on one side of a straight alley, from the field's edge. `side` is -1 or 1.
+fn alley_fence(entrance: Entrance, width: F64, length: F64, slant: F64, side: F64) -> Text {
+  // How far each point is along the alley, and out from its side.
+  points: List<(F64, F64)> = match entrance {
+    :flush => [(0, 0), (length, 0)]
+    :funneled => [(-5, 4), (0, 0), (length, 0)]
+    :staggered => [(side, 0), (length, 0)]
+    :jutting => [(length, 0), (0, 0)]
+    :traced => [(0, 1), (0, 0.5), (0, 0), (0.5, 0), (1, 0), (length, 0)]
+  }
+
+  spots = points.map(((along, out)) => {
+    vec2(40.0, 30.0) + meters.turned(vec2(along, side * (width / 2 + out)), slant)
+  })
+
+  "fence {written(vec2(spots[0].x, 30 + 30 * side))} {spots.map(written).join(" ")}"
+}
+
+test "any crew takes any herd down a straight alley of 2 m or more, gate or no gate" (
+  entrance: Entrance,
+  width: AlleyWidth,
+  length: AlleyLength,
+  slant: Slant,
+  has_gate: Bool,
+  herd_size: Head,
+  rider_count: Few,
+  zone: Zone,
+  seed: Int,
+) {
+  set_time_limit(120s)
+  sides = [-1.0, 1.0]
+  fences = sides.map(side => alley_fence(entrance, F64(width) / 100, F64(length), F64(slant), side))
+  posts = sides.map(side => {
+    vec2(40.0, 30.0) + meters.turned(vec2(2.0, side * F64(width) / 200), F64(slant))
+  })
+
+  text = """
+    field 130 60
+    {fences.join("\n")}
+    {if has_gate { "gate {posts.map(written).join(" ")}" } else { "" }}
+    pen 100,20 120,40
+    gate 100,26 100,34
+    herd 18,{12 + seed.floor_mod(37)}
+    riders 3,30
+    """
+  settings = Settings { ..defaults, herd_size, rider_count, flight_zone: F64(zone), seed }
+  expect drive_of(text, settings).is_finished()
+}
