@@ -40,7 +40,8 @@ None.
 - An order comes after the field's line, as anything with a point does. Its words begin at the first word that begins with a letter, of any alphabet, and are counted with one space between each two.
 - A waiting rider makes for a nearby spot that's 5 m more than the flight zone from each stray's way to the pen, which may be a corner of the pen. If there's none, they take the best that they can find, and ride past a stray rather than stay in its way. They'd do either before they'd get behind a penned animal with the gate in their flight zone.
 - Cattle graze, follow moving neighbors, and walk to the hay in the pen. They make for a gate that's near, and walk on from it, only within ten seconds of a rider moving them or their company. A rider across a fence alarms them less.
-- An animal's urges add up, so near the edge of a flight zone, its neighbors, a gate or the hay can outweigh a rider.
+- Cattle take a way under 8 m wide that leads toward their next gate, such as an alley's mouth, as they do a gate, though nobody counts them there. A stray that has gone through one is taken on to its gate, and not back to the bunch.
+- An animal's urges add up, so near the edge of a flight zone, its neighbors, a gate, a narrow way or the hay can outweigh a rider.
 - Now and then an animal that's being pushed bolts to one side, once at most. One that's pinned in a corner dashes out past the riders.
 - Each rider has a color of their own, which their flight zone, label, stray's ring and order's marks share. Past a dozen riders, some colors are hard to tell apart, and past 170 they may repeat.
 - A label would rather hide cattle or another label than a gate's sign. It hides one only if it has no other place on the map near its rider.

@@ -57,7 +57,7 @@ The field and the pen are fenced for you. List the gates in the order that the h
 
 A gate that's drawn along a fence or a side of the pen, with both posts at most 1 m from its line, is moved onto it and opens it. If several fences qualify, it takes the nearest, going by the farther post. On a tie it takes the pen's, or else the first listed. A fence more than 25 cm from the moved gate stays whole, and the field's own fence never opens. Any other gate stands in the open, where you drew it.
 
-A way needs 2 m, as a gate does. A narrower gap between fences is closed to cattle and riders, though the clip draws no fence across it. So is the open part of a partly blocked gate, if it's under 2 m.
+A way needs 2 m, as a gate does, and cattle go down a straight alley of that width whether or not it has a gate. A narrower gap between fences is closed to cattle and riders, though the clip draws no fence across it. So is the open part of a partly blocked gate, if it's under 2 m.
 
 A plan is refused if moving a gate leaves it under 2 m wide, or if fences leave no way to a gate and through it in its turn. The refusal gives the gate's line and name. If it's for having no way, or for someone being cut off, it also says that a gap under 2 m counts as closed. No clip is written, even with `--time-limit 0s`.
 
@@ -147,7 +147,7 @@ It's only tested that jobs are chosen again for every step, and that the program
 - That cattle walk away from a rider inside the flight zone and ignore one outside it, that a herd with no riders only grazes, which animals count as strays or as the bunch, that the last ones out stay strays, and how riders choose their jobs.
 - That the driver and the flank riders leave a stray to the rider who's fetching it.
 - That waiting riders get out of a stray's way, and don't push penned cattle out. Where the fences leave no room, they may have to ride past it.
-- That the riders get the herd in. They do on the sample plans with seeds 1 to 30, and on generated ones with a bent fence, moved gates and a gate in the open. On a hard one, such as a 2 m alley with a bend, they may run out of time.
+- That the riders get the herd in. They do on the sample plans with seeds 1 to 30, on generated ones with a bent fence, moved gates and a gate in the open, and down straight alleys of 2 m or more. On a hard one, such as a 2 m alley with a bend, they may run out of time.
 
 ## The code
-`plan` reads a drawing and `ranch` builds the ground from it, with `fencing` to fit the gates to the fences, and `gaps` to close what's under 2 m. In each frame of `drive`, `survey` finds the bunch and the strays, `jobs` assigns the riders, and `herd` and `riding` propose steps, with `waiting` to place a rider who has nothing to do, and `rides` to move one who's under `orders`. `recording` decides on them with the exact `geometry`. `clip` draws the result, and `glides` says which steps a light one may leave out. The longer proofs are in src/proofs/.
+`plan` reads a drawing and `ranch` builds the ground from it, with `fencing` to fit the gates to the fences, `gaps` to close what's under 2 m, and `mouths` to find the narrow ways. In each frame of `drive`, `survey` finds the bunch and the strays, `jobs` assigns the riders, and `herd` and `riding` propose steps, with `waiting` to place a rider who has nothing to do, and `rides` to move one who's under `orders`. `recording` decides on them with the exact `geometry`. `clip` draws the result, and `glides` says which steps a light one may leave out. The longer proofs are in src/proofs/.

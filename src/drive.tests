@@ -870,3 +870,9 @@ test "any crew takes any herd down a straight alley of 2 m or more, gate or no g
   settings = Settings { ..defaults, herd_size, rider_count, flight_zone: F64(zone), seed }
   expect drive_of(text, settings).is_finished()
 }
+
+test "a rider who stands in an alley's mouth keeps the herd out of it" {
+  text = "{ungated_alley(2)}\norder 2 0:00 end walk 40,25 blocking the alley"
+  drive = drive_of(text, Settings { ..usual, rider_count: 2, time_limit: 1m, seed: each(1..=3) })
+  expect drive.frames.all(frame => frame.cattle.all(at => at.x < 4000))
+}

@@ -1,4 +1,4 @@
-// Finds the gaps that are too narrow to be a way, so that they can be closed.
+// Finds the gaps that are too narrow to be a way, so that they can be closed, and the narrow ways.
 import ./geometry { Point, Segment, segment }
 import ./meters { Vec }
 
@@ -25,6 +25,25 @@ pub fn slits(fences: [Segment], gateways: [Segment]) -> List<Segment> {
 
   // Rounding may have left a 2 m gate a centimeter short.
   found.keys().filter(slit => not gateways.has(slit) and not gateways.has(slit.reversed()))
+}
+
+// A line across each gap that's a way, but is under `wide` meters.
+pub fn narrows(fences: [Segment], wide: F64) -> List<Segment> {
+  var found = Set<Segment>()
+  for fence in fences {
+    for end in ends_of(fences) {
+      across = meters.nearest_on(fence, meters.of(end))
+      width = meters.distance(meters.of(end), across)
+      if is_too_narrow(width) or width >= wide { continue }
+
+      // A line that slants across a gap, or runs along a fence, has less room at its middle.
+      if not meters.has_room(meters.of(end).mix(across, 0.5), width * 0.4, fences) { continue }
+      line = segment(end, meters.nearest_point(across))
+      if not found.has(line.reversed()) { found.add(line) }
+    }
+  }
+
+  found.keys()
 }
 
 // Whether a spot leads anywhere that's as wide as a way. It floods outward, on a 10 cm grid

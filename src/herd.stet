@@ -5,7 +5,7 @@ import vectors { vec2 }
 import ./crowd
 import ./geometry { Point, Segment, segment }
 import ./meters { Vec }
-import ./ranch as ranches { Ranch }
+import ./ranch as ranches { Aim, Ranch }
 import ./recording { frame_seconds, frames_per_second }
 
 const walking_speed = 1.7
@@ -184,7 +184,10 @@ fn Herd.urges(self, animal: Animal, ranch: Ranch, riders: [Vec]) -> Vec {
 
   // If gates drew grazing cattle too, they'd follow each other all the way to the pen.
   if animal.frames_left_driven == 0 { return urge }
-  urge + through_the_gate(animal, ranch, moving) + out_of_the_gateway(animal, ranch)
+  urge
+    + through_the_gate(animal, ranch, moving)
+    + out_of_the_gateway(animal, ranch)
+    + through_the_mouths(animal, ranch, moving)
 }
 
 // Away from each rider in the flight zone, and faster the deeper in they are. A rider who's across
@@ -231,28 +234,56 @@ fn off_the_fence(at: Vec, fences: [Segment]) -> Vec {
   meters.capped(urge, 1) * 1.5
 }
 
-// An animal that's already on the move makes for an opening that it sees ahead.
 fn through_the_gate(animal: Animal, ranch: Ranch, moving: Vec) -> Vec {
   gateway = ranch.gates[animal.leg].gateway
   if meters.has_room(animal.at, gate_notice, [gateway]) { return meters.zero }
   aim = ranch.aim_at_gate(animal.at, animal.leg)
-  distance = meters.distance(animal.at, aim.passage.spot)
-  if distance > gate_notice { return meters.zero }
-  heading = meters.direction(animal.at, aim.spot())
-  if not ranch.open_routes.is_in_sight(animal.at, aim.spot()) { return meters.zero }
-  willingness = (1 + heading.dot(moving.normalize_or_zero())) / 2
-
-  // Right at the gate, the pull has to overcome the animal's shyness of both posts.
-  pull = if distance < 3 { 2.0 } else { 0.6 }
-  heading * min(moving.length(), 1.5) * pull * willingness
+  into_the_opening(animal.at, ranch, aim, moving, eagerness: min(moving.length(), 1.5))
 }
 
-// One that has just come through a gate walks on, to make way for those behind.
 fn out_of_the_gateway(animal: Animal, ranch: Ranch) -> Vec {
   if animal.leg == 0 { return meters.zero }
-  gateway = ranch.gates[animal.leg - 1].gateway
-  gap = meters.distance(animal.at, meters.nearest_on(gateway, animal.at))
-  ranches.forward(gateway) * max(1 - gap / gateway_clearing, 0.0)
+  out_of_the_opening(animal.at, ranch.gates[animal.leg - 1].gateway)
+}
+
+// Into the nearest mouth ahead, and on from the nearest behind. An animal that's pushed past an
+// alley's mouth may end up alongside the alley, so the pull grows with the push, however hard.
+fn through_the_mouths(animal: Animal, ranch: Ranch, moving: Vec) -> Vec {
+  (at, routes) = (animal.at, ranch.shut_routes)
+  near = ranch.mouths[animal.leg]
+    .filter(mouth => meters.distance(at, mouth.passage.spot) <= gate_notice)
+    .sorted_by(mouth => meters.distance(at, mouth.passage.spot))
+  ahead =
+    near.first_where(each => each.is_ahead_of(at) and routes.is_in_sight(at, each.passage.before))
+  behind =
+    near.first_where(each => not each.is_ahead_of(at) and routes.is_in_sight(at, each.passage.spot))
+
+  var urge = meters.zero
+  if ahead is some(mouth) {
+    aim = ranch.aim_through(at, mouth.line, mouth.passage)
+    urge += into_the_opening(at, ranch, aim, moving, eagerness: moving.length() * 1.5)
+  }
+
+  if behind is some(mouth) { urge += out_of_the_opening(at, mouth.line) }
+  urge
+}
+
+// An animal that's already on the move makes for an opening that it sees ahead.
+fn into_the_opening(at: Vec, ranch: Ranch, aim: Aim, moving: Vec, eagerness: F64) -> Vec {
+  distance = meters.distance(at, aim.passage.spot)
+  if distance > gate_notice { return meters.zero }
+  heading = meters.direction(at, aim.spot())
+  if not ranch.open_routes.is_in_sight(at, aim.spot()) { return meters.zero }
+  willingness = (1 + heading.dot(moving.normalize_or_zero())) / 2
+
+  // Right at the opening, the pull has to overcome the animal's shyness of both posts.
+  pull = if distance < 3 { 2.0 } else { 0.6 }
+  heading * eagerness * pull * willingness
+}
+
+// One that has just come through an opening walks on, to make way for those behind.
+fn out_of_the_opening(at: Vec, opening: Segment) -> Vec {
+  ranches.forward(opening) * max(1 - meters.distance_to(opening, at) / gateway_clearing, 0.0)
 }
 
 fn to_the_feed(at: Vec, ranch: Ranch) -> Vec { meters.capped((ranch.feed() - at) / 9, 1.1) }

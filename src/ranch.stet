@@ -4,6 +4,7 @@ import ./fencing { is_where_drawn, opens_only_at_gates }
 import ./gaps { is_too_narrow, min_way_meters, slits }
 import ./geometry { Point, Rectangle, Segment, is_same_line, segment }
 import ./meters { Vec }
+import ./mouths { Mouth }
 import ./orders { Order }
 import ./plan { Gate, Plan, PlanError, mistake, order_mistake }
 import ./routes { Routes, clearance }
@@ -20,6 +21,8 @@ pub data Ranch {
   gates: List<Gate>,
   // For each gate, the parts of it that are on a way from the herd to the pen.
   passages: List<List<Passage>> = [],
+  // For each gate, the narrow ways that lead toward it.
+  mouths: List<List<Mouth>> = [],
   open_routes: Routes,
   // The routes that pass through no gate.
   shut_routes: Routes,
@@ -76,6 +79,7 @@ pub fn Ranch.new(drawing: Plan) -> Ranch {
   if ranch.pen.contains(drawing.herd) { fail mistake("the herd can't start in the pen") }
   ranch.orient_gates(meters.of(drawing.herd))
   ranch.drop_dead_ends()
+  ranch.mouths = mouths.find(ranch)
   for order in drawing.orders { ranch.check_points(order, drawing.herd) }
 
   spec turned = ranch.gates.map(gate => gate.gateway)
@@ -112,9 +116,13 @@ pub fn Ranch.aim_at_gate(self, from: Vec, gate: Size) -> Aim {
       else panic("a gate has a passage")
   }
 
+  @aim_through(from, @gates[gate].gateway, passage)
+}
+
+// The opening is a gateway, or the line across a mouth.
+pub fn Ranch.aim_through(self, from: Vec, opening: Segment, passage: Passage) -> Aim {
   run = segment(meters.nearest_point(from), meters.nearest_point(passage.after))
-  is_lined_up =
-    @gates[gate].gateway.crossing(run) == :forward and run.is_clear_of(@open_routes.barriers)
+  is_lined_up = opening.crossing(run) == :forward and run.is_clear_of(@open_routes.barriers)
   Aim { passage, is_lined_up }
 }
 

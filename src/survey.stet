@@ -2,6 +2,7 @@
 import graph
 import ./herd { Animal }
 import ./meters { Vec }
+import ./mouths
 import ./ranch { Ranch }
 import ./roster { Job }
 
@@ -127,14 +128,18 @@ pub fn Survey.new(
   Survey { bunch: Bunch { push, leg }, standings, groups }
 }
 
-// A stray is taken to the bunch, or straight to its next gate if that's nearer or comes first.
+// A stray is taken to the bunch, or straight to its next gate if that's nearer or comes first. It
+// isn't taken back through a mouth, any more than through a gate.
 pub fn Survey.push_for(self, ranch: Ranch, stray: Animal) -> Push {
   var goal = way_to_gate(ranch, stray.at, stray.leg)
   if @bunch is some(bunch)
       and stray.leg == bunch.leg
       and ranch.shut_routes.find(stray.at, bunch.push.center) is some(route) {
     gate = meters.middle(ranch.gates[bunch.leg].gateway)
-    if route.length < meters.distance(stray.at, gate) { goal = route.next }
+    if route.length < meters.distance(stray.at, gate)
+        and not mouths.is_back_through_one(ranch, stray.leg, stray.at, bunch.push.center) {
+      goal = route.next
+    }
   }
 
   Push([stray.at], stray.at, goal, ranch)

@@ -59,3 +59,11 @@ test "a stray keeps its rider when the only bunch that's left is a gate behind i
   behind: List<(F64, F64)> = [(10, 10), (12, 10), (14, 10), (16, 10)]
   expect with_one_penned(behind + [(50, 10)], [:fetch(4)])[4] == :stray
 }
+
+test "a stray that has gone down an alley is taken on to the gate, and not back to the bunch" {
+  ranch = ranch_of("{two_paddocks}\nfence 15,0 15,24 18,24\nfence 15,50 15,26 18,26")
+  herd = herd_at(ranch, [(8, 24), (8, 26), (21, 25)])
+  survey = Survey(ranch, herd.animals, [])
+  expect survey.standings[2] == :stray
+  expect survey.push_for(ranch, herd.animals[2]).heading() == vec2(1.0, 0.0)
+}
