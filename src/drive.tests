@@ -876,3 +876,35 @@ test "a rider who stands in an alley's mouth keeps the herd out of it" {
   drive = drive_of(text, Settings { ..usual, rider_count: 2, time_limit: 1m, seed: each(1..=3) })
   expect drive.frames.all(frame => frame.cattle.all(at => at.x < 4000))
 }
+
+test "a rider rounds a fence's end, and rides up a bent alley to the herd" {
+  drive = drive_of(
+    """
+      field 60 24
+      fence 12,0 12,10.69 12.86,10.69 17.25,6.12 20.18,11.62
+      fence 12,24 12,13.31 13.97,13.31 16.63,10.55 17.86,12.85
+      pen 46,6 58,18
+      gate 46,9 46,15
+      herd 6,12
+      riders 30,14
+      """,
+    Settings { ..defaults, rider_count: 1, time_limit: 30s },
+  )
+  expect drive.frames[..=4 * 20].any(frame => frame.riders[0].x < 1200)
+  expect not drive.is_finished()
+}
+
+test "a rider whose way grazes the end of a lone fence gets past it" {
+  drive = drive_of(
+    """
+      field 100 40
+      fence 30,22 33,30 53,21
+      pen 75,10 95,30
+      gate 75,16 75,24
+      herd 12,20
+      riders 69,14
+      """,
+    Settings { ..defaults, herd_size: 4, rider_count: 1 },
+  )
+  expect drive.frames[4 * 20].riders[0].x < 3000 and drive.is_finished()
+}
