@@ -1,5 +1,8 @@
+import random
 import vectors { vec2 }
-import ./fixtures { herd_at, ranch_of, two_paddocks }
+import ./fixtures { herd_at, ranch_of, two_paddocks, written }
+import ./gaps
+import ./geometry { Segment, segment }
 import ./jobs
 import ./roster { Roster }
 
@@ -39,4 +42,54 @@ test "the riders with the bunch pay no heed to a stray that's being fetched, or 
   var strays: List<(F64, F64)> = [(spot.x, spot.y)]
   if has_company { strays.push((spot.x, spot.y + 0.5)) }
   expect steps_with_the_bunch(strays) == steps_with_the_bunch([(3, 47)])
+}
+
+// Odd bits of fence stand between the herd and the pen, and leave a way along each edge.
+fn tangle(edit rng: random.Rng) -> Ranch {
+  var text = "field 100 40\npen 75,10 95,30\ngate 75,16 75,24\nherd 12,20\nriders 4,20"
+  for _ in 0..2 + rng.below(3) {
+    bends = List.filled_by(3, _ => vec2(20 + 25 * rng.float(), 10 + 20 * rng.float()))
+    text.add("\nfence {bends.map(written).join(" ")}")
+  }
+
+  ranch_of(text)
+}
+
+// The cattle stand still, and each rider starts just beyond a fence's end. The time allowed is for
+// a ride at full speed, and then around the bunch. A rider who has stayed within 2 m for five
+// seconds is caught.
+test "a rider who has a way to their work rides it, whatever their job" (seed: Int) {
+  set_time_limit(120s)
+  var rng = random.new(seed)
+  ranch = tangle(edit rng)
+  herd = herd_at(ranch, [(12, 19), (12, 21), (10, 35)])
+  survey = Survey(ranch, herd.animals, [])
+  var rides = Rides([], ranch.open_routes)
+  ends = gaps.ends_of(ranch.fences).filter(end => 0 < end.x < 7500)
+  for _ in 0..100 {
+    end = meters.of(ends[rng.below(ends.size)])
+    start = meters.of(meters.nearest_point(end + vec2(3 * rng.float(), 2 * rng.float() - 1)))
+    if not meters.has_room(start, clearance, ranch.open_routes.barriers) { continue }
+    way = ranch.open_routes.find(start, vec2(12.0, 20.0)) else continue
+    job = [Job.drive, :flank(:left), :flank(:right), :fetch(2), :wait][rng.below(5)]
+    var riders: List<Rider> = [Rider { at: start, velocity: meters.zero }]
+    var track: List<Vec> = [start]
+    while meters.distance(riders[0].at, target(ranch, herd, survey, [job], 0, riders[0].at)) > 1 {
+      from = riders[0].at
+      expect F64(track.size) * frame_seconds < way.length / top_speed + 20
+      expect track.size < 20 or track.last_items(20).any(at => meters.distance(at, from) > 2)
+
+      to = next_steps(ranch, herd, survey, [job], riders, edit rides)[0]
+      expect_clear_stride(segment(meters.nearest_point(from), to), ranch)
+      track.push(meters.of(to))
+      riders[0].at = meters.of(to)
+      riders[0].velocity = (meters.of(to) - from) / frame_seconds
+    }
+  }
+}
+
+fn expect_clear_stride(stride: Segment, ranch: Ranch) {
+  expect stride.is_clear_of(ranch.fences + ranch.slits)
+  expect meters.length(stride) < top_speed * frame_seconds + 0.015
+  expect gaps.ends_of(ranch.fences).all(end => meters.distance_to(stride, meters.of(end)) > 0.25)
 }
