@@ -19,6 +19,7 @@ None.
 13. Until the first order begins, everyone moves step for step as without orders.
 14. Each side of a comparison is the drive that its own run would give.
 15. `--light` never changes the drive. At each whole second, and at the end, a light clip shows what the full one shows.
+16. A rider with a way to their work never stays caught on a fence.
 
 ## Other rules
 - Tallies count cattle, and not riders. Gates are always open.
@@ -37,6 +38,7 @@ None.
 - Jobs are chosen by the frame before, so a label or a ring changes a quarter of a second after its cause, and a clip's first frame has everyone driving who isn't under orders. An order's label and marks also come and go a quarter of a second after its times, except that one from 0:00 is in the first frame.
 - Riders under orders don't count as crew in those rules. If an order leaves more than half of the rest, rounded up, away from a bunch, those whose strays are nearest to it come back.
 - A rider under orders keeps their pace from the first stride to the last, and doesn't pause at a point on the way, so a sharp turn may fall half a stride short of it. Their way keeps 40 cm from a fence's end, and about a meter where it bends around one. The other riders keep their distance from them, as from each other.
+- A rider whom fences have held within 2.5 m of one spot for two seconds rides to where their work then was, at a lope and giving way to nobody, unless they're given other work first.
 - An order comes after the field's line, as anything with a point does. Its words begin at the first word that begins with a letter, of any alphabet, and are counted with one space between each two.
 - A waiting rider makes for a nearby spot that's 5 m more than the flight zone from each stray's way to the pen, which may be a corner of the pen. If there's none, they take the best that they can find, and ride past a stray rather than stay in its way. They'd do either before they'd get behind a penned animal with the gate in their flight zone.
 - Cattle graze, follow moving neighbors, and walk to the hay in the pen. They make for a gate that's near, and walk on from it, only within ten seconds of a rider moving them or their company. A rider across a fence alarms them less.

@@ -146,8 +146,9 @@ It's only tested that jobs are chosen again for every step, and that the program
 - That each ring is on the stray that its rider is fetching, each flight zone is around its rider at its true size, each label is within 72 pixels of its rider and off the gates' signs, and each tally is by its gate. These tests play the clip with a small player of their own, and not in a browser.
 - That cattle walk away from a rider inside the flight zone and ignore one outside it, that a herd with no riders only grazes, which animals count as strays or as the bunch, that the last ones out stay strays, and how riders choose their jobs.
 - That the driver and the flank riders leave a stray to the rider who's fetching it.
+- That a rider with a way to their work rides it, whatever their job. One who's caught beside a fence's end gets free within a few seconds.
 - That waiting riders get out of a stray's way, and don't push penned cattle out. Where the fences leave no room, they may have to ride past it.
 - That the riders get the herd in. They do on the sample plans with seeds 1 to 30, on generated ones with a bent fence, moved gates and a gate in the open, and down straight alleys of 2 m or more. On a hard one, such as a 2 m alley with a bend, they may run out of time.
 
 ## The code
-`plan` reads a drawing and `ranch` builds the ground from it, with `fencing` to fit the gates to the fences, `gaps` to close what's under 2 m, and `mouths` to find the narrow ways. In each frame of `drive`, `survey` finds the bunch and the strays, `jobs` assigns the riders, and `herd` and `riding` propose steps, with `waiting` to place a rider who has nothing to do, and `rides` to move one who's under `orders`. `recording` decides on them with the exact `geometry`. `clip` draws the result, and `glides` says which steps a light one may leave out. The longer proofs are in src/proofs/.
+`plan` reads a drawing and `ranch` builds the ground from it, with `fencing` to fit the gates to the fences, `gaps` to close what's under 2 m, and `mouths` to find the narrow ways. In each frame of `drive`, `survey` finds the bunch and the strays, `jobs` assigns the riders, and `herd` and `riding` propose steps, with `waiting` to place a rider who has nothing to do, `headway` to free one who's caught on a fence, and `rides` to move one who's under `orders`. `recording` decides on them with the exact `geometry`. `clip` draws the result, and `glides` says which steps a light one may leave out. The longer proofs are in src/proofs/.

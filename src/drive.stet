@@ -100,14 +100,12 @@ pub fn run(drawing: Plan, ranch: Ranch, settings: Settings) -> Recording {
 
     jobs.choose(edit roster, ranch, herd.animals, survey, spots)
 
-    riders_to = riding.next_steps(ranch, herd, survey, roster.jobs, riders, edit rides)
+    riders_to = riding.next_steps(ranch, herd, survey, roster.jobs, edit riders, edit rides)
     drive.advance(herd.next_steps(ranch, spots), riders_to, roster)
     herd.arrive(ranch, drive.now().cattle)
     for i, point in drive.now().riders {
-      riders[i] = Rider {
-        at: meters.of(point),
-        velocity: (meters.of(point) - spots[i]) / frame_seconds,
-      }
+      riders[i].at = meters.of(point)
+      riders[i].velocity = (meters.of(point) - spots[i]) / frame_seconds
     }
   }
 

@@ -1,15 +1,15 @@
 // Carries out orders. A rider under one heeds nobody, so their whole trail is laid as they set off,
-// and they follow it at an even pace.
+// and they follow it at an even pace. So does a rider who's getting free of a fence.
 import ./geometry { Point }
 import ./meters { Vec }
 import ./orders { Order }
 import ./recording { frame_seconds }
-import ./routes { Routes }
+import ./routes { Routes, clearance }
 
 pub type Rides {
   orders: [Order],
   routes: read Routes,
-  // These are slow to work out, so that waits until an order begins.
+  // These are slow to work out, so that waits until a trail is laid.
   wide_routes: Routes? = none,
   // By the order's index.
   begun: Map<Size, Ride> = Map(),
@@ -24,8 +24,20 @@ pub fn Rides.next_step(edit self, order: Size, at: Vec) -> Point {
     @begun[order] = Ride { trail, at }
   }
 
-  @begun[order].advance(@orders[order].pace.speed * frame_seconds, @routes)
-  meters.nearest_point(@begun[order].at)
+  @begun[order].advance(@orders[order].pace.speed, @routes)
+}
+
+// Unlike an order's point, a job's target may be right against a fence, so this may stop short.
+pub fn Rides.toward(edit self, at: Vec, target: Vec) -> Ride {
+  var trail = @trail_through(at, [meters.nearest_point(target)])
+  end = trail.pop() else panic("a trail has a start")
+  bend = trail.last() else end
+  stops = List.filled_by(10, tenths => end.mix(bend, F64(tenths) / 10))
+  if stops.first_where(spot => meters.has_room(spot, clearance, @routes.barriers)) is some(stop) {
+    trail.push(stop)
+  }
+
+  Ride { trail, at }
 }
 
 // A rider who has no way to a point goes no farther, though each had one to the herd's start.
@@ -42,19 +54,26 @@ fn Rides.trail_through(edit self, start: Vec, points: [Point]) -> List<Vec> {
 }
 
 // `at` isn't rounded to a point, which would change the pace. `passed` counts the trail's spots.
-type Ride { trail: List<Vec>, at: Vec, passed: Size = 0 }
+pub type Ride { trail: List<Vec>, at: Vec, passed: Size = 0 }
+
+// Whether there's more of it, and the rider is still where it left them.
+pub fn Ride.goes_on_from(self, at: Vec) -> Bool {
+  @passed < @trail.size and meters.nearest_point(@at) == meters.nearest_point(at)
+}
 
 // A stride carries on around a bend, unless cutting that corner would come too near a fence.
-fn Ride.advance(edit self, stride: F64, routes: Routes) {
+pub fn Ride.advance(edit self, speed: F64, routes: Routes) -> Point {
   from = @at
-  var left = stride
+  var left = speed * frame_seconds
   while @trail.get(@passed) is some(bend) {
     gap = meters.distance(@at, bend)
     to = if gap <= left { bend } else { @at.mix(bend, left / gap) }
-    if @at != from and not routes.has_room_for_stride(from, to) { return }
+    if @at != from and not routes.has_room_for_stride(from, to) { break }
     @at = to
-    if gap > left { return }
+    if gap > left { break }
     left -= gap
     @passed += 1
   }
+
+  meters.nearest_point(@at)
 }

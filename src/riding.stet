@@ -1,5 +1,6 @@
 // Where each job puts a rider, and how they get there without scattering the cattle.
 import ./geometry { Point }
+import ./headway { Headway }
 import ./herd { Herd }
 import ./meters { Vec }
 import ./ranch { Ranch }
@@ -25,7 +26,7 @@ const circling_step = 35.0
 // Meters between horses.
 const personal_space = 3.0
 
-pub data Rider { at: Vec, velocity: Vec }
+pub data Rider { at: Vec, velocity: Vec, headway: Headway = :free }
 
 // Where each rider wants to be in the next frame.
 pub fn next_steps(
@@ -33,20 +34,21 @@ pub fn next_steps(
   herd: Herd,
   survey: Survey,
   jobs: [Job],
-  riders: [Rider],
+  edit riders: [Rider],
   edit rides: Rides,
 ) -> List<Point> {
   // A small flight zone leaves less room, and riders who kept apart would end up around the animal.
   spacing = min(personal_space, herd.flight_zone / 2)
   List.filled_by(riders.size, i => {
-    if jobs[i] is :ordered(order) { return rides.next_step(order, riders[i].at) }
-    ride(
-      ranch.open_routes,
-      riders[i],
-      target(ranch, herd, survey, jobs, i, riders[i].at),
-      riders,
-      spacing,
-    )
+    at = riders[i].at
+    if jobs[i] is :ordered(order) { return rides.next_step(order, at) }
+    spot = target(ranch, herd, survey, jobs, i, at)
+    riders[i].headway.update(jobs[i], at, spot, ranch.open_routes, edit rides)
+    if edit riders[i].headway is :escaping(_, escape) {
+      return escape.advance(top_speed, ranch.open_routes)
+    }
+
+    ride(ranch.open_routes, riders[i], spot, riders, spacing)
   })
 }
 

@@ -19,9 +19,9 @@ fn steps_with_the_bunch(strays: [(F64, F64)]) -> List<Point> {
   survey = Survey(ranch, herd.animals, roster.jobs)
   jobs.choose(edit roster, ranch, herd.animals, survey, spots)
   expect roster.jobs == [:drive, :flank(:left), :flank(:right), :fetch(3)]
-  riders = spots.map(at => Rider { at, velocity: meters.zero })
+  var riders = spots.map(at => Rider { at, velocity: meters.zero })
   var rides = Rides([], ranch.open_routes)
-  next_steps(ranch, herd, survey, roster.jobs, riders, edit rides)[..3]
+  next_steps(ranch, herd, survey, roster.jobs, edit riders, edit rides)[..3]
 }
 
 test "the driver doesn't turn back for a stray that another rider is bringing in" {
@@ -79,7 +79,7 @@ test "a rider who has a way to their work rides it, whatever their job" (seed: I
       expect F64(track.size) * frame_seconds < way.length / top_speed + 20
       expect track.size < 20 or track.last_items(20).any(at => meters.distance(at, from) > 2)
 
-      to = next_steps(ranch, herd, survey, [job], riders, edit rides)[0]
+      to = next_steps(ranch, herd, survey, [job], edit riders, edit rides)[0]
       expect_clear_stride(segment(meters.nearest_point(from), to), ranch)
       track.push(meters.of(to))
       riders[0].at = meters.of(to)

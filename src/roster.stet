@@ -10,6 +10,8 @@ pub fn Job.order(self) -> Size? {
   if self is :ordered(order) { order } else { none }
 }
 
+pub fn Job.is_with_the_bunch(self) -> Bool { self is :drive | :flank(_) }
+
 pub type Roster { pub readonly jobs: List<Job> }
   // Two riders are never sent after the same stray.
   claim every i in 0..@jobs.size {
