@@ -563,3 +563,115 @@ test "a light comparison labels an order while it lasts, and holds the side that
       == count
   }
 }
+
+// A box on the page, by its top left corner and its bottom right.
+data Patch { from: Vec, to: Vec }
+
+fn Patch.overlaps(self, other: Patch) -> Bool {
+  @from.x < other.to.x and other.from.x < @to.x and @from.y < other.to.y and other.from.y < @to.y
+}
+
+fn number_of(player: Player, mark: Mark, name: Str) -> F64 {
+  text = player.attribute(mark, name)
+  if text.is_empty() { 0 } else { text.to_float() else panic("not a number") }
+}
+
+fn rect_patch(player: Player, rect: Mark) -> Patch {
+  [x, y, width, height] = ["x", "y", "width", "height"].map(name => number_of(player, rect, name))
+    else panic("there are four")
+  Patch { from: rect.at + vec2(x, y), to: rect.at + vec2(x + width, y + height) }
+}
+
+// What a centered text covers. Unless it's fitted to a length, a digit is taken to be 0.6 of the
+// font's size wide, and any other character all of it, as a W nearly is.
+fn text_patch(player: Player, text: Mark) -> Patch {
+  (size, fitted) = (number_of(player, text, "font-size"), number_of(player, text, "textLength"))
+  natural = size * text.text.char_list().sum(each => if each.is_digit() { 0.6 } else { 1.0 })
+  half_width = (if fitted > 0 { fitted } else { natural }) / 2
+  base = text.at + vec2(0.0, number_of(player, text, "y"))
+  Patch { from: base - vec2(half_width, size * 0.8), to: base + vec2(half_width, size * 0.2) }
+}
+
+// A sign's name and its tally, and what they cover together.
+data Reading { name: Mark, tally: Mark, patch: Patch }
+
+// The signs among those marks. Each is on the page, between the heading and the legend, and no
+// other sign, card or label is over it.
+fn read_signs(player: Player, marks: [Mark]) -> List<Reading> {
+  [page, heading] = ["", "status"].map(class => {
+    rect = marks.first_where(mark => mark.class == class and mark.name == "rect")
+    rect_patch(player, rect else panic("the page lacks a part"))
+  }) else panic("there are two")
+
+  signs = marks.filter(mark => mark.class == "sign" and mark.name == "text").map(tally => {
+    name = marks.last_where(mark => mark.name == "text" and mark.index < tally.index)
+      else panic("no name")
+    (above, below) = (text_patch(player, name), text_patch(player, tally))
+    half_width = max(above.to.x - tally.at.x, 20.0)
+    expect is_at(name, tally.at) and below.to.x - below.from.x <= 40
+    patch = Patch {
+      from: vec2(tally.at.x - half_width, above.from.y),
+      to: tally.at + vec2(half_width, 19.0),
+    }
+
+    Reading { name, tally, patch }
+  })
+
+  cards = marks.filter(mark => mark.name == "rect" and player.attribute(mark, "height") == "56")
+  labels = marks.filter(mark => mark.class == "job" and mark.name == "rect")
+  expect cards.size == signs.size
+  for i, sign in signs {
+    expect 0 <= sign.patch.from.x and sign.patch.to.x <= page.to.x
+    expect heading.to.y + 10 <= sign.patch.from.y and sign.patch.to.y <= page.to.y - 30
+    expect signs[..i].all(other => not sign.patch.overlaps(other.patch))
+    for rect in cards + labels.filter(label => label.index > sign.name.index) {
+      expect not sign.patch.overlaps(rect_patch(player, rect))
+    }
+  }
+
+  signs
+}
+
+const close_gates = """
+  field 800 800
+  fence 720,715 740,715
+  fence 720,720 740,720
+  gate 720,715 720,720 Alley gate
+  pen 740,700 780,740
+  gate 740,715 740,720 Pen gate
+  herd 650,700
+  riders 620,700
+  """
+
+const lane = """
+  field 400 20
+  fence 150,0 150,20
+  gate 150,6 150,14 Lane gate
+  pen 370,0 400,20
+  gate 370,6 370,14 Pen gate
+  herd 30,10
+  riders 5,10
+  """
+
+fn expect_both_signs_whole(text: Str, first_name: Str) {
+  drawing = plan.parse(text)
+  ranch = Ranch(drawing)
+  settings = Settings { herd_size: 24, rider_count: 3, flight_zone: 10, time_limit: 30m, seed: 1 }
+  recording = drive.run(drawing, ranch, settings)
+  player = Player(draw(drawing, settings, ranch, recording, 0.25, each(Detail.all)))
+  for t, frame in recording.frames {
+    signs = read_signs(player, player.marks(F64(t) + 0.01))
+    expect signs.map(sign => sign.name.text) == [first_name, "Pen gate"]
+    expect signs.map(sign => sign.tally.text) == frame.tallies.map(tally => "{tally.net()}")
+  }
+
+  expect recording.now().tallies.all(tally => tally.net() == 24)
+}
+
+test "the signs of two gates that are close together can each be read whole" {
+  expect_both_signs_whole(close_gates, "Alley gate")
+}
+
+test "both signs can be read in every frame of a drive down a narrow lane" {
+  expect_both_signs_whole(lane, "Lane gate")
+}
