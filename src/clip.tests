@@ -1,7 +1,8 @@
 // These tests play a clip back from its text, and compare each frame with the recording.
+import random
 import vectors { vec2 }
 import ./drive
-import ./fixtures { two_paddocks }
+import ./fixtures { two_paddocks, written }
 import ./geometry { Point, Segment, segment }
 import ./meters { Vec }
 import ./plan
@@ -674,4 +675,135 @@ test "the signs of two gates that are close together can each be read whole" {
 
 test "both signs can be read in every frame of a drive down a narrow lane" {
   expect_both_signs_whole(lane, "Lane gate")
+}
+
+// Cross fences stand a few meters apart or many, in a field of any shape, and the course runs east
+// or south. The gates are often in line, and often at the field's edge.
+fn crossed_field(edit rng: random.Rng, gate_count: Int, longest_name: Int) -> Text {
+  spacing = [3, 12, 60][rng.below(3)]
+  first = [12, 60, 900][rng.below(3)]
+  pen = first + spacing * (gate_count - 1)
+  (length, breadth) = (pen + [10, 100, 900][rng.below(3)], [10, 40, 200, 900][rng.below(4)])
+  is_southward = rng.chance(0.5)
+
+  var text = "field {place(length, breadth, is_southward).replace(",", " ")}\n"
+  text.add("pen {place(pen, 0, is_southward)} {place(pen + 10, breadth, is_southward)}\n")
+  for along in first..=pen by spacing {
+    across = [1, breadth / 2 - 2, breadth - 5][rng.below(3)]
+    [edge, far_edge, post, far_post] = [0, breadth, across, across + 4].map(
+      at => place(along, at, is_southward)
+    ) else panic("there are four")
+    name = ["W", "i", "g", "門"][rng.below(4)].repeat(1 + rng.below(longest_name))
+    if along < pen { text.add("fence {edge} {far_edge}\n") }
+    text.add("gate {post} {far_post} {name}\n")
+  }
+
+  start = place(first - 4, 5, is_southward)
+  "{text}herd {start}\nriders {start}\norder 1 0:01 end walk {start}"
+}
+
+fn place(along: Int, across: Int, is_southward: Bool) -> Text {
+  written(if is_southward { vec2(F64(across), F64(along)) } else { vec2(F64(along), F64(across)) })
+}
+
+fn along_line(from: Vec, to: Vec) -> List<Vec> {
+  List.filled_by(201, i => from.mix(to, F64(i) / 200))
+}
+
+fn Patch.distance_to(self, spots: [Vec]) -> F64 {
+  spots
+      .map(
+        spot => (spot - vec2(spot.x.clamp(@from.x, @to.x), spot.y.clamp(@from.y, @to.y))).length()
+      )
+      .min()
+    else panic("there are spots")
+}
+
+// A pointer's tip is its origin, and its path goes on to the two corners of its base.
+fn pointer_base(player: Player, pointer: Mark) -> Vec {
+  [_, _, x, y, other_x, other_y] = player.attribute(pointer, "d")
+      .replace("L", ",")
+      .trim_chars(ascii_set("Mz"))
+      .split(',')
+      .filter_map(each => each.to_float())
+    else panic("a pointer has three corners")
+  pointer.at + pointer.axis.rotate(vec2(x + other_x, y + other_y) / 2)
+}
+
+// One panel's signs are over all of its figures, and hide no gateway. Each either has a pointer to
+// its gate, or is beside that gate and well away from the others.
+fn expect_signs_by_their_gates(
+  player: Player,
+  marks: [Mark],
+  signs: [Reading],
+  gateways: [Segment],
+  is_crowded: Bool,
+) {
+  map = marks.first_where(mark => mark.class == "fences") else panic("there are no fences")
+  lines = gateways.map(line => along_line(on_page(map, line.from), on_page(map, line.to)))
+  pointers = marks.filter(mark => mark.class == "pointer" and mark.name == "path")
+  figures = marks.filter(
+    mark => ["animal", "stray", "rider", "zone", "order-points", "job", "pointer"].has(mark.class)
+  )
+  for i, sign in signs {
+    expect figures.all(figure => figure.index < sign.name.index)
+    distances = lines.map(line => sign.patch.distance_to(line))
+    expect distances.all(distance => distance > 0)
+    pointer = pointers.first_where(
+      each => (pointer_base(player, each) - sign.tally.at).length() < 10
+    ) else {
+      expect distances[i] < 40 and distances.count(distance => distance < distances[i] + 10) == 1
+      continue
+    }
+
+    expect lines[i].any(spot => (spot - pointer.at).length() < 1)
+    shaft = along_line(pointer.at, pointer_base(player, pointer))
+    expect is_crowded or signs.all(other => other == sign or other.patch.distance_to(shaft) > 0)
+  }
+}
+
+type GateCount = Int where 1 <= it <= 30
+
+// README.md gives the limits within which no pointer passes behind another sign.
+test "each sign is whole, clear and plainly its gate's, in any field" (
+  gate_count: GateCount,
+  has_long_names: Bool,
+  detail: Detail,
+  compare: Bool,
+  seed: Int,
+) {
+  var rng = random.new(seed)
+  drawing = plan.parse(crossed_field(edit rng, gate_count, if has_long_names { 300 } else { 12 }))
+  ranch = Ranch(drawing)
+  settings = Settings { herd_size: 2, rider_count: 2, flight_zone: 10, time_limit: 2s, seed }
+  recording = drive.run(drawing, ranch, settings)
+  player = Player(
+    if compare {
+      draw_both(drawing, settings, ranch, recording, recording, 1, detail)
+    } else {
+      draw(drawing, settings, ranch, recording, 1, detail)
+    }
+  )
+
+  marks = player.marks(1.6)
+  signs = read_signs(player, marks)
+  expect signs.size == gate_count * if compare { 2 } else { 1 }
+  maps = marks.filter(mark => mark.class == "fences")
+  for side, own in signs.chunks(gate_count) {
+    expect own.map(sign => sign.name.text) == ranch.gates.map(gate => gate.name)
+    expect not compare
+      or own.all(
+        sign => F64(800 * side) <= sign.patch.from.x and sign.patch.to.x <= F64(800 * side + 800)
+      )
+    panel = marks.filter(
+      mark => maps[side].index <= mark.index < (maps.get(side + 1)?.index else Int.max_value())
+    )
+    expect_signs_by_their_gates(
+      player,
+      panel,
+      own,
+      recording.gateways,
+      is_crowded: has_long_names or gate_count > 4,
+    )
+  }
 }
