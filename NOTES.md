@@ -20,6 +20,7 @@ None.
 14. Each side of a comparison is the drive that its own run would give.
 15. `--light` never changes the drive. At each whole second, and at the end, a light clip shows what the full one shows.
 16. A rider with a way to their work never stays caught on a fence.
+17. What a gate's sign reads is its whole tally.
 
 ## Other rules
 - Tallies count cattle, and not riders. Gates are always open.
@@ -46,7 +47,8 @@ None.
 - An animal's urges add up, so near the edge of a flight zone, its neighbors, a gate, a narrow way or the hay can outweigh a rider.
 - Now and then an animal that's being pushed bolts to one side, once at most. One that's pinned in a corner dashes out past the riders.
 - Each rider has a color of their own, which their flight zone, label, stray's ring and order's marks share. Past a dozen riders, some colors are hard to tell apart, and past 170 they may repeat.
-- A label would rather hide cattle or another label than a gate's sign. It hides one only if it has no other place on the map near its rider.
+- A sign stands beyond a post of its gate if there's room, and never over a gateway or the hay. It may be beside the map or below it, and the cards move down to make way. A name that's wider than the page, or a tally of over four characters, is shrunk to fit.
+- Cattle, riders and labels pass behind a sign. A label would rather hide cattle or another label, and goes behind one only if it has no other place on the map near its rider.
 - The clock shows whole seconds, rounded down, and stops at the last frame. In a comparison, the drive with orders is on the left.
 - A clip rests on its last frame for four seconds, and then loops. A viewer that can't animate shows the first frame.
 - In a light clip, a figure keeps a second's steps if a glide would touch a fence or a closed gap. So does an animal whose steps or glide would cross a gate, and a rider whose label would glide over a sign. Everyone keeps the steps after their drive's last whole second.

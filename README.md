@@ -31,6 +31,8 @@ Once the bunch is in the pen, each stray that's left has one rider and a ring, a
 
 Only the pen decides when the drive is finished. A tally counts crossings, so at a gate in the open it may differ from the herd's size: an animal can slip around the gate, or circle it and go through again.
 
+Each gate has a sign with its name and tally, which nothing covers, however many gates there are. A sign that had to stand back, or is near another gate, has a pointer to its own. With more than four gates close together on the page, or names of over 12 characters, a pointer may pass behind another sign, and you'll have to go by the names.
+
 ## Drawing a plan
 A plan is a text file. A point is `X,Y` in meters from the field's top left corner, as the rulers in a clip show.
 
@@ -143,7 +145,7 @@ It's only tested that jobs are chosen again for every step, and that the program
 - That the SVG has the recorded steps, jobs, orders, tallies, status and clock, each at its own time, and that the exit code agrees.
 - That a light clip glides only where its check allows, shows what the full one does at each whole second and at the end, plays for as long, and is as small as is said above.
 - That each side of a comparison is the drive of its own run.
-- That each ring is on the stray that its rider is fetching, each flight zone is around its rider at its true size, each label is within 72 pixels of its rider and off the gates' signs, and each tally is by its gate. These tests play the clip with a small player of their own, and not in a browser.
+- That each ring is on the stray that its rider is fetching, each flight zone is around its rider at its true size, and each label is within 72 pixels of its rider and off the gates' signs. That each sign is whole, on the page, clear of the other signs and the cards, and by its gate or pointing to it. These tests play the clip with a small player of their own, and not in a browser.
 - That cattle walk away from a rider inside the flight zone and ignore one outside it, that a herd with no riders only grazes, which animals count as strays or as the bunch, that the last ones out stay strays, and how riders choose their jobs.
 - That the driver and the flank riders leave a stray to the rider who's fetching it.
 - That a rider with a way to their work rides it, whatever their job. One who's caught beside a fence's end gets free within a few seconds.
@@ -151,4 +153,4 @@ It's only tested that jobs are chosen again for every step, and that the program
 - That the riders get the herd in. They do on the sample plans with seeds 1 to 30, on generated ones with a bent fence, moved gates and a gate in the open, and down straight alleys of 2 m or more. On a hard one, such as a 2 m alley with a bend, they may run out of time.
 
 ## The code
-`plan` reads a drawing and `ranch` builds the ground from it, with `fencing` to fit the gates to the fences, `gaps` to close what's under 2 m, and `mouths` to find the narrow ways. In each frame of `drive`, `survey` finds the bunch and the strays, `jobs` assigns the riders, and `herd` and `riding` propose steps, with `waiting` to place a rider who has nothing to do, `headway` to free one who's caught on a fence, and `rides` to move one who's under `orders`. `recording` decides on them with the exact `geometry`. `clip` draws the result, and `glides` says which steps a light one may leave out. The longer proofs are in src/proofs/.
+`plan` reads a drawing and `ranch` builds the ground from it, with `fencing` to fit the gates to the fences, `gaps` to close what's under 2 m, and `mouths` to find the narrow ways. In each frame of `drive`, `survey` finds the bunch and the strays, `jobs` assigns the riders, and `herd` and `riding` propose steps, with `waiting` to place a rider who has nothing to do, `headway` to free one who's caught on a fence, and `rides` to move one who's under `orders`. `recording` decides on them with the exact `geometry`. `clip` draws the result, `signs` finds room for the tallies, and `glides` says which steps a light one may leave out. The longer proofs are in src/proofs/.

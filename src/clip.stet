@@ -9,6 +9,7 @@ import ./ranch { Ranch }
 import ./recording { Recording }
 import ./scoreboard
 import ./scenery { View, margin }
+import ./signs { Sign }
 import ./timeline { Detail, Speed, Timeline }
 
 const page_width = 1200
@@ -29,7 +30,7 @@ pub fn draw(
   detail: Detail = :full,
 ) -> Text {
   timeline = Timeline(recording.frames.size, speed, detail)
-  clip = Clip { drawing, settings, ranch, view: View(ranch.field, page_width), timeline }
+  clip = Clip(drawing, settings, ranch, page_width, timeline)
 
   // The title and the clock share the top of the panel with its status.
   clip.page(page_width, clip.panel_height(), clock_right: 760, panels: clip.panel(recording))
@@ -46,7 +47,7 @@ pub fn draw_both(
   detail: Detail = :full,
 ) -> Text {
   timeline = Timeline(max(with_orders.frames.size, without_orders.frames.size), speed, detail)
-  clip = Clip { drawing, settings, ranch, view: View(ranch.field, side_width), timeline }
+  clip = Clip(drawing, settings, ranch, side_width, timeline)
   left = clip.side(0, "With orders", with_orders)
   right = clip.side(side_width, "Without orders", without_orders)
   width = 2 * side_width
@@ -63,7 +64,19 @@ type Clip {
   settings: Settings,
   ranch: read Ranch,
   view: View,
+  signs: List<Sign>,
   timeline: Timeline,
+}
+
+fn Clip.new(
+  drawing: Plan,
+  settings: Settings,
+  ranch: Ranch,
+  panel_width: Int,
+  timeline: Timeline,
+) -> Clip {
+  view = View(ranch.field, panel_width)
+  Clip { drawing, settings, ranch, view, signs: signs.place(ranch, view), timeline }
 }
 
 // One drive: its status, its map and its tallies.
@@ -71,9 +84,9 @@ fn Clip.panel(self, recording: Recording) -> Html {
   var layers: List<Html> = [
     scenery.ground(@ranch, @view),
     scenery.fences(@ranch, @view),
-    scoreboard.signs(@ranch, recording, @view, @timeline),
+    signs.pointers(@signs, @view),
   ]
-  placed = Labels(recording, @drawing.orders, @ranch, @view)
+  placed = Labels(recording, @drawing.orders, @ranch, @signs.map(sign => sign.room()), @view)
   layers += figures.layers(
     recording,
     @drawing.orders,
@@ -87,8 +100,9 @@ fn Clip.panel(self, recording: Recording) -> Html {
   )
   """
     {@view.map(layers)}
+    {signs.draw(@signs, @ranch.gates, recording, @view, @timeline)}
     {scoreboard.banner(recording, @view, @timeline)}
-    {scoreboard.cards(@ranch, recording, @view, @timeline)}
+    {scoreboard.cards(@ranch, recording, @map_bottom(), @view, @timeline)}
     """
 }
 
@@ -106,7 +120,12 @@ fn Clip.side(self, left: Int, heading: Str, recording: Recording) -> Html {
     """
 }
 
-fn Clip.panel_height(self) -> Int { @view.bottom + scoreboard.cards_height(@ranch, @view) }
+// The cards make way for any signs that are below the map.
+fn Clip.map_bottom(self) -> Int {
+  (@view.top + signs.bottom(@signs, @view)).ceil().to_int() else panic("a page's height is finite")
+}
+
+fn Clip.panel_height(self) -> Int { @map_bottom() + scoreboard.cards_height(@ranch, @view) }
 
 // The panels end at `bottom`. Lengths are in pixels.
 fn Clip.page(self, width: Int, bottom: Int, clock_right: Int, panels: Html) -> Text {

@@ -10,7 +10,6 @@ import ./ranch { Ranch }
 import ./recording { Recording, frames_per_second }
 import ./roster { Job }
 import ./scenery { Area, View }
-import ./scoreboard
 import ./timeline { Timeline }
 
 const half_job_size: Vec = vec2(58.0, 10.0)
@@ -43,9 +42,20 @@ pub type Labels {
   tracks: List<List<Point>>,
 }
 
-pub fn Labels.new(drive: Recording, orders: [Order], ranch: Ranch, view: View) -> Labels {
-  signs = scoreboard.sign_areas(ranch, view)
-  Labels { drive, orders, view, signs, tracks: tracks(drive, orders, ranch, view) }
+pub fn Labels.new(
+  drive: Recording,
+  orders: [Order],
+  ranch: Ranch,
+  signs: [Area],
+  view: View,
+) -> Labels {
+  Labels {
+    drive,
+    orders,
+    view,
+    signs: signs.list(),
+    tracks: tracks(drive, orders, ranch, signs, view),
+  }
 }
 
 pub fn Labels.draw(self, timeline: Timeline, may_glide: fn(Size, Size) -> Bool) -> Html {
@@ -125,10 +135,16 @@ fn half_size_of(rider: Int, job: Job, orders: [Order]) -> Vec {
 }
 
 // Where each rider's label is in each frame, in the map's units.
-fn tracks(drive: Recording, orders: [Order], ranch: Ranch, view: View) -> List<List<Point>> {
+fn tracks(
+  drive: Recording,
+  orders: [Order],
+  ranch: Ranch,
+  signs: [Area],
+  view: View,
+) -> List<List<Point>> {
   crew_size = drive.now().riders.size
   corner = on_page(Point { x: ranch.field.right, y: ranch.field.bottom }, view)
-  var around = Surroundings { corner, signs: scoreboard.sign_areas(ranch, view) }
+  var around = Surroundings { corner, signs: signs.list() }
   var found = List.filled(crew_size, List<Point>())
   var chosen = List.filled(crew_size, perches[0]), offsets = List.filled(crew_size, perches[0])
   for t, frame in drive.frames {

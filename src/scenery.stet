@@ -2,6 +2,7 @@
 // rounded on its way into the picture.
 import markup
 import random
+import vectors { vec2 }
 import ./geometry { Rectangle, Segment }
 import ./meters { Vec }
 import ./ranch as ranches { Ranch }
@@ -28,12 +29,26 @@ pub fn View.new(field: Rectangle, width: Int) -> View {
 // A length in pixels, in the map's units.
 pub fn View.px(self, pixels: F64) -> Text { (pixels / @scale).to_fixed(2) }
 
+// A spot in meters, in pixels from the map's corner.
+pub fn View.on_page(self, spot: Vec) -> Vec { spot * 100 * @scale }
+
 // A box on the map, in pixels from the map's corner.
 pub data Area { center: Vec, half_size: Vec }
 
 pub fn Area.overlaps(self, other: Area) -> Bool {
   (offset, reach) = (other.center - @center, @half_size + other.half_size)
   offset.x.abs() < reach.x and offset.y.abs() < reach.y
+}
+
+// Whether any of the straight line between two spots is inside it.
+pub fn Area.is_crossed(self, from: Vec, to: Vec) -> Bool {
+  line = to - from
+  @overlaps(Area { center: (from + to) / 2, half_size: line.abs() / 2 })
+    and line.cross(@center - from).abs() <= line.perpendicular().abs().dot(@half_size)
+}
+
+pub fn Area.grown(self, pixels: F64) -> Area {
+  Area { ..self, half_size: @half_size + vec2(pixels, pixels) }
 }
 
 pub fn View.map(self, layers: [Html]) -> Html {

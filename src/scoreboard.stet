@@ -1,12 +1,9 @@
 // Draws the running numbers: the clock, each gate's tally, and how the drive stands.
 import markup
-import vectors { vec2 }
-import ./geometry { Rectangle, Segment }
-import ./ranch as ranches { Ranch }
+import ./ranch { Ranch }
 import ./recording { Recording, Tally, frames_per_second }
-import ./scenery { Area, View, margin }
+import ./scenery { View, margin }
 import ./timeline { Timeline }
-import ./meters { Vec }
 
 const card_gap = 14
 const card_height = 56
@@ -65,57 +62,21 @@ fn pill(text: Str, color: Str) -> Html {
     """
 }
 
-// A sign stands beyond a post, clear of the cattle's way.
-fn sign_spot(gateway: Segment, field: Rectangle, view: View) -> Vec {
-  posts = [meters.of(gateway.from), meters.of(gateway.to)]
-  spots =
-    posts.map(post => post + meters.direction(meters.middle(gateway), post) * 0.42 / view.scale)
-  spots.min_by(each => meters.distance(each, meters.center(field))) else panic("a gate has posts")
-}
-
-// What each sign covers, by a generous guess at how wide its letters are.
-pub fn sign_areas(ranch: Ranch, view: View) -> List<Area> {
-  ranch.gates.map(gate => Area {
-    center: sign_spot(gate.gateway, ranch.field, view) * 100 * view.scale,
-    half_size: vec2(max(F64(gate.name.char_count()) * 4, 22.0), 21.0),
-  })
-}
-
-// Each gate's name and tally, on the map.
-pub fn signs(ranch: Ranch, drive: Recording, view: View, timeline: Timeline) -> Html {
-  var drawn = List<Html>()
-  for i, gate in ranch.gates {
-    spot = sign_spot(gate.gateway, ranch.field, view)
-    count = timeline.switching("sign", drive.frames.map(frame => frame.tallies[i].net()), net => {
-      "<text y='13' font-size='15' fill='#fff'>{net}</text>"
-    })
-
-    drawn.push("""
-      <g transform='translate({scenery.place(spot)}) scale({view.px(1)})' text-anchor='middle' font-weight='bold'>
-      <text y='-9' font-size='12' stroke='#f8f3e7' stroke-width='4' stroke-linejoin='round' paint-order='stroke'>{gate.name}</text>
-      <rect x='-20' y='-3' width='40' height='22' rx='5' fill='#5d4430'/>{count}</g>
-
-      """)
-  }
-
-  "{drawn}"
-}
-
 fn cards_per_row(view: View) -> Int { view.width / 400 }
 
 pub fn cards_height(ranch: Ranch, view: View) -> Int {
   ranch.gates.size.ceil_div(cards_per_row(view)) * (card_height + card_gap)
 }
 
-// Below the map, each gate's tally with the crossings that make it up.
-pub fn cards(ranch: Ranch, drive: Recording, view: View, timeline: Timeline) -> Html {
+// Each gate's tally with the crossings that make it up. They start `below` pixels down the page.
+pub fn cards(ranch: Ranch, drive: Recording, below: Int, view: View, timeline: Timeline) -> Html {
   columns = cards_per_row(view)
   card_width = (view.width - 2 * margin + card_gap) / columns - card_gap
   var drawn = List<Html>()
   for i, gate in ranch.gates {
     tallies = drive.frames.map(frame => frame.tallies[i])
     left = margin + i % columns * (card_width + card_gap)
-    top = view.bottom + card_gap + i / columns * (card_height + card_gap)
+    top = below + card_gap + i / columns * (card_height + card_gap)
     drawn.push("""
       <g transform='translate({left} {top})'>
       <rect width='{card_width}' height='{card_height}' rx='8' fill='#fffdf7' stroke='#dcd0b8'/>
