@@ -908,3 +908,38 @@ test "a rider whose way grazes the end of a lone fence gets past it" {
   )
   expect drive.frames[4 * 20].riders[0].x < 3000 and drive.is_finished()
 }
+
+// Three seconds is twelve frames. The job that's taken at the first step isn't a change.
+fn expect_steady_jobs(drive: Recording) {
+  var last_change = List<Int?>.filled(drive.now().riders.size, none)
+  for t in 2..drive.frames.size {
+    (before, jobs) = (drive.frames[t - 1].roster.jobs, drive.frames[t].roster.jobs)
+    is_same_crew =
+      before.map(job => job is :drive | :flank(_)) == jobs.map(job => job is :drive | :flank(_))
+    for rider, job in jobs {
+      if job == before[rider] { continue }
+      if is_same_crew and job is :drive | :flank(_) and last_change[rider] is some(earlier) {
+        expect t - earlier > 12
+      }
+
+      last_change[rider] = t
+    }
+  }
+}
+
+test "two riders who come at the bunch side by side don't keep trading jobs" {
+  drive = drive_of(
+    """
+      field 160 120
+      fence 40,0 40,120
+      gate 40,88 40,96
+      pen 130,84 160,104
+      gate 130,90 130,98
+      herd 34,8
+      riders 27,109
+      """,
+    defaults,
+  )
+  expect_steady_jobs(drive)
+  expect drive.is_finished()
+}
