@@ -943,3 +943,39 @@ test "two riders who come at the bunch side by side don't keep trading jobs" {
   expect_steady_jobs(drive)
   expect drive.is_finished()
 }
+
+// Holding still mustn't leave the bunch with no driver, or a flank open for good.
+fn expect_the_bunch_is_tended(drive: Recording) {
+  var frames_open = 0
+  for t in 1..drive.frames.size {
+    jobs = drive.frames[t].roster.jobs
+    (drivers, flanks) = (jobs.count(job => job is :drive), jobs.count(job => job is :flank(_)))
+    expect drivers > 0 or flanks == 0
+    frames_open = if drivers > 1 and flanks < 2 { frames_open + 1 } else { 0 }
+    expect frames_open <= 12
+  }
+}
+
+test "nobody with the bunch changes job twice in three seconds, as others come and go" (
+  herd_size: Head,
+  rider_count: Few,
+  zone: Zone,
+  has_orders: Bool,
+  seed: Int,
+) {
+  var rng = random.new(seed)
+  course = bent_course(edit rng, has_open_gate: false)
+  start = written(vec2(between(edit rng, 52, 76), between(edit rng, 2, 58)))
+  text = course.text.replace("riders 3,30", "riders {start}")
+  given = if has_orders { random_orders(edit rng, rider_count).join("\n") } else { "" }
+  drive = drive_of("{text}\n{given}", Settings {
+    ..usual,
+    herd_size,
+    rider_count,
+    flight_zone: F64(zone),
+    seed,
+  })
+
+  expect_steady_jobs(drive)
+  expect_the_bunch_is_tended(drive)
+}
