@@ -36,6 +36,7 @@ None.
 - While any animal is in the pen, a group of three or fewer is never the bunch if it has a rider, or if all of it is over 12 m from the nearest part of the pen's gate. Only those outside the pen are counted. It's a stray until it's penned or joins a bunch, even if it parts at the gate or has no rider yet. If it meets the bunch's tail, and they're still three or fewer, they're all strays.
 - The farthest stray gets the nearest free rider, and strays that stand together get one between them, even if they only met on the way. Up to half of the crew, rounded up, may be away from a bunch. With no bunch, every rider may fetch, the farthest stray is the farthest from the pen's gate, and strays that meet keep the nearer rider. A lone rider doesn't leave a bunch that's within 15 m of its gate.
 - Of the riders with the bunch, one drives, the next two guard the flanks, and the rest drive too. Left and right are as seen from behind the bunch.
+- A rider keeps a new job with the bunch for over three seconds, except to leave the bunch or to take over from a driver who leaves. That goes for one who has just come back too, so a flank may stand open for three seconds. The job of the first step isn't new.
 - Jobs are chosen by the frame before, so a label or a ring changes a quarter of a second after its cause, and a clip's first frame has everyone driving who isn't under orders. An order's label and marks also come and go a quarter of a second after its times, except that one from 0:00 is in the first frame.
 - Riders under orders don't count as crew in those rules. If an order leaves more than half of the rest, rounded up, away from a bunch, those whose strays are nearest to it come back.
 - A rider under orders keeps their pace from the first stride to the last, and doesn't pause at a point on the way, so a sharp turn may fall half a stride short of it. Their way keeps 40 cm from a fence's end, and about a meter where it bends around one. The other riders keep their distance from them, as from each other.

@@ -147,6 +147,7 @@ It's only tested that jobs are chosen again for every step, and that the program
 - That each side of a comparison is the drive of its own run.
 - That each ring is on the stray that its rider is fetching, each flight zone is around its rider at its true size, and each label is within 72 pixels of its rider and off the gates' signs. That each sign is whole, on the page, clear of the other signs and the cards, and by its gate or pointing to it. These tests play the clip with a small player of their own, and not in a browser.
 - That cattle walk away from a rider inside the flight zone and ignore one outside it, that a herd with no riders only grazes, which animals count as strays or as the bunch, that the last ones out stay strays, and how riders choose their jobs.
+- That while the same riders are with the bunch, none of them changes job twice within three seconds.
 - That the driver and the flank riders leave a stray to the rider who's fetching it.
 - That a rider with a way to their work rides it, whatever their job. One who's caught beside a fence's end gets free within a few seconds.
 - That waiting riders get out of a stray's way, and don't push penned cattle out. Where the fences leave no room, they may have to ride past it.

@@ -98,7 +98,7 @@ pub fn run(drawing: Plan, ranch: Ranch, settings: Settings) -> Recording {
       jobs.call_back_to_the_bunch(edit roster, herd.animals, survey)
     }
 
-    jobs.choose(edit roster, ranch, herd.animals, survey, spots)
+    jobs.choose(edit roster, ranch, herd.animals, survey, spots, jobs.settling(drive.frames))
 
     riders_to = riding.next_steps(ranch, herd, survey, roster.jobs, edit riders, edit rides)
     drive.advance(herd.next_steps(ranch, spots), riders_to, roster)

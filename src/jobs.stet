@@ -3,6 +3,7 @@
 import ./herd { Animal }
 import ./meters { Vec }
 import ./ranch { Ranch }
+import ./recording { Frame, frames_per_second }
 import ./roster { Job, Roster, Side, has_same_orders }
 import ./survey { Push, Survey, has_a_rider }
 
@@ -12,7 +13,32 @@ const committed_distance = 15.0
 // A flank rider has changed sides once they're this many meters over.
 const side_margin = 3.0
 
-pub fn choose(edit roster: Roster, ranch: Ranch, animals: [Animal], survey: Survey, riders: [Vec]) {
+// A rider keeps a new job with the bunch for more than three seconds, so that it can be read.
+const settling_frames = 3 * frames_per_second + 1
+
+// The riders whose jobs with the bunch are too new to change. The job of the first step doesn't
+// count as new, and the first frame's is only a placeholder.
+pub fn settling(frames: [Frame]) -> List<Size> {
+  recent = frames[1..].last_items(settling_frames)
+  var found = List<Size>()
+  for rider, job in frames[frames.size - 1].roster.jobs {
+    if job.is_with_the_bunch() and recent.any(frame => frame.roster.jobs[rider] != job) {
+      found.push(rider)
+    }
+  }
+
+  found
+}
+
+// Those who are `still_settling` change jobs only to leave the bunch, or to replace its driver.
+pub fn choose(
+  edit roster: Roster,
+  ranch: Ranch,
+  animals: [Animal],
+  survey: Survey,
+  riders: [Vec],
+  still_settling: [Size] = [],
+) {
   proved require roster.fits(riders.size, animals.size)
   claim roster.fits(riders.size, animals.size)
 
@@ -54,7 +80,7 @@ pub fn choose(edit roster: Roster, ranch: Ranch, animals: [Animal], survey: Surv
     }
 
     keep_a_driver(edit roster, bunch.push, riders)
-    guard_flanks(edit roster, bunch.push, riders)
+    guard_flanks(edit roster, bunch.push, riders, still_settling)
   } else {
     wait_if_free(edit roster)
   }
@@ -175,7 +201,7 @@ fn keep_a_driver(edit roster: Roster, bunch: Push, riders: [Vec]) {
 
 // Spare drivers go to the flanks, one to each. When the bunch turns so far that a flank rider is on
 // its other side, they're free to take that side and save the ride around.
-fn guard_flanks(edit roster: Roster, bunch: Push, riders: [Vec]) {
+fn guard_flanks(edit roster: Roster, bunch: Push, riders: [Vec], still_settling: [Size]) {
   claim every rider, job in roster.jobs {
     if job is :fetch(_) { (old roster.jobs).get(rider) == job }
   }
@@ -183,6 +209,7 @@ fn guard_flanks(edit roster: Roster, bunch: Push, riders: [Vec]) {
   claim if roster.jobs.has(:wait) { (old roster.jobs).has(:wait) }
 
   for rider, at in riders {
+    if still_settling.has(rider) { continue }
     if roster.jobs[rider] is :flank(side) and reach_to(side, bunch, at) < -side_margin {
       roster.assign(rider, :drive)
     }
@@ -192,7 +219,8 @@ fn guard_flanks(edit roster: Roster, bunch: Push, riders: [Vec]) {
     drivers = indexes_where(roster.jobs, job => job is :drive)
     if drivers.size < 2 { return }
     open_sides = Side.all.filter(side => not roster.jobs.has(:flank(side)))
-    offers = open_sides.flat_map(side => drivers.map(rider => (rider, side)))
+    settled = drivers.filter(rider => not still_settling.has(rider))
+    offers = open_sides.flat_map(side => settled.map(rider => (rider, side)))
     (rider, side) = offers.max_by(offer => reach_to(offer.1, bunch, riders[offer.0])) else return
     roster.assign(rider, :flank(side))
   }

@@ -86,3 +86,28 @@ test "a waiting rider goes back to work for a bunch, or for a stray with no ride
   expect jobs_after([together, [(73, 25)] + together[1..]], crew)
     == [:flank(:left), :drive, :fetch(3)]
 }
+
+// The jobs that are chosen next, if those were the last and those riders are still settling.
+fn jobs_from(last: [Job], places: [(F64, F64)], still_settling: [Size]) -> List<Job> {
+  ranch = ranch_of(two_paddocks)
+  animals = herd_at(ranch, places).animals
+  var roster = Roster(crew.size)
+  for rider, job in last {
+    if job is :flank(_) { roster.assign(rider, job) }
+  }
+
+  survey = Survey(ranch, animals, roster.jobs)
+  choose(edit roster, ranch, animals, survey, crew.map(((x, y)) => vec2(x, y)), still_settling)
+  roster.jobs
+}
+
+test "flank riders who are on the wrong sides swap, unless their jobs are too new" {
+  crossed: List<Job> = [:flank(:right), :drive, :flank(:left)]
+  expect jobs_from(crossed, bunch, []) == [:flank(:left), :drive, :flank(:right)]
+  expect jobs_from(crossed, bunch, [0, 1, 2]) == crossed
+}
+
+test "however new their jobs, a driver leaves for a stray at once, and another rider takes over" {
+  expect jobs_from([:flank(:left), :drive, :flank(:right)], bunch + [(2, 25)], [0, 1, 2])
+    == [:drive, :fetch(3), :flank(:right)]
+}
