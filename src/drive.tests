@@ -979,3 +979,17 @@ test "nobody with the bunch changes job twice in three seconds, as others come a
   expect_steady_jobs(drive)
   expect_the_bunch_is_tended(drive)
 }
+
+// Where a crew of six starts, if it's drawn at that point.
+fn crew_drawn_at(point: Str) -> List<Point> {
+  text = two_paddocks.replace("riders 4,25", "riders {point}")
+  drive_of(text, Settings { ..defaults, rider_count: 6, time_limit: 0s }).now().riders
+}
+
+fn is_in_the_pen(at: Point) -> Bool { 7500 < at.x < 9500 and 1500 < at.y < 3500 }
+
+test "a crew that's drawn beside a gate starts on that side of it" {
+  expect crew_drawn_at("72,25").all(at => at.x > 4000 and not is_in_the_pen(at))
+  expect crew_drawn_at("38,25").all(at => at.x < 4000)
+  expect crew_drawn_at("76,25").all(is_in_the_pen)
+}
