@@ -993,3 +993,36 @@ test "a crew that's drawn beside a gate starts on that side of it" {
   expect crew_drawn_at("38,25").all(at => at.x < 4000)
   expect crew_drawn_at("76,25").all(is_in_the_pen)
 }
+
+// A spot that's from 50 cm to 5 m away from one of those points, and 50 cm from every line.
+fn beside(edit rng: random.Rng, points: [Vec], lines: [Segment]) -> Vec {
+  loop {
+    offset = meters.turned(vec2(between(edit rng, 0.5, 5), 0.0), 360 * rng.float())
+    spot = points[rng.below(points.size)] + offset
+    if meters.has_room(spot, 0.5, lines) { return spot }
+  }
+}
+
+// The fences are judged as they were drawn, with no gates cut in them. One of them has loose ends,
+// which a crowd could spread around.
+test "nobody starts across a fence, or a gate in one, from where they were drawn" (
+  herd_size: Head,
+  rider_count: Few,
+  seed: Int,
+) {
+  var rng = random.new(seed)
+  text = "{two_paddocks}\nfence 20,15 20,35"
+  drawing = plan.parse(text)
+  fences = drawing.fences + drawing.pen.sides()
+  west: List<Vec> = [vec2(20.0, 15.0), vec2(20.0, 35.0), vec2(34.0, 25.0)]
+  herd = meters.nearest_point(beside(edit rng, west, fences))
+  crew = meters.nearest_point(beside(edit rng, west + [vec2(40.0, 25.0), vec2(75.0, 25.0)], fences))
+
+  drawn = Plan { ..drawing, herd, riders: crew }
+  settings = Settings { ..usual, herd_size, rider_count, time_limit: 0s, seed }
+  start = run(drawn, Ranch(drawn), settings).now()
+  for fence in fences {
+    expect start.riders.all(at => way_over(fence, crew, at) is none)
+    expect start.cattle.all(at => way_over(fence, herd, at) is none)
+  }
+}
