@@ -1,7 +1,7 @@
 # Notes
 
 ## Open questions
-None.
+- Is a crowd that reaches around a corner "across a fence" from where it was drawn? It's taken not to be, if it doesn't fit in sight of that point, as in a short bent alley. Refusing such a plan is the other choice.
 
 ## Rules that must always hold
 1. No animal or rider crosses a fence, even under orders, or in a light clip's glide.
@@ -21,13 +21,14 @@ None.
 15. `--light` never changes the drive. At each whole second, and at the end, a light clip shows what the full one shows.
 16. A rider with a way to their work never stays caught on a fence.
 17. What a gate's sign reads is its whole tally.
+18. Nobody starts across a fence, or a gate in one, from where they were drawn.
 
 ## Other rules
 - Tallies count cattle, and not riders. Gates are always open.
 - Forward through a gate is from the side that's the shorter walk from the gate before it, or from the herd's start.
 - The rules go by a body's center. One that's exactly on a gate's line hasn't passed, and one on the pen's edge is outside. In a large field, figures are drawn larger than life and may overlap a fence.
 - A gate is along a fence only if some of it is level with that fence, so one beyond the fence's end isn't moved. Each post moves straight to the fence's line, and stops at the field's edge if that would take it outside.
-- A plan is refused if a gate can't be reached in its turn without passing another, if any gate but the last leads into the pen, if anyone starts on a fence, within 45 cm of a closed gap or cut off from the herd, or if the herd starts in the pen or has no room.
+- A plan is refused if a gate can't be reached in its turn without passing another, if any gate but the last leads into the pen, if anyone starts on a fence, within 45 cm of a closed gap or cut off from the herd, if the herd starts in the pen, or if the herd or the crew has no room on its own side of the gates. Cattle start 3 m apart and riders 4 m, counting any who are under orders from 0:00.
 - A gap's width is the shortest distance across it, to the nearest centimeter. Cattle and riders treat one that's closed as a fence. The mouth of a dead end counts, but the tip of a sharp corner doesn't. A post of a gate in the open counts as a fence's end, for any fence that comes within 1 m of that gate.
 - A gate has a way through it if some part of it isn't closed as a gap, and has 1 m clear of fences on both sides. The last gate also has to lead to some part of the pen that's 2 m wide. If a fence keeps the herd from a gate's middle, and the rest of the gateway leads nowhere, the refusal names that gate and not the next. The riders make for the nearest part of a gate that leads on to the pen.
 - A gate's width is judged before its moved posts are rounded to centimeters, so a 2 m gate in a slanting fence is a way even if the clip has it a centimeter short.

@@ -139,7 +139,7 @@ It's only tested that jobs are chosen again for every step, and that the program
 - That a step keeps 25 cm from a fence's end, and so stays on its own side of the line that you drew.
 - That no fence is added, apart from a short rail from an opened fence to a post that's beside it.
 - That an accepted plan has a way from the herd through every gate, in order, into the pen.
-- That the herd and the riders start on the side of the fences where you drew them.
+- That the herd and the riders start on the side of the fences and their gates where you drew them. They go around a corner only if there's no room in sight of that point.
 - Where a rider under orders starts and rides, at what pace, and that they get there.
 - That the rest of the crew work as if they were all of it, and that nothing changes before the first order begins.
 - That the SVG has the recorded steps, jobs, orders, tallies, status and clock, each at its own time, and that the exit code agrees.

@@ -9,9 +9,23 @@ const honeycomb_steps = [(1, 0), (0, 1), (-1, 1), (-1, 0), (0, -1), (1, -1)]
 // The honeycomb is finer than the crowd, so that it leads along an alley that runs any way.
 const cells_apart = 4
 
-// Fills a honeycomb outward from `start`, without passing a barrier. Returns none if it runs out of
-// room.
+// Places a crowd in sight of `start`, so that no barrier is between it and any of them. Only one
+// that doesn't fit there goes on around corners. Returns none if it still runs out of room.
 pub fn spread(start: Vec, count: Int, spacing: F64, barriers: [Segment]) -> List<Vec>? {
+  claim if result is some(spots) { spots.size == count }
+
+  fill(start, count, spacing, barriers, stays_in_sight: true)
+    else fill(start, count, spacing, barriers, stays_in_sight: false)
+}
+
+// Fills a honeycomb outward from `start`, without passing a barrier.
+fn fill(
+  start: Vec,
+  count: Int,
+  spacing: F64,
+  barriers: [Segment],
+  stays_in_sight: Bool,
+) -> List<Vec>? {
   claim if result is some(spots) { spots.size == count }
 
   step = spacing / F64(cells_apart)
@@ -25,6 +39,7 @@ pub fn spread(start: Vec, count: Int, spacing: F64, barriers: [Segment]) -> List
       spot = start + offset(cell) * step
       if seen.has(cell) or not meters.has_room(spot, clearance, barriers) { continue }
       if not meters.is_in_sight(start + offset(from) * step, spot, barriers) { continue }
+      if stays_in_sight and not meters.is_in_sight(start, spot, barriers) { continue }
       seen.add(cell)
       cells.push(cell)
       if cell.0 % cells_apart == 0 and cell.1 % cells_apart == 0 { taken.push(spot) }

@@ -117,7 +117,7 @@ fn place_riders(drawing: Plan, ranch: Ranch, count: Int) -> (List<Point>, Roster
   claim if succeeds { result.0.size == count and result.1.fits(count, 0) }
   claim if succeeds { obeys(result.1.jobs, drawing.orders, 0) }
 
-  spots = crowd.spread(meters.of(drawing.riders), count, rider_spacing, ranch.open_routes.barriers)
+  spots = crowd.spread(meters.of(drawing.riders), count, rider_spacing, ranch.shut_routes.barriers)
     else fail mistake("there's no room for {count} riders")
   var roster = Roster(count)
   roster.set_orders(orders.in_force(drawing.orders, count, second: 0))
@@ -145,9 +145,11 @@ fn place_cattle(drawing: Plan, ranch: Ranch, settings: Settings) -> List<Point> 
   spots = crowd.spread(meters.of(drawing.herd), bunched, cattle_spacing, barriers)
     else fail mistake("there's no room for {bunched} animals where the herd starts")
 
-  // A step each, so that they don't stand in rows.
+  // A step each, so that they don't stand in rows, unless it would take one behind a fence's end.
   var rng = random.stream(settings.seed, 1)
   spots.map(spot => {
-    meters.nearest_point(ranch.shut_routes.walk(spot, vec2(rng.float(), rng.float()) - 0.5))
+    moved = ranch.shut_routes.walk(spot, vec2(rng.float(), rng.float()) - 0.5)
+    is_in_sight = ranch.shut_routes.is_in_sight(meters.of(drawing.herd), moved)
+    meters.nearest_point(if is_in_sight { moved } else { spot })
   }) + drawing.strays
 }
