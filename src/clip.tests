@@ -2,7 +2,7 @@
 import random
 import vectors { vec2 }
 import ./drive
-import ./fixtures { two_paddocks, written }
+import ./fixtures { alley, three_gates, trial, two_paddocks, written }
 import ./geometry { Point, Segment, segment }
 import ./meters { Vec }
 import ./plan
@@ -105,8 +105,6 @@ test "each frame shows its own jobs, tallies and status" {
       and status.contains("finished") == (penned == 6)
   }
 }
-
-const three_gates: Str = embed "../plans/three-gates.txt"
 
 // A drive with two strays, and its clip at the usual speed, where a frame lasts 50 ms.
 data Screening { ranch: Ranch, recording: Recording, player: Player }
@@ -479,8 +477,6 @@ fn screened_light(text: Str) -> Screening {
 
 fn Screening.scene_at_frame(self, t: Int) -> Scene { @scene(F64(t) + 0.000001, t, t) }
 
-const trial: Str = embed "../plans/trial.txt"
-
 // Rider 1 lopes back and forth around a fence's end, and rider 2 around a closed gap's.
 const hairpins = """
   fence 10,0 10,9
@@ -538,8 +534,6 @@ test "no label glides over a gate's sign in a light clip" {
   clip = screened_light("{three_gates}{orders}")
   for t in 0..clip.recording.frames.size { clip.expect_signs_clear(clip.scene_at_frame(t)) }
 }
-
-const alley: Str = embed "../plans/alley.txt"
 
 test "a light comparison labels an order while it lasts, and holds the side that ends first" {
   drawing = plan.parse("{alley}order 3 0:20 0:50 trot 10,80 10,50 leaving the stray")

@@ -1,3 +1,4 @@
+import ./fixtures { Degrees }
 import ./geometry { Point, Rectangle }
 
 const corral = Rectangle { left: 100, top: 100, right: 1100, bottom: 1100 }
@@ -13,7 +14,6 @@ test "a crowd spreads out inside its fences, if it fits" {
   expect spread(vec2(2.0, 2.0), 40, 2, corral.sides()) is none
 }
 
-type Degrees = Int where 0 <= it < 360
 type Width = Int where 2 <= it <= 8
 
 // The alley is 20 m long, and is shut at the end where the crowd starts.

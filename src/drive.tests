@@ -1,18 +1,10 @@
-import ./fixtures { the_limit, two_paddocks, written }
+import ./fixtures {
+  Degrees, Driven, Few, Head, Zone, alley, defaults, drive_of, driven, the_limit, three_gates,
+  trial, two_paddocks, usual, written,
+}
 import ./geometry { Crossing, Segment, segment }
 import ./meters { Vec }
 import ./roster { Job }
-
-const three_gates: Str = embed "../plans/three-gates.txt"
-const alley: Str = embed "../plans/alley.txt"
-const trial: Str = embed "../plans/trial.txt"
-
-const usual = Settings { herd_size: 12, rider_count: 3, flight_zone: 10, time_limit: 20m, seed: 1 }
-
-fn drive_of(text: Str, settings: Settings) -> Recording {
-  drawing = plan.parse(text)
-  run(drawing, Ranch(drawing), settings)
-}
 
 test "any crew takes the whole herd through every gate of each sample plan" {
   drive =
@@ -26,8 +18,6 @@ test "a drive uses every job, and fetches each of the plan's strays" {
   wanted: List<Job> = [:drive, :flank(:left), :flank(:right), :fetch(10), :fetch(11)]
   expect wanted.all(job => drive.frames.any(frame => frame.roster.jobs.has(job)))
 }
-
-const defaults = Settings { ..usual, herd_size: 24, time_limit: 30m }
 
 test "the last stray down the alley keeps its rider, and the others don't join in" {
   drive = drive_of(alley, defaults)
@@ -218,8 +208,6 @@ test "the seed decides the drive" {
 }
 
 type Row = Int where 1 <= it <= 44
-type Few = Int where 1 <= it <= 6
-type Zone = Int where 5 <= it <= 25
 
 // This judges the rules from the positions alone, with none of the program's geometry.
 test "the rules hold on a generated ranch" (
@@ -455,8 +443,6 @@ test "the last few animals, once they're far out, have a rider each at most unti
   expect drive.is_finished()
 }
 
-type Degrees = Int where 0 <= it < 360
-
 // The fences leave room all around the pen, even for the largest flight zone.
 test "waiting riders keep out of a stray's way, wherever it comes from" (
   degrees: Degrees,
@@ -598,10 +584,10 @@ test "cattle do as they would with no riders, until one comes inside the flight 
   rider_count: Few,
   seed: Int,
 ) {
-  drawing = plan.parse(two_paddocks.replace("herd 22,25", "herd 34,40").replace("4,25", "3,3"))
-  ranch = Ranch(drawing)
+  text = two_paddocks.replace("herd 22,25", "herd 34,40").replace("4,25", "3,3")
   settings = Settings { herd_size: 4, rider_count, flight_zone: F64(zone), time_limit: 30s, seed }
-  frames = run(drawing, ranch, settings).frames
+  Driven { ranch, recording: drive, .. } = driven(text, settings)
+  frames = drive.frames
   var alone = Herd(ranch, frames[0].cattle, F64(zone), seed)
   for t in 1..frames.size {
     undisturbed = alone.next_steps(ranch, [])
@@ -664,9 +650,9 @@ test "a rider is ordered through a gate, and is still there when the drive finis
 
 test "with the whole crew under orders, nobody has a job, and the herd only grazes" {
   settings = Settings { ..usual, rider_count: 1, time_limit: 2m }
-  drawing = plan.parse("{two_paddocks}\norder 1 0:00 end walk 4,4 too far off")
-  ranch = Ranch(drawing)
-  frames = run(drawing, ranch, settings).frames
+  text = "{two_paddocks}\norder 1 0:00 end walk 4,4 too far off"
+  Driven { ranch, recording: drive, .. } = driven(text, settings)
+  frames = drive.frames
   var alone = Herd(ranch, frames[0].cattle, 10, 1)
   for frame in frames[1..] {
     expect frame.cattle == alone.next_steps(ranch, []) and frame.roster.jobs == [:ordered(0)]
@@ -745,8 +731,8 @@ test "the rules hold as orders begin and end" (herd_size: Few, rider_count: Few,
   course = bent_course(edit rng, has_open_gate: false)
   text = "{course.text}\nstray 70,3\nstray 2,2"
   settings = Settings { ..usual, herd_size: herd_size + 3, rider_count, seed }
-  drawing = plan.parse("{text}\n{random_orders(edit rng, rider_count).join("\n")}")
-  drive = run(drawing, Ranch(drawing), settings)
+  lines = random_orders(edit rng, rider_count).join("\n")
+  Driven { drawing, recording: drive, .. } = driven("{text}\n{lines}", settings)
   expect drive.is_finished()
 
   if drawing.orders.map(order => order.from).min() is some(first) and first > 0 {
@@ -773,8 +759,9 @@ test "the rules hold as orders begin and end" (herd_size: Few, rider_count: Few,
   }
 }
 
-// These figures are from the last build that had no orders.
-test "a plan with no orders gives the drive that it always did" {
+// Nearly any change to how cattle or riders move will change these figures, which are in frames and
+// centimeters.
+test "each sample plan's drive takes a known time, and ends in known places" {
   (text, frame_count, rider, animal) = each(
     (three_gates, 648, (13392, 3280), (16869, 3517)),
     (alley, 498, (9774, 6716), (11387, 7736)),
@@ -820,7 +807,6 @@ type AlleyWidth = Int where 202 <= it <= 400
 type AlleyLength = Int where 3 <= it <= 35
 
 type Slant = Int where -40 <= it <= 40
-type Head = Int where 1 <= it <= 24
 
 // The fence on one side of a straight alley, from the field's edge. `side` is -1 or 1.
 fn alley_fence(entrance: Entrance, width: F64, length: F64, slant: F64, side: F64) -> Text {
@@ -1018,9 +1004,9 @@ test "nobody starts across a fence, or a gate in one, from where they were drawn
   herd = meters.nearest_point(beside(edit rng, west, fences))
   crew = meters.nearest_point(beside(edit rng, west + [vec2(40.0, 25.0), vec2(75.0, 25.0)], fences))
 
-  drawn = Plan { ..drawing, herd, riders: crew }
+  starts = "herd {written(meters.of(herd))}\nriders {written(meters.of(crew))}"
   settings = Settings { ..usual, herd_size, rider_count, time_limit: 0s, seed }
-  start = run(drawn, Ranch(drawn), settings).now()
+  start = drive_of(text.replace("herd 22,25\nriders 4,25", starts), settings).now()
   for fence in fences {
     expect start.riders.all(at => way_over(fence, crew, at) is none)
     expect start.cattle.all(at => way_over(fence, herd, at) is none)

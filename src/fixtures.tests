@@ -1,9 +1,15 @@
-// Plans that several modules' tests use.
+// The plans, settings and generated numbers that several modules' tests use.
 import vectors { vec2 }
+import ./drive { Settings }
 import ./herd { Herd }
 import ./meters { Vec }
-import ./plan
+import ./plan { Plan }
 import ./ranch { Ranch }
+import ./recording { Recording }
+
+pub const three_gates: Str = embed "../plans/three-gates.txt"
+pub const alley: Str = embed "../plans/alley.txt"
+pub const trial: Str = embed "../plans/trial.txt"
 
 // A fence splits the field at x = 40, and the pen is east of it.
 pub const two_paddocks = """
@@ -19,11 +25,43 @@ pub const two_paddocks = """
 // The end of each refusal for having no way.
 pub const the_limit = "(a gap under 2 m counts as closed)"
 
+// The command's own defaults, and a smaller drive that's quicker to test.
+pub const defaults = Settings {
+  herd_size: 24,
+  rider_count: 3,
+  flight_zone: 10,
+  time_limit: 30m,
+  seed: 1,
+}
+
+pub const usual = Settings { ..defaults, herd_size: 12, time_limit: 20m }
+
+pub type Degrees = Int where 0 <= it < 360
+
+// How many riders or animals there are, and how many animals in a larger herd.
+pub type Few = Int where 1 <= it <= 6
+pub type Head = Int where 1 <= it <= 24
+
+// A flight zone, in meters.
+pub type Zone = Int where 5 <= it <= 25
+
 pub fn ranch_of(text: Str) -> Ranch { Ranch(plan.parse(text)) }
 
-pub fn herd_at(ranch: Ranch, places: [(F64, F64)]) -> Herd {
-  Herd(ranch, places.map(((x, y)) => meters.nearest_point(vec2(x, y))), flight_zone: 10, seed: 1)
+pub fn herd_at(ranch: Ranch, places: [(F64, F64)], flight_zone: F64 = 10, seed: Int = 1) -> Herd {
+  Herd(ranch, places.map(((x, y)) => meters.nearest_point(vec2(x, y))), flight_zone, seed)
 }
+
+// A plan, with the ranch and the drive that come of it.
+pub data Driven { drawing: Plan, ranch: Ranch, recording: Recording }
+
+pub fn driven(text: Str, settings: Settings) -> Driven {
+  drawing = plan.parse(text)
+  ranch = Ranch(drawing)
+  recording = drive.run(drawing, ranch, settings)
+  Driven { drawing, ranch, recording }
+}
+
+pub fn drive_of(text: Str, settings: Settings) -> Recording { driven(text, settings).recording }
 
 // A spot as a plan gives it.
 pub fn written(spot: Vec) -> Text { "{spot.x.to_fixed(2)},{spot.y.to_fixed(2)}" }

@@ -1,8 +1,4 @@
-import ./fixtures { ranch_of, two_paddocks }
-
-fn herd_at(ranch: Ranch, spots: [Vec], flight_zone: F64, seed: Int) -> Herd {
-  Herd(ranch, spots.map(meters.nearest_point), flight_zone, seed)
-}
+import ./fixtures { Head, herd_at, ranch_of, two_paddocks }
 
 // Lets time pass, while the riders stand still.
 fn Herd.wait(edit self, ranch: Ranch, riders: [Vec], seconds: Int) {
@@ -17,7 +13,7 @@ test "an animal walks away from a rider inside its flight zone" {
   start = vec2(18.0, 25.0)
   zone = each(2.0, 8.0, 15.0)
   away = meters.turned(vec2(1.0, 0.0), F64(each(0..8)) * 45)
-  var herd = herd_at(ranch, [start], zone, each(1..4))
+  var herd = herd_at(ranch, [(start.x, start.y)], zone, each(1..4))
   herd.wait(ranch, [start - away * zone * 0.7], 1)
   expect (herd.animals[0].at - start).dot(away) > 0.3
 }
@@ -25,7 +21,7 @@ test "an animal walks away from a rider inside its flight zone" {
 test "a rider outside the flight zone makes no difference" {
   ranch = ranch_of(two_paddocks)
   zone = each(2.0, 8.0, 15.0)
-  var watched = herd_at(ranch, [vec2(20.0, 25.0)], zone, each(1..4)), alone = copy watched
+  var watched = herd_at(ranch, [(20, 25)], zone, each(1..4)), alone = copy watched
   watched.wait(ranch, [vec2(19.5 - zone, 25.0)], 3)
   alone.wait(ranch, [], 3)
   expect watched.animals[0].at == alone.animals[0].at
@@ -34,7 +30,7 @@ test "a rider outside the flight zone makes no difference" {
 test "a herd with no riders stays in its paddock" {
   ranch = ranch_of(two_paddocks)
   spots = crowd.spread(vec2(18.0, 25.0), 10, 3, ranch.fences) else panic("no room")
-  var herd = herd_at(ranch, spots, 10, each(1..4))
+  var herd = herd_at(ranch, spots.map(spot => (spot.x, spot.y)), seed: each(1..4))
   herd.wait(ranch, [], 120)
   expect herd.animals.all(animal => animal.leg == 0 and animal.at.x < 30)
 }
@@ -42,14 +38,13 @@ test "a herd with no riders stays in its paddock" {
 test "a herd that's left near a gate doesn't pen itself" {
   ranch = ranch_of(two_paddocks)
   spots = crowd.spread(vec2(30.0, 25.0), 24, 3, ranch.shut_routes.barriers) else panic("no room")
-  var herd = herd_at(ranch, spots, 10, each(1..4))
+  var herd = herd_at(ranch, spots.map(spot => (spot.x, spot.y)), seed: each(1..4))
   herd.wait(ranch, [], 180)
   expect herd.animals.all(animal => animal.at.x < 75)
 }
 
 // In meters from the middle gate. The pen is left out, since its hay does draw cattle.
 type Approach = Int where 2 <= it <= 12
-type Head = Int where 1 <= it <= 24
 
 // Two minutes of grazing in a straight line would be 14.4 m.
 test "a herd with no riders gets no farther than it could graze" (
@@ -60,7 +55,7 @@ test "a herd with no riders gets no farther than it could graze" (
   ranch = ranch_of(two_paddocks)
   start = vec2(F64(40 + each(-approach, approach)), 25.0)
   spots = crowd.spread(start, head, 3, ranch.shut_routes.barriers) else panic("no room")
-  var herd = herd_at(ranch, spots, 10, seed)
+  var herd = herd_at(ranch, spots.map(spot => (spot.x, spot.y)), seed: seed)
   herd.wait(ranch, [], 120)
   expect meters.distance(meters.mean(herd.animals.map(animal => animal.at)), meters.mean(spots))
     < 14.4
@@ -68,7 +63,7 @@ test "a herd with no riders gets no farther than it could graze" (
 
 test "an animal that slips back through a gate has to go through it again" {
   ranch = ranch_of(two_paddocks)
-  var herd = herd_at(ranch, [vec2(45.0, 25.0)], 10, 1)
+  var herd = herd_at(ranch, [(45, 25)])
   expect herd.animals[0].leg == 1
   for (x, leg) in [(3900, 0), (4100, 1), (7600, 2), (7400, 1)] {
     herd.arrive(ranch, [Point { x, y: 2500 }])
@@ -89,7 +84,7 @@ test "an animal has as many gates behind it as it has passed, whatever its strid
     .map(x => (F64(x) / 100).to_fixed(2))
     .map(x => "fence {x},0 {x},50\ngate {x},21 {x},29\n")
   ranch = ranch_of(two_paddocks.replace("gate 75", "{more.join("")}gate 75"))
-  var herd = herd_at(ranch, [vec2(30.0, 25.0)], 10, 1)
+  var herd = herd_at(ranch, [(30, 25)])
   for x in walk {
     herd.arrive(ranch, [Point { x, y: 2500 }])
     expect herd.animals[0].leg == lines.count(line => x > line)

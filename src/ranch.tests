@@ -1,6 +1,6 @@
 import random
 import vectors { vec2 }
-import ./fixtures { ranch_of, the_limit, two_paddocks, written }
+import ./fixtures { Degrees, ranch_of, the_limit, two_paddocks, written }
 
 fn step(x1: Int, y1: Int, x2: Int, y2: Int) -> Segment {
   segment(Point { x: x1 * 100, y: y1 * 100 }, Point { x: x2 * 100, y: y2 * 100 })
@@ -31,7 +31,6 @@ test "a gate that's drawn a little off a slanted fence is hung on it" {
   expect ranch.gates[0].gateway == segment(Point { x: 4016, y: 2899 }, Point { x: 3984, y: 2101 })
 }
 
-type Degrees = Int where 0 <= it < 360
 type Width = Int where 3 <= it <= 12
 
 // In centimeters. It stays within a meter when the plan's points are rounded.

@@ -1,6 +1,6 @@
 import random
 import vectors { vec2 }
-import ./fixtures { herd_at, ranch_of, two_paddocks, written }
+import ./fixtures { Degrees, herd_at, ranch_of, two_paddocks, written }
 import ./gaps
 import ./geometry { Segment, segment }
 import ./jobs
@@ -27,8 +27,6 @@ fn steps_with_the_bunch(strays: [(F64, F64)]) -> List<Point> {
 test "the driver doesn't turn back for a stray that another rider is bringing in" {
   expect steps_with_the_bunch([(15, 25)]) == steps_with_the_bunch([(3, 47)])
 }
-
-type Degrees = Int where 0 <= it < 360
 
 // In meters from the bunch's middle. Any nearer, and the stray could have joined it.
 type Distance = Int where 10 <= it <= 14

@@ -1,5 +1,6 @@
 import random
 import vectors { vec2 }
+import ./fixtures { Degrees }
 import ./geometry { Point, Rectangle }
 
 // A field that's 40 m square, with a fence down its middle from the top.
@@ -49,8 +50,6 @@ test "a stride toward a fence veers along it" {
   to = divided_field(3000).walk(vec2(19.5, 10.0), vec2(1.0, 0.5))
   expect to.x <= 19.55 and to.y > 10.1
 }
-
-type Degrees = Int where 0 <= it < 360
 
 // In centimeters. The longest stride is a galloping horse's.
 type Distance = Int where 46 <= it <= 100
