@@ -2,9 +2,11 @@ import ./fixtures {
   Degrees, Driven, Few, Head, Zone, alley, defaults, drive_of, driven, the_limit, three_gates,
   trial, two_paddocks, usual, written,
 }
-import ./geometry { Crossing, Segment, segment }
+import ./geometry { Segment, segment }
 import ./meters { Vec }
+import ./own_geometry { expect_nobody_crosses, way_over }
 import ./roster { Job }
+import ./sketches { bent_sketch, between, random_orders }
 
 test "any crew takes the whole herd through every gate of each sample plan" {
   drive =
@@ -175,15 +177,6 @@ test "the herd is penned through a gap of exactly 2 m" {
   expect drive_of(gapped, Settings { ..defaults, seed: each(1, 2) }).is_finished()
 }
 
-fn expect_nobody_crosses(line: Segment, drive: Recording) {
-  for t in 1..drive.frames.size {
-    starts = drive.frames[t - 1].cattle + drive.frames[t - 1].riders
-    for i, to in drive.frames[t].cattle + drive.frames[t].riders {
-      expect way_over(line, starts[i], to) is none
-    }
-  }
-}
-
 test "riders who could only reach the herd through a crack are cut off from it" {
   cracked = "{two_paddocks}\nfence 10,0 10,24.99\nfence 10,25.01 10,50"
   expect drive_of(cracked, usual) fails plan.PlanError {
@@ -243,116 +236,6 @@ test "the rules hold on a generated ranch" (
   }
 }
 
-// A fence as it was drawn, and the stretch of it that a gate should open, in meters from its start.
-data Wall { from: Vec, to: Vec, gap: (F64, F64)? = none }
-
-fn Wall.onward(self) -> Vec { (@to - @from).normalize_or_zero() }
-
-// Where the gate's posts belong. Cattle go forward through it toward the wall's right.
-fn Wall.posts(self) -> List<Vec> {
-  (start, end) = @gap else panic("the wall has a gate")
-  [start, end].map(along => @from + @onward() * along)
-}
-
-// The same posts, drawn up to 95 cm off the wall, in either order.
-fn Wall.sketched_gate(self, edit rng: random.Rng) -> Text {
-  var posts = List<Vec>()
-  for post in @posts() {
-    posts.push(post + @onward().perpendicular() * between(edit rng, -0.95, 0.95))
-  }
-
-  rng.shuffle(edit posts)
-  "gate {posts.map(written).join(" ")}"
-}
-
-// Clockwise from the top left.
-fn box_walls(left: F64, top: F64, right: F64, bottom: F64) -> List<Wall> {
-  corners = [vec2(left, top), vec2(right, top), vec2(right, bottom), vec2(left, bottom)]
-  List.filled_by(4, i => Wall { from: corners[i], to: corners[(i + 1) % 4] })
-}
-
-fn between(edit rng: random.Rng, low: F64, high: F64) -> F64 {
-  (low + rng.float() * (high - low)).round_to(2)
-}
-
-fn Wall.with_gap(self, edit rng: random.Rng) -> Wall {
-  width = between(edit rng, 4, 8)
-  start = between(edit rng, 2, (@to - @from).length() - width - 2)
-  Wall { ..self, gap: (start, start + width) }
-}
-
-// A plan's text, with its walls, and the posts of each gate in driving order.
-data Course { text: Text, walls: List<Wall>, gates: List<List<Vec>> }
-
-// The walls, each up to its gate's posts.
-fn Course.rails(self) -> List<Segment> {
-  var rails = List<Segment>()
-  for wall in @walls {
-    (from, to) = (meters.nearest_point(wall.from), meters.nearest_point(wall.to))
-    if wall.gap is none {
-      rails.push(segment(from, to))
-    } else {
-      posts = wall.posts().map(meters.nearest_point)
-      rails += [segment(from, posts[0]), segment(posts[1], to)]
-    }
-  }
-
-  rails
-}
-
-// A bent fence divides the field, with a gate in either leg. The pen's gate is in any of its sides,
-// and there may be a gate in the open on the way to it.
-fn bent_course(edit rng: random.Rng, has_open_gate: Bool) -> Course {
-  bends = [
-    vec2(between(edit rng, 30, 48), 60.0),
-    vec2(between(edit rng, 30, 48), between(edit rng, 20, 40)),
-    vec2(between(edit rng, 30, 48), 0.0),
-  ]
-  var fence = List.filled_by(2, i => Wall { from: bends[i], to: bends[i + 1] })
-  var pen = box_walls(80, 20, 100, 40)
-  (leg, side) = (rng.below(2), rng.below(4))
-  fence[leg] = fence[leg].with_gap(edit rng)
-  pen[side] = pen[side].with_gap(edit rng)
-
-  var gate_lines: List<Text> = [
-    fence[leg].sketched_gate(edit rng),
-    pen[side].sketched_gate(edit rng),
-  ]
-  var gates: List<List<Vec>> = [fence[leg].posts(), pen[side].posts()]
-  if has_open_gate {
-    posts: List<Vec> = [
-      vec2(between(edit rng, 62, 64), 35.0),
-      vec2(between(edit rng, 62, 64), 25.0),
-    ]
-    gate_lines.insert(1, "gate {written(posts[1])} {written(posts[0])}")
-    gates.insert(1, posts)
-  }
-
-  text = """
-    field 120 60
-    fence {bends[..].map(written).join(" ")}
-    pen 80,20 100,40
-    {gate_lines.join("\n")}
-    herd 15,30
-    stray {between(edit rng, 2, 28)},{between(edit rng, 2, 58)}
-    riders 3,30
-    """
-  Course { text, walls: fence + pen + box_walls(0, 0, 120, 60), gates }
-}
-
-// Which way a step goes over a line, by where it meets it. In centimeters, these floats are exact.
-fn way_over(line: Segment, from: Point, to: Point) -> Crossing? {
-  (post, start, end) = (centimeters(line.from), centimeters(from), centimeters(to))
-  span = centimeters(line.to) - post
-  (before, after) = (span.cross(start - post), span.cross(end - post))
-  if (before > 0) == (after > 0) { return none }
-  share = span.dot(start.mix(end, before / (before - after)) - post) / span.dot(span)
-  if not (0 <= share <= 1) { return none }
-  if after > 0 { :forward } else { :backward }
-}
-
-fn centimeters(point: Point) -> Vec { vec2(F64(point.x), F64(point.y)) }
-
 // This judges each step against the drawing, and not against the fences that the program cut from
 // it.
 test "the rules hold with a bent fence, moved gates and a gate in the open" (
@@ -363,8 +246,8 @@ test "the rules hold with a bent fence, moved gates and a gate in the open" (
   seed: Int,
 ) {
   var rng = random.new(seed)
-  course = bent_course(edit rng, has_open_gate)
-  drive = drive_of(course.text, Settings {
+  sketch = bent_sketch(edit rng, has_open_gate)
+  drive = drive_of(sketch.text, Settings {
     ..usual,
     herd_size,
     rider_count,
@@ -372,14 +255,14 @@ test "the rules hold with a bent fence, moved gates and a gate in the open" (
     seed,
   })
 
-  expect drive.gateways.size == course.gates.size
-  for i, posts in course.gates {
+  expect drive.gateways.size == sketch.gates.size
+  for i, posts in sketch.gates {
     expect meters.distance(meters.of(drive.gateways[i].from), posts[0]) < 0.02
     expect meters.distance(meters.of(drive.gateways[i].to), posts[1]) < 0.02
   }
 
-  rails = course.rails()
-  var tallies = List.filled(course.gates.size, recording.Tally {})
+  rails = sketch.rails()
+  var tallies = List.filled(sketch.gates.size, recording.Tally {})
   for t in 1..drive.frames.size {
     (before, frame) = (drive.frames[t - 1], drive.frames[t])
     starts = before.cattle + before.riders
@@ -416,8 +299,8 @@ test "the last few animals, once they're far out, have a rider each at most unti
   seed: Int,
 ) {
   var rng = random.new(seed)
-  course = bent_course(edit rng, has_open_gate: false)
-  drive = drive_of("{course.text}\nstray 90,30\nstray 118,2", Settings {
+  sketch = bent_sketch(edit rng, has_open_gate: false)
+  drive = drive_of("{sketch.text}\nstray 90,30\nstray 118,2", Settings {
     ..usual,
     herd_size: herd_size + 2,
     rider_count,
@@ -703,33 +586,10 @@ test "when the only driver is ordered away, the rider with the nearer stray come
   expect drive.frames[9].roster.jobs == [:ordered(0), :drive, :fetch(10)]
 }
 
-// Each rider gets up to three orders, which often meet end to end, and the lines are shuffled.
-fn random_orders(edit rng: random.Rng, rider_count: Int) -> List<Text> {
-  var lines = List<Text>()
-  for rider in 1..=rider_count {
-    var from = 5 * rng.below(6)
-    for _ in 0..rng.below(4) {
-      until = from + 1 + rng.below(15)
-      pace = orders.Pace.all[rng.below(3)]
-      points = List.filled_by(1 + rng.below(2), _ => {
-        "{[3, 25, 55, 90, 110][rng.below(5)]},{[2, 25, 35, 58][rng.below(4)]}"
-      })
-
-      lines.push("order {rider} {clock(from)} {clock(until)} {pace.name} {points.join(" ")}")
-      from = until + 5 * rng.below(2)
-    }
-  }
-
-  rng.shuffle(edit lines)
-  lines
-}
-
-fn clock(seconds: Int) -> Text { "{seconds / 60}:{(seconds % 60).zero_pad(2)}" }
-
 test "the rules hold as orders begin and end" (herd_size: Few, rider_count: Few, seed: Int) {
   var rng = random.new(seed)
-  course = bent_course(edit rng, has_open_gate: false)
-  text = "{course.text}\nstray 70,3\nstray 2,2"
+  sketch = bent_sketch(edit rng, has_open_gate: false)
+  text = "{sketch.text}\nstray 70,3\nstray 2,2"
   settings = Settings { ..usual, herd_size: herd_size + 3, rider_count, seed }
   lines = random_orders(edit rng, rider_count).join("\n")
   Driven { drawing, recording: drive, .. } = driven("{text}\n{lines}", settings)
@@ -740,7 +600,7 @@ test "the rules hold as orders begin and end" (herd_size: Few, rider_count: Few,
     expect drive.frames.starts_with(without.frames)
   }
 
-  for rail in course.rails() { expect_nobody_crosses(rail, drive) }
+  for rail in sketch.rails() { expect_nobody_crosses(rail, drive) }
   for t in 1..drive.frames.size {
     frame = drive.frames[t]
     for rider, job in frame.roster.jobs {
@@ -950,9 +810,9 @@ test "nobody with the bunch changes job twice in three seconds, as others come a
   seed: Int,
 ) {
   var rng = random.new(seed)
-  course = bent_course(edit rng, has_open_gate: false)
+  sketch = bent_sketch(edit rng, has_open_gate: false)
   start = written(vec2(between(edit rng, 52, 76), between(edit rng, 2, 58)))
-  text = course.text.replace("riders 3,30", "riders {start}")
+  text = sketch.text.replace("riders 3,30", "riders {start}")
   given = if has_orders { random_orders(edit rng, rider_count).join("\n") } else { "" }
   drive = drive_of("{text}\n{given}", Settings {
     ..usual,
