@@ -1,6 +1,6 @@
 import ./fixtures {
-  Degrees, Driven, Few, Head, Zone, alley, defaults, drive_of, driven, the_limit, three_gates,
-  trial, two_paddocks, usual, written,
+  Driven, Few, Head, Zone, alley, defaults, drive_of, driven, the_limit, three_gates, trial,
+  two_far_strays, two_paddocks, usual, written,
 }
 import ./geometry { Segment, segment }
 import ./meters { Vec }
@@ -13,59 +13,6 @@ test "any crew takes the whole herd through every gate of each sample plan" {
     drive_of(each(three_gates, alley, trial), Settings { ..usual, rider_count: each(1, 2, 3, 5) })
   expect drive.is_finished()
   expect drive.now().tallies.all(tally => tally.net() == 12)
-}
-
-test "a drive uses every job, and fetches each of the plan's strays" {
-  drive = drive_of(three_gates, usual)
-  wanted: List<Job> = [:drive, :flank(:left), :flank(:right), :fetch(10), :fetch(11)]
-  expect wanted.all(job => drive.frames.any(frame => frame.roster.jobs.has(job)))
-}
-
-test "the last stray down the alley keeps its rider, and the others don't join in" {
-  drive = drive_of(alley, defaults)
-  one_out = drive.frames.filter(frame => drive.penned_count(frame) == 23)
-  stray = one_out[0].cattle.find_where(at => not drive.pen.contains(at)) else panic("one is out")
-  expect one_out[1..].all(frame => frame.roster.jobs == [:wait, :wait, :fetch(stray)])
-  expect drive.is_finished()
-}
-
-const two_far_strays = """
-  field 300 120
-  pen 270,45 295,75
-  gate 270,56 270,64 Pen gate
-  herd 245,60
-  stray 20,15
-  stray 20,105
-  riders 228,60
-  """
-
-test "once the bunch is penned, two far strays have a rider each until they meet" {
-  drive = drive_of(two_far_strays, Settings { ..defaults, herd_size: 12, rider_count: 2 })
-  two_out = drive.frames.filter(frame => drive.penned_count(frame) == 10)
-  for frame in two_out[1..] {
-    if meters.distance(meters.of(frame.cattle[10]), meters.of(frame.cattle[11])) < 7 { break }
-    expect frame.roster.is_fetching(10) and frame.roster.is_fetching(11)
-  }
-
-  expect drive.is_finished()
-}
-
-// Gives each waiting rider ten seconds to get out of the way.
-fn expect_waiting_riders_keep_off(drive: Recording, flight_zone: F64) {
-  for t in 40..drive.frames.size {
-    frame = drive.frames[t]
-    strays = frame.cattle.filter(at => not drive.pen.contains(at))
-    for rider, at in frame.riders {
-      if drive.frames[t - 40..t].any(earlier => earlier.roster.jobs[rider] != :wait) { continue }
-      expect strays.all(stray => meters.distance(meters.of(at), meters.of(stray)) >= flight_zone)
-    }
-  }
-}
-
-test "waiting riders keep the last stray outside their flight zones, even in an alley" {
-  drive = drive_of(each(alley, two_far_strays), Settings { ..defaults, seed: each(1..=3) })
-  expect drive.frames.count(frame => frame.roster.jobs.has(:wait)) > 40
-  expect_waiting_riders_keep_off(drive, 10)
 }
 
 test "no rider cuts a corner over a gate's post" {
@@ -282,133 +229,6 @@ test "the rules hold with a bent fence, moved gates and a gate in the open" (
   }
 
   expect drive.is_finished() and tallies[0].net() == herd_size
-}
-
-// In meters from the pen's gate.
-fn from_the_pen(drive: Recording, animal: Point) -> F64 {
-  gateway = drive.gateways[drive.gateways.size - 1]
-  meters.distance(meters.of(animal), meters.nearest_on(gateway, meters.of(animal)))
-}
-
-// This judges who is a stray from the positions alone. Each frame's jobs were chosen by the frame
-// before it.
-test "the last few animals, once they're far out, have a rider each at most until they're in" (
-  herd_size: Few,
-  rider_count: Few,
-  zone: Zone,
-  seed: Int,
-) {
-  var rng = random.new(seed)
-  sketch = bent_sketch(edit rng, has_open_gate: false)
-  drive = drive_of("{sketch.text}\nstray 90,30\nstray 118,2", Settings {
-    ..usual,
-    herd_size: herd_size + 2,
-    rider_count,
-    flight_zone: F64(zone),
-    seed,
-  })
-
-  var are_strays = false, last_count = 0
-  for t in 1..drive.frames.size {
-    out = drive.frames[t - 1].cattle.filter(at => not drive.pen.contains(at))
-    if out.size > last_count { are_strays = false }
-    last_count = out.size
-    if out.size < herd_size + 2 and out.size <= 3 and out.all(at => from_the_pen(drive, at) > 12) {
-      are_strays = true
-    }
-
-    if not are_strays { continue }
-    jobs = drive.frames[t].roster.jobs
-    expect jobs.all(job => job is not :drive | :flank(_))
-    expect 1 <= jobs.count(job => job is :fetch(_)) <= out.size
-  }
-
-  expect drive.is_finished()
-}
-
-// The fences leave room all around the pen, even for the largest flight zone.
-test "waiting riders keep out of a stray's way, wherever it comes from" (
-  degrees: Degrees,
-  herd_size: Few,
-  rider_count: Few,
-  zone: Zone,
-  seed: Int,
-) {
-  text = """
-    field 400 400
-    pen 190,190 210,210
-    gate 190,196 190,204
-    herd 178,200
-    stray {written(vec2(200.0, 200.0) + meters.turned(vec2(90.0, 0.0), F64(degrees)))}
-    riders 160,200
-    """
-  drive = drive_of(text, Settings {
-    ..usual,
-    herd_size: herd_size + 1,
-    rider_count,
-    flight_zone: F64(zone),
-    seed,
-  })
-
-  expect_waiting_riders_keep_off(drive, F64(zone))
-  expect drive.is_finished()
-}
-
-// The only place to get out of a stray's way, short of riding back up the chute, is a small pen.
-const chute = """
-  field 200 60
-  fence 110,0 130,27 170,27
-  fence 110,60 130,33 170,33
-  pen 170,23 184,37
-  gate 170,27 170,33
-  herd 100,30
-  stray 5,5
-  riders 80,30
-  """
-
-fn expect_no_waiting_rider_ousts_an_animal(drive: Recording, flight_zone: F64) {
-  for t in 1..drive.frames.size {
-    before = drive.frames[t - 1]
-    for animal, from in before.cattle {
-      if not drive.pen.contains(from) or drive.pen.contains(drive.frames[t].cattle[animal]) {
-        continue
-      }
-
-      for rider, at in before.riders {
-        expect before.roster.jobs[rider] != :wait
-          or meters.distance(meters.of(at), meters.of(from)) >= flight_zone
-      }
-    }
-  }
-}
-
-test "waiting riders don't crowd into a small pen and push the cattle out" {
-  drive =
-    drive_of(chute, Settings { ..defaults, rider_count: 4, flight_zone: 20, seed: each(17, 24) })
-  expect_no_waiting_rider_ousts_an_animal(drive, 20)
-  expect drive.is_finished()
-}
-
-// In meters.
-type Depth = Int where 10 <= it <= 29
-
-test "waiting riders neither block a chute nor push cattle out of the pen at its end" (
-  depth: Depth,
-  herd_size: Few,
-  rider_count: Few,
-  zone: Zone,
-  seed: Int,
-) {
-  drive = drive_of(chute.replace("184,37", "{170 + depth},37"), Settings {
-    ..usual,
-    herd_size: 2 * herd_size,
-    rider_count,
-    flight_zone: F64(zone),
-    seed,
-  })
-
-  expect_no_waiting_rider_ousts_an_animal(drive, F64(zone))
-  expect drive.is_finished()
 }
 
 type Gap = in_the_middle | at_the_edge | at_a_junction
@@ -753,77 +573,6 @@ test "a rider whose way grazes the end of a lone fence gets past it" {
     Settings { ..defaults, herd_size: 4, rider_count: 1 },
   )
   expect drive.frames[4 * 20].riders[0].x < 3000 and drive.is_finished()
-}
-
-// Three seconds is twelve frames. The job that's taken at the first step isn't a change.
-fn expect_steady_jobs(drive: Recording) {
-  var last_change = List<Int?>.filled(drive.now().riders.size, none)
-  for t in 2..drive.frames.size {
-    (before, jobs) = (drive.frames[t - 1].roster.jobs, drive.frames[t].roster.jobs)
-    is_same_crew =
-      before.map(job => job is :drive | :flank(_)) == jobs.map(job => job is :drive | :flank(_))
-    for rider, job in jobs {
-      if job == before[rider] { continue }
-      if is_same_crew and job is :drive | :flank(_) and last_change[rider] is some(earlier) {
-        expect t - earlier > 12
-      }
-
-      last_change[rider] = t
-    }
-  }
-}
-
-test "two riders who come at the bunch side by side don't keep trading jobs" {
-  drive = drive_of(
-    """
-      field 160 120
-      fence 40,0 40,120
-      gate 40,88 40,96
-      pen 130,84 160,104
-      gate 130,90 130,98
-      herd 34,8
-      riders 27,109
-      """,
-    defaults,
-  )
-  expect_steady_jobs(drive)
-  expect drive.is_finished()
-}
-
-// Holding still mustn't leave the bunch with no driver, or a flank open for good.
-fn expect_the_bunch_is_tended(drive: Recording) {
-  var frames_open = 0
-  for t in 1..drive.frames.size {
-    jobs = drive.frames[t].roster.jobs
-    (drivers, flanks) = (jobs.count(job => job is :drive), jobs.count(job => job is :flank(_)))
-    expect drivers > 0 or flanks == 0
-    frames_open = if drivers > 1 and flanks < 2 { frames_open + 1 } else { 0 }
-    expect frames_open <= 12
-  }
-}
-
-test "nobody with the bunch changes job twice in three seconds, as others come and go" (
-  herd_size: Head,
-  rider_count: Few,
-  zone: Zone,
-  has_orders: Bool,
-  seed: Int,
-) {
-  var rng = random.new(seed)
-  sketch = bent_sketch(edit rng, has_open_gate: false)
-  start = written(vec2(between(edit rng, 52, 76), between(edit rng, 2, 58)))
-  text = sketch.text.replace("riders 3,30", "riders {start}")
-  given = if has_orders { random_orders(edit rng, rider_count).join("\n") } else { "" }
-  drive = drive_of("{text}\n{given}", Settings {
-    ..usual,
-    herd_size,
-    rider_count,
-    flight_zone: F64(zone),
-    seed,
-  })
-
-  expect_steady_jobs(drive)
-  expect_the_bunch_is_tended(drive)
 }
 
 // Where a crew of six starts, if it's drawn at that point.

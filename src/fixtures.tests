@@ -22,6 +22,17 @@ pub const two_paddocks = """
   riders 4,25
   """
 
+// The herd is at the pen, and each stray is in a far corner of the field.
+pub const two_far_strays = """
+  field 300 120
+  pen 270,45 295,75
+  gate 270,56 270,64 Pen gate
+  herd 245,60
+  stray 20,15
+  stray 20,105
+  riders 228,60
+  """
+
 // The end of each refusal for having no way.
 pub const the_limit = "(a gap under 2 m counts as closed)"
 
