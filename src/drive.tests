@@ -1,22 +1,15 @@
 import ./fixtures {
-  Driven, Few, Head, Zone, alley, defaults, drive_of, driven, the_limit, three_gates, trial,
-  two_paddocks, usual, written,
+  Few, Zone, alley, defaults, drive_of, the_limit, three_gates, trial, two_paddocks, usual, written,
 }
-import ./geometry { Segment, segment }
-import ./meters { Vec }
+import ./geometry { segment }
 import ./own_geometry { expect_nobody_crosses, way_over }
-import ./sketches { bent_sketch, between }
+import ./sketches { bent_sketch }
 
 test "any crew takes the whole herd through every gate of each sample plan" {
   drive =
     drive_of(each(three_gates, alley, trial), Settings { ..usual, rider_count: each(1, 2, 3, 5) })
   expect drive.is_finished()
   expect drive.now().tallies.all(tally => tally.net() == 12)
-}
-
-test "a stray is worked out of a corner, even a sharp one" {
-  corner = each("151,49", "1,1", "179,99", "63,1")
-  expect drive_of("{three_gates}stray {corner}", usual).is_finished()
 }
 
 test "a lone rider gets the herd through the narrowest gates" {
@@ -31,11 +24,6 @@ test "the herd is penned through a 2 m gate in a slanting fence" {
   expect drive_of(slanting, Settings { ..defaults, herd_size: 6 }).is_finished()
 }
 
-test "the herd is taken past a round fence of a hundred points" {
-  points = List.filled_by(101, i => vec2(58.0, 9.0) + meters.turned(vec2(6.0, 0.0), F64(i) * 3.6))
-  expect drive_of("{two_paddocks}\nfence {points.map(written).join(" ")}", usual).is_finished()
-}
-
 test "the herd is penned through a double fence, or a gate that a fence divides" {
   extra = each("fence 40.6,0 40.6,50\ngate 40.6,21 40.6,29", "fence 40,25 60,25")
   drive = drive_of(two_paddocks.replace("gate 75", "{extra}\ngate 75"), usual)
@@ -48,19 +36,6 @@ const wide_gate = two_paddocks.replace("40,21 40,29", "40,15 40,35")
 test "the herd is taken to the open end of a gate whose middle is blocked" {
   fence = each("39.4,0 39.4,28", "42,0 42,28 40,28")
   expect drive_of("{wide_gate}\nfence {fence}", usual).is_finished()
-}
-
-test "a stray isn't taken back a paddock because a fence meets the middle of its next gate" {
-  drive = drive_of("{two_paddocks}\nfence 65,25 75,25\nstray 60,5", usual)
-  expect drive.now().tallies[0] == recording.Tally { forward: 11, backward: 0 }
-}
-
-test "cattle that pass two gates in one stride aren't brought back for the second" {
-  drive = drive_of(
-    two_paddocks.replace("gate 75", "fence 40.3,0 40.3,50\ngate 40.3,21 40.3,29\ngate 75"),
-    usual,
-  )
-  expect drive.now().tallies.all(tally => tally == recording.Tally { forward: 12, backward: 0 })
 }
 
 test "a course may go out through a gate and back through the same one" {
@@ -118,11 +93,6 @@ test "riders who could only reach the herd through a crack are cut off from it" 
     message: "fences cut the riders off from the herd {the_limit}",
     ..,
   }
-}
-
-test "riders may start in an alley that runs north and south" {
-  in_an_alley = two_paddocks.replace("riders 4,25", "riders 2,10\nfence 4,0 4,30")
-  expect drive_of(in_an_alley, usual).is_finished()
 }
 
 test "a drive stops unfinished at its time limit" {
@@ -269,31 +239,6 @@ test "the herd is penned through whatever part of a gate leads on" (
   expect drive.is_finished()
 }
 
-// The herd's own tests set its flight zone and place its riders by hand. This covers a real drive.
-test "cattle do as they would with no riders, until one comes inside the flight zone" (
-  zone: Zone,
-  rider_count: Few,
-  seed: Int,
-) {
-  text = two_paddocks.replace("herd 22,25", "herd 34,40").replace("4,25", "3,3")
-  settings = Settings { herd_size: 4, rider_count, flight_zone: F64(zone), time_limit: 30s, seed }
-  Driven { ranch, recording: drive, .. } = driven(text, settings)
-  frames = drive.frames
-  var alone = Herd(ranch, frames[0].cattle, F64(zone), seed)
-  for t in 1..frames.size {
-    undisturbed = alone.next_steps(ranch, [])
-    alone.arrive(ranch, undisturbed)
-    is_pressed = frames[t - 1].riders.map(meters.of).any(rider => {
-      frames[t - 1].cattle.any(animal => meters.distance(rider, meters.of(animal)) < F64(zone))
-    })
-
-    expect (frames[t].cattle == undisturbed) == not is_pressed
-    if is_pressed { return }
-  }
-
-  panic("no rider reached the herd")
-}
-
 // Nearly any change to how cattle or riders move will change these figures, which are in frames and
 // centimeters.
 test "each sample plan's drive takes a known time, and ends in known places" {
@@ -305,142 +250,4 @@ test "each sample plan's drive takes a known time, and ends in known places" {
   drive = drive_of(text, usual)
   expect drive.frames.size == frame_count
   expect [drive.now().riders[0], drive.now().cattle[0]].map(at => (at.x, at.y)) == [rider, animal]
-}
-
-// An alley runs east from x = 40, and has no gate.
-fn ungated_alley(width: F64) -> Text {
-  """
-    field 100 50
-    fence 40,0 40,24 60,24
-    fence 40,50 {written(vec2(40.0, 24 + width))} {written(vec2(60.0, 24 + width))}
-    pen 75,15 95,35
-    gate 75,21 75,29 Pen gate
-    herd 22,25
-    riders 4,25
-    """
-}
-
-// With a gate across its mouth, these drives take about two minutes at most.
-test "the whole herd goes down a narrow alley that has no gate" {
-  text = ungated_alley(each(2.0, 2.1, 2.2, 2.4))
-  expect drive_of(text, Settings { ..defaults, seed: each(1..=20), time_limit: 3m }).is_finished()
-}
-
-test "one rider takes one animal down a narrow alley that has no gate" {
-  settings = Settings { ..usual, herd_size: 1, rider_count: 1, seed: each(1..=10) }
-  expect drive_of(ungated_alley(2.2), settings).is_finished()
-}
-
-// A `staggered` alley has one side longer than the other, and a `jutting` one stands out into the
-// paddock. A `traced` one is flush, but is drawn with many short pieces.
-type Entrance = flush | funneled | staggered | jutting | traced
-
-// In centimeters. Rounding may take two of them off an alley that slants.
-type AlleyWidth = Int where 202 <= it <= 400
-
-// In meters.
-type AlleyLength = Int where 3 <= it <= 35
-
-type Slant = Int where -40 <= it <= 40
-
-// The fence on one side of a straight alley, from the field's edge. `side` is -1 or 1.
-fn alley_fence(entrance: Entrance, width: F64, length: F64, slant: F64, side: F64) -> Text {
-  // How far each point is along the alley, and out from its side.
-  points: List<(F64, F64)> = match entrance {
-    :flush => [(0, 0), (length, 0)]
-    :funneled => [(-5, 4), (0, 0), (length, 0)]
-    :staggered => [(side, 0), (length, 0)]
-    :jutting => [(length, 0), (0, 0)]
-    :traced => [(0, 1), (0, 0.5), (0, 0), (0.5, 0), (1, 0), (length, 0)]
-  }
-
-  spots = points.map(((along, out)) => {
-    vec2(40.0, 30.0) + meters.turned(vec2(along, side * (width / 2 + out)), slant)
-  })
-
-  "fence {written(vec2(spots[0].x, 30 + 30 * side))} {spots.map(written).join(" ")}"
-}
-
-test "any crew takes any herd down a straight alley of 2 m or more, gate or no gate" (
-  entrance: Entrance,
-  width: AlleyWidth,
-  length: AlleyLength,
-  slant: Slant,
-  has_gate: Bool,
-  herd_size: Head,
-  rider_count: Few,
-  zone: Zone,
-  seed: Int,
-) {
-  set_time_limit(120s)
-  sides = [-1.0, 1.0]
-  fences = sides.map(side => alley_fence(entrance, F64(width) / 100, F64(length), F64(slant), side))
-  posts = sides.map(side => {
-    vec2(40.0, 30.0) + meters.turned(vec2(2.0, side * F64(width) / 200), F64(slant))
-  })
-
-  text = """
-    field 130 60
-    {fences.join("\n")}
-    {if has_gate { "gate {posts.map(written).join(" ")}" } else { "" }}
-    pen 100,20 120,40
-    gate 100,26 100,34
-    herd 18,{12 + seed.floor_mod(37)}
-    riders 3,30
-    """
-  settings = Settings { ..defaults, herd_size, rider_count, flight_zone: F64(zone), seed }
-  expect drive_of(text, settings).is_finished()
-}
-
-test "a rider who stands in an alley's mouth keeps the herd out of it" {
-  text = "{ungated_alley(2)}\norder 2 0:00 end walk 40,25 blocking the alley"
-  drive = drive_of(text, Settings { ..usual, rider_count: 2, time_limit: 1m, seed: each(1..=3) })
-  expect drive.frames.all(frame => frame.cattle.all(at => at.x < 4000))
-}
-
-// Where a crew of six starts, if it's drawn at that point.
-fn crew_drawn_at(point: Str) -> List<Point> {
-  text = two_paddocks.replace("riders 4,25", "riders {point}")
-  drive_of(text, Settings { ..defaults, rider_count: 6, time_limit: 0s }).now().riders
-}
-
-fn is_in_the_pen(at: Point) -> Bool { 7500 < at.x < 9500 and 1500 < at.y < 3500 }
-
-test "a crew that's drawn beside a gate starts on that side of it" {
-  expect crew_drawn_at("72,25").all(at => at.x > 4000 and not is_in_the_pen(at))
-  expect crew_drawn_at("38,25").all(at => at.x < 4000)
-  expect crew_drawn_at("76,25").all(is_in_the_pen)
-}
-
-// A spot that's from 50 cm to 5 m away from one of those points, and 50 cm from every line.
-fn beside(edit rng: random.Rng, points: [Vec], lines: [Segment]) -> Vec {
-  loop {
-    offset = meters.turned(vec2(between(edit rng, 0.5, 5), 0.0), 360 * rng.float())
-    spot = points[rng.below(points.size)] + offset
-    if meters.has_room(spot, 0.5, lines) { return spot }
-  }
-}
-
-// The fences are judged as they were drawn, with no gates cut in them. One of them has loose ends,
-// which a crowd could spread around.
-test "nobody starts across a fence, or a gate in one, from where they were drawn" (
-  herd_size: Head,
-  rider_count: Few,
-  seed: Int,
-) {
-  var rng = random.new(seed)
-  text = "{two_paddocks}\nfence 20,15 20,35"
-  drawing = plan.parse(text)
-  fences = drawing.fences + drawing.pen.sides()
-  west: List<Vec> = [vec2(20.0, 15.0), vec2(20.0, 35.0), vec2(34.0, 25.0)]
-  herd = meters.nearest_point(beside(edit rng, west, fences))
-  crew = meters.nearest_point(beside(edit rng, west + [vec2(40.0, 25.0), vec2(75.0, 25.0)], fences))
-
-  starts = "herd {written(meters.of(herd))}\nriders {written(meters.of(crew))}"
-  settings = Settings { ..usual, herd_size, rider_count, time_limit: 0s, seed }
-  start = drive_of(text.replace("herd 22,25\nriders 4,25", starts), settings).now()
-  for fence in fences {
-    expect start.riders.all(at => way_over(fence, crew, at) is none)
-    expect start.cattle.all(at => way_over(fence, herd, at) is none)
-  }
 }

@@ -1,4 +1,7 @@
-import ./fixtures { Head, herd_at, ranch_of, two_paddocks }
+import ./drive { Settings }
+import ./fixtures {
+  Driven, Few, Head, Zone, drive_of, driven, herd_at, ranch_of, three_gates, two_paddocks, usual,
+}
 
 // Lets time pass, while the riders stand still.
 fn Herd.wait(edit self, ranch: Ranch, riders: [Vec], seconds: Int) {
@@ -7,6 +10,14 @@ fn Herd.wait(edit self, ranch: Ranch, riders: [Vec], seconds: Int) {
     @arrive(ranch, steps)
   }
 }
+
+// In meters from the middle gate. The pen is left out, since its hay does draw cattle.
+type Approach = Int where 2 <= it <= 12
+
+// In centimeters. A stride is often longer than the space between two of the fences.
+type Spacing = Int where 26 <= it <= 120
+
+type Easting = Int where 3900 <= it <= 4400
 
 test "an animal walks away from a rider inside its flight zone" {
   ranch = ranch_of(two_paddocks)
@@ -43,9 +54,6 @@ test "a herd that's left near a gate doesn't pen itself" {
   expect herd.animals.all(animal => animal.at.x < 75)
 }
 
-// In meters from the middle gate. The pen is left out, since its hay does draw cattle.
-type Approach = Int where 2 <= it <= 12
-
 // Two minutes of grazing in a straight line would be 14.4 m.
 test "a herd with no riders gets no farther than it could graze" (
   approach: Approach,
@@ -71,10 +79,6 @@ test "an animal that slips back through a gate has to go through it again" {
   }
 }
 
-// In centimeters. A stride is often longer than the space between two of the fences.
-type Spacing = Int where 26 <= it <= 120
-type Easting = Int where 3900 <= it <= 4400
-
 test "an animal has as many gates behind it as it has passed, whatever its strides" (
   spacing: Spacing,
   walk: List<Easting>,
@@ -89,4 +93,47 @@ test "an animal has as many gates behind it as it has passed, whatever its strid
     herd.arrive(ranch, [Point { x, y: 2500 }])
     expect herd.animals[0].leg == lines.count(line => x > line)
   }
+}
+
+test "cattle that pass two gates in one stride aren't brought back for the second" {
+  drive = drive_of(
+    two_paddocks.replace("gate 75", "fence 40.3,0 40.3,50\ngate 40.3,21 40.3,29\ngate 75"),
+    usual,
+  )
+  expect drive.now().tallies.all(tally => tally == recording.Tally { forward: 12, backward: 0 })
+}
+
+test "a stray isn't taken back a paddock because a fence meets the middle of its next gate" {
+  drive = drive_of("{two_paddocks}\nfence 65,25 75,25\nstray 60,5", usual)
+  expect drive.now().tallies[0] == recording.Tally { forward: 11, backward: 0 }
+}
+
+// The herd's own tests set its flight zone and place its riders by hand. This covers a real drive.
+test "cattle do as they would with no riders, until one comes inside the flight zone" (
+  zone: Zone,
+  rider_count: Few,
+  seed: Int,
+) {
+  text = two_paddocks.replace("herd 22,25", "herd 34,40").replace("4,25", "3,3")
+  settings = Settings { herd_size: 4, rider_count, flight_zone: F64(zone), time_limit: 30s, seed }
+  Driven { ranch, recording: drive, .. } = driven(text, settings)
+  frames = drive.frames
+  var alone = Herd(ranch, frames[0].cattle, F64(zone), seed)
+  for t in 1..frames.size {
+    undisturbed = alone.next_steps(ranch, [])
+    alone.arrive(ranch, undisturbed)
+    is_pressed = frames[t - 1].riders.map(meters.of).any(rider => {
+      frames[t - 1].cattle.any(animal => meters.distance(rider, meters.of(animal)) < F64(zone))
+    })
+
+    expect (frames[t].cattle == undisturbed) == not is_pressed
+    if is_pressed { return }
+  }
+
+  panic("no rider reached the herd")
+}
+
+test "a stray is worked out of a corner, even a sharp one" {
+  corner = each("151,49", "1,1", "179,99", "63,1")
+  expect drive_of("{three_gates}stray {corner}", usual).is_finished()
 }

@@ -1,7 +1,7 @@
 import random
 import vectors { vec2 }
-import ./fixtures { Degrees }
-import ./geometry { Point, Rectangle }
+import ./fixtures { Degrees, drive_of, two_paddocks, usual, written }
+import ./geometry { Rectangle }
 
 // A field that's 40 m square, with a fence down its middle from the top.
 fn divided_field(fence_centimeters: Int) -> Routes {
@@ -99,4 +99,9 @@ test "widening a route doesn't lose it, or send it the long way around" (seed: I
       expect wide.find(from, to) is some(widened) and widened.length < route.length + 4
     }
   }
+}
+
+test "the herd is taken past a round fence of a hundred points" {
+  points = List.filled_by(101, i => vec2(58.0, 9.0) + meters.turned(vec2(6.0, 0.0), F64(i) * 3.6))
+  expect drive_of("{two_paddocks}\nfence {points.map(written).join(" ")}", usual).is_finished()
 }
