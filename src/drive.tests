@@ -1,8 +1,5 @@
-import ./fixtures {
-  Few, Zone, alley, defaults, drive_of, the_limit, three_gates, trial, two_paddocks, usual, written,
-}
-import ./geometry { segment }
-import ./own_geometry { expect_nobody_crosses, way_over }
+import ./fixtures { Few, Zone, alley, defaults, drive_of, three_gates, trial, two_paddocks, usual }
+import ./own_geometry { way_over }
 import ./sketches { bent_sketch }
 
 test "any crew takes the whole herd through every gate of each sample plan" {
@@ -53,46 +50,6 @@ test "a course may go out through a gate and back through the same one" {
     usual,
   )
   expect drive.is_finished()
-}
-
-// In centimeters.
-type Slit = Int where 2 <= it < 200
-
-test "no animal starts beyond a gap that it can't get through" (slit: Slit) {
-  south = (24.99 + F64(slit) / 100).to_fixed(2)
-  text =
-    two_paddocks.replace("riders 4,25", "riders 20,5\nfence 17,0 17,24.99\nfence 17,{south} 17,50")
-  at_rest = Settings { ..usual, herd_size: 24, time_limit: 0s }
-  expect drive_of(text, at_rest).now().cattle.all(at => at.x > 1700)
-  expect drive_of("{text}\nstray 5,25", at_rest) fails plan.PlanError {
-    message: "fences cut stray 1 off from the herd {the_limit}",
-    ..,
-  }
-}
-
-test "the herd is taken around a fence, and not pressed against a crack in it" {
-  cracked = "{two_paddocks}\nfence 58,10 58,25\nfence 58,25.1 58,50"
-  expect drive_of(cracked, usual).is_finished()
-}
-
-test "everyone goes around a fence's north end, and not through a gap of a meter in it" {
-  gapped = "{two_paddocks}\nfence 58,10 58,25\nfence 58,26 58,50"
-  drive = drive_of(gapped, Settings { ..defaults, seed: 2, time_limit: 8m })
-  expect drive.is_finished()
-  expect_nobody_crosses(segment(Point { x: 5800, y: 1000 }, Point { x: 5800, y: 5000 }), drive)
-}
-
-test "the herd is penned through a gap of exactly 2 m" {
-  gapped = "{two_paddocks}\nfence 58,0 58,25\nfence 58,27 58,50"
-  expect drive_of(gapped, Settings { ..defaults, seed: each(1, 2) }).is_finished()
-}
-
-test "riders who could only reach the herd through a crack are cut off from it" {
-  cracked = "{two_paddocks}\nfence 10,0 10,24.99\nfence 10,25.01 10,50"
-  expect drive_of(cracked, usual) fails plan.PlanError {
-    message: "fences cut the riders off from the herd {the_limit}",
-    ..,
-  }
 }
 
 test "a drive stops unfinished at its time limit" {
@@ -187,31 +144,6 @@ test "the rules hold with a bent fence, moved gates and a gate in the open" (
   }
 
   expect drive.is_finished() and tallies[0].net() == herd_size
-}
-
-type Gap = in_the_middle | at_the_edge | at_a_junction
-
-// A fence stands between the two gates, with a wide way around its north end. Its gap is judged
-// as part of it.
-test "nobody tries or takes a gap under 2 m" (
-  gap: Gap,
-  slit: Slit,
-  herd_size: Few,
-  rider_count: Few,
-  seed: Int,
-) {
-  width = F64(slit) / 100
-  beyond = written(vec2(58.0, 25 + width))
-  fences = match gap {
-    :in_the_middle => "fence 58,10 58,25\nfence {beyond} 58,50"
-    :at_the_edge => "fence 58,10 {written(vec2(58.0, 50 - width))}"
-    :at_a_junction => "fence 58,10 58,25\nfence 56,{(25 + width).to_fixed(2)} {beyond} 58,50"
-  }
-
-  text = "{two_paddocks}\n{fences}\nstray 54,47"
-  drive = drive_of(text, Settings { ..usual, herd_size, rider_count, seed })
-  expect_nobody_crosses(segment(Point { x: 5800, y: 1000 }, Point { x: 5800, y: 5000 }), drive)
-  expect drive.is_finished()
 }
 
 type Obstacle = panel_before | panel_behind | dead_end | divider

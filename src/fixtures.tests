@@ -36,6 +36,9 @@ pub const two_far_strays = """
 // The end of each refusal for having no way.
 pub const the_limit = "(a gap under 2 m counts as closed)"
 
+// What a refusal says of a gate that a fence blocks.
+pub const blocked = "has no way through it: a fence is across it or too close to it {the_limit}"
+
 // The command's own defaults, and a smaller drive that's quicker to test.
 pub const defaults = Settings {
   herd_size: 24,
@@ -57,6 +60,12 @@ pub type Head = Int where 1 <= it <= 24
 pub type Zone = Int where 5 <= it <= 25
 
 pub fn ranch_of(text: Str) -> Ranch { Ranch(plan.parse(text)) }
+
+// Why the two paddocks are refused once a part of their plan is replaced, or else "accepted".
+pub fn complaint(before: Str, after: Str) -> Text {
+  _ = ranch_of(two_paddocks.replace(before, after)) catch e { return e.message }
+  "accepted"
+}
 
 pub fn herd_at(ranch: Ranch, places: [(F64, F64)], flight_zone: F64 = 10, seed: Int = 1) -> Herd {
   Herd(ranch, places.map(((x, y)) => meters.nearest_point(vec2(x, y))), flight_zone, seed)

@@ -1,6 +1,6 @@
 // These tests run the real main on a simulated machine.
 import server/scenarios { CommandResult, read_file, run_command, write_file }
-import ./fixtures { the_limit, two_paddocks }
+import ./fixtures { blocked, the_limit, two_paddocks }
 
 fn with_tool(scene: fn()) {
   scenarios.run(main, autostart: false, files: [("plan", two_paddocks)], scene)
@@ -90,7 +90,6 @@ test "a gate that's drawn up to a meter off its fence lets the herd through" wit
 }
 
 test "a gate that the herd can't use is refused by line and name, with no clip" with scenarios {
-  blocked = "has no way through it: a fence is across it or too close to it {the_limit}"
   (drawing, complaint) = each(
     (two_paddocks.replace("40,21 40,29", "40,21 41.01,29"), blocked),
     (

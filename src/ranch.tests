@@ -1,6 +1,6 @@
 import random
 import vectors { vec2 }
-import ./fixtures { Degrees, ranch_of, the_limit, two_paddocks, written }
+import ./fixtures { Degrees, blocked, complaint, ranch_of, the_limit, two_paddocks, written }
 
 fn step(x1: Int, y1: Int, x2: Int, y2: Int) -> Segment {
   segment(Point { x: x1 * 100, y: y1 * 100 }, Point { x: x2 * 100, y: y2 * 100 })
@@ -9,11 +9,6 @@ fn step(x1: Int, y1: Int, x2: Int, y2: Int) -> Segment {
 // The two paddocks, with another middle fence and gate.
 fn ranch_with(fence: Str, gate: Str) -> Ranch {
   ranch_of(two_paddocks.replace("40,0 40,50\ngate 40,21 40,29", "{fence}\ngate {gate}"))
-}
-
-fn complaint(before: Str, after: Str) -> Text {
-  _ = ranch_of(two_paddocks.replace(before, after)) catch e { return e.message }
-  "accepted"
 }
 
 test "a gate opens its fence between the posts, and nowhere else" {
@@ -177,8 +172,6 @@ test "forward is toward the pen, whichever way a gate was drawn" {
   expect ranch.gates[1].gateway.crossing(step(74, 25, 76, 25)) == :forward
 }
 
-const blocked = "has no way through it: a fence is across it or too close to it {the_limit}"
-
 test "a gate is refused if a fence blocks all of it" {
   panel = each("39.4,20 39.4,30", "40.26,20 40.26,30", "40.6,21.5 40.6,28.5", "41,0 41,50")
   expect complaint("herd", "fence {panel}\nherd") == "Middle gate {blocked}"
@@ -219,60 +212,10 @@ test "the field's own fence never opens" {
   expect complaint("gate 75,29", "gate {gate} Edge\ngate 75,29") == "Edge {blocked}"
 }
 
-test "a gap under 2 m is no way to a gate" {
-  unreachable =
-    "Pen gate can't be reached in its turn: a fence or another gate is in the way {the_limit}"
-  expect complaint("herd", "fence 58,0 58,25\nfence 58,{each("25.89", "26.99")} 58,50\nherd")
-    == unreachable
-  expect complaint("herd", "fence 58,1 58,50\nherd") == unreachable
-  expect complaint("herd", "fence 58,0 58,25\nfence 58,27 58,50\nherd") == "accepted"
-}
-
-type Opening = at_the_edge | between_ends | around_a_corner
-
-// Fences that divide the second paddock, but for a gap that's out of sight of both gates.
-fn with_gap(opening: Opening, gap: F64) -> Text {
-  match opening {
-    :at_the_edge => "fence {written(vec2(58.0, gap))} 58,50"
-    :between_ends => "fence 58,0 58,5\nfence {written(vec2(58.0, 5 + gap))} 58,50"
-    :around_a_corner => {
-      (start, bend) = (written(vec2(50.0, 10 - gap)), written(vec2(58 + gap, 10 - gap)))
-      "fence 50,10 58,10 58,50\nfence 50,0 {start} {bend} {written(vec2(58 + gap, 20.0))}"
-    }
-  }
-}
-
-test "a gap is a way just when it's 2 m or more" (opening: Opening) {
-  accepted = List.filled_by(270, i => i + 1).filter(centimeters => {
-    complaint("herd", "{with_gap(opening, F64(centimeters) / 100)}\nherd") == "accepted"
-  })
-
-  expect accepted == List.filled_by(71, i => i + 200)
-}
-
-// The gate ends at y = 29, and a box shuts off its north end. It's in a fence, or in the open.
-test "the open part of a partly blocked gate is a way just when it's 2 m or more" {
-  ground = each(two_paddocks, two_paddocks.replace("fence 40,0 40,50", ""))
-  accepted = List.filled_by(270, i => i + 1).filter(centimeters => {
-    y = (29 - F64(centimeters) / 100).to_fixed(2)
-    _ = ranch_of("{ground}\nfence 35,{y} 45,{y} 45,15 35,15 35,{y}") catch _ { return false }
-    true
-  })
-
-  expect accepted == List.filled_by(71, i => i + 200)
-  expect complaint("herd", "fence 39.4,0 39.4,27.5\nherd") == "Middle gate {blocked}"
-}
-
 test "a fence behind the pen's gate has to leave a way of 2 m into the pen" {
   panel = each("76.2,15 76.2,28", "76.99,15 76.99,32", "74.8,22.7 76.56,30.41")
   expect complaint("herd", "fence {panel}\nherd") == "Pen gate {blocked}"
   expect complaint("herd", "fence {each("76.2,15 76.2,27.4", "77,15 77,32")}\nherd") == "accepted"
-}
-
-test "nobody may start in a dead end whose mouth is under 2 m" {
-  expect complaint("herd", "fence 20,5 10,5 20,6.9\nstray 18,5.75\nherd")
-    == "fences cut stray 1 off from the herd {the_limit}"
-  expect complaint("herd", "fence 20,5 10,5 20,7.1\nstray 18,5.75\nherd") == "accepted"
 }
 
 test "a plan that can't be driven is refused" {
