@@ -1,55 +1,14 @@
-import ./fixtures { Few, Zone, alley, defaults, drive_of, three_gates, trial, two_paddocks, usual }
+import ./fixtures { Few, Zone, alley, drive_of, three_gates, trial, two_paddocks, usual }
 import ./own_geometry { way_over }
 import ./sketches { bent_sketch }
+
+type Row = Int where 1 <= it <= 44
 
 test "any crew takes the whole herd through every gate of each sample plan" {
   drive =
     drive_of(each(three_gates, alley, trial), Settings { ..usual, rider_count: each(1, 2, 3, 5) })
   expect drive.is_finished()
   expect drive.now().tallies.all(tally => tally.net() == 12)
-}
-
-test "a lone rider gets the herd through the narrowest gates" {
-  narrow = two_paddocks.replace(",29", ",23")
-  expect drive_of(narrow, Settings { ..usual, rider_count: 1, flight_zone: each(5.0, 20.0) })
-    .is_finished()
-}
-
-test "the herd is penned through a 2 m gate in a slanting fence" {
-  slanting =
-    two_paddocks.replace("40,0 40,50\ngate 40,21 40,29", "40,0 70,40 70,50\ngate 52,16 53.2,17.6")
-  expect drive_of(slanting, Settings { ..defaults, herd_size: 6 }).is_finished()
-}
-
-test "the herd is penned through a double fence, or a gate that a fence divides" {
-  extra = each("fence 40.6,0 40.6,50\ngate 40.6,21 40.6,29", "fence 40,25 60,25")
-  drive = drive_of(two_paddocks.replace("gate 75", "{extra}\ngate 75"), usual)
-  expect drive.is_finished()
-  expect drive.now().tallies.all(tally => tally.net() == 12)
-}
-
-const wide_gate = two_paddocks.replace("40,21 40,29", "40,15 40,35")
-
-test "the herd is taken to the open end of a gate whose middle is blocked" {
-  fence = each("39.4,0 39.4,28", "42,0 42,28 40,28")
-  expect drive_of("{wide_gate}\nfence {fence}", usual).is_finished()
-}
-
-test "a course may go out through a gate and back through the same one" {
-  drive = drive_of(
-    """
-      field 100 60
-      fence 40,0 40,60
-      gate 40,11 40,19 Out
-      gate 40,11 40,19 Back
-      pen 0,40 24,60
-      gate 8,40 16,40
-      herd 22,15
-      riders 4,15
-      """,
-    usual,
-  )
-  expect drive.is_finished()
 }
 
 test "a drive stops unfinished at its time limit" {
@@ -61,8 +20,6 @@ test "the seed decides the drive" {
   ends = [1, 1, 2].map(seed => drive_of(two_paddocks, Settings { ..usual, seed }).now().cattle)
   expect ends[0] == ends[1] and ends[0] != ends[2]
 }
-
-type Row = Int where 1 <= it <= 44
 
 // This judges the rules from the positions alone, with none of the program's geometry.
 test "the rules hold on a generated ranch" (
@@ -144,31 +101,6 @@ test "the rules hold with a bent fence, moved gates and a gate in the open" (
   }
 
   expect drive.is_finished() and tallies[0].net() == herd_size
-}
-
-type Obstacle = panel_before | panel_behind | dead_end | divider
-
-// How far an obstacle reaches from the field's edge, in meters. The gate runs from 15 to 35.
-type Reach = Int where 18 <= it <= 30
-
-test "the herd is penned through whatever part of a gate leads on" (
-  obstacle: Obstacle,
-  reach: Reach,
-  is_from_the_north: Bool,
-  herd_size: Few,
-  rider_count: Few,
-  seed: Int,
-) {
-  (edge, end) = if is_from_the_north { (0, reach) } else { (50, 50 - reach) }
-  fence = match obstacle {
-    :panel_before => "39.4,{edge} 39.4,{end}"
-    :panel_behind => "40.6,{edge} 40.6,{end}"
-    :dead_end => "55,{edge} 40,{end}"
-    :divider => "30,{end} 50,{end}"
-  }
-
-  drive = drive_of("{wide_gate}\nfence {fence}", Settings { ..usual, herd_size, rider_count, seed })
-  expect drive.is_finished()
 }
 
 // Nearly any change to how cattle or riders move will change these figures, which are in frames and

@@ -1,6 +1,7 @@
 // The plans, settings and generated numbers that several modules' tests use.
 import vectors { vec2 }
 import ./drive { Settings }
+import ./geometry { Point, Segment, segment }
 import ./herd { Herd }
 import ./meters { Vec }
 import ./plan { Plan }
@@ -59,6 +60,11 @@ pub type Head = Int where 1 <= it <= 24
 // A flight zone, in meters.
 pub type Zone = Int where 5 <= it <= 25
 
+// Quarters of a meter east of x = 40. With so few, ties and the exact limits come up often.
+pub type Quarters = Int where -5 <= it <= 5
+
+pub fn easting(quarters: Quarters) -> F64 { 40 + F64(quarters) / 4 }
+
 pub fn ranch_of(text: Str) -> Ranch { Ranch(plan.parse(text)) }
 
 // Why the two paddocks are refused once a part of their plan is replaced, or else "accepted".
@@ -85,3 +91,8 @@ pub fn drive_of(text: Str, settings: Settings) -> Recording { driven(text, setti
 
 // A spot as a plan gives it.
 pub fn written(spot: Vec) -> Text { "{spot.x.to_fixed(2)},{spot.y.to_fixed(2)}" }
+
+// A line between two points that are in whole meters.
+pub fn step(x1: Int, y1: Int, x2: Int, y2: Int) -> Segment {
+  segment(Point { x: x1 * 100, y: y1 * 100 }, Point { x: x2 * 100, y: y2 * 100 })
+}

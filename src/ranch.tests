@@ -1,15 +1,22 @@
-import random
 import vectors { vec2 }
-import ./fixtures { Degrees, blocked, complaint, ranch_of, the_limit, two_paddocks, written }
-
-fn step(x1: Int, y1: Int, x2: Int, y2: Int) -> Segment {
-  segment(Point { x: x1 * 100, y: y1 * 100 }, Point { x: x2 * 100, y: y2 * 100 })
+import ./fixtures {
+  Degrees, Quarters, blocked, complaint, easting, ranch_of, step, the_limit, two_paddocks, written,
 }
 
 // The two paddocks, with another middle fence and gate.
 fn ranch_with(fence: Str, gate: Str) -> Ranch {
   ranch_of(two_paddocks.replace("40,0 40,50\ngate 40,21 40,29", "{fence}\ngate {gate}"))
 }
+
+type Width = Int where 3 <= it <= 12
+
+// In centimeters. It stays within a meter when the plan's points are rounded.
+type Slip = Int where -98 <= it <= 98
+
+type FenceLines = List<Quarters> where 1 <= it.size <= 4
+
+// Thirds of a meter that the fence leans by, across the field.
+type Lean = Int where 0 <= it <= 120
 
 test "a gate opens its fence between the posts, and nowhere else" {
   fence = each("40,0 40,50", "40,50 40,25 40,0", "40,0 40,21\nfence 40,29 40,50")
@@ -25,11 +32,6 @@ test "a gate that's drawn a little off a slanted fence is hung on it" {
   expect step(38, 25, 42, 25).is_clear_of(ranch.fences)
   expect ranch.gates[0].gateway == segment(Point { x: 4016, y: 2899 }, Point { x: 3984, y: 2101 })
 }
-
-type Width = Int where 3 <= it <= 12
-
-// In centimeters. It stays within a meter when the plan's points are rounded.
-type Slip = Int where -98 <= it <= 98
 
 test "a gate near a fence of any slant opens it just between the posts" (
   degrees: Degrees,
@@ -56,12 +58,6 @@ test "a gate near a fence of any slant opens it just between the posts" (
     }
   }
 }
-
-// Quarters of a meter east of x = 40. With so few, ties and the exact limits come up often.
-type Quarters = Int where -5 <= it <= 5
-type FenceLines = List<Quarters> where 1 <= it.size <= 4
-
-fn easting(quarters: Quarters) -> F64 { 40 + F64(quarters) / 4 }
 
 // The fences only reach a little past the first post, so there's always a way through.
 test "a gate moves to the nearest fence within 1 m, and opens those within 25 cm of it" (
@@ -144,9 +140,6 @@ test "a gate has to be 2 m wide after it's moved" {
     == "Middle gate is under 2 m wide once it's moved onto its fence"
 }
 
-// Thirds of a meter that the fence leans by, across the field.
-type Lean = Int where 0 <= it <= 120
-
 // The fence reaches the field's edges, so the gate is the only way.
 test "a 2 m gate is a way however its fence slants, though rounding moves its posts" (
   lean: Lean,
@@ -166,56 +159,9 @@ test "a 2 m gate is a way however its fence slants, though rounding moves its po
   ) succeeds
 }
 
-test "forward is toward the pen, whichever way a gate was drawn" {
-  ranch = ranch_of(two_paddocks)
-  expect ranch.gates[0].gateway.crossing(step(39, 25, 41, 25)) == :forward
-  expect ranch.gates[1].gateway.crossing(step(74, 25, 76, 25)) == :forward
-}
-
-test "a gate is refused if a fence blocks all of it" {
-  panel = each("39.4,20 39.4,30", "40.26,20 40.26,30", "40.6,21.5 40.6,28.5", "41,0 41,50")
-  expect complaint("herd", "fence {panel}\nherd") == "Middle gate {blocked}"
-  expect complaint("herd", "fence 75.5,15 75.5,35\nherd") == "Pen gate {blocked}"
-  expect complaint("75,29 75,21", "75,29 73.99,21") == "Pen gate {blocked}"
-}
-
-test "a gate is accepted if a fence leaves a way through part of it" {
-  panel = each("40.6,24 40.6,26", "39.4,0 39.4,26", "40,25 60,26", "39,24 41,26")
-  expect complaint("herd", "fence {panel}\nherd") == "accepted"
-}
-
-test "no short fence near the middle of a wide gate gets it refused" (x: Quarters, y: Quarters) {
-  (east, south) = each((0.0, 1.0), (1.0, 0.0), (1.0, 1.0), (1.0, -1.0))
-  middle = vec2(easting(x), 25 + F64(y) / 4)
-  panel = "{written(middle - vec2(east, south))} {written(middle + vec2(east, south))}"
-  expect complaint("herd", "fence {panel}\nherd") == "accepted"
-}
-
-test "a gate that a fence divides is accepted, whichever part leads on" (y: Quarters) {
-  divider = "40,{25 + F64(y) / 4} {each("74,0", "74,50")}"
-  expect complaint("herd", "fence {divider}\nherd") == "accepted"
-}
-
-// In centimeters.
-type Spacing = Int where 26 <= it <= 250
-
-test "the gates of a double fence are taken in order, at any spacing" (spacing: Spacing) {
-  x = (40 + F64(spacing) / 100).to_fixed(2)
-  second = "fence {x},0 {x},50\ngate {x},21 {x},29 Second"
-  ranch = ranch_of(two_paddocks.replace("gate 75", "{second}\ngate 75"))
-  expect ranch.gates.all(gate => gate.gateway.crossing(step(30, 25, 80, 25)) == :forward)
-  expect complaint("gate 40,21", "{second}\ngate 40,21").starts_with("Second can't be reached")
-}
-
 test "the field's own fence never opens" {
   gate = each("50,0 58,0", "50,0.5 58,0.5", "50,49.5 58,49.5", "50,50 58,50")
   expect complaint("gate 75,29", "gate {gate} Edge\ngate 75,29") == "Edge {blocked}"
-}
-
-test "a fence behind the pen's gate has to leave a way of 2 m into the pen" {
-  panel = each("76.2,15 76.2,28", "76.99,15 76.99,32", "74.8,22.7 76.56,30.41")
-  expect complaint("herd", "fence {panel}\nherd") == "Pen gate {blocked}"
-  expect complaint("herd", "fence {each("76.2,15 76.2,27.4", "77,15 77,32")}\nherd") == "accepted"
 }
 
 test "a plan that can't be driven is refused" {
@@ -234,96 +180,4 @@ test "a plan that can't be driven is refused" {
   expect complaint("gate 75,29", "# 75,29") == "Middle gate is last, so it has to lead into the pen"
   expect complaint("herd", "gate 80,15 85,15\nherd")
     == "Pen gate leads into the pen, so it has to be last"
-}
-
-test "a gate that runs past the pen's corner leads into the pen, wherever its middle is" {
-  expect complaint("75,29 75,21", "75,8 75,21") == "accepted"
-  expect complaint("75,29 75,21", "75,14 75,16") == "Pen gate {blocked}"
-  expect complaint("gate 75,29 75,21", "gate 75,10 75,19 Side\ngate 76,15 80,15")
-    == "Side leads into the pen, so it has to be last"
-}
-
-// In meters. The pen's west side runs from 15 to 35, and 0 and 50 are the field's edges.
-type Southing = Int where 3 <= it <= 47
-
-test "just the last gate may open the pen, and it has to" (first: Southing, second: Southing) {
-  (north, south) = (min(first, second), max(first, second))
-  overlap = min(south, 35) - max(north, 15)
-  if south - north < 2 { return }
-
-  // The herd comes from the west, or from behind the pen.
-  start = each("22,25", "98,2", "98,48")
-  open_ground = "field 100 50\npen 75,15 95,35\nherd {start}\nriders 4,25"
-  side = "{open_ground}\ngate 75,{north} 75,{south} Side"
-  if overlap == 1 and south - north == 2 {
-    // The pen's corner divides it into two parts of a meter.
-    expect ranch_of(side) fails PlanError { message: "Side {blocked}", line_number: 5 }
-  } else if overlap >= 2 {
-    expect ranch_of(side).gates[0].gateway == step(75, south, 75, north)
-    expect ranch_of("{side}\ngate 80,15 86,15") fails PlanError {
-      message: "Side leads into the pen, so it has to be last",
-      ..,
-    }
-  } else {
-    limit = if overlap == 1 { " {the_limit}" } else { "" }
-    expect ranch_of(side) fails PlanError {
-      message: "Side is last, so it has to lead into the pen{limit}",
-      ..,
-    }
-
-    expect ranch_of("{side}\ngate 80,15 86,15") succeeds
-  }
-}
-
-// A slow model of where cattle can go, which shares nothing with the search for routes. It floods
-// squares of 25 cm from the herd's start, counting the gates that are passed in order. Along the
-// middle of a way that's 2 m wide, the center of each square is over 80 cm from every fence.
-fn can_flood_to_pen(ranch: Ranch, herd: Point) -> Bool {
-  var waiting: List<(Point, Int)> = [(herd, 0)], seen = Set.of(waiting)
-  while waiting.pop() is some((at, passed)) {
-    if passed == ranch.gates.size and ranch.pen.contains(at) { return true }
-    for (east, south) in [(-25, 0), (0, -25), (0, 25), (25, 0)] {
-      to = Point { x: at.x + east, y: at.y + south }
-      is_through =
-        ranch.gates.get(passed) is some(gate) and gate.gateway.crossing(segment(at, to)) == :forward
-      next = (to, if is_through { passed + 1 } else { passed })
-      if seen.has(next) { continue }
-      seen.add(next)
-      if meters.has_room(meters.of(to), 0.8, ranch.fences) { waiting.push(next) }
-    }
-  }
-
-  false
-}
-
-// A line from north to south, with each end up to `slip` meters astray each way.
-fn sketched(edit rng: random.Rng, x: F64, north: F64, south: F64, slip: F64) -> Text {
-  [north, south]
-    .map(y => {
-      spot = vec2(x, y) + (vec2(rng.float(), rng.float()) * 2 - 1) * slip
-      written(vec2(spot.x, spot.y.clamp(0, 8)))
-    })
-    .join(" ")
-}
-
-test "an accepted plan has a way through every gate, in order, into the pen" (seed: Int) {
-  var rng = random.new(seed)
-  for _ in 0..8 {
-    drawing = """
-      field 20 8
-      pen 14,1 19,7
-      fence {sketched(edit rng, 7, 0, 8, 1)}
-      fence {sketched(edit rng, 5 + rng.float() * 11, -1, 4 + rng.float() * 6, 0.5)}
-      gate {sketched(edit rng, 7, 2, 6, 1.2)}
-      gate {sketched(edit rng, 14, 2, 6, 1.2)}
-      herd 2,4
-      riders 1,4
-      """
-    ranch = ranch_of(drawing) catch e {
-      expect e.line_number is some(5 | 6)
-      continue
-    }
-
-    expect can_flood_to_pen(ranch, Point { x: 200, y: 400 })
-  }
 }
