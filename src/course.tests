@@ -20,9 +20,6 @@ type Reach = Int where 18 <= it <= 30
 // In centimeters.
 type Spacing = Int where 26 <= it <= 250
 
-// In meters. The pen's west side runs from 15 to 35, and 0 and 50 are the field's edges.
-type Southing = Int where 3 <= it <= 47
-
 // A slow model of where cattle can go, which shares nothing with the search for routes. It floods
 // squares of 25 cm from the herd's start, counting the gates that are passed in order. Along the
 // middle of a way that's 2 m wide, the center of each square is over 80 cm from every fence.
@@ -105,10 +102,12 @@ test "a gate that runs past the pen's corner leads into the pen, wherever its mi
     == "Side leads into the pen, so it has to be last"
 }
 
-test "just the last gate may open the pen, and it has to" (first: Southing, second: Southing) {
-  (north, south) = (min(first, second), max(first, second))
+// It tries every gate on the line of the pen's west side, in whole meters. That side runs from 15
+// to 35, and 0 and 50 are the field's edges.
+test "just the last gate may open the pen, and it has to" {
+  north = each(3..=45)
+  south = each(north + 2..=47)
   overlap = min(south, 35) - max(north, 15)
-  if south - north < 2 { return }
 
   // The herd comes from the west, or from behind the pen.
   start = each("22,25", "98,2", "98,48")
