@@ -1,173 +1,63 @@
 // These tests play a clip back from its text, and compare each frame with the recording.
 import random
 import vectors { vec2 }
-import ./drive
-import ./fixtures { alley, three_gates, trial, two_paddocks, written }
+import ./fixtures { alley, defaults, three_gates, trial, two_paddocks, usual, written }
 import ./geometry { Point, Segment, segment }
 import ./meters { Vec }
-import ./plan
+import ./own_geometry { centimeters }
 import ./player { Mark, Player }
-import ./recording { Frame, Tally }
-import ./roster { Job }
-import ./timeline { Speed }
-
-// At a quarter speed, the clip rests for four frames.
-const resting_frames = 4
-
-fn filmed(seed: Int) -> (Recording, Text) {
-  drawing = plan.parse("{two_paddocks}\nstray 30,46")
-  ranch = Ranch(drawing)
-  settings = Settings { herd_size: 6, rider_count: 3, flight_zone: 8, time_limit: 10m, seed }
-  recording = drive.run(drawing, ranch, settings)
-  (recording, draw(drawing, settings, ranch, recording, speed: 0.25))
+import ./recording { Tally }
+import ./screening {
+  Scene, Screening, clock_of, five_head, is_at, job_words, on_page, screened, some_orders,
 }
 
-fn between(text: Str, start: Str, end: Str) -> Str {
-  (text.cut_text(start).1 else panic("the clip lacks a part")).cut_text(end).0
+const with_a_stray = "{two_paddocks}\nstray 30,46"
+const six_head = Settings { ..five_head, herd_size: 6, flight_zone: 8 }
+
+// At a quarter speed, a clip rests for four frames.
+fn with_the_rest(track: [Point]) -> List<Vec> {
+  (track + List.filled(4, track[track.size - 1])).map(centimeters)
 }
 
-// The text of each group with that class, up to the next group that has any.
-fn groups(svg: Str, class: Str) -> List<Text> {
-  svg.split_text("<g class=").filter(part => part.starts_with("'{class}'")).map(part => "{part}")
-}
-
-fn expect_track(group: Str, track: [Point]) {
-  rest = List.filled(resting_frames, track[track.size - 1])
-  expect between(group, "values='", "'") == (track + rest).map(at => "{at.x},{at.y}").join(";")
-}
-
-// The one part of a group that's displayed just after frame t.
-fn shown(group: Str, t: Int, recording: Recording) -> Text {
-  now = (F64(t) + 0.01) / F64(recording.frames.size - 1 + resting_frames)
-  visible = group.split_text("<g display=").list()[1..].filter(spell => {
-    times = between(spell, "keyTimes='", "'").split(';').filter_map(time => time.to_float())
-    between(spell, "values='", "'").split(';').get(times.count(time => time <= now) - 1) == "inline"
-  })
-
-  expect visible.size == 1
-  visible[0]
-}
-
-fn job_words(job: Job) -> Text {
-  match job {
-    :drive => "driving"
-    :flank(side) => "{side.name} flank"
-    :fetch(_) => "fetching stray"
-    :wait => "waiting"
-    :ordered(_) => "under orders"
-  }
-}
+fn Screening.rails(self) -> Text { @player.attribute(@still().map, "d") }
 
 test "the clip has every fence, and every step of every animal and rider" {
-  (recording, svg) = filmed(each(1..=3))
-  (animals, riders) = (groups(svg, "animal"), groups(svg, "rider"))
-  expect animals.size == 6 and riders.size == 3
-  for i, group in animals {
-    expect_track(group, recording.frames.map(frame => frame.cattle[i]))
-  }
+  clip = screened(with_a_stray, Settings { ..six_head, seed: each(1..=3) }, speed: 0.25)
+  frames = clip.recording.frames
+  expect clip.player.tracks("animal")
+    == List.filled_by(6, i => with_the_rest(frames.map(frame => frame.cattle[i])))
+  expect clip.player.tracks("rider")
+    == List.filled_by(3, i => with_the_rest(frames.map(frame => frame.riders[i])))
 
-  for i, group in riders {
-    expect_track(group, recording.frames.map(frame => frame.riders[i]))
-  }
-
-  rails = between(svg, "class='fences' d='", "'")
+  rails = clip.rails()
   expect rails.count("M") == 11 and rails.contains("M4000,0L4000,2100M4000,2900L4000,5000")
 }
 
 test "the clip draws no fence across a closed gap" {
-  drawing = plan.parse("{two_paddocks}\nfence 58,10 58,25\nfence 58,26 58,50")
-  ranch = Ranch(drawing)
-  settings = Settings { herd_size: 1, rider_count: 1, flight_zone: 8, time_limit: 0s, seed: 1 }
-  svg = draw(drawing, settings, ranch, drive.run(drawing, ranch, settings), speed: 5)
-  rails = between(svg, "class='fences' d='", "'")
+  gapped = "{two_paddocks}\nfence 58,10 58,25\nfence 58,26 58,50"
+  rails = screened(gapped, Settings { ..six_head, time_limit: 0s }).rails()
   expect rails.count("M") == 13 and rails.contains("M5800,1000L5800,2500M5800,2600L5800,5000")
 }
 
 test "each frame shows its own jobs, tallies and status" {
-  (recording, svg) = filmed(each(1..=3))
-  (jobs, cards, signs) = (groups(svg, "job"), groups(svg, "tally"), groups(svg, "sign"))
-  [banner] = groups(svg, "status") else panic("there's one banner")
-  for t, frame in recording.frames {
-    for rider, job in frame.roster.jobs {
-      expect shown(jobs[rider], t, recording).contains(">{rider + 1} {job_words(job)}<")
-    }
-
-    for gate, tally in frame.tallies {
-      card = shown(cards[gate], t, recording)
-      net = ">{tally.forward - tally.backward}<"
-      expect card.contains(">{tally.forward} forward − {tally.backward} back<")
-      expect card.contains(net) and shown(signs[gate], t, recording).contains(net)
-    }
+  clip = screened(with_a_stray, Settings { ..six_head, seed: each(1..=3) }, speed: 0.25)
+  for t, frame in clip.recording.frames {
+    scene = clip.at_frame(t)
+    expect scene.words("job") == List.filled_by(3, i => "{i + 1} {job_words(frame.roster.jobs[i])}")
+    expect scene.words("sign") == frame.tallies.map(tally => "{tally.forward - tally.backward}")
+    expect scene.words("tally") == frame.tallies.flat_map(tally => {
+      ["{tally.forward} forward − {tally.backward} back", "{tally.forward - tally.backward}"]
+    })
 
     penned = frame.cattle.count(at => 7500 < at.x < 9500 and 1500 < at.y < 3500)
-    status = shown(banner, t, recording)
+    [status] = scene.words("status") else panic("there's one status")
     expect status.contains("{penned} of 6 in the pen")
       and status.contains("finished") == (penned == 6)
   }
 }
 
-// A drive with two strays, and its clip at the usual speed, where a frame lasts 50 ms.
-data Screening { ranch: Ranch, recording: Recording, player: Player }
-
-fn screened(rider_count: Int, flight_zone: F64, orders: Str = "") -> Screening {
-  drawing = plan.parse(three_gates + orders)
-  ranch = Ranch(drawing)
-  settings = Settings { herd_size: 5, rider_count, flight_zone, time_limit: 10m, seed: 1 }
-  recording = drive.run(drawing, ranch, settings)
-  player = Player(draw(drawing, settings, ranch, recording, speed: 5))
-  Screening { ranch, recording, player }
-}
-
-// What's on the page at one moment, and where everyone should be on it. `map` is the fences' mark.
-data Scene { marks: List<Mark>, map: Mark, frame: Frame, cattle: List<Vec>, riders: List<Vec> }
-
-// Looks at the still picture, then halfway through each frame, then at the rest and the next loop.
-fn Screening.watch(self, look: fn(Scene)) {
-  last = @recording.frames.size - 1
-  look(@scene(none, 0, 0))
-  for t in 0..=last { look(@scene((F64(t) + 0.5) * 0.05, t, min(t + 1, last))) }
-  look(@scene(F64(last) * 0.05 + 3.99, last, last))
-  look(@scene(F64(last) * 0.05 + 4.025, 0, 1))
-}
-
-// The scene at that time, when everyone should be halfway between two frames.
-fn Screening.scene(self, seconds: F64?, t: Int, next: Int) -> Scene {
-  marks = @player.marks(seconds)
-  map = marks.first_where(mark => mark.class == "fences") else panic("there are no fences")
-  (frame, after) = (@recording.frames[t], @recording.frames[next])
-  Scene {
-    cattle: halfway(map, frame.cattle, after.cattle),
-    riders: halfway(map, frame.riders, after.riders),
-    map,
-    marks,
-    frame,
-  }
-}
-
-fn halfway(map: Mark, from: [Point], to: [Point]) -> List<Vec> {
-  List.filled_by(from.size, i => (on_page(map, from[i]) + on_page(map, to[i])) / 2)
-}
-
-fn on_page(map: Mark, point: Point) -> Vec {
-  map.at + map.axis.rotate(vec2(F64(point.x), F64(point.y)))
-}
-
-fn Scene.all(self, class: Str, name: Str) -> List<Mark> {
-  @marks.filter(mark => mark.class == class and mark.name == name)
-}
-
-fn is_at(mark: Mark, spot: Vec) -> Bool { (mark.at - spot).length() < 0.001 }
-
-// The color of the circle on each rider's horse.
-fn Scene.colors(self, player: Player) -> List<Text> {
-  circles = @all("rider", "circle")
-  expect circles.size == @riders.size
-  for rider, circle in circles { expect is_at(circle, @riders[rider]) }
-  circles.map(circle => player.attribute(circle, "fill"))
-}
-
 test "just the strays that are being fetched have rings, each in its rider's color" {
-  clip = screened(each(1, 3, 5), 10)
+  clip = screened(three_gates, Settings { ..five_head, rider_count: each(1, 3, 5) })
   var ringed = Set<Int>()
   clip.watch(scene => {
     (bodies, rings) = (scene.all("animal", "rect"), scene.all("stray", "circle"))
@@ -189,7 +79,7 @@ test "just the strays that are being fetched have rings, each in its rider's col
 
 test "each rider is at the center of a flight zone of the true size, in their color" {
   flight_zone = each(6.25, 15.0)
-  clip = screened(3, flight_zone)
+  clip = screened(three_gates, Settings { ..five_head, flight_zone })
   clip.watch(scene => {
     zones = scene.all("zone", "circle")
     expect zones.size == 3
@@ -203,7 +93,7 @@ test "each rider is at the center of a flight zone of the true size, in their co
 }
 
 test "each rider's label stays beside them, with their number, job and color" {
-  clip = screened(each(1, 3, 5), 10)
+  clip = screened(three_gates, Settings { ..five_head, rider_count: each(1, 3, 5) })
   clip.watch(scene => {
     (words, pills) = (scene.all("job", "text"), scene.all("job", "rect"))
     expect words.size == scene.riders.size and pills.size == scene.riders.size
@@ -221,14 +111,14 @@ test "each rider's label stays beside them, with their number, job and color" {
 
 // Only its color says whose a ring is.
 test "no two riders have the same color, even in a large crew" {
-  clip = screened(40, 10)
-  colors = clip.scene(none, 0, 0).colors(clip.player)
+  clip = screened(three_gates, Settings { ..five_head, rider_count: 40 })
+  colors = clip.still().colors(clip.player)
   expect Set.of(colors).size == colors.size
 }
 
 test "the map has just the fences and gateways of the drive, with each arrow pointing forward" {
-  clip = screened(3, 10)
-  scene = clip.scene(none, 0, 0)
+  clip = screened(three_gates, five_head)
+  scene = clip.still()
   expect clip.player.attribute(scene.map, "d") == clip.recording.fences.map(path_of).join("")
   lines = scene.all("gateway", "path")
   expect lines.map(line => clip.player.attribute(line, "d")) == clip.recording.gateways.map(path_of)
@@ -246,7 +136,7 @@ test "the map has just the fences and gateways of the drive, with each arrow poi
 fn path_of(line: Segment) -> Text { "M{line.from.x},{line.from.y}L{line.to.x},{line.to.y}" }
 
 test "each tally is shown with its own gate's name, on a card and on a sign by that gate" {
-  clip = screened(3, 10)
+  clip = screened(three_gates, five_head)
   clip.watch(scene => {
     (signs, cards) = (scene.all("sign", "text"), scene.all("tally", "text"))
     expect signs.size == 3 and cards.size == 6
@@ -263,15 +153,8 @@ test "each tally is shown with its own gate's name, on a card and on a sign by t
   })
 }
 
-const some_orders = """
-  order 2 0:00 0:10 walk 64,30 blocking the gate
-  order 2 0:10 0:20 lope 80,30 80,10
-  order 3 0:05 0:15 trot 1,99 Über den Zaun? No, never
-  order 1 25:00 end walk 9,9 too late
-  """
-
 test "an order's label and points show in its rider's color, and only while it lasts" {
-  clip = screened(3, 10, some_orders)
+  clip = screened("{three_gates}{some_orders}", five_head)
   wordings = ["2 blocking the gate", "2 under orders", "3 Über den Zaun? No, never"]
   points: List<List<(Int, Int)>> = [[(64, 30)], [(80, 30), (80, 10)], [(1, 99)]]
   var seen = Set<Int>()
@@ -303,7 +186,7 @@ test "an order's label and points show in its rider's color, and only while it l
 }
 
 test "the clock runs with the drive, and stops with it" {
-  clip = screened(3, 10)
+  clip = screened(three_gates, five_head)
   last = clip.recording.frames.size - 1
   expect last > 4 * 61 and clock_of(clip.player.marks(none)) == "0:00"
   for (seconds, time) in [
@@ -316,27 +199,19 @@ test "the clock runs with the drive, and stops with it" {
     expect clock_of(clip.player.marks(seconds)) == time
   }
 
-  resting = clip.player.marks(F64(last) * 0.05 + 3.99)
+  resting = clip.player.marks(clip.seconds_at(F64(last)) + 3.99)
   expect resting.any(mark => mark.text.starts_with("Drive finished in {clock_of(resting)} "))
-}
-
-fn clock_of(marks: [Mark]) -> Text {
-  [face] = marks.filter(mark => mark.class == "clock" and mark.name == "text")
-    else panic("there's one clock")
-  face.text
 }
 
 test "each side of a comparison plays its own drive, and holds its last frame while the clock runs" {
   // The first leaves the herd to graze, and the second is a head start.
   order = each("order 1 0:00 end walk 4,4 too far off", "order 1 0:00 0:01 walk 15,25 too far off")
-  drawing = plan.parse("{two_paddocks}\n{order}")
-  ranch = Ranch(drawing)
-  settings = Settings { herd_size: 2, rider_count: 1, flight_zone: 10, time_limit: 2m, seed: 1 }
-  drives = [drawing, plan.parse(two_paddocks)].map(each => drive.run(each, ranch, settings))
+  settings = Settings { ..usual, herd_size: 2, rider_count: 1, time_limit: 2m }
+  clip = screened("{two_paddocks}\n{order}", settings, compare: true)
+  drives = clip.drives()
   expect drives[0].frames.size != drives[1].frames.size
-  player = Player(draw_both(drawing, settings, ranch, drives[0], drives[1], speed: 5))
   for t in 0..max(drives[0].frames.size, drives[1].frames.size) {
-    marks = player.marks((F64(t) + 0.5) * 0.05)
+    marks = clip.after_frame(t).marks
     expect clock_of(marks) == "{t / 240}:{(t / 4 % 60).zero_pad(2)}"
     for side, heading in ["With orders", "Without orders"] {
       own = marks.filter(mark => (mark.at.x >= 800) == (side == 1))
@@ -348,19 +223,15 @@ test "each side of a comparison plays its own drive, and holds its last frame wh
 
 fn expect_side(marks: [Mark], recording: Recording, t: Int) {
   last = recording.frames.size - 1
-  (frame, after) = (recording.frames[min(t, last)], recording.frames[min(t + 1, last)])
-  map = marks.first_where(mark => mark.class == "fences") else panic("there are no fences")
-  (cattle, riders) =
-    (halfway(map, frame.cattle, after.cattle), halfway(map, frame.riders, after.riders))
-  scene = Scene { marks, map, frame, cattle, riders }
-  expect cattle.all(at => scene.all("animal", "rect").any(body => is_at(body, at)))
-  expect is_at(scene.all("rider", "circle")[0], riders[0])
+  scene = Scene(marks, recording, t, t + 1)
+  frame = scene.frame
+  expect scene.cattle.all(at => scene.all("animal", "rect").any(body => is_at(body, at)))
+  expect is_at(scene.all("rider", "circle")[0], scene.riders[0])
 
   job = frame.roster.jobs[0]
   label = if job is :ordered(_) { "1 too far off" } else { "1 {job_words(job)}" }
-  expect scene.all("job", "text").map(mark => mark.text) == [label]
-  expect scene.all("sign", "text").map(mark => mark.text)
-    == frame.tallies.map(each => "{each.net()}")
+  expect scene.words("job") == [label]
+  expect scene.words("sign") == frame.tallies.map(each => "{each.net()}")
 
   [status] = scene.all("status", "text") else panic("there's one status")
   penned = recording.penned_count(frame)
@@ -371,60 +242,21 @@ fn expect_side(marks: [Mark], recording: Recording, t: Int) {
 
 test "no label hides a gate's sign, even when its rider stands on that sign" {
   orders = each("", "order 1 0:00 0:30 walk 63,41.5 standing on the sign")
-  clip = screened(each(1, 3, 5), 10, orders)
-  for t in 0..clip.recording.frames.size {
-    clip.expect_signs_clear(clip.scene(F64(t) * 0.05 + 0.00001, t, t))
-  }
-}
-
-// A name's letters are taken to be 7 pixels wide. It's above the tally, which is 40 pixels wide.
-fn Screening.expect_signs_clear(self, scene: Scene) {
-  for pill in scene.all("job", "rect") {
-    half_width = (@player.attribute(pill, "width").to_float() else panic("no width")) / 2
-    for i, sign in scene.all("sign", "text") {
-      offset = pill.at - sign.at
-      half_name = F64(@ranch.gates[i].name.size) * 3.5
-      expect offset.x.abs() >= half_width + half_name or offset.y.abs() >= 9 + 20
-    }
-  }
-}
-
-// A drive's full clip and its light one. With `compare`, they show the drive without orders too.
-data Versions { drives: List<Recording>, full: Player, light: Player }
-
-fn versions(text: Str, time_limit: Duration, speed: Speed, compare: Bool = false) -> Versions {
-  drawing = plan.parse(text)
-  ranch = Ranch(drawing)
-  settings = Settings { herd_size: 5, rider_count: 3, flight_zone: 10, time_limit, seed: 1 }
-  var drives: List<Recording> = [drive.run(drawing, ranch, settings)]
-  if compare {
-    drives.push(drive.run(Plan { ..drawing, orders: [] }, ranch, settings))
-  }
-
-  [full, light] = [Detail.full, :light].map(
-    detail => Player(
-      if compare {
-        draw_both(drawing, settings, ranch, drives[0], drives[1], speed, detail)
-      } else {
-        draw(drawing, settings, ranch, drives[0], speed, detail)
-      }
-    )
-  ) else panic("there are two")
-
-  Versions { drives, full, light }
+  clip = screened("{three_gates}{orders}", Settings { ..five_head, rider_count: each(1, 3, 5) })
+  for t in 0..clip.recording.frames.size { clip.expect_signs_clear(clip.at_frame(t)) }
 }
 
 // Every shape and word on the page is the same, to a hundredth of a pixel.
-fn Versions.expect_same(self, seconds: F64?) {
-  expected = @full.marks(seconds).filter(mark => mark.name != "g")
-  actual = @light.marks(seconds).filter(mark => mark.name != "g")
+fn expect_same(full: Player, light: Player, seconds: F64?) {
+  expected = full.marks(seconds).filter(mark => mark.name != "g")
+  actual = light.marks(seconds).filter(mark => mark.name != "g")
   expect actual.size == expected.size
   for i, mark in expected {
     expect actual[i].text == mark.text and actual[i].class == mark.class
     expect (actual[i].at - mark.at).length() < 0.01
     expect (actual[i].axis - mark.axis).length() < 0.001 * mark.axis.length()
     for name in ["d", "r", "fill", "stroke"] {
-      expect @light.attribute(actual[i], name) == @full.attribute(mark, name)
+      expect light.attribute(actual[i], name) == full.attribute(mark, name)
     }
   }
 }
@@ -439,18 +271,20 @@ test "a light clip shows what the full one does at each whole second, at the end
     ("{two_paddocks}", 0.75s, 5.0, false),
     ("{two_paddocks}", 0s, 5.0, false),
   )
-  clips = versions(text, time_limit, speed, compare)
-  last = clips.drives.map(each => each.frames.size - 1).max() else panic("there's a drive")
-  expect clips.light.length() == clips.full.length()
-  frame_length = clips.full.length() / (F64(last) + (16 * speed).ceil())
+  settings = Settings { ..five_head, time_limit }
+  clip = screened(text, settings, speed, :full, compare)
+  (full, light) = (clip.player, screened(text, settings, speed, :light, compare).player)
+  last = clip.drives().map(each => each.frames.size - 1).max() else panic("there's a drive")
+  expect light.length() == full.length()
+  frame_length = full.length() / (F64(last) + (16 * speed).ceil())
 
-  clips.expect_same(none)
+  expect_same(full, light, none)
   for loops in [0.0, 2.0] {
     // A full clip's times are rounded, so this looks just after each.
-    start = loops * clips.full.length() + 0.000001
-    for t in 0..last by 4 { clips.expect_same(start + F64(t) * frame_length) }
+    start = loops * full.length() + 0.000001
+    for t in 0..last by 4 { expect_same(full, light, start + F64(t) * frame_length) }
     for resting in [0.0, 2.0, 3.99] {
-      clips.expect_same(start + F64(last) * frame_length + resting)
+      expect_same(full, light, start + F64(last) * frame_length + resting)
     }
   }
 }
@@ -469,14 +303,6 @@ fn in_quarters(line: Segment) -> Segment {
   )
 }
 
-// A light clip, at a speed where each frame lasts a second.
-fn screened_light(text: Str) -> Screening {
-  clips = versions(text, 10m, speed: 0.25)
-  Screening { ranch: Ranch(plan.parse(text)), recording: clips.drives[0], player: clips.light }
-}
-
-fn Screening.scene_at_frame(self, t: Int) -> Scene { @scene(F64(t) + 0.000001, t, t) }
-
 // Rider 1 lopes back and forth around a fence's end, and rider 2 around a closed gap's.
 const hairpins = """
   fence 10,0 10,9
@@ -487,12 +313,13 @@ const hairpins = """
   """
 
 test "nobody in a light clip crosses a fence, and its tallies count the crossings that it shows" {
-  clip = screened_light(each("{trial}", "{three_gates}", "{two_paddocks}\n{hairpins}"))
+  text = each("{trial}", "{three_gates}", "{two_paddocks}\n{hairpins}")
+  clip = screened(text, five_head, speed: 0.25, detail: :light)
   (fences, gateways) =
     (clip.recording.fences.map(in_quarters), clip.recording.gateways.map(in_quarters))
-  var before = clip.scene_at_frame(0), seen = List.filled(gateways.size, Tally {})
+  var before = clip.at_frame(0), seen = List.filled(gateways.size, Tally {})
   for t in 1..clip.recording.frames.size {
-    scene = clip.scene_at_frame(t)
+    scene = clip.at_frame(t)
     for (class, name) in [("animal", "rect"), ("rider", "circle")] {
       from = before.quarters(class, name)
       for i, to in scene.quarters(class, name) {
@@ -506,7 +333,7 @@ test "nobody in a light clip crosses a fence, and its tallies count the crossing
       }
     }
 
-    expect scene.all("tally", "text").map(mark => mark.text)
+    expect scene.words("tally")
       == seen.flat_map(each => ["{each.forward} forward − {each.backward} back", "{each.net()}"])
     before = scene
   }
@@ -515,9 +342,10 @@ test "nobody in a light clip crosses a fence, and its tallies count the crossing
 }
 
 test "a light clip's zones, rings and labels go with their figures between whole seconds" {
-  clip = screened_light(each("{three_gates}{some_orders}", "{two_paddocks}\n{hairpins}"))
+  text = each("{three_gates}{some_orders}", "{two_paddocks}\n{hairpins}")
+  clip = screened(text, five_head, speed: 0.25, detail: :light)
   for t in 0..clip.recording.frames.size {
-    scene = clip.scene(F64(t) + 0.5, t, t)
+    scene = clip.after_frame(t)
     (zones, words) = (scene.all("zone", "circle"), scene.all("job", "text"))
     (bodies, rings) = (scene.all("animal", "rect"), scene.all("stray", "circle"))
     expect rings.size == scene.frame.roster.jobs.count(job => job is :fetch(_))
@@ -531,17 +359,13 @@ test "a light clip's zones, rings and labels go with their figures between whole
 
 test "no label glides over a gate's sign in a light clip" {
   orders = each("", "order 1 0:00 0:30 lope 62,20 62,60 62,20 62,60 riding past the sign")
-  clip = screened_light("{three_gates}{orders}")
-  for t in 0..clip.recording.frames.size { clip.expect_signs_clear(clip.scene_at_frame(t)) }
+  clip = screened("{three_gates}{orders}", five_head, speed: 0.25, detail: :light)
+  for t in 0..clip.recording.frames.size { clip.expect_signs_clear(clip.at_frame(t)) }
 }
 
 test "a light comparison labels an order while it lasts, and holds the side that ends first" {
-  drawing = plan.parse("{alley}order 3 0:20 0:50 trot 10,80 10,50 leaving the stray")
-  ranch = Ranch(drawing)
-  settings = Settings { herd_size: 24, rider_count: 3, flight_zone: 10, time_limit: 30m, seed: 1 }
-  drives = [drawing, plan.parse(alley)].map(each => drive.run(each, ranch, settings))
-  player =
-    Player(draw_both(drawing, settings, ranch, drives[0], drives[1], speed: 1, detail: :light))
+  text = "{alley}order 3 0:20 0:50 trot 10,80 10,50 leaving the stray"
+  player = screened(text, defaults, speed: 1, detail: :light, compare: true).player
   for second in 19..=52 {
     labels = player.marks(F64(second)).filter(mark => mark.text == "3 leaving the stray")
     expect labels.map(mark => mark.at.x < 800) == if 21 <= second <= 50 { [true] } else { [] }
@@ -649,11 +473,7 @@ const lane = """
   """
 
 fn expect_both_signs_whole(text: Str, first_name: Str) {
-  drawing = plan.parse(text)
-  ranch = Ranch(drawing)
-  settings = Settings { herd_size: 24, rider_count: 3, flight_zone: 10, time_limit: 30m, seed: 1 }
-  recording = drive.run(drawing, ranch, settings)
-  player = Player(draw(drawing, settings, ranch, recording, 0.25, each(Detail.all)))
+  Screening { recording, player, .. } = screened(text, defaults, 0.25, each(Detail.all))
   for t, frame in recording.frames {
     signs = read_signs(player, player.marks(F64(t) + 0.01))
     expect signs.map(sign => sign.name.text) == [first_name, "Pen gate"]
@@ -767,17 +587,9 @@ test "each sign is whole, clear and plainly its gate's, in any field" (
   seed: Int,
 ) {
   var rng = random.new(seed)
-  drawing = plan.parse(crossed_field(edit rng, gate_count, if has_long_names { 300 } else { 12 }))
-  ranch = Ranch(drawing)
-  settings = Settings { herd_size: 2, rider_count: 2, flight_zone: 10, time_limit: 2s, seed }
-  recording = drive.run(drawing, ranch, settings)
-  player = Player(
-    if compare {
-      draw_both(drawing, settings, ranch, recording, recording, 1, detail)
-    } else {
-      draw(drawing, settings, ranch, recording, 1, detail)
-    }
-  )
+  text = crossed_field(edit rng, gate_count, if has_long_names { 300 } else { 12 })
+  settings = Settings { ..usual, herd_size: 2, rider_count: 2, time_limit: 2s, seed }
+  Screening { ranch, recording, player, .. } = screened(text, settings, 1, detail, compare)
 
   marks = player.marks(1.6)
   signs = read_signs(player, marks)

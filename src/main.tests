@@ -1,6 +1,8 @@
 // These tests run the real main on a simulated machine.
 import server/scenarios { CommandResult, read_file, run_command, write_file }
 import ./fixtures { blocked, the_limit, two_paddocks }
+import ./meters { Vec }
+import ./player { Player }
 
 fn with_tool(scene: fn()) {
   scenarios.run(main, autostart: false, files: [("plan", two_paddocks)], scene)
@@ -216,13 +218,13 @@ test "a comparison gives both outcomes, and exits by the one with orders" with s
 }
 
 // Each animal's places in a clip, without the frames where it rests at the end.
-fn cattle_tracks(svg: Str) -> List<List<Text>> {
-  svg.split_text("<g class='animal'").list()[1..].map(animal => {
-    values = (animal.cut_text("values='").1 else panic("it moves")).cut('\'').0
-    var track = values.split(';').map(place => "{place}")
+fn cattle_tracks(svg: Str) -> List<List<Vec>> {
+  var tracks = Player(svg).tracks("animal")
+  for edit track in tracks {
     while track.size > 1 and track[track.size - 2] == track[track.size - 1] { _ = track.pop() }
-    track
-  })
+  }
+
+  tracks
 }
 
 test "each side of a comparison is the drive of its own run" with scenarios {

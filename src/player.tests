@@ -135,6 +135,15 @@ pub fn Player.attribute(self, mark: Mark, name: Str) -> Text {
   @elements[mark.index].attributes.get(name) else ""
 }
 
+// For each group of that class in a full clip, the places that it's carried through.
+pub fn Player.tracks(self, class: Str) -> List<List<Vec>> {
+  @elements.filter(element => element.attributes.get("class") == class).map(element => {
+    [only] = element.animations else panic("it has one animation")
+    :translate(places) = only.change else panic("it moves")
+    places
+  })
+}
+
 // In pixels.
 pub fn Player.radius(self, circle: Mark) -> F64 {
   number(@attribute(circle, "r")) * circle.axis.length()
