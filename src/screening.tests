@@ -10,7 +10,7 @@ import ./player { Mark, Player }
 import ./ranch { Ranch }
 import ./recording { Frame, Recording }
 import ./roster { Job }
-import ./timeline
+import ./timeline { Detail, Speed }
 
 // A drive with two strays, for a plan such as `three_gates`.
 pub const five_head = Settings { ..usual, herd_size: 5, time_limit: 10m }
@@ -29,14 +29,14 @@ pub data Screening {
   recording: Recording,
   without_orders: Recording?,
   player: Player,
-  speed: timeline.Speed,
+  speed: Speed,
 }
 
 pub fn screened(
   text: Str,
   settings: Settings,
-  speed: timeline.Speed = 5,
-  detail: timeline.Detail = :full,
+  speed: Speed = 5,
+  detail: Detail = :full,
   compare: Bool = false,
 ) -> Screening {
   Driven { drawing, ranch, recording } = driven(text, settings)

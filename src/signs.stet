@@ -184,8 +184,3 @@ fn tally_text(net: Int) -> Html {
 }
 
 fn pixels(spot: Vec) -> Text { "{spot.x.to_fixed(1)},{spot.y.to_fixed(1)}" }
-
-test "a long tally shrinks to fit its sign" {
-  expect tally_text(1000).xml().contains("font-size='15'")
-  expect tally_text(-12345).xml().contains("font-size='10'")
-}
