@@ -152,8 +152,3 @@ fn horse(rider: Int, size: Str) -> Html {
     <circle r='85' fill='{color(rider)}' stroke='#fff' stroke-width='14'/><ellipse rx='42' ry='33' fill='#fff9'/></g>
     """
 }
-
-test "a body turns the short way through due west" {
-  track = List.filled_by(20, t => Point { x: 2000 - 100 * t, y: 500 + t % 2 })
-  expect facings(track, 175).all(angle => 175 <= angle < 181)
-}

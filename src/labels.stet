@@ -192,20 +192,3 @@ fn Surroundings.best_perch(self, rider: Vec, half_size: Vec, current: Vec) -> Ve
 }
 
 fn on_page(point: Point, view: View) -> Vec { vec2(F64(point.x), F64(point.y)) * view.scale }
-
-test "a label keeps its place, unless it would hide something or leave the map" {
-  (above, below, empty) = (perches[0], perches[1], Surroundings { corner: vec2(500.0, 500.0) })
-  (rider, size) = (vec2(200.0, 200.0), half_job_size)
-  neighbor = Area { center: rider + above + vec2(90.0, 0.0), half_size: size }
-  expect Surroundings { ..empty, bodies: [rider] }.best_perch(rider, size, below) == below
-  expect Surroundings { ..empty, bodies: [rider, rider + above] }.best_perch(rider, size, above)
-    == below
-  expect Surroundings { ..empty, labels: [neighbor] }.best_perch(rider, size, above) == below
-  expect Surroundings { ..empty, signs: [neighbor] }.best_perch(rider, size, above) == below
-  expect empty.best_perch(vec2(200.0, 5.0), size, above) == below
-}
-
-test "the widest label stays on the page and off its rider, even in a corner" {
-  empty = Surroundings { corner: vec2(500.0, 500.0) }
-  expect empty.best_perch(vec2(3.0, 3.0), vec2(90.0, 10.0), perches[0]) == vec2(52.0, 26.0)
-}

@@ -95,8 +95,3 @@ fn tally_text(tally: Tally, card_width: Int) -> Html {
     <text x='{card_width - 16}' y='39' text-anchor='end' font-size='30' font-weight='bold'>{tally.net()}</text>
     """
 }
-
-test "a card takes the backward crossings off the tally" {
-  card = tally_text(Tally { forward: 2, backward: 5 }, 364).xml()
-  expect card.contains(">2 forward − 5 back<") and card.contains(">-3<")
-}

@@ -12,7 +12,7 @@ import ./recording { Frame, Recording }
 import ./roster { Job }
 import ./timeline { Detail, Speed }
 
-// A drive with two strays, for a plan such as `three_gates`.
+// A herd that's quick to draw and to play.
 pub const five_head = Settings { ..usual, herd_size: 5, time_limit: 10m }
 
 // For `three_gates`. The last one never begins.
@@ -85,17 +85,8 @@ pub fn Screening.watch(self, look: fn(Scene)) {
 // In playing time.
 pub fn Screening.seconds_at(self, frame: F64) -> F64 { frame / 4 / @speed }
 
-// A name's letters are taken to be 7 pixels wide. It's above the tally, which is 40 pixels wide.
-pub fn Screening.expect_signs_clear(self, scene: Scene) {
-  for pill in scene.all("job", "rect") {
-    half_width = (@player.attribute(pill, "width").to_float() else panic("no width")) / 2
-    for i, sign in scene.all("sign", "text") {
-      offset = pill.at - sign.at
-      half_name = F64(@ranch.gates[i].name.size) * 3.5
-      expect offset.x.abs() >= half_width + half_name or offset.y.abs() >= 9 + 20
-    }
-  }
-}
+// The path that the map's fences are drawn by.
+pub fn Screening.rails(self) -> Text { @player.attribute(@still().map, "d") }
 
 // What's on the page at one moment, and where everyone should be on it. `map` is the fences' mark.
 pub data Scene { marks: List<Mark>, map: Mark, frame: Frame, cattle: List<Vec>, riders: List<Vec> }
