@@ -1,8 +1,7 @@
 #!/bin/sh
-# Tests how small light clips are, on drives of real size. It runs in an empty folder.
+# Tests how small light clips are, on drives of real size.
 set -eu
-
-fail() { echo "$*"; exit 1; }
+. "$(dirname "$0")/helpers.sh"
 
 # Writes full.svg and light.svg. The light one has to be under that percent of the full one's size.
 expect_under() {
@@ -17,8 +16,6 @@ expect_under() {
   [ $((100 * light)) -lt $((percent * full)) ] || fail "$*: $light bytes, against $full in full"
 }
 
-expect_text() { grep -qF -- "$1" light.svg || fail "expected '$1' in the light clip"; }
-
 # Where each animal is left at the end of a clip.
 last_places() {
   grep -F "<g class='animal'" "$1" | sed "s/.*type='translate' values='[^']*;\([0-9]*,[0-9]*\)'.*/\1/"
@@ -29,10 +26,8 @@ last_tallies() {
   awk -F'[<>]' '/font-size=.30./ { net = $3 } /^<\/g><\/g>$/ && net != "" { printf "%s ", net; net = "" }' light.svg
 }
 
-plans=$(dirname "$0")/../plans
-
 expect_under 50 "$plans/alley.txt"
-expect_text 'Drive finished in 2:07'
+expect_text light.svg 'Drive finished in 2:07'
 
 { cat "$plans/alley.txt"; echo 'order 3 0:20 0:50 trot 10,80 10,50 leaving the stray'; } > orders.txt
 expect_under 50 orders.txt --compare
@@ -40,7 +35,7 @@ expect_under 50 orders.txt --compare
 # With so few figures, most of a clip is its clock.
 { cat "$plans/trial.txt"; echo 'order 1 0:00 end walk 4,4'; } > idle.txt
 expect_under 50 idle.txt --herd 1 --riders 1 --speed 3
-expect_text 'Out of time at 30:00'
+expect_text light.svg 'Out of time at 30:00'
 
 cat > pasture.txt <<'PLAN'
 field 800 800
@@ -54,19 +49,10 @@ stray 300,700
 riders 20,20
 PLAN
 expect_under 40 pasture.txt --herd 60 --flight-zone 15
-expect_text 'Drive finished in 20:15 · 60 of 60 in the pen'
+expect_text light.svg 'Drive finished in 20:15 · 60 of 60 in the pen'
 [ "$(last_tallies)" = '60 60 ' ] || fail "the tallies end at $(last_tallies)"
 [ "$(last_places light.svg)" = "$(last_places full.svg)" ] || fail 'the last frames differ'
 penned=$(last_places light.svg | awk -F, '74000 < $1 && $1 < 78000 && 70000 < $2 && $2 < 74000' | wc -l)
 [ "$penned" -eq 60 ] || fail "the last frame has $penned in the pen"
 
-cat > range.txt <<'PLAN'
-field 500 250
-fence 200,0 200,250
-gate 200,110 200,140
-pen 360,60 490,190
-gate 360,110 360,140
-herd 120,125
-riders 20,125
-PLAN
-expect_under 50 range.txt --herd 1000 --riders 12 --flight-zone 20
+expect_under 50 "$range" --herd 1000 --riders 12 --flight-zone 20

@@ -1,6 +1,7 @@
 #!/bin/sh
-# Tests the output and exit codes of the built program, $PROGRAM. It runs in an empty folder.
+# Tests the output and exit codes of the built program.
 set -eu
+. "$(dirname "$0")/helpers.sh"
 
 # Runs a command, saves what it prints in the files out and err, and checks its exit code.
 expect_exit() {
@@ -8,17 +9,8 @@ expect_exit() {
   shift
   code=0
   "$@" > out 2> err || code=$?
-  if [ "$code" != "$expected_code" ]; then
-    echo "$*: expected exit code $expected_code, but got $code: $(cat err)"
-    exit 1
-  fi
+  [ "$code" = "$expected_code" ] || fail "$*: expected exit code $expected_code, but got $code: $(cat err)"
 }
-
-expect_text() {
-  grep -qF -- "$2" "$1" || { echo "expected '$2' in $1, but got: $(cat "$1")"; exit 1; }
-}
-
-plans=$(dirname "$0")/../plans
 
 for plan in "$plans"/*.txt; do
   for seed in $(seq 30); do
@@ -28,20 +20,11 @@ for plan in "$plans"/*.txt; do
   done
 done
 
-cat > range.txt <<'PLAN'
-field 500 250
-fence 200,0 200,250
-gate 200,110 200,140
-pen 360,60 490,190
-gate 360,110 360,140
-herd 120,125
-riders 20,125
-PLAN
-expect_exit 0 "$PROGRAM" range.txt --herd 1000 --riders 12 --flight-zone 20
+expect_exit 0 "$PROGRAM" "$range" --herd 1000 --riders 12 --flight-zone 20
 expect_text err 'drive finished: 1000 of 1000 in the pen'
 
-echo 'order 1 0:10 1:00 lope 190,20 300,20' >> range.txt
-expect_exit 0 "$PROGRAM" range.txt --herd 1000 --riders 12 --flight-zone 20 --compare
+{ cat "$range"; echo 'order 1 0:10 1:00 lope 190,20 300,20'; } > orders.txt
+expect_exit 0 "$PROGRAM" orders.txt --herd 1000 --riders 12 --flight-zone 20 --compare
 expect_text err 'in the pen; without orders: drive finished: 1000 of 1000 in the pen'
 
 # README.md gives these times.
@@ -49,7 +32,7 @@ expect_exit 0 "$PROGRAM" "$plans/blocked-gate.txt" --compare
 expect_text out 'Drive finished in 1:11'
 expect_text out 'Drive finished in 0:30'
 
-expect_exit 1 "$PROGRAM" range.txt --time-limit 5s
+expect_exit 1 "$PROGRAM" orders.txt --time-limit 5s
 expect_text out 'Out of time at 0:05'
 
 # Only a real process can have its standard input redirected from a file.
