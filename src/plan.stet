@@ -190,4 +190,13 @@ pub fn order_mistake(order: Order, message: Str) -> PlanError {
   PlanError { line_number: order.line_number, message }
 }
 
+pub fn gate_mistake(gate: Gate, complaint: Str) -> PlanError {
+  PlanError { line_number: gate.line_number, message: "{gate.name} {complaint}" }
+}
+
+// A drawing may seem to have a way, so a refusal for having none says what counts as one.
+pub fn with_the_limit(complaint: Str) -> Text {
+  "{complaint} (a gap under {min_way_meters} m counts as closed)"
+}
+
 fn missing(keyword: Str) -> PlanError { mistake("the plan has no {keyword} line") }

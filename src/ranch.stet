@@ -1,12 +1,12 @@
 // Builds the ground from a plan: cuts an opening for each gate, works out which way is forward
 // through it, and refuses a plan that can't be driven.
 import ./fencing { is_where_drawn, opens_only_at_gates }
-import ./gaps { is_too_narrow, min_way_meters, slits }
-import ./geometry { Point, Rectangle, Segment, is_same_line, segment }
+import ./gaps { is_too_narrow, min_way_meters }
+import ./geometry { Rectangle, Segment, is_same_line, segment }
+import ./ground { Ground }
 import ./meters { Vec }
 import ./mouths { Mouth }
-import ./orders { Order }
-import ./plan { Gate, Plan, PlanError, mistake, order_mistake }
+import ./plan { Gate, Plan, PlanError, gate_mistake, with_the_limit }
 import ./routes { Routes, clearance }
 
 pub data Ranch {
@@ -59,28 +59,23 @@ pub fn Ranch.new(drawing: Plan) -> Ranch {
   gateways = gates.map(gate => gate.gateway)
   rails = fencing.all_rails(drawn, gateways)
   spec (cut_rails, cut_for) = (rails, gateways)
-  fences = rails + drawing.field.sides()
-  too_narrow = slits(fences, gateways)
+  ground = Ground(drawing.pen, rails + drawing.field.sides(), gateways)
+  ground.check_starts(drawing)
 
   var ranch = Ranch {
     field: drawing.field,
     pen: drawing.pen,
-    open_routes: Routes(fences, too_narrow),
-    shut_routes: Routes(fences + gateways, too_narrow),
-    slits: too_narrow,
-    fences,
+    fences: ground.fences,
+    slits: ground.slits,
     gates,
+    open_routes: ground.open_routes,
+    shut_routes: ground.shut_routes,
   }
 
-  ranch.check_start("the herd", drawing.herd, drawing.herd)
-  ranch.check_start("the riders", drawing.riders, drawing.herd)
-  for i, stray in drawing.strays { ranch.check_start("stray {i + 1}", stray, drawing.herd) }
-
-  if ranch.pen.contains(drawing.herd) { fail mistake("the herd can't start in the pen") }
   ranch.orient_gates(meters.of(drawing.herd))
   ranch.drop_dead_ends()
   ranch.mouths = mouths.find(ranch)
-  for order in drawing.orders { ranch.check_points(order, drawing.herd) }
+  for order in drawing.orders { ground.check_points(order, drawing.herd) }
 
   spec turned = ranch.gates.map(gate => gate.gateway)
   prove every fence in drawn { opens_only_at_gates(fence, ranch.fences, turned) } by {
@@ -161,42 +156,6 @@ fn hung_width(drawn: Segment, hung: Segment) -> F64 {
   along = meters.direction(meters.of(hung.from), meters.of(hung.to))
   unrounded = along.dot(meters.of(drawn.to) - meters.of(drawn.from))
   unrounded.clamp(meters.length(hung), meters.length(hung) + 0.015)
-}
-
-fn Ranch.check_start(self, who: Str, start: Point, herd: Point) {
-  if not meters.has_room(meters.of(start), clearance, @fences + @gates.map(gate => gate.gateway)) {
-    fail mistake("{who} can't start on a fence or in a gateway")
-  }
-
-  if not meters.has_room(meters.of(start), clearance, @slits) {
-    fail mistake(with_the_limit("{who} can't start in a narrow gap"))
-  }
-
-  if @open_routes.find(meters.of(start), meters.of(herd)) is none {
-    fail mistake(with_the_limit("fences cut {who} off from the herd"))
-  }
-}
-
-fn Ranch.check_points(self, order: Order, herd: Point) {
-  // A point that's exactly at the limit may measure a hair under it.
-  room = clearance - 0.000_001
-  for spot in order.points.map(meters.of) {
-    name = "{spot.x},{spot.y}"
-    if not meters.has_room(spot, room, @fences) {
-      fail order_mistake(order, "{name} is under {clearance * 100} cm from a fence")
-    }
-
-    if not meters.has_room(spot, room, @slits) {
-      fail order_mistake(
-        order,
-        with_the_limit("{name} is under {clearance * 100} cm from a narrow gap"),
-      )
-    }
-
-    if @open_routes.find(spot, meters.of(herd)) is none {
-      fail order_mistake(order, with_the_limit("fences cut {name} off from the herd"))
-    }
-  }
 }
 
 // A straight walk through one part of a gateway.
@@ -314,13 +273,4 @@ fn no_way_through(gate: Gate) -> PlanError {
     gate,
     with_the_limit("has no way through it: a fence is across it or too close to it"),
   )
-}
-
-// A drawing may seem to have a way, so a refusal for having none says what counts as one.
-fn with_the_limit(complaint: Str) -> Text {
-  "{complaint} (a gap under {min_way_meters} m counts as closed)"
-}
-
-fn gate_mistake(gate: Gate, complaint: Str) -> PlanError {
-  PlanError { line_number: gate.line_number, message: "{gate.name} {complaint}" }
 }
