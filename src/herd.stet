@@ -5,7 +5,8 @@ import vectors { vec2 }
 import ./crowd
 import ./geometry { Point, Segment, segment }
 import ./meters { Vec }
-import ./ranch as ranches { Aim, Ranch }
+import ./openings
+import ./ranch { Aim, Ranch }
 import ./recording { frame_seconds, frames_per_second }
 
 const walking_speed = 1.7
@@ -283,7 +284,7 @@ fn into_the_opening(at: Vec, ranch: Ranch, aim: Aim, moving: Vec, eagerness: F64
 
 // One that has just come through an opening walks on, to make way for those behind.
 fn out_of_the_opening(at: Vec, opening: Segment) -> Vec {
-  ranches.forward(opening) * max(1 - meters.distance_to(opening, at) / gateway_clearing, 0.0)
+  openings.forward(opening) * max(1 - meters.distance_to(opening, at) / gateway_clearing, 0.0)
 }
 
 fn to_the_feed(at: Vec, ranch: Ranch) -> Vec { meters.capped((ranch.feed() - at) / 9, 1.1) }

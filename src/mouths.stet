@@ -3,8 +3,8 @@
 import ./gaps
 import ./geometry { Segment, segment }
 import ./meters { Vec }
-import ./ranch as ranches { Passage, Ranch }
-import ./routes { clearance }
+import ./openings { Passage }
+import ./routes { Routes, clearance }
 
 // A herd that's pushed toward a way of this many meters goes through without being drawn to it.
 const wide_meters = 8.0
@@ -13,42 +13,43 @@ const wide_meters = 8.0
 pub data Mouth { line: Segment, passage: Passage }
 
 pub fn Mouth.is_ahead_of(self, at: Vec) -> Bool {
-  (@passage.spot - at).dot(ranches.forward(@line)) >= 0
+  (@passage.spot - at).dot(openings.forward(@line)) >= 0
 }
 
-// For each gate, the mouths that lead toward it.
-pub fn find(ranch: Ranch) -> List<List<Mouth>> {
-  open = gaps.narrows(ranch.fences, wide_meters).map(across).filter(mouth => {
-    meters.has_room(mouth.passage.spot, clearance, ranch.shut_routes.barriers)
-      and ranch.shut_routes.is_in_sight(mouth.passage.before, mouth.passage.after)
+// For each gate, the mouths that lead toward it. It takes each gate's passages, and the routes that
+// pass through no gate.
+pub fn find(fences: [Segment], gates: [List<Passage>], routes: Routes) -> List<List<Mouth>> {
+  open = gaps.narrows(fences, wide_meters).map(across).filter(mouth => {
+    meters.has_room(mouth.passage.spot, clearance, routes.barriers)
+      and routes.is_in_sight(mouth.passage.before, mouth.passage.after)
   })
 
-  List.filled_by(ranch.gates.size, gate => open.filter_map(mouth => mouth.facing(gate, ranch)))
+  gates.map(gate => open.filter_map(mouth => mouth.facing(gate, routes)))
 }
 
 fn across(line: Segment) -> Mouth {
-  (spot, onward) = (meters.middle(line), ranches.forward(line) * gaps.gate_approach)
+  (spot, onward) = (meters.middle(line), openings.forward(line) * gaps.gate_approach)
   Mouth { line, passage: Passage { before: spot - onward, spot, after: spot + onward } }
 }
 
 // It's none if going through, either way, hardly shortens the walk to the gate.
-fn Mouth.facing(self, gate: Size, ranch: Ranch) -> Mouth? {
-  saved = (try walk_to(gate, @passage.before, ranch)) - (try walk_to(gate, @passage.after, ranch))
+fn Mouth.facing(self, gate: [Passage], routes: Routes) -> Mouth? {
+  saved = (try walk_to(gate, @passage.before, routes)) - (try walk_to(gate, @passage.after, routes))
   if saved.abs() <= gaps.gate_approach { return none }
   if saved > 0 { self } else { across(@line.reversed()) }
 }
 
-fn walk_to(gate: Size, from: Vec, ranch: Ranch) -> F64? {
-  ranch.passages[gate].filter_map(each => ranch.shut_routes.find(from, each.before)?.length).min()
+fn walk_to(gate: [Passage], from: Vec, routes: Routes) -> F64? {
+  gate.filter_map(passage => routes.find(from, passage.before)?.length).min()
 }
 
-// Whether the way between two spots goes backward through a mouth that leads toward that gate.
-pub fn is_back_through_one(ranch: Ranch, gate: Size, from: Vec, to: Vec) -> Bool {
-  if ranch.mouths[gate].is_empty() { return false }
-  trail = ranch.shut_routes.trail(from, to) else return false
+// Whether the way between two spots goes backward through any of those mouths.
+pub fn is_back_through_one(mouths: [Mouth], routes: Routes, from: Vec, to: Vec) -> Bool {
+  if mouths.is_empty() { return false }
+  trail = routes.trail(from, to) else return false
   for i in 1..trail.size {
     leg = segment(meters.nearest_point(trail[i - 1]), meters.nearest_point(trail[i]))
-    if ranch.mouths[gate].any(mouth => mouth.line.crossing(leg) == :backward) { return true }
+    if mouths.any(mouth => mouth.line.crossing(leg) == :backward) { return true }
   }
 
   false

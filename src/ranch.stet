@@ -6,8 +6,9 @@ import ./geometry { Rectangle, Segment, is_same_line, segment }
 import ./ground { Ground }
 import ./meters { Vec }
 import ./mouths { Mouth }
+import ./openings { Passage }
 import ./plan { Gate, Plan, PlanError, gate_mistake, with_the_limit }
-import ./routes { Routes, clearance }
+import ./routes { Routes }
 
 pub data Ranch {
   field: Rectangle,
@@ -74,7 +75,7 @@ pub fn Ranch.new(drawing: Plan) -> Ranch {
 
   ranch.orient_gates(meters.of(drawing.herd))
   ranch.drop_dead_ends()
-  ranch.mouths = mouths.find(ranch)
+  ranch.mouths = mouths.find(ranch.fences, ranch.passages, ranch.shut_routes)
   for order in drawing.orders { ground.check_points(order, drawing.herd) }
 
   spec turned = ranch.gates.map(gate => gate.gateway)
@@ -88,11 +89,6 @@ pub fn Ranch.new(drawing: Plan) -> Ranch {
   }
 
   ranch
-}
-
-// The unit vector that points forward through a gateway.
-pub fn forward(gateway: Segment) -> Vec {
-  meters.direction(meters.of(gateway.from), meters.of(gateway.to)).perpendicular()
 }
 
 // The spot to make for: beyond the gate if there's a clear run through it, or else just before it.
@@ -158,11 +154,6 @@ fn hung_width(drawn: Segment, hung: Segment) -> F64 {
   unrounded.clamp(meters.length(hung), meters.length(hung) + 0.015)
 }
 
-// A straight walk through one part of a gateway.
-pub data Passage { before: Vec, spot: Vec, after: Vec }
-
-fn Passage.enters(self, pen: Rectangle) -> Bool { pen.contains(meters.nearest_point(@after)) }
-
 // Walks the course, entering each gate from whichever side is the shorter way from the last. A
 // fence may divide a gateway, so the walk goes on from each part that the herd can reach.
 fn Ranch.orient_gates(edit self, herd: Vec) {
@@ -181,7 +172,7 @@ fn Ranch.orient_gates(edit self, herd: Vec) {
       // A way is this gate, facing one way or the other. Saying so saves the prover a long search.
       invariant every way in ways { is_same_line(way.0, gate.gateway) }
 
-      open = passages(gateway, @open_routes.barriers, @shut_routes)
+      open = openings.passages(gateway, @open_routes.barriers, @shut_routes)
       if open.is_empty() { fail no_way_through(gate) }
       if not is_last and open.any(passage => passage.enters(@pen)) {
         fail gate_mistake(gate, "leads into the pen, so it has to be last")
@@ -222,7 +213,8 @@ fn Ranch.orient_gates(edit self, herd: Vec) {
 
 // A fence behind the last gate may leave the herd only a sliver of the pen.
 fn Ranch.has_room_in_the_pen(self, passage: Passage, gateway: Segment) -> Bool {
-  passage.enters(@pen) and gaps.opens_out(passage.after, forward(gateway), @shut_routes.barriers)
+  passage.enters(@pen)
+    and gaps.opens_out(passage.after, openings.forward(gateway), @shut_routes.barriers)
 }
 
 // A part of a gate may lead only into a pocket behind it.
@@ -237,35 +229,6 @@ spec fn are_turned(gates: [Gate], before: [Gate]) -> Bool {
   gates.size == before.size and every i, gate in gates {
     gate.name == before[i].name and is_same_line(gate.gateway, before[i].gateway)
   }
-}
-
-// One passage for each part of the gateway where an animal fits, and has a meter that's clear of
-// the walls on both sides. It works from the middle outward, by 5 cm at most in a gate that's up to
-// 500 m wide.
-fn passages(gateway: Segment, walls: [Segment], routes: Routes) -> List<Passage> {
-  onward = forward(gateway)
-  approach = onward * gaps.gate_approach
-  notches = (meters.length(gateway) * 10).ceil().to_int_clamped(50, 5000)
-  notch = (meters.of(gateway.to) - meters.middle(gateway)) / F64(notches)
-  var found = List<Passage>()
-  for offset in List.filled_by(2 * notches - 1, i => i + 1 - notches).sorted_by(i => i.abs()) {
-    spot = meters.middle(gateway) + notch * F64(offset)
-    if not meters.has_room(spot, clearance, walls) { continue }
-    if not meters.is_in_sight(spot - approach, spot + approach, walls) { continue }
-    (before, after) = (step_off(spot, -onward, routes), step_off(spot, onward, routes))
-    is_known = found.any(
-      known => routes.is_in_sight(known.before, before) and routes.is_in_sight(known.after, after)
-    )
-    if not is_known { found.push(Passage { before, spot, after }) }
-  }
-
-  found
-}
-
-// A meter from a spot in a gateway, or just off its line if another gate is that near.
-fn step_off(spot: Vec, heading: Vec, routes: Routes) -> Vec {
-  near = spot + heading * meters.just_past
-  if routes.is_in_sight(near, spot + heading) { spot + heading } else { near }
 }
 
 fn no_way_through(gate: Gate) -> PlanError {

@@ -2,6 +2,7 @@ import vectors { vec2 }
 import ./fixtures {
   Degrees, Quarters, blocked, complaint, easting, ranch_of, step, the_limit, two_paddocks, written,
 }
+import ./geometry { Point }
 
 // The two paddocks, with another middle fence and gate.
 fn ranch_with(fence: Str, gate: Str) -> Ranch {
@@ -30,8 +31,7 @@ test "a gate opens its fence between the posts, and nowhere else" {
 test "a gate that's drawn a little off a slanted fence is hung on it" {
   ranch = ranch_of(two_paddocks.replace("40,0 40,50", "39,0 41,50"))
   expect step(38, 25, 42, 25).is_clear_of(ranch.fences)
-  expect ranch.gates[0].gateway
-    == segment(geometry.Point { x: 4016, y: 2899 }, geometry.Point { x: 3984, y: 2101 })
+  expect ranch.gates[0].gateway == segment(Point { x: 4016, y: 2899 }, Point { x: 3984, y: 2101 })
 }
 
 test "a gate near a fence of any slant opens it just between the posts" (
@@ -81,8 +81,8 @@ test "a gate moves to the nearest fence within 1 m, and opens those within 25 cm
   }
 
   moved = segment(
-    geometry.Point { x: 4000 + 25 * (chosen else first), y: 2100 },
-    geometry.Point { x: 4000 + 25 * (chosen else second), y: 2900 },
+    Point { x: 4000 + 25 * (chosen else first), y: 2100 },
+    Point { x: 4000 + 25 * (chosen else second), y: 2900 },
   )
   expect ranch.gates[0].gateway == moved.reversed()
   for line in lines {
@@ -93,7 +93,7 @@ test "a gate moves to the nearest fence within 1 m, and opens those within 25 cm
 
 test "opening a second fence beside a gate leaves no gap where a third one joins it" {
   ranch = ranch_of("{two_paddocks}\nfence 40.25,0 40.25,50\nfence 40.25,18 60,18")
-  at_the_joint = segment(geometry.Point { x: 4024, y: 1800 }, geometry.Point { x: 4026, y: 1790 })
+  at_the_joint = segment(Point { x: 4024, y: 1800 }, Point { x: 4026, y: 1790 })
   expect not at_the_joint.is_clear_of(ranch.fences)
 }
 
@@ -112,7 +112,7 @@ test "the limit of 1 m is exact on a slant" {
   fence = each("30,5 60,45", "60,45 30,5", "33,9 57,41")
   expect ranch_with(fence, "42.8,20.4 47.2,29.6").gates[0].gateway == step(48, 29, 42, 21)
   expect ranch_with(fence, "41.2,21.6 47.2,29.61").gates[0].gateway.from
-    == geometry.Point { x: 4720, y: 2961 }
+    == Point { x: 4720, y: 2961 }
 }
 
 test "a tie goes to the pen's side, or else to the fence that's listed first" {

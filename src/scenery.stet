@@ -5,7 +5,8 @@ import random
 import vectors { vec2 }
 import ./geometry { Rectangle, Segment }
 import ./meters { Vec }
-import ./ranch as ranches { Ranch }
+import ./openings
+import ./ranch { Ranch }
 
 pub const margin = 40
 const header_height = 100
@@ -104,7 +105,7 @@ fn area(shape: Rectangle, color: Str) -> Html {
 
 // The line where cattle are counted, and an arrow that points forward through it.
 fn gateway(between: Segment, view: View) -> Html {
-  degrees = meters.angle(ranches.forward(between)).to_fixed(0)
+  degrees = meters.angle(openings.forward(between)).to_fixed(0)
   """
     <g fill='none' stroke='#fff' stroke-linecap='round' stroke-linejoin='round'>
     <path class='gateway' d='{line(between)}' stroke-width='{view.px(2)}' stroke-dasharray='{view.px(4)}'/>

@@ -137,7 +137,12 @@ pub fn Survey.push_for(self, ranch: Ranch, stray: Animal) -> Push {
       and ranch.shut_routes.find(stray.at, bunch.push.center) is some(route) {
     gate = meters.middle(ranch.gates[bunch.leg].gateway)
     if route.length < meters.distance(stray.at, gate)
-        and not mouths.is_back_through_one(ranch, stray.leg, stray.at, bunch.push.center) {
+        and not mouths.is_back_through_one(
+          ranch.mouths[stray.leg],
+          ranch.shut_routes,
+          stray.at,
+          bunch.push.center,
+        ) {
       goal = route.next
     }
   }
