@@ -6,8 +6,6 @@ import ./fixtures {
   two_paddocks, usual, written,
 }
 import ./geometry { Point, segment }
-import ./meters
-import ./plan { PlanError }
 import ./ranch { Ranch }
 
 const wide_gate = two_paddocks.replace("40,21 40,29", "40,15 40,35")

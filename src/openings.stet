@@ -15,6 +15,11 @@ pub data Passage { before: Vec, spot: Vec, after: Vec }
 
 pub fn Passage.enters(self, pen: Rectangle) -> Bool { pen.contains(meters.nearest_point(@after)) }
 
+// Whether the routes lead from a spot to any of those passages.
+pub fn can_reach(targets: [Passage], from: Vec, routes: Routes) -> Bool {
+  targets.any(passage => routes.find(from, passage.before) is not none)
+}
+
 // One passage for each part of the gateway where an animal fits, and has a meter that's clear of
 // the walls on both sides. It works from the middle outward, by 5 cm at most in a gate that's up to
 // 500 m wide.
