@@ -8,6 +8,7 @@ import ./gaps
 import ./geometry { Segment, segment }
 import ./jobs
 import ./roster { Roster }
+import ./routes { clearance }
 
 // This bunch heads east.
 const bunch: List<(F64, F64)> = [(25, 23), (25, 25), (25, 27)]
@@ -81,7 +82,8 @@ test "a rider who has a way to their work rides it, whatever their job" (seed: I
     job = [Job.drive, :flank(:left), :flank(:right), :fetch(2), :wait][rng.below(5)]
     var riders: List<Rider> = [Rider { at: start, velocity: meters.zero }]
     var track: List<Vec> = [start]
-    while meters.distance(riders[0].at, target(ranch, herd, survey, [job], 0, riders[0].at)) > 1 {
+    while meters.distance(riders[0].at, work.target(ranch, herd, survey, [job], 0, riders[0].at))
+        > 1 {
       from = riders[0].at
       expect F64(track.size) * frame_seconds < way.length / top_speed + 20
       expect track.size < 20 or track.last_items(20).any(at => meters.distance(at, from) > 2)
