@@ -10,8 +10,7 @@ import ./orders { obeys }
 import ./plan { Plan, mistake, order_mistake }
 import ./ranch { Ranch }
 import ./recording { Recording, frame_seconds, frames_per_second }
-import ./rides { Rides }
-import ./riding { Rider }
+import ./riding { Riders }
 import ./roster { Roster }
 import ./survey { Standing, Survey }
 
@@ -78,9 +77,8 @@ pub fn run(drawing: Plan, ranch: Ranch, settings: Settings) -> Recording {
   walls = ranch.fences + ranch.slits
   var drive = Recording(walls, gateways, ranch.pen, cattle, starts, first_roster)
   var herd = Herd(ranch, cattle, settings.flight_zone, settings.seed)
-  var riders =
-    drive.now().riders.map(point => Rider { at: meters.of(point), velocity: meters.zero })
-  var standings = List<Standing>(), rides = Rides(drawing.orders, ranch.open_routes)
+  var riders = Riders(ranch, starts, drawing.orders)
+  var standings = List<Standing>()
 
   while not drive.is_finished()
       and F64(drive.frames.size) * frame_seconds <= settings.time_limit.float_seconds() {
@@ -88,7 +86,7 @@ pub fn run(drawing: Plan, ranch: Ranch, settings: Settings) -> Recording {
       obeys(frame.roster.jobs, drawing.orders, max(t - 1, 0) / frames_per_second)
     }
 
-    spots = riders.map(rider => rider.at)
+    spots = riders.spots()
     var roster = drive.now().roster
     second = (drive.frames.size - 1) / frames_per_second
     roster.set_orders(orders.in_force(drawing.orders, settings.rider_count, second))
@@ -100,13 +98,10 @@ pub fn run(drawing: Plan, ranch: Ranch, settings: Settings) -> Recording {
 
     jobs.choose(edit roster, ranch, herd.animals, survey, spots, jobs.settling(drive.frames))
 
-    riders_to = riding.next_steps(ranch, herd, survey, roster.jobs, edit riders, edit rides)
+    riders_to = riders.next_steps(ranch, herd, survey, roster.jobs)
     drive.advance(herd.next_steps(ranch, spots), riders_to, roster)
     herd.arrive(ranch, drive.now().cattle)
-    for i, point in drive.now().riders {
-      riders[i].at = meters.of(point)
-      riders[i].velocity = (meters.of(point) - spots[i]) / frame_seconds
-    }
+    riders.arrive(drive.now().riders)
   }
 
   drive

@@ -3,7 +3,7 @@
 // So one who's getting nowhere lays a trail to their work, and follows it as they would an order's.
 import ./meters { Vec }
 import ./recording { frames_per_second }
-import ./rides { Ride, Rides }
+import ./rides { Ride, Scout }
 import ./roster { Job }
 import ./routes { Routes }
 
@@ -22,7 +22,7 @@ pub fn Headway.update(
   at: Vec,
   target: Vec,
   routes: Routes,
-  edit rides: Rides,
+  edit scout: Scout,
 ) {
   if self is :escaping(laid_for, ride) and is_same_work(job, laid_for) and ride.goes_on_from(at) {
     return
@@ -33,7 +33,7 @@ pub fn Headway.update(
     self = if frames < caught_frames {
       :near(spot, frames + 1)
     } else {
-      :escaping(job, rides.toward(at, target))
+      :escaping(job, scout.toward(at, target))
     }
   } else {
     self = :near(at, 0)

@@ -1,34 +1,25 @@
-// Carries out orders. A rider under one heeds nobody, so their whole trail is laid as they set off,
-// and they follow it at an even pace. So does a rider who's getting free of a fence.
+// A ride follows a trail that's laid once, as the rider sets off, at an even pace and giving way to
+// nobody. Riders take one to carry out an order, or to get free of a fence.
 import ./geometry { Point }
 import ./meters { Vec }
-import ./orders { Order }
 import ./recording { frame_seconds }
 import ./routes { Routes, clearance }
 
-pub type Rides {
-  orders: [Order],
+// Lays the trails.
+pub type Scout {
   routes: read Routes,
   // These are slow to work out, so that waits until a trail is laid.
   wide_routes: Routes? = none,
-  // By the order's index.
-  begun: Map<Size, Ride> = Map(),
 }
 
-pub fn Rides.new(orders: [Order], routes: Routes) -> Rides { Rides { orders, routes } }
+pub fn Scout.new(routes: Routes) -> Scout { Scout { routes } }
 
-// Where the rider under that order wants to be in the next frame.
-pub fn Rides.next_step(edit self, order: Size, at: Vec) -> Point {
-  if not @begun.has(order) {
-    trail = @trail_through(at, @orders[order].points)
-    @begun[order] = Ride { trail, at }
-  }
-
-  @begun[order].advance(@orders[order].pace.speed, @routes)
+pub fn Scout.through(edit self, at: Vec, points: [Point]) -> Ride {
+  Ride { trail: @trail_through(at, points), at }
 }
 
 // Unlike an order's point, a job's target may be right against a fence, so this may stop short.
-pub fn Rides.toward(edit self, at: Vec, target: Vec) -> Ride {
+pub fn Scout.toward(edit self, at: Vec, target: Vec) -> Ride {
   var trail = @trail_through(at, [meters.nearest_point(target)])
   end = trail.pop() else panic("a trail has a start")
   bend = trail.last() else end
@@ -41,7 +32,7 @@ pub fn Rides.toward(edit self, at: Vec, target: Vec) -> Ride {
 }
 
 // A rider who has no way to a point goes no farther, though each had one to the herd's start.
-fn Rides.trail_through(edit self, start: Vec, points: [Point]) -> List<Vec> {
+fn Scout.trail_through(edit self, start: Vec, points: [Point]) -> List<Vec> {
   if @wide_routes is none { @wide_routes = @routes.widened() }
   var trail: List<Vec> = [start]
   for to in points.map(meters.of) {

@@ -8,10 +8,12 @@ import ./ranch { Ranch }
 
 // Where a rider is in each frame of the plan's first order, until they stand still.
 fn track_of(drawing: plan.Plan, ranch: Ranch) -> List<Vec> {
-  var rides = Rides(drawing.orders, ranch.open_routes)
-  var track: List<Vec> = [meters.of(drawing.riders)]
+  (order, start) = (drawing.orders[0], meters.of(drawing.riders))
+  var scout = Scout(ranch.open_routes)
+  var ride = scout.through(start, order.points)
+  var track: List<Vec> = [start]
   while track.size < 3 or track.last_items(3).any(at => at != track[track.size - 1]) {
-    track.push(meters.of(rides.next_step(0, track[track.size - 1])))
+    track.push(meters.of(ride.advance(order.pace.speed, ranch.open_routes)))
   }
 
   track[..track.size - 2].list()

@@ -23,9 +23,8 @@ fn steps_with_the_bunch(strays: [(F64, F64)]) -> List<Point> {
   survey = Survey(ranch, herd.animals, roster.jobs)
   jobs.choose(edit roster, ranch, herd.animals, survey, spots)
   expect roster.jobs == [:drive, :flank(:left), :flank(:right), :fetch(3)]
-  var riders = spots.map(at => Rider { at, velocity: meters.zero })
-  var rides = Rides([], ranch.open_routes)
-  next_steps(ranch, herd, survey, roster.jobs, edit riders, edit rides)[..3]
+  var riders = Riders(ranch, spots.map(meters.nearest_point), orders: [])
+  riders.next_steps(ranch, herd, survey, roster.jobs)[..3]
 }
 
 // In meters from the bunch's middle. Any nearer, and the stray could have joined it.
@@ -72,7 +71,6 @@ test "a rider who has a way to their work rides it, whatever their job" (seed: I
   ranch = tangle(edit rng)
   herd = herd_at(ranch, [(12, 19), (12, 21), (10, 35)])
   survey = Survey(ranch, herd.animals, [])
-  var rides = Rides([], ranch.open_routes)
   ends = gaps.ends_of(ranch.fences).filter(end => 0 < end.x < 7500)
   for _ in 0..100 {
     end = meters.of(ends[rng.below(ends.size)])
@@ -80,19 +78,18 @@ test "a rider who has a way to their work rides it, whatever their job" (seed: I
     if not meters.has_room(start, clearance, ranch.open_routes.barriers) { continue }
     way = ranch.open_routes.find(start, vec2(12.0, 20.0)) else continue
     job = [Job.drive, :flank(:left), :flank(:right), :fetch(2), :wait][rng.below(5)]
-    var riders: List<Rider> = [Rider { at: start, velocity: meters.zero }]
+    var riders = Riders(ranch, [meters.nearest_point(start)], orders: [])
     var track: List<Vec> = [start]
-    while meters.distance(riders[0].at, work.target(ranch, herd, survey, [job], 0, riders[0].at))
-        > 1 {
-      from = riders[0].at
+    loop {
+      from = riders.spots()[0]
+      if meters.distance(from, work.target(ranch, herd, survey, [job], 0, from)) <= 1 { break }
       expect F64(track.size) * frame_seconds < way.length / top_speed + 20
       expect track.size < 20 or track.last_items(20).any(at => meters.distance(at, from) > 2)
 
-      to = next_steps(ranch, herd, survey, [job], edit riders, edit rides)[0]
+      to = riders.next_steps(ranch, herd, survey, [job])[0]
       expect_clear_stride(segment(meters.nearest_point(from), to), ranch)
       track.push(meters.of(to))
-      riders[0].at = meters.of(to)
-      riders[0].velocity = (meters.of(to) - from) / frame_seconds
+      riders.arrive([to])
     }
   }
 }
