@@ -2,9 +2,9 @@
 import random
 import vectors { vec2 }
 import ./crowd
+import ./foreman { Foreman }
 import ./geometry { Point }
 import ./herd { Herd }
-import ./jobs
 import ./meters
 import ./orders { obeys }
 import ./plan { Plan, mistake, order_mistake }
@@ -12,7 +12,6 @@ import ./ranch { Ranch }
 import ./recording { Recording, frame_seconds, frames_per_second }
 import ./riding { Riders }
 import ./roster { Roster }
-import ./survey { Standing, Survey }
 
 // Meters between neighbors at the start.
 const cattle_spacing = 3.0
@@ -78,7 +77,7 @@ pub fn run(drawing: Plan, ranch: Ranch, settings: Settings) -> Recording {
   var drive = Recording(walls, gateways, ranch.pen, cattle, starts, first_roster)
   var herd = Herd(ranch, cattle, settings.flight_zone, settings.seed)
   var riders = Riders(ranch, starts, drawing.orders)
-  var standings = List<Standing>()
+  var foreman = Foreman()
 
   while not drive.is_finished()
       and F64(drive.frames.size) * frame_seconds <= settings.time_limit.float_seconds() {
@@ -86,20 +85,9 @@ pub fn run(drawing: Plan, ranch: Ranch, settings: Settings) -> Recording {
       obeys(frame.roster.jobs, drawing.orders, max(t - 1, 0) / frames_per_second)
     }
 
-    spots = riders.spots()
-    var roster = drive.now().roster
-    second = (drive.frames.size - 1) / frames_per_second
-    roster.set_orders(orders.in_force(drawing.orders, settings.rider_count, second))
-    survey = Survey(ranch, herd.animals, roster.jobs, standings)
-    standings = survey.standings
-    if roster.crew_size() < drive.now().roster.crew_size() {
-      jobs.call_back_to_the_bunch(edit roster, herd.animals, survey)
-    }
-
-    jobs.choose(edit roster, ranch, herd.animals, survey, spots, jobs.settling(drive.frames))
-
+    (roster, survey) = foreman.next_roster(drive, drawing.orders, ranch, herd.animals)
     riders_to = riders.next_steps(ranch, herd, survey, roster.jobs)
-    drive.advance(herd.next_steps(ranch, spots), riders_to, roster)
+    drive.advance(herd.next_steps(ranch, riders.spots()), riders_to, roster)
     herd.arrive(ranch, drive.now().cattle)
     riders.arrive(drive.now().riders)
   }
