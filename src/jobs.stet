@@ -2,10 +2,11 @@
 // that the labels in a clip hold still long enough to read. Riders under orders are left out.
 import ./herd { Animal }
 import ./meters { Vec }
+import ./pushes { Push }
 import ./ranch { Ranch }
 import ./recording { Frame, frames_per_second }
 import ./roster { Job, Roster, Side, has_same_orders }
-import ./survey { Push, Survey, has_a_rider }
+import ./survey { Survey }
 
 // A lone rider doesn't leave a bunch that's this many meters from its gate.
 const committed_distance = 15.0
@@ -142,6 +143,15 @@ fn wait_if_free(edit roster: Roster) {
   for rider in 0..roster.jobs.size {
     if is_free(roster.jobs[rider]) { roster.assign(rider, :wait) }
   }
+}
+
+// Whether a rider is fetching any animal of the group.
+fn has_a_rider(group: Size, groups: [Size], jobs: [Job]) -> Bool {
+  claim every job in jobs {
+    if not result and job is :fetch(stray) { stray < groups.size and groups[stray] != group }
+  }
+
+  jobs.any(job => job is :fetch(stray) and groups[stray] == group)
 }
 
 fn is_free(job: Job) -> Bool { job is not :fetch(_) | :ordered(_) }

@@ -1,10 +1,11 @@
 // Where each job puts a rider, and the way around to it that doesn't scatter the cattle.
 import ./herd { Herd }
 import ./meters { Vec }
+import ./pushes { Push }
 import ./ranch { Ranch }
 import ./roster { Job, Side }
 import ./routes { Routes, clearance }
-import ./survey { Push, Survey }
+import ./survey { Survey }
 import ./waiting
 
 // How near a rider comes to the cattle, as a share of the flight zone.
