@@ -51,16 +51,16 @@ fn fill(
 
 fn offset(cell: (Int, Int)) -> Vec { vec2(F64(cell.0) + F64(cell.1) / 2, F64(cell.1) * 0.866) }
 
-// For each spot, the others that are within `reach`, with no fence between.
-pub fn neighbors(spots: [Vec], reach: F64, fences: [Segment]) -> List<List<Size>> {
+// For each spot, the others that are within `reach`, with no barrier between.
+pub fn neighbors(spots: [Vec], reach: F64, barriers: [Segment]) -> List<List<Size>> {
   var found = List.filled(spots.size, List<Size>())
   west_to_east = List.filled_by(spots.size, i => i).sorted_by(i => spots[i].x)
   for rank, i in west_to_east {
-    is_in_the_open = meters.has_room(spots[i], reach + 0.1, fences)
+    is_in_the_open = meters.has_room(spots[i], reach + 0.1, barriers)
     for j in west_to_east[rank + 1..] {
       if spots[j].x - spots[i].x > reach { break }
       if meters.distance(spots[i], spots[j]) > reach { continue }
-      if is_in_the_open or meters.is_in_sight(spots[i], spots[j], fences) {
+      if is_in_the_open or meters.is_in_sight(spots[i], spots[j], barriers) {
         found[i].push(j)
         found[j].push(i)
       }

@@ -70,9 +70,10 @@ test "the neighbors are those that comparing every pair finds" (places: List<(u8
 }
 
 test "a crowd goes around a corner only if it doesn't fit in sight of its start" {
-  walls = corral.sides() + [geometry.segment(Point { x: 400, y: 100 }, Point { x: 400, y: 900 })]
-  [few, many] = [5, 16].map(count => spread(vec2(2.0, 2.0), count, 2, walls) else panic("no room"))
-    else panic("there are two")
+  barriers = corral.sides() + [geometry.segment(Point { x: 400, y: 100 }, Point { x: 400, y: 900 })]
+  [few, many] = [5, 16].map(
+    count => spread(vec2(2.0, 2.0), count, 2, barriers) else panic("no room")
+  ) else panic("there are two")
   expect few.all(spot => spot.x < 4) and many.any(spot => spot.x > 4)
 }
 

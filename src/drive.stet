@@ -27,9 +27,9 @@ pub data Settings {
 } where herd_size >= 1, rider_count >= 1, flight_zone > 0
 
 pub fn run(drawing: Plan, ranch: Ranch, settings: Settings) -> Recording {
-  // A recording lets nobody cross its fences, so nobody gets through a slit either.
+  // A recording lets nobody cross its barriers, which are the fences and the closed gaps.
   claim if succeeds {
-    result.fences == ranch.fences + ranch.slits
+    result.barriers == ranch.fences + ranch.closed_gaps
       and result.pen == ranch.pen
       and result.gateways == ranch.gates.map(gate => gate.gateway)
   }
@@ -73,8 +73,7 @@ pub fn run(drawing: Plan, ranch: Ranch, settings: Settings) -> Recording {
   cattle = place_cattle(drawing, ranch, settings)
   (starts, first_roster) = place_riders(drawing, ranch, settings.rider_count)
   gateways = ranch.gates.map(gate => gate.gateway)
-  walls = ranch.fences + ranch.slits
-  var drive = Recording(walls, gateways, ranch.pen, cattle, starts, first_roster)
+  var drive = Recording(ranch.barriers(), gateways, ranch.pen, cattle, starts, first_roster)
   var herd = Herd(ranch, cattle, settings.flight_zone, settings.seed)
   var riders = Riders(ranch, starts, drawing.orders)
   var foreman = Foreman()

@@ -13,18 +13,18 @@ pub const gate_approach = 1.0
 
 // A line across each gap that's too narrow. Two fences that don't cross are nearest at an end of
 // one of them. The open part of a blocked gate ends at a post, even if no fence does.
-pub fn slits(fences: [Segment], gateways: [Segment]) -> List<Segment> {
+pub fn closed(fences: [Segment], gateways: [Segment]) -> List<Segment> {
   var found = Set<Segment>()
   for fence in fences {
     blocked = gateways.filter(gateway => blocks(fence, gateway))
     for end in ends_of(fences) + ends_of(blocked) {
-      slit = slit_between(end, fence, fences) else continue
-      if not found.has(slit.reversed()) { found.add(slit) }
+      line = closing_line(end, fence, fences) else continue
+      if not found.has(line.reversed()) { found.add(line) }
     }
   }
 
   // Rounding may have left a 2 m gate a centimeter short.
-  found.keys().filter(slit => not gateways.has(slit) and not gateways.has(slit.reversed()))
+  found.keys().filter(each => not gateways.has(each) and not gateways.has(each.reversed()))
 }
 
 // A line across each gap that's a way, but is under `wide` meters.
@@ -82,18 +82,18 @@ fn has_an_end_by(line: Segment, other: Segment) -> Bool {
   ends_of([line]).any(end => meters.distance_to(other, meters.of(end)).round_to(2) < gate_approach)
 }
 
-fn slit_between(end: Point, fence: Segment, fences: [Segment]) -> Segment? {
+fn closing_line(end: Point, fence: Segment, fences: [Segment]) -> Segment? {
   from = meters.of(end)
   across = meters.nearest_on(fence, from)
   width = meters.distance(from, across)
   if not is_too_narrow(width) or segment(end, end).touches(fence) { return none }
 
   // A fence that runs through the middle leaves two narrower gaps at most, which are closed in
-  // their turn. Without this, a curve would have a slit between every two of its nearby points.
+  // their turn. Without this, a curve would have a line between every two of its nearby points.
   if not meters.has_room(from.mix(across, 0.5), width / 10, fences) { return none }
 
-  // Rounding may leave the slit short of the fence.
-  slit = segment(end, meters.nearest_point(across))
-  if slit.touches(fence) { return slit }
+  // Rounding may leave the line short of the fence.
+  line = segment(end, meters.nearest_point(across))
+  if line.touches(fence) { return line }
   segment(end, meters.nearest_point(across + meters.direction(from, across) * meters.just_past))
 }

@@ -7,7 +7,7 @@ import ./own_geometry { centimeters, expect_nobody_crosses }
 import ./plan
 
 // In centimeters.
-type Slit = Int where 2 <= it < 200
+type TooNarrow = Int where 2 <= it < 200
 
 type Place = in_the_middle | at_the_edge | at_a_junction
 
@@ -69,8 +69,8 @@ test "riders who could only reach the herd through a crack are cut off from it" 
   }
 }
 
-test "no animal starts beyond a gap that it can't get through" (slit: Slit) {
-  south = (24.99 + F64(slit) / 100).to_fixed(2)
+test "no animal starts beyond a gap that it can't get through" (centimeters: TooNarrow) {
+  south = (24.99 + F64(centimeters) / 100).to_fixed(2)
   text =
     two_paddocks.replace("riders 4,25", "riders 20,5\nfence 17,0 17,24.99\nfence 17,{south} 17,50")
   at_rest = Settings { ..usual, herd_size: 24, time_limit: 0s }
@@ -102,12 +102,12 @@ test "the herd is penned through a gap of exactly 2 m" {
 // as part of it.
 test "nobody tries or takes a gap under 2 m" (
   place: Place,
-  slit: Slit,
+  centimeters: TooNarrow,
   herd_size: Few,
   rider_count: Few,
   seed: Int,
 ) {
-  width = F64(slit) / 100
+  width = F64(centimeters) / 100
   beyond = written(vec2(58.0, 25 + width))
   fences = match place {
     :in_the_middle => "fence 58,10 58,25\nfence {beyond} 58,50"

@@ -1,5 +1,5 @@
 // Decides when a light clip may show a straight glide in place of a second's steps. A glide cuts
-// corners, so it could go through a fence, or take another way past a gate than the one counted.
+// corners, so it could go through a barrier, or take another way past a gate than the one counted.
 import ./geometry { Segment, meet, passes, segment }
 import ./recording { Recording, frames_per_second }
 
@@ -7,12 +7,12 @@ pub fn suits_animal(drive: Recording, animal: Size, second: Size) -> Bool {
   require animal < drive.frames[0].cattle.size
   require (second + 1) * frames_per_second < drive.frames.size
 
-  // No glide touches a fence, adds a crossing or hides one. Nothing else rules one out.
+  // No glide touches a barrier, adds a crossing or hides one. Nothing else rules one out.
   spec start = second * frames_per_second
   spec end = start + frames_per_second
   spec line = segment(drive.frames[start].cattle[animal], drive.frames[end].cattle[animal])
   claim result
-    == (misses_fences(line, drive) and misses_gates(line, drive) and every t in start..end {
+    == (misses_barriers(line, drive) and misses_gates(line, drive) and every t in start..end {
       misses_gates(
         segment(drive.frames[t].cattle[animal], drive.frames[t + 1].cattle[animal]),
         drive,
@@ -27,14 +27,14 @@ pub fn suits_animal(drive: Recording, animal: Size, second: Size) -> Bool {
     if is_counted(step, drive.gateways) { return false }
   }
 
-  glide.is_clear_of(drive.fences) and not is_counted(glide, drive.gateways)
+  glide.is_clear_of(drive.barriers) and not is_counted(glide, drive.gateways)
 }
 
-// Riders aren't counted, so only fences matter.
+// Riders aren't counted, so only barriers matter.
 pub fn suits_rider(drive: Recording, rider: Size, second: Size) -> Bool {
   require rider < drive.frames[0].riders.size
   require (second + 1) * frames_per_second < drive.frames.size
-  claim result == misses_fences(
+  claim result == misses_barriers(
     segment(
       drive.frames[second * frames_per_second].riders[rider],
       drive.frames[(second + 1) * frames_per_second].riders[rider],
@@ -45,16 +45,15 @@ pub fn suits_rider(drive: Recording, rider: Size, second: Size) -> Bool {
   first = second * frames_per_second
   last = first + frames_per_second
   segment(drive.frames[first].riders[rider], drive.frames[last].riders[rider])
-    .is_clear_of(drive.fences)
+    .is_clear_of(drive.barriers)
 }
 
 fn is_counted(step: Segment, gateways: [Segment]) -> Bool {
   gateways.any(gateway => gateway.crossing(step) is not none)
 }
 
-// A recording's fences include a line across each closed gap.
-spec fn misses_fences(line: Segment, drive: Recording) -> Bool {
-  every fence in drive.fences { not meet(line, fence) }
+spec fn misses_barriers(line: Segment, drive: Recording) -> Bool {
+  every barrier in drive.barriers { not meet(line, barrier) }
 }
 
 spec fn misses_gates(line: Segment, drive: Recording) -> Bool {

@@ -11,7 +11,7 @@ import ./routes { Routes, clearance }
 pub data Ground {
   pen: Rectangle,
   fences: List<Segment>,
-  slits: List<Segment>,
+  closed_gaps: List<Segment>,
   // Each still runs the way that it was drawn.
   gateways: List<Segment>,
   open_routes: Routes,
@@ -23,18 +23,18 @@ pub fn Ground.new(
   take fences: List<Segment>,
   take gateways: List<Segment>,
 ) -> Ground {
-  slits = gaps.slits(fences, gateways)
-  open_routes = Routes(fences, slits)
-  shut_routes = Routes(fences + gateways, slits)
-  Ground { pen, fences, slits, gateways, open_routes, shut_routes }
+  closed_gaps = gaps.closed(fences, gateways)
+  open_routes = Routes(fences, closed_gaps)
+  shut_routes = Routes(fences + gateways, closed_gaps)
+  Ground { pen, fences, closed_gaps, gateways, open_routes, shut_routes }
 }
 
 // Why nobody can stand at a spot.
-type Flaw = by_a_fence | by_a_slit | cut_off
+type Flaw = by_a_fence | by_a_closed_gap | cut_off
 
 fn Ground.flaw_at(self, spot: Vec, room: F64, herd: Point) -> Flaw? {
   if not meters.has_room(spot, room, @fences) { return :by_a_fence }
-  if not meters.has_room(spot, room, @slits) { return :by_a_slit }
+  if not meters.has_room(spot, room, @closed_gaps) { return :by_a_closed_gap }
   if @open_routes.find(spot, meters.of(herd)) is none { :cut_off } else { none }
 }
 
@@ -58,7 +58,7 @@ fn Ground.check_start(self, who: Str, start: Point, herd: Point) {
 
   fail mistake(match flaw {
     :by_a_fence => "{who} can't start on a fence or in a gateway"
-    :by_a_slit => with_the_limit("{who} can't start in a narrow gap")
+    :by_a_closed_gap => with_the_limit("{who} can't start in a narrow gap")
     :cut_off => with_the_limit("fences cut {who} off from the herd")
   })
 }
@@ -71,7 +71,7 @@ pub fn Ground.check_points(self, order: Order, herd: Point) {
     name = "{spot.x},{spot.y}"
     fail order_mistake(order, match flaw {
       :by_a_fence => "{name} is under {clearance * 100} cm from a fence"
-      :by_a_slit => with_the_limit("{name} is under {clearance * 100} cm from a narrow gap")
+      :by_a_closed_gap => with_the_limit("{name} is under {clearance * 100} cm from a narrow gap")
       :cut_off => with_the_limit("fences cut {name} off from the herd")
     })
   }

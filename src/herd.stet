@@ -16,7 +16,7 @@ const grazing_speed = 0.12
 // These are in meters.
 const company_reach = 7.0
 const personal_space = 2.6
-const fence_shyness = 2.2
+const barrier_shyness = 2.2
 const gate_notice = 14.0
 const gateway_clearing = 8.0
 
@@ -158,7 +158,7 @@ fn Animal.escape_corners(edit self, ranch: Ranch, fleeing: Vec) {
     return
   }
 
-  outward = off_the_fence(@at, ranch.open_routes.barriers)
+  outward = off_the_barriers(@at, ranch.open_routes.barriers)
   is_pinned = not @is_penned(ranch) and fleeing.dot(outward) < -0.3 and @velocity.length() < 0.35
   @frames_pinned = if is_pinned { @frames_pinned + 1 } else { max(@frames_pinned - 1, 0) }
   if @frames_pinned < patience_frames { return }
@@ -175,7 +175,7 @@ fn Animal.escape_corners(edit self, ranch: Ranch, fleeing: Vec) {
 
 fn Herd.urges(self, animal: Animal, ranch: Ranch, riders: [Vec]) -> Vec {
   fleeing = flight(animal.at, ranch, riders, @flight_zone)
-  spacing = @elbow_room(animal) + off_the_fence(animal.at, ranch.open_routes.barriers)
+  spacing = @elbow_room(animal) + off_the_barriers(animal.at, ranch.open_routes.barriers)
   if animal.dash is some(dash) { return spacing + dash.heading * top_speed }
   if animal.is_penned(ranch) { return spacing + fleeing + to_the_feed(animal.at, ranch) }
   if animal.temper is :bolting(heading, _) { return spacing + fleeing + heading * top_speed }
@@ -226,10 +226,10 @@ fn Herd.elbow_room(self, animal: Animal) -> Vec {
   urge
 }
 
-fn off_the_fence(at: Vec, fences: [Segment]) -> Vec {
+fn off_the_barriers(at: Vec, barriers: [Segment]) -> Vec {
   var urge = meters.zero
-  for fence in fences {
-    urge += meters.shying(at, meters.nearest_on(fence, at), fence_shyness)
+  for barrier in barriers {
+    urge += meters.shying(at, meters.nearest_on(barrier, at), barrier_shyness)
   }
 
   meters.capped(urge, 1) * 1.5

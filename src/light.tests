@@ -76,8 +76,8 @@ test "a light clip shows what the full one does at each whole second, at the end
 test "nobody in a light clip crosses a fence, and its tallies count the crossings that it shows" {
   text = each("{trial}", "{three_gates}", "{two_paddocks}\n{hairpins}")
   clip = screened(text, five_head, speed: 0.25, detail: :light)
-  (fences, gateways) =
-    (clip.recording.fences.map(in_quarters), clip.recording.gateways.map(in_quarters))
+  (barriers, gateways) =
+    (clip.recording.barriers.map(in_quarters), clip.recording.gateways.map(in_quarters))
   var before = clip.at_frame(0), seen = List.filled(gateways.size, Tally {})
   for t in 1..clip.recording.frames.size {
     scene = clip.at_frame(t)
@@ -85,7 +85,7 @@ test "nobody in a light clip crosses a fence, and its tallies count the crossing
       from = before.quarters(class, name)
       for i, to in scene.quarters(class, name) {
         step = segment(from[i], to)
-        expect step.is_clear_of(fences)
+        expect step.is_clear_of(barriers)
         if class == "rider" { continue }
         for gate, gateway in gateways {
           if gateway.crossing(step) == :forward { seen[gate].forward += 1 }

@@ -21,9 +21,9 @@ pub fn can_reach(targets: [Passage], from: Vec, routes: Routes) -> Bool {
 }
 
 // One passage for each part of the gateway where an animal fits, and has a meter that's clear of
-// the walls on both sides. It works from the middle outward, by 5 cm at most in a gate that's up to
-// 500 m wide.
-pub fn passages(gateway: Segment, walls: [Segment], routes: Routes) -> List<Passage> {
+// the barriers on both sides. It works from the middle outward, by 5 cm at most in a gate that's up
+// to 500 m wide.
+pub fn passages(gateway: Segment, barriers: [Segment], routes: Routes) -> List<Passage> {
   onward = forward(gateway)
   approach = onward * gaps.gate_approach
   notches = (meters.length(gateway) * 10).ceil().to_int_clamped(50, 5000)
@@ -31,8 +31,8 @@ pub fn passages(gateway: Segment, walls: [Segment], routes: Routes) -> List<Pass
   var found = List<Passage>()
   for offset in List.filled_by(2 * notches - 1, i => i + 1 - notches).sorted_by(i => i.abs()) {
     spot = meters.middle(gateway) + notch * F64(offset)
-    if not meters.has_room(spot, clearance, walls) { continue }
-    if not meters.is_in_sight(spot - approach, spot + approach, walls) { continue }
+    if not meters.has_room(spot, clearance, barriers) { continue }
+    if not meters.is_in_sight(spot - approach, spot + approach, barriers) { continue }
     (before, after) = (step_off(spot, -onward, routes), step_off(spot, onward, routes))
     is_known = found.any(
       known => routes.is_in_sight(known.before, before) and routes.is_in_sight(known.after, after)

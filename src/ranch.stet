@@ -18,7 +18,7 @@ pub data Ranch {
   fences: List<Segment>,
   // A line across each gap between the fences that's too narrow to be a way. Nobody crosses
   // one, and both sets of routes have them as barriers.
-  slits: List<Segment>,
+  closed_gaps: List<Segment>,
   // These are in driving order, and each gateway runs so that its forward side comes second.
   gates: List<Gate>,
   // For each gate, the parts of it that are on a way from the herd to the pen.
@@ -73,7 +73,7 @@ pub fn Ranch.new(drawing: Plan) -> Ranch {
     pen: drawing.pen,
     mouths: mouths.find(ground.fences, passages, ground.shut_routes),
     fences: ground.fences,
-    slits: ground.slits,
+    closed_gaps: ground.closed_gaps,
     gates,
     passages,
     open_routes: ground.open_routes,
@@ -92,6 +92,9 @@ pub fn Ranch.new(drawing: Plan) -> Ranch {
 
   ranch
 }
+
+// What nobody crosses.
+pub fn Ranch.barriers(self) -> List<Segment> { @fences + @closed_gaps }
 
 // The spot to make for: beyond the gate if there's a clear run through it, or else just before it.
 pub data Aim { passage: Passage, is_lined_up: Bool }

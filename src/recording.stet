@@ -15,7 +15,8 @@ pub fn Tally.net(self) -> Int { @forward - @backward }
 pub data Frame { cattle: List<Point>, riders: List<Point>, roster: Roster, tallies: List<Tally> }
 
 pub type Recording {
-  pub readonly fences: List<Segment>,
+  // The fences, and a line across each closed gap.
+  pub readonly barriers: List<Segment>,
   pub readonly gateways: List<Segment>,
   pub readonly pen: Rectangle,
   pub readonly frames: List<Frame>,
@@ -32,17 +33,17 @@ pub type Recording {
   // Each rider has one job or order, and nobody is after an animal that isn't there.
   claim every frame in @frames { frame.roster.fits(frame.riders.size, frame.cattle.size) }
 
-  // No animal or rider crosses a fence.
+  // No animal or rider crosses a fence, or goes through a closed gap.
   claim every t in 1..@frames.size {
-    touches_no_fence(@frames[t - 1].cattle, @frames[t].cattle, @fences)
-      and touches_no_fence(@frames[t - 1].riders, @frames[t].riders, @fences)
+    touches_no_barrier(@frames[t - 1].cattle, @frames[t].cattle, @barriers)
+      and touches_no_barrier(@frames[t - 1].riders, @frames[t].riders, @barriers)
   }
 
   // At every moment, each gate's tally has all the crossings so far.
   claim every t in 0..@frames.size { is_tallied(@frames, t, @gateways) }
 
 pub fn Recording.new(
-  take fences: List<Segment>,
+  take barriers: List<Segment>,
   take gateways: List<Segment>,
   pen: Rectangle,
   take cattle: List<Point>,
@@ -50,34 +51,34 @@ pub fn Recording.new(
   take roster: Roster,
 ) -> Recording {
   proved require roster.fits(riders.size, cattle.size)
-  claim result.fences == old fences and result.gateways == old gateways and result.pen == pen
+  claim result.barriers == old barriers and result.gateways == old gateways and result.pen == pen
   claim result.frames.size == 1
   claim result.frames[0].cattle == old cattle and result.frames[0].riders == old riders
   claim result.frames[0].roster == old roster
 
   tallies = List.filled(gateways.size, Tally {})
-  Recording { fences, gateways, pen, frames: [Frame { cattle, riders, roster, tallies }] }
+  Recording { barriers, gateways, pen, frames: [Frame { cattle, riders, roster, tallies }] }
 }
 
 pub fn Recording.now(self) -> read Frame { @frames[@frames.size - 1] }
 
-// Adds a frame, in which everyone has stepped to where they asked, unless a fence is in the way.
+// Adds a frame, in which everyone has stepped to where they asked, unless a barrier is in the way.
 pub fn Recording.advance(edit self, cattle_to: [Point], riders_to: [Point], take roster: Roster) {
   require cattle_to.size == @now().cattle.size, riders_to.size == @now().riders.size
   proved require roster.fits(riders_to.size, cattle_to.size)
   claim @frames.size == old @frames.size + 1
-  claim @fences == old @fences and @gateways == old @gateways and @pen == old @pen
+  claim @barriers == old @barriers and @gateways == old @gateways and @pen == old @pen
 
   // The past stays as it was.
   claim @frames[..old @frames.size] == old @frames
 
   claim @now().roster == old roster
-  claim moved_as_asked(old @now().cattle, cattle_to, @now().cattle, @fences)
-  claim moved_as_asked(old @now().riders, riders_to, @now().riders, @fences)
+  claim moved_as_asked(old @now().cattle, cattle_to, @now().cattle, @barriers)
+  claim moved_as_asked(old @now().riders, riders_to, @now().riders, @barriers)
 
   before = @now()
-  cattle = stepped(before.cattle, cattle_to, @fences)
-  riders = stepped(before.riders, riders_to, @fences)
+  cattle = stepped(before.cattle, cattle_to, @barriers)
+  riders = stepped(before.riders, riders_to, @barriers)
   tallies = List.filled_by(@gateways.size, gate => {
     before.tallies[gate].after_steps(@gateways[gate], before.cattle, cattle)
   })
@@ -101,12 +102,12 @@ pub fn Recording.is_finished(self) -> Bool {
   @now().cattle.all(animal => @pen.contains(animal))
 }
 
-fn stepped(from: [Point], to: [Point], fences: [Segment]) -> List<Point> {
+fn stepped(from: [Point], to: [Point], barriers: [Segment]) -> List<Point> {
   require from.size == to.size
-  claim result.size == from.size and touches_no_fence(from, result, fences)
-  claim moved_as_asked(from, to, result, fences)
+  claim result.size == from.size and touches_no_barrier(from, result, barriers)
+  claim moved_as_asked(from, to, result, barriers)
 
-  List.filled_by(from.size, i => if segment(from[i], to[i]).is_clear_of(fences) {
+  List.filled_by(from.size, i => if segment(from[i], to[i]).is_clear_of(barriers) {
     to[i]
   } else {
     from[i]
@@ -130,16 +131,16 @@ fn Tally.after_steps(self, gateway: Segment, from: [Point], to: [Point]) -> Tall
   tally
 }
 
-spec fn touches_no_fence(from: [Point], to: [Point], fences: [Segment]) -> Bool {
+spec fn touches_no_barrier(from: [Point], to: [Point], barriers: [Segment]) -> Bool {
   from.size == to.size and every i in 0..from.size {
-    from[i] == to[i] or every fence in fences { not meet(segment(from[i], to[i]), fence) }
+    from[i] == to[i] or every barrier in barriers { not meet(segment(from[i], to[i]), barrier) }
   }
 }
 
-// Only a fence holds anyone back, and then they stay where they were.
-spec fn moved_as_asked(from: [Point], asked: [Point], now: [Point], fences: [Segment]) -> Bool {
+// Only a barrier holds anyone back, and then they stay where they were.
+spec fn moved_as_asked(from: [Point], asked: [Point], now: [Point], barriers: [Segment]) -> Bool {
   from.size == asked.size == now.size and every i in 0..from.size {
-    if any fence in fences { meet(segment(from[i], asked[i]), fence) } {
+    if any barrier in barriers { meet(segment(from[i], asked[i]), barrier) } {
       now[i] == from[i]
     } else {
       now[i] == asked[i]

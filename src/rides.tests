@@ -75,7 +75,7 @@ test "a rider gets to any point that's accepted, and keeps off fences and closed
   for t in 1..track.size {
     step = segment(meters.nearest_point(track[t - 1]), meters.nearest_point(track[t]))
     expect meters.length(step) < pace.speed / 4 + 0.015
-    expect step.is_clear_of(ranch.fences + ranch.slits)
+    expect step.is_clear_of(ranch.fences + ranch.closed_gaps)
     expect ranch.fences.all(rail => {
       [rail.from, rail.to].all(end => meters.distance_to(step, meters.of(end)) > 0.25)
     })

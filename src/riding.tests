@@ -42,7 +42,7 @@ fn tangle(edit rng: random.Rng) -> Ranch {
 }
 
 fn expect_clear_stride(stride: Segment, ranch: Ranch) {
-  expect stride.is_clear_of(ranch.fences + ranch.slits)
+  expect stride.is_clear_of(ranch.fences + ranch.closed_gaps)
   expect meters.length(stride) < top_speed * frame_seconds + 0.015
   expect gaps.ends_of(ranch.fences).all(end => meters.distance_to(stride, meters.of(end)) > 0.25)
 }

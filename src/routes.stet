@@ -33,13 +33,14 @@ pub type Routes {
 // `next` is the spot to head for now.
 pub data Route { next: Vec, length: F64 }
 
-// The routes go around the ends of the lines, and cross neither those nor the slits between them.
-pub fn Routes.new(lines: List<Segment>, slits_between: List<Segment>) -> Routes {
-  barriers = lines + slits_between
+// The routes go around the ends of the lines, and cross neither those nor the closed gaps between
+// them.
+pub fn Routes.new(lines: List<Segment>, closed_gaps: List<Segment>) -> Routes {
+  barriers = lines + closed_gaps
 
-  // A slit from a gate's post that stands alone has an end to go around too.
+  // A closed gap may start at a gate's post that stands alone, which is an end to go around too.
   ends = Set.of(gaps.ends_of(lines))
-  from_posts = slits_between.filter(slit => not ends.has(slit.from))
+  from_posts = closed_gaps.filter(gap => not ends.has(gap.from))
   joining(turning_points(lines + from_posts, barriers), barriers, is_wide: false)
 }
 

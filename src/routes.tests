@@ -8,7 +8,7 @@ fn divided_field(fence_centimeters: Int) -> Routes {
   field = Rectangle { left: 0, top: 0, right: 4000, bottom: 4000 }
   fences =
     field.sides() + [segment(Point { x: 2000, y: 0 }, Point { x: 2000, y: fence_centimeters })]
-  Routes(fences, gaps.slits(fences, []))
+  Routes(fences, gaps.closed(fences, []))
 }
 
 test "a spot in plain sight is approached directly" {
@@ -88,7 +88,7 @@ test "widening a route doesn't lose it, or send it the long way around" (seed: I
     if ends[0] != ends[1] { fences.push(segment(ends[0], ends[1])) }
   }
 
-  routes = Routes(fences, gaps.slits(fences, []))
+  routes = Routes(fences, gaps.closed(fences, []))
   wide = routes.widened()
   spots = List
     .filled_by(8, _ => vec2(F64(rng.below(2000)), F64(rng.below(2000))) / 100)

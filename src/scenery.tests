@@ -7,7 +7,7 @@ fn path_of(line: Segment) -> Text { "M{line.from.x},{line.from.y}L{line.to.x},{l
 test "the map has just the fences and gateways of the drive, with each arrow pointing forward" {
   clip = screened(three_gates, five_head)
   scene = clip.still()
-  expect clip.player.attribute(scene.map, "d") == clip.recording.fences.map(path_of).join("")
+  expect clip.player.attribute(scene.map, "d") == clip.ranch.fences.map(path_of).join("")
   lines = scene.all("gateway", "path")
   expect lines.map(line => clip.player.attribute(line, "d")) == clip.recording.gateways.map(path_of)
 
