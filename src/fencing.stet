@@ -8,7 +8,7 @@ part proofs/fencing
 const hanging_centimeters = 100
 
 // Once it's hung, a gate opens each fence that's this close, such as one drawn over the pen's side.
-const opening_centimeters = 25
+const cutting_centimeters = 25
 
 // A post that's this close to a fence's line is only off it by rounding.
 const rounding_centimeters = 2
@@ -88,7 +88,7 @@ fn rails(fence: Segment, gateways: [Segment]) -> List<Segment> {
 }
 
 pub fn opens(gateway: Segment, fence: Segment) -> Bool {
-  runs_along(fence, gateway, opening_centimeters)
+  runs_along(fence, gateway, cutting_centimeters)
 }
 
 // Where the fence stops for a post.

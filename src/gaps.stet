@@ -1,4 +1,4 @@
-// Finds the gaps that are too narrow to be a way, so that they can be closed, and the narrow ways.
+// Finds the gaps that are too narrow to be a way, so that they can be closed.
 import ./geometry { Point, Segment, segment }
 import ./meters { Vec }
 
@@ -8,8 +8,8 @@ pub const min_way_meters = 2.0
 // A width is taken to the nearest centimeter, as a plan's points are.
 pub fn is_too_narrow(width: F64) -> Bool { width.round_to(2) < min_way_meters }
 
-// A gate needs this many meters clear of fences on both sides.
-pub const gate_approach = 1.0
+// A gate or a mouth needs this many meters clear of fences on both sides.
+pub const opening_approach = 1.0
 
 // A line across each gap that's too narrow. Two fences that don't cross are nearest at an end of
 // one of them. The open part of a blocked gate ends at a post, even if no fence does.
@@ -25,25 +25,6 @@ pub fn closed(fences: [Segment], gateways: [Segment]) -> List<Segment> {
 
   // Rounding may have left a 2 m gate a centimeter short.
   found.keys().filter(each => not gateways.has(each) and not gateways.has(each.reversed()))
-}
-
-// A line across each gap that's a way, but is under `wide` meters.
-pub fn narrows(fences: [Segment], wide: F64) -> List<Segment> {
-  var found = Set<Segment>()
-  for fence in fences {
-    for end in ends_of(fences) {
-      across = meters.nearest_on(fence, meters.of(end))
-      width = meters.distance(meters.of(end), across)
-      if is_too_narrow(width) or width >= wide { continue }
-
-      // A line that slants across a gap, or runs along a fence, has less room at its middle.
-      if not meters.has_room(meters.of(end).mix(across, 0.5), width * 0.4, fences) { continue }
-      line = segment(end, meters.nearest_point(across))
-      if not found.has(line.reversed()) { found.add(line) }
-    }
-  }
-
-  found.keys()
 }
 
 // Whether a spot leads anywhere that's as wide as a way. It floods outward, on a 10 cm grid
@@ -79,7 +60,8 @@ fn blocks(fence: Segment, gateway: Segment) -> Bool {
 }
 
 fn has_an_end_by(line: Segment, other: Segment) -> Bool {
-  ends_of([line]).any(end => meters.distance_to(other, meters.of(end)).round_to(2) < gate_approach)
+  ends_of([line])
+    .any(end => meters.distance_to(other, meters.of(end)).round_to(2) < opening_approach)
 }
 
 fn closing_line(end: Point, fence: Segment, fences: [Segment]) -> Segment? {

@@ -17,8 +17,11 @@ const grazing_speed = 0.12
 const company_reach = 7.0
 const personal_space = 2.6
 const barrier_shyness = 2.2
-const gate_notice = 14.0
-const gateway_clearing = 8.0
+
+// How near an opening is when an animal makes for it, and how far it walks on from one, in
+// meters. An opening is a gate or a mouth.
+const opening_notice = 14.0
+const opening_clearing = 8.0
 
 // How often an animal is picked to break away, which it does if it's being pushed just then.
 const breakaways_per_second = 0.05
@@ -237,7 +240,7 @@ fn off_the_barriers(at: Vec, barriers: [Segment]) -> Vec {
 
 fn through_the_gate(animal: Animal, ranch: Ranch, moving: Vec) -> Vec {
   gateway = ranch.gates[animal.leg].gateway
-  if meters.has_room(animal.at, gate_notice, [gateway]) { return meters.zero }
+  if meters.has_room(animal.at, opening_notice, [gateway]) { return meters.zero }
   aim = ranch.aim_at_gate(animal.at, animal.leg)
   into_the_opening(animal.at, ranch, aim, moving, eagerness: min(moving.length(), 1.5))
 }
@@ -252,7 +255,7 @@ fn out_of_the_gateway(animal: Animal, ranch: Ranch) -> Vec {
 fn through_the_mouths(animal: Animal, ranch: Ranch, moving: Vec) -> Vec {
   (at, routes) = (animal.at, ranch.shut_routes)
   near = ranch.mouths[animal.leg]
-    .filter(mouth => meters.distance(at, mouth.passage.spot) <= gate_notice)
+    .filter(mouth => meters.distance(at, mouth.passage.spot) <= opening_notice)
     .sorted_by(mouth => meters.distance(at, mouth.passage.spot))
   ahead =
     near.first_where(each => each.is_ahead_of(at) and routes.is_in_sight(at, each.passage.before))
@@ -272,7 +275,7 @@ fn through_the_mouths(animal: Animal, ranch: Ranch, moving: Vec) -> Vec {
 // An animal that's already on the move makes for an opening that it sees ahead.
 fn into_the_opening(at: Vec, ranch: Ranch, aim: Aim, moving: Vec, eagerness: F64) -> Vec {
   distance = meters.distance(at, aim.passage.spot)
-  if distance > gate_notice { return meters.zero }
+  if distance > opening_notice { return meters.zero }
   heading = meters.direction(at, aim.spot())
   if not ranch.open_routes.is_in_sight(at, aim.spot()) { return meters.zero }
   willingness = (1 + heading.dot(moving.normalize_or_zero())) / 2
@@ -284,7 +287,7 @@ fn into_the_opening(at: Vec, ranch: Ranch, aim: Aim, moving: Vec, eagerness: F64
 
 // One that has just come through an opening walks on, to make way for those behind.
 fn out_of_the_opening(at: Vec, opening: Segment) -> Vec {
-  openings.forward(opening) * max(1 - meters.distance_to(opening, at) / gateway_clearing, 0.0)
+  openings.forward(opening) * max(1 - meters.distance_to(opening, at) / opening_clearing, 0.0)
 }
 
 fn to_the_feed(at: Vec, ranch: Ranch) -> Vec { meters.capped((ranch.feed() - at) / 9, 1.1) }

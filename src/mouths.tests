@@ -73,12 +73,12 @@ test "a gate, a closed gap and a wide way aren't mouths" {
 }
 
 // With a gate across its mouth, these drives take about two minutes at most.
-test "the whole herd goes down a narrow alley that has no gate" {
+test "the whole herd goes down a tight alley that has no gate" {
   text = ungated_alley(each(2.0, 2.1, 2.2, 2.4))
   expect drive_of(text, Settings { ..defaults, seed: each(1..=20), time_limit: 3m }).is_finished()
 }
 
-test "one rider takes one animal down a narrow alley that has no gate" {
+test "one rider takes one animal down a tight alley that has no gate" {
   settings = Settings { ..usual, herd_size: 1, rider_count: 1, seed: each(1..=10) }
   expect drive_of(ungated_alley(2.2), settings).is_finished()
 }

@@ -25,7 +25,7 @@ pub fn can_reach(targets: [Passage], from: Vec, routes: Routes) -> Bool {
 // to 500 m wide.
 pub fn passages(gateway: Segment, barriers: [Segment], routes: Routes) -> List<Passage> {
   onward = forward(gateway)
-  approach = onward * gaps.gate_approach
+  approach = onward * gaps.opening_approach
   notches = (meters.length(gateway) * 10).ceil().to_int_clamped(50, 5000)
   notch = (meters.of(gateway.to) - meters.middle(gateway)) / F64(notches)
   var found = List<Passage>()

@@ -23,7 +23,7 @@ pub data Ranch {
   gates: List<Gate>,
   // For each gate, the parts of it that are on a way from the herd to the pen.
   passages: List<List<Passage>>,
-  // For each gate, the narrow ways that lead toward it.
+  // For each gate, the mouths that lead toward it.
   mouths: List<List<Mouth>>,
   open_routes: Routes,
   // The routes that pass through no gate.
