@@ -8,9 +8,10 @@ import ./plan { Plan }
 import ./ranch { Ranch }
 import ./recording { Recording }
 import ./scoreboard
-import ./scenery { View, margin }
+import ./scenery
 import ./signs { Sign }
 import ./timeline { Detail, Speed, Timeline }
+import ./view { View, margin }
 
 const page_width = 1200
 

@@ -6,8 +6,8 @@ import ./glides
 import ./meters { Vec }
 import ./orders { Order }
 import ./recording { Recording }
-import ./scenery { View }
 import ./timeline { Timeline }
+import ./view { View }
 
 const rider_colors: List<Text> = ["#1f62b4", "#c2362b", "#7a3fa8", "#0c7a70", "#b35c00", "#b02a78"]
 

@@ -2,6 +2,7 @@
 // riders work close to each other and to the cattle. All lengths here are in pixels.
 import markup
 import vectors { vec2 }
+import ./areas { Area }
 import ./figures
 import ./geometry { Point }
 import ./meters { Vec }
@@ -9,8 +10,8 @@ import ./orders { Order }
 import ./ranch { Ranch }
 import ./recording { Recording, frames_per_second }
 import ./roster { Job }
-import ./scenery { Area, View }
 import ./timeline { Timeline }
+import ./view { View }
 
 const half_job_size: Vec = vec2(58.0, 10.0)
 
@@ -79,7 +80,7 @@ pub fn Labels.would_sweep_a_sign(self, rider: Size, second: Size) -> Bool {
   areas = List.filled_by(frames_per_second + 1, step => {
     t = second * frames_per_second + step
     half_size = half_size_of(rider, @drive.frames[t].roster.jobs[rider], @orders)
-    Area { center: on_page(@tracks[rider][t], @view), half_size }
+    Area { center: @view.point_on_page(@tracks[rider][t]), half_size }
   })
 
   (from, to) = (areas[0], areas[frames_per_second])
@@ -143,14 +144,14 @@ fn tracks(
   view: View,
 ) -> List<List<Point>> {
   crew_size = drive.now().riders.size
-  corner = on_page(Point { x: ranch.field.right, y: ranch.field.bottom }, view)
+  corner = view.point_on_page(Point { x: ranch.field.right, y: ranch.field.bottom })
   var around = Surroundings { corner, signs: signs.list() }
   var found = List.filled(crew_size, List<Point>())
   var chosen = List.filled(crew_size, perches[0]), offsets = List.filled(crew_size, perches[0])
   for t, frame in drive.frames {
-    around.bodies = (frame.riders + frame.cattle).map(point => on_page(point, view))
+    around.bodies = (frame.riders + frame.cattle).map(point => view.point_on_page(point))
     around.labels.clear()
-    for rider, at in frame.riders.map(point => on_page(point, view)) {
+    for rider, at in frame.riders.map(point => view.point_on_page(point)) {
       half_size = half_size_of(rider, frame.roster.jobs[rider], orders)
       chosen[rider] = around.best_perch(at, half_size, chosen[rider])
       around.labels.push(Area { center: at + chosen[rider], half_size })
@@ -159,7 +160,7 @@ fn tracks(
       gliding = offsets[rider].mix(chosen[rider], 0.25)
       must_hop = t == 0 or around.hides_a_sign(Area { center: at + gliding, half_size })
       offsets[rider] = if must_hop { chosen[rider] } else { gliding }
-      found[rider].push(meters.nearest_point((at + offsets[rider]) / view.scale / 100))
+      found[rider].push(meters.nearest_point(view.spot_at(at + offsets[rider])))
     }
   }
 
@@ -190,5 +191,3 @@ fn Surroundings.best_perch(self, rider: Vec, half_size: Vec, current: Vec) -> Ve
     (not is_on_map, @hides_a_sign(label), cost)
   }) else panic("there are perches")
 }
-
-fn on_page(point: Point, view: View) -> Vec { vec2(F64(point.x), F64(point.y)) * view.scale }

@@ -1,60 +1,11 @@
-// Draws what stands still. The map's own units are the simulation's centimeters, so no position is
-// rounded on its way into the picture.
+// Draws what stands still.
 import markup
 import random
-import vectors { vec2 }
 import ./geometry { Rectangle, Segment }
-import ./meters { Vec }
+import ./meters
 import ./openings
 import ./ranch { Ranch }
-
-pub const margin = 40
-const header_height = 100
-const max_map_height = 700
-
-// How wide a drive's panel is, and where the map is in it, in pixels. `scale` is the pixels in a
-// centimeter.
-pub data View { width: Int, left: F64, top: F64, bottom: Int, scale: F64 }
-
-pub fn View.new(field: Rectangle, width: Int) -> View {
-  scale = min(F64(width - 2 * margin) / F64(field.right), F64(max_map_height) / F64(field.bottom))
-  View {
-    width,
-    left: (F64(width) - F64(field.right) * scale) / 2,
-    top: F64(header_height),
-    bottom: header_height + (F64(field.bottom) * scale).ceil().to_int_clamped(0, max_map_height),
-    scale,
-  }
-}
-
-// A length in pixels, in the map's units.
-pub fn View.px(self, pixels: F64) -> Text { (pixels / @scale).to_fixed(2) }
-
-// A spot in meters, in pixels from the map's corner.
-pub fn View.on_page(self, spot: Vec) -> Vec { spot * 100 * @scale }
-
-// A box on the map, in pixels from the map's corner.
-pub data Area { center: Vec, half_size: Vec }
-
-pub fn Area.overlaps(self, other: Area) -> Bool {
-  (offset, reach) = (other.center - @center, @half_size + other.half_size)
-  offset.x.abs() < reach.x and offset.y.abs() < reach.y
-}
-
-// Whether any of the straight line between two spots is inside it.
-pub fn Area.is_crossed(self, from: Vec, to: Vec) -> Bool {
-  line = to - from
-  @overlaps(Area { center: (from + to) / 2, half_size: line.abs() / 2 })
-    and line.cross(@center - from).abs() <= line.perpendicular().abs().dot(@half_size)
-}
-
-pub fn Area.grown(self, pixels: F64) -> Area {
-  Area { ..self, half_size: @half_size + vec2(pixels, pixels) }
-}
-
-pub fn View.map(self, layers: [Html]) -> Html {
-  "<g transform='translate({@left.to_fixed(1)} {@top.to_fixed(1)}) scale({@scale.without_exponent()})'>\n{layers}</g>\n"
-}
+import ./view { View, in_map_units }
 
 // A page has this once, however many maps use it.
 pub fn field_outline(field: Rectangle) -> Html {
@@ -66,7 +17,7 @@ pub fn ground(ranch: Ranch, view: View) -> Html {
     {area(ranch.field, "#cfdda4")}
     <path d='{tufts(ranch.field, view)}' fill='none' stroke='#b1c482' stroke-width='{view.px(1.2)}'/>
     {area(ranch.pen, "#e3cda1")}
-    <g transform='translate({place(ranch.feed())}) scale({view.px(1)})' fill='#eed674' stroke='#b8963c'>
+    <g transform='translate({in_map_units(ranch.feed())}) scale({view.px(1)})' fill='#eed674' stroke='#b8963c'>
     <circle r='9'/><circle r='5.5'/><circle r='2'/></g>
     {rulers(ranch.field, view)}
     {List.filled_by(ranch.gates.size, i => gateway(ranch.gates[i].gateway, view))}
@@ -92,9 +43,6 @@ pub fn font_size(text: Str, width: Int, largest: F64) -> Text {
   min(largest, F64(width) / (0.56 * F64(text.char_count()))).to_fixed(1)
 }
 
-// A spot in the map's units.
-pub fn place(spot: Vec) -> Text { "{(spot.x * 100).to_fixed(0)},{(spot.y * 100).to_fixed(0)}" }
-
 fn line(between: Segment) -> Text {
   "M{between.from.x},{between.from.y}L{between.to.x},{between.to.y}"
 }
@@ -109,7 +57,7 @@ fn gateway(between: Segment, view: View) -> Html {
   """
     <g fill='none' stroke='#fff' stroke-linecap='round' stroke-linejoin='round'>
     <path class='gateway' d='{line(between)}' stroke-width='{view.px(2)}' stroke-dasharray='{view.px(4)}'/>
-    <path transform='translate({place(meters.middle(between))}) rotate({degrees}) scale({view.px(1)})'
+    <path transform='translate({in_map_units(meters.middle(between))}) rotate({degrees}) scale({view.px(1)})'
     d='M7-7l7 7-7 7M16-7l7 7-7 7' stroke-width='3'/></g>
     """
 }

@@ -2,8 +2,9 @@
 import markup
 import ./ranch { Ranch }
 import ./recording { Recording, Tally, frames_per_second }
-import ./scenery { View, margin }
+import ./scenery
 import ./timeline { Timeline }
+import ./view { View, margin }
 
 const card_gap = 14
 const card_height = 56

@@ -3,12 +3,13 @@
 import markup
 import unicode
 import vectors { vec2 }
+import ./areas { Area }
 import ./meters { Vec }
 import ./plan { Gate }
 import ./ranch { Ranch }
 import ./recording { Recording }
-import ./scenery { Area, View, margin }
 import ./timeline { Timeline }
+import ./view { View, in_map_units, margin }
 
 const half_height = 22.0
 const half_tally_width = 20.0
@@ -48,11 +49,11 @@ fn are_untangled(signs: [Sign]) -> Bool {
 // Each in turn takes the best place that's left. There's always one below the map.
 fn arrange(ranch: Ranch, view: View, least_gaps: Int) -> List<Sign> {
   gateways = ranch.gates.map(gate => {
-    (view.on_page(meters.of(gate.gateway.from)), view.on_page(meters.of(gate.gateway.to)))
+    (view.spot_on_page(meters.of(gate.gateway.from)), view.spot_on_page(meters.of(gate.gateway.to)))
   })
 
-  map_center = view.on_page(meters.center(ranch.field))
-  hay = Area { center: view.on_page(ranch.feed()), half_size: vec2(9.0, 9.0) }
+  map_center = view.spot_on_page(meters.center(ranch.field))
+  hay = Area { center: view.spot_on_page(ranch.feed()), half_size: vec2(9.0, 9.0) }
   var signs = List<Sign>()
   for i, gate in ranch.gates {
     half_size =
@@ -146,7 +147,7 @@ pub fn pointers(signs: [Sign], view: View) -> Html {
   drawn: List<Html> = signs.filter(sign => sign.has_pointer).map(sign => {
     shaft = sign.area.center - sign.spot
     aside = shaft.normalize_or_zero().perpendicular() * 5
-    "<path transform='translate({scenery.place(sign.spot / view.scale / 100)}) scale({view.px(1)})' d='M0,0L{pixels(shaft + aside)}L{pixels(shaft - aside)}z'/>"
+    "<path transform='translate({in_map_units(view.spot_at(sign.spot))}) scale({view.px(1)})' d='M0,0L{pixels(shaft + aside)}L{pixels(shaft - aside)}z'/>"
   })
 
   "<g class='pointer' fill='#f8f3e7' stroke='#5d4430'>{drawn}</g>\n"
