@@ -4,6 +4,7 @@ import ./drive { Settings }
 import ./figures
 import ./glides
 import ./labels { Labels }
+import ./lettering
 import ./plan { Plan }
 import ./ranch { Ranch }
 import ./recording { Recording }
@@ -131,7 +132,7 @@ fn Clip.panel_height(self) -> Int { @map_bottom() + scoreboard.cards_height(@ran
 // The panels end at `bottom`. Lengths are in pixels.
 fn Clip.page(self, width: Int, bottom: Int, clock_right: Int, panels: Html) -> Text {
   (title, height) = (@drawing.title, bottom + margin)
-  title_size = scenery.font_size(title, clock_right - 130, 24)
+  title_size = lettering.font_size(title, clock_right - 130, 24)
   key = if @drawing.orders.is_empty() { "{legend}" } else { "{legend} {orders_legend}" }
   page: Html = """
     <svg xmlns='http://www.w3.org/2000/svg' viewBox='0 0 {width} {height}'

@@ -5,6 +5,7 @@ import vectors { vec2 }
 import ./areas { Area }
 import ./figures
 import ./geometry { Point }
+import ./lettering
 import ./meters { Vec }
 import ./orders { Order }
 import ./ranch { Ranch }
@@ -108,7 +109,7 @@ table job_name(job: Job) -> Str {
 }
 
 fn pill(rider: Int, text: Str) -> Html {
-  half_width = text.size * 3 + 9
+  half_width = lettering.label_width(text) / 2 + 9
   """
     <rect x='{-half_width}' y='-9' width='{half_width * 2}' height='18' rx='9'
     fill='{figures.color(rider)}'/>
@@ -123,11 +124,11 @@ fn tag(rider: Int, text: Str) -> Html {
   """
     <rect x='{-half_width}' y='-9' width='{half_width * 2}' height='18' fill='#fff' stroke='{color}' stroke-width='2'/>
     <text y='4' text-anchor='middle' font-size='12' font-weight='bold' fill='{color}'
-    textLength='{half_width * 2 - 14}' lengthAdjust='spacingAndGlyphs'>{text}</text>
+    textLength='{lettering.label_width(text)}' lengthAdjust='spacingAndGlyphs'>{text}</text>
     """
 }
 
-fn half_tag_width(text: Str) -> Int { text.char_count() * 3 + 7 }
+fn half_tag_width(text: Str) -> Int { lettering.label_width(text) / 2 + 7 }
 
 // With a little room around it. Every job counts as the widest, so a new one doesn't move a label.
 fn half_size_of(rider: Int, job: Job, orders: [Order]) -> Vec {

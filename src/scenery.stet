@@ -38,11 +38,6 @@ pub fn fences(ranch: Ranch, view: View) -> Html {
     """
 }
 
-// Shrinks a long text to fit a width in pixels, by a guess at how wide its letters are.
-pub fn font_size(text: Str, width: Int, largest: F64) -> Text {
-  min(largest, F64(width) / (0.56 * F64(text.char_count()))).to_fixed(1)
-}
-
 fn line(between: Segment) -> Text {
   "M{between.from.x},{between.from.y}L{between.to.x},{between.to.y}"
 }

@@ -1,8 +1,8 @@
 // Draws the running numbers: the clock, each gate's tally, and how the drive stands.
 import markup
+import ./lettering
 import ./ranch { Ranch }
 import ./recording { Recording, Tally, frames_per_second }
-import ./scenery
 import ./timeline { Timeline }
 import ./view { View, margin }
 
@@ -81,7 +81,7 @@ pub fn cards(ranch: Ranch, drive: Recording, below: Int, view: View, timeline: T
     drawn.push("""
       <g transform='translate({left} {top})'>
       <rect width='{card_width}' height='{card_height}' rx='8' fill='#fffdf7' stroke='#dcd0b8'/>
-      <text x='16' y='24' font-size='{scenery.font_size(gate.name, card_width - 100, 15)}' font-weight='bold'>{gate.name}</text>
+      <text x='16' y='24' font-size='{lettering.font_size(gate.name, card_width - 100, 15)}' font-weight='bold'>{gate.name}</text>
       {timeline.switching("tally", tallies, tally => tally_text(tally, card_width))}</g>
 
       """)

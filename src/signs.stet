@@ -1,9 +1,9 @@
 // Shows each gate's name and tally on a sign by that gate. All lengths here are in pixels, from the
 // map's corner.
 import markup
-import unicode
 import vectors { vec2 }
 import ./areas { Area }
+import ./lettering
 import ./meters { Vec }
 import ./plan { Gate }
 import ./ranch { Ranch }
@@ -11,9 +11,19 @@ import ./recording { Recording }
 import ./timeline { Timeline }
 import ./view { View, in_map_units, margin }
 
+// A sign has a plate for its name above one for its tally. Their tops are from the sign's center.
 const half_height = 22.0
-const half_tally_width = 20.0
+const name_top = 1 - half_height
+const name_height = 17.0
 const name_padding = 4.0
+const name_font_size = 12.0
+const tally_top = name_top + name_height + 1
+const tally_height = 22.0
+const half_tally_width = 20.0
+const tally_font_size = 15
+
+// This many characters of a tally fit its plate at their full size.
+const tally_characters = 4
 
 // Between a sign and its post, where nothing is in the way.
 const usual_gap = 20.0
@@ -57,7 +67,7 @@ fn arrange(ranch: Ranch, view: View, least_gaps: Int) -> List<Sign> {
   var signs = List<Sign>()
   for i, gate in ranch.gates {
     half_size =
-      vec2(max(name_width(gate.name, view) / 2 + name_padding, half_tally_width), half_height)
+      vec2(max(fitted_width(gate.name, view) / 2 + name_padding, half_tally_width), half_height)
     offers = choices(gateways[i], half_size, least_gaps, map_center, view)
     free = offers.filter(offer => {
       room = offer.room()
@@ -133,13 +143,8 @@ fn Sign.moved_below(self, y: F64) -> Sign {
 }
 
 // A font's letters could be of any width, so they're fitted to this, and it fits the page.
-fn name_width(name: Str, view: View) -> F64 {
-  min(natural_width(name), F64(view.width - 2 * margin))
-}
-
-fn natural_width(name: Str) -> F64 {
-  capitals = name.char_list().count(unicode.is_upper)
-  F64(max(unicode.display_width(name), 1)) * 5.8 + F64(capitals) * 2.7
+fn fitted_width(name: Str, view: View) -> F64 {
+  min(lettering.name_width(name), F64(view.width - 2 * margin))
 }
 
 // These go under the figures.
@@ -163,14 +168,11 @@ pub fn draw(
 ) -> Html {
   var drawn = List<Html>()
   for i, sign in signs {
-    name = gates[i].name
-    (width, half_width) = (name_width(name, view), sign.area.half_size.x)
     tallies = drive.frames.map(frame => frame.tallies[i].net())
     drawn.push("""
       <g transform='translate({pixels(vec2(view.left, view.top) + sign.area.center)})' text-anchor='middle' font-weight='bold'>
-      <rect x='{(-half_width).to_fixed(1)}' y='-21' width='{(2 * half_width).to_fixed(1)}' height='17' rx='5' fill='#f8f3e7'/>
-      <text y='-9' font-size='{(12 * width / natural_width(name)).to_fixed(1)}' textLength='{width.to_fixed(1)}' lengthAdjust='spacingAndGlyphs'>{name}</text>
-      <rect x='-20' y='-3' width='40' height='22' rx='5' fill='#5d4430'/>{timeline.switching("sign", tallies, tally_text)}</g>
+      {name_plate(gates[i].name, sign.area.half_size.x, view)}
+      {tally_plate()}{timeline.switching("sign", tallies, tally_text)}</g>
 
       """)
   }
@@ -178,10 +180,23 @@ pub fn draw(
   "{drawn}"
 }
 
-// Four characters fit a sign at their full size.
+fn name_plate(name: Str, half_width: F64, view: View) -> Html {
+  width = fitted_width(name, view)
+  size = name_font_size * width / lettering.name_width(name)
+  """
+    <rect x='{(-half_width).to_fixed(1)}' y='{name_top}' width='{(2 * half_width).to_fixed(1)}' height='{name_height}' rx='5' fill='#f8f3e7'/>
+    <text y='{name_top + name_font_size}' font-size='{size.to_fixed(1)}' textLength='{width.to_fixed(1)}' lengthAdjust='spacingAndGlyphs'>{name}</text>
+    """
+}
+
+fn tally_plate() -> Html {
+  "<rect x='{-half_tally_width}' y='{tally_top}' width='{2 * half_tally_width}' height='{tally_height}' rx='5' fill='#5d4430'/>"
+}
+
+// Digits are all of one width, so a tally is just counted, and needs no guess.
 fn tally_text(net: Int) -> Html {
-  size = min(15, 60 / "{net}".size)
-  "<text y='13' font-size='{size}' fill='#fff'>{net}</text>"
+  size = min(tally_font_size, tally_font_size * tally_characters / "{net}".size)
+  "<text y='{tally_top + F64(tally_font_size) + 1}' font-size='{size}' fill='#fff'>{net}</text>"
 }
 
 fn pixels(spot: Vec) -> Text { "{spot.x.to_fixed(1)},{spot.y.to_fixed(1)}" }
