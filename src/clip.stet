@@ -110,7 +110,8 @@ fn Clip.panel(self, recording: Recording) -> Html {
 
 // A rider, their zone and their label glide together, or not at all.
 fn may_glide(recording: Recording, placed: Labels, rider: Size, second: Size) -> Bool {
-  glides.suits_rider(recording, rider, second) and not placed.would_sweep_a_sign(rider, second)
+  glides.suits_rider(recording, rider, second)
+    and not placed.would_glide_behind_a_sign(rider, second)
 }
 
 fn Clip.side(self, left: Int, heading: Str, recording: Recording) -> Html {

@@ -1,5 +1,6 @@
-// Labels each rider with their job or order. A label floats to wherever it hides the least, since
-// riders work close to each other and to the cattle. All lengths here are in pixels.
+// Labels each rider with their job or order. A label floats to wherever it can be read and hides
+// the least, since riders work close to each other and to the cattle. All lengths here are in
+// pixels.
 import markup
 import vectors { vec2 }
 import ./areas { Area }
@@ -76,8 +77,9 @@ pub fn Labels.draw(self, timeline: Timeline, may_glide: fn(Size, Size) -> Bool) 
   "{drawn}"
 }
 
-// Whether a glide through that second could hide a sign, unless it's hidden at both ends anyway.
-pub fn Labels.would_sweep_a_sign(self, rider: Size, second: Size) -> Bool {
+// Whether a glide through that second could take the label behind a sign, unless it's behind that
+// sign at both ends anyway.
+pub fn Labels.would_glide_behind_a_sign(self, rider: Size, second: Size) -> Bool {
   areas = List.filled_by(frames_per_second + 1, step => {
     t = second * frames_per_second + step
     half_size = half_size_of(rider, @drive.frames[t].roster.jobs[rider], @orders)
@@ -157,9 +159,9 @@ fn tracks(
       chosen[rider] = around.best_perch(at, half_size, chosen[rider])
       around.labels.push(Area { center: at + chosen[rider], half_size })
 
-      // A label glides to its perch, but hops over a sign.
+      // A label glides to its perch, but hops past a sign, which would hide it.
       gliding = offsets[rider].mix(chosen[rider], 0.25)
-      must_hop = t == 0 or around.hides_a_sign(Area { center: at + gliding, half_size })
+      must_hop = t == 0 or around.is_behind_a_sign(Area { center: at + gliding, half_size })
       offsets[rider] = if must_hop { chosen[rider] } else { gliding }
       found[rider].push(meters.nearest_point(view.spot_at(at + offsets[rider])))
     }
@@ -176,10 +178,12 @@ data Surroundings {
   labels: List<Area> = [],
 }
 
-fn Surroundings.hides_a_sign(self, label: Area) -> Bool { @signs.any(sign => label.overlaps(sign)) }
+fn Surroundings.is_behind_a_sign(self, label: Area) -> Bool {
+  @signs.any(sign => label.overlaps(sign))
+}
 
-// Staying on the map comes first, and then the signs. Moving has a cost too, so that a label
-// doesn't flit about.
+// Staying on the map comes first, and then keeping out from behind the signs, which are drawn over
+// labels. Moving has a cost too, so that a label doesn't flit about.
 fn Surroundings.best_perch(self, rider: Vec, half_size: Vec, current: Vec) -> Vec {
   perches.min_by(perch => {
     label = Area { center: rider + perch, half_size }
@@ -189,6 +193,6 @@ fn Surroundings.best_perch(self, rider: Vec, half_size: Vec, current: Vec) -> Ve
       + 2 * @bodies.count(body => label.overlaps(Area { center: body, half_size: vec2(4.0, 4.0) }))
       + (if label.overlaps(Area { center: rider, half_size: vec2(14.0, 14.0) }) { 10 } else { 0 })
       + (if perch == current { 0 } else { 1 })
-    (not is_on_map, @hides_a_sign(label), cost)
+    (not is_on_map, @is_behind_a_sign(label), cost)
   }) else panic("there are perches")
 }

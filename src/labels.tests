@@ -14,7 +14,7 @@ fn Screening.expect_signs_clear(self, scene: Scene) {
   }
 }
 
-test "a label keeps its place, unless it would hide something or leave the map" {
+test "a label keeps its place, unless it would hide something, be hidden or leave the map" {
   (above, below, empty) = (perches[0], perches[1], Surroundings { corner: vec2(500.0, 500.0) })
   (rider, size) = (vec2(200.0, 200.0), half_job_size)
   neighbor = Area { center: rider + above + vec2(90.0, 0.0), half_size: size }
@@ -48,13 +48,13 @@ test "each rider's label stays beside them, with their number, job and color" {
   })
 }
 
-test "no label hides a gate's sign, even when its rider stands on that sign" {
+test "no label goes behind a gate's sign, even when its rider stands on that sign" {
   orders = each("", "order 1 0:00 0:30 walk 63,41.5 standing on the sign")
   clip = screened("{three_gates}{orders}", Settings { ..five_head, rider_count: each(1, 3, 5) })
   for t in 0..clip.recording.frames.size { clip.expect_signs_clear(clip.at_frame(t)) }
 }
 
-test "no label glides over a gate's sign in a light clip" {
+test "no label glides behind a gate's sign in a light clip" {
   orders = each("", "order 1 0:00 0:30 lope 62,20 62,60 62,20 62,60 riding past the sign")
   clip = screened("{three_gates}{orders}", five_head, speed: 0.25, detail: :light)
   for t in 0..clip.recording.frames.size { clip.expect_signs_clear(clip.at_frame(t)) }
