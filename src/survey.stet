@@ -117,7 +117,8 @@ fn size_up(
   jobs: [Job],
   earlier: [Standing],
 ) -> List<Group> {
-  var found = List.filled_by((groups.max() else -1) + 1, number => Group { number })
+  last = groups.max() else panic("the herd isn't empty")
+  var found = List.filled_by(last + 1, number => Group { number })
   for i, animal in animals {
     if animal.is_penned(ranch) { continue }
     edit group = found[groups[i]]
