@@ -179,4 +179,9 @@ These rules are tried on examples and on generated plans by `stet test --scripts
 - A light clip glides only where its check allows, shows what the full one does at each whole second and at the end, plays for as long, and is as small as is said above.
 
 ## The code
-`plan` reads a drawing and `ranch` builds the ground from it, with `fencing` to fit the gates to the fences, `gaps` to close what's under 2 m, and `mouths` to find the narrow ways. In each frame of `drive`, `survey` finds the bunch and the strays, `jobs` assigns the riders, and `herd` and `riding` propose steps, with `waiting` to place a rider who has nothing to do, `headway` to free one who's caught on a fence, and `rides` to move one who's under `orders`. `recording` decides on them with the exact `geometry`. `clip` draws the result, `signs` finds room for the tallies, and `glides` says which steps a light one may leave out. The longer proofs are in src/proofs/.
+The modules are in src/, and the longer proofs in src/proofs/.
+
+- **The ground.** `plan` reads a drawing, and `ranch` builds on it. `fencing` fits the gates to the fences, `gaps` closes what's under 2 m, `ground` says where anyone can stand, `course` walks the gates in order, and `mouths` finds the ways under 8 m that have no gate. Gates and mouths are both `openings`. The fences and the closed gaps together are barriers, and `routes` finds the way around them.
+- **The drive.** For each frame of `drive`, `foreman` gives out the `orders` and has `jobs` assign the other riders, by a `survey` of the bunch and the strays. Then `herd` and `riding` propose steps, and `recording` decides on them with the exact `geometry`. `pushes` says which way to move cattle, `work` and `waiting` say where a job puts a rider, and `rides` has the trails for one who's under orders, or whom `headway` finds caught on a fence.
+- **The clip.** `clip` lays out the `scenery`, `figures`, `labels`, `signs` and `scoreboard`. `view` converts to pixels, `lettering` measures text, `timeline` animates, and `glides` says which steps a light clip may leave out.
+- **The tests.** Each subject's tests are beside its module, and those of light clips are in src/light.tests. They share `fixtures`, the random plans of `sketches`, their `own_geometry`, and `screening`, which plays a clip by `player`. The scripts in test/ run the built program.
